@@ -1,0 +1,19 @@
+// The walker owns twelve leashes. Each has a color of its own, and always goes to the same dog.
+pub table Leash | dog: Str {
+  red           | "Biscuit"
+  blue          | "Domino"
+  yellow        | "Frank"
+  green         | "Mochi"
+  pink          | "Duchess"
+  violet        | "Juno"
+  orange        | "Angus"
+  teal          | "Waffles"
+  white         | "Bruno"
+  lime          | "Pickle"
+  wine          | "Snowy"
+  sky           | "Maple"
+}
+
+pub const leash_count = 12
+
+expect Leash.all.size == leash_count
