@@ -1,0 +1,99 @@
+// Turns a trail into a line that a braid can follow. A wide braid would fold over itself at a sharp
+// corner, so the line is walked by someone who follows the trail but can only turn so fast.
+import math { pi }
+
+import ./line { Line, step }
+import ./point { Point, Pose }
+import ./trail
+
+// The radius of the tightest turn. It's more than half the width of the widest braid.
+pub const turn_radius = 52.0
+
+// The walker heads for a point this far along. If that were less than the radius, they could circle
+// it forever.
+const lookahead = 56.0
+
+// How many steps from the end a line may leave its trail, to line itself up for a join.
+const approach_steps = 40
+
+pub fn walk(start: Pose, points: [Point]) -> Line {
+  goals = trail.softened(trail.evened(points), 12)
+  var poses: List<Pose> = [start, start.advanced(step, 0.0)], goal = 0
+  while goal < goals.size {
+    pose = poses[poses.size - 1]
+    distance = pose.at.distance_to(goals[goal])
+    bearing = pose.bearing_of(goals[goal])
+    is_passed = distance < step / 2.0 or bearing.abs() > pi / 2.0
+    if distance < lookahead and (goal < goals.size - 1 or is_passed) {
+      goal += 1
+    } else {
+      poses.push(pose.advanced(step, step * curvature(bearing, distance)))
+    }
+  }
+
+  Line { poses }
+}
+
+// The curvature of the arc that goes through the goal, or else of the tightest turn toward it.
+fn curvature(bearing: F64, distance: F64) -> F64 {
+  if bearing.abs() > pi / 2.0 { return bearing.sign() / turn_radius }
+  (2.0 * bearing.sin() / distance).clamp(-1.0 / turn_radius, 1.0 / turn_radius)
+}
+
+// Follows the trail for as long as it can while still arriving exactly at `end`.
+pub fn walk_to(start: Pose, points: [Point], end: Pose) -> Line {
+  var poses = walk(start, points).poses, leave_at = 0
+  var best: Approach? = none
+  for index in max(0, poses.size - approach_steps)..poses.size {
+    for approach in approaches(poses[index], end) {
+      if 4.0 * step <= approach.length() < (best?.length() else F64.infinity()) {
+        (best, leave_at) = (approach, index)
+      }
+    }
+  }
+
+  approach = best else panic("there's always a long way round")
+  poses.truncate(leave_at + 1)
+  steps = (approach.length() / step).round().to_int_clamped()
+  for done in 1..steps {
+    poses.push(approach.pose_after(approach.length() * F64(done) / F64(steps)))
+  }
+
+  poses.push(end)
+  Line { poses }
+}
+
+// A way from one pose to another: a tightest turn, a straight run, and a tightest turn again. It's
+// known as a Dubins path.
+data Approach { start: Pose, first_turn: F64, straight: F64, last_turn: F64 }
+
+fn Approach.length(self) -> F64 {
+  (@first_turn.abs() + @last_turn.abs()) * turn_radius + @straight
+}
+
+fn Approach.pose_after(self, distance: F64) -> Pose {
+  first = min(distance, @first_turn.abs() * turn_radius)
+  straight = min(distance - first, @straight)
+  last = distance - first - straight
+  @start
+    .advanced(first, @first_turn.sign() * first / turn_radius)
+    .advanced(straight, 0.0)
+    .advanced(last, @last_turn.sign() * last / turn_radius)
+}
+
+// Each of the two turns can be to the left, which is -1, or to the right.
+fn approaches(start: Pose, end: Pose) -> List<Approach> {
+  [(-1.0, -1.0), (-1.0, 1.0), (1.0, -1.0), (1.0, 1.0)].filter_map(((first, last)) => {
+    between_centers = end.beside(last * turn_radius) - start.beside(first * turn_radius)
+    across = (last - first) * turn_radius
+    if between_centers.length() < across.abs() { return none }
+    straight = (between_centers.length().powi(2) - across * across).sqrt()
+    angle = between_centers.angle() - across.atan2(straight)
+    some(Approach {
+      start,
+      first_turn: first * (first * (angle - start.angle)).floor_mod(2.0 * pi),
+      straight,
+      last_turn: last * (last * (end.angle - angle)).floor_mod(2.0 * pi),
+    })
+  })
+}
