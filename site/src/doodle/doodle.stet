@@ -1,0 +1,87 @@
+// What has been drawn. Every Doodle has enough strands for all its branches, so a change that would
+// leave one without is refused.
+import ../geometry/line { Line }
+import ../rules/leash { Leash }
+import ../rules/network { Ending, Network }
+import ../rules/sharing { Shares, share }
+import ./draft { Anchor, Draft, Span, Spot }
+
+// Why a change wasn't made.
+pub type Refusal = starts_nowhere | too_short | no_leash_left | none_to_spare | goes_in_a_circle
+
+pub type Doodle { pub readonly lines: List<Line>, pub readonly shares: Shares }
+  claim @lines.size == @shares.network.endings.size
+
+pub fn Doodle.of(draft: Draft) -> Doodle {
+  spans = draft.in_order()
+  network = Network.of(spans.map(span => span.ending)) else fail Refusal.goes_in_a_circle
+  shares = share(network) else fail Refusal.none_to_spare
+  Doodle { lines: spans.map(span => span.line), shares }
+}
+
+pub fn Doodle.blank() -> Doodle {
+  Doodle.of(Draft {}) catch _ { panic("a blank page breaks no rule") }
+}
+
+pub fn Doodle.with_trunk(line: Line) -> Doodle {
+  Doodle.of(Draft { spans: [Span { line, ending: :dog(:red) }] })
+}
+
+pub fn Doodle.is_blank(self) -> Bool { @lines.is_empty() }
+pub fn Doodle.endings(self) -> [Ending] { @shares.network.endings }
+pub fn Doodle.span_of(self, leash: Leash) -> Int? { Int(try @endings().find(:dog(leash))) }
+pub fn Doodle.dogs(self) -> List<Leash> { Leash.all.filter(leash => @endings().has(:dog(leash))) }
+
+pub fn Doodle.draft(self) -> Draft {
+  Draft {
+    spans: List.filled_by(@lines.size, span => Span {
+      line: @lines[span],
+      ending: @endings()[span],
+    }),
+  }
+}
+
+// The first leash that has no dog on it yet.
+pub fn Doodle.spare_leash(self) -> Leash? {
+  claim (result is none) == every leash: Leash { @endings().has(:dog(leash)) }
+  claim if result is some(leash) { not @endings().has(:dog(leash)) }
+
+  for leash in Leash.all {
+    if not @endings().has(:dog(leash)) { return leash }
+  }
+
+  none
+}
+
+// Adds a branch that has a new dog at its end.
+pub fn Doodle.with_branch(self, from: Anchor, line: Line) -> Doodle {
+  var changed = @draft()
+  changed.branch(from, line, @spare_leash() else fail Refusal.no_leash_left)
+  Doodle.of(changed)
+}
+
+// Adds a branch that leaves one braid and joins another, or the same one further on.
+pub fn Doodle.with_link(self, from: Anchor, line: Line, to: Anchor) -> Doodle {
+  if from.spot == to.spot or @is_before(to.spot, from.spot) { fail Refusal.goes_in_a_circle }
+  var changed = @draft()
+  changed.link(from, line, to)
+  Doodle.of(changed)
+}
+
+// Makes a span that ends at a dog longer.
+pub fn Doodle.with_lead(self, span: Int, line: Line) -> Doodle {
+  var changed = @draft()
+  changed.spans[span].line = @lines[span].then(line)
+  Doodle.of(changed)
+}
+
+// Whether someone who walks from one spot toward the dogs could come to the other.
+pub fn Doodle.is_before(self, one: Spot, other: Spot) -> Bool {
+  if one.span == other.span { return one.index < other.index }
+  var reached: List<Int> = [one.span]
+  for span in one.span + 1..@lines.size {
+    if reached.any(earlier => @endings()[earlier].leads_to(span)) { reached.push(span) }
+  }
+
+  reached.has(other.span)
+}

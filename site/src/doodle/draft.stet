@@ -1,0 +1,80 @@
+// A doodle that's in the middle of being changed. Its spans are in no particular order, and it
+// keeps no rules until `Doodle.of` has accepted it.
+import ../geometry/line { Line }
+import ../rules/leash { Leash }
+import ../rules/network { Ending, Side }
+
+pub data Span { line: Line, ending: Ending }
+
+// A place on one of the spans' lines.
+pub data Spot { span: Int, index: Int }
+
+// Where a branch meets a braid, and on which of the braid's sides.
+pub data Anchor { spot: Spot, side: Side }
+
+// The trunk is always the first span.
+pub data Draft { spans: List<Span> = [] }
+
+fn Draft.add(edit self, take span: Span) -> Int {
+  @spans.push(span)
+  @spans.size - 1
+}
+
+// The first part keeps the span's number, so that whatever led to it still does. The caller has to
+// give it a new ending. Returns the number of the second part.
+fn Draft.split(edit self, spot: Spot) -> Int {
+  whole = copy @spans[spot.span]
+  @spans[spot.span].line = whole.line.part(0, spot.index)
+  @add(Span { line: whole.line.part(spot.index, whole.line.steps()), ending: whole.ending })
+}
+
+fn Draft.fork(edit self, from: Anchor, take branch: Span) {
+  rest = @split(from.spot)
+  added = @add(branch)
+  @spans[from.spot.span].ending = match from.side {
+    :left => :fork(added, rest)
+    :right => :fork(rest, added)
+  }
+}
+
+pub fn Draft.branch(edit self, from: Anchor, line: Line, leash: Leash) {
+  @fork(from, Span { line, ending: :dog(leash) })
+}
+
+// If both anchors are on one span, `from` has to come first.
+pub fn Draft.link(edit self, from: Anchor, line: Line, to: Anchor) {
+  joined = @split(to.spot)
+  @spans[to.spot.span].ending = :join(joined, to.side.opposite())
+  @fork(from, Span { line, ending: :join(joined, to.side) })
+}
+
+// Numbers the spans so that each leads only to later ones, and drops any that can't be reached.
+// If they go round in a circle there's no such order, and the result won't be a network.
+pub fn Draft.in_order(self) -> List<Span> {
+  if @spans.is_empty() { return [] }
+  var seen = Set<Int>(), order = List<Int>()
+  @visit(0, edit seen, edit order)
+  order.reverse()
+  numbers = Map.of(List<Int>.filled_by(order.size, at => at), at => (order[at], at))
+  order.map(span => Span {
+    line: @spans[span].line,
+    ending: match @spans[span].ending {
+      :dog(leash) => :dog(leash)
+      :fork(left, right) => :fork(numbers[left], numbers[right])
+      :join(into, side) => :join(numbers[into], side)
+    },
+  })
+}
+
+// Lists a span after all those that it leads to.
+fn Draft.visit(self, span: Int, edit seen: Set<Int>, edit finished: List<Int>) {
+  if seen.has(span) { return }
+  seen.add(span)
+  match @spans[span].ending {
+    :dog(_) => {}
+    :fork(left, right) => for next in [right, left] { @visit(next, edit seen, edit finished) }
+    :join(into, _) => @visit(into, edit seen, edit finished)
+  }
+
+  finished.push(span)
+}
