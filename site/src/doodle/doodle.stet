@@ -5,26 +5,31 @@ import ../rules/leash { Leash }
 import ../rules/network { Ending, Network }
 import ../rules/sharing { Shares, share }
 import ./draft { Anchor, Draft, Span, Spot }
+import ./sheet { Sheet }
 
 // Why a change wasn't made.
 pub type Refusal = starts_nowhere | too_short | no_leash_left | none_to_spare | goes_in_a_circle
 
-pub type Doodle { pub readonly lines: List<Line>, pub readonly shares: Shares }
+pub type Doodle {
+  pub readonly sheet: Sheet,
+  pub readonly lines: List<Line>,
+  pub readonly shares: Shares,
+}
   claim @lines.size == @shares.network.endings.size
 
 pub fn Doodle.of(draft: Draft) -> Doodle {
   spans = draft.in_order()
   network = Network.of(spans.map(span => span.ending)) else fail Refusal.goes_in_a_circle
   shares = share(network) else fail Refusal.none_to_spare
-  Doodle { lines: spans.map(span => span.line), shares }
+  Doodle { sheet: draft.sheet, lines: spans.map(span => span.line), shares }
 }
 
-pub fn Doodle.blank() -> Doodle {
-  Doodle.of(Draft {}) catch _ { panic("a blank page breaks no rule") }
+pub fn Doodle.blank(sheet: Sheet) -> Doodle {
+  Doodle.of(Draft { sheet }) catch _ { panic("a blank page breaks no rule") }
 }
 
-pub fn Doodle.with_trunk(line: Line) -> Doodle {
-  Doodle.of(Draft { spans: [Span { line, ending: :dog(:red) }] })
+pub fn Doodle.with_trunk(sheet: Sheet, line: Line) -> Doodle {
+  Doodle.of(Draft { sheet, spans: [Span { line, ending: :dog(:red) }] })
 }
 
 pub fn Doodle.is_blank(self) -> Bool { @lines.is_empty() }
@@ -34,6 +39,7 @@ pub fn Doodle.dogs(self) -> List<Leash> { Leash.all.filter(leash => @endings().h
 
 pub fn Doodle.draft(self) -> Draft {
   Draft {
+    sheet: @sheet,
     spans: List.filled_by(@lines.size, span => Span {
       line: @lines[span],
       ending: @endings()[span],

@@ -12,7 +12,7 @@ fn on(span: Int, index: Int, side: Side) -> Anchor { Anchor { spot: Spot { span,
 
 // A trunk of 60 steps that forks to the red dog, 40 further on, and to the blue one on the right.
 fn two_dogs() -> Doodle {
-  Doodle.with_trunk(line_of(100)).with_branch(on(0, 60, :right), line_of(25))
+  Doodle.with_trunk(:wide, line_of(100)).with_branch(on(0, 60, :right), line_of(25))
 }
 
 test "a branch splits its span, and brings the next dog" {
@@ -23,7 +23,7 @@ test "a branch splits its span, and brings the next dog" {
 }
 
 test "a thirteenth dog is refused" {
-  var doodle = Doodle.with_trunk(line_of(100))
+  var doodle = Doodle.with_trunk(:wide, line_of(100))
   for dogs in 1..12 {
     doodle = doodle.with_branch(on(0, 100 - dogs, :left), line_of(9))
   }

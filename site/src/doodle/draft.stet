@@ -3,6 +3,7 @@
 import ../geometry/line { Line }
 import ../rules/leash { Leash }
 import ../rules/network { Ending, Side }
+import ./sheet { Sheet }
 
 pub data Span { line: Line, ending: Ending }
 
@@ -13,7 +14,7 @@ pub data Spot { span: Int, index: Int }
 pub data Anchor { spot: Spot, side: Side }
 
 // The trunk is always the first span.
-pub data Draft { spans: List<Span> = [] }
+pub data Draft { sheet: Sheet, spans: List<Span> = [] }
 
 fn Draft.add(edit self, take span: Span) -> Int {
   @spans.push(span)

@@ -5,7 +5,10 @@ const origin = Pose { at: Point {}, angle: 0.0 }
 
 // A trunk along the x axis, with a branch going down from each of these places on it.
 fn comb(places: [Int]) -> Layout {
-  var doodle = Doodle.with_trunk(walk(origin, [Point { x: 800.0 }])) catch _ { panic("refused") }
+  var doodle = Doodle.with_trunk(:wide, walk(origin, [Point { x: 800.0 }])) catch _ {
+    panic("refused")
+  }
+
   for index in places {
     start = doodle.lines[0].poses[index]
     line = walk(start, [start.ahead(60.0) + Point { y: 400.0 }])

@@ -1,0 +1,119 @@
+// Works out what a stroke means from where it starts and ends, and makes that change.
+import ../geometry/line { Line, step }
+import ../geometry/point { Point, Pose }
+import ../geometry/steering { turn_radius, walk, walk_to }
+import ../geometry/trail
+import ../rules/leash { Leash }
+import ./anchoring { fork_for, join_for, side_of }
+import ./doodle { Doodle, Refusal }
+import ./draft { Anchor, Spot }
+import ./layout { Layout }
+import ./sheet { Sheet }
+import ./touch { braid_at, dog_at }
+
+const shortest_stroke = 56.0
+
+// A first line that's long enough frays into three at its end, so that it's a braid from the start.
+const fray_steps = 19
+const fray_spread = 96.0
+
+pub type Change = began | branched(leash: Leash) | linked | led(leash: Leash)
+pub data Drawn { doodle: Doodle, change: Change }
+
+// What a stroke can start from.
+pub type Origin = hand | dog(leash: Leash) | braid(spot: Spot)
+
+pub fn origin_at(layout: Layout, point: Point) -> Origin? {
+  if dog_at(layout, point) is some(leash) { return :dog(leash) }
+  if braid_at(layout, point) is some(spot) { return :braid(spot) }
+  if layout.doodle.sheet.is_at_hand(point) { :hand } else { none }
+}
+
+pub fn draw(layout: Layout, points: [Point]) -> Drawn {
+  even = trail.evened(points)
+  if trail.length(even) < shortest_stroke { fail Refusal.too_short }
+  if origin_at(layout, even[0]) is some(origin) { return draw_from(layout, origin, even) }
+
+  // A stroke may just as well be drawn from the loose end inward.
+  match origin_at(layout, even[even.size - 1]) {
+    some(:dog(_)) | none => fail Refusal.starts_nowhere
+    some(origin) => draw_from(layout, origin, even.reversed())
+  }
+}
+
+fn draw_from(layout: Layout, origin: Origin, points: [Point]) -> Drawn {
+  match origin {
+    :dog(leash) => lead(layout.doodle, leash, points)
+    :hand if layout.doodle.is_blank() => begin(layout.doodle.sheet, points)
+    :hand =>
+      leave(layout, Spot { span: 0, index: 0 }, beyond_the_walker(layout.doodle.sheet, points))
+    :braid(spot) => leave(layout, spot, points)
+  }
+}
+
+fn beyond_the_walker(sheet: Sheet, points: [Point]) -> List<Point> {
+  first = points.find_where(point => not sheet.is_at_hand(point)) else fail Refusal.too_short
+  points[first..].list()
+}
+
+fn begin(sheet: Sheet, points: [Point]) -> Drawn {
+  outside = beyond_the_walker(sheet, points)
+  trunk = walk(sheet.setting_off(outside[0]), outside)
+  var doodle = Doodle.with_trunk(sheet, trunk)
+  if trunk.steps() >= fray_steps + 8 {
+    doodle = frayed(doodle, trunk, trunk.steps() - fray_steps, -fray_spread)
+    doodle = frayed(doodle, trunk, trunk.steps() - fray_steps - 2, fray_spread)
+  }
+
+  Drawn { doodle, change: :began }
+}
+
+fn frayed(doodle: Doodle, trunk: Line, index: Int, sideways: F64) -> Doodle {
+  line = walk(trunk.poses[index], [trunk.poses[trunk.steps() - 3].beside(sideways)])
+  side = side_of(trunk.poses[index..], line.poses)
+  doodle.with_branch(Anchor { spot: Spot { span: 0, index }, side }, line)
+}
+
+fn lead(doodle: Doodle, leash: Leash, points: [Point]) -> Drawn {
+  span = doodle.span_of(leash) else panic("the dog was just touched")
+  line = walk(doodle.lines[span].end(), points)
+  Drawn { doodle: doodle.with_lead(span, line), change: :led(leash) }
+}
+
+// A stroke from a braid ends at a new dog, unless it ends on a braid too.
+fn leave(layout: Layout, from: Spot, points: [Point]) -> Drawn {
+  to = braid_at(layout, points[points.size - 1]) else return branch(layout, from, points)
+
+  // Strands only run away from the hand, so a stroke that goes against them is turned round.
+  if layout.doodle.is_before(to, from) {
+    link(layout, to, points.reversed(), from)
+  } else {
+    link(layout, from, points, to)
+  }
+}
+
+fn branch(layout: Layout, from: Spot, points: [Point]) -> Drawn {
+  doodle = layout.doodle
+  leash = doodle.spare_leash() else fail Refusal.no_leash_left
+  (spot, rest) = fork_for(layout, from, points)
+  stem = doodle.lines[spot.span].poses[spot.index..]
+  line = walk(stem[0], rest)
+  if line.length() < shortest_stroke { fail Refusal.too_short }
+  Drawn {
+    doodle: doodle.with_branch(Anchor { spot, side: side_of(stem, line.poses) }, line),
+    change: :branched(leash),
+  }
+}
+
+fn link(layout: Layout, from: Spot, points: [Point], to: Spot) -> Drawn {
+  (fork, after_fork) = fork_for(layout, from, points)
+  (join, between) = join_for(layout, to, after_fork)
+  if fork.span == join.span and join.index - fork.index < 12 { fail Refusal.too_short }
+
+  onward = layout.doodle.lines[fork.span].poses[fork.index..]
+  backward = layout.doodle.lines[join.span].poses[..join.index + 1].reversed()
+  line = walk_to(onward[0], between, backward[0])
+  leaving = Anchor { spot: fork, side: side_of(onward, line.poses) }
+  arriving = Anchor { spot: join, side: side_of(backward, line.poses.reversed()) }
+  Drawn { doodle: layout.doodle.with_link(leaving, line, arriving), change: :linked }
+}
