@@ -15,6 +15,9 @@ const clearance = 2
 // A fork or a join keeps this many steps from a dog, who would otherwise be sitting on it.
 const dog_clearance = 7
 
+// The strands need this many steps to fan out of the hand.
+const hand_clearance = 9
+
 // Returns the fork for a stroke that starts at a spot, and the part of the stroke that's left.
 pub fn fork_for(layout: Layout, start: Spot, points: [Point]) -> (Spot, List<Point>) {
   (exit, rest) = departure(layout, start, points)
@@ -62,7 +65,7 @@ fn with_room(layout: Layout, spot: Spot, steps: Int) -> Spot {
   point = layout.spines[spot.span].poses[spot.index].at
   roomy = List<Int>
     .filled_by(layout.spines.size, span => span)
-    .filter(span => { last_place(layout, span) >= clearance })
+    .filter(span => { first_place(span) <= last_place(layout, span) })
 
   span = if roomy.has(spot.span) {
     spot.span
@@ -71,7 +74,11 @@ fn with_room(layout: Layout, spot: Spot, steps: Int) -> Spot {
   }
 
   index = if span == spot.span { spot.index } else { layout.spines[span].nearest(point) }
-  Spot { span, index: (index + steps).clamp(clearance, last_place(layout, span)) }
+  Spot { span, index: (index + steps).clamp(first_place(span), last_place(layout, span)) }
+}
+
+fn first_place(span: Int) -> Int {
+  if span == 0 { hand_clearance } else { clearance }
 }
 
 fn last_place(layout: Layout, span: Int) -> Int {

@@ -21,15 +21,22 @@ pub data Layout { doodle: Doodle, weave: Weave, spines: List<Line> }
 
 pub fn Layout.of(doodle: Doodle) -> Layout {
   nudges = settled_nudges(doodle)
-
-  // A row's length is left at each end, where the strands straighten out.
-  rows =
-    doodle.lines.map(line => Size((line.length() / row_length - 2.0).to_int_clamped(0, 100_000)))
+  rows = List.filled_by(nudges.size, span => rows_in(span, doodle.lines[span]))
   Layout {
     doodle,
     weave: weave(doodle.shares, rows),
     spines: List.filled_by(nudges.size, span => nudged(doodle.lines[span], nudges[span])),
   }
+}
+
+// Strands lie unplaited for a row at each end of a span, and for longer as they fan out of the
+// hand.
+pub fn loose_rows_before(span: Int) -> Int {
+  if span == 0 { 5 } else { 1 }
+}
+
+fn rows_in(span: Int, line: Line) -> Size {
+  Size(max((line.length() / row_length).to_int_clamped() - loose_rows_before(span) - 1, 0))
 }
 
 pub fn Layout.half_width(self, span: Int) -> F64 {

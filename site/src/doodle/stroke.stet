@@ -60,7 +60,7 @@ fn begin(sheet: Sheet, points: [Point]) -> Drawn {
   outside = beyond_the_walker(sheet, points)
   trunk = walk(sheet.setting_off(outside[0]), outside)
   var doodle = Doodle.with_trunk(sheet, trunk)
-  if trunk.steps() >= fray_steps + 8 {
+  if trunk.steps() >= fray_steps + 12 {
     doodle = frayed(doodle, trunk, trunk.steps() - fray_steps, -fray_spread)
     doodle = frayed(doodle, trunk, trunk.steps() - fray_steps - 2, fray_spread)
   }

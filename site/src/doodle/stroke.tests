@@ -37,7 +37,7 @@ test "a branch can be drawn from its loose end inward" {
 
 test "a second stroke from the walker forks at the hand" {
   doodle = stroke(three_dogs(), [(120, 330), (150, 560), (400, 600)]).doodle
-  expect doodle.lines[0].steps() == 2 and is_near(doodle, :green, 400, 600)
+  expect doodle.lines[0].steps() == 9 and is_near(doodle, :green, 400, 600)
 }
 
 test "a stroke from a braid back to it makes a loop, whichever way it's drawn" {

@@ -1,0 +1,68 @@
+// A cord is one leash's way through one span, as a curve on the page.
+import ../doodle/layout { Layout, lane_width, loose_rows_before }
+import ../geometry/curve { Curve }
+import ../geometry/point { Point }
+import ../rules/leash { Leash }
+import ../rules/plait { Level, level }
+
+// Strands pull closer together where they're plaited.
+const plaited_lane_width = 7.9
+
+// The curve has a knot between each row and the next, and there's a level for each row.
+pub data Cord { leash: Leash, curve: Curve, levels: List<Level> }
+
+// A part of a cord, between two places on its curve.
+pub data Stretch { from: F64, to: F64 }
+
+pub fn cords_of(layout: Layout, span: Int) -> List<Cord> {
+  layout.weave.braids[span].first().map(leash => cord_of(layout, span, leash))
+}
+
+fn cord_of(layout: Layout, span: Int, leash: Leash) -> Cord {
+  (braid, spine, loose) = (layout.weave.braids[span], layout.spines[span], loose_rows_before(span))
+  lanes = braid.lanes_of(leash) else panic("the leash is in this braid")
+  rows = loose + braid.rows() + 1
+  knots = List<Point>.filled_by(rows + 1, knot => {
+    from_middle = F64(lanes[(knot - loose).clamp(0, braid.rows())]) - F64(braid.count - 1) / 2.0
+    spine.pose_at(F64(knot) / F64(rows)).beside(from_middle * lane_width_at(span, knot, rows))
+  })
+
+  levels = List<Level>.filled_by(rows, row => {
+    if loose <= row < rows - 1 {
+      level(braid.count, row - loose, lanes[row - loose])
+    } else {
+      :alone
+    }
+  })
+
+  Cord { leash, curve: Curve.through(knots, spine.start().angle, spine.end().angle), levels }
+}
+
+fn lane_width_at(span: Int, knot: Int, rows: Int) -> F64 {
+  loose = loose_rows_before(span)
+  if span == 0 and knot < loose {
+    opened = F64(knot) / F64(loose)
+    return 1.4 + (plaited_lane_width - 1.4) * opened * (1.5 - 0.5 * opened * opened)
+  }
+
+  if knot == 0 or knot == rows { lane_width } else { plaited_lane_width }
+}
+
+// The stretches where the cord is on top of its neighbors. It's still touching the last one that it
+// crossed for half of a row that it spends alone.
+pub fn Cord.raised(self) -> List<Stretch> {
+  var stretches = List<Stretch>(), from = 0.0
+  for row, here in @levels {
+    if here != :over { continue }
+    (before, after) = (@levels[row - 1], @levels[row + 1])
+    if before != :over {
+      from = F64(row) - if before == :alone { 0.5 } else { 0.0 }
+    }
+
+    if after != :over {
+      stretches.push(Stretch { from, to: F64(row) + if after == :alone { 1.5 } else { 1.0 } })
+    }
+  }
+
+  stretches
+}
