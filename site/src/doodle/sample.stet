@@ -1,0 +1,55 @@
+// The doodle that a new visitor sees. It's drawn with ordinary strokes, and leaves leashes to
+// spare.
+import ../geometry/point { Point }
+import ../geometry/trail
+import ./doodle { Doodle }
+import ./layout { Layout }
+import ./sheet { Sheet }
+import ./stroke { draw }
+
+const wide_strokes: List<List<(Int, Int)>> = [
+  [
+    (170, 330), (260, 385), (370, 385), (470, 320), (560, 230), (680, 200), (780, 270), (860, 360),
+    (990, 370), (1200, 340),
+  ],
+  [(985, 370), (1030, 470), (1090, 560), (1190, 600)],
+  [(480, 310), (540, 420), (640, 490), (750, 470), (845, 348)],
+  [(690, 205), (790, 170), (880, 130), (980, 140), (1090, 110)],
+  [(850, 142), (900, 200), (950, 240)],
+  [(1045, 495), (1020, 570), (930, 610)],
+  [(610, 478), (600, 570), (520, 615), (420, 590)],
+  [(530, 258), (510, 160), (440, 110), (360, 130)],
+]
+
+const tall_strokes: List<List<(Int, Int)>> = [
+  [
+    (165, 125), (260, 160), (320, 250), (260, 370), (200, 480), (240, 590), (320, 680), (330, 800),
+    (320, 970),
+  ],
+  [(325, 730), (430, 770), (520, 830), (560, 940)],
+  [(322, 715), (220, 770), (120, 830), (80, 940)],
+  [(315, 260), (400, 360), (440, 470), (400, 580), (312, 670)],
+  [(425, 420), (510, 420), (570, 340), (560, 230)],
+  [(215, 440), (130, 470), (80, 550), (80, 640)],
+  [(480, 800), (540, 740), (570, 660)],
+  [(275, 185), (360, 150), (440, 90)],
+]
+
+pub fn sample(sheet: Sheet) -> Doodle {
+  var doodle = Doodle.blank(sheet)
+  for corners in if sheet == :wide { wide_strokes } else { tall_strokes } {
+    points = trail.evened(corners.map(((x, y)) => Point { x: F64(x), y: F64(y) }))
+    drawn = draw(Layout.of(doodle), trail.softened(points, 40)) catch _ {
+      panic("a stroke of the sample was refused")
+    }
+
+    doodle = drawn.doodle
+  }
+
+  doodle
+}
+
+test "the sample has a loop, and leashes to spare" {
+  doodle = sample(each(Sheet.wide, Sheet.tall))
+  expect doodle.dogs().size == 9 and doodle.endings().count(it => it is :join(_, _)) == 2
+}

@@ -1,0 +1,75 @@
+// A braid is painted in short patches, from the hand outward. So where it passes over another braid
+// or over itself, the later patch covers the earlier one whole, and the two never seem to mingle.
+import ../doodle/layout { Layout }
+import ../rules/leash { Leash }
+import ./cord { Cord, Stretch, cords_of }
+
+const rows_in_a_patch = 9
+
+// A strand's color runs this much further than its outline, or a hairline would show at each seam.
+const overlap = 0.07
+
+// The SVG paths for some of one leash.
+pub data Paths { leash: Leash, outline: Text, color: Text }
+
+// Every strand is painted in `lower`, and then again in `upper` wherever it's on top.
+pub data Patch { distance_from_hand: F64, silhouette: Text, lower: List<Paths>, upper: List<Paths> }
+
+pub fn patches_of(layout: Layout) -> List<Patch> {
+  var patches = List<Patch>()
+  for span, distance in distances_from_hand(layout) {
+    cords = cords_of(layout, span)
+    rows = cords[0].levels.size
+    for first in 0..rows by rows_in_a_patch {
+      part = Stretch { from: F64(first), to: F64(min(first + rows_in_a_patch, rows)) }
+      patches.push(patch_of(layout, span, cords, part, distance))
+    }
+  }
+
+  patches
+}
+
+fn distances_from_hand(layout: Layout) -> List<F64> {
+  var distances = List.filled(layout.spines.size, 0.0)
+  for span, ending in layout.doodle.endings() {
+    for next in span + 1..distances.size {
+      if ending.leads_to(next) {
+        distances[next] = max(distances[next], distances[span] + layout.spines[span].length())
+      }
+    }
+  }
+
+  distances
+}
+
+fn patch_of(layout: Layout, span: Int, cords: [Cord], part: Stretch, span_distance: F64) -> Patch {
+  (spine, end) = (layout.spines[span], cords[0].curve.end_place())
+
+  // The upper layer keeps a row behind, so that the next patch's lower layer can't cut into it.
+  lagging = Stretch { from: part.from - 1.0, to: if part.to == end { end } else { part.to - 1.0 } }
+  lower = cords.map(cord => paths_of(cord, [part]))
+  Patch {
+    distance_from_hand: span_distance + spine.length() * part.from / end,
+    silhouette: lower.map(paths => paths.outline).join(""),
+    lower,
+    upper: cords.filter_map(cord => upper_paths(cord, lagging)),
+  }
+}
+
+fn upper_paths(cord: Cord, part: Stretch) -> Paths? {
+  stretches = cord.raised().filter_map(raised => {
+    both = Stretch { from: max(raised.from, part.from), to: min(raised.to, part.to) }
+    if both.from < both.to { some(both) } else { none }
+  })
+
+  if stretches.is_empty() { return none }
+  paths_of(cord, stretches)
+}
+
+fn paths_of(cord: Cord, stretches: [Stretch]) -> Paths {
+  Paths {
+    leash: cord.leash,
+    outline: stretches.map(it => cord.curve.path(it.from, it.to)).join(""),
+    color: stretches.map(it => cord.curve.path(it.from - overlap, it.to + overlap)).join(""),
+  }
+}

@@ -1,0 +1,28 @@
+import ../picture/patch { Patch }
+
+pub view Braids(patches: [Patch]) {
+  <g class="ground-shadow">
+    for index, patch in patches key index { <path d={patch.silhouette}/> }
+  </g>
+  for index, patch in patches key index {
+    <g class="patch">
+      <path class="halo" d={patch.silhouette}/>
+      for paths in patch.lower key paths.leash {
+        <g class="strand leash-{paths.leash.name}">
+          <path class="outline" d={paths.outline}/>
+          <path class="color" d={paths.color}/>
+        </g>
+      }
+      for paths in patch.upper key paths.leash {
+        <path class="cast" d={paths.outline}/>
+      }
+      for paths in patch.upper key paths.leash {
+        <g class="strand leash-{paths.leash.name}">
+          <path class="outline" d={paths.outline}/>
+          <path class="color" d={paths.color}/>
+          <path class="sheen" d={paths.outline}/>
+        </g>
+      }
+    </g>
+  }
+}
