@@ -19,3 +19,27 @@
 .color { stroke: var(--leash); stroke-width: 7.6 }
 .cast { stroke: #1c1008; stroke-opacity: 0.2; stroke-width: 14 }
 .sheen { stroke: #fff; stroke-opacity: 0.35; stroke-width: 2; stroke-linecap: round }
+
+.figure { --ink: #33241c; stroke: var(--ink); stroke-width: 1.7; stroke-linejoin: round; stroke-linecap: round }
+.figure .flat { stroke: none }
+.figure .line { fill: none }
+.figure .shade { fill: #4a3a1c; opacity: 0.14; stroke: none }
+.figure .eyes { stroke-width: 5.8 }
+.figure .glints { stroke: #fff; stroke-width: 1.9 }
+.figure .nose { fill: var(--ink) }
+.figure .mouth { stroke-width: 1.4 }
+.figure .tongue { fill: #f77f8e; stroke-width: 1.3 }
+.figure .inner-ear { fill: #f0b1a4; stroke: none }
+.figure .spots { stroke: #3b3438; stroke-width: 4.6 }
+.figure .bandana { fill: var(--leash) }
+
+.walker .skin { fill: #c98c62 }
+.walker .blush { fill: #e0695a; opacity: 0.5; stroke: none }
+.walker .hair { fill: #45302a }
+.walker .coat { fill: #f2b632 }
+.walker .hat { fill: #2f7f86 }
+.walker .bobble { fill: #fff8ea }
+.walker .scarf, .walker .boot { fill: #d2503c }
+.walker .limb-outline { fill: none; stroke-width: 20.4 }
+.walker .sleeve { fill: none; stroke: #f2b632; stroke-width: 17 }
+.walker .trousers { fill: none; stroke: #3c4c6e; stroke-width: 17 }
