@@ -4,13 +4,13 @@
 import ./network { Network }
 
 // A span as an arrow between two places. The hand is place 0.
-data Arrow { from: Int, to: Int }
+data Arrow { from: Int, to: Int, is_joining: Bool }
 
 // The cheapest way that's known to a place, and the span by which it arrives.
 data Way { cost: Int, span: Int, is_backward: Bool }
 
-// Returns each span's count of strands. As few as possible are 0, and the rest are as even as they
-// can be.
+// Returns each span's count of strands. As few as possible are 0, and the two sides of each join
+// are as even as they can be.
 pub fn route_dogs(network: Network) -> List<Int> {
   arrows = arrows_of(network)
   var counts = List.filled(arrows.size, 0)
@@ -39,7 +39,11 @@ fn arrows_of(network: Network) -> List<Arrow> {
 
   List.filled_by(endings.size, span => {
     feeder = endings.find_where(ending => ending.leads_to(span))
-    Arrow { from: feeder.map(it => ends[it]) else 0, to: ends[span] }
+    Arrow {
+      from: feeder.map(it => ends[it]) else 0,
+      to: ends[span],
+      is_joining: endings[span] is :join(_, _),
+    }
   })
 }
 
@@ -51,12 +55,12 @@ fn cheapest_ways(arrows: [Arrow], counts: [Int]) -> List<Way?> {
     before = copy ways
     for span, arrow in arrows {
       if ways[arrow.from]?.cost is some(cost) {
-        way = Way { cost: cost + price(counts[span] + 1), span, is_backward: false }
+        way = Way { cost: cost + price(arrow, counts[span] + 1), span, is_backward: false }
         keep_cheaper(edit ways[arrow.to], way)
       }
 
       if counts[span] > 0 and ways[arrow.to]?.cost is some(cost) {
-        way = Way { cost: cost - price(counts[span]), span, is_backward: true }
+        way = Way { cost: cost - price(arrow, counts[span]), span, is_backward: true }
         keep_cheaper(edit ways[arrow.from], way)
       }
     }
@@ -70,7 +74,9 @@ fn keep_cheaper(edit known: Way?, found: Way) {
 }
 
 // What a span's nth strand costs. The first earns a reward that outweighs everything else, so no
-// span stays empty if that can be helped. Each later one costs more, which evens out the rest.
-fn price(nth: Int) -> Int {
-  if nth == 1 { -1_000_000_000 } else { nth }
+// span stays empty if that can be helped. Into a join, each later one costs more, which evens out
+// the two sides.
+fn price(arrow: Arrow, nth: Int) -> Int {
+  if nth == 1 { return -1_000_000_000 }
+  if arrow.is_joining { 2 * nth - 1 } else { 0 }
 }

@@ -34,13 +34,29 @@ fn all_sharings(endings: [Ending], counts: [Int], span: Int) -> List<List<Int>> 
   })
 }
 
-fn unevenness(counts: [Int]) -> Int { counts.sum(count => count * count) }
+fn unevenness(network: Network, counts: [Int]) -> Int {
+  var total = 0
+  for span, ending in network.endings {
+    if ending is :join(_, _) { total += counts[span] * counts[span] }
+  }
+
+  total
+}
+
+fn is_shared_as_the_slow_way_would(network: Network) -> Bool {
+  size = network.endings.size
+  sharings = all_sharings(network.endings, List.filled(size, 0), size - 1)
+  best = sharings.map(counts => unevenness(network, counts)).min()
+  share(network).map(shares => unevenness(network, shares.counts)) == best
+}
 
 test "a network is refused only if no sharing serves it, and otherwise gets the most even one" (
   steps: List<Growth>,
 ) {
-  network = grown(steps[..min(steps.size, 16)])
-  size = network.endings.size
-  best = all_sharings(network.endings, List.filled(size, 0), size - 1).map(unevenness).min()
-  expect share(network).map(shares => unevenness(shares.counts)) == best
+  expect is_shared_as_the_slow_way_would(grown(steps[..min(steps.size, 16)]))
+}
+
+test "seven dogs beyond two joins in a row are shared evenly" {
+  loops: List<Growth> = [:fork(0), :fork(0), :join(0, 0), :join(0, 0)]
+  expect is_shared_as_the_slow_way_would(grown(loops + List.filled(6, Growth.fork(0))))
 }
