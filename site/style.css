@@ -3,4 +3,69 @@
 
 @palette { color: #c8452f; gray: warm }
 
-body { background: #f4eedd }
+:root {
+  --font-heading: "Iowan Old Style", "Palatino Linotype", Palatino, Georgia, serif;
+  --radius: 12px;
+}
+
+main {
+  display: grid;
+  grid-template: auto minmax(0, 1fr) auto / minmax(0, 1fr);
+  height: 100dvh;
+  background: #fffaf0;
+  color: #33241c;
+}
+
+main > header {
+  display: flex;
+  align-items: center;
+  justify-content: space-between;
+  gap: 0.5rem;
+  padding: 0.55rem 1.25rem;
+}
+
+h1 { margin: 0; font-size: 1.55rem; font-style: italic; white-space: nowrap }
+
+main > footer { display: grid; justify-items: center; gap: 0.25rem; padding: 0.5rem 1rem 0.6rem }
+
+[role="status"] { margin: 0; text-align: center; text-wrap: balance }
+[role="status"].refused { color: #b3261e; font-weight: 600 }
+
+/* The pointer is measured against this element, so its rules are shadows and not borders. */
+.stage {
+  width: 100%;
+  height: 100%;
+  background: #f1eedb;
+  box-shadow: 0 0 0 1px #e0d8bf;
+  cursor: crosshair;
+  touch-action: none;
+  user-select: none;
+  -webkit-user-select: none;
+}
+
+.ink {
+  fill: none;
+  stroke: var(--leash, #8b7c66);
+  stroke-width: 24;
+  stroke-linecap: round;
+  stroke-linejoin: round;
+  opacity: 0.6;
+}
+
+.ink.leash-white { stroke: #fff; opacity: 0.95 }
+.ink.linking { stroke: #2f7f86 }
+.ink.refused { stroke: #8b7c66; stroke-width: 12; stroke-dasharray: 0 22 }
+
+.tag rect { fill: #33241c }
+.tag.refused rect { fill: #b3261e }
+.tag text { fill: #fff; font-size: 17px; font-weight: 600; text-anchor: middle }
+
+.invitation { fill: none; stroke: #c8452f; stroke-width: 5; stroke-linecap: round; stroke-linejoin: round }
+.invitation .dots { stroke-dasharray: 0 15; stroke-width: 7 }
+.invitation text { fill: #c8452f; stroke: none; font: italic 600 32px var(--font-heading) }
+.invitation circle { animation: beckon 1.6s ease-out infinite }
+
+@keyframes beckon {
+  from { transform: scale(0.7) }
+  to { transform: scale(1.7); opacity: 0 }
+}

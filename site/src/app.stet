@@ -1,11 +1,22 @@
-import ./doodle/layout { Layout }
-import ./doodle/sample { sample }
-import ./views/scene { Scene }
-
-live layout = Layout.of(sample(:wide))
+// Braids That Branch: the page's frame. README.md says where the rest is.
+import ./state/pen
+import ./state/studio
+import ./views/stage { Stage }
+import ./words
 
 view Page() {
-  <main>
-    <svg viewBox="0 0 1280 700" role="img" aria-label="The park"><Scene layout={@layout}/></svg>
+  <main class="light" on.keydown.escape={pen.cancel()}>
+    <header>
+      <h1>"Braids That Branch"</h1>
+      <button class="primary" on.click={studio.start_over()}>"Start over"</button>
+    </header>
+    <Stage/>
+    <footer><Status/></footer>
   </main>
+}
+
+view Status() {
+  <p role="status" class.refused={studio.notice?.is_refusal == true}>
+    if studio.notice is some(notice) { {notice.text} } else { {words.hint(studio.doodle)} }
+  </p>
 }

@@ -1,6 +1,7 @@
 // What has been drawn. Every Doodle has enough strands for all its branches, so a change that would
 // leave one without is refused.
 import ../geometry/line { Line }
+import ../geometry/point { Point }
 import ../rules/leash { Leash }
 import ../rules/network { Ending, Network }
 import ../rules/sharing { Shares, share }
@@ -35,6 +36,7 @@ pub fn Doodle.with_trunk(sheet: Sheet, line: Line) -> Doodle {
 pub fn Doodle.is_blank(self) -> Bool { @lines.is_empty() }
 pub fn Doodle.endings(self) -> [Ending] { @shares.network.endings }
 pub fn Doodle.span_of(self, leash: Leash) -> Int? { Int(try @endings().find(:dog(leash))) }
+pub fn Doodle.end_of(self, leash: Leash) -> Point? { @lines[try @span_of(leash)].end().at }
 pub fn Doodle.dogs(self) -> List<Leash> { Leash.all.filter(leash => @endings().has(:dog(leash))) }
 
 pub fn Doodle.draft(self) -> Draft {

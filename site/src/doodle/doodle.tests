@@ -1,4 +1,4 @@
-import ../geometry/point { Point, Pose }
+import ../geometry/point { Pose }
 import ../rules/network { Side }
 
 // These tests are about how spans connect, so any line of the right length will do.

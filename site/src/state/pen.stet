@@ -1,0 +1,65 @@
+// The stroke that's being drawn.
+import ../doodle/doodle { Refusal }
+import ../doodle/stroke { Drawn, draw }
+import ../geometry/point { Point }
+import ./studio
+
+// A press that stays this close to where it began is a tap.
+const tap_radius = 14.0
+
+pub type Outcome = accepted(Drawn) | refused(Refusal)
+
+data Press { pointer: Int, points: List<Point>, is_stroke: Bool = false }
+
+var press: Press? = none
+
+// These are empty until the press has become a stroke.
+pub live points: List<Point> = if @press is some(press) and press.is_stroke {
+  press.points
+} else {
+  []
+}
+
+// What would happen if the pen were lifted now.
+pub live outcome: Outcome? = if @points.is_empty() { none } else { outcome_of(@points) }
+
+fn outcome_of(trail: [Point]) -> Outcome {
+  :accepted(draw(studio.layout, trail) catch refusal { return :refused(refusal) })
+}
+
+// A second finger is ignored while the first is down.
+pub fn put_down(pointer: Int, at: Point) {
+  if @press is none or @press?.pointer == pointer { @press = Press { pointer, points: [at] } }
+}
+
+pub fn move(pointer: Int, to: Point) {
+  if edit @press is some(press) and press.pointer == pointer {
+    press.points.push(to)
+    if to.distance_to(press.points[0]) > tap_radius { press.is_stroke = true }
+  }
+}
+
+pub fn lift(pointer: Int) {
+  if @press?.pointer != pointer { return }
+  result = copy @outcome
+  @press = none
+  match result {
+    some(:accepted(drawn)) => studio.accept(drawn)
+    some(:refused(refusal)) => studio.refuse(refusal)
+    none => {}
+  }
+}
+
+pub fn lose(pointer: Int) {
+  if @press?.pointer == pointer { cancel() }
+}
+
+pub fn cancel() { @press = none }
+
+// A button that's let go in another window is never reported.
+task cancel_on_blur {
+  loop {
+    await Window.wait_for(["blur"])
+    cancel()
+  }
+}

@@ -1,0 +1,34 @@
+// The doodle that's on the page, and the changes that can be made to it.
+import ../doodle/doodle { Doodle, Refusal }
+import ../doodle/layout { Layout }
+import ../doodle/sample { sample }
+import ../doodle/sheet { Sheet }
+import ../doodle/stroke { Drawn }
+import ../words
+
+pub data Notice { text: Text, is_refusal: Bool = false }
+
+pub var doodle = sample(sheet_for_window())
+pub live layout = Layout.of(@doodle)
+
+// What came of the last thing that was tried.
+pub var notice: Notice? = none
+
+fn sheet_for_window() -> Sheet {
+  (width, height) = Window.size()
+  if width < height { :tall } else { :wide }
+}
+
+pub fn accept(drawn: Drawn) {
+  @doodle = drawn.doodle
+  @notice = Notice { text: words.news(drawn.doodle, drawn.change) }
+}
+
+pub fn refuse(refusal: Refusal) {
+  @notice = Notice { text: words.reason(refusal), is_refusal: true }
+}
+
+pub fn start_over() {
+  @doodle = Doodle.blank(sheet_for_window())
+  @notice = none
+}

@@ -1,0 +1,51 @@
+// Helpers that use the page as a visitor would. Points are those of a wide sheet, 1280 by 700,
+// where the hand is at (170, 330).
+import test_tabs { BrowserTab, css, open_tab, role }
+
+import ./rules/leash { Leash }
+
+pub fn open_blank_page() -> BrowserTab {
+  tab = open_tab("/")
+  tab.click("Start over")
+  tab
+}
+
+// The red dog is at (1002, 330), with the blue one above it and the yellow one below.
+pub fn open_with_three_dogs() -> BrowserTab {
+  tab = open_blank_page()
+  draw_line(tab, [(170, 330), (1002, 330)])
+  tab
+}
+
+pub fn move_to(tab: BrowserTab, point: (Int, Int)) {
+  tab.point_at(css(".stage"), F64(point.0), F64(point.1))
+}
+
+// Leaves the pointer down.
+pub fn begin_line(tab: BrowserTab, corners: [(Int, Int)]) {
+  move_to(tab, corners[0])
+  tab.pointer_down()
+  for corner in corners[1..] { move_to(tab, corner) }
+}
+
+pub fn draw_line(tab: BrowserTab, corners: [(Int, Int)]) {
+  begin_line(tab, corners)
+  tab.pointer_up()
+}
+
+pub fn status(tab: BrowserTab) -> Text { tab.texts(css("footer [role=status]")).join("") }
+
+pub fn dogs_shown(tab: BrowserTab) -> List<Leash> {
+  Leash.all.filter(leash => tab.count(css(".dog-{leash.name}")) == 1)
+}
+
+pub fn is_dog_near(tab: BrowserTab, leash: Leash, point: (Int, Int)) -> Bool {
+  transform = tab.attribute(css(".dog-{leash.name}"), "transform") else return false
+  numbers = transform
+    .replace("translate(", "")
+    .replace(")", "")
+    .split(' ')
+    .list()
+    .filter_map(it => it.to_float())
+  (numbers[0] - F64(point.0)).hypot(numbers[1] - F64(point.1)) < 20.0
+}

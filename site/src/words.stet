@@ -1,0 +1,40 @@
+// The sentences that the page says about a doodle.
+import ./doodle/doodle { Doodle, Refusal }
+import ./doodle/stroke { Change }
+import ./picture/breed { breed_on }
+import ./rules/leash { Leash }
+import ./rules/plait { plait_for }
+
+pub fn hint(doodle: Doodle) -> Str {
+  if doodle.is_blank() { return "Start at the walker’s hand, and draw a line." }
+  "Draw out from a braid to add a dog, or from braid to braid to join them."
+}
+
+pub fn full_name(leash: Leash) -> Text { "{leash.dog} the {breed_on(leash).title}" }
+
+pub fn news(doodle: Doodle, change: Change) -> Text {
+  count = doodle.shares.counts[0]
+  match change {
+    :began => "Off they go! Now draw a branch from anywhere along it."
+    :branched(leash) => "{full_name(leash)} takes the {leash.name} leash. The walker now holds {count}, in a {plait_for(count).title}."
+    :linked => "The leashes part, and braid together again."
+    :led(leash) => "{leash.dog} trots on."
+  }
+}
+
+// The short form is shown beside the pen, before it's lifted.
+pub table short_reason(refusal: Refusal) -> Str {
+  :starts_nowhere   => "Not attached"
+  :too_short        => "Keep going"
+  :no_leash_left    => "No leash left"
+  :none_to_spare    => "No leash to spare"
+  :goes_in_a_circle => "Goes in a circle"
+}
+
+pub table reason(refusal: Refusal) -> Str {
+  :starts_nowhere   => "A line has to start at the hand, on a braid or at a dog."
+  :too_short        => "That line didn’t get far enough from where it started. Draw it further out."
+  :no_leash_left    => "All twelve leashes have a dog, so there’s none for that branch."
+  :none_to_spare    => "No leash can be spared for that branch. Add another dog beyond the place where it joins."
+  :goes_in_a_circle => "That branch would send a leash round in a circle."
+}
