@@ -21,8 +21,12 @@ const hand_clearance = 9
 // Returns the fork for a stroke that starts at a spot, and the part of the stroke that's left.
 pub fn fork_for(layout: Layout, start: Spot, points: [Point]) -> (Spot, List<Point>) {
   (exit, rest) = departure(layout, start, points)
-  turn = layout.spines[exit.span].poses[exit.index].bearing_of(rest[0])
-  (with_room(layout, exit, -steps_to_turn(turn.abs())), rest)
+  pose = layout.spines[exit.span].poses[exit.index]
+  turn = pose.bearing_of(rest[0]).abs()
+
+  // A branch that doubles back swings wide, and would snake if it hurried to get onto the stroke.
+  swing = turn_radius * (1.0 + 2.5 * max(turn - 1.2, 0.0))
+  (with_room(layout, exit, -steps_to_turn(turn)), beyond(rest, pose.at, swing))
 }
 
 // The same for the join of a stroke that ends at a spot.
@@ -43,9 +47,13 @@ fn departure(layout: Layout, start: Spot, points: [Point]) -> (Spot, List<Point>
   }
 
   if along == points.size { fail Refusal.too_short }
-  at = layout.spines[exit.span].poses[exit.index].at
-  clear = points[along..].find_where(point => point.distance_to(at) > turn_radius)
-  (exit, points[clear.map(it => along + it) else points.size - 1..].list())
+  (exit, beyond(points[along..], layout.spines[exit.span].poses[exit.index].at, turn_radius))
+}
+
+// Drops the points until one is outside a circle, but always keeps the last.
+fn beyond(points: [Point], center: Point, radius: F64) -> List<Point> {
+  first = points.find_where(point => point.distance_to(center) > radius) else points.size - 1
+  points[first..].list()
 }
 
 fn is_next_to(layout: Layout, one: Spot, other: Spot) -> Bool {

@@ -45,7 +45,9 @@ fn lane_width_at(span: Int, knot: Int, rows: Int) -> F64 {
     return 1.4 + (plaited_lane_width - 1.4) * opened * (1.5 - 0.5 * opened * opened)
   }
 
-  if knot == 0 or knot == rows { lane_width } else { plaited_lane_width }
+  // The change is gradual, or the strands would ripple between junctions that are close.
+  tightness = min(F64(min(knot, rows - knot)) / 4.0, 1.0)
+  lane_width + (plaited_lane_width - lane_width) * tightness * tightness
 }
 
 // The stretches where the cord is on top of its neighbors. It's still touching the last one that it

@@ -6,6 +6,7 @@ pub view Braids(patches: [Patch]) {
   </g>
   for index, patch in patches key index {
     <g class="patch">
+      <path class="halo wide" d={patch.silhouette}/>
       <path class="halo" d={patch.silhouette}/>
       for paths in patch.lower key paths.leash {
         <g class="strand leash-{paths.leash.name}">

@@ -4,14 +4,14 @@ import ../geometry/curve { coordinates }
 import ../geometry/point { Point }
 import ../rules/leash { leash_count }
 
-const feet = Point { x: -62.0, y: 150.0 }
+const feet = Point { x: -76.0, y: 150.0 }
 
 // Her body is drawn upright with her feet at the origin, and then tilted.
 const shoulder_height = 166.0
 
 pub view Walker(dogs: Int) {
   live lean = F64(dogs) / F64(leash_count) * 17.0
-  live stance = feet + Point { x: @lean * 1.9 }
+  live stance = feet + Point { x: @lean * 2.6 }
   live shoulder = @stance + Point.toward((-90.0 - @lean).to_radians()) * shoulder_height
   live arm =
     "M{coordinates(@shoulder)} Q{coordinates(@shoulder / 2.0 + Point { y: 26.0 - @lean })} -16 1"
@@ -19,8 +19,8 @@ pub view Walker(dogs: Int) {
   <g class="figure walker">
     <ellipse class="shade" cx={@stance.x - 6.0} cy={feet.y + 2.0} rx="50" ry="8"/>
     <g transform="translate({coordinates(@stance)})">
-      <Leg path="M{coordinates(hip(@lean))} Q{-6.0 - @lean} -46 -24 -24" x={-24.0}/>
-      <Leg path="M{coordinates(hip(@lean))} Q{14.0 - @lean} -52 14 -24" x={14.0}/>
+      <Leg path="M{coordinates(hip(@lean))} Q{-20.0 - @lean} -56 -24 -24" x={-24.0}/>
+      <Leg path="M{coordinates(hip(@lean))} Q{14.0 - @lean} -60 14 -24" x={14.0}/>
       <g transform="rotate({-@lean})"><Torso is_straining={dogs >= 10}/></g>
     </g>
     <path class="limb-outline" d={@arm}/>
