@@ -12,6 +12,11 @@
 .leash-wine { --leash: #a8245f }
 .leash-sky { --leash: #96d4ff }
 
+.lawn { fill: #eef0d8 }
+.tuft { fill: none; stroke: #c6d19f; stroke-width: 2; stroke-linecap: round }
+.petals { stroke: #fff; stroke-width: 4.6; stroke-linecap: round }
+.pollen { fill: #f3cd62 }
+
 .patch, .ground-shadow { fill: none; stroke-linejoin: round }
 .ground-shadow { stroke: #4a3a1c; opacity: 0.13; transform: translate(3px, 7px); stroke-width: 11; stroke-linecap: round }
 .halo { stroke: #33261a; stroke-opacity: 0.14; stroke-width: 15 }
@@ -44,3 +49,17 @@
 .walker .limb-outline { fill: none; stroke-width: 20.4 }
 .walker .sleeve { fill: none; stroke: #f2b632; stroke-width: 17 }
 .walker .trousers { fill: none; stroke: #3c4c6e; stroke-width: 17 }
+
+.shine { fill: none; stroke-linecap: round; stroke-linejoin: round }
+.glow { stroke: var(--leash); stroke-width: 14; opacity: 0.55; filter: blur(6px) }
+.beads { stroke: #fff; stroke-width: 3.6; stroke-dasharray: 0 13 }
+.leash-white .beads { stroke: #f0a500 }
+
+.dusk .lawn { fill: #232b3d }
+.dusk .grass { opacity: 0.13 }
+.dusk .strand:not(.lit) .color { stroke: color-mix(in srgb, var(--leash) 20%, #333b50) }
+.dusk .strand:not(.lit) .outline { stroke: #171c29 }
+.dusk .strand:not(.lit) .sheen { stroke-opacity: 0.06 }
+.dusk .strand.lit .color { stroke: color-mix(in srgb, var(--leash) 88%, #fff) }
+.dusk .dog:not(.lit), .dusk .person { filter: brightness(0.45) saturate(0.6) }
+.dusk .dog.lit { filter: drop-shadow(0 0 14px #fff3c488) }

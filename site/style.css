@@ -35,7 +35,6 @@ main > footer { display: grid; justify-items: center; gap: 0.25rem; padding: 0.5
 .stage {
   width: 100%;
   height: 100%;
-  background: #f1eedb;
   box-shadow: 0 0 0 1px #e0d8bf;
   cursor: crosshair;
   touch-action: none;
@@ -68,4 +67,31 @@ main > footer { display: grid; justify-items: center; gap: 0.25rem; padding: 0.5
 @keyframes beckon {
   from { transform: scale(0.7) }
   to { transform: scale(1.7); opacity: 0 }
+}
+
+.roster { display: flex; gap: 0.3rem }
+.roster > * { width: 3.1rem; height: 3.1rem; min-height: 0; padding: 0.15rem; border-radius: 50% }
+.roster svg { width: 100%; height: 100% }
+.roster button { background: color-mix(in srgb, var(--leash) 22%, #f3ecd9); transition: scale 0.15s }
+.roster button:hover { scale: 1.1 }
+.roster [aria-pressed="true"] { background: var(--leash); box-shadow: 0 0 0 2.5px #33241c }
+
+/* A spare leash hangs coiled in its place. */
+.roster .spare {
+  background: radial-gradient(closest-side, #0000 30%, var(--leash) 33% 52%, #0000 55%), #f3ecd9;
+  opacity: 0.75;
+}
+
+.lawn { transition: fill 0.35s }
+.grass { transition: opacity 0.35s }
+.beads { animation: run 0.5s linear infinite }
+.happy .tail { transform-origin: 15px 30px; animation: wag 0.16s ease-in-out infinite alternate }
+.head { transition: rotate 0.25s }
+.happy .head { rotate: -9deg }
+
+@keyframes run { to { stroke-dashoffset: -13 } }
+@keyframes wag { from { rotate: -14deg } to { rotate: 16deg } }
+
+@media (prefers-reduced-motion: reduce) {
+  .stage *, .roster * { animation: none !important; transition: none !important }
 }

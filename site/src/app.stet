@@ -1,22 +1,39 @@
 // Braids That Branch: the page's frame. README.md says where the rest is.
+import widgets/tooltips { Tooltips }
+
 import ./state/pen
+import ./state/spotlight
 import ./state/studio
+import ./views/roster { Roster }
 import ./views/stage { Stage }
 import ./words
 
 view Page() {
-  <main class="light" on.keydown.escape={pen.cancel()}>
+  <main
+    class="light"
+    on.keydown.escape={
+      pen.cancel()
+      spotlight.put_out()
+    }
+  >
     <header>
       <h1>"Braids That Branch"</h1>
       <button class="primary" on.click={studio.start_over()}>"Start over"</button>
     </header>
     <Stage/>
-    <footer><Status/></footer>
+    <footer><Status/><Roster/></footer>
+    <Tooltips/>
   </main>
 }
 
 view Status() {
   <p role="status" class.refused={studio.notice?.is_refusal == true}>
-    if studio.notice is some(notice) { {notice.text} } else { {words.hint(studio.doodle)} }
+    if studio.notice is some(notice) {
+      {notice.text}
+    } else if spotlight.chosen is some(leash) {
+      {words.trace(studio.layout.weave, leash)}
+    } else {
+      {words.hint(studio.doodle)}
+    }
   </p>
 }

@@ -49,3 +49,9 @@ pub fn is_dog_near(tab: BrowserTab, leash: Leash, point: (Int, Int)) -> Bool {
     .filter_map(it => it.to_float())
   (numbers[0] - F64(point.0)).hypot(numbers[1] - F64(point.1)) < 20.0
 }
+
+pub fn tap(tab: BrowserTab, point: (Int, Int)) { draw_line(tab, [point]) }
+
+pub fn leashes_lit(tab: BrowserTab) -> List<Leash> {
+  Leash.all.filter(leash => tab.count(css(".strand.lit.leash-{leash.name}")) > 0)
+}

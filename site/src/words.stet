@@ -2,15 +2,25 @@
 import ./doodle/doodle { Doodle, Refusal }
 import ./doodle/stroke { Change }
 import ./picture/breed { breed_on }
+import ./rules/journey { Journey, journey_of }
 import ./rules/leash { Leash }
 import ./rules/plait { plait_for }
+import ./rules/weave { Weave }
 
 pub fn hint(doodle: Doodle) -> Str {
   if doodle.is_blank() { return "Start at the walker’s hand, and draw a line." }
-  "Draw out from a braid to add a dog, or from braid to braid to join them."
+  "Draw out from a braid to add a dog, or from braid to braid to join them. Touch a dog to light its leash."
 }
 
 pub fn full_name(leash: Leash) -> Text { "{leash.dog} the {breed_on(leash).title}" }
+
+pub fn trace(weave: Weave, leash: Leash) -> Text {
+  Journey { forks, joins, overs, unders } = journey_of(weave, leash)
+  if forks == 0 { return "{full_name(leash)} has the walker all to itself." }
+  "{full_name(leash)} is on the {leash.name} leash. It passes {forks.with_noun("fork", "forks")}"
+    + (if joins == 0 { "" } else { " and {joins.with_noun("join", "joins")}" })
+    + ", and is plaited over {overs.with_noun("time", "times")} and under {unders}."
+}
 
 pub fn news(doodle: Doodle, change: Change) -> Text {
   count = doodle.shares.counts[0]

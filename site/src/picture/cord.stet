@@ -1,4 +1,5 @@
 // A cord is one leash's way through one span, as a curve on the page.
+import ../doodle/draft { Spot }
 import ../doodle/layout { Layout, lane_width, loose_rows_before }
 import ../geometry/curve { Curve }
 import ../geometry/point { Point }
@@ -67,4 +68,37 @@ pub fn Cord.raised(self) -> List<Stretch> {
   }
 
   stretches
+}
+
+// One SVG path for a leash, all the way from the hand to its dog.
+pub fn whole_leash(layout: Layout, leash: Leash) -> Text {
+  parts = layout.weave.route_of(leash).map(span => {
+    curve = cord_of(layout, span, leash).curve
+    curve.path(0.0, curve.end_place())
+  })
+
+  // Each part begins with a move, and all but the first of those become lines of no length.
+  "M" + parts.map(part => Text(part.strip_prefix("M") else part)).join("L")
+}
+
+// The leash that's seen at a point of a span.
+pub fn leash_at(layout: Layout, spot: Spot, point: Point) -> Leash? {
+  share = F64(spot.index) / F64(layout.spines[spot.span].steps())
+  cord = try cords_of(layout, spot.span).min_by(it => it.remoteness(share, point))
+  cord.leash
+}
+
+// How far a point is from the part of the cord near a share of the way along. A cord that's on top
+// at that point counts as nearer than any other.
+fn Cord.remoteness(self, share: F64, point: Point) -> F64 {
+  raised = @raised()
+  var least = F64.infinity()
+  for tenths in -15..=15 {
+    place = (share * @curve.end_place() + F64(tenths) / 10.0).clamp(0.0, @curve.end_place())
+    distance = @curve.point_at(place).distance_to(point)
+    is_on_top = distance < lane_width / 2.0 and raised.any(it => it.from <= place <= it.to)
+    least = min(least, if is_on_top { distance - lane_width / 2.0 } else { distance })
+  }
+
+  least
 }

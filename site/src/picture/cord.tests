@@ -1,4 +1,5 @@
-import ../doodle/strokes { Scribble, scribbled }
+import ../doodle/strokes { Scribble, scribbled, three_dogs }
+import ../doodle/touch { braid_at }
 
 // Where two straight segments cross, as a share of the way along each.
 fn meeting(a: Point, b: Point, c: Point, d: Point) -> (F64, F64)? {
@@ -60,5 +61,17 @@ test "each leash is drawn without a gap, from the hand to its dog" (scribbles: [
     }
 
     expect at.distance_to(layout.place_of(leash) else Point {}) < 0.001
+  }
+}
+
+test "a touch on a crossing finds the leash that's on top" {
+  layout = Layout.of(three_dogs())
+  for cord in cords_of(layout, 0) {
+    for row, here in cord.levels {
+      if here != :over { continue }
+      point = cord.curve.point_at(F64(row) + 0.5)
+      spot = braid_at(layout, point) else panic("the point is on the trunk")
+      expect leash_at(layout, spot, point) == cord.leash
+    }
   }
 }

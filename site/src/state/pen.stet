@@ -1,7 +1,11 @@
 // The stroke that's being drawn.
 import ../doodle/doodle { Refusal }
 import ../doodle/stroke { Drawn, draw }
+import ../doodle/touch { braid_at, dog_at }
 import ../geometry/point { Point }
+import ../picture/cord { leash_at }
+import ../rules/leash { Leash }
+import ./spotlight
 import ./studio
 
 // A press that stays this close to where it began is a tap.
@@ -37,17 +41,30 @@ pub fn move(pointer: Int, to: Point) {
     press.points.push(to)
     if to.distance_to(press.points[0]) > tap_radius { press.is_stroke = true }
   }
+
+  if @press is none {
+    spotlight.hover(dog_at(studio.layout, to))
+  } else if @press?.is_stroke == true {
+    spotlight.put_out()
+  }
 }
 
 pub fn lift(pointer: Int) {
   if @press?.pointer != pointer { return }
+  start = @press?.points.first() else return
   result = copy @outcome
   @press = none
   match result {
     some(:accepted(drawn)) => studio.accept(drawn)
     some(:refused(refusal)) => studio.refuse(refusal)
-    none => {}
+    none => spotlight.touch(leash_touched(start))
   }
+}
+
+// A tap on a dog picks its leash, and a tap on a braid picks the strand that's there.
+fn leash_touched(point: Point) -> Leash? {
+  if dog_at(studio.layout, point) is some(leash) { return leash }
+  leash_at(studio.layout, try braid_at(studio.layout, point), point)
 }
 
 pub fn lose(pointer: Int) {

@@ -28,6 +28,8 @@ pub fn refuse(refusal: Refusal) {
   @notice = Notice { text: words.reason(refusal), is_refusal: true }
 }
 
+pub fn dismiss_notice() { @notice = none }
+
 pub fn start_over() {
   @doodle = Doodle.blank(sheet_for_window())
   @notice = none

@@ -1,6 +1,7 @@
 import ../picture/patch { Patch }
+import ../rules/leash { Leash }
 
-pub view Braids(patches: [Patch]) {
+pub view Braids(patches: [Patch], lit: Leash?) {
   <g class="ground-shadow">
     for index, patch in patches key index { <path d={patch.silhouette}/> }
   </g>
@@ -9,7 +10,7 @@ pub view Braids(patches: [Patch]) {
       <path class="halo wide" d={patch.silhouette}/>
       <path class="halo" d={patch.silhouette}/>
       for paths in patch.lower key paths.leash {
-        <g class="strand leash-{paths.leash.name}">
+        <g class="strand leash-{paths.leash.name}" class.lit={lit == paths.leash}>
           <path class="outline" d={paths.outline}/>
           <path class="color" d={paths.color}/>
         </g>
@@ -18,7 +19,7 @@ pub view Braids(patches: [Patch]) {
         <path class="cast" d={paths.outline}/>
       }
       for paths in patch.upper key paths.leash {
-        <g class="strand leash-{paths.leash.name}">
+        <g class="strand leash-{paths.leash.name}" class.lit={lit == paths.leash}>
           <path class="outline" d={paths.outline}/>
           <path class="color" d={paths.color}/>
           <path class="sheen" d={paths.outline}/>

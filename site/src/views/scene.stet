@@ -1,25 +1,58 @@
 // Everything that's in the picture.
 import ../doodle/layout { Layout }
 import ../geometry/curve { coordinates }
+import ../picture/cord { whole_leash }
 import ../picture/patch { patches_of }
+import ../rules/leash { Leash }
 import ./braids { Braids }
 import ./dog { Dog }
 import ./walker { Hand, Walker }
 
-pub view Scene(layout: Layout) {
+// At dusk, everything but the lit leash and its dog is in the dark.
+pub view Scene(layout: Layout, lit: Leash?, is_dusk: Bool) {
   live patches = patches_of(layout)
+  live lit_path = lit.map(leash => whole_leash(layout, leash))
   live at_hand = "translate({coordinates(layout.doodle.sheet.hand)})"
 
   // A dog that's lower on the page is nearer, so it's drawn later.
   live dogs = layout.doodle.dogs().sorted_by(leash => layout.place_of(leash)?.y else 0.0)
 
-  <g transform={@at_hand}><Walker dogs={@dogs.size}/></g>
-  <Braids patches={@patches}/>
-  <g class="hand" transform={@at_hand}><Hand/></g>
-  for leash in @dogs {
-    place = layout.place_of(leash) else continue
-    <g class="dog dog-{leash.name}" transform="translate({coordinates(place)})">
-      <Dog leash={leash}/>
-    </g>
-  }
+  <g class="scene" class.dusk={is_dusk}>
+    <Lawn/>
+    <g class="person" transform={@at_hand}><Walker dogs={@dogs.size}/></g>
+    <Braids patches={@patches} lit={lit}/>
+    if lit is some(leash) {
+      <g class="shine leash-{leash.name}" key={leash}>
+        <path class="glow" d={@lit_path}/>
+        <path class="beads" d={@lit_path}/>
+      </g>
+    }
+    <g class="hand" transform={@at_hand}><Hand/></g>
+    for leash in @dogs {
+      place = layout.place_of(leash) else continue
+      <g
+        class="dog dog-{leash.name}"
+        class.lit={lit == leash}
+        transform="translate({coordinates(place)})"
+      >
+        <Dog leash={leash} is_happy={lit == leash}/>
+      </g>
+    }
+  </g>
+}
+
+// The lawn is far larger than any window.
+view Lawn() {
+  <pattern id="grass" width="430" height="370" patternUnits="userSpaceOnUse">
+    for (x, y) in [(40, 50), (250, 30), (150, 160), (370, 140), (60, 280), (290, 260), (200, 345)]
+        key x {
+      <path class="tuft" d="M{x} {y} l-4 -8 m7 8 v-11 m3 11 l5 -8"/>
+    }
+    for (x, y) in [(320, 70), (100, 215), (390, 325)] key x {
+      <path class="petals" d="M{x} {y} m0 -4 h0 m3.8 2.8 h0 m-1.4 4.4 h0 m-4.8 0 h0 m-1.4 -4.4 h0"/>
+      <circle class="pollen" cx={x} cy={y} r="2"/>
+    }
+  </pattern>
+  <rect class="lawn" x="-20000" y="-20000" width="40000" height="40000"/>
+  <rect class="grass" x="-20000" y="-20000" width="40000" height="40000" fill="url(#grass)"/>
 }

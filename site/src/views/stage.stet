@@ -3,6 +3,7 @@ import ../geometry/curve { coordinates }
 import ../geometry/point { Point }
 import ../picture/frame { Frame }
 import ../state/pen
+import ../state/spotlight
 import ../state/studio
 import ./ink { Ink }
 import ./scene { Scene }
@@ -22,9 +23,10 @@ pub view Stage() {
     on.pointerdown={if event.button == 0 { pen.put_down(event.id, point_of(event)) }}
     on.pointermove={pen.move(event.id, point_of(event))}
     on.pointerup={pen.lift(event.id)}
+    on.pointerleave={spotlight.hover(none)}
     on.pointercancel={pen.lose(event.id)}
   >
-    <Scene layout={studio.layout}/>
+    <Scene layout={studio.layout} lit={spotlight.lit} is_dusk={spotlight.chosen is not none}/>
     if pen.outcome is some(outcome) {
       <Ink points={pen.points} outcome={outcome}/>
     } else if studio.doodle.is_blank() {
