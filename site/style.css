@@ -26,6 +26,9 @@ main > header {
 
 h1 { margin: 0; font-size: 1.55rem; font-style: italic; white-space: nowrap }
 
+.toolbar { display: flex; align-items: center; gap: 0.3rem }
+.toolbar .icon .label { display: none }
+
 main > footer { display: grid; justify-items: center; gap: 0.25rem; padding: 0.5rem 1rem 0.6rem }
 
 [role="status"] { margin: 0; text-align: center; text-wrap: balance }

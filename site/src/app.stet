@@ -1,24 +1,19 @@
 // Braids That Branch: the page's frame. README.md says where the rest is.
 import widgets/tooltips { Tooltips }
 
-import ./state/pen
+import ./state/commands
 import ./state/spotlight
 import ./state/studio
 import ./views/roster { Roster }
 import ./views/stage { Stage }
+import ./views/toolbar { Toolbar }
 import ./words
 
 view Page() {
-  <main
-    class="light"
-    on.keydown.escape={
-      pen.cancel()
-      spotlight.put_out()
-    }
-  >
+  <main class="light" on.keydown={commands.press_key(event)}>
     <header>
       <h1>"Braids That Branch"</h1>
-      <button class="primary" on.click={studio.start_over()}>"Start over"</button>
+      <Toolbar/>
     </header>
     <Stage/>
     <footer><Status/><Roster/></footer>

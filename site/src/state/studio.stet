@@ -1,4 +1,6 @@
 // The doodle that's on the page, and the changes that can be made to it.
+import extra/undo { History }
+
 import ../doodle/doodle { Doodle, Refusal }
 import ../doodle/layout { Layout }
 import ../doodle/sample { sample }
@@ -10,6 +12,7 @@ pub data Notice { text: Text, is_refusal: Bool = false }
 
 pub var doodle = sample(sheet_for_window())
 pub live layout = Layout.of(@doodle)
+pub var history = History<Doodle>.new(max_steps: 200)
 
 // What came of the last thing that was tried.
 pub var notice: Notice? = none
@@ -19,8 +22,24 @@ fn sheet_for_window() -> Sheet {
   if width < height { :tall } else { :wide }
 }
 
+fn change_to(changed: Doodle) {
+  @history.record(@doodle)
+  @doodle = changed
+  @notice = none
+}
+
+pub fn undo() {
+  @history.undo(edit @doodle)
+  @notice = none
+}
+
+pub fn redo() {
+  @history.redo(edit @doodle)
+  @notice = none
+}
+
 pub fn accept(drawn: Drawn) {
-  @doodle = drawn.doodle
+  change_to(drawn.doodle)
   @notice = Notice { text: words.news(drawn.doodle, drawn.change) }
 }
 
@@ -30,7 +49,4 @@ pub fn refuse(refusal: Refusal) {
 
 pub fn dismiss_notice() { @notice = none }
 
-pub fn start_over() {
-  @doodle = Doodle.blank(sheet_for_window())
-  @notice = none
-}
+pub fn start_over() { change_to(Doodle.blank(sheet_for_window())) }

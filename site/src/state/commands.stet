@@ -1,0 +1,43 @@
+// What the toolbar and the keyboard can do.
+import widgets/shortcuts { Keys }
+
+import ./pen
+import ./spotlight
+import ./studio
+
+pub table Command | label: Str   | keys: Keys {
+  undo            | "Undo"       | "mod+z"
+  redo            | "Redo"       | "mod+shift+z"
+  start_over      | "Start over" | ""
+}
+
+pub fn is_available(command: Command) -> Bool {
+  match command {
+    :undo => studio.history.can_undo()
+    :redo => studio.history.can_redo()
+    :start_over => not studio.doodle.is_blank()
+  }
+}
+
+pub fn run(command: Command) {
+  if not is_available(command) { return }
+  pen.cancel()
+  spotlight.put_out()
+  match command {
+    :undo => studio.undo()
+    :redo => studio.redo()
+    :start_over => studio.start_over()
+  }
+}
+
+var listener = shortcuts.Listener()
+
+pub fn press_key(event: KeyEvent) {
+  if event.key == "Escape" {
+    pen.cancel()
+    spotlight.put_out()
+  }
+
+  offered = Command.all.map(id => shortcuts.Command { id, label: id.label, keys: id.keys })
+  if @listener.press(event, offered) is some(command) { run(command) }
+}

@@ -1,0 +1,24 @@
+import icons { Icon }
+
+import ../state/commands { Command }
+
+pub view Toolbar() {
+  <div class="toolbar">
+    <Tool command={:undo} class="ghost icon"><Icon name={icons.undo_2}/></Tool>
+    <Tool command={:redo} class="ghost icon"><Icon name={icons.redo_2}/></Tool>
+    <Tool command={:start_over} class="primary"><Icon name={icons.pencil_line}/></Tool>
+  </div>
+}
+
+view Tool(command: Command, children: view(), ...button) {
+  <button
+    aria-label={command.label}
+    data-tip={command.label}
+    disabled={not commands.is_available(command)}
+    on.click={commands.run(command)}
+    ...
+  >
+    children()
+    <span class="label">{command.label}</span>
+  </button>
+}
