@@ -1,11 +1,14 @@
-// A doodle that's in the middle of being changed. Its spans are in no particular order, and it
-// keeps no rules until `Doodle.of` has accepted it.
+// A doodle that's being changed, or that has been saved. Its spans are in no particular order, and
+// it keeps no rules until `Doodle.of` has accepted it.
+import json { Json }
+
 import ../geometry/line { Line }
 import ../rules/leash { Leash }
 import ../rules/network { Ending, Side }
 import ./sheet { Sheet }
 
 pub data Span { line: Line, ending: Ending }
+pub Span is Json
 
 // A place on one of the spans' lines.
 pub data Spot { span: Int, index: Int }
@@ -15,6 +18,7 @@ pub data Anchor { spot: Spot, side: Side }
 
 // The trunk is always the first span.
 pub data Draft { sheet: Sheet, spans: List<Span> = [] }
+pub Draft is Json
 
 fn Draft.add(edit self, take span: Span) -> Int {
   @spans.push(span)

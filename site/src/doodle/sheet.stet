@@ -1,3 +1,5 @@
+import json { Json }
+
 import ../geometry/point { Point, Pose, turn_between }
 
 // The shape of the page that a doodle was begun on. Its top left corner is at the origin.
@@ -5,6 +7,8 @@ pub table Sheet | width: F64 | height: F64 | hand: Point {
   wide          | 1280.0     | 700.0       | Point { x: 170.0, y: 330.0 }
   tall          | 640.0      | 1040.0      | Point { x: 165.0, y: 125.0 }
 }
+
+pub Sheet is Json
 
 pub fn Sheet.middle(self) -> Point { Point { x: @width / 2.0, y: @height / 2.0 } }
 

@@ -1,3 +1,5 @@
+import json { Json }
+
 import ./point { Point, Pose, turn_between }
 
 // About how far apart a line's poses are.
@@ -5,6 +7,7 @@ pub const step = 8.0
 
 // A smooth line that has a direction. A place on it is the index of one of its poses.
 pub data Line { poses: List<Pose> } where poses.size >= 2
+pub Line is Json
 
 pub fn Line.steps(self) -> Int { @poses.size - 1 }
 pub fn Line.length(self) -> F64 { F64(@steps()) * step }

@@ -1,8 +1,10 @@
+import json { Json }
 import math { pi }
 
 // A position or an offset on the page. Since y points down, a positive angle turns to the right.
 pub data Point { x: F64 = 0.0, y: F64 = 0.0 }
 pub Point is vector
+pub Point is Json
 
 pub fn Point.toward(angle: F64) -> Point { Point { x: angle.cos(), y: angle.sin() } }
 pub fn Point.length(self) -> F64 { (@x * @x + @y * @y).sqrt() }
@@ -15,6 +17,7 @@ pub fn turn_between(from: F64, to: F64) -> F64 { (to - from + pi).floor_mod(2.0 
 
 // A position, and the way that someone who's there is facing.
 pub data Pose { at: Point, angle: F64 }
+pub Pose is Json
 
 pub fn Pose.ahead(self, distance: F64) -> Point { @at + Point.toward(@angle) * distance }
 

@@ -1,3 +1,5 @@
+import json { Json }
+
 // The walker owns twelve leashes. Each has a color of its own, and always goes to the same dog.
 pub table Leash | dog: Str {
   red           | "Biscuit"
@@ -13,6 +15,8 @@ pub table Leash | dog: Str {
   wine          | "Snowy"
   sky           | "Maple"
 }
+
+pub Leash is Json
 
 pub const leash_count = 12
 

@@ -1,9 +1,12 @@
 // How a doodle is connected, with no geometry. A span is a stretch of braid that has no junction
 // inside it. Spans are numbered from the trunk, which is 0, and only lead to higher numbers.
+import json { Json }
+
 import ./leash { Leash }
 
 // A side is as seen by someone who walks from the hand toward the dogs.
 pub type Side = left | right
+pub Side is Json
 
 pub fn Side.opposite(self) -> Side {
   if self == :left { :right } else { :left }
@@ -11,6 +14,7 @@ pub fn Side.opposite(self) -> Side {
 
 // What a span comes to. At a join, two spans arrive side by side and go on as one.
 pub type Ending = dog(leash: Leash) | fork(left: Int, right: Int) | join(into: Int, side: Side)
+pub Ending is Json
 
 pub fn Ending.leads_to(self, span: Int) -> Bool {
   match self {

@@ -1,8 +1,11 @@
 // The doodle that's on the page, and the changes that can be made to it.
+import storage
 import extra/undo { History }
 
 import ../doodle/doodle { Doodle, Refusal }
+import ../doodle/draft { Draft }
 import ../doodle/layout { Layout }
+import ../doodle/restoring { restore }
 import ../doodle/sample { sample }
 import ../doodle/sheet { Sheet }
 import ../doodle/stroke { Drawn }
@@ -10,7 +13,9 @@ import ../words
 
 pub data Notice { text: Text, is_refusal: Bool = false }
 
-pub var doodle = sample(sheet_for_window())
+live saved = storage.slot<Draft?>("doodle", none, on.outside_change: follow_other_tab())
+
+pub var doodle = saved_doodle()
 pub live layout = Layout.of(@doodle)
 pub var history = History<Doodle>.new(max_steps: 200)
 
@@ -22,20 +27,41 @@ fn sheet_for_window() -> Sheet {
   if width < height { :tall } else { :wide }
 }
 
+// A blank page takes the shape of the window that it's opened in.
+fn saved_doodle() -> Doodle {
+  if @saved.value is some(draft) and restore(draft) is some(found) {
+    return if found.is_blank() { Doodle.blank(sheet_for_window()) } else { found }
+  }
+
+  sample(sheet_for_window())
+}
+
+// The history is forgotten, or Undo would erase the other tab's work.
+fn follow_other_tab() {
+  @doodle = saved_doodle()
+  @history.clear()
+  @notice = none
+}
+
+fn settle() {
+  @saved.set(@doodle.draft())
+  @notice = none
+}
+
 fn change_to(changed: Doodle) {
   @history.record(@doodle)
   @doodle = changed
-  @notice = none
+  settle()
 }
 
 pub fn undo() {
   @history.undo(edit @doodle)
-  @notice = none
+  settle()
 }
 
 pub fn redo() {
   @history.redo(edit @doodle)
-  @notice = none
+  settle()
 }
 
 pub fn accept(drawn: Drawn) {
