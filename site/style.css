@@ -34,8 +34,12 @@ main > footer { display: grid; justify-items: center; gap: 0.25rem; padding: 0.5
 [role="status"] { margin: 0; text-align: center; text-wrap: balance }
 [role="status"].refused { color: #b3261e; font-weight: 600 }
 
+.park { position: relative }
+.send-home { position: absolute; bottom: 0.8rem; left: 0.8rem }
+
 /* The pointer is measured against this element, so its rules are shadows and not borders. */
 .stage {
+  position: absolute;
   width: 100%;
   height: 100%;
   box-shadow: 0 0 0 1px #e0d8bf;

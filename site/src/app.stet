@@ -1,4 +1,5 @@
 // Braids That Branch: the page's frame. README.md says where the rest is.
+import icons { Icon }
 import widgets/tooltips { Tooltips }
 
 import ./state/commands
@@ -15,7 +16,14 @@ view Page() {
       <h1>"Braids That Branch"</h1>
       <Toolbar/>
     </header>
-    <Stage/>
+    <div class="park">
+      <Stage/>
+      if spotlight.chosen is some(leash) {
+        <button class="send-home" on.click={commands.run(:send_home)}>
+          <Icon name={icons.house}/>"Send {leash.dog} home"
+        </button>
+      }
+    </div>
     <footer><Status/><Roster/></footer>
     <Tooltips/>
   </main>

@@ -32,6 +32,11 @@ pub fn news(doodle: Doodle, change: Change) -> Text {
   }
 }
 
+pub fn farewell(leash: Leash, before: Doodle, after: Doodle) -> Text {
+  if after.join_count() == before.join_count() { return "{leash.dog} has gone home." }
+  "{leash.dog} has gone home, and a branch that needed the leash has been unpicked."
+}
+
 // The short form is shown beside the pen, before it's lifted.
 pub table short_reason(refusal: Refusal) -> Str {
   :starts_nowhere   => "Not attached"

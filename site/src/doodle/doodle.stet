@@ -39,6 +39,8 @@ pub fn Doodle.span_of(self, leash: Leash) -> Int? { Int(try @endings().find(:dog
 pub fn Doodle.end_of(self, leash: Leash) -> Point? { @lines[try @span_of(leash)].end().at }
 pub fn Doodle.dogs(self) -> List<Leash> { Leash.all.filter(leash => @endings().has(:dog(leash))) }
 
+pub fn Doodle.join_count(self) -> Int { @endings().count(ending => ending is :join(_, :left)) }
+
 pub fn Doodle.draft(self) -> Draft {
   Draft {
     sheet: @sheet,

@@ -53,6 +53,31 @@ pub fn Draft.link(edit self, from: Anchor, line: Line, to: Anchor) {
   @fork(from, Span { line, ending: :join(joined, to.side) })
 }
 
+// Takes out a span that starts at a fork, and mends the junctions at its ends. The spans that are
+// left are then in order.
+pub fn Draft.cut(edit self, span: Int) {
+  if copy @spans[span].ending is :join(into, side) {
+    partner = @spans.find_where(other => other.ending == :join(into, side.opposite()))
+    @absorb(partner else panic("a join has two sides"), into)
+  }
+
+  for stem in 0..@spans.size {
+    if copy @spans[stem].ending is :fork(left, right) and (span == left or span == right) {
+      @absorb(stem, if span == left { right } else { left })
+      break
+    }
+  }
+
+  @spans = @in_order()
+}
+
+fn Draft.absorb(edit self, span: Int, next: Int) {
+  @spans[span] = Span {
+    line: @spans[span].line.then(@spans[next].line),
+    ending: @spans[next].ending,
+  }
+}
+
 // Numbers the spans so that each leads only to later ones, and drops any that can't be reached.
 // If they go round in a circle there's no such order, and the result won't be a network.
 pub fn Draft.in_order(self) -> List<Span> {

@@ -51,5 +51,5 @@ pub fn sample(sheet: Sheet) -> Doodle {
 
 test "the sample has a loop, and leashes to spare" {
   doodle = sample(each(Sheet.wide, Sheet.tall))
-  expect doodle.dogs().size == 9 and doodle.endings().count(it => it is :join(_, _)) == 2
+  expect doodle.dogs().size == 9 and doodle.join_count() == 1
 }

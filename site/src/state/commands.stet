@@ -8,6 +8,7 @@ import ./studio
 pub table Command | label: Str   | keys: Keys {
   undo            | "Undo"       | "mod+z"
   redo            | "Redo"       | "mod+shift+z"
+  send_home       | "Send home"  | "delete"
   start_over      | "Start over" | ""
 }
 
@@ -15,17 +16,20 @@ pub fn is_available(command: Command) -> Bool {
   match command {
     :undo => studio.history.can_undo()
     :redo => studio.history.can_redo()
+    :send_home => spotlight.chosen is not none
     :start_over => not studio.doodle.is_blank()
   }
 }
 
 pub fn run(command: Command) {
   if not is_available(command) { return }
+  chosen = copy spotlight.chosen
   pen.cancel()
   spotlight.put_out()
   match command {
     :undo => studio.undo()
     :redo => studio.redo()
+    :send_home => if chosen is some(leash) { studio.send_home(leash) }
     :start_over => studio.start_over()
   }
 }

@@ -1,6 +1,6 @@
 import test_tabs { css, open_tab }
 
-import ../visitor { begin_line, dogs_shown, draw_line, leashes_lit, open_with_three_dogs }
+import ../visitor { begin_line, dogs_shown, draw_line, leashes_lit, open_with_three_dogs, status }
 
 with test_tabs
 
@@ -40,4 +40,27 @@ test "a dog that was lit when it went isn't lit when it comes back" {
   tab.click("Start over")
   tab.click("Undo")
   expect leashes_lit(tab) == []
+}
+
+test "a lit dog can be sent home, by its button or by Delete, and fetched back by Undo" {
+  tab = open_tab("/")
+  tab.press("delete")
+  expect dogs_shown(tab).size == 9 and not tab.is_visible("Send Juno home")
+  tab.click("Juno the husky")
+  if each(true, false) { tab.click("Send Juno home") } else { tab.press("delete") }
+  expect status(tab) == "Juno has gone home." and tab.count(css(".stage .leash-violet")) == 0
+  expect dogs_shown(tab).size == 8 and tab.count(css(".dusk")) == 0
+  tab.click("Undo")
+  expect dogs_shown(tab).has(:violet)
+}
+
+test "the page says so when a loop goes with the dog that it needed" {
+  tab = open_with_three_dogs()
+  draw_line(tab, [(300, 330), (380, 190), (620, 190), (700, 330)])
+  tab.click("Biscuit the beagle")
+  tab.click("Send Biscuit home")
+  expect status(tab) == "Biscuit has gone home."
+  tab.click("Frank the dachshund")
+  tab.click("Send Frank home")
+  expect status(tab) == "Frank has gone home, and a branch that needed the leash has been unpicked."
 }

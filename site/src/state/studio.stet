@@ -5,10 +5,12 @@ import extra/undo { History }
 import ../doodle/doodle { Doodle, Refusal }
 import ../doodle/draft { Draft }
 import ../doodle/layout { Layout }
+import ../doodle/pruning { without }
 import ../doodle/restoring { restore }
 import ../doodle/sample { sample }
 import ../doodle/sheet { Sheet }
 import ../doodle/stroke { Drawn }
+import ../rules/leash { Leash }
 import ../words
 
 pub data Notice { text: Text, is_refusal: Bool = false }
@@ -67,6 +69,12 @@ pub fn redo() {
 pub fn accept(drawn: Drawn) {
   change_to(drawn.doodle)
   @notice = Notice { text: words.news(drawn.doodle, drawn.change) }
+}
+
+pub fn send_home(leash: Leash) {
+  before = copy @doodle
+  change_to(without(before, leash))
+  @notice = Notice { text: words.farewell(leash, before, @doodle) }
 }
 
 pub fn refuse(refusal: Refusal) {
