@@ -44,6 +44,7 @@ pub table short_reason(refusal: Refusal) -> Str {
   :no_leash_left    => "No leash left"
   :none_to_spare    => "No leash to spare"
   :goes_in_a_circle => "Goes in a circle"
+  :no_room          => "No room"
 }
 
 pub table reason(refusal: Refusal) -> Str {
@@ -52,4 +53,5 @@ pub table reason(refusal: Refusal) -> Str {
   :no_leash_left    => "All twelve leashes have a dog, so there’s none for that branch."
   :none_to_spare    => "No leash can be spared for that branch. Add another dog beyond the place where it joins."
   :goes_in_a_circle => "That branch would send a leash round in a circle."
+  :no_room          => "There’s no room for another branch. Drag a dog further out first."
 }

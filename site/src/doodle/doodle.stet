@@ -9,7 +9,13 @@ import ./draft { Anchor, Draft, Span, Spot }
 import ./sheet { Sheet }
 
 // Why a change wasn't made.
-pub type Refusal = starts_nowhere | too_short | no_leash_left | none_to_spare | goes_in_a_circle
+pub type Refusal =
+  | starts_nowhere
+  | too_short
+  | no_leash_left
+  | none_to_spare
+  | goes_in_a_circle
+  | no_room
 
 pub type Doodle {
   pub readonly sheet: Sheet,

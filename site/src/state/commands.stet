@@ -5,17 +5,21 @@ import ./pen
 import ./spotlight
 import ./studio
 
-pub table Command | label: Str   | keys: Keys {
-  undo            | "Undo"       | "mod+z"
-  redo            | "Redo"       | "mod+shift+z"
-  send_home       | "Send home"  | "delete"
-  start_over      | "Start over" | ""
+pub table Command | label: Str    | keys: Keys {
+  undo            | "Undo"        | "mod+z"
+  redo            | "Redo"        | "mod+shift+z"
+  add_dog         | "Add a dog"   | "a"
+  surprise        | "Surprise me" | "s"
+  send_home       | "Send home"   | "delete"
+  start_over      | "Start over"  | ""
 }
 
 pub fn is_available(command: Command) -> Bool {
   match command {
     :undo => studio.history.can_undo()
     :redo => studio.history.can_redo()
+    :add_dog => studio.doodle.spare_leash() is not none
+    :surprise => true
     :send_home => spotlight.chosen is not none
     :start_over => not studio.doodle.is_blank()
   }
@@ -29,6 +33,8 @@ pub fn run(command: Command) {
   match command {
     :undo => studio.undo()
     :redo => studio.redo()
+    :add_dog => studio.add_dog()
+    :surprise => studio.surprise()
     :send_home => if chosen is some(leash) { studio.send_home(leash) }
     :start_over => studio.start_over()
   }

@@ -64,3 +64,20 @@ test "the page says so when a loop goes with the dog that it needed" {
   tab.click("Send Frank home")
   expect status(tab) == "Frank has gone home, and a branch that needed the leash has been unpicked."
 }
+
+test "a whole doodle can be made without a pointer" {
+  tab = open_tab("/")
+  tab.press_in("Start over", "enter")
+  tab.press("a")
+  expect dogs_shown(tab) == [:red, :blue, :yellow]
+  for _ in 0..9 { tab.press("a") }
+  expect dogs_shown(tab).size == 12 and tab.is_disabled("Add a dog")
+}
+
+test "a surprise replaces the doodle in one step" {
+  tab = open_tab("/")
+  tab.click("Surprise me")
+  expect dogs_shown(tab).size == 12
+  tab.click("Undo")
+  expect dogs_shown(tab).size == 9
+}

@@ -1,9 +1,11 @@
 // The doodle that's on the page, and the changes that can be made to it.
+import random { Rng }
 import storage
 import extra/undo { History }
 
 import ../doodle/doodle { Doodle, Refusal }
 import ../doodle/draft { Draft }
+import ../doodle/improvising
 import ../doodle/layout { Layout }
 import ../doodle/pruning { without }
 import ../doodle/restoring { restore }
@@ -76,6 +78,18 @@ pub fn send_home(leash: Leash) {
   change_to(without(before, leash))
   @notice = Notice { text: words.farewell(leash, before, @doodle) }
 }
+
+pub fn add_dog() {
+  var rng = fresh_rng()
+  accept(improvising.dog_added(@doodle, edit rng) catch refusal { return refuse(refusal) })
+}
+
+pub fn surprise() {
+  var rng = fresh_rng()
+  change_to(improvising.surprise(sheet_for_window(), edit rng))
+}
+
+fn fresh_rng() -> Rng { random.new(Random.below(1_000_000_000)) }
 
 pub fn refuse(refusal: Refusal) {
   @notice = Notice { text: words.reason(refusal), is_refusal: true }

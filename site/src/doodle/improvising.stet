@@ -1,0 +1,152 @@
+// The page doodles by itself. It makes up strokes, draws them as a person's would be drawn, and
+// keeps the one that has the most room round it.
+import random { Rng }
+
+import ../geometry/line { Line }
+import ../geometry/point { Point, Pose }
+import ./doodle { Doodle, Refusal }
+import ./layout { Layout }
+import ./sheet { Sheet }
+import ./stroke { Change, Drawn, draw }
+
+const tries = 80
+
+// A trunk, a loop and all twelve dogs.
+pub fn surprise(sheet: Sheet, edit rng: Rng) -> Doodle {
+  var doodle = Doodle.blank(sheet)
+  for turn in 0..11 {
+    drawn = (if turn == 1 {
+      loop_added(doodle, edit rng)
+    } else {
+      dog_added(doodle, edit rng)
+    }) catch _ {
+      continue
+    }
+
+    doodle = drawn.doodle
+  }
+
+  doodle
+}
+
+// On a blank page, this draws the trunk.
+pub fn dog_added(doodle: Doodle, edit rng: Rng) -> Drawn {
+  layout = Layout.of(doodle)
+  if doodle.is_blank() { return draw(layout, meander(doodle.sheet, edit rng)) }
+  if doodle.spare_leash() is none { fail Refusal.no_leash_left }
+  strokes = List.filled_by(tries, _ => sprig(layout, edit rng))
+  first_drawn(layout, strokes.sorted_by(it => -sprig_merit(layout, it)), it => it is :branched(_))
+}
+
+fn loop_added(doodle: Doodle, edit rng: Rng) -> Drawn {
+  layout = Layout.of(doodle)
+  strokes = List.filled_by(8, _ => arch(layout.spines[0], edit rng))
+  first_drawn(layout, strokes.sorted_by(it => -arch_merit(layout, it)), it => it is :linked)
+}
+
+// Draws the first of the strokes that makes the change that's wanted.
+fn first_drawn(layout: Layout, strokes: [List<Point>], is_wanted: fn(Change) -> Bool) -> Drawn {
+  for points in strokes {
+    drawn = draw(layout, points) catch _ { continue }
+    if is_wanted(drawn.change) { return drawn }
+  }
+
+  fail Refusal.no_room
+}
+
+// A sprig needs room for its dog, and a little along the way.
+fn sprig_merit(layout: Layout, points: [Point]) -> F64 {
+  for_dog = room_at(layout, points[points.size - 1])
+  min(min(for_dog, 2.5 * least_room(layout, points[5..])), 100.0) + trunk_kept(layout, points[0])
+}
+
+// An arch needs room round its middle. Its ends are on the trunk.
+fn arch_merit(layout: Layout, points: [Point]) -> F64 {
+  least_room(layout, points[4..points.size - 4])
+}
+
+// A junction that's far from the hand is better, since it leaves a long, thick trunk.
+fn trunk_kept(layout: Layout, junction: Point) -> F64 {
+  distance = junction.distance_to(layout.doodle.sheet.hand)
+  min(distance, 300.0) / 3.0 + distance / 60.0
+}
+
+fn least_room(layout: Layout, points: [Point]) -> F64 {
+  points.map(point => room_at(layout, point)).min() else 0.0
+}
+
+// How far a point is from the nearest braid, dog, walker or edge.
+fn room_at(layout: Layout, point: Point) -> F64 {
+  sheet = layout.doodle.sheet
+  inside = min(min(point.x, sheet.width - point.x), min(point.y, sheet.height - point.y))
+  var room = min(3.0 * (inside - 50.0), point.distance_to(sheet.hand - Point { x: 70.0 }) - 150.0)
+  for span, spine in layout.spines {
+    room = min(room, spine.distance_to(point) - layout.half_width(span))
+    if layout.doodle.endings()[span] is :dog(_) {
+      room = min(room, spine.end().at.distance_to(point) - 45.0)
+    }
+  }
+
+  room
+}
+
+fn between(edit rng: Rng, low: F64, high: F64) -> F64 { low + (high - low) * rng.float() }
+
+fn either_way(edit rng: Rng) -> F64 {
+  if rng.chance(0.5) { 1.0 } else { -1.0 }
+}
+
+// A wavy line from the hand to the far end of the sheet.
+fn meander(sheet: Sheet, edit rng: Rng) -> List<Point> {
+  far_end = if sheet == :wide {
+    Point { x: 1180.0, y: 350.0 }
+  } else {
+    Point { x: 340.0, y: 950.0 }
+  }
+
+  (sway, waves) =
+    (between(edit rng, 50.0, 120.0) * either_way(edit rng), between(edit rng, 6.0, 11.0))
+  List.filled_by(61, index => {
+    share = F64(index) / 60.0
+    pose = Pose { at: sheet.hand.mix(far_end, share), angle: (far_end - sheet.hand).angle() }
+    pose.beside(sway * (share * waves).sin() * min(share * 4.0, 1.0))
+  })
+}
+
+// A curved stroke from anywhere on a braid.
+fn sprig(layout: Layout, edit rng: Rng) -> List<Point> {
+  start = anywhere(layout, edit rng)
+  var pose = Pose {
+    at: start.at,
+    angle: start.angle + between(edit rng, 0.6, 1.2) * either_way(edit rng),
+  }
+
+  (curl, steps) = (between(edit rng, -0.09, 0.09), rng.between(9, 19))
+  var points: List<Point> = [pose.at]
+  for _ in 0..steps {
+    pose = pose.advanced(16.0, curl)
+    points.push(pose.at)
+  }
+
+  points
+}
+
+// A stroke that bows out between two places on the trunk.
+fn arch(trunk: Line, edit rng: Rng) -> List<Point> {
+  from = trunk.pose_at(between(edit rng, 0.28, 0.38)).at
+  to = trunk.pose_at(between(edit rng, 0.7, 0.78)).at
+  height = from.distance_to(to) * between(edit rng, 0.25, 0.36) * either_way(edit rng)
+  List.filled_by(25, index => {
+    share = F64(index) / 24.0
+    Pose { at: from.mix(to, share), angle: (to - from).angle() }.beside(
+      height * 4.0 * share * (1.0 - share)
+    )
+  })
+}
+
+// Somewhere on a braid that isn't crowded by junctions.
+fn anywhere(layout: Layout, edit rng: Rng) -> Pose {
+  span =
+    rng.weighted(layout.spines.map(spine => spine.length().powi(2))) else panic("there's a trunk")
+  layout.spines[span].pose_at(between(edit rng, 0.3, 0.85))
+}
