@@ -51,7 +51,7 @@ pub table reason(refusal: Refusal) -> Str {
   :starts_nowhere   => "A line has to start at the hand, on a braid or at a dog."
   :too_short        => "That line didn’t get far enough from where it started. Draw it further out."
   :no_leash_left    => "All twelve leashes have a dog, so there’s none for that branch."
-  :none_to_spare    => "No leash can be spared for that branch. Add another dog beyond the place where it joins."
+  :none_to_spare    => "No leash can be spared for that branch. It needs more dogs beyond the place where it joins."
   :goes_in_a_circle => "That branch would send a leash round in a circle."
   :no_room          => "There’s no room for another branch. Drag a dog further out first."
 }

@@ -1,6 +1,6 @@
 // Where a stroke's junctions go. A branch peels off like a railway siding, so its fork has to be a
 // little before the place where the stroke leaves the braid, and its join a little after.
-import ../geometry/line { Line, step }
+import ../geometry/line { step }
 import ../geometry/point { Point, Pose }
 import ../geometry/steering { turn_radius }
 import ../rules/network { Side }
@@ -18,28 +18,33 @@ const dog_clearance = 7
 // The strands need this many steps to fan out of the hand.
 const hand_clearance = 9
 
-// Returns the fork for a stroke that starts at a spot, and the part of the stroke that's left.
-pub fn fork_for(layout: Layout, start: Spot, points: [Point]) -> (Spot, List<Point>) {
-  (exit, rest) = departure(layout, start, points)
-  pose = layout.spines[exit.span].poses[exit.index]
-  turn = pose.bearing_of(rest[0]).abs()
+// The stroke's first few points are too close to the junction to steer by, and are skipped.
+pub data Junction { spot: Spot, skipped: Int }
+
+// The fork for a stroke that starts at a spot.
+pub fn fork_for(layout: Layout, start: Spot, points: [Point]) -> Junction {
+  exit = departure(layout, start, points)
+  pose = layout.spines[exit.spot.span].poses[exit.spot.index]
+  turn = pose.bearing_of(points[exit.skipped]).abs()
 
   // A branch that doubles back swings wide, and would snake if it hurried to get onto the stroke.
   swing = turn_radius * (1.0 + 2.5 * max(turn - 1.2, 0.0))
-  (with_room(layout, exit, -steps_to_turn(turn)), beyond(rest, pose.at, swing))
+  Junction {
+    spot: with_room(layout, exit.spot, -steps_to_turn(turn)),
+    skipped: first_beyond(points, exit.skipped, pose.at, swing),
+  }
 }
 
-// The same for the join of a stroke that ends at a spot.
-pub fn join_for(layout: Layout, end: Spot, points: [Point]) -> (Spot, List<Point>) {
-  (entry, rest) = departure(layout, end, points.reversed())
-  pose = layout.spines[entry.span].poses[entry.index]
-  turn = Pose { at: rest[0], angle: pose.angle }.bearing_of(pose.at)
-  (with_room(layout, entry, steps_to_turn(turn.abs()) + 2), rest.reversed())
+// The join for a stroke that ends at a spot. Here the points are listed from that end.
+pub fn join_for(layout: Layout, end: Spot, points: [Point]) -> Junction {
+  entry = departure(layout, end, points)
+  pose = layout.spines[entry.spot.span].poses[entry.spot.index]
+  turn = Pose { at: points[entry.skipped], angle: pose.angle }.bearing_of(pose.at).abs()
+  Junction { spot: with_room(layout, entry.spot, steps_to_turn(turn) + 2), skipped: entry.skipped }
 }
 
-// A stroke may run along its braid for a while. This finds where it leaves, and drops the points
-// that are too close to there to steer by.
-fn departure(layout: Layout, start: Spot, points: [Point]) -> (Spot, List<Point>) {
+// A stroke may run along its braid for a while. This finds where it leaves.
+fn departure(layout: Layout, start: Spot, points: [Point]) -> Junction {
   var exit = start, along = 0
   while along < points.size and braid_at(layout, points[along]) is some(spot) {
     if not is_next_to(layout, exit, spot) { break }
@@ -47,13 +52,14 @@ fn departure(layout: Layout, start: Spot, points: [Point]) -> (Spot, List<Point>
   }
 
   if along == points.size { fail Refusal.too_short }
-  (exit, beyond(points[along..], layout.spines[exit.span].poses[exit.index].at, turn_radius))
+  at = layout.spines[exit.span].poses[exit.index].at
+  Junction { spot: exit, skipped: first_beyond(points, along, at, turn_radius) }
 }
 
-// Drops the points until one is outside a circle, but always keeps the last.
-fn beyond(points: [Point], center: Point, radius: F64) -> List<Point> {
-  first = points.find_where(point => point.distance_to(center) > radius) else points.size - 1
-  points[first..].list()
+// The first point after `from` that's outside a circle, or else the last.
+fn first_beyond(points: [Point], from: Int, center: Point, radius: F64) -> Int {
+  found = points[from..].find_where(point => point.distance_to(center) > radius)
+  found.map(it => from + it) else points.size - 1
 }
 
 fn is_next_to(layout: Layout, one: Spot, other: Spot) -> Bool {
@@ -69,7 +75,7 @@ fn steps_to_turn(angle: F64) -> Int {
 
 // Moves a spot along its span, and keeps it clear of the span's ends. If the span is too short for
 // that, the nearest one that's long enough takes its place.
-fn with_room(layout: Layout, spot: Spot, steps: Int) -> Spot {
+pub fn with_room(layout: Layout, spot: Spot, steps: Int) -> Spot {
   point = layout.spines[spot.span].poses[spot.index].at
   roomy = List<Int>
     .filled_by(layout.spines.size, span => span)

@@ -1,10 +1,10 @@
 // Works out what a stroke means from where it starts and ends, and makes that change.
-import ../geometry/line { Line, step }
-import ../geometry/point { Point, Pose }
-import ../geometry/steering { turn_radius, walk, walk_to }
+import ../geometry/line { Line }
+import ../geometry/point { Point }
+import ../geometry/steering { walk, walk_to }
 import ../geometry/trail
 import ../rules/leash { Leash }
-import ./anchoring { fork_for, join_for, side_of }
+import ./anchoring { Junction, fork_for, join_for, side_of, with_room }
 import ./doodle { Doodle, Refusal }
 import ./draft { Anchor, Spot }
 import ./layout { Layout }
@@ -95,9 +95,9 @@ fn leave(layout: Layout, from: Spot, points: [Point]) -> Drawn {
 fn branch(layout: Layout, from: Spot, points: [Point]) -> Drawn {
   doodle = layout.doodle
   leash = doodle.spare_leash() else fail Refusal.no_leash_left
-  (spot, rest) = fork_for(layout, from, points)
+  Junction { spot, skipped } = fork_for(layout, from, points)
   stem = doodle.lines[spot.span].poses[spot.index..]
-  line = walk(stem[0], rest)
+  line = walk(stem[0], points[skipped..])
   if line.length() < shortest_stroke { fail Refusal.too_short }
   Drawn {
     doodle: doodle.with_branch(Anchor { spot, side: side_of(stem, line.poses) }, line),
@@ -106,14 +106,35 @@ fn branch(layout: Layout, from: Spot, points: [Point]) -> Drawn {
 }
 
 fn link(layout: Layout, from: Spot, points: [Point], to: Spot) -> Drawn {
-  (fork, after_fork) = fork_for(layout, from, points)
-  (join, between) = join_for(layout, to, after_fork)
+  (leaving, arriving) = (fork_for(layout, from, points), join_for(layout, to, points.reversed()))
+  (fork, join) = (leaving.spot, arriving.spot)
+  between = points[leaving.skipped..max(points.size - arriving.skipped, leaving.skipped)]
   if fork.span == join.span and join.index - fork.index < 12 { fail Refusal.too_short }
 
-  onward = layout.doodle.lines[fork.span].poses[fork.index..]
-  backward = layout.doodle.lines[join.span].poses[..join.index + 1].reversed()
-  line = walk_to(onward[0], between, backward[0])
-  leaving = Anchor { spot: fork, side: side_of(onward, line.poses) }
-  arriving = Anchor { spot: join, side: side_of(backward, line.poses.reversed()) }
-  Drawn { doodle: layout.doodle.with_link(leaving, line, arriving), change: :linked }
+  // A link that has too little room to turn in goes round in a curl. Moving its junctions apart
+  // makes it a little longer, so that's only chosen if it saves a curl.
+  links = [0, 5, 10].map(slack => {
+    link_between(
+      layout.doodle,
+      with_room(layout, fork, -slack),
+      between,
+      with_room(layout, join, slack),
+    )
+  })
+
+  best = links.min_by(it => it.line.steps()) else panic("there are three")
+  Drawn { doodle: layout.doodle.with_link(best.from, best.line, best.to), change: :linked }
+}
+
+data Link { from: Anchor, line: Line, to: Anchor }
+
+fn link_between(doodle: Doodle, fork: Spot, points: [Point], join: Spot) -> Link {
+  onward = doodle.lines[fork.span].poses[fork.index..]
+  backward = doodle.lines[join.span].poses[..join.index + 1].reversed()
+  line = walk_to(onward[0], points, backward[0])
+  Link {
+    from: Anchor { spot: fork, side: side_of(onward, line.poses) },
+    to: Anchor { spot: join, side: side_of(backward, line.poses.reversed()) },
+    line,
+  }
 }

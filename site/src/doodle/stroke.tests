@@ -48,6 +48,13 @@ test "a stroke from a braid back to it makes a loop, whichever way it's drawn" {
   expect drawn.doodle.lines[1].poses.any(pose => pose.at.y < 200.0)
 }
 
+test "a short link straight across to another braid doesn't curl" {
+  beside = stroke(three_dogs(), [(260, 330), (330, 240), (900, 235), (900, 100)]).doodle
+  linked = stroke(beside, [(550, 237), (550, 330)]).doodle
+  expect linked.join_count() == 1
+  expect linked.lines.sum(line => line.steps()) - beside.lines.sum(line => line.steps()) < 30
+}
+
 test "a stroke from a dog leads it on" {
   drawn = stroke(three_dogs(), [(1002, 330), (1200, 400)])
   expect drawn.change == :led(:red) and is_near(drawn.doodle, :red, 1200, 400)
