@@ -63,3 +63,15 @@
 .dusk .strand.lit .color { stroke: color-mix(in srgb, var(--leash) 88%, #fff) }
 .dusk .dog:not(.lit), .dusk .person { filter: brightness(0.45) saturate(0.6) }
 .dusk .dog.lit { filter: drop-shadow(0 0 14px #fff3c488) }
+
+.counts { text-anchor: middle }
+.counts circle { fill: #33241c; stroke: #fffaf0; stroke-width: 2 }
+.counts .count { fill: #fff; font: 700 16px system-ui, sans-serif }
+.counts .plait {
+  fill: #33241c;
+  stroke: #fffaf0;
+  stroke-width: 5;
+  stroke-linejoin: round;
+  paint-order: stroke;
+  font: italic 600 18px Georgia, serif;
+}

@@ -10,6 +10,7 @@ pub table Command | label: Str    | keys: Keys {
   redo            | "Redo"        | "mod+shift+z"
   add_dog         | "Add a dog"   | "a"
   surprise        | "Surprise me" | "s"
+  counts          | "Counts"      | "c"
   send_home       | "Send home"   | "delete"
   start_over      | "Start over"  | ""
 }
@@ -19,35 +20,39 @@ pub fn is_available(command: Command) -> Bool {
     :undo => studio.history.can_undo()
     :redo => studio.history.can_redo()
     :add_dog => studio.doodle.spare_leash() is not none
-    :surprise => true
+    :surprise | :counts => true
     :send_home => spotlight.chosen is not none
     :start_over => not studio.doodle.is_blank()
   }
 }
 
+pub var shows_counts = false
+
 pub fn run(command: Command) {
   if not is_available(command) { return }
-  chosen = copy spotlight.chosen
-  pen.cancel()
-  spotlight.put_out()
   match command {
     :undo => studio.undo()
     :redo => studio.redo()
     :add_dog => studio.add_dog()
     :surprise => studio.surprise()
-    :send_home => if chosen is some(leash) { studio.send_home(leash) }
+    :counts => @shows_counts = not @shows_counts
+    :send_home => if spotlight.chosen is some(leash) { studio.send_home(leash) }
     :start_over => studio.start_over()
   }
+
+  // A half-drawn line and a lit leash belong to the doodle as it was.
+  if command != :counts { interrupt() }
+}
+
+fn interrupt() {
+  pen.cancel()
+  spotlight.put_out()
 }
 
 var listener = shortcuts.Listener()
 
 pub fn press_key(event: KeyEvent) {
-  if event.key == "Escape" {
-    pen.cancel()
-    spotlight.put_out()
-  }
-
+  if event.key == "Escape" { interrupt() }
   offered = Command.all.map(id => shortcuts.Command { id, label: id.label, keys: id.keys })
   if @listener.press(event, offered) is some(command) { run(command) }
 }

@@ -5,11 +5,12 @@ import ../picture/cord { whole_leash }
 import ../picture/patch { patches_of }
 import ../rules/leash { Leash }
 import ./braids { Braids }
+import ./counts { Counts }
 import ./dog { Dog }
 import ./walker { Hand, Walker }
 
 // At dusk, everything but the lit leash and its dog is in the dark.
-pub view Scene(layout: Layout, lit: Leash?, is_dusk: Bool) {
+pub view Scene(layout: Layout, lit: Leash?, is_dusk: Bool, shows_counts: Bool) {
   live patches = patches_of(layout)
   live lit_path = lit.map(leash => whole_leash(layout, leash))
   live at_hand = "translate({coordinates(layout.doodle.sheet.hand)})"
@@ -38,6 +39,7 @@ pub view Scene(layout: Layout, lit: Leash?, is_dusk: Bool) {
         <Dog leash={leash} is_happy={lit == leash}/>
       </g>
     }
+    if shows_counts { <Counts layout={layout}/> }
   </g>
 }
 

@@ -2,6 +2,7 @@
 import ../geometry/curve { coordinates }
 import ../geometry/point { Point }
 import ../picture/frame { Frame }
+import ../state/commands
 import ../state/pen
 import ../state/spotlight
 import ../state/studio
@@ -26,7 +27,12 @@ pub view Stage() {
     on.pointerleave={spotlight.hover(none)}
     on.pointercancel={pen.lose(event.id)}
   >
-    <Scene layout={studio.layout} lit={spotlight.lit} is_dusk={spotlight.chosen is not none}/>
+    <Scene
+      layout={studio.layout}
+      lit={spotlight.lit}
+      is_dusk={spotlight.chosen is not none}
+      shows_counts={commands.shows_counts}
+    />
     if pen.outcome is some(outcome) {
       <Ink points={pen.points} outcome={outcome}/>
     } else if studio.doodle.is_blank() {

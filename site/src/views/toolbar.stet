@@ -6,6 +6,9 @@ pub view Toolbar() {
   <div class="toolbar">
     <Tool command={:undo} class="ghost icon"><Icon name={icons.undo_2}/></Tool>
     <Tool command={:redo} class="ghost icon"><Icon name={icons.redo_2}/></Tool>
+    <Tool command={:counts} class="ghost" aria-pressed={commands.shows_counts}>
+      <Icon name={icons.hash}/>
+    </Tool>
     <Tool command={:add_dog} class="ghost"><Icon name={icons.dog}/></Tool>
     <Tool command={:surprise} class="ghost"><Icon name={icons.dices}/></Tool>
     <Tool command={:start_over} class="primary"><Icon name={icons.pencil_line}/></Tool>
