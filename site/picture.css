@@ -1,4 +1,4 @@
-/* The styles of everything inside the picture. */
+/* The styles of everything inside the picture. A saved picture carries a copy of them. */
 .leash-red { --leash: #e8443a }
 .leash-blue { --leash: #3570e0 }
 .leash-yellow { --leash: #ffcf33 }

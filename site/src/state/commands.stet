@@ -1,6 +1,7 @@
 // What the toolbar and the keyboard can do.
 import widgets/shortcuts { Keys }
 
+import ./keepsake
 import ./pen
 import ./spotlight
 import ./studio
@@ -11,6 +12,7 @@ pub table Command | label: Str    | keys: Keys {
   add_dog         | "Add a dog"   | "a"
   surprise        | "Surprise me" | "s"
   counts          | "Counts"      | "c"
+  save | "Save picture" | ""
   send_home       | "Send home"   | "delete"
   start_over      | "Start over"  | ""
 }
@@ -22,7 +24,7 @@ pub fn is_available(command: Command) -> Bool {
     :add_dog => studio.doodle.spare_leash() is not none
     :surprise | :counts => true
     :send_home => spotlight.chosen is not none
-    :start_over => not studio.doodle.is_blank()
+    :save | :start_over => not studio.doodle.is_blank()
   }
 }
 
@@ -36,12 +38,13 @@ pub fn run(command: Command) {
     :add_dog => studio.add_dog()
     :surprise => studio.surprise()
     :counts => @shows_counts = not @shows_counts
+    :save => keepsake.download()
     :send_home => if spotlight.chosen is some(leash) { studio.send_home(leash) }
     :start_over => studio.start_over()
   }
 
   // A half-drawn line and a lit leash belong to the doodle as it was.
-  if command != :counts { interrupt() }
+  if command is not (:counts | :save) { interrupt() }
 }
 
 fn interrupt() {

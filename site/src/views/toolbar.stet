@@ -6,6 +6,7 @@ pub view Toolbar() {
   <div class="toolbar">
     <Tool command={:undo} class="ghost icon"><Icon name={icons.undo_2}/></Tool>
     <Tool command={:redo} class="ghost icon"><Icon name={icons.redo_2}/></Tool>
+    <Tool command={:save} class="ghost icon"><Icon name={icons.download}/></Tool>
     <Tool command={:counts} class="ghost" aria-pressed={commands.shows_counts}>
       <Icon name={icons.hash}/>
     </Tool>
