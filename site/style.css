@@ -96,6 +96,16 @@ main > footer { display: grid; justify-items: center; gap: 0.25rem; padding: 0.5
 .head { transition: rotate 0.25s }
 .happy .head { rotate: -9deg }
 
+.unrolling .patch, .unrolling .ground-shadow path { animation: appear 0.2s backwards }
+.arrival { animation: pop 0.4s cubic-bezier(0.3, 1.8, 0.5, 1) backwards }
+:not(.unrolling) > .scene .arrival { animation-delay: 0s !important }
+
+.drying { fill: none; stroke: #fff; stroke-linecap: round; stroke-linejoin: round; opacity: 0; animation: melt 0.6s ease-out }
+.drying.refused { stroke: #b3261e; animation-duration: 1.2s }
+
+@keyframes appear { from { opacity: 0 } }
+@keyframes pop { from { scale: 0.5; opacity: 0 } }
+@keyframes melt { from { opacity: 0.7; stroke-width: 24 } }
 @keyframes run { to { stroke-dashoffset: -13 } }
 @keyframes wag { from { rotate: -14deg } to { rotate: 16deg } }
 

@@ -1,4 +1,4 @@
-import test_tabs { css, open_blank_tab, open_tab }
+import test_tabs { css, open_tab, wait }
 
 import ./visitor {
   begin_line, dogs_shown, draw_line, is_dog_near, open_blank_page, open_with_three_dogs, status,
@@ -104,4 +104,14 @@ test "a touch that's interrupted draws nothing, and the next one works" {
   expect tab.count(css(".ink")) == 0 and tab.count(css(".dog")) == 3
   draw_line(tab, [(500, 330), (560, 600)])
   expect is_dog_near(tab, :green, (560, 600))
+}
+
+test "the view draws back to keep a dog at the edge in sight, and the pen still lands true" {
+  tab = open_with_three_dogs()
+  draw_line(tab, [(500, 330), (500, 5)])
+  wait(1s)
+  view_box = tab.attribute(css(".stage"), "viewBox") else panic("the stage has no viewBox")
+  expect -75.0 < (view_box.split(' ').list()[1].to_float() else 0.0) < -55.0
+  draw_line(tab, [(700, 330), (760, 600)])
+  expect is_dog_near(tab, :pink, (760, 600))
 }

@@ -21,7 +21,11 @@ pub fn Frame.around(layout: Layout) -> Frame {
   Frame { middle, size: reach * 2.0 }
 }
 
-pub fn Frame.corner(self) -> Point { @middle - @size / 2.0 }
+pub fn Frame.mix(self, other: Frame, share: F64) -> Frame {
+  Frame { middle: @middle.mix(other.middle, share), size: @size.mix(other.size, share) }
+}
+
+fn Frame.corner(self) -> Point { @middle - @size / 2.0 }
 
 pub fn Frame.view_box(self) -> Text { "{@corner().x} {@corner().y} {@size.x} {@size.y}" }
 

@@ -29,7 +29,8 @@ pub fn patches_of(layout: Layout) -> List<Patch> {
   patches
 }
 
-fn distances_from_hand(layout: Layout) -> List<F64> {
+// How far the start of each span is from the hand, by the longest way.
+pub fn distances_from_hand(layout: Layout) -> List<F64> {
   var distances = List.filled(layout.spines.size, 0.0)
   for span, ending in layout.doodle.endings() {
     for next in span + 1..distances.size {

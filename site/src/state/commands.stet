@@ -6,15 +6,15 @@ import ./pen
 import ./spotlight
 import ./studio
 
-pub table Command | label: Str    | keys: Keys {
-  undo            | "Undo"        | "mod+z"
-  redo            | "Redo"        | "mod+shift+z"
-  add_dog         | "Add a dog"   | "a"
-  surprise        | "Surprise me" | "s"
-  counts          | "Counts"      | "c"
-  save | "Save picture" | ""
-  send_home       | "Send home"   | "delete"
-  start_over      | "Start over"  | ""
+pub table Command | label: Str     | keys: Keys {
+  undo            | "Undo"         | "mod+z"
+  redo            | "Redo"         | "mod+shift+z"
+  add_dog         | "Add a dog"    | "a"
+  surprise        | "Surprise me"  | "s"
+  counts          | "Counts"       | "c"
+  save            | "Save picture" | ""
+  send_home       | "Send home"    | "delete"
+  start_over      | "Start over"   | ""
 }
 
 pub fn is_available(command: Command) -> Bool {

@@ -49,14 +49,33 @@ pub fn move(pointer: Int, to: Point) {
   }
 }
 
+// The line that was last drawn stays for a moment, and melts into its braid or fades away.
+pub data Trace { points: List<Point>, refusal: Refusal? }
+
+pub var drying: Trace? = none
+
+action dry(trace: Trace) {
+  restart if running
+
+  @drying = trace
+  await sleep(1200ms)
+  @drying = none
+}
+
 pub fn lift(pointer: Int) {
   if @press?.pointer != pointer { return }
   start = @press?.points.first() else return
-  result = copy @outcome
+  (result, trail) = (copy @outcome, copy @points)
   @press = none
   match result {
-    some(:accepted(drawn)) => studio.accept(drawn)
-    some(:refused(refusal)) => studio.refuse(refusal)
+    some(:accepted(drawn)) => {
+      studio.accept(drawn)
+      dry(Trace { points: trail, refusal: none })
+    }
+    some(:refused(refusal)) => {
+      studio.refuse(refusal)
+      dry(Trace { points: trail, refusal })
+    }
     none => spotlight.touch(leash_touched(start))
   }
 }

@@ -47,7 +47,25 @@ fn follow_other_tab() {
   @notice = none
 }
 
+// A whole new doodle unrolls from the hand. Any other change cuts that short.
+pub var is_unrolling = true
+pub var edition = 0
+
+task finish_unrolling {
+  run while @is_unrolling
+  restart on @edition
+
+  await sleep(3s)
+  @is_unrolling = false
+}
+
+fn unroll() {
+  @edition += 1
+  @is_unrolling = true
+}
+
 fn settle() {
+  @is_unrolling = false
   @saved.set(@doodle.draft())
   @notice = none
 }
@@ -70,6 +88,7 @@ pub fn redo() {
 
 pub fn accept(drawn: Drawn) {
   change_to(drawn.doodle)
+  if drawn.change == :began { unroll() }
   @notice = Notice { text: words.news(drawn.doodle, drawn.change) }
 }
 
@@ -87,6 +106,7 @@ pub fn add_dog() {
 pub fn surprise() {
   var rng = fresh_rng()
   change_to(improvising.surprise(sheet_for_window(), edit rng))
+  unroll()
 }
 
 fn fresh_rng() -> Rng { random.new(Random.below(1_000_000_000)) }

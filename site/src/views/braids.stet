@@ -3,10 +3,12 @@ import ../rules/leash { Leash }
 
 pub view Braids(patches: [Patch], lit: Leash?) {
   <g class="ground-shadow">
-    for index, patch in patches key index { <path d={patch.silhouette}/> }
+    for index, patch in patches key index {
+      <path d={patch.silhouette} style.animation-delay="{unrolled_at(patch.distance_from_hand)}ms"/>
+    }
   </g>
   for index, patch in patches key index {
-    <g class="patch">
+    <g class="patch" style.animation-delay="{unrolled_at(patch.distance_from_hand)}ms">
       <path class="halo wide" d={patch.silhouette}/>
       <path class="halo" d={patch.silhouette}/>
       for paths in patch.lower key paths.leash {
@@ -28,3 +30,6 @@ pub view Braids(patches: [Patch], lit: Leash?) {
     </g>
   }
 }
+
+// When a new doodle has unrolled this far, in milliseconds.
+pub fn unrolled_at(distance: F64) -> Int { min(distance * 0.9, 2400.0).to_int_clamped() }

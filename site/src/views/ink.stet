@@ -1,7 +1,7 @@
 // The thick line that follows the pen, with a preview of what it will become.
 import ../geometry/curve { coordinates, polyline }
 import ../geometry/point { Point }
-import ../state/pen { Outcome }
+import ../state/pen { Outcome, Trace }
 import ../words
 import ./dog { Dog }
 
@@ -32,6 +32,10 @@ pub view Ink(points: [Point], outcome: Outcome) {
       }
     }
   }
+}
+
+pub view DryingInk(trace: Trace) {
+  <path class="drying" class.refused={trace.refusal is not none} d={polyline(trace.points)}/>
 }
 
 // A label that floats above a point, where a finger won't hide it.

@@ -2,9 +2,9 @@
 import ../doodle/layout { Layout }
 import ../geometry/curve { coordinates }
 import ../picture/cord { whole_leash }
-import ../picture/patch { patches_of }
+import ../picture/patch { distances_from_hand, patches_of }
 import ../rules/leash { Leash }
-import ./braids { Braids }
+import ./braids { Braids, unrolled_at }
 import ./counts { Counts }
 import ./dog { Dog }
 import ./walker { Hand, Walker }
@@ -12,6 +12,7 @@ import ./walker { Hand, Walker }
 // At dusk, everything but the lit leash and its dog is in the dark.
 pub view Scene(layout: Layout, lit: Leash?, is_dusk: Bool, shows_counts: Bool) {
   live patches = patches_of(layout)
+  live distances = distances_from_hand(layout)
   live lit_path = lit.map(leash => whole_leash(layout, leash))
   live at_hand = "translate({coordinates(layout.doodle.sheet.hand)})"
 
@@ -30,13 +31,19 @@ pub view Scene(layout: Layout, lit: Leash?, is_dusk: Bool, shows_counts: Bool) {
     }
     <g class="hand" transform={@at_hand}><Hand/></g>
     for leash in @dogs {
-      place = layout.place_of(leash) else continue
+      span = layout.doodle.span_of(leash) else continue
+      spine = layout.spines[span]
       <g
         class="dog dog-{leash.name}"
         class.lit={lit == leash}
-        transform="translate({coordinates(place)})"
+        transform="translate({coordinates(spine.end().at)})"
       >
-        <Dog leash={leash} is_happy={lit == leash}/>
+        <g
+          class="arrival"
+          style.animation-delay="{unrolled_at(@distances[span] + spine.length())}ms"
+        >
+          <Dog leash={leash} is_happy={lit == leash}/>
+        </g>
       </g>
     }
     if shows_counts { <Counts layout={layout}/> }

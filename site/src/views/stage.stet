@@ -6,10 +6,29 @@ import ../state/commands
 import ../state/pen
 import ../state/spotlight
 import ../state/studio
-import ./ink { Ink }
+import ./ink { DryingInk, Ink }
 import ./scene { Scene }
 
-live frame = Frame.around(studio.layout)
+const zoom_milliseconds = 350.0
+
+live wanted_frame = Frame.around(studio.layout)
+var frame = Frame.around(studio.layout)
+
+// The view eases out when the doodle outgrows it.
+task zoom {
+  restart on @wanted_frame
+
+  from = copy @frame
+  start = await Window.next_frame()
+  while @frame != @wanted_frame {
+    share = (await Window.next_frame() - start) / zoom_milliseconds
+    @frame = if share < 1.0 {
+      from.mix(@wanted_frame, share * (2.0 - share))
+    } else {
+      @wanted_frame
+    }
+  }
+}
 
 fn point_of(event: PointerEvent) -> Point {
   @frame.point_under(Point { x: event.x, y: event.y }, Point { x: event.width, y: event.height })
@@ -27,12 +46,15 @@ pub view Stage() {
     on.pointerleave={spotlight.hover(none)}
     on.pointercancel={pen.lose(event.id)}
   >
-    <Scene
-      layout={studio.layout}
-      lit={spotlight.lit}
-      is_dusk={spotlight.chosen is not none}
-      shows_counts={commands.shows_counts}
-    />
+    <g class.unrolling={studio.is_unrolling} key={studio.edition}>
+      <Scene
+        layout={studio.layout}
+        lit={spotlight.lit}
+        is_dusk={spotlight.chosen is not none}
+        shows_counts={commands.shows_counts}
+      />
+    </g>
+    if pen.drying is some(trace) { <DryingInk trace={trace} key={trace.points.size}/> }
     if pen.outcome is some(outcome) {
       <Ink points={pen.points} outcome={outcome}/>
     } else if studio.doodle.is_blank() {
