@@ -4,6 +4,7 @@
   <meta charset="utf-8">
   <meta name="viewport" content="width=device-width, initial-scale=1">
   <title>Braids That Branch</title>
+  <meta name="description" content="Draw a line from a dog walker’s hand, and it becomes a braid of leashes that forks, rejoins and ends in dogs.">
   %SCRIPTS%
   %STYLES%
 </head>

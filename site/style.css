@@ -29,13 +29,23 @@ h1 { margin: 0; font-size: 1.55rem; font-style: italic; white-space: nowrap }
 .toolbar { display: flex; align-items: center; gap: 0.3rem }
 .toolbar .icon .label { display: none }
 
-main > footer { display: grid; justify-items: center; gap: 0.25rem; padding: 0.5rem 1rem 0.6rem }
+main > footer { display: grid; justify-items: center; gap: 0.45rem; padding: 0.55rem 1rem 0.6rem }
 
-[role="status"] { margin: 0; text-align: center; text-wrap: balance }
-[role="status"].refused { color: #b3261e; font-weight: 600 }
+/* The height is fixed, so that a longer sentence doesn't move the picture under the pen. */
+footer [role="status"] {
+  display: grid;
+  place-content: center;
+  height: 1lh;
+  margin: 0;
+  line-height: 1.3;
+  text-align: center;
+  text-wrap: balance;
+}
+
+footer .refused { color: #b3261e; font-weight: 600 }
 
 .park { position: relative }
-.send-home { position: absolute; bottom: 0.8rem; left: 0.8rem }
+.send-home { position: absolute; top: 0.5rem; left: 0.5rem }
 
 /* The pointer is measured against this element, so its rules are shadows and not borders. */
 .stage {
@@ -48,6 +58,9 @@ main > footer { display: grid; justify-items: center; gap: 0.25rem; padding: 0.5
   user-select: none;
   -webkit-user-select: none;
 }
+
+.stage > * { pointer-events: none }
+.stage.over-dog { cursor: grab }
 
 .ink {
   fill: none;
@@ -108,6 +121,30 @@ main > footer { display: grid; justify-items: center; gap: 0.25rem; padding: 0.5
 @keyframes melt { from { opacity: 0.7; stroke-width: 24 } }
 @keyframes run { to { stroke-dashoffset: -13 } }
 @keyframes wag { from { rotate: -14deg } to { rotate: 16deg } }
+
+@media (max-width: 900px) {
+  .toolbar .ghost .label { display: none }
+  footer [role="status"] { height: 2lh }
+}
+
+@media (max-width: 700px) {
+  main > header { flex-direction: column; gap: 0.2rem; padding: 0.4rem 0.5rem }
+  main > footer { padding: 0.4rem 0.5rem; font-size: 0.875rem }
+  h1 { font-size: 1.2rem }
+  .toolbar { gap: 0 }
+  .toolbar .ghost { width: min(2.4rem, (100vw - 9rem) / 6); min-width: 0; padding: 0 }
+  footer [role="status"] { height: 3lh }
+  .roster { gap: 2px }
+  .roster > * { width: min(3.1rem, (100vw - 1rem) / 12 - 2px); height: auto; aspect-ratio: 1; padding: 0 }
+}
+
+@media (max-height: 480px) {
+  main > header, main > footer { flex-direction: row; padding-block: 0.15rem }
+  main > footer { grid-template-columns: 1fr auto; align-items: center; font-size: 0.8rem }
+  footer [role="status"] { height: 3lh }
+  .roster { gap: 2px }
+  .roster > * { width: 1.9rem; height: 1.9rem; padding: 0 }
+}
 
 @media (prefers-reduced-motion: reduce) {
   .stage *, .roster * { animation: none !important; transition: none !important }

@@ -1,4 +1,4 @@
-import test_tabs { css, open_tab, wait }
+import test_tabs { css, open_blank_tab, open_tab, wait }
 
 import ./visitor {
   begin_line, dogs_shown, draw_line, is_dog_near, open_blank_page, open_with_three_dogs, status,
@@ -114,4 +114,17 @@ test "the view draws back to keep a dog at the edge in sight, and the pen still 
   expect -75.0 < (view_box.split(' ').list()[1].to_float() else 0.0) < -55.0
   draw_line(tab, [(700, 330), (760, 600)])
   expect is_dog_near(tab, :pink, (760, 600))
+}
+
+test "a phone gets a tall sheet, and everything fits its width" {
+  tab = open_blank_tab()
+  tab.resize(each(320, 390), 800)
+  tab.visit("/")
+  expect tab.attribute(css(".stage"), "viewBox") == "0 0 640 1040"
+  expect dogs_shown(tab).size == 9 and not tab.overflows_horizontally(css("html"))
+}
+
+test "pressing things at random never breaks the page" {
+  set_time_limit(120s)
+  open_tab("/").run_random_steps(60)
 }

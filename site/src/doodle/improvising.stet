@@ -104,8 +104,9 @@ fn meander(sheet: Sheet, edit rng: Rng) -> List<Point> {
     Point { x: 340.0, y: 950.0 }
   }
 
-  (sway, waves) =
-    (between(edit rng, 50.0, 120.0) * either_way(edit rng), between(edit rng, 6.0, 11.0))
+  // On a tall sheet the first wave has to go left, which is away from the walker's legs.
+  way = if sheet == :wide { either_way(edit rng) } else { -1.0 }
+  (sway, waves) = (between(edit rng, 60.0, 120.0) * way, between(edit rng, 6.0, 11.0))
   List.filled_by(61, index => {
     share = F64(index) / 60.0
     pose = Pose { at: sheet.hand.mix(far_end, share), angle: (far_end - sheet.hand).angle() }

@@ -29,10 +29,10 @@ const tall_strokes: List<List<(Int, Int)>> = [
   [(325, 730), (430, 770), (520, 830), (560, 940)],
   [(322, 715), (220, 770), (120, 830), (80, 940)],
   [(315, 260), (400, 360), (440, 470), (400, 580), (312, 670)],
-  [(425, 420), (510, 420), (570, 340), (560, 230)],
-  [(215, 440), (130, 470), (80, 550), (80, 640)],
+  [(415, 390), (500, 390), (550, 300), (520, 170)],
+  [(215, 440), (130, 470), (80, 520), (70, 590)],
   [(480, 800), (540, 740), (570, 660)],
-  [(275, 185), (360, 150), (440, 90)],
+  [(235, 575), (200, 650), (170, 720)],
 ]
 
 pub fn sample(sheet: Sheet) -> Doodle {

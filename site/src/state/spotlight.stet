@@ -3,7 +3,7 @@ import ../rules/leash { Leash }
 import ./studio
 
 var touched: Leash? = none
-var hovered: Leash? = none
+pub var hovered: Leash? = none
 
 pub live chosen: Leash? = if_present(@touched)
 pub live lit: Leash? = if @chosen is some(leash) { leash } else { if_present(@hovered) }

@@ -37,6 +37,7 @@ fn point_of(event: PointerEvent) -> Point {
 pub view Stage() {
   <svg
     class="stage"
+    class.over-dog={spotlight.hovered is not none}
     viewBox={@frame.view_box()}
     role="img"
     aria-label="The doodle"
