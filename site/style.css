@@ -62,6 +62,8 @@ footer .refused { color: #b3261e; font-weight: 600 }
 .stage > * { pointer-events: none }
 .stage.over-dog { cursor: grab }
 
+.dog.led { opacity: 0.2 }
+
 .ink {
   fill: none;
   stroke: var(--leash, #8b7c66);
@@ -131,6 +133,7 @@ footer .refused { color: #b3261e; font-weight: 600 }
   main > header { flex-direction: column; gap: 0.2rem; padding: 0.4rem 0.5rem }
   main > footer { padding: 0.4rem 0.5rem; font-size: 0.875rem }
   h1 { font-size: 1.2rem }
+  .tag > * { scale: 1.5; translate: 0 -30px }
   .toolbar { gap: 0 }
   .toolbar .ghost { width: min(2.4rem, (100vw - 9rem) / 6); min-width: 0; padding: 0 }
   footer [role="status"] { height: 3lh }

@@ -64,7 +64,9 @@ test "a thirteenth dog is refused" {
 
 test "a dog can be led further" {
   tab = open_with_three_dogs()
-  draw_line(tab, [(1002, 330), (1180, 400)])
+  begin_line(tab, [(1002, 330), (1180, 400)])
+  expect tab.count(css(".dog-red.led")) == 1 and tab.count(css(".coming-dog .leash-red")) == 1
+  tab.pointer_up()
   expect is_dog_near(tab, :red, (1180, 400)) and tab.count(css(".dog")) == 3
 }
 

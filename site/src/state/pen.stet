@@ -27,6 +27,11 @@ pub live points: List<Point> = if @press is some(press) and press.is_stroke {
 // What would happen if the pen were lifted now.
 pub live outcome: Outcome? = if @points.is_empty() { none } else { outcome_of(@points) }
 
+pub live dog_being_led: Leash? = match @outcome {
+  some(:accepted(Drawn { change: :led(leash), .. })) => leash
+  else => none
+}
+
 fn outcome_of(trail: [Point]) -> Outcome {
   :accepted(draw(studio.layout, trail) catch refusal { return :refused(refusal) })
 }

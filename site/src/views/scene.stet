@@ -10,7 +10,7 @@ import ./dog { Dog }
 import ./walker { Hand, Walker }
 
 // At dusk, everything but the lit leash and its dog is in the dark.
-pub view Scene(layout: Layout, lit: Leash?, is_dusk: Bool, shows_counts: Bool) {
+pub view Scene(layout: Layout, lit: Leash?, is_dusk: Bool, shows_counts: Bool, being_led: Leash?) {
   live patches = patches_of(layout)
   live distances = distances_from_hand(layout)
   live lit_path = lit.map(leash => whole_leash(layout, leash))
@@ -36,6 +36,7 @@ pub view Scene(layout: Layout, lit: Leash?, is_dusk: Bool, shows_counts: Bool) {
       <g
         class="dog dog-{leash.name}"
         class.lit={lit == leash}
+        class.led={being_led == leash}
         transform="translate({coordinates(spine.end().at)})"
       >
         <g

@@ -53,6 +53,7 @@ pub view Stage() {
         lit={spotlight.lit}
         is_dusk={spotlight.chosen is not none}
         shows_counts={commands.shows_counts}
+        being_led={pen.dog_being_led}
       />
     </g>
     if pen.drying is some(trace) { <DryingInk trace={trace} key={trace.points.size}/> }
