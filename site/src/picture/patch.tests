@@ -1,0 +1,34 @@
+import ../doodle/strokes { Scribble, scribbled, stroke, three_dogs }
+
+test "every crossing is painted with its over strand in the upper layer, and its under one left out" (
+  scribbles: [Scribble; 3],
+) {
+  set_time_limit(120s)
+  layout = Layout.of(scribbled(scribbles))
+  cords = cords_of(layout, 0)
+  trunk = patches_of(layout)[..cords[0].levels.size.ceil_div(rows_in_a_patch)].list()
+  for cord in cords {
+    lower = painted(trunk.flat_map(patch => patch.lower), cord.leash)
+    upper = painted(trunk.flat_map(patch => patch.upper), cord.leash)
+    for row, level in cord.levels {
+      segment = segment_of(cord, row)
+      expect lower.contains(segment) and upper.contains(segment) == (level == :over)
+    }
+  }
+}
+
+fn painted(layer: [Paths], leash: Leash) -> Text {
+  layer.filter(paths => paths.leash == leash).map(paths => paths.outline).join("")
+}
+
+// The command that draws one row of a cord, without the move to its start.
+fn segment_of(cord: Cord, row: Int) -> Text {
+  (_, rest) = cord.curve.path(F64(row), F64(row + 1)).cut('C')
+  Text(rest else panic("a row is a curve"))
+}
+
+test "a span starts as far from the hand as the longest way to it" {
+  looped = stroke(three_dogs(), [(300, 330), (380, 180), (620, 180), (700, 330)]).doodle
+  (trunk, arch) = (looped.lines[0].length(), looped.lines[1].length())
+  expect distances_from_hand(Layout.of(looped))[..4] == [0.0, trunk, trunk, trunk + arch]
+}
