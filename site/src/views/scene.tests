@@ -1,0 +1,32 @@
+import test_tabs { BrowserTab, css, open_tab }
+
+import ../visitor { dogs_shown, draw_line, open_blank_page }
+
+with test_tabs
+
+test "each dog wears the color of the leash that ends at it" {
+  tab = open_tab("/")
+  tab.click("Surprise me")
+  for leash in Leash.all {
+    expect tab.count(css(".dog-{leash.name} .leash-{leash.name} .bandana")) == 1
+  }
+}
+
+// How far across the page a leash first rises on top of another.
+fn first_rise(tab: BrowserTab, leash: Leash) -> F64 {
+  path = tab.attribute(css(".ground-shadow + .patch .leash-{leash.name} .sheen"), "d") else ""
+  (x, _) = path.replace("M", "").cut(' ')
+  x.to_float() else panic("the {leash.name} leash is never on top")
+}
+
+test "in a twist, the two leashes are drawn on top by turns" {
+  tab = open_blank_page()
+  draw_line(tab, [(170, 330), (394, 330)])
+  expect dogs_shown(tab) == [:red] and tab.count(css(".sheen")) == 0
+
+  // The trunk is now ten rows of about 11. After five that fan out, blue goes over in the sixth and
+  // red in the eighth, and each rises half a row early.
+  draw_line(tab, [(332, 330), (332, 80)])
+  expect first_rise(tab, :blue).is_near(170.0 + 4.5 * 11.0, 4.0)
+  expect first_rise(tab, :red).is_near(170.0 + 6.5 * 11.0, 4.0)
+}
