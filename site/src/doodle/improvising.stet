@@ -2,9 +2,9 @@
 // keeps the one that has the most room round it.
 import random { Rng }
 
-import ../geometry/line { Line }
-import ../geometry/point { Point, Pose }
+import ../geometry/point { Point }
 import ./doodle { Doodle, Refusal }
+import ./flourishes { arch, meander, sprig }
 import ./layout { Layout }
 import ./sheet { Sheet }
 import ./stroke { Change, Drawn, draw }
@@ -15,14 +15,8 @@ const tries = 80
 pub fn surprise(sheet: Sheet, edit rng: Rng) -> Doodle {
   var doodle = Doodle.blank(sheet)
   for turn in 0..11 {
-    drawn = (if turn == 1 {
-      loop_added(doodle, edit rng)
-    } else {
-      dog_added(doodle, edit rng)
-    }) catch _ {
-      continue
-    }
-
+    add = if turn == 1 { loop_added } else { dog_added }
+    drawn = add(doodle, edit rng) catch _ { continue }
     doodle = drawn.doodle
   }
 
@@ -88,66 +82,4 @@ fn room_at(layout: Layout, point: Point) -> F64 {
   }
 
   room
-}
-
-fn between(edit rng: Rng, low: F64, high: F64) -> F64 { low + (high - low) * rng.float() }
-
-fn either_way(edit rng: Rng) -> F64 {
-  if rng.chance(0.5) { 1.0 } else { -1.0 }
-}
-
-// A wavy line from the hand to the far end of the sheet.
-fn meander(sheet: Sheet, edit rng: Rng) -> List<Point> {
-  far_end = if sheet == :wide {
-    Point { x: 1180.0, y: 350.0 }
-  } else {
-    Point { x: 340.0, y: 950.0 }
-  }
-
-  // On a tall sheet the first wave has to go left, which is away from the walker's legs.
-  way = if sheet == :wide { either_way(edit rng) } else { -1.0 }
-  (sway, waves) = (between(edit rng, 60.0, 120.0) * way, between(edit rng, 6.0, 11.0))
-  List.filled_by(61, index => {
-    share = F64(index) / 60.0
-    pose = Pose { at: sheet.hand.mix(far_end, share), angle: (far_end - sheet.hand).angle() }
-    pose.beside(sway * (share * waves).sin() * min(share * 4.0, 1.0))
-  })
-}
-
-// A curved stroke from anywhere on a braid.
-fn sprig(layout: Layout, edit rng: Rng) -> List<Point> {
-  start = anywhere(layout, edit rng)
-  var pose = Pose {
-    at: start.at,
-    angle: start.angle + between(edit rng, 0.6, 1.2) * either_way(edit rng),
-  }
-
-  (curl, steps) = (between(edit rng, -0.09, 0.09), rng.between(9, 19))
-  var points: List<Point> = [pose.at]
-  for _ in 0..steps {
-    pose = pose.advanced(16.0, curl)
-    points.push(pose.at)
-  }
-
-  points
-}
-
-// A stroke that bows out between two places on the trunk.
-fn arch(trunk: Line, edit rng: Rng) -> List<Point> {
-  from = trunk.pose_at(between(edit rng, 0.28, 0.38)).at
-  to = trunk.pose_at(between(edit rng, 0.7, 0.78)).at
-  height = from.distance_to(to) * between(edit rng, 0.25, 0.36) * either_way(edit rng)
-  List.filled_by(25, index => {
-    share = F64(index) / 24.0
-    Pose { at: from.mix(to, share), angle: (to - from).angle() }.beside(
-      height * 4.0 * share * (1.0 - share)
-    )
-  })
-}
-
-// Somewhere on a braid that isn't crowded by junctions.
-fn anywhere(layout: Layout, edit rng: Rng) -> Pose {
-  span =
-    rng.weighted(layout.spines.map(spine => spine.length().powi(2))) else panic("there's a trunk")
-  layout.spines[span].pose_at(between(edit rng, 0.3, 0.85))
 }
