@@ -42,7 +42,6 @@ pub fn Braid.lanes_of(self, leash: Leash) -> List<Int>? {
   var lanes: List<Int> = [lane]
   for row in 0..@rows() {
     invariant lanes.size == row + 1 and lanes[row] == lane
-    invariant every done in 0..=row { @lineups[done].get(lanes[done]) == leash }
 
     lane = next_lane(@count, row, lane)
     lanes.push(lane)

@@ -46,6 +46,8 @@ pub proof fn strands_come_from_the_hand(weave: Weave, span: Int, row: Int, lane:
 
   if row > 0 {
     before = next_lane(weave.braids[span].count, row - 1, lane)
+
+    // A row only swaps strands in pairs, so it leads backward just as it leads forward.
     prove next_lane(weave.braids[span].count, row - 1, before) == lane
     strands_come_from_the_hand(weave, span, row - 1, before)
   } else if span > 0 {
