@@ -45,14 +45,14 @@ pub fn walk_to(start: Pose, points: [Point], end: Pose) -> Line {
   var poses = walk(start, points).poses, leave_at = 0
   var best: Approach? = none
   for index in max(0, poses.size - approach_steps)..poses.size {
-    for approach in approaches(poses[index], end) {
-      if 4.0 * step <= approach.length() < (best?.length() else F64.infinity()) {
+    for approach in approaches(poses[index], end).map(Approach.with_room_for_steps) {
+      if approach.length() < (best?.length() else F64.infinity()) {
         (best, leave_at) = (approach, index)
       }
     }
   }
 
-  approach = best else panic("there's always a long way round")
+  approach = best else panic("two turns to the same side always give an approach")
   poses.truncate(leave_at + 1)
   steps = (approach.length() / step).round().to_int_clamped()
   for done in 1..steps {
@@ -69,6 +69,13 @@ data Approach { start: Pose, first_turn: F64, straight: F64, last_turn: F64 }
 
 fn Approach.length(self) -> F64 {
   (@first_turn.abs() + @last_turn.abs()) * turn_radius + @straight
+}
+
+// A very short approach can't be cut into even steps, so it goes once round first. That's only
+// chosen if there's no earlier place to leave the trail from.
+fn Approach.with_room_for_steps(self) -> Approach {
+  if @length() >= 4.0 * step { return self }
+  Approach { ..self, first_turn: @first_turn + (2.0 * pi).copysign(@first_turn) }
 }
 
 fn Approach.pose_after(self, distance: F64) -> Pose {

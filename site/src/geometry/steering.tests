@@ -47,3 +47,9 @@ test "a line that joins arrives exactly, and facing the right way" (
   line = walk_to(origin, corners.map(corner => spread(corner.0, corner.1)) + [end.at], end)
   expect is_smooth(line) and line.start() == origin and line.end() == end
 }
+
+test "a line can join at a place that's only a step ahead" {
+  end = Pose { at: Point { x: 9.0 }, angle: 0.0 }
+  line = walk_to(origin, [end.at], end)
+  expect is_smooth(line) and line.end() == end
+}
