@@ -39,6 +39,7 @@ The rules are in site/src/rules, which knows which strand lies beside which, and
 
 - The strands that leave a fork or a join are those that entered it: the same number, in the same colors and the same order (weave.stet).
 - No strand changes color. Follow one from any point, by its position alone, and you come to the dog whose color it had there. Every strand's color is also one that's in the hand (tracing.stet).
+- Each color makes just one strand. The hand holds exactly one leash for each dog, and the spans that have a leash make one unbroken route from the hand to that dog, which is the route that's lit (uniqueness.stet, weave.stet).
 - No strand of a plait passes through another. Two never land in the same place, and when they change places, one goes over and the other goes under (plait.stet).
 - Every branch has from one to twelve strands, and the one that ends at a dog has just that dog's leash (braid.stet, weave.stet).
 
@@ -47,7 +48,7 @@ The rules are in site/src/rules, which knows which strand lies beside which, and
 **Only tested:**
 
 - That a branch is refused for want of a strand only when no sharing would do, and that joins are shared evenly. Both are compared with a search of every sharing, on generated networks.
-- That each color makes just one strand, and that every plait holds together.
+- That every plait holds together.
 - All of the drawing. On generated scribbles, each leash is unbroken from the hand to its dog, and wherever two strands of a braid cross on the page, just one is on top. Where whole braids cross, one is painted over the other, which was only checked by eye.
 - What a stroke is taken to mean, and the page itself: drawing, lighting, touch, interrupted gestures, Undo, saving and a phone's screen.
 

@@ -3,6 +3,7 @@ import ./braid { Braid }
 import ./leash { Leash }
 import ./network { Ending, Network }
 import ./sharing { Shares }
+import ./uniqueness { carries, is_one_way_to_its_dog }
 
 pub type Weave { pub readonly network: Network, pub readonly braids: List<Braid> }
   claim @braids.size == @network.endings.size
@@ -61,10 +62,27 @@ fn wanted(ending: Ending, count: Int, braids: [Braid]) -> List<Leash> {
 
 // The spans that a leash runs through, in order from the hand to its dog.
 pub fn Weave.route_of(self, leash: Leash) -> List<Int> {
+  spec endings = @network.endings
+  claim result.is_empty() == not endings.has(:dog(leash))
+  claim if result.last() is some(last) { result[0] == 0 and endings[last] == :dog(leash) }
+  claim every at in 1..result.size { endings[result[at - 1]].leads_to(result[at]) }
+
+  // The route has every strand of that color, and no span that lacks one.
+  claim every span: Int { result.has(span) == carries(self, span, leash) }
+
   var route = List<Int>()
   for span, braid in @braids {
+    invariant every later in 0..route.size {
+      every earlier in 0..later { route[earlier] < route[later] }
+    }
+
+    invariant every other: Int {
+      route.has(other) == (other < span and carries(self, other, leash))
+    }
+
     if braid.first().has(leash) { route.push(span) }
   }
 
+  proof is_one_way_to_its_dog(self, leash, route)
   route
 }
