@@ -28,7 +28,7 @@ It's a web page of HTML and SVG, written in Stet. Stet's pages are experimental,
 - A branch that rejoins brings no dog, so it borrows leashes from the dogs beyond the join. The two sides of a join get shares that are as even as they can be. If there aren't enough for every branch to have one, the new branch is refused, and so is a thirteenth dog.
 - A dog never changes color, but a new branch may change its leash's place in the plait, or which side of a loop it takes.
 - A line only joins where it ends. Anywhere else it passes over or under the braids that it meets. Dragging a dog never makes a join.
-- Leashes only run away from the hand, so a line that's drawn against them is turned round. Sharp corners are rounded, since a wide braid can't take them.
+- Leashes only run away from the hand, so a line that's drawn against them is turned round. Sharp corners are rounded, since a wide braid can't take them, and a hairpin may become a curl.
 - Sending a dog home also unpicks any rejoining branch that's left without a leash.
 
 ## The rules, and how they're kept
@@ -50,6 +50,7 @@ The rules are in site/src/rules, which knows which strand lies beside which, and
 - That a branch is refused for want of a strand only when no sharing would do, and that joins are shared evenly. Both are compared with a search of every sharing, on generated networks.
 - That every plait holds together.
 - All of the drawing. On generated scribbles, each leash is unbroken from the hand to its dog, and wherever two strands of a braid cross on the page, just one is on top. Where whole braids cross, one is painted over the other, which was only checked by eye.
+- That a new line goes where it was drawn, whether it ends at a dog or rejoins. On a sheet that's 1280 wide, it comes within 80 of each corner of the stroke and within 125 of the rest, or 197 if the stroke goes through the walker. That leaves out the stroke's ends, while they're within 80 of a braid.
 - What a stroke is taken to mean, and the page itself: drawing, lighting, touch, interrupted gestures, Undo, saving and a phone's screen.
 
 ## The code

@@ -29,10 +29,24 @@ pub fn fork_for(layout: Layout, start: Spot, points: [Point]) -> Junction {
 
   // A branch that doubles back swings wide, and would snake if it hurried to get onto the stroke.
   swing = turn_radius * (1.0 + 2.5 * max(turn - 1.2, 0.0))
+  past_swing = first_beyond(points, exit.skipped, pose.at, swing)
   Junction {
     spot: with_room(layout, exit.spot, -steps_to_turn(turn)),
-    skipped: first_beyond(points, exit.skipped, pose.at, swing),
+    skipped: exit.skipped + straight_run(points[exit.skipped..past_swing + 1]),
   }
+}
+
+// How many steps a stroke takes before it bends. A bend that was skipped would be lost.
+fn straight_run(points: [Point]) -> Int {
+  start = points[0]
+  for last in 2..points.size {
+    chord = Pose { at: start, angle: (points[last] - start).angle() }
+    is_turning_back = start.distance_to(points[last]) < start.distance_to(points[last - 1])
+    is_bent = points[..last].any(point => chord.sideways_to(point).abs() > step)
+    if is_turning_back or is_bent { return last - 1 }
+  }
+
+  points.size - 1
 }
 
 // The join for a stroke that ends at a spot. Here the points are listed from that end.

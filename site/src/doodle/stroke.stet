@@ -1,7 +1,7 @@
 // Works out what a stroke means from where it starts and ends, and makes that change.
 import ../geometry/line { Line }
 import ../geometry/point { Point }
-import ../geometry/steering { walk, walk_to }
+import ../geometry/steering { neglect, walk, walk_to }
 import ../geometry/trail
 import ../rules/leash { Leash }
 import ./anchoring { Junction, fork_for, join_for, side_of, with_room }
@@ -111,18 +111,20 @@ fn link(layout: Layout, from: Spot, points: [Point], to: Spot) -> Drawn {
   between = points[leaving.skipped..max(points.size - arriving.skipped, leaving.skipped)]
   if fork.span == join.span and join.index - fork.index < 12 { fail Refusal.too_short }
 
-  // A link that has too little room to turn in goes round in a curl. Moving its junctions apart
-  // makes it a little longer, so that's only chosen if it saves a curl.
-  links = [0, 5, 10].map(slack => {
+  // A link that has too little room to turn in either curls or cuts its bend off. Moving its
+  // junctions apart makes it a little longer, so that's only chosen if it saves one of those. A
+  // hairpin overshoots, so there it's the join that has to move.
+  links = [(0, 0), (5, 5), (10, 10), (0, 16)].map(((earlier, later)) => {
     link_between(
       layout.doodle,
-      with_room(layout, fork, -slack),
+      with_room(layout, fork, -earlier),
       between,
-      with_room(layout, join, slack),
+      with_room(layout, join, later),
     )
   })
 
-  best = links.min_by(it => it.line.steps()) else panic("there are three")
+  best =
+    links.min_by(it => it.line.length() + neglect(it.line, between)) else panic("there are three")
   Drawn { doodle: layout.doodle.with_link(best.from, best.line, best.to), change: :linked }
 }
 

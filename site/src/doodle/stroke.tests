@@ -1,4 +1,7 @@
-import ./strokes { Scribble, scribbled, stroke, three_dogs }
+import random
+
+import ../geometry/point { turn_between }
+import ./strokes { Scribble, jab, points_of, scribbled, stroke, tangle, three_dogs }
 
 fn is_near(doodle: Doodle, leash: Leash, x: Int, y: Int) -> Bool {
   place = Layout.of(doodle).place_of(leash) else return false
@@ -77,4 +80,79 @@ test "whatever is scribbled, every span starts just where the one before it ends
       if ending.leads_to(next) { expect line.start() == doodle.lines[span].end() }
     }
   }
+}
+
+// A wide braid can't reach into a hairpin, so this much of a stroke's tip may be rounded off.
+const most_rounded_off = 80.0
+
+// A branch that doubles back has to make a U-turn first, and that alone is 104 wide.
+const widest_swing = 125.0
+
+fn places_of(doodle: Doodle) -> List<Point> {
+  doodle.lines.flat_map(line => line.poses.map(pose => pose.at))
+}
+
+fn gap(point: Point, places: [Point]) -> F64 {
+  places.map(place => place.distance_to(point)).min() else F64.infinity()
+}
+
+// The places that a change has added.
+fn added(before: Doodle, after: Doodle) -> List<Point> {
+  old_places = places_of(before)
+  places_of(after).filter(place => not old_places.has(place))
+}
+
+// How far the new line is from the corner that it misses most, and from the point that it misses
+// most. The stroke's ends are left out while they're beside a braid, since branches peel off
+// slowly.
+fn worst_misses(before: Doodle, after: Doodle, corners: [Point]) -> (F64, F64) {
+  (points, old_places, line) = (trail.evened(corners), places_of(before), added(before, after))
+  first = points.find_where(it => gap(it, old_places) > most_rounded_off) else return (0.0, 0.0)
+  last = points.find_last_where(it => gap(it, old_places) > most_rounded_off) else first
+  clear = points[first..last + 1]
+  tips = corners.filter(corner => gap(corner, old_places) > most_rounded_off)
+  (tips.map(it => gap(it, line)).max() else 0.0, clear.map(it => gap(it, line)).max() else 0.0)
+}
+
+fn net_turn(line: Line) -> F64 {
+  var total = 0.0
+  for at in 0..line.steps() {
+    total += turn_between(line.poses[at].angle, line.poses[at + 1].angle)
+  }
+
+  total
+}
+
+test "a narrow loop reaches its tip, and doesn't curl to get there" {
+  corners = each([(400, 330), (470, 480), (540, 330)], [(400, 330), (490, 480), (580, 330)])
+  drawn = stroke(three_dogs(), corners)
+  expect drawn.change == :linked
+  expect gap(points_of(corners)[1], added(three_dogs(), drawn.doodle)) < 35.0
+  expect drawn.doodle.lines.all(line => net_turn(line).abs() < 2.0)
+}
+
+test "a branch that doubles back still reaches its first bend" {
+  corners = each([(608, 330), (535, 456), (698, 330)], [(543, 330), (491, 460), (651, 427)])
+  tip = points_of(corners)[1]
+  expect gap(tip, added(three_dogs(), stroke(three_dogs(), corners).doodle)) < 50.0
+}
+
+test "a branch that doubles back turns tightly, and doesn't bulge away from its stroke" {
+  corners = [(870, 330), (720, 150)]
+  after = stroke(three_dogs(), corners).doodle
+  expect worst_misses(three_dogs(), after, points_of(corners)).1 < 75.0
+}
+
+test "any stroke is followed, whether it ends at a dog or rejoins" (seed: u32) {
+  var rng = random.new(seed)
+  before = tangle(rng.below(8), edit rng)
+  layout = Layout.of(before)
+  corners = jab(layout, edit rng)
+  drawn = draw(layout, corners) catch _ { return }
+  (at_a_corner, anywhere) = worst_misses(before, drawn.doodle, corners)
+  expect at_a_corner < most_rounded_off
+
+  // No fork is within 72 of the hand, so a line that's drawn back through the walker swings wider.
+  is_through_walker = trail.evened(corners).any(point => before.sheet.is_at_hand(point))
+  expect anywhere < widest_swing + if is_through_walker { 72.0 } else { 0.0 }
 }

@@ -1,11 +1,17 @@
 // Helpers that draw doodles for tests. On a wide sheet, the hand is at (170, 330).
+import random { Rng }
+
 import ../geometry/point { Point }
 import ./doodle { Doodle }
 import ./layout { Layout }
 import ./stroke { Drawn, draw }
 
+pub fn points_of(corners: [(Int, Int)]) -> List<Point> {
+  corners.map(((x, y)) => Point { x: F64(x), y: F64(y) })
+}
+
 pub fn stroke(doodle: Doodle, corners: [(Int, Int)]) -> Drawn {
-  draw(Layout.of(doodle), corners.map(((x, y)) => Point { x: F64(x), y: F64(y) }))
+  draw(Layout.of(doodle), points_of(corners))
 }
 
 // A straight trunk to the red dog at (1002, 330), with the blue dog above it and the yellow below.
@@ -33,4 +39,37 @@ pub fn scribbled(scribbles: [Scribble]) -> Doodle {
 
 fn on_a_braid(layout: Layout, choice: (u8, u8)) -> Point {
   layout.spines[choice.0 % layout.spines.size].pose_at(F64(choice.1) / 255.0).at
+}
+
+// A short, sharp stroke of the kind that's hardest to follow. It starts on a braid or at a dog,
+// and half the time it ends on a braid that's close by.
+pub fn jab(layout: Layout, edit rng: Rng) -> List<Point> {
+  spine = layout.spines[rng.below(layout.spines.size)]
+  start = spine.pose_at(min(rng.float() * 1.1, 1.0)).at
+  reach = 100.0 + 250.0 * rng.float()
+  var points: List<Point> = [start]
+  for _ in 0..=rng.below(3) { points.push(near(start, reach, edit rng)) }
+  if rng.chance(0.5) {
+    target = near(start, reach, edit rng)
+    other = layout.spines.min_by(it => it.distance_to(target)) else panic("there's a trunk")
+    points.push(other.poses[other.nearest(target)].at)
+  }
+
+  points
+}
+
+fn near(middle: Point, reach: F64, edit rng: Rng) -> Point {
+  middle + Point { x: 2.0 * rng.float() - 1.0, y: 2.0 * rng.float() - 1.0 } * reach
+}
+
+// Scribbles tend to be long and far apart. This crowds its junctions and crossings together.
+pub fn tangle(jabs: Int, edit rng: Rng) -> Doodle {
+  var doodle = three_dogs()
+  for _ in 0..jabs {
+    layout = Layout.of(doodle)
+    drawn = draw(layout, jab(layout, edit rng)) catch _ { continue }
+    doodle = drawn.doodle
+  }
+
+  doodle
 }

@@ -41,3 +41,15 @@ pub fn Line.nearest(self, point: Point) -> Int {
 }
 
 pub fn Line.distance_to(self, point: Point) -> F64 { @poses[@nearest(point)].at.distance_to(point) }
+
+// This is quicker than finding the distance, since it skips the poses that can't be near enough.
+pub fn Line.passes_within(self, reach: F64, point: Point) -> Bool {
+  var index = 0
+  while index < @poses.size {
+    excess = @poses[index].at.distance_to(point) - reach
+    if excess <= 0.0 { return true }
+    index += (excess / (1.2 * step)).to_int_clamped(1, @poses.size)
+  }
+
+  false
+}

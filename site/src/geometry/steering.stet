@@ -16,6 +16,9 @@ const lookahead = 56.0
 // How many steps from the end a line may leave its trail, to line itself up for a join.
 const approach_steps = 40
 
+// A line that passes this near to a point hasn't missed it. Rounding a sharp corner takes as much.
+const leeway = 40.0
+
 pub fn walk(start: Pose, points: [Point]) -> Line {
   goals = trail.softened(trail.evened(points), 12)
   var poses: List<Pose> = [start, start.advanced(step, 0.0)], goal = 0
@@ -34,33 +37,49 @@ pub fn walk(start: Pose, points: [Point]) -> Line {
   Line { poses }
 }
 
-// The curvature of the arc that goes through the goal, or else of the tightest turn toward it.
+// The curvature of the arc that goes through the goal, or else of the tightest turn toward it. An
+// arc to a goal that's well off to one side would bulge far from the trail.
 fn curvature(bearing: F64, distance: F64) -> F64 {
-  if bearing.abs() > pi / 2.0 { return bearing.sign() / turn_radius }
+  if bearing.abs() > pi / 4.0 { return bearing.sign() / turn_radius }
   (2.0 * bearing.sin() / distance).clamp(-1.0 / turn_radius, 1.0 / turn_radius)
 }
 
 // Follows the trail for as long as it can while still arriving exactly at `end`.
 pub fn walk_to(start: Pose, points: [Point], end: Pose) -> Line {
-  var poses = walk(start, points).poses, leave_at = 0
-  var best: Approach? = none
-  for index in max(0, poses.size - approach_steps)..poses.size {
-    for approach in approaches(poses[index], end).map(Approach.with_room_for_steps) {
-      if approach.length() < (best?.length() else F64.infinity()) {
-        (best, leave_at) = (approach, index)
-      }
+  walked = walk(start, points)
+  earliest = max(0, walked.poses.size - approach_steps)
+  var exits = List<(Int, Approach)>()
+  for index in earliest..walked.poses.size {
+    for approach in approaches(walked.poses[index], end) {
+      exits.push((index, approach.with_room_for_steps()))
     }
   }
 
-  approach = best else panic("two turns to the same side always give an approach")
-  poses.truncate(leave_at + 1)
-  steps = (approach.length() / step).round().to_int_clamped()
-  for done in 1..steps {
-    poses.push(approach.pose_after(approach.length() * F64(done) / F64(steps)))
+  // The shortest approach may be one that leaves early, and cuts off the last bend of the trail.
+  even = trail.evened(points)
+  recent = even[max(0, even.size - 2 * approach_steps)..]
+  last_bend = recent.filter(point => walked.nearest(point) >= earliest)
+  var best: List<Pose>? = none, least_cost = F64.infinity()
+  for (index, approach) in exits.sorted_by(exit => exit.1.length()) {
+    if approach.length() >= least_cost { break }
+    ending = Line { poses: walked.poses[earliest..index + 1].list() + approach.poses_to(end) }
+    cost = approach.length() + neglect(ending, last_bend)
+    if cost < least_cost { (best, least_cost) = (ending.poses, cost) }
   }
 
-  poses.push(end)
-  Line { poses }
+  ending = best else panic("two turns to the same side always give an approach")
+  Line { poses: walked.poses[..earliest].list() + ending }
+}
+
+// How badly a line misses the points of an even trail, as the length of a detour that would be
+// worth making to reach them all.
+pub fn neglect(line: Line, points: [Point]) -> F64 {
+  var total = 0.0
+  for point in points {
+    if not line.passes_within(leeway, point) { total += line.distance_to(point) - leeway }
+  }
+
+  total * 3.0
 }
 
 // A way from one pose to another: a tightest turn, a straight run, and a tightest turn again. It's
@@ -76,6 +95,13 @@ fn Approach.length(self) -> F64 {
 fn Approach.with_room_for_steps(self) -> Approach {
   if @length() >= 4.0 * step { return self }
   Approach { ..self, first_turn: @first_turn + (2.0 * pi).copysign(@first_turn) }
+}
+
+// The poses after its start, at even steps.
+fn Approach.poses_to(self, end: Pose) -> List<Pose> {
+  steps = (@length() / step).round().to_int_clamped()
+  List<Pose>.filled_by(steps - 1, done => @pose_after(@length() * F64(done + 1) / F64(steps)))
+    + [end]
 }
 
 fn Approach.pose_after(self, distance: F64) -> Pose {

@@ -53,3 +53,14 @@ test "a line can join at a place that's only a step ahead" {
   line = walk_to(origin, [end.at], end)
   expect is_smooth(line) and line.end() == end
 }
+
+test "the quick test of whether a line passes a point agrees with its distance" (
+  corners: List<(u8, u8)>,
+  x: u8,
+  y: u8,
+) {
+  (line, point) = (walk(origin, corners.map(it => spread(it.0, it.1))), spread(x, y))
+  distance = line.distance_to(point)
+  expect line.passes_within(distance + 0.01, point)
+    and not line.passes_within(distance - 0.01, point)
+}
