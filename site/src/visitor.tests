@@ -1,7 +1,10 @@
 // Helpers that use the page as a visitor would. Points are those of a wide sheet, 1280 by 700,
 // where the hand is at (170, 330).
+import json
 import test_tabs { BrowserTab, css, open_tab, role }
 
+import ./doodle/doodle { Doodle }
+import ./doodle/draft { Draft }
 import ./rules/leash { Leash }
 
 pub fn open_blank_page() -> BrowserTab {
@@ -54,4 +57,8 @@ pub fn tap(tab: BrowserTab, point: (Int, Int)) { draw_line(tab, [point]) }
 
 pub fn leashes_lit(tab: BrowserTab) -> List<Leash> {
   Leash.all.filter(leash => tab.count(css(".strand.lit.leash-{leash.name}")) > 0)
+}
+
+pub fn stored_doodle(tab: BrowserTab) -> Doodle {
+  Doodle.of(json.decode<Draft>(tab.stored(:local, "doodle") else panic("nothing is stored")))
 }

@@ -62,9 +62,15 @@ fn near(middle: Point, reach: F64, edit rng: Rng) -> Point {
   middle + Point { x: 2.0 * rng.float() - 1.0, y: 2.0 * rng.float() - 1.0 } * reach
 }
 
-// Scribbles tend to be long and far apart. This crowds its junctions and crossings together.
+// Scribbles tend to be long and far apart. This crowds its junctions and crossings together, on a
+// trunk that may have hairpins and loops.
 pub fn tangle(jabs: Int, edit rng: Rng) -> Doodle {
-  var doodle = three_dogs()
+  bends = List.filled_by(rng.below(4), _ => (rng.between(300, 900), rng.between(50, 650)))
+  trunk = stroke(Doodle.blank(:wide), [(170, 330)].list() + bends + [(1002, 330)]) catch _ {
+    panic("it was refused")
+  }
+
+  var doodle = trunk.doodle
   for _ in 0..jabs {
     layout = Layout.of(doodle)
     drawn = draw(layout, jab(layout, edit rng)) catch _ { continue }

@@ -1,6 +1,9 @@
 import test_tabs { BrowserTab, css, open_tab }
 
-import ../visitor { dogs_shown, draw_line, open_blank_page }
+import ../doodle/layout { Layout }
+import ../picture/painter { coats_of }
+import ../picture/patch { patches_of }
+import ../visitor { dogs_shown, draw_line, open_blank_page, stored_doodle }
 
 with test_tabs
 
@@ -29,4 +32,27 @@ test "in a twist, the two leashes are drawn on top by turns" {
   draw_line(tab, [(332, 330), (332, 80)])
   expect first_rise(tab, :blue).is_near(170.0 + 4.5 * 11.0, 4.0)
   expect first_rise(tab, :red).is_near(170.0 + 6.5 * 11.0, 4.0)
+}
+
+// The text between each opening and the next quote.
+fn quoted_after(opening: Str, svg: Str) -> List<Text> {
+  svg.split_text(opening).list()[1..].map(rest => Text(rest.cut('"').0))
+}
+
+test "the page paints the coats in the order that the model of painting is given them" {
+  tab = open_tab("/")
+  tab.click("Surprise me")
+  tab.click("Save picture")
+  svg = tab.downloads()[0].text()
+  layout = Layout.of(stored_doodle(tab))
+
+  coats = coats_of(layout)
+  expect quoted_after(`class="strand leash-`, svg) == coats.map(coat => Text(coat.leash.name))
+  expect quoted_after(`class="outline" d="`, svg) == coats.map(coat => coat.path)
+  expect quoted_after(`class="color" d="`, svg)
+    == patches_of(layout).flat_map(patch => patch.lower + patch.upper).map(paths => paths.color)
+
+  // An outline is wider than its color, and would hide it if it came second.
+  layers = quoted_after(`<path class="`, svg).filter(it => it == "outline" or it == "color")
+  expect layers.chunks(2).all(pair => pair == ["outline", "color"])
 }

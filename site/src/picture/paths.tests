@@ -1,0 +1,38 @@
+// Helpers that read an SVG path back, without the code that wrote it.
+import ../geometry/point { Point }
+
+// A cubic Bézier curve.
+pub data Segment { from: Point, pull: Point, push: Point, to: Point }
+
+pub fn Segment.at(self, share: F64) -> Point {
+  rest = 1.0 - share
+  @from * rest.powi(3)
+    + @pull * (3.0 * rest * rest * share)
+    + @push * (3.0 * rest * share * share)
+    + @to * share.powi(3)
+}
+
+// Paths are written to a tenth of a pixel.
+pub fn Segment.goes_through(self, share: F64, point: Point) -> Bool {
+  @at(share).distance_to(point) < 0.08
+}
+
+// A path's curves. It may have straight lines too, but only ones that go nowhere.
+pub fn segments_of(path: Str) -> List<Segment> {
+  var segments = List<Segment>(), pen = Point {}
+  commands = path.replace("M", ";M").replace("C", ";C").replace("L", ";L")
+  for command in commands.split(';').list()[1..] {
+    numbers = command[1..].split(' ').list().map(it => it.to_float() else panic("not a number"))
+    points = numbers.chunks(2).map(pair => Point { x: pair[0], y: pair[1] })
+    match (command[0], points[..]) {
+      ('M', [_]) => {}
+      ('L', [to]) if to.distance_to(pen) < 0.15 => {}
+      ('C', [pull, push, to]) => segments.push(Segment { from: pen, pull, push, to })
+      else => panic("the path has the command {command}")
+    }
+
+    pen = points[points.size - 1]
+  }
+
+  segments
+}
