@@ -82,17 +82,18 @@ fn Painting.paint(edit self, leash: Leash, segment: Segment, height: Int) {
     }
   }
 
-  if not is_on_its_strand { panic("there's {leash.name} paint where that leash doesn't go") }
+  if not is_on_its_strand {
+    panic("there's {leash.name} paint where that leash doesn't go")
+  }
 }
 
 fn Painting.lie_along(self, leash: Leash, first: Int, count: Int, segment: Segment) -> Bool {
-  first + count <= @bits.size
-    and every done in 0..count {
-      bit = @bits[first + done]
-      bit.leash == leash
-        and segment.goes_through(F64(done) / F64(count), bit.start)
-        and segment.goes_through(F64(done + 1) / F64(count), bit.end)
-    }
+  first + count <= @bits.size and every done in 0..count {
+    bit = @bits[first + done]
+    bit.leash == leash
+      and segment.goes_through(F64(done) / F64(count), bit.start)
+      and segment.goes_through(F64(done + 1) / F64(count), bit.end)
+  }
 }
 
 fn cell_of(point: Point) -> (Int, Int) {

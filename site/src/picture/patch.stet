@@ -1,8 +1,9 @@
-// A braid is painted in short patches, from the hand outward. So where it passes over another braid
-// or over itself, the later patch covers the earlier one whole, and the two never seem to mingle.
+// A braid is painted in short patches. So where it passes over another braid or over itself, the
+// later patch covers the earlier one whole, and the two never seem to mingle.
 import ../doodle/layout { Layout }
 import ../rules/leash { Leash }
 import ./cord { Cord, Stretch, cords_of }
+import ./seams { Piece, painting_order }
 
 const rows_in_a_patch = 9
 
@@ -15,18 +16,25 @@ pub data Paths { leash: Leash, outline: Text, color: Text }
 // Every strand is painted in `lower`, and then again in `upper` wherever it's on top.
 pub data Patch { distance_from_hand: F64, silhouette: Text, lower: List<Paths>, upper: List<Paths> }
 
+// The patches, in the order that they're painted.
 pub fn patches_of(layout: Layout) -> List<Patch> {
-  var patches = List<Patch>()
-  for span, distance in distances_from_hand(layout) {
-    cords = cords_of(layout, span)
-    rows = cords[0].levels.size
+  cords = List.filled_by(layout.spines.size, span => cords_of(layout, span))
+  var pieces = List<Piece>()
+  for span, own in cords {
+    rows = own[0].levels.size
     for first in 0..rows by rows_in_a_patch {
-      part = Stretch { from: F64(first), to: F64(min(first + rows_in_a_patch, rows)) }
-      patches.push(patch_of(layout, span, cords, part, distance))
+      pieces.push(Piece {
+        span,
+        rows: Stretch { from: F64(first), to: F64(min(first + rows_in_a_patch, rows)) },
+      })
     }
   }
 
-  patches
+  distances = distances_from_hand(layout)
+  painting_order(layout.doodle.endings(), cords, pieces).map(number => {
+    Piece { span, rows } = pieces[number]
+    patch_of(layout, span, cords[span], rows, distances[span])
+  })
 }
 
 // How far the start of each span is from the hand, by the longest way.

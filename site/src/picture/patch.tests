@@ -5,11 +5,12 @@ test "every crossing is painted with its over strand in the upper layer, and its
 ) {
   set_time_limit(120s)
   layout = Layout.of(scribbled(scribbles))
-  cords = cords_of(layout, 0)
-  trunk = patches_of(layout)[..cords[0].levels.size.ceil_div(rows_in_a_patch)].list()
-  for cord in cords {
-    lower = painted(trunk.flat_map(patch => patch.lower), cord.leash)
-    upper = painted(trunk.flat_map(patch => patch.upper), cord.leash)
+  patches = patches_of(layout)
+  (lowers, uppers) = (patches.flat_map(it => it.lower), patches.flat_map(it => it.upper))
+  for cord in List
+      .filled_by(layout.spines.size, span => cords_of(layout, span))
+      .flat_map(it => it) {
+    (lower, upper) = (painted(lowers, cord.leash), painted(uppers, cord.leash))
     for row, level in cord.levels {
       segment = segment_of(cord, row)
       expect lower.contains(segment) and upper.contains(segment) == (level == :over)
