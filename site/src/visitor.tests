@@ -5,6 +5,7 @@ import test_tabs { BrowserTab, css, open_tab, role }
 
 import ./doodle/doodle { Doodle }
 import ./doodle/draft { Draft }
+import ./geometry/point { Point }
 import ./rules/leash { Leash }
 
 pub fn open_blank_page() -> BrowserTab {
@@ -42,15 +43,20 @@ pub fn dogs_shown(tab: BrowserTab) -> List<Leash> {
   Leash.all.filter(leash => tab.count(css(".dog-{leash.name}")) == 1)
 }
 
-pub fn is_dog_near(tab: BrowserTab, leash: Leash, point: (Int, Int)) -> Bool {
-  transform = tab.attribute(css(".dog-{leash.name}"), "transform") else return false
+pub fn place_of_dog(tab: BrowserTab, leash: Leash) -> Point? {
+  transform = try tab.attribute(css(".dog-{leash.name}"), "transform")
   numbers = transform
     .replace("translate(", "")
     .replace(")", "")
     .split(' ')
     .list()
     .filter_map(it => it.to_float())
-  (numbers[0] - F64(point.0)).hypot(numbers[1] - F64(point.1)) < 20.0
+  Point { x: numbers[0], y: numbers[1] }
+}
+
+pub fn is_dog_near(tab: BrowserTab, leash: Leash, point: (Int, Int)) -> Bool {
+  place = place_of_dog(tab, leash) else return false
+  place.distance_to(Point { x: F64(point.0), y: F64(point.1) }) < 20.0
 }
 
 pub fn tap(tab: BrowserTab, point: (Int, Int)) { draw_line(tab, [point]) }
@@ -61,4 +67,16 @@ pub fn leashes_lit(tab: BrowserTab) -> List<Leash> {
 
 pub fn stored_doodle(tab: BrowserTab) -> Doodle {
   Doodle.of(json.decode<Draft>(tab.stored(:local, "doodle") else panic("nothing is stored")))
+}
+
+// The picture's markup, as it is now.
+pub fn saved_picture(tab: BrowserTab) -> Text {
+  tab.click("Save picture")
+  file = tab.downloads().last() else panic("nothing was saved")
+  file.text()
+}
+
+// The text between each opening and the next quote.
+pub fn quoted_after(opening: Str, svg: Str) -> List<Text> {
+  svg.split_text(opening).list()[1..].map(rest => Text(rest.cut('"').0))
 }

@@ -1,7 +1,11 @@
 import test_tabs { css, open_tab }
 
+import ../geometry/point { Point }
+import ../picture/light { runs_along }
+import ../picture/paths { Segment, segments_of }
 import ../visitor {
-  draw_line, leashes_lit, move_to, open_blank_page, open_with_three_dogs, status, tap,
+  dogs_shown, draw_line, leashes_lit, move_to, open_blank_page, open_with_three_dogs, place_of_dog,
+  quoted_after, saved_picture, status, tap,
 }
 
 with test_tabs
@@ -22,6 +26,33 @@ test "touching a dog lights all of its leash and no other, from the hand to its 
     .filter_map(it => it.to_float())
   expect (numbers[0] - 170.0).hypot(numbers[1] - 330.0) < 2.0
   expect (numbers[numbers.size - 2] - 1002.0).hypot(numbers[numbers.size - 1] - 330.0) < 8.0
+}
+
+// The segments of a leash's lower layer, which is the one that has no sheen.
+fn painted_in(svg: Str, leash: Leash) -> List<Segment> {
+  groups = svg.split_text("strand leash-{leash.name}").list()[1..]
+  groups
+    .map(rest => Text(rest.cut_text("</g>").0))
+    .filter(group => not group.contains("sheen"))
+    .flat_map(group => segments_of(quoted_after(`class="outline" d="`, group)[0]))
+}
+
+test "each dog's light runs along its own strand, through the sample's forks and its join" {
+  set_time_limit(120s)
+  tab = open_tab("/")
+  expect dogs_shown(tab).size == 9
+  for leash in dogs_shown(tab) {
+    dog = place_of_dog(tab, leash) else panic("the dog is shown")
+    tap(tab, (dog.x.to_int_clamped(), dog.y.to_int_clamped()))
+    expect leashes_lit(tab) == [leash]
+    expect tab.count(css(".strand.leash-{leash.name}:not(.lit)")) == 0
+
+    painted = painted_in(saved_picture(tab), leash)
+    for part in ["glow", "beads"] {
+      light = tab.attribute(css(".shine.leash-{leash.name} .{part}"), "d") else panic("no light")
+      expect runs_along(light, painted, Point { x: 170.0, y: 330.0 }, dog)
+    }
+  }
 }
 
 test "the light goes out at a second touch, a touch on the grass, Escape or a new line" {

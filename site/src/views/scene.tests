@@ -3,7 +3,9 @@ import test_tabs { BrowserTab, css, open_tab }
 import ../doodle/layout { Layout }
 import ../picture/painter { coats_of }
 import ../picture/patch { patches_of }
-import ../visitor { dogs_shown, draw_line, open_blank_page, stored_doodle }
+import ../visitor {
+  dogs_shown, draw_line, open_blank_page, quoted_after, saved_picture, stored_doodle,
+}
 
 with test_tabs
 
@@ -34,16 +36,10 @@ test "in a twist, the two leashes are drawn on top by turns" {
   expect first_rise(tab, :red).is_near(170.0 + 6.5 * 11.0, 4.0)
 }
 
-// The text between each opening and the next quote.
-fn quoted_after(opening: Str, svg: Str) -> List<Text> {
-  svg.split_text(opening).list()[1..].map(rest => Text(rest.cut('"').0))
-}
-
 test "the page paints the coats in the order that the model of painting is given them" {
   tab = open_tab("/")
   tab.click("Surprise me")
-  tab.click("Save picture")
-  svg = tab.downloads()[0].text()
+  svg = saved_picture(tab)
   layout = Layout.of(stored_doodle(tab))
 
   coats = coats_of(layout)
