@@ -19,6 +19,14 @@ pub data Patch { distance_from_hand: F64, silhouette: Text, lower: List<Paths>, 
 // The patches, in the order that they're painted.
 pub fn patches_of(layout: Layout) -> List<Patch> {
   cords = List.filled_by(layout.spines.size, span => cords_of(layout, span))
+  distances = distances_from_hand(layout)
+  pieces_of(layout, cords).map(piece => {
+    patch_of(layout, piece.span, cords[piece.span], piece.rows, distances[piece.span])
+  })
+}
+
+// The rows that each patch paints, in the same order.
+pub fn pieces_of(layout: Layout, cords: [List<Cord>]) -> List<Piece> {
   var pieces = List<Piece>()
   for span, own in cords {
     rows = own[0].levels.size
@@ -30,11 +38,7 @@ pub fn patches_of(layout: Layout) -> List<Patch> {
     }
   }
 
-  distances = distances_from_hand(layout)
-  painting_order(layout.doodle.endings(), cords, pieces).map(number => {
-    Piece { span, rows } = pieces[number]
-    patch_of(layout, span, cords[span], rows, distances[span])
-  })
+  painting_order(layout.doodle.endings(), cords, pieces).map(number => pieces[number])
 }
 
 // How far the start of each span is from the hand, by the longest way.

@@ -31,10 +31,11 @@ pub fn stacked(count: Size, fixed: [Pair], straddles: [Straddle]) -> List<Int> {
     }
 
     // If it can't be settled even so, it's left to fall as it may.
-    stuck = easy.remove(done)
-    if hard.size < most_hard_crossings and base.with_all([stuck].list() + hard) is some(settled) {
-      hard.insert(0, stuck)
+    hard.insert(0, easy.remove(done))
+    if hard.size <= most_hard_crossings and base.with_all(hard) is some(settled) {
       (pile, done) = (settled, 0)
+    } else {
+      _ = hard.remove(0)
     }
   }
 

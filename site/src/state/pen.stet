@@ -1,9 +1,9 @@
 // The stroke that's being drawn.
 import ../doodle/doodle { Refusal }
 import ../doodle/stroke { Drawn, draw }
-import ../doodle/touch { braid_at, dog_at }
+import ../doodle/touch { dog_at }
 import ../geometry/point { Point }
-import ../picture/cord { leash_at }
+import ../picture/picking { leash_seen_at }
 import ../rules/leash { Leash }
 import ./spotlight
 import ./studio
@@ -88,7 +88,7 @@ pub fn lift(pointer: Int) {
 // A tap on a dog picks its leash, and a tap on a braid picks the strand that's there.
 fn leash_touched(point: Point) -> Leash? {
   if dog_at(studio.layout, point) is some(leash) { return leash }
-  leash_at(studio.layout, try braid_at(studio.layout, point), point)
+  leash_seen_at(studio.layout, point)
 }
 
 pub fn lose(pointer: Int) {

@@ -1,0 +1,32 @@
+import random
+
+import ../doodle/strokes { stroke, tangle, three_dogs }
+import ./painter { Painting, coats_of }
+
+// The color at a bit's middle, unless that's so near the edge of another that a finger can't tell.
+fn plainly_seen(painting: Painting, index: Int) -> Leash? {
+  bit = painting.bits[index]
+  is_clear = painting.bits.all(
+    it => it.leash == bit.leash
+      or it.middle.distance_to(bit.middle) > 7.0
+      or (it.height else 0) < (bit.height else 0)
+  )
+  if is_clear { bit.leash } else { none }
+}
+
+test "a touch on a strand that's in plain sight lights it, whatever lies underneath" (seed: u32) {
+  set_time_limit(120s)
+  var rng = random.new(seed)
+  layout = Layout.of(tangle(rng.below(12), edit rng))
+  painting = Painting.of(layout, coats_of(layout))
+  for _ in 0..20 {
+    index = rng.below(painting.bits.size)
+    leash = plainly_seen(painting, index) else continue
+    expect leash_seen_at(layout, painting.bits[index].middle) == leash
+  }
+}
+
+test "a touch where a branch passes over the trunk lights the branch" {
+  doodle = stroke(three_dogs(), [(300, 330), (400, 540), (600, 540), (600, 60)]).doodle
+  expect leash_seen_at(Layout.of(doodle), Point { x: 602.0, y: F64(each(322..339)) }) == :green
+}
