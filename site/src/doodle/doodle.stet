@@ -71,6 +71,8 @@ pub fn Doodle.spare_leash(self) -> Leash? {
 
 // Adds a branch that has a new dog at its end.
 pub fn Doodle.with_branch(self, from: Anchor, line: Line) -> Doodle {
+  claim if every leash: Leash { @endings().has(:dog(leash)) } { fails }
+
   var changed = @draft()
   changed.branch(from, line, @spare_leash() else fail Refusal.no_leash_left)
   Doodle.of(changed)

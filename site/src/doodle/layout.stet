@@ -17,9 +17,18 @@ const row_length = 11.0
 const nudge_reach = 240.0
 
 // A spine is the middle of a span's braid.
-pub data Layout { doodle: Doodle, weave: Weave, spines: List<Line> }
+pub type Layout {
+  pub readonly doodle: Doodle,
+  pub readonly weave: Weave,
+  pub readonly spines: List<Line>,
+}
+  // The weave is this doodle's own, so what's proved of a weave is true of the one that's drawn.
+  claim @weave.network == @doodle.shares.network and @spines.size == @weave.braids.size
+  claim every span, braid in @weave.braids { braid.count == @doodle.shares.counts[span] }
 
 pub fn Layout.of(doodle: Doodle) -> Layout {
+  claim identical(result.doodle, doodle)
+
   nudges = settled_nudges(doodle)
   rows = List.filled_by(nudges.size, span => rows_in(span, doodle.lines[span]))
   Layout {
@@ -90,6 +99,8 @@ fn ports(
 // A short span can't bend much, so junctions that are close have to move together. Each in turn
 // goes where it strains its spans least, until they've all settled.
 fn settled_nudges(doodle: Doodle) -> List<Nudge> {
+  claim result.size == doodle.lines.size
+
   all_ports = junctions(doodle)
   var nudges = List.filled(doodle.lines.size, Nudge {})
   for _ in 0..200 {

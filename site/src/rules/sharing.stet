@@ -1,7 +1,7 @@
 // How many strands each span gets. A dog needs one, a fork needs what its branches need, and the
 // only choice is how to divide the strands of a join between the two spans that bring them.
 import ./leash { leash_count }
-import ./network { Ending, Network }
+import ./network { Ending, Network, is_sound }
 import ./routing
 
 pub type Shares { pub readonly network: Network, pub readonly counts: List<Int> }
@@ -16,6 +16,8 @@ pub fn share(network: Network) -> Shares? {
 }
 
 pub fn is_fair(endings: [Ending], counts: [Int]) -> Bool {
+  proved require is_sound(endings)
+
   counts.size == endings.size
     and counts.all(count => 1 <= count <= leash_count)
     and every span in 0..endings.size { is_balanced(endings, counts, span) }
