@@ -58,17 +58,14 @@ pub proof fn is_one_way_to_its_dog(weave: Weave, leash: Leash, route: [Int]) {
   claim every at in 1..route.size { endings[route[at - 1]].leads_to(route[at]) }
 
   hand_has_the_leashes_of_the_dogs(weave, leash)
-  prove every span in route { carries(weave, span, leash) } by { prove route.has(span) }
-  prove route.has(0) == carries(weave, 0, leash)
-  if route.last() is some(last) {
-    dog_is_ahead(weave, last, leash)
-    if endings[last] != :dog(leash) { prove route.has(next_span(weave, last, leash)) }
+
+  // If the last span didn't end at the dog, the leash would be in a later one too.
+  if route.last() is some(last) and endings[last] != :dog(leash) {
+    prove route.has(next_span(weave, last, leash))
   }
 
   prove every at in 1..route.size { endings[route[at - 1]].leads_to(route[at]) } by {
-    dog_is_ahead(weave, route[at], leash)
     next = next_span(weave, route[at - 1], leash)
-    prove route.has(next)
     if route[at] < next {
       none_is_skipped(weave, route[at - 1], next, route[at], leash)
     }

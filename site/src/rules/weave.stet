@@ -37,7 +37,6 @@ pub fn weave(shares: Shares, rows: [Size]) -> Weave {
   endings = shares.network.endings
   var braids = List.filled(endings.size, Braid.ending_with([:red], 0))
   for span in reverse 0..endings.size {
-    invariant braids.size == endings.size
     invariant every done in span + 1..endings.size {
       braids[done].count == shares.counts[done]
         and braids[done].rows() == rows[done]
@@ -72,14 +71,6 @@ pub fn Weave.route_of(self, leash: Leash) -> List<Int> {
 
   var route = List<Int>()
   for span, braid in @braids {
-    invariant every later in 0..route.size {
-      every earlier in 0..later { route[earlier] < route[later] }
-    }
-
-    invariant every other: Int {
-      route.has(other) == (other < span and carries(self, other, leash))
-    }
-
     if braid.first().has(leash) { route.push(span) }
   }
 
