@@ -39,9 +39,12 @@ The rules are in site/src/rules, which knows which strand lies beside which, and
 
 - The strands that leave a fork or a join are those that entered it: the same number, in the same colors and the same order (weave.stet).
 - No strand changes color. Follow one from any point, by its position alone, and you come to the dog whose color it had there. Every strand's color is also one that's in the hand (tracing.stet).
-- Each color makes just one strand. The hand holds exactly one leash for each dog, and the spans that have a leash make one unbroken route from the hand to that dog, which is the route that's lit (uniqueness.stet, weave.stet).
+- Each color makes just one strand. The hand holds exactly one leash for each dog, and the spans that have a leash make one unbroken route from the hand to that dog (uniqueness.stet, weave.stet).
 - No strand of a plait passes through another. Two never land in the same place, and when they change places, one goes over and the other goes under (plait.stet).
 - Every branch has from one to twelve strands, and the one that ends at a dog has just that dog's leash (braid.stet, weave.stet).
+- A new dog is refused once all twelve leashes have one (doodle.stet).
+
+The weave that's laid out is the doodle's own (layout.stet), and there the proofs stop. None covers a position on the page, or what's painted.
 
 **Checked on every change:** that the branches connect without going in a circle, and that the proposed shares add up and leave no branch empty. The proofs above start from those two checks, and a change that fails either is refused (network.stet, sharing.stet).
 
@@ -49,9 +52,18 @@ The rules are in site/src/rules, which knows which strand lies beside which, and
 
 - That a branch is refused for want of a strand only when no sharing would do, and that joins are shared evenly. Both are compared with a search of every sharing, on generated networks.
 - That every plait holds together.
-- All of the drawing. On generated scribbles, each leash is unbroken from the hand to its dog, and wherever two strands of a braid cross on the page, just one is on top. Where whole braids cross, one is painted over the other, which was only checked by eye.
+- All of the drawing, on generated doodles. Each leash is unbroken from the hand to its dog, and wherever two strands of a braid cross on the page, just one is on top.
+- What ends up on top. A model reads the SVG paths in the order that they're painted, and a page test checks that order. In the model, each crossing of each plait has the right strand on top. And where two braids cross, a braid crosses itself or a junction's arms cross, no strand goes from under another to over it while they overlap. That's tried on generated doodles of up to eight strokes, and on some fixed ones of 25. The model goes by the strands' middles, and leaves out their edges and shadows.
+- That the light follows all that's painted in its leash's color and nothing else, and that touching a strand lights the one that's seen there.
 - That a new line goes where it was drawn, whether it ends at a dog or rejoins. On a sheet that's 1280 wide, it comes within 80 of each corner of the stroke and within 125 of the rest, or 197 if the stroke goes through the walker. That leaves out the stroke's ends, while they're within 80 of a braid.
 - What a stroke is taken to mean, and the page itself: drawing, lighting, touch, interrupted gestures, Undo, saving and a phone's screen.
+
+**Where the picture still falls short.** The strands' order is right in both of these, but one can seem to cut into another:
+
+- On the inside of a wide braid's tightest turns, the rows are shorter than a strand is wide, and they bunch up.
+- In a very crowded doodle, there may be a crossing for which no order of painting is found.
+
+Of 1,500 deliberately crowded doodles of 25 strokes, 8 had a flaw where two spans meet or cross. At 15 strokes none did, though 7 had bunching.
 
 ## The code
 
@@ -60,9 +72,11 @@ The rules are in site/src/rules, which knows which strand lies beside which, and
 | rules/ | Leashes, the network of spans, sharing, plaits and the weave, with their proofs |
 | geometry/ | Points, curves, and steering a smooth line along a pointer's trail |
 | doodle/ | What's been drawn, what a stroke means, and where the braids lie |
-| picture/ | Strands as curves and SVG paths |
+| picture/ | Strands as curves and SVG paths, and the order in which they're painted |
 | state/, views/ | The page |
 
 The weave is worked out backward, from the dogs to the hand. Each span only has to deliver the order that the next ones begin with, so no plait is ever interrupted to sort its strands.
+
+A braid is painted in short patches. Each place where braids cross is decided as a whole, with one side over the other, and the patches are then stacked to agree (picture/stacking.stet).
 
 The page uses Stet's look, icons, tooltips, shortcuts and extra/undo. It leaves out extra/zoomable and extra/gestures, because a drag here has to draw, and the view draws back by itself to fit the doodle. It leaves out toasts, because they'd cover the place where someone is drawing, so refusals go beside the pen and in the line under the picture. Nothing asks "Are you sure?" in a dialog, since it can all be undone.
