@@ -51,6 +51,17 @@ test "a stroke from a braid back to it makes a loop, whichever way it's drawn" {
   expect drawn.doodle.lines[1].poses.any(pose => pose.at.y < 200.0)
 }
 
+test "a loop is made even if it comes back to the braid no further on than it left" {
+  forked = stroke(three_dogs(), [(560, 330), (600, 620)]).doodle
+  corners: List<(Int, Int)> = match each(0..3) {
+    0 => [(300, 330), (700, 330), (700, 120), (400, 120), (400, 330)]
+    1 => [(400, 330), (650, 200), (400, 80), (150, 200), (400, 330)]
+    else => [(220, 330), (220, 600), (400, 600), (240, 330)]
+  }
+
+  expect stroke(each(three_dogs(), forked), corners).change == :linked
+}
+
 test "a short link straight across to another braid doesn't curl" {
   beside = stroke(three_dogs(), [(260, 330), (330, 240), (900, 235), (900, 100)]).doodle
   linked = stroke(beside, [(550, 237), (550, 330)]).doodle
@@ -68,6 +79,7 @@ test "strokes that mean nothing are refused" {
   expect stroke(three_dogs(), [(400, 100), (700, 100)]) fails Refusal.starts_nowhere
   expect stroke(three_dogs(), [(400, 330), (400, 300)]) fails Refusal.too_short
   expect stroke(three_dogs(), [(300, 330), (700, 330)]) fails Refusal.too_short
+  expect stroke(three_dogs(), [(500, 330), (515, 290), (530, 330)]) fails Refusal.too_short
   expect stroke(three_dogs(), []) fails Refusal.too_short
 }
 
