@@ -168,3 +168,30 @@ test "any stroke is followed, whether it ends at a dog or rejoins" (seed: u32) {
   is_through_walker = trail.evened(corners).any(point => before.sheet.is_at_hand(point))
   expect anywhere < widest_swing + if is_through_walker { 72.0 } else { 0.0 }
 }
+
+// A stretch of braid that's this long has room for junctions.
+const roomy_length = 128.0
+
+// Whether a reason for refusing a stroke that gets well clear of the braids is a true one.
+fn is_true_of(refusal: Refusal, layout: Layout, points: [Point]) -> Bool {
+  rejoins = braid_at(layout, points[points.size - 1]) is not none
+  match refusal {
+    :no_leash_left => not rejoins and layout.doodle.dogs().size == 12
+    :none_to_spare => rejoins
+    :no_room => layout.spines.any(
+      spine => spine.length() < roomy_length and points.any(it => spine.passes_within(70.0, it))
+    )
+    :starts_nowhere | :too_short | :goes_in_a_circle => false
+  }
+}
+
+test "a stroke that gets well clear of the braids is only refused for a true reason" (seed: u32) {
+  set_time_limit(120s)
+  var rng = random.new(seed)
+  layout = Layout.of(tangle(rng.below(12), edit rng))
+  for _ in 0..10 {
+    points = trail.evened(jab(layout, edit rng))
+    if points.all(point => layout.spines.any(it => it.passes_within(120.0, point))) { continue }
+    _ = draw(layout, points) catch refusal { expect is_true_of(refusal, layout, points) }
+  }
+}
