@@ -53,5 +53,5 @@ pub table reason(refusal: Refusal) -> Str {
   :no_leash_left    => "All twelve leashes have a dog, so there’s none for that branch."
   :none_to_spare    => "No leash can be spared for that branch. It needs more dogs beyond the place where it joins."
   :goes_in_a_circle => "That branch would send a leash round in a circle."
-  :no_room          => "There’s no room for another branch. Drag a dog further out first."
+  :no_room          => "There’s no room for that branch. Try a longer stretch of braid, or drag a dog further out first."
 }

@@ -57,6 +57,18 @@ pub fn join_for(layout: Layout, end: Spot, points: [Point]) -> Junction {
   Junction { spot: with_room(layout, entry.spot, steps_to_turn(turn) + 2), skipped: entry.skipped }
 }
 
+// Whether a stroke between two spots comes back to the braids nearer the hand than it left them.
+pub fn goes_backward(layout: Layout, start: Spot, points: [Point], end: Spot) -> Bool {
+  exit = with_room(layout, departure(layout, start, points).spot, 0)
+  entry = with_room(layout, departure(layout, end, points.reversed()).spot, 0)
+  layout.doodle.is_before(entry, exit)
+}
+
+// Whether there are this many steps from a fork to its join, if they're on one span.
+pub fn are_apart(fork: Spot, join: Spot, steps: Int = clearance) -> Bool {
+  fork.span != join.span or join.index - fork.index >= steps
+}
+
 // A stroke may run along its braid for a while. This finds where it leaves.
 fn departure(layout: Layout, start: Spot, points: [Point]) -> Junction {
   var exit = start, along = 0

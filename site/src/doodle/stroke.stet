@@ -4,7 +4,7 @@ import ../geometry/point { Point }
 import ../geometry/steering { neglect, walk, walk_to }
 import ../geometry/trail
 import ../rules/leash { Leash }
-import ./anchoring { Junction, fork_for, join_for, side_of, with_room }
+import ./anchoring { Junction, are_apart, fork_for, goes_backward, join_for, side_of, with_room }
 import ./doodle { Doodle, Refusal }
 import ./draft { Anchor, Spot }
 import ./layout { Layout }
@@ -85,7 +85,7 @@ fn leave(layout: Layout, from: Spot, points: [Point]) -> Drawn {
   to = braid_at(layout, points[points.size - 1]) else return branch(layout, from, points)
 
   // Strands only run away from the hand, so a stroke that goes against them is turned round.
-  if layout.doodle.is_before(to, from) {
+  if goes_backward(layout, from, points, to) {
     link(layout, to, points.reversed(), from)
   } else {
     link(layout, from, points, to)
@@ -109,22 +109,18 @@ fn link(layout: Layout, from: Spot, points: [Point], to: Spot) -> Drawn {
   (leaving, arriving) = (fork_for(layout, from, points), join_for(layout, to, points.reversed()))
   (fork, join) = (leaving.spot, arriving.spot)
   between = points[leaving.skipped..max(points.size - arriving.skipped, leaving.skipped)]
-  if fork.span == join.span and join.index - fork.index < 12 { fail Refusal.too_short }
+  is_a_blip = not are_apart(fork, join, steps: 12) and trail.length(between) < shortest_stroke
+  if is_a_blip { fail Refusal.too_short }
 
   // A link that has too little room to turn in either curls or cuts its bend off. Moving its
   // junctions apart makes it a little longer, so that's only chosen if it saves one of those. A
   // hairpin overshoots, so there it's the join that has to move.
-  links = [(0, 0), (5, 5), (10, 10), (0, 16)].map(((earlier, later)) => {
-    link_between(
-      layout.doodle,
-      with_room(layout, fork, -earlier),
-      between,
-      with_room(layout, join, later),
-    )
-  })
+  links = [(0, 0), (5, 5), (10, 10), (0, 16)]
+    .map(((earlier, later)) => (with_room(layout, fork, -earlier), with_room(layout, join, later)))
+    .filter(((start, end)) => are_apart(start, end))
+    .map(((start, end)) => link_between(layout.doodle, start, between, end))
 
-  best =
-    links.min_by(it => it.line.length() + neglect(it.line, between)) else panic("there are three")
+  best = links.min_by(it => it.line.length() + neglect(it.line, between)) else fail Refusal.no_room
   Drawn { doodle: layout.doodle.with_link(best.from, best.line, best.to), change: :linked }
 }
 
