@@ -122,7 +122,8 @@ fn worst_misses(before: Doodle, after: Doodle, corners: [Point]) -> (F64, F64) {
   first = points.find_where(it => gap(it, old_places) > most_rounded_off) else return (0.0, 0.0)
   last = points.find_last_where(it => gap(it, old_places) > most_rounded_off) else first
   clear = points[first..last + 1]
-  tips = corners.filter(corner => gap(corner, old_places) > most_rounded_off)
+  braids = Layout.of(before).spines
+  tips = corners.filter(corner => braids.all(it => it.distance_to(corner) > most_rounded_off))
   (tips.map(it => gap(it, line)).max() else 0.0, clear.map(it => gap(it, line)).max() else 0.0)
 }
 
