@@ -62,6 +62,16 @@ test "a thirteenth dog is refused" {
   expect tab.count(css(".dog")) == 12
 }
 
+test "a leash that's too short to fork says so, and forks once its dog has been led on" {
+  tab = open_blank_page()
+  draw_line(tab, [(170, 330), (280, 330)])
+  draw_line(tab, [(215, 330), (260, 60)])
+  expect status(tab).starts_with("There’s no room for that branch.") and dogs_shown(tab) == [:red]
+  draw_line(tab, [(280, 330), (400, 330)])
+  draw_line(tab, [(215, 330), (260, 60)])
+  expect dogs_shown(tab) == [:red, :blue]
+}
+
 test "a dog can be led further" {
   tab = open_with_three_dogs()
   begin_line(tab, [(1002, 330), (1180, 400)])
