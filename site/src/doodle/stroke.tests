@@ -189,10 +189,12 @@ fn is_true_of(refusal: Refusal, layout: Layout, points: [Point]) -> Bool {
 test "a stroke that gets well clear of the braids is only refused for a true reason" (seed: u32) {
   set_time_limit(120s)
   var rng = random.new(seed)
-  layout = Layout.of(tangle(rng.below(12), edit rng))
-  for _ in 0..10 {
-    points = trail.evened(jab(layout, edit rng))
-    if points.all(point => layout.spines.any(it => it.passes_within(120.0, point))) { continue }
-    _ = draw(layout, points) catch refusal { expect is_true_of(refusal, layout, points) }
+  stub = stroke(Doodle.blank(:wide), [(170, 330), (rng.between(230, 400), 330)]).doodle
+  for layout in [Layout.of(tangle(rng.below(12), edit rng)), Layout.of(stub)] {
+    for _ in 0..10 {
+      points = trail.evened(jab(layout, edit rng))
+      if points.all(point => layout.spines.any(it => it.passes_within(120.0, point))) { continue }
+      _ = draw(layout, points) catch refusal { expect is_true_of(refusal, layout, points) }
+    }
   }
 }
