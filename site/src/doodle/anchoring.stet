@@ -110,7 +110,7 @@ pub fn with_room(layout: Layout, spot: Spot, steps: Int) -> Spot {
   span = if roomy.has(spot.span) {
     spot.span
   } else {
-    roomy.min_by(other => layout.spines[other].distance_to(point)) else fail Refusal.too_short
+    roomy.min_by(other => layout.spines[other].distance_to(point)) else fail Refusal.no_room
   }
 
   index = if span == spot.span { spot.index } else { layout.spines[span].nearest(point) }

@@ -170,8 +170,9 @@ test "any stroke is followed, whether it ends at a dog or rejoins" (seed: u32) {
   expect anywhere < widest_swing + if is_through_walker { 72.0 } else { 0.0 }
 }
 
-// A stretch of braid that's this long has room for junctions.
-const roomy_length = 128.0
+// A stretch of braid that's this long has room for a fork and a join, even between the hand and a
+// dog.
+const roomy_length = 144.0
 
 // Whether a reason for refusing a stroke that gets well clear of the braids is a true one.
 fn is_true_of(refusal: Refusal, layout: Layout, points: [Point]) -> Bool {
