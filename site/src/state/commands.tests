@@ -81,3 +81,13 @@ test "a surprise replaces the doodle in one step" {
   tab.click("Undo")
   expect dogs_shown(tab).size == 9
 }
+
+test "a key that's held down brings just one surprise" {
+  tab = open_with_three_dogs()
+  tab.key_down("s")
+  for _ in 0..3 { tab.key_repeat("s") }
+  tab.key_up("s")
+  expect dogs_shown(tab).size == 12
+  tab.click("Undo")
+  expect dogs_shown(tab).size == 3
+}
