@@ -91,3 +91,15 @@ test "a key that's held down brings just one surprise" {
   tab.click("Undo")
   expect dogs_shown(tab).size == 3
 }
+
+test "no key that's held down buries a doodle under more steps than there are dogs to add" {
+  set_time_limit(120s)
+  key = each(Command.all.map(it => Text(it.keys)).filter(it => it != "" and not it.has('+')))
+  tab = open_tab("/")
+  tab.click("Juno the husky")
+  tab.key_down(key)
+  for _ in 0..5 { tab.key_repeat(key) }
+  tab.key_up(key)
+  for _ in 0..3 { tab.press("ctrl+z") }
+  expect dogs_shown(tab).size == 9 and tab.is_disabled("Undo")
+}
