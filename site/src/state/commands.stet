@@ -57,5 +57,8 @@ var listener = shortcuts.Listener()
 pub fn press_key(event: KeyEvent) {
   if event.key == "Escape" { interrupt() }
   offered = Command.all.map(id => shortcuts.Command { id, label: id.label, keys: id.keys })
-  if @listener.press(event, offered) is some(command) { run(command) }
+  command = @listener.press(event, offered) else return
+
+  // A command that could repeat without end would push the doodle out of the history.
+  if not event.repeat or command is (:undo | :redo | :add_dog) { run(command) }
 }
