@@ -57,6 +57,11 @@ pub fn Layout.place_of(self, leash: Leash) -> Point? {
   @spines[try @doodle.span_of(leash)].end().at
 }
 
+// A dog that's lower on the page is nearer, so it's in front.
+pub fn Layout.dogs_back_to_front(self) -> List<Leash> {
+  @doodle.dogs().sorted_by(leash => @place_of(leash)?.y else 0.0)
+}
+
 // How far a line's start and its end are moved.
 data Nudge { start: Point = Point {}, end: Point = Point {} }
 

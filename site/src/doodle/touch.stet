@@ -1,21 +1,24 @@
 // What's under the pointer.
 import ../geometry/point { Point }
+import ../picture/breed { breed_on }
 import ../rules/leash { Leash }
 import ./draft { Spot }
 import ./layout { Layout }
 
+// How far from a dog's collar still counts as on it.
 const dog_radius = 46.0
 
 // How far outside a braid's edge still counts as on it.
 const braid_margin = 16.0
 
+// The dog that's seen at a point. A touch that just misses gets the nearest.
 pub fn dog_at(layout: Layout, point: Point) -> Leash? {
-  distances = layout.doodle.dogs().filter_map(leash => {
-    some((leash, (try layout.place_of(leash)).distance_to(point)))
-  })
+  offsets = layout.dogs_back_to_front()
+    .filter_map(leash => { some((leash, point - (try layout.place_of(leash)))) })
 
-  (leash, distance) = try distances.min_by(it => it.1)
-  if distance < dog_radius { leash } else { none }
+  if offsets.last_where(it => breed_on(it.0).covers(it.1)) is some(seen) { return seen.0 }
+  (leash, offset) = try offsets.min_by(it => it.1.length())
+  if offset.length() < dog_radius { leash } else { none }
 }
 
 pub fn braid_at(layout: Layout, point: Point) -> Spot? {

@@ -1,6 +1,16 @@
+import ../geometry/point { Point }
 import ../rules/leash { Leash }
 
-pub type Ears = floppy | long | pointed | tall | folded | puffs
+// How far a head that has these ears reaches to each side of the collar, and above it.
+pub table Ears | half_width: F64 | height: F64 {
+  floppy       | 31.0            | 42.0
+  long         | 32.0            | 42.0
+  pointed      | 23.0            | 54.0
+  tall         | 26.0            | 60.0
+  folded       | 29.0            | 42.0
+  puffs        | 37.0            | 58.0
+}
+
 pub type Marking = plain | blaze | spots | cheeks | mask | beard | brows | topknot
 
 // The accent is the color of a dog's chest and markings.
@@ -18,6 +28,16 @@ pub table Breed | title: Str | ears: Ears | marking: Marking | size: F64 | coat:
   pug       | "pug"              | :folded  | :plain   | 0.88 | "#ebcf9f" | "#54433c" | "#f6e4c2" | "#7a655a"
   westie    | "Westie"           | :pointed | :beard   | 0.88 | "#fbf6ea" | "#fbf6ea" | "#ffffff" | "#ffffff"
   retriever | "golden retriever" | :floppy  | :plain   | 1.1  | "#ecbb63" | "#d4963c" | "#f8dc9f" | "#f8dc9f"
+}
+
+// Whether an offset from the collar is in the box round a dog's head, or round its body and tail.
+pub fn Breed.covers(self, offset: Point) -> Bool {
+  Point { x, y } = offset / @size
+  if y < 0.0 {
+    x.abs() <= @ears.half_width and -y <= @ears.height
+  } else {
+    -27.0 <= x <= 38.0 and y <= 42.0
+  }
 }
 
 // The breeds are listed in the same order as the leashes.

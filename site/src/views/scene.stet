@@ -15,9 +15,7 @@ pub view Scene(layout: Layout, lit: Leash?, is_dusk: Bool, shows_counts: Bool, b
   live distances = distances_from_hand(layout)
   live lit_path = lit.map(leash => whole_leash(layout, leash))
   live at_hand = "translate({coordinates(layout.doodle.sheet.hand)})"
-
-  // A dog that's lower on the page is nearer, so it's drawn later.
-  live dogs = layout.doodle.dogs().sorted_by(leash => layout.place_of(leash)?.y else 0.0)
+  live dogs = layout.dogs_back_to_front()
 
   <g class="scene" class.dusk={is_dusk}>
     <Lawn/>
