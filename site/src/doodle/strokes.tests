@@ -62,6 +62,18 @@ fn near(middle: Point, reach: F64, edit rng: Rng) -> Point {
   middle + Point { x: 2.0 * rng.float() - 1.0, y: 2.0 * rng.float() - 1.0 } * reach
 }
 
+// A trunk that goes round these corners, and then straight on until all its dogs have left it.
+pub fn bent_trunk(dogs: Int, corners: [(Int, Int)]) -> Doodle {
+  way = [(170, 330)].list() + corners.list() + [(1000, 750), (2000, 750)]
+  var doodle = stroke(Doodle.blank(:wide), way).doodle
+  for index in 0..dogs - 3 {
+    x = 1780 - index * 70
+    doodle = stroke(doodle, [(x, 750), (x + 10, if index % 2 == 0 { 520 } else { 980 })]).doodle
+  }
+
+  doodle
+}
+
 // Scribbles tend to be long and far apart. This crowds its junctions and crossings together, on a
 // trunk that may have hairpins and loops.
 pub fn tangle(jabs: Int, edit rng: Rng) -> Doodle {

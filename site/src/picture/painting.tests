@@ -6,7 +6,7 @@ import ../doodle/improvising { surprise }
 import ../doodle/layout { Layout }
 import ../doodle/sample { sample }
 import ../doodle/sheet { Sheet }
-import ../doodle/strokes { stroke, tangle, three_dogs }
+import ../doodle/strokes { bent_trunk, stroke, tangle, three_dogs }
 import ../geometry/point { Point }
 import ./painter { Painting, coats_of }
 import ./patch { patches_of }
@@ -100,6 +100,11 @@ test "a branch that crosses a join doesn't pass through it" {
   x = 672 + 4 * each(0..6)
   corners = [(400, 180), (470, 260), (x - 60, 250), (x, 330), (x + 120, 490)]
   expect painting_of(stroke(looped, corners).doodle).piercings() == []
+}
+
+test "no strand of a braid of twelve passes through another at a square corner" {
+  doodle = bent_trunk(12, [(600, 330), (600, 750)])
+  expect doodle.shares.counts[0] == 12 and painting_of(doodle).piercings().size == 0
 }
 
 // On the inside of a wide braid's tightest turns, its rows are shorter than a strand is wide, and
