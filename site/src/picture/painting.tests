@@ -107,6 +107,15 @@ test "no strand of a braid of twelve passes through another at a square corner" 
   expect doodle.shares.counts[0] == 12 and painting_of(doodle).piercings().size == 0
 }
 
+test "no strand passes through another, however wide its braid is and however it bends" (
+  seed: u32,
+) {
+  set_time_limit(120s)
+  var rng = random.new(seed)
+  corners = List.filled_by(1 + rng.below(3), _ => (rng.between(300, 800), rng.between(50, 650)))
+  expect painting_of(bent_trunk(rng.between(7, 12), corners)).piercings().size == 0
+}
+
 // On the inside of a wide braid's tightest turns, its rows are shorter than a strand is wide, and
 // they bunch up. That's within one stretch of plait, and isn't counted here.
 fn piercings_between_braids(painting: Painting) -> Int {
