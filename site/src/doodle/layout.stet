@@ -6,21 +6,24 @@ import ../geometry/point { Point, Pose }
 import ../rules/leash { Leash }
 import ../rules/weave { Weave, weave }
 import ./doodle { Doodle }
+import ./rows { row_ends }
 
 // The distance between neighboring strands at a junction.
 pub const lane_width = 8.8
 
-// The length of one row of a plait.
-const row_length = 11.0
+// Strands pull closer together where they're plaited.
+pub const plaited_lane_width = 7.9
 
 // How far along a line a nudge is felt.
 const nudge_reach = 240.0
 
-// A spine is the middle of a span's braid.
+// A spine is the middle of a span's braid. Its knots are where its rows begin and end, as shares
+// of the way along it.
 pub type Layout {
   pub readonly doodle: Doodle,
   pub readonly weave: Weave,
   pub readonly spines: List<Line>,
+  pub readonly knots: List<List<F64>>,
 }
   // The weave is this doodle's own, so what's proved of a weave is true of the one that's drawn.
   claim @weave.network == @doodle.shares.network and @spines.size == @weave.braids.size
@@ -30,12 +33,14 @@ pub fn Layout.of(doodle: Doodle) -> Layout {
   claim identical(result.doodle, doodle)
 
   nudges = settled_nudges(doodle)
-  rows = List.filled_by(nudges.size, span => rows_in(span, doodle.lines[span]))
-  Layout {
-    doodle,
-    weave: weave(doodle.shares, rows),
-    spines: List.filled_by(nudges.size, span => nudged(doodle.lines[span], nudges[span])),
-  }
+  spines = List<Line>.filled_by(nudges.size, span => nudged(doodle.lines[span], nudges[span]))
+  knots = List<List<F64>>.filled_by(spines.size, span => {
+    reach = F64(doodle.shares.counts[span] - 1) * plaited_lane_width / 2.0
+    row_ends(spines[span], reach, loose_rows(span))
+  })
+
+  plaited_rows = List.filled_by(knots.size, span => Size(knots[span].size - 1 - loose_rows(span)))
+  Layout { doodle, weave: weave(doodle.shares, plaited_rows), spines, knots }
 }
 
 // Strands lie unplaited for a row at each end of a span, and for longer as they fan out of the
@@ -44,9 +49,7 @@ pub fn loose_rows_before(span: Int) -> Int {
   if span == 0 { 5 } else { 1 }
 }
 
-fn rows_in(span: Int, line: Line) -> Size {
-  Size(max((line.length() / row_length).to_int_clamped() - loose_rows_before(span) - 1, 0))
-}
+fn loose_rows(span: Int) -> Int { loose_rows_before(span) + 1 }
 
 pub fn Layout.half_width(self, span: Int) -> F64 {
   F64(@weave.braids[span].count) * lane_width / 2.0

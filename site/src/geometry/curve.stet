@@ -25,13 +25,23 @@ pub fn Curve.through(knots: [Point], start_angle: F64, end_angle: F64) -> Curve 
   })
 
   Curve {
-    cubics: List.filled_by(last, index => Cubic {
-      start: knots[index],
-      pull: knots[index] + velocities[index] / 3.0,
-      push: knots[index + 1] - velocities[index + 1] / 3.0,
-      end: knots[index + 1],
+    cubics: List.filled_by(last, index => {
+      (start, end) = (knots[index], knots[index + 1])
+
+      // Any faster, and a short part that follows a long one would overshoot.
+      fastest = 1.5 * start.distance_to(end)
+      Cubic {
+        start,
+        pull: start + capped(velocities[index], fastest) / 3.0,
+        push: end - capped(velocities[index + 1], fastest) / 3.0,
+        end,
+      }
     }),
   }
+}
+
+fn capped(velocity: Point, speed: F64) -> Point {
+  if velocity.length() > speed { velocity * (speed / velocity.length()) } else { velocity }
 }
 
 pub fn Curve.end_place(self) -> F64 { F64(@cubics.size) }
@@ -40,6 +50,18 @@ pub fn Curve.point_at(self, place: F64) -> Point {
   index = @index_at(place)
   share = place - F64(index)
   @cubics[index].blossom(share, share, share)
+}
+
+// Places from one knot to another, which are no more than about `spacing` apart on the page.
+pub fn Curve.places(self, from: F64, to: F64, spacing: F64) -> List<F64> {
+  var places = List<F64>()
+  for index in from.to_int_clamped()..to.to_int_clamped() {
+    chord = @cubics[index].start.distance_to(@cubics[index].end)
+    count = (chord / spacing).ceil().to_int_clamped()
+    for part in 0..count { places.push(F64(index) + F64(part) / F64(count)) }
+  }
+
+  places + [to]
 }
 
 // The part between two places, as an SVG path. It may run a little past either end.

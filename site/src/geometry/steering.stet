@@ -6,7 +6,7 @@ import ./line { Line, step }
 import ./point { Point, Pose }
 import ./trail
 
-// The radius of the tightest turn. It's more than half the width of the widest braid.
+// The radius of the tightest turn. The middles of the widest braid's strands all lie within it.
 pub const turn_radius = 52.0
 
 // The walker heads for a point this far along. If that were less than the radius, they could circle

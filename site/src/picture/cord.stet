@@ -1,13 +1,13 @@
 // A cord is one leash's way through one span, as a curve on the page.
 import ../doodle/draft { Spot }
-import ../doodle/layout { Layout, lane_width, loose_rows_before }
+import ../doodle/layout { Layout, lane_width, loose_rows_before, plaited_lane_width }
 import ../geometry/curve { Curve }
 import ../geometry/point { Point }
 import ../rules/leash { Leash }
 import ../rules/plait { Level, level }
 
-// Strands pull closer together where they're plaited.
-const plaited_lane_width = 7.9
+// A touch is compared with points on a cord that are this far apart.
+pub const touch_spacing = 1.5
 
 // The curve has a knot between each row and the next, and there's a level for each row.
 pub data Cord { leash: Leash, curve: Curve, levels: List<Level> }
@@ -25,7 +25,7 @@ fn cord_of(layout: Layout, span: Int, leash: Leash) -> Cord {
   rows = loose + braid.rows() + 1
   knots = List<Point>.filled_by(rows + 1, knot => {
     from_middle = F64(lanes[(knot - loose).clamp(0, braid.rows())]) - F64(braid.count - 1) / 2.0
-    spine.pose_at(F64(knot) / F64(rows)).beside(from_middle * lane_width_at(span, knot, rows))
+    spine.pose_at(layout.knots[span][knot]).beside(from_middle * lane_width_at(span, knot, rows))
   })
 
   levels = List<Level>.filled_by(rows, row => {
@@ -84,17 +84,22 @@ pub fn whole_leash(layout: Layout, leash: Leash) -> Text {
 // The leash that's seen at a point of a span.
 pub fn leash_at(layout: Layout, spot: Spot, point: Point) -> Leash? {
   share = F64(spot.index) / F64(layout.spines[spot.span].steps())
-  cord = try cords_of(layout, spot.span).min_by(it => it.remoteness(share, point))
-  cord.leash
+  next_knot = layout.knots[spot.span].partition_point(it => it < share)
+  leash_near(cords_of(layout, spot.span), F64(next_knot), point)
 }
 
-// How far a point is from the part of the cord near a share of the way along. A cord that's on top
-// at that point counts as nearer than any other.
-fn Cord.remoteness(self, share: F64, point: Point) -> F64 {
+// The same, for a point that's near a place on the span's cords.
+pub fn leash_near(cords: [Cord], near: F64, point: Point) -> Leash? {
+  cords.min_by(it => it.remoteness(near, point))?.leash
+}
+
+// How far a point is from the part of the cord that's near a place. A cord that's on top at that
+// point counts as nearer than any other.
+fn Cord.remoteness(self, near: F64, point: Point) -> F64 {
   raised = @raised()
   var least = F64.infinity()
-  for tenths in -15..=15 {
-    place = (share * @curve.end_place() + F64(tenths) / 10.0).clamp(0.0, @curve.end_place())
+  (from, to) = (max(near.round() - 2.0, 0.0), min(near.round() + 2.0, @curve.end_place()))
+  for place in @curve.places(from, to, touch_spacing) {
     distance = @curve.point_at(place).distance_to(point)
     is_on_top = distance < lane_width / 2.0 and raised.any(it => it.from <= place <= it.to)
     least = min(least, if is_on_top { distance - lane_width / 2.0 } else { distance })

@@ -17,11 +17,14 @@ pub fn coats_of(layout: Layout) -> List<Coat> {
     .map(paths => Coat { leash: paths.leash, path: paths.outline })
 }
 
-// A quarter of a row of one strand. Its height is the number of the last coat that paints it.
+// A quarter of a row of one strand, or less of a long row. Its height is the number of the last
+// coat that paints it.
 pub data Bit {
   leash: Leash,
   span: Int,
   row: Int,
+  part: Int,
+  parts: Int,
   level: Level,
   start: Point,
   middle: Point,
@@ -53,17 +56,23 @@ fn bits_of(layout: Layout) -> List<Bit> {
   var bits = List<Bit>()
   for span in 0..layout.spines.size {
     for cord in cords_of(layout, span) {
-      for quarter in 0..4 * cord.levels.size {
-        place = F64(quarter) / 4.0
-        bits.push(Bit {
-          leash: cord.leash,
-          span,
-          row: quarter / 4,
-          level: cord.levels[quarter / 4],
-          start: cord.curve.point_at(place),
-          middle: cord.curve.point_at(place + 0.125),
-          end: cord.curve.point_at(place + 0.25),
-        })
+      for row, level in cord.levels {
+        length = cord.curve.point_at(F64(row)).distance_to(cord.curve.point_at(F64(row + 1)))
+        parts = max(4, 2 * (length / (2.0 * touching)).ceil().to_int_clamped())
+        for part in 0..parts {
+          (place, size) = (F64(row) + F64(part) / F64(parts), 1.0 / F64(parts))
+          bits.push(Bit {
+            leash: cord.leash,
+            span,
+            row,
+            part,
+            parts,
+            level,
+            start: cord.curve.point_at(place),
+            middle: cord.curve.point_at(place + size / 2.0),
+            end: cord.curve.point_at(place + size),
+          })
+        }
       }
     }
   }
@@ -75,8 +84,9 @@ fn bits_of(layout: Layout) -> List<Bit> {
 fn Painting.paint(edit self, leash: Leash, segment: Segment, height: Int) {
   var is_on_its_strand = false
   for first in @bits_near(segment.at(0.0)) {
-    for count in [2, 4] {
-      if first % 2 != 0 or not @lie_along(leash, first, count, segment) { continue }
+    (part, parts) = (@bits[first].part, @bits[first].parts)
+    for count in [parts / 2, parts] {
+      if part % count != 0 or not @lie_along(leash, first, count, segment) { continue }
       for index in first..first + count { @bits[index].height = height }
       is_on_its_strand = true
     }

@@ -116,25 +116,17 @@ test "no strand passes through another, however wide its braid is and however it
   expect painting_of(bent_trunk(rng.between(7, 12), corners)).piercings().size == 0
 }
 
-// On the inside of a wide braid's tightest turns, its rows are shorter than a strand is wide, and
-// they bunch up. That's within one stretch of plait, and isn't counted here.
-fn piercings_between_braids(painting: Painting) -> Int {
-  painting.piercings()
-    .count(((one, other)) => { one.span != other.span or (one.row - other.row).abs() > 9 })
-}
-
-test "no strand passes through another braid's, or through a far part of its own" (seed: u32) {
+test "no strand passes through another in a tangle of up to eight strokes" (seed: u32) {
   set_time_limit(120s)
   var rng = random.new(seed)
-  expect piercings_between_braids(painting_of(tangle(rng.below(9), edit rng))) == 0
+  expect painting_of(tangle(rng.below(9), edit rng)).piercings().size == 0
 }
 
-// These seeds are fixed, since about one such tangle in two hundred still has a flaw: bunching at a
-// junction, or a crossing for which no order of the patches is found. README.md says so.
-test "no strand passes through another braid's in these crowded tangles" {
+// These seeds are fixed, since a few such tangles in a thousand have a flaw. README.md says which.
+test "no strand passes through another in these crowded tangles" {
   set_time_limit(120s)
   var rng = random.new(each(0..24))
-  expect piercings_between_braids(painting_of(tangle(25, edit rng))) == 0
+  expect painting_of(tangle(25, edit rng)).piercings().size == 0
 }
 
 test "no strand passes through another anywhere in the samples or in these surprises" {

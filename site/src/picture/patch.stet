@@ -5,7 +5,8 @@ import ../rules/leash { Leash }
 import ./cord { Cord, Stretch, cords_of }
 import ./seams { Piece, painting_order }
 
-const rows_in_a_patch = 9
+// A patch ends with the row that makes it this long, so it can't curl round and meet itself.
+const patch_length = 95.0
 
 // A strand's color runs this much further than its outline, or a hairline would show at each seam.
 const overlap = 0.07
@@ -28,13 +29,13 @@ pub fn patches_of(layout: Layout) -> List<Patch> {
 // The rows that each patch paints, in the same order.
 pub fn pieces_of(layout: Layout, cords: [List<Cord>]) -> List<Piece> {
   var pieces = List<Piece>()
-  for span, own in cords {
-    rows = own[0].levels.size
-    for first in 0..rows by rows_in_a_patch {
-      pieces.push(Piece {
-        span,
-        rows: Stretch { from: F64(first), to: F64(min(first + rows_in_a_patch, rows)) },
-      })
+  for span, knots in layout.knots {
+    var first = 0
+    for last in 1..knots.size {
+      length = (knots[last] - knots[first]) * layout.spines[span].length()
+      if length < patch_length and last < knots.size - 1 { continue }
+      pieces.push(Piece { span, rows: Stretch { from: F64(first), to: F64(last) } })
+      first = last
     }
   }
 
@@ -57,12 +58,13 @@ pub fn distances_from_hand(layout: Layout) -> List<F64> {
 
 fn patch_of(layout: Layout, span: Int, cords: [Cord], part: Stretch, span_distance: F64) -> Patch {
   (spine, end) = (layout.spines[span], cords[0].curve.end_place())
+  start = layout.knots[span][part.from.to_int_clamped()]
 
   // The upper layer keeps a row behind, so that the next patch's lower layer can't cut into it.
   lagging = Stretch { from: part.from - 1.0, to: if part.to == end { end } else { part.to - 1.0 } }
   lower = cords.map(cord => paths_of(cord, [part]))
   Patch {
-    distance_from_hand: span_distance + spine.length() * part.from / end,
+    distance_from_hand: span_distance + spine.length() * start,
     silhouette: lower.map(paths => paths.outline).join(""),
     lower,
     upper: cords.filter_map(cord => upper_paths(cord, lagging)),

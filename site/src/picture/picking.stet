@@ -1,10 +1,9 @@
 // Which leash a touch on a braid lights.
-import ../doodle/draft { Spot }
 import ../doodle/layout { Layout, lane_width }
 import ../doodle/touch { braid_at }
 import ../geometry/point { Point }
 import ../rules/leash { Leash }
-import ./cord { Cord, Stretch, cords_of, leash_at }
+import ./cord { Cord, Stretch, cords_of, leash_at, leash_near, touch_spacing }
 import ./patch { pieces_of }
 
 // Where braids cross, it's the one that's painted last. A touch that just misses gets the nearest.
@@ -13,23 +12,16 @@ pub fn leash_seen_at(layout: Layout, point: Point) -> Leash? {
   cords = List.filled_by(layout.spines.size, span => cords_of(layout, span))
   for piece in reverse pieces_of(layout, cords) {
     for cord in cords[piece.span] {
-      share = share_under(cord, piece.rows, point) else continue
-      index = (share * F64(layout.spines[piece.span].steps())).round().to_int_clamped()
-      return leash_at(layout, Spot { span: piece.span, index }, point)
+      place = place_under(cord, piece.rows, point) else continue
+      return leash_near(cords[piece.span], place, point)
     }
   }
 
   leash_at(layout, nearest, point)
 }
 
-// How far along a cord a point is, from 0 to 1, if these rows of it cover the point.
-fn share_under(cord: Cord, rows: Stretch, point: Point) -> F64? {
-  for tenths in 0..=(10.0 * (rows.to - rows.from)).to_int_clamped() {
-    place = rows.from + F64(tenths) / 10.0
-    if cord.curve.point_at(place).distance_to(point) < lane_width / 2.0 {
-      return place / cord.curve.end_place()
-    }
-  }
-
-  none
+// The place on a cord that a point is at, if these rows of it cover the point.
+fn place_under(cord: Cord, rows: Stretch, point: Point) -> F64? {
+  places = cord.curve.places(rows.from, rows.to, touch_spacing)
+  places.first_where(it => cord.curve.point_at(it).distance_to(point) < lane_width / 2.0)
 }

@@ -1,6 +1,6 @@
 import random
 
-import ../doodle/strokes { stroke, tangle, three_dogs }
+import ../doodle/strokes { bent_trunk, stroke, tangle, three_dogs }
 import ./painter { Painting, coats_of }
 
 // The color at a bit's middle, unless that's so near the edge of another that a finger can't tell.
@@ -29,4 +29,16 @@ test "a touch on a strand that's in plain sight lights it, whatever lies underne
 test "a touch where a branch passes over the trunk lights the branch" {
   doodle = stroke(three_dogs(), [(300, 330), (400, 540), (600, 540), (600, 60)]).doodle
   expect leash_seen_at(Layout.of(doodle), Point { x: 602.0, y: F64(each(322..339)) }) == :green
+}
+
+test "a touch finds the strand that's seen in the long rows of a wide braid's turn" {
+  set_time_limit(120s)
+  layout = Layout.of(bent_trunk(12, [(600, 330), (600, 750)]))
+  painting = Painting.of(layout, coats_of(layout))
+  corner = Point { x: 600.0, y: 330.0 }
+  for index in 0..painting.bits.size by 5 {
+    if painting.bits[index].middle.distance_to(corner) > 50.0 { continue }
+    leash = plainly_seen(painting, index) else continue
+    expect leash_seen_at(layout, painting.bits[index].middle) == leash
+  }
 }

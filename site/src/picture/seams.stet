@@ -50,12 +50,9 @@ pub fn painting_order(endings: [Ending], cords: [List<Cord>], pieces: [Piece]) -
   stacked(pieces.size, fixed, straddles)
 }
 
-// There's a point at every half row.
 fn Cloud.along(cords: [Cord], from: F64, to: F64) -> Cloud {
-  count = (2.0 * (to - from)).round().to_int_clamped() + 1
-  points = cords.flat_map(
-    cord => List.filled_by(count, half => cord.curve.point_at(from + F64(half) / 2.0))
-  )
+  points =
+    cords.flat_map(cord => cord.curve.places(from, to, reach).map(it => cord.curve.point_at(it)))
   middle = points[0].mix(points[points.size - 1], 0.5)
   Cloud { points, middle, radius: points.map(it => it.distance_to(middle)).max() else 0.0 }
 }
