@@ -32,6 +32,20 @@ test "at each crossing of every plait, the strand that should be over ends up on
   }
 }
 
+test "a strand that's over isn't nicked by the edge of one beside it that's going under" {
+  painting = painting_of(bent_trunk(each(3, 7, 12), []))
+  for index, bit in painting.bits {
+    if bit.span != 0 or bit.level != :over or bit.part != bit.parts - 1 { continue }
+    for other, next in painting.bits {
+      is_leaving = next.span == 0 and next.row == bit.row + 1 and next.part == 0
+      if not is_leaving or next.level != :under or next.leash == bit.leash { continue }
+
+      // A strand is 10.2 wide, and at the end of a row it's less than that from its neighbors.
+      if next.start.distance_to(bit.end) < 10.2 { expect painting.is_above(index, other) }
+    }
+  }
+}
+
 test "a strand's color is painted along its outline, and runs only a little past it" (seed: u32) {
   set_time_limit(120s)
   var rng = random.new(seed)
