@@ -1,3 +1,4 @@
+import ../doodle/doodle { Doodle }
 import ../doodle/strokes { Scribble, scribbled, stroke, three_dogs }
 
 test "every crossing is painted with its over strand in the upper layer, and its under one left out" (
@@ -32,4 +33,11 @@ test "a span starts as far from the hand as the longest way to it" {
   looped = stroke(three_dogs(), [(300, 330), (380, 180), (620, 180), (700, 330)]).doodle
   (trunk, arch) = (looped.lines[0].length(), looped.lines[1].length())
   expect distances_from_hand(Layout.of(looped))[..4] == [0.0, trunk, trunk, trunk + arch]
+}
+
+// These have no time limit of their own, so that they fail at the usual limit on a test's steps.
+test "a long scribble to and fro is painted without a long wait" {
+  sweeps = List.filled_by(500, it => (if it % 2 == 0 { 1000 } else { 400 }, 200 + it * 37 % 250))
+  scribble = stroke(Doodle.blank(:wide), [(170, 330)].list() + sweeps).doodle
+  expect patches_of(Layout.of(scribble)).size > 3000
 }
