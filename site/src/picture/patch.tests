@@ -1,5 +1,8 @@
+import random
+
 import ../doodle/doodle { Doodle }
-import ../doodle/strokes { Scribble, scribbled, stroke, three_dogs }
+import ../doodle/stroke { draw }
+import ../doodle/strokes { Scribble, points_of, scribbled, three_dogs }
 
 test "every crossing is painted with its over strand in the upper layer, and its under one left out" (
   scribbles: [Scribble; 3],
@@ -30,7 +33,7 @@ fn segment_of(cord: Cord, row: Int) -> Text {
 }
 
 test "a span starts as far from the hand as the longest way to it" {
-  looped = stroke(three_dogs(), [(300, 330), (380, 180), (620, 180), (700, 330)]).doodle
+  looped = strokes.stroke(three_dogs(), [(300, 330), (380, 180), (620, 180), (700, 330)]).doodle
   (trunk, arch) = (looped.lines[0].length(), looped.lines[1].length())
   expect distances_from_hand(Layout.of(looped))[..4] == [0.0, trunk, trunk, trunk + arch]
 }
@@ -38,6 +41,18 @@ test "a span starts as far from the hand as the longest way to it" {
 // These have no time limit of their own, so that they fail at the usual limit on a test's steps.
 test "a long scribble to and fro is painted without a long wait" {
   sweeps = List.filled_by(500, it => (if it % 2 == 0 { 1000 } else { 400 }, 200 + it * 37 % 250))
-  scribble = stroke(Doodle.blank(:wide), [(170, 330)].list() + sweeps).doodle
+  scribble = strokes.stroke(Doodle.blank(:wide), [(170, 330)].list() + sweeps).doodle
   expect patches_of(Layout.of(scribble)).size > 3000
+}
+
+test "so are long scribbles on many branches, which lie over each other's forks and joins" {
+  var rng = random.new(each(0..2)), doodle = three_dogs()
+  for branch in 0..6 {
+    layout = Layout.of(doodle)
+    start = layout.spines[rng.below(layout.spines.size)].pose_at(0.5).at
+    sweeps = List.filled_by(200, _ => (rng.between(300, 1000), rng.between(150, 550)))
+    doodle = draw(layout, [start].list() + points_of(sweeps + [(1270, 120 * branch)])).doodle
+  }
+
+  expect patches_of(Layout.of(doodle)).size > 2000
 }
