@@ -72,11 +72,12 @@ fn crossings_of(straddles: [Straddle]) -> List<List<Pair>> {
   crossings
 }
 
-// For each patch, those that have to be painted before it. They never go round in a circle.
-type Pile { beneath: List<List<Int>> }
+// For each patch, those that have to be painted before it. They never go round in a circle, and the
+// heights are one way to stack them.
+type Pile { beneath: List<List<Int>>, heights: List<Int> }
 
 fn Pile.of(count: Size, pairs: [Pair]) -> Pile {
-  var pile = Pile { beneath: List.filled(count, []) }
+  var pile = Pile { beneath: List.filled(count, []), heights: List.filled_by(count, it => it) }
   for pair in pairs { pile.beneath[pair.over].push(pair.under) }
   pile
 }
@@ -84,12 +85,17 @@ fn Pile.of(count: Size, pairs: [Pair]) -> Pile {
 // Adds all of the pairs, or returns false and adds none if they'd make a circle.
 fn Pile.add(edit self, pairs: [Pair]) -> Bool {
   for done, pair in pairs {
-    if @down_from([pair.under]).has(pair.over) {
+    // Nearly all pairs agree with the heights, and those need no search for a circle.
+    agrees = @heights[pair.under] < @heights[pair.over]
+    if not agrees and @down_from([pair.under]).has(pair.over) {
       for added in pairs[..done] { _ = @beneath[added.over].pop() }
       return false
     }
 
     @beneath[pair.over].push(pair.under)
+    if not agrees {
+      for height, patch in @bottom_up() { @heights[patch] = height }
+    }
   }
 
   true
