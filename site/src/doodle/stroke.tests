@@ -199,3 +199,18 @@ test "a stroke that gets well clear of the braids is only refused for a true rea
     }
   }
 }
+
+test "a stroke never loses, moves or recolors a dog, except one that it leads" (seed: u32) {
+  set_time_limit(120s)
+  var rng = random.new(seed)
+  before = tangle(rng.below(25), edit rng)
+  layout = Layout.of(before)
+  Drawn { doodle, change } = draw(layout, jab(layout, edit rng)) catch _ { return }
+  for leash in Leash.all {
+    if change == :branched(leash) {
+      expect before.end_of(leash) is none and doodle.end_of(leash) is not none
+    } else if change != :led(leash) {
+      expect doodle.end_of(leash) == before.end_of(leash)
+    }
+  }
+}

@@ -35,6 +35,7 @@ pub type Level = over | under | alone
 pub fn next_lane(count: Count, row: Size, lane: Int) -> Int {
   require 0 <= lane < count
   claim 0 <= result < count and lane - 1 <= result <= lane + 1
+  claim if result == lane { lane == 0 or lane == count - 1 }
 
   neighbor = if lane % 2 == row % 2 { lane + 1 } else { lane - 1 }
   if 0 <= neighbor < count { neighbor } else { lane }
