@@ -9,6 +9,12 @@ It's a web page of HTML and SVG, written in Stet. Stet's pages are experimental,
     stet prove
     stet release        # writes the site to site/dist
 
+## Questions for the owner
+
+- **Should a doodle outlast Start over or Surprise me?** Undo brings it back, but only for 200 steps, and only until the page is reloaded or another tab makes a change. The alternative is to save the doodle that was replaced, or the whole history.
+- **Should the keyboard be able to draw?** It can add, light and remove dogs. It can't choose where a branch goes, rejoin two braids or move a dog. That would need a pen that the arrow keys steer.
+- **Are the flaws under "Where the picture still falls short" acceptable?** The alternatives are to refuse such a stroke, or to paint and place junctions in another way.
+
 ## How to use it
 
 | To | Do this |
@@ -26,10 +32,12 @@ It's a web page of HTML and SVG, written in Stet. Stet's pages are experimental,
 
 - Each dog has one leash, so the trunk has as many strands as there are dogs. The first line frays to three dogs, so that it's a braid from the start. If it's very short, it gets one.
 - A branch that rejoins brings no dog, so it borrows leashes from the dogs beyond the join. The two sides of a join get shares that are as even as they can be. If there aren't enough for every branch to have one, the new branch is refused, and so is a thirteenth dog.
+- Junctions need some room. A branch is refused if no stretch of braid is long enough to fork, and so is a loop that has both ends on one very short stretch.
 - A dog never changes color, but a new branch may change its leash's place in the plait, or which side of a loop it takes.
 - A line only joins where it ends. Anywhere else it passes over or under the braids that it meets. Dragging a dog never makes a join.
-- Leashes only run away from the hand, so a line that's drawn against them is turned round. Sharp corners are rounded, since a wide braid can't take them, and a hairpin may become a curl.
-- Sending a dog home also unpicks any rejoining branch that's left without a leash.
+- Leashes only run away from the hand, so a line that's drawn against them is turned round. Sharp corners are rounded, since a wide braid can't take them, and a hairpin may become a curl. A wide braid's rows are longer in a tight turn.
+- Sending a dog home also unpicks any branch that's left without a leash. Of a loop's two sides, that may be the one that was drawn first.
+- A touch on a dog, or just beside it, means that dog, even if a strand shows there.
 
 ## The rules, and how they're kept
 
@@ -51,19 +59,20 @@ The weave that's laid out is the doodle's own (layout.stet), and there the proof
 **Only tested:**
 
 - That a branch is refused for want of a strand only when no sharing would do, and that joins are shared evenly. Both are compared with a search of every sharing, on generated networks.
+- That a stroke which gets well clear of the braids is only refused for want of a leash or of room, and that no stroke loses or recolors a dog.
 - That every plait holds together.
 - All of the drawing, on generated doodles. Each leash is unbroken from the hand to its dog, and wherever two strands of a braid cross on the page, just one is on top.
-- What ends up on top. A model reads the SVG paths in the order that they're painted, and a page test checks that order. In the model, each crossing of each plait has the right strand on top. And where two braids cross, a braid crosses itself or a junction's arms cross, no strand goes from under another to over it while they overlap. That's tried on generated doodles of up to eight strokes, and on some fixed ones of 25. The model goes by the strands' middles, and leaves out their edges and shadows.
-- That the light follows all that's painted in its leash's color and nothing else, and that touching a strand lights the one that's seen there.
+- What ends up on top. A model reads the SVG paths in the order that they're painted, and a page test checks that order. In the model, each crossing of each plait has the right strand on top. And no strand goes from under another to over it while they overlap. That's tried on generated doodles of up to eight strokes, on braids of up to twelve that go round sharp corners, and on some fixed doodles of 25 strokes. The model goes by the strands' middles, and leaves out their shadows. Their edges are only tested between one row of a plait and the next.
+- That the light follows all that's painted in its leash's color and nothing else, and that touching a strand or any part of a dog lights the one that's seen there.
 - That a new line goes where it was drawn, whether it ends at a dog or rejoins. On a sheet that's 1280 wide, it comes within 80 of each corner of the stroke and within 125 of the rest, or 197 if the stroke goes through the walker. That leaves out the stroke's ends, while they're within 80 of a braid.
-- What a stroke is taken to mean, and the page itself: drawing, lighting, touch, interrupted gestures, Undo, saving and a phone's screen.
+- What a stroke is taken to mean, and the page itself: drawing, lighting, touch, interrupted gestures, held keys, Undo, saving, long scribbles and a phone's screen.
 
 **Where the picture still falls short.** The strands' order is right in both of these, but one can seem to cut into another:
 
-- On the inside of a wide braid's tightest turns, the rows are shorter than a strand is wide, and they bunch up.
-- In a very crowded doodle, there may be a crossing for which no order of painting is found.
+- Braids are nudged aside to make room at their junctions. Where many crowd together, that can bend a wide braid too tightly for any length of row, and its strands bunch up.
+- Where a braid crosses a junction in a very crowded doodle, there may be no order of painting that suits every crossing.
 
-Of 1,500 deliberately crowded doodles of 25 strokes, 8 had a flaw where two spans meet or cross. At 15 strokes none did, though 7 had bunching.
+Of 1,500 deliberately crowded doodles of 25 strokes, 1 had the first flaw and 3 had the second. At 50 strokes it was 10 and 3, and at 15 it was none and 1.
 
 ## The code
 
@@ -71,7 +80,7 @@ Of 1,500 deliberately crowded doodles of 25 strokes, 8 had a flaw where two span
 |-|-|
 | rules/ | Leashes, the network of spans, sharing, plaits and the weave, with their proofs |
 | geometry/ | Points, curves, and steering a smooth line along a pointer's trail |
-| doodle/ | What's been drawn, what a stroke means, and where the braids lie |
+| doodle/ | What's been drawn, what a stroke means, and where the braids and their rows lie |
 | picture/ | Strands as curves and SVG paths, and the order in which they're painted |
 | state/, views/ | The page |
 
@@ -79,4 +88,4 @@ The weave is worked out backward, from the dogs to the hand. Each span only has 
 
 A braid is painted in short patches. Each place where braids cross is decided as a whole, with one side over the other, and the patches are then stacked to agree (picture/stacking.stet).
 
-The page uses Stet's look, icons, tooltips, shortcuts and extra/undo. It leaves out extra/zoomable and extra/gestures, because a drag here has to draw, and the view draws back by itself to fit the doodle. It leaves out toasts, because they'd cover the place where someone is drawing, so refusals go beside the pen and in the line under the picture. Nothing asks "Are you sure?" in a dialog, since it can all be undone.
+The page uses Stet's look, icons, tooltips, shortcuts and extra/undo. It leaves out extra/zoomable and extra/gestures, because a drag here has to draw, and the view draws back by itself to fit the doodle. It leaves out toasts, because they'd cover the place where someone is drawing, so refusals go beside the pen and in the line under the picture. Nothing asks "Are you sure?" in a dialog, since there's Undo.
