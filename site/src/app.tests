@@ -1,7 +1,9 @@
 import test_tabs { css, open_blank_tab, open_tab, wait }
 
+import ./rules/leash { Leash }
 import ./visitor {
-  begin_line, dogs_shown, draw_line, is_dog_near, open_blank_page, open_with_three_dogs, status,
+  begin_line, dogs_shown, draw_line, is_dog_near, leashes_lit, open_blank_page, open_with_four_dogs,
+  open_with_three_dogs, place_of_dog, status, tap,
 }
 
 with test_tabs
@@ -78,6 +80,27 @@ test "a dog can be led further" {
   expect tab.count(css(".dog-red.led")) == 1 and tab.count(css(".coming-dog .leash-red")) == 1
   tab.pointer_up()
   expect is_dog_near(tab, :red, (1180, 400)) and tab.count(css(".dog")) == 3
+}
+
+test "a dog that's dragged onto another walks on, and each face lights its own leash" {
+  tab = open_with_four_dogs()
+  mochi = place_of_dog(tab, :green) else panic("Mochi is missing")
+  draw_line(tab, [(1074, 427), (800, 560), (600, 140), (500, 114)])
+  frank = place_of_dog(tab, :yellow) else panic("Frank is missing")
+  expect 60.0 <= frank.distance_to(mochi) <= 80.0 and place_of_dog(tab, :green) == mochi
+  for (leash, collar) in [(Leash.yellow, frank), (Leash.green, mochi)] {
+    tap(tab, (collar.x.to_int_clamped(), collar.y.to_int_clamped() - 20))
+    expect leashes_lit(tab) == [leash]
+  }
+}
+
+test "a new dog that would land beside another walks on" {
+  tab = open_with_four_dogs()
+  mochi = place_of_dog(tab, :green) else panic("Mochi is missing")
+  draw_line(tab, [(700, 330), (640, 140), (530, 105)])
+  expect status(tab).starts_with("Duchess the poodle takes the pink leash.")
+  duchess = place_of_dog(tab, :pink) else panic("Duchess is missing")
+  expect 60.0 <= duchess.distance_to(mochi) <= 100.0 and place_of_dog(tab, :green) == mochi
 }
 
 test "a line that's attached to nothing is refused" {

@@ -21,6 +21,20 @@ pub fn open_with_three_dogs() -> BrowserTab {
   tab
 }
 
+// A longer trunk, which takes the red dog to (1098, 330).
+pub fn draw_the_line(tab: BrowserTab) {
+  tab.click("Start over")
+  draw_line(tab, [(170, 330), (1100, 330)])
+}
+
+// That trunk, and a branch to the green dog at (500, 120).
+pub fn open_with_four_dogs() -> BrowserTab {
+  tab = open_tab("/")
+  draw_the_line(tab)
+  draw_line(tab, [(400, 330), (500, 120)])
+  tab
+}
+
 pub fn move_to(tab: BrowserTab, point: (Int, Int)) {
   tab.point_at(css(".stage"), F64(point.0), F64(point.1))
 }
