@@ -1,3 +1,4 @@
+import ../rules/leash { Leash }
 import ./strokes { three_dogs }
 
 test "a surprise has all twelve dogs and a loop, and no dog sits on another" {
@@ -9,6 +10,16 @@ test "a surprise has all twelve dogs and a loop, and no dog sits on another" {
   places = doodle.dogs().filter_map(leash => layout.place_of(leash))
   for index, place in places {
     expect places[..index].all(other => other.distance_to(place) > 60.0)
+  }
+}
+
+test "the dogs of any surprise sit clear of each other" (seed: u32, sheet: Sheet) {
+  set_time_limit(120s)
+  var rng = random.new(seed)
+  layout = Layout.of(surprise(sheet, edit rng))
+  places = Leash.all.filter_map(leash => layout.place_of(leash))
+  for index, place in places {
+    expect places[..index].all(other => other.distance_to(place) >= 60.0)
   }
 }
 

@@ -58,7 +58,7 @@ pub fn jab(layout: Layout, edit rng: Rng) -> List<Point> {
   points
 }
 
-fn near(middle: Point, reach: F64, edit rng: Rng) -> Point {
+pub fn near(middle: Point, reach: F64, edit rng: Rng) -> Point {
   middle + Point { x: 2.0 * rng.float() - 1.0, y: 2.0 * rng.float() - 1.0 } * reach
 }
 

@@ -1,0 +1,53 @@
+// No dog hides another. Distances are between the collars as they're seen.
+import random { Rng }
+
+import ../geometry/point { Point }
+import ../rules/leash { Leash }
+import ./doodle { Doodle }
+import ./improvising { dog_added }
+import ./layout { Layout }
+import ./stroke { Drawn, draw }
+import ./strokes { jab, near, points_of, tangle }
+
+fn seen_at(layout: Layout, leash: Leash) -> Point {
+  layout.place_of(leash) else panic("the {leash.name} leash has no dog")
+}
+
+fn room_round(doodle: Doodle, leash: Leash) -> F64 {
+  layout = Layout.of(doodle)
+  others = doodle.dogs().filter(other => other != leash).map(other => seen_at(layout, other))
+  others.map(other => other.distance_to(seen_at(layout, leash))).min() else F64.infinity()
+}
+
+// A stroke from a braid or a dog, which ends on a dog or close to one.
+fn at_a_dog(layout: Layout, edit rng: Rng) -> List<Point> {
+  dogs = layout.doodle.dogs()
+  jab(layout, edit rng)[..2].list()
+    + [near(seen_at(layout, dogs[rng.below(dogs.size)]), 60.0, edit rng)]
+}
+
+test "wherever a dog is drawn or dragged to, it sits clear of the others" (seed: u32) {
+  set_time_limit(120s)
+  var rng = random.new(seed)
+  layout = Layout.of(tangle(rng.below(12), edit rng))
+  for _ in 0..5 {
+    Drawn { doodle, change } = draw(layout, at_a_dog(layout, edit rng)) catch _ { continue }
+    if change is :branched(leash) | :led(leash) { expect room_round(doodle, leash) >= 60.0 }
+  }
+}
+
+test "however the first line curls, its dogs sit clear of each other" (seed: u32) {
+  var rng = random.new(seed)
+  bends = List.filled_by(1 + rng.below(4), _ => (rng.between(500, 700), rng.between(230, 430)))
+  corners = points_of([(170, 330), (600, 330)].list() + bends)
+  doodle = draw(Layout.of(Doodle.blank(:wide)), corners).doodle
+  expect doodle.dogs().all(leash => room_round(doodle, leash) >= 60.0)
+}
+
+test "a dog that's added sits clear of the others" (seed: u32) {
+  set_time_limit(120s)
+  var rng = random.new(seed)
+  before = tangle(rng.below(12), edit rng)
+  leash = before.spare_leash() else return
+  expect room_round(dog_added(before, edit rng).doodle, leash) >= 60.0
+}
