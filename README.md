@@ -37,6 +37,7 @@ It's a web page of HTML and SVG, written in Stet. Stet's pages are experimental,
 - A line only joins where it ends. Anywhere else it passes over or under the braids that it meets. Dragging a dog never makes a join.
 - Leashes only run away from the hand, so a line that's drawn against them is turned round. Sharp corners are rounded, since a wide braid can't take them, and a hairpin may become a curl. A wide braid's rows are longer in a tight turn.
 - Sending a dog home also unpicks any branch that's left without a leash. Of a loop's two sides, that may be the one that was drawn first.
+- A dog that's drawn, dragged or added, or that comes with a surprise, sits at least 60 from every other, collar to collar. If it would land nearer, it walks straight on until it's clear.
 - A touch on a dog, or just beside it, means that dog, even if a strand shows there.
 
 ## The rules, and how they're kept

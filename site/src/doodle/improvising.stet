@@ -7,6 +7,7 @@ import ./doodle { Doodle, Refusal }
 import ./flourishes { arch, meander, sprig }
 import ./layout { Layout }
 import ./sheet { Sheet }
+import ./spacing { walked_clear }
 import ./stroke { Change, Drawn, draw }
 
 const tries = 80
@@ -20,7 +21,8 @@ pub fn surprise(sheet: Sheet, edit rng: Rng) -> Doodle {
     doodle = drawn.doodle
   }
 
-  doodle
+  // A later branch may have nudged two dogs together.
+  walked_clear(doodle, doodle.dogs())
 }
 
 // On a blank page, this draws the trunk.

@@ -60,6 +60,19 @@ pub fn Layout.place_of(self, leash: Leash) -> Point? {
   @spines[try @doodle.span_of(leash)].end().at
 }
 
+// Where the collars would be, without the work of laying out the braids.
+pub fn collars_of(doodle: Doodle) -> Map<Leash, Point> {
+  nudges = settled_nudges(doodle)
+  var collars = Map<Leash, Point>()
+  for span, ending in doodle.endings() {
+    if ending is :dog(leash) {
+      collars[leash] = doodle.lines[span].end().at + nudges[span].end
+    }
+  }
+
+  collars
+}
+
 // A dog that's lower on the page is nearer, so it's in front.
 pub fn Layout.dogs_back_to_front(self) -> List<Leash> {
   @doodle.dogs().sorted_by(leash => @place_of(leash)?.y else 0.0)

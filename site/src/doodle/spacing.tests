@@ -2,8 +2,7 @@
 import random { Rng }
 
 import ../geometry/point { Point }
-import ../rules/leash { Leash }
-import ./doodle { Doodle }
+import ../geometry/steering { walk }
 import ./improvising { dog_added }
 import ./layout { Layout }
 import ./stroke { Drawn, draw }
@@ -50,4 +49,34 @@ test "a dog that's added sits clear of the others" (seed: u32) {
   before = tangle(rng.below(12), edit rng)
   leash = before.spare_leash() else return
   expect room_round(dog_added(before, edit rng).doodle, leash) >= 60.0
+}
+
+test "a dog walks no further than it has to, and the others' leashes stay as they were" (
+  seed: u32,
+) {
+  set_time_limit(120s)
+  var rng = random.new(seed)
+  before = tangle(rng.below(12), edit rng)
+  dogs = before.dogs()
+  (leash, host) = (dogs[rng.below(dogs.size)], dogs[rng.below(dogs.size)])
+  span = before.span_of(leash) else panic("it's one of the dogs")
+  goal = near(seen_at(Layout.of(before), host), 80.0, edit rng)
+  landed = before.with_lead(span, walk(before.lines[span].end(), [goal]))
+  walked = walked_clear(landed, [leash])
+  for other, line in landed.lines {
+    if other != span { expect walked.lines[other] == line }
+  }
+
+  (way, first) = (walked.lines[span], landed.lines[span].steps())
+  expect way.part(0, first) == landed.lines[span] and room_round(walked, leash) >= 60.0
+  for last in first..way.steps() {
+    sooner = if last == first { copy landed } else { landed.with_lead(span, way.part(first, last)) }
+    expect room_round(sooner, leash) < 60.0
+  }
+}
+
+test "the frayed dogs of a first line that ends in a hook sit clear of each other" {
+  corners = points_of([(170, 330), (600, 330), (652, 286), (674, 385)])
+  doodle = draw(Layout.of(Doodle.blank(:wide)), corners).doodle
+  expect doodle.dogs().size == 3 and doodle.dogs().all(leash => room_round(doodle, leash) >= 60.0)
 }

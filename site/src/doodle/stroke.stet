@@ -9,6 +9,7 @@ import ./doodle { Doodle, Refusal }
 import ./draft { Anchor, Spot }
 import ./layout { Layout }
 import ./sheet { Sheet }
+import ./spacing { walked_clear }
 import ./touch { braid_at, dog_at }
 
 const shortest_stroke = 56.0
@@ -65,7 +66,7 @@ fn begin(sheet: Sheet, points: [Point]) -> Drawn {
     doodle = frayed(doodle, trunk, trunk.steps() - fray_steps - 2, fray_spread)
   }
 
-  Drawn { doodle, change: :began }
+  Drawn { doodle: walked_clear(doodle, doodle.dogs()), change: :began }
 }
 
 fn frayed(doodle: Doodle, trunk: Line, index: Int, sideways: F64) -> Doodle {
@@ -77,7 +78,7 @@ fn frayed(doodle: Doodle, trunk: Line, index: Int, sideways: F64) -> Doodle {
 fn lead(doodle: Doodle, leash: Leash, points: [Point]) -> Drawn {
   span = doodle.span_of(leash) else panic("the dog was just touched")
   line = walk(doodle.lines[span].end(), points)
-  Drawn { doodle: doodle.with_lead(span, line), change: :led(leash) }
+  Drawn { doodle: walked_clear(doodle.with_lead(span, line), [leash]), change: :led(leash) }
 }
 
 // A stroke from a braid ends at a new dog, unless it ends on a braid too.
@@ -99,10 +100,8 @@ fn branch(layout: Layout, from: Spot, points: [Point]) -> Drawn {
   stem = doodle.lines[spot.span].poses[spot.index..]
   line = walk(stem[0], points[skipped..])
   if line.length() < shortest_stroke { fail Refusal.too_short }
-  Drawn {
-    doodle: doodle.with_branch(Anchor { spot, side: side_of(stem, line.poses) }, line),
-    change: :branched(leash),
-  }
+  branched = doodle.with_branch(Anchor { spot, side: side_of(stem, line.poses) }, line)
+  Drawn { doodle: walked_clear(branched, [leash]), change: :branched(leash) }
 }
 
 fn link(layout: Layout, from: Spot, points: [Point], to: Spot) -> Drawn {
