@@ -20,6 +20,12 @@ pub fn three_dogs() -> Doodle {
   drawn.doodle
 }
 
+// The same, with the red dog at (1098, 330).
+pub fn the_line() -> Doodle {
+  drawn = stroke(Doodle.blank(:wide), [(170, 330), (1100, 330)]) catch _ { panic("it was refused") }
+  drawn.doodle
+}
+
 // A stroke that starts on a braid, and either ends on one or is left loose. The numbers choose.
 pub data Scribble { from: (u8, u8), corners: [(u8, u8); 2], to: (u8, u8)? }
 

@@ -12,7 +12,7 @@ fn meeting(a: Point, b: Point, c: Point, d: Point) -> (F64, F64)? {
 
 // The places where two cords cross on the page, within a row of each other. Further apart than
 // that, the whole braid is passing over itself.
-fn crossings(one: Cord, other: Cord) -> List<(F64, F64)> {
+pub fn crossings(one: Cord, other: Cord) -> List<(F64, F64)> {
   count = one.levels.size * 3
   (first, second) = (sampled(one, count), sampled(other, count))
   var found = List<(F64, F64)>()
