@@ -1,10 +1,14 @@
 // Branches that rejoin braid together before they part. These tests look for crossings in the
 // curves that are drawn.
+import random
+
 import ../doodle/doodle { Doodle }
+import ../doodle/improvising { dog_added, surprise }
 import ../doodle/layout { Layout }
+import ../doodle/pruning { without }
 import ../doodle/sample { sample }
 import ../doodle/sheet { Sheet }
-import ../doodle/strokes { stroke, the_line }
+import ../doodle/strokes { rejoined_at_a_corner, stroke, tangle, the_line }
 import ../geometry/point { Point }
 import ./cord { cords_of, crossings }
 
@@ -54,4 +58,35 @@ test "each strand of the sample crosses at least twice between its join and the 
   for cord in cords {
     expect cords.filter(it => it.leash != cord.leash).sum(it => crossings(cord, it).size) >= 2
   }
+}
+
+fn flat_joins(doodle: Doodle) -> List<Join> { joins_of(doodle).filter(it => it.crossings == 0) }
+
+test "every join braids, whatever is drawn and whichever dogs come and go" (seed: u32) {
+  set_time_limit(120s)
+  var rng = random.new(seed)
+  var doodle = tangle(rng.below(25), edit rng)
+  for _ in 0..6 {
+    expect flat_joins(doodle) == []
+    dogs = doodle.dogs()
+    if dogs.size == 12 or (dogs.size > 1 and rng.chance(0.6)) {
+      doodle = without(doodle, dogs[rng.below(dogs.size)])
+    } else {
+      doodle = dog_added(doodle, edit rng).doodle
+    }
+  }
+}
+
+test "a wide braid that rejoins in a tight turn braids too" (seed: u32) {
+  set_time_limit(120s)
+  var rng = random.new(seed)
+  doodle = rejoined_at_a_corner(edit rng)
+  expect doodle.join_count() == 1 and flat_joins(doodle) == []
+}
+
+test "the join of any surprise braids" (seed: u32, sheet: Sheet) {
+  set_time_limit(120s)
+  var rng = random.new(seed)
+  doodle = surprise(sheet, edit rng)
+  expect doodle.join_count() >= 1 and flat_joins(doodle) == []
 }
