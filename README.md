@@ -33,6 +33,7 @@ It's a web page of HTML and SVG, written in Stet. Stet's pages are experimental,
 - Each dog has one leash, so the trunk has as many strands as there are dogs. The first line frays to three dogs, so that it's a braid from the start. If it's very short, it gets one.
 - A branch that rejoins brings no dog, so it borrows leashes from the dogs beyond the join. The two sides of a join get shares that are as even as they can be. If there aren't enough for every branch to have one, the new branch is refused, and so is a thirteenth dog.
 - Junctions need some room. A branch is refused if no stretch of braid is long enough to fork, and so is a loop that has both ends on one very short stretch.
+- After a join, a strand from one side crosses a strand from the other before the next fork or join. That takes 48 of braid, so a new junction may sit up to 128 along its braid from where it would have gone, even past another junction. If there's no such place, the stroke is refused as having no room. A run of close forks may stay flat, and so may a join in a doodle that was saved before this rule.
 - A dog never changes color, but a new branch may change its leash's place in the plait, or which side of a loop it takes.
 - A line only joins where it ends. Anywhere else it passes over or under the braids that it meets. Dragging a dog never makes a join.
 - Leashes only run away from the hand, so a line that's drawn against them is turned round. Sharp corners are rounded, since a wide braid can't take them, and a hairpin may become a curl. A wide braid's rows are longer in a tight turn.

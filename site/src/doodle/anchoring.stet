@@ -101,7 +101,7 @@ fn steps_to_turn(angle: F64) -> Int {
 
 // Moves a spot along its span, and keeps it clear of the span's ends. If the span is too short for
 // that, the nearest one that's long enough takes its place.
-pub fn with_room(layout: Layout, spot: Spot, steps: Int) -> Spot {
+fn with_room(layout: Layout, spot: Spot, steps: Int) -> Spot {
   point = layout.spines[spot.span].poses[spot.index].at
   roomy = List<Int>
     .filled_by(layout.spines.size, span => span)
@@ -117,11 +117,11 @@ pub fn with_room(layout: Layout, spot: Spot, steps: Int) -> Spot {
   Spot { span, index: (index + steps).clamp(first_place(span), last_place(layout, span)) }
 }
 
-fn first_place(span: Int) -> Int {
+pub fn first_place(span: Int) -> Int {
   if span == 0 { hand_clearance } else { clearance }
 }
 
-fn last_place(layout: Layout, span: Int) -> Int {
+pub fn last_place(layout: Layout, span: Int) -> Int {
   is_dogs = layout.doodle.endings()[span] is :dog(_)
   layout.spines[span].steps() - if is_dogs { dog_clearance } else { clearance }
 }

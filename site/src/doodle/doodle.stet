@@ -47,6 +47,9 @@ pub fn Doodle.dogs(self) -> List<Leash> { Leash.all.filter(leash => @endings().h
 
 pub fn Doodle.join_count(self) -> Int { @endings().count(ending => ending is :join(_, :left)) }
 
+// If a span starts at a join, this is the span that comes into it on the left.
+pub fn Doodle.left_of_join(self, span: Int) -> Int? { Int(try @endings().find(:join(span, :left))) }
+
 pub fn Doodle.draft(self) -> Draft {
   Draft {
     sheet: @sheet,
@@ -84,6 +87,15 @@ pub fn Doodle.with_link(self, from: Anchor, line: Line, to: Anchor) -> Doodle {
   var changed = @draft()
   changed.link(from, line, to)
   Doodle.of(changed)
+}
+
+// Why no link could go from one span to another, wherever on them it was put. Both have to be long
+// enough for a junction.
+pub fn Doodle.bar_to_link(self, from: Int, to: Int) -> Refusal? {
+  fork = Anchor { spot: Spot { span: from, index: 1 }, side: :left }
+  join = Anchor { spot: Spot { span: to, index: 2 }, side: :left }
+  _ = @with_link(fork, @lines[from], join) catch refusal { return refusal }
+  none
 }
 
 // Makes a span that ends at a dog longer.

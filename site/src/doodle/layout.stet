@@ -17,6 +17,9 @@ pub const plaited_lane_width = 7.9
 // How far along a line a nudge is felt.
 const nudge_reach = 240.0
 
+// A span that's this many steps long has room for the rows in which a join's two sides cross.
+pub const plaiting_steps = 6
+
 // A spine is the middle of a span's braid. Its knots are where its rows begin and end, as shares
 // of the way along it.
 pub type Layout {

@@ -4,10 +4,11 @@ import ../geometry/point { Point }
 import ../geometry/steering { neglect, walk, walk_to }
 import ../geometry/trail
 import ../rules/leash { Leash }
-import ./anchoring { Junction, are_apart, fork_for, goes_backward, join_for, side_of, with_room }
+import ./anchoring { Junction, are_apart, fork_for, goes_backward, join_for, side_of }
 import ./doodle { Doodle, Refusal }
 import ./draft { Anchor, Spot }
 import ./layout { Layout }
+import ./plaiting_room { slid, spots_with_room }
 import ./sheet { Sheet }
 import ./spacing { walked_clear }
 import ./touch { braid_at, dog_at }
@@ -96,12 +97,20 @@ fn leave(layout: Layout, from: Spot, points: [Point]) -> Drawn {
 fn branch(layout: Layout, from: Spot, points: [Point]) -> Drawn {
   doodle = layout.doodle
   leash = doodle.spare_leash() else fail Refusal.no_leash_left
-  Junction { spot, skipped } = fork_for(layout, from, points)
-  stem = doodle.lines[spot.span].poses[spot.index..]
-  line = walk(stem[0], points[skipped..])
-  if line.length() < shortest_stroke { fail Refusal.too_short }
-  branched = doodle.with_branch(Anchor { spot, side: side_of(stem, line.poses) }, line)
-  Drawn { doodle: walked_clear(branched, [leash]), change: :branched(leash) }
+  Junction { spot: wanted, skipped } = fork_for(layout, from, points)
+  for spot in spots_with_room(layout, :fork, wanted, points[skipped]) {
+    stem = doodle.lines[spot.span].poses[spot.index..]
+    line = walk(stem[0], points[skipped..])
+    if line.length() >= shortest_stroke {
+      branched = doodle.with_branch(Anchor { spot, side: side_of(stem, line.poses) }, line)
+      return Drawn { doodle: walked_clear(branched, [leash]), change: :branched(leash) }
+    }
+
+    // If the fork has moved, it may be that and not the stroke which left the branch short.
+    if spot == wanted { fail Refusal.too_short }
+  }
+
+  fail Refusal.no_room
 }
 
 fn link(layout: Layout, from: Spot, points: [Point], to: Spot) -> Drawn {
@@ -111,16 +120,32 @@ fn link(layout: Layout, from: Spot, points: [Point], to: Spot) -> Drawn {
   is_a_blip = not are_apart(fork, join, steps: 12) and trail.length(between) < shortest_stroke
   if is_a_blip { fail Refusal.too_short }
 
-  // A link that has too little room to turn in either curls or cuts its bend off. Moving its
-  // junctions apart makes it a little longer, so that's only chosen if it saves one of those. A
-  // hairpin overshoots, so there it's the join that has to move.
-  links = [(0, 0), (5, 5), (10, 10), (0, 16)]
-    .map(((earlier, later)) => (with_room(layout, fork, -earlier), with_room(layout, join, later)))
-    .filter(((start, end)) => are_apart(start, end))
-    .map(((start, end)) => link_between(layout.doodle, start, between, end))
+  doodle = layout.doodle
+  if doodle.bar_to_link(fork.span, join.span) is some(refusal) { fail refusal }
 
-  best = links.min_by(it => it.line.length() + neglect(it.line, between)) else fail Refusal.no_room
-  Drawn { doodle: layout.doodle.with_link(best.from, best.line, best.to), change: :linked }
+  joins = spots_with_room(layout, :join, join, points[points.size - 1 - arriving.skipped])
+  for start in spots_with_room(layout, :fork, fork, points[leaving.skipped]) {
+    for end in joins {
+      if doodle.bar_to_link(start.span, end.span) is not none { continue }
+      best = best_link(layout, start, between, end) else continue
+      return Drawn { doodle: doodle.with_link(best.from, best.line, best.to), change: :linked }
+    }
+  }
+
+  fail Refusal.no_room
+}
+
+// A link that has too little room to turn in either curls or cuts its bend off. Moving its
+// junctions apart makes it a little longer, so that's only chosen if it saves one of those. A
+// hairpin overshoots, so there it's the join that has to move.
+fn best_link(layout: Layout, fork: Spot, points: [Point], join: Spot) -> Link? {
+  [(0, 0), (5, 5), (10, 10), (0, 16)]
+    .map(
+      ((earlier, later)) => (slid(layout, :fork, fork, -earlier), slid(layout, :join, join, later))
+    )
+    .filter(((start, end)) => are_apart(start, end))
+    .map(((start, end)) => link_between(layout.doodle, start, points, end))
+    .min_by(it => it.line.length() + neglect(it.line, points))
 }
 
 data Link { from: Anchor, line: Line, to: Anchor }

@@ -2,7 +2,8 @@
 // curves that are drawn.
 import random
 
-import ../doodle/doodle { Doodle }
+import ../doodle/doodle { Doodle, Refusal }
+import ../doodle/draft { Anchor, Spot }
 import ../doodle/improvising { dog_added, surprise }
 import ../doodle/layout { Layout }
 import ../doodle/pruning { without }
@@ -10,6 +11,7 @@ import ../doodle/sample { sample }
 import ../doodle/sheet { Sheet }
 import ../doodle/strokes { rejoined_at_a_corner, stroke, tangle, the_line }
 import ../geometry/point { Point }
+import ../geometry/steering { walk }
 import ./cord { cords_of, crossings }
 
 // The counts of a join's two sides, and how often their strands cross before the next junction.
@@ -48,6 +50,28 @@ test "a branch that leaves just after a join lets its sides cross first" {
   expect mochi.distance_to(Point { x: 760.0, y: 600.0 }) < 16.0
   [join] = joins_of(doodle) else panic("there isn't just one join")
   expect join.left == 2 and join.right == 2 and join.crossings >= 1
+}
+
+test "a branch from a stretch that a join needs all of leaves from just beside it" {
+  looped = stroke(the_line(), [(400, 330), (480, 150), (760, 150), (860, 330)]).doodle
+  doodle = stroke(looped, [(each(890, 920), 330), (880, 600)]).doodle
+  span = doodle.span_of(:green) else panic("Mochi is missing")
+  expect doodle.lines[span].start().at.distance_to(Point { x: 900.0, y: 330.0 }) < 50.0
+  expect flat_joins(doodle) == []
+}
+
+test "a join moves out of a run of close forks, and is only refused if that's too far" {
+  var comb = the_line()
+  for index in reverse 50..95 by 5 {
+    start = comb.lines[0].poses[index]
+    from = Anchor { spot: Spot { span: 0, index }, side: :right }
+    comb = comb.with_branch(from, walk(start, [start.at + Point { x: 60.0, y: 300.0 }]))
+  }
+
+  // The forks are 40 apart, from 570 on.
+  linked = stroke(comb, [(260, 330), (320, 120), (500, 120), (580, 330)]).doodle
+  expect linked.join_count() == 1 and flat_joins(linked) == []
+  expect stroke(comb, [(260, 330), (320, 120), (700, 120), (760, 330)]) fails Refusal.no_room
 }
 
 test "each strand of the sample crosses at least twice between its join and the next fork" {
