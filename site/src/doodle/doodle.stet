@@ -21,6 +21,7 @@ pub type Doodle {
   pub readonly sheet: Sheet,
   pub readonly lines: List<Line>,
   pub readonly shares: Shares,
+  pub readonly braids_tight_joins: Bool,
 }
   claim @lines.size == @shares.network.endings.size
 
@@ -28,7 +29,12 @@ pub fn Doodle.of(draft: Draft) -> Doodle {
   spans = draft.in_order()
   network = Network.of(spans.map(span => span.ending)) else fail Refusal.goes_in_a_circle
   shares = share(network) else fail Refusal.none_to_spare
-  Doodle { sheet: draft.sheet, lines: spans.map(span => span.line), shares }
+  Doodle {
+    sheet: draft.sheet,
+    lines: spans.map(span => span.line),
+    shares,
+    braids_tight_joins: draft.braids_tight_joins,
+  }
 }
 
 pub fn Doodle.blank(sheet: Sheet) -> Doodle {
@@ -57,6 +63,7 @@ pub fn Doodle.draft(self) -> Draft {
       line: @lines[span],
       ending: @endings()[span],
     }),
+    braids_tight_joins: @braids_tight_joins,
   }
 }
 

@@ -16,8 +16,9 @@ pub data Spot { span: Int, index: Int }
 // Where a branch meets a braid, and on which of the braid's sides.
 pub data Anchor { spot: Spot, side: Side }
 
-// The trunk is always the first span.
-pub data Draft { sheet: Sheet, spans: List<Span> = [] }
+// The trunk is always the first span. A doodle that was saved before joins had to braid lacks
+// `braids_tight_joins`, and so keeps its look until one of its junctions is added or taken out.
+pub data Draft { sheet: Sheet, spans: List<Span> = [], braids_tight_joins: Bool = false }
 pub Draft is Json
 
 fn Draft.add(edit self, take span: Span) -> Int {
@@ -34,6 +35,7 @@ fn Draft.split(edit self, spot: Spot) -> Int {
 }
 
 fn Draft.fork(edit self, from: Anchor, take branch: Span) {
+  @braids_tight_joins = true
   rest = @split(from.spot)
   added = @add(branch)
   @spans[from.spot.span].ending = match from.side {
@@ -56,6 +58,7 @@ pub fn Draft.link(edit self, from: Anchor, line: Line, to: Anchor) {
 // Takes out a span that starts at a fork, and mends the junctions at its ends. The spans that are
 // left are then in order.
 pub fn Draft.cut(edit self, span: Int) {
+  @braids_tight_joins = true
   if copy @spans[span].ending is :join(into, side) {
     partner = @spans.find_where(other => other.ending == :join(into, side.opposite()))
     @absorb(partner else panic("a join has two sides"), into)

@@ -3,6 +3,7 @@
 // is nudged aside near its ends.
 import ../geometry/line { Line, step }
 import ../geometry/point { Point, Pose }
+import ../rules/braid { rows_to_cross }
 import ../rules/leash { Leash }
 import ../rules/weave { Weave, weave }
 import ./doodle { Doodle }
@@ -17,8 +18,8 @@ pub const plaited_lane_width = 7.9
 // How far along a line a nudge is felt.
 const nudge_reach = 240.0
 
-// A span that's this many steps long has room for the rows in which a join's two sides cross.
-pub const plaiting_steps = 6
+// A span that's any fewer steps long than this never has a plaited row.
+const shortest_plait = 5
 
 // A spine is the middle of a span's braid. Its knots are where its rows begin and end, as shares
 // of the way along it.
@@ -31,6 +32,14 @@ pub type Layout {
   // The weave is this doodle's own, so what's proved of a weave is true of the one that's drawn.
   claim @weave.network == @doodle.shares.network and @spines.size == @weave.braids.size
   claim every span, braid in @weave.braids { braid.count == @doodle.shares.counts[span] }
+  // A join that has the room gets the rows in which its sides cross (`sides_cross` in braid.stet).
+  claim every left, ending in @doodle.endings() {
+    if ending is :join(into, :left)
+        and @doodle.braids_tight_joins
+        and @doodle.lines[into].steps() >= shortest_plait {
+      @weave.braids[into].rows() >= rows_to_cross(@weave.braids[left].count)
+    }
+  }
 
 pub fn Layout.of(doodle: Doodle) -> Layout {
   claim identical(result.doodle, doodle)
@@ -39,7 +48,7 @@ pub fn Layout.of(doodle: Doodle) -> Layout {
   spines = List<Line>.filled_by(nudges.size, span => nudged(doodle.lines[span], nudges[span]))
   knots = List<List<F64>>.filled_by(spines.size, span => {
     reach = F64(doodle.shares.counts[span] - 1) * plaited_lane_width / 2.0
-    row_ends(spines[span], reach, loose_rows(span))
+    row_ends(spines[span], reach, loose_rows(span) + rows_owed(doodle, span))
   })
 
   plaited_rows = List.filled_by(knots.size, span => Size(knots[span].size - 1 - loose_rows(span)))
@@ -53,6 +62,14 @@ pub fn loose_rows_before(span: Int) -> Int {
 }
 
 fn loose_rows(span: Int) -> Int { loose_rows_before(span) + 1 }
+
+// A wide braid has few rows in a tight turn, but after a join it needs enough for the sides to
+// cross.
+fn rows_owed(doodle: Doodle, span: Int) -> Size {
+  left = doodle.left_of_join(span) else return 0
+  has_room = doodle.lines[span].steps() >= shortest_plait
+  if has_room and doodle.braids_tight_joins { rows_to_cross(doodle.shares.counts[left]) } else { 0 }
+}
 
 pub fn Layout.half_width(self, span: Int) -> F64 {
   F64(@weave.braids[span].count) * lane_width / 2.0

@@ -3,7 +3,10 @@
 import ../geometry/point { Point }
 import ./anchoring { first_place, last_place }
 import ./draft { Spot }
-import ./layout { Layout, plaiting_steps }
+import ./layout { Layout }
+
+// A span that's this many steps long has room for the rows in which a join's two sides cross.
+const plaiting_steps = 6
 
 // The most steps that a junction moves for this.
 const little_way = 16

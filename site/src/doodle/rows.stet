@@ -18,6 +18,8 @@ const steepest_change = 1.3
 // The ends of the rows, as shares of the way along a spine, from 0 to 1. The braid's outermost
 // strands are at `reach` from the spine.
 pub fn row_ends(spine: Line, reach: F64, fewest_rows: Int) -> List<F64> {
+  claim result.size > fewest_rows
+
   room = eased(List.filled_by(spine.steps(), index => room_in_step(spine, index, reach)))
   total = room.sum()
   rows = max((total * step / row_length).to_int_clamped(), fewest_rows)

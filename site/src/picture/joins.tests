@@ -1,17 +1,19 @@
 // Branches that rejoin braid together before they part. These tests look for crossings in the
 // curves that are drawn.
+import json
 import random
 
 import ../doodle/doodle { Doodle, Refusal }
-import ../doodle/draft { Anchor, Spot }
+import ../doodle/draft { Anchor, Draft, Spot }
 import ../doodle/improvising { dog_added, surprise }
 import ../doodle/layout { Layout }
 import ../doodle/pruning { without }
+import ../doodle/restoring { restore }
 import ../doodle/sample { sample }
 import ../doodle/sheet { Sheet }
 import ../doodle/strokes { rejoined_at_a_corner, stroke, tangle, the_line }
 import ../geometry/point { Point }
-import ../geometry/steering { walk }
+import ../geometry/steering { walk, walk_to }
 import ./cord { cords_of, crossings }
 
 // The counts of a join's two sides, and how often their strands cross before the next junction.
@@ -113,4 +115,42 @@ test "the join of any surprise braids" (seed: u32, sheet: Sheet) {
   var rng = random.new(seed)
   doodle = surprise(sheet, edit rng)
   expect doodle.join_count() >= 1 and flat_joins(doodle) == []
+}
+
+// The doodle as it comes back from a page that didn't yet make joins braid.
+fn saved_long_ago(doodle: Doodle) -> Doodle {
+  text = json.encode(doodle.draft()).replace(`,"braids_tight_joins":true`, "")
+  restore(json.decode<Draft>(text)) else panic("it didn't open")
+}
+
+// The line, with a loop that rejoins at any place. The trunk forks at 95.
+fn looped_to(index: Int) -> Doodle {
+  trunk = the_line().lines[0].poses
+  fork = Anchor { spot: Spot { span: 0, index: 30 }, side: :left }
+  join = Anchor { spot: Spot { span: 0, index }, side: :left }
+  the_line().with_link(fork, walk_to(trunk[30], [Point { x: 650.0, y: 150.0 }], trunk[index]), join)
+}
+
+test "a flat join that was saved opens as it is, and its doodle can still be drawn on" {
+  flat = looped_to(93)
+  opened = saved_long_ago(flat)
+  expect opened.lines == flat.lines and flat_joins(opened).size == 1
+  expect Layout.of(opened).knots == Layout.of(flat).knots
+  expect stroke(opened, [(300, 330), (340, 600)]).change == :branched(:green)
+}
+
+test "a saved join that's flat in a tight turn stays so until its doodle's junctions change" {
+  var rng = random.new(856881557)
+  doodle = rejoined_at_a_corner(edit rng)
+  opened = saved_long_ago(doodle)
+  expect flat_joins(doodle) == [] and flat_joins(opened).size == 1
+  expect flat_joins(without(opened, :red)) == []
+}
+
+test "a saved join that has only just room to braid isn't flattened as dogs are added" {
+  var doodle = saved_long_ago(looped_to(90))
+  for x in [500, 600, 700] {
+    doodle = stroke(doodle, [(x, 330), (x + 40, 600)]).doodle
+    expect flat_joins(doodle) == []
+  }
 }

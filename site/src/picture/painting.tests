@@ -6,7 +6,7 @@ import ../doodle/improvising { surprise }
 import ../doodle/layout { Layout }
 import ../doodle/sample { sample }
 import ../doodle/sheet { Sheet }
-import ../doodle/strokes { bent_trunk, stroke, tangle, three_dogs }
+import ../doodle/strokes { bent_trunk, rejoined_at_a_corner, stroke, tangle, three_dogs }
 import ../geometry/point { Point }
 import ./painter { Painting, coats_of }
 import ./patch { patches_of }
@@ -128,6 +128,12 @@ test "no strand passes through another, however wide its braid is and however it
   var rng = random.new(seed)
   corners = List.filled_by(1 + rng.below(3), _ => (rng.between(300, 800), rng.between(50, 650)))
   expect painting_of(bent_trunk(rng.between(7, 12), corners)).piercings().size == 0
+}
+
+test "no strand passes through another where a wide braid rejoins in a tight turn" (seed: u32) {
+  set_time_limit(120s)
+  var rng = random.new(seed)
+  expect painting_of(rejoined_at_a_corner(edit rng)).piercings().size == 0
 }
 
 test "no strand passes through another in a tangle of up to eight strokes" (seed: u32) {

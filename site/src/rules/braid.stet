@@ -49,3 +49,25 @@ pub fn Braid.lanes_of(self, leash: Leash) -> List<Int>? {
 
   lanes
 }
+
+// How many rows it takes for a braid's first few strands to cross the rest. In the first row,
+// neighbors pair off from the left, so an even number of them keep to themselves.
+pub fn rows_to_cross(left: Int) -> Size {
+  if left % 2 == 0 { 2 } else { 1 }
+}
+
+// Given those rows, a strand that began on the left changes places with one that began on the
+// right.
+pub proof fn sides_cross(braid: Braid, left: Int) {
+  require 1 <= left < braid.count and braid.rows() >= rows_to_cross(left)
+
+  spec (before, after) =
+    (braid.lineups[rows_to_cross(left) - 1], braid.lineups[rows_to_cross(left)])
+  claim braid.first()[..left].has(before[left - 1]) and braid.first()[left..].has(before[left])
+  claim after[left] == before[left - 1] and after[left - 1] == before[left]
+
+  if left % 2 == 0 {
+    prove braid.first()[..left][left - 2] == before[left - 1]
+    prove braid.first()[left..][min(1, braid.count - left - 1)] == before[left]
+  }
+}
