@@ -12,11 +12,11 @@ const wide_strokes: List<List<(Int, Int)>> = [
     (170, 330), (260, 385), (370, 385), (470, 320), (560, 230), (680, 200), (780, 270), (860, 360),
     (990, 370), (1200, 340),
   ],
-  [(985, 370), (1030, 470), (1090, 560), (1190, 600)],
-  [(480, 310), (540, 420), (640, 490), (750, 470), (845, 348)],
+  [(1040, 365), (1060, 470), (1100, 560), (1190, 600)],
+  [(480, 310), (540, 420), (640, 490), (740, 460), (825, 325)],
   [(690, 205), (790, 170), (880, 130), (980, 140), (1090, 110)],
   [(850, 142), (900, 200), (950, 240)],
-  [(1045, 495), (1020, 570), (930, 610)],
+  [(1068, 495), (1030, 570), (930, 610)],
   [(610, 478), (600, 570), (520, 615), (420, 590)],
   [(530, 258), (510, 160), (440, 110), (360, 130)],
 ]
@@ -26,13 +26,13 @@ const tall_strokes: List<List<(Int, Int)>> = [
     (165, 125), (260, 160), (320, 250), (260, 370), (200, 480), (240, 590), (320, 680), (330, 800),
     (320, 970),
   ],
-  [(325, 730), (430, 770), (520, 830), (560, 940)],
-  [(322, 715), (220, 770), (120, 830), (80, 940)],
-  [(315, 260), (400, 360), (440, 470), (400, 580), (312, 670)],
-  [(415, 390), (500, 390), (550, 300), (520, 170)],
+  [(330, 805), (430, 815), (520, 850), (560, 940)],
+  [(329, 790), (220, 810), (120, 850), (80, 940)],
+  [(315, 260), (400, 340), (420, 430), (300, 490), (250, 600)],
+  [(405, 360), (500, 380), (550, 300), (520, 170)],
   [(215, 440), (130, 470), (80, 520), (70, 590)],
-  [(480, 800), (540, 740), (570, 660)],
-  [(235, 575), (200, 650), (170, 720)],
+  [(470, 828), (535, 760), (570, 660)],
+  [(215, 540), (190, 640), (165, 720)],
 ]
 
 pub fn sample(sheet: Sheet) -> Doodle {
