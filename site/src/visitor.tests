@@ -94,3 +94,22 @@ pub fn saved_picture(tab: BrowserTab) -> Text {
 pub fn quoted_after(opening: Str, svg: Str) -> List<Text> {
   svg.split_text(opening).list()[1..].map(rest => Text(rest.cut('"').0))
 }
+
+// How many dogs each of the earlier doodles has, in the order that they're listed.
+pub fn earlier_dogs(tab: BrowserTab) -> List<Int> {
+  if tab.is_disabled("Earlier doodles") { return [] }
+  tab.click("Earlier doodles")
+  captions = tab.texts(css("dialog li"))
+  tab.click("Close")
+  captions.map(it => it.cut(' ').0.to_int() else panic("a caption has no count"))
+}
+
+// The newest is number 0.
+pub fn choose_earlier(tab: BrowserTab, number: Int) {
+  tab.click("Earlier doodles")
+  tab.click(css("dialog li:nth-child({number + 1}) button"))
+}
+
+pub fn places_of_dogs(tab: BrowserTab) -> List<Point?> {
+  Leash.all.map(leash => if tab.count(css(".dog-{leash.name}")) == 0 { none } else { place_of_dog(tab, leash) })
+}
