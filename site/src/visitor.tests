@@ -111,5 +111,9 @@ pub fn choose_earlier(tab: BrowserTab, number: Int) {
 }
 
 pub fn places_of_dogs(tab: BrowserTab) -> List<Point?> {
-  Leash.all.map(leash => if tab.count(css(".dog-{leash.name}")) == 0 { none } else { place_of_dog(tab, leash) })
+  Leash.all.map(leash => if tab.count(css(".dog-{leash.name}")) == 0 {
+    none
+  } else {
+    place_of_dog(tab, leash)
+  })
 }

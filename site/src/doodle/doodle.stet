@@ -22,6 +22,7 @@ pub type Doodle {
   pub readonly lines: List<Line>,
   pub readonly shares: Shares,
   pub readonly braids_tight_joins: Bool,
+  is_untouched: Bool,
 }
   claim @lines.size == @shares.network.endings.size
 
@@ -34,6 +35,7 @@ pub fn Doodle.of(draft: Draft) -> Doodle {
     lines: spans.map(span => span.line),
     shares,
     braids_tight_joins: draft.braids_tight_joins,
+    is_untouched: draft.is_untouched,
   }
 }
 
@@ -56,6 +58,14 @@ pub fn Doodle.join_count(self) -> Int { @endings().count(ending => ending is :jo
 // If a span starts at a join, this is the span that comes into it on the left.
 pub fn Doodle.left_of_join(self, span: Int) -> Int? { Int(try @endings().find(:join(span, :left))) }
 
+// Whether the visitor has made it, or has changed what the page made.
+pub fn Doodle.is_own(self) -> Bool { not @is_blank() and not @is_untouched }
+
+pub fn Doodle.as_untouched(self) -> Doodle { Doodle { ..self, is_untouched: true } }
+
+pub fn Doodle.to_save(self) -> Draft { Draft { ..@draft(), is_untouched: @is_untouched } }
+
+// A draft to change. Whatever comes of it is the visitor's own.
 pub fn Doodle.draft(self) -> Draft {
   Draft {
     sheet: @sheet,

@@ -16,9 +16,19 @@ pub data Spot { span: Int, index: Int }
 // Where a branch meets a braid, and on which of the braid's sides.
 pub data Anchor { spot: Spot, side: Side }
 
-// The trunk is always the first span. A doodle that was saved before joins had to braid lacks
-// `braids_tight_joins`, and so keeps its look until one of its junctions is added or taken out.
-pub data Draft { sheet: Sheet, spans: List<Span> = [], braids_tight_joins: Bool = false }
+// The trunk is always the first span.
+pub data Draft {
+  sheet: Sheet,
+  spans: List<Span> = [],
+
+  // A doodle that was saved before joins had to braid lacks this, and so keeps its look until one
+  // of its junctions is added or taken out.
+  braids_tight_joins: Bool = false,
+
+  // Whether it's a sample or a surprise, just as the page made it.
+  is_untouched: Bool = false,
+}
+
 pub Draft is Json
 
 fn Draft.add(edit self, take span: Span) -> Int {

@@ -22,7 +22,7 @@ pub fn surprise(sheet: Sheet, edit rng: Rng) -> Doodle {
   }
 
   // A later branch may have nudged two dogs together.
-  walked_clear(doodle, doodle.dogs())
+  walked_clear(doodle, doodle.dogs()).as_untouched()
 }
 
 // On a blank page, this draws the trunk.

@@ -1,10 +1,14 @@
 import json
+import random
 
-import ./strokes { Scribble, scribbled, three_dogs }
+import ./improvising { dog_added, surprise }
+import ./pruning { without }
+import ./sample { sample }
+import ./strokes { Scribble, scribbled, stroke, three_dogs }
 
 test "any doodle comes back just as it was saved" (scribbles: [Scribble; 6]) {
   doodle = scribbled(scribbles)
-  expect restore(json.decode<Draft>(json.encode(doodle.draft()))) == doodle
+  expect restore(json.decode<Draft>(json.encode(doodle.to_save()))) == doodle
 }
 
 test "a draft that has been tampered with isn't restored" {
@@ -18,4 +22,23 @@ test "a draft that has been tampered with isn't restored" {
   }
 
   expect restore(saved) is none
+}
+
+fn is_own_once_saved(doodle: Doodle) -> Bool {
+  restored = restore(json.decode<Draft>(json.encode(doodle.to_save()))) else panic("it didn't open")
+  restored.is_own()
+}
+
+test "what the page made is only my own once I've changed it" {
+  var rng = random.new(1)
+  for given in [Doodle.blank(:wide), sample(:wide), surprise(:wide, edit rng)] {
+    expect not is_own_once_saved(given)
+  }
+
+  expect is_own_once_saved(without(surprise(:wide, edit rng), :red))
+  expect is_own_once_saved(dog_added(sample(:wide), edit rng).doodle)
+  expect is_own_once_saved(stroke(sample(:wide), [(1200, 340), (1270, 260)]).doodle)
+  expect not is_own_once_saved(
+    without(stroke(Doodle.blank(:wide), [(170, 330), (300, 330)]).doodle, :red)
+  )
 }

@@ -46,7 +46,7 @@ pub fn sample(sheet: Sheet) -> Doodle {
     doodle = drawn.doodle
   }
 
-  doodle
+  doodle.as_untouched()
 }
 
 test "the sample has a loop, and leashes to spare" {

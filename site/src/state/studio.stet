@@ -66,7 +66,7 @@ fn unroll() {
 
 fn settle() {
   @is_unrolling = false
-  @saved.set(@doodle.draft())
+  @saved.set(@doodle.to_save())
   @notice = none
 }
 
