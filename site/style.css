@@ -104,6 +104,24 @@ footer .refused { color: #b3261e; font-weight: 600 }
   opacity: 0.75;
 }
 
+.gallery { width: 52rem; background: #fffaf0; color: #33241c }
+.gallery header { display: flex; align-items: center; justify-content: space-between }
+.gallery h2 { margin: 0; font-style: italic }
+
+.gallery ol {
+  display: grid;
+  grid-template-columns: repeat(auto-fill, minmax(min(13rem, 40%), 1fr));
+  gap: 0.75rem;
+  padding: 0;
+  list-style: none;
+}
+
+.gallery li { margin: 0 }
+.gallery li button { display: grid; gap: 0.2rem; width: 100%; text-align: center }
+.gallery li svg { width: 100%; height: auto; aspect-ratio: 3 / 2; border-radius: var(--radius); background: #eef0d8 }
+.gallery li button:hover svg { background: #e2e8c0 }
+.thread { fill: none; stroke-linejoin: round }
+
 .lawn { transition: fill 0.35s }
 .grass { transition: opacity 0.35s }
 .beads { animation: run 0.5s linear infinite }
@@ -124,8 +142,11 @@ footer .refused { color: #b3261e; font-weight: 600 }
 @keyframes run { to { stroke-dashoffset: -13 } }
 @keyframes wag { from { rotate: -14deg } to { rotate: 16deg } }
 
-@media (max-width: 900px) {
+@media (max-width: 1040px) {
   .toolbar .ghost .label { display: none }
+}
+
+@media (max-width: 900px) {
   footer [role="status"] { height: 2lh }
 }
 
@@ -135,7 +156,7 @@ footer .refused { color: #b3261e; font-weight: 600 }
   h1 { font-size: 1.2rem }
   .tag > * { scale: 1.5; translate: 0 -30px }
   .toolbar { gap: 0 }
-  .toolbar .ghost { width: min(2.4rem, (100vw - 9rem) / 6); min-width: 0; padding: 0 }
+  .toolbar .ghost { width: min(2.4rem, (100vw - 9rem) / 7); min-width: 0; padding: 0 }
   footer [role="status"] { height: 3lh }
   .roster { gap: 2px }
   .roster > * { width: min(3.1rem, (100vw - 1rem) / 12 - 2px); height: auto; aspect-ratio: 1; padding: 0 }

@@ -5,6 +5,7 @@ import widgets/tooltips { Tooltips }
 import ./state/commands
 import ./state/spotlight
 import ./state/studio
+import ./views/gallery { Gallery }
 import ./views/roster { Roster }
 import ./views/stage { Stage }
 import ./views/toolbar { Toolbar }
@@ -25,6 +26,7 @@ view Page() {
       }
     </div>
     <footer><Status/><Roster/></footer>
+    if commands.shows_earlier { <Gallery/> }
     <Tooltips/>
   </main>
 }

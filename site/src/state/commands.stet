@@ -1,20 +1,23 @@
 // What the toolbar and the keyboard can do.
 import widgets/shortcuts { Keys }
 
+import ../doodle/doodle { Doodle }
+import ./earlier
 import ./keepsake
 import ./pen
 import ./spotlight
 import ./studio
 
-pub table Command | label: Str     | keys: Keys {
-  undo            | "Undo"         | "mod+z"
-  redo            | "Redo"         | "mod+shift+z"
-  add_dog         | "Add a dog"    | "a"
-  surprise        | "Surprise me"  | "s"
-  counts          | "Counts"       | "c"
-  save            | "Save picture" | ""
-  send_home       | "Send home"    | "delete"
-  start_over      | "Start over"   | ""
+pub table Command | label: Str        | keys: Keys {
+  undo            | "Undo"            | "mod+z"
+  redo            | "Redo"            | "mod+shift+z"
+  add_dog         | "Add a dog"       | "a"
+  surprise        | "Surprise me"     | "s"
+  counts          | "Counts"          | "c"
+  save            | "Save picture"    | ""
+  send_home       | "Send home"       | "delete"
+  earlier         | "Earlier doodles" | ""
+  start_over      | "Start over"      | ""
 }
 
 pub fn is_available(command: Command) -> Bool {
@@ -24,11 +27,13 @@ pub fn is_available(command: Command) -> Bool {
     :add_dog => studio.doodle.spare_leash() is not none
     :surprise | :counts => true
     :send_home => spotlight.chosen is not none
+    :earlier => not earlier.doodles.is_empty()
     :save | :start_over => not studio.doodle.is_blank()
   }
 }
 
 pub var shows_counts = false
+pub var shows_earlier = false
 
 pub fn run(command: Command) {
   if not is_available(command) { return }
@@ -40,11 +45,20 @@ pub fn run(command: Command) {
     :counts => @shows_counts = not @shows_counts
     :save => keepsake.download()
     :send_home => if spotlight.chosen is some(leash) { studio.send_home(leash) }
+    :earlier => @shows_earlier = true
     :start_over => studio.start_over()
   }
 
   // A half-drawn line and a lit leash belong to the doodle as it was.
-  if command is not (:counts | :save) { interrupt() }
+  if command is not (:counts | :save | :earlier) { interrupt() }
+}
+
+pub fn close_earlier() { @shows_earlier = false }
+
+pub fn open_earlier(doodle: Doodle) {
+  close_earlier()
+  studio.open(doodle)
+  interrupt()
 }
 
 fn interrupt() {

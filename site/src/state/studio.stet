@@ -14,6 +14,7 @@ import ../doodle/sheet { Sheet }
 import ../doodle/stroke { Drawn }
 import ../rules/leash { Leash }
 import ../words
+import ./earlier
 
 pub data Notice { text: Text, is_refusal: Bool = false }
 
@@ -76,6 +77,15 @@ fn change_to(changed: Doodle) {
   settle()
 }
 
+// Puts another doodle on the page, and puts by the one that was there if it's the visitor's own.
+fn replace_with(other: Doodle) {
+  // A tab that was asleep may not have heard of the doodle that it's about to save over.
+  @saved.read_again()
+  replaced = copy @doodle
+  change_to(other)
+  if replaced.is_own() { earlier.put_by(replaced, other) }
+}
+
 pub fn undo() {
   @history.undo(edit @doodle)
   settle()
@@ -105,7 +115,7 @@ pub fn add_dog() {
 
 pub fn surprise() {
   var rng = fresh_rng()
-  change_to(improvising.surprise(sheet_for_window(), edit rng))
+  replace_with(improvising.surprise(sheet_for_window(), edit rng))
   unroll()
 }
 
@@ -117,4 +127,9 @@ pub fn refuse(refusal: Refusal) {
 
 pub fn dismiss_notice() { @notice = none }
 
-pub fn start_over() { change_to(Doodle.blank(sheet_for_window())) }
+pub fn start_over() { replace_with(Doodle.blank(sheet_for_window())) }
+
+pub fn open(chosen: Doodle) {
+  replace_with(chosen)
+  unroll()
+}

@@ -12,6 +12,7 @@ pub view Toolbar() {
     </Tool>
     <Tool command={:add_dog} class="ghost"><Icon name={icons.dog}/></Tool>
     <Tool command={:surprise} class="ghost"><Icon name={icons.dices}/></Tool>
+    <Tool command={:earlier} class="ghost" aria-haspopup="dialog"><Icon name={icons.images}/></Tool>
     <Tool command={:start_over} class="primary"><Icon name={icons.pencil_line}/></Tool>
   </div>
 }
