@@ -37,6 +37,25 @@ pub fn farewell(leash: Leash, before: Doodle, after: Doodle) -> Text {
   "{leash.dog} has gone home, and a branch that needed the leash has been unpicked."
 }
 
+// What the browser had no room for. `dropped` counts earlier doodles.
+pub data Shortage { dropped: Int = 0, is_unsaved: Bool = false, is_not_put_by: Bool = false }
+
+pub fn no_room_for(shortage: Shortage) -> Text {
+  var text = "The browser has no room."
+  if shortage.dropped == 1 { text.add(" The oldest doodle was dropped.") }
+  if shortage.dropped > 1 {
+    text.add(" The {shortage.dropped} oldest doodles were dropped.")
+  }
+
+  if shortage.is_not_put_by {
+    text.add(" Your doodle wasn’t put by, but Undo brings it back.")
+  } else if shortage.is_unsaved {
+    text.add(" This doodle isn’t saved.")
+  }
+
+  text
+}
+
 // The short form is shown beside the pen, before it's lifted.
 pub table short_reason(refusal: Refusal) -> Str {
   :starts_nowhere   => "Not attached"

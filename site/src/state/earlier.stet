@@ -6,12 +6,36 @@ import ../doodle/draft { Draft }
 import ../doodle/restoring { restore }
 import ../rules/shelf
 
-live saved = storage.slot<List<Draft>>("earlier-doodles", [])
+live saved = storage.slot<List<Draft>>("earlier-doodles", [], shows_notice: false)
 
 // Newest first.
 pub live doodles = @saved.value.filter_map(restore)
 
-pub fn put_by(doodle: Doodle, opened: Doodle) {
+// Returns how many of the oldest were dropped for want of room. If the doodle doesn't fit even by
+// itself, it returns none, and the list stays as it was.
+pub fn put_by(doodle: Doodle, opened: Doodle) -> Int? {
   @saved.read_again()
-  @saved.set(shelf.put_by(@doodles, doodle, opened).map(it => it.to_save()))
+  before = copy @saved.value
+  wanted = shelf.put_by(@doodles, doodle, opened).map(it => it.to_save())
+  for dropped in 0..wanted.size {
+    @saved.set(wanted[..wanted.size - dropped].list())
+    if not @saved.has_failed { return dropped }
+  }
+
+  @saved.set(before)
+  none
+}
+
+// Drops the oldest, one by one, until something else can be saved, and returns how many that took.
+// If it's no help, it returns none, and the list stays as it was.
+pub fn make_room(try_to_save: fn() -> Bool) -> Int? {
+  @saved.read_again()
+  before = copy @saved.value
+  for dropped in 1..=before.size {
+    @saved.set(before[..before.size - dropped].list())
+    if try_to_save() { return dropped }
+  }
+
+  @saved.set(before)
+  none
 }

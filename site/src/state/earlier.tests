@@ -8,7 +8,7 @@ import ../geometry/point { Point }
 import ../words
 import ../visitor {
   choose_earlier, dogs_shown, draw_the_line, earlier_dogs, open_with_four_dogs, places_of_dogs,
-  saved_picture,
+  saved_picture, status,
 }
 
 with test_tabs
@@ -114,6 +114,60 @@ test "a damaged doodle is left out of the list, and the others still open" {
   tab.store(:local, "earlier-doodles", "nonsense")
   tab.reload()
   expect earlier_dogs(tab) == []
+}
+
+// A browser keeps this many characters for a site.
+const quota = 5 * 1024 * 1024
+
+// Leaves room for the keys, but not for another dog.
+fn fill_storage(tab: BrowserTab) {
+  used = tab.stored_keys(:local).sum(key => (tab.stored(:local, key) else "").size)
+  tab.store(:local, "x", "x".repeat(quota - used - 500))
+}
+
+test "with no room, the doodle on the page is saved, and the oldest makes way" {
+  tab = open_after_making([3, 4, 5, 6])
+  fill_storage(tab)
+  tab.click("Add a dog")
+  expect status(tab) == "The browser has no room. The oldest doodle was dropped."
+  tab.click("Add a dog")
+  expect status(tab).starts_with("Waffles the corgi takes the teal leash.")
+  tab.reload()
+  expect dogs_shown(tab).size == 8 and earlier_dogs(tab) == [5, 4]
+}
+
+test "with no room, the doodle that a surprise replaces is kept before older ones" {
+  tab = open_after_making([3, 4, 5, 6, 7])
+  fill_storage(tab)
+
+  // A surprise takes more room than three of these.
+  tab.click("Surprise me")
+  expect status(tab) == "The browser has no room. The 4 oldest doodles were dropped."
+  tab.reload()
+  expect dogs_shown(tab).size == 12 and earlier_dogs(tab) == [7]
+}
+
+test "no doodle is dropped if that wouldn't make enough room" {
+  tab = open_after_making([3])
+  tab.click("Start over")
+  fill_storage(tab)
+  tab.click("Surprise me")
+  expect status(tab) == "The browser has no room. This doodle isn’t saved."
+  tab.reload()
+  expect earlier_dogs(tab) == [3]
+}
+
+test "if my doodle can't be put by, I'm told, and Undo brings it back" {
+  tab = open_after_making([3, 4])
+  tab.set_storage_full(true)
+  tab.click(each("Start over", "Surprise me"))
+  expect status(tab)
+    == "The browser has no room. Your doodle wasn’t put by, but Undo brings it back."
+  expect earlier_dogs(tab) == [3]
+  tab.set_storage_full(false)
+  tab.click("Undo")
+  tab.click("Start over")
+  expect earlier_dogs(tab) == [4, 3]
 }
 
 // A model of what a visitor is promised. It tells doodles apart by where their dogs are.

@@ -13,19 +13,29 @@ import ../doodle/sample { sample }
 import ../doodle/sheet { Sheet }
 import ../doodle/stroke { Drawn }
 import ../rules/leash { Leash }
-import ../words
+import ../words { Shortage }
 import ./earlier
 
 pub data Notice { text: Text, is_refusal: Bool = false }
 
-live saved = storage.slot<Draft?>("doodle", none, on.outside_change: follow_other_tab())
+live saved =
+  storage.slot<Draft?>("doodle", none, shows_notice: false, on.outside_change: follow_other_tab())
 
 pub var doodle = saved_doodle()
 pub live layout = Layout.of(@doodle)
 pub var history = History<Doodle>.new(max_steps: 200)
 
 // What came of the last thing that was tried.
-pub var notice: Notice? = none
+var news: Notice? = none
+
+// What the last change cost for want of room in the browser. That's told in place of its news.
+var shortage = Shortage {}
+
+pub live notice: Notice? = if @shortage == Shortage {} {
+  @news
+} else {
+  Notice { text: words.no_room_for(@shortage), is_refusal: true }
+}
 
 fn sheet_for_window() -> Sheet {
   (width, height) = Window.size()
@@ -45,7 +55,7 @@ fn saved_doodle() -> Doodle {
 fn follow_other_tab() {
   @doodle = saved_doodle()
   @history.clear()
-  @notice = none
+  dismiss_notice()
 }
 
 // A whole new doodle unrolls from the hand. Any other change cuts that short.
@@ -67,8 +77,17 @@ fn unroll() {
 
 fn settle() {
   @is_unrolling = false
+  dismiss_notice()
+  if try_to_save() { return }
+
+  // The doodle on the page comes first.
+  dropped = earlier.make_room(() => try_to_save())
+  @shortage = Shortage { dropped: dropped else 0, is_unsaved: dropped is none }
+}
+
+fn try_to_save() -> Bool {
   @saved.set(@doodle.to_save())
-  @notice = none
+  not @saved.has_failed
 }
 
 fn change_to(changed: Doodle) {
@@ -83,7 +102,11 @@ fn replace_with(other: Doodle) {
   @saved.read_again()
   replaced = copy @doodle
   change_to(other)
-  if replaced.is_own() { earlier.put_by(replaced, other) }
+  if not replaced.is_own() { return }
+  match earlier.put_by(replaced, other) {
+    some(dropped) => @shortage.dropped += dropped
+    none => @shortage.is_not_put_by = true
+  }
 }
 
 pub fn undo() {
@@ -99,13 +122,13 @@ pub fn redo() {
 pub fn accept(drawn: Drawn) {
   change_to(drawn.doodle)
   if drawn.change == :began { unroll() }
-  @notice = Notice { text: words.news(drawn.doodle, drawn.change) }
+  @news = Notice { text: words.news(drawn.doodle, drawn.change) }
 }
 
 pub fn send_home(leash: Leash) {
   before = copy @doodle
   change_to(without(before, leash))
-  @notice = Notice { text: words.farewell(leash, before, @doodle) }
+  @news = Notice { text: words.farewell(leash, before, @doodle) }
 }
 
 pub fn add_dog() {
@@ -122,10 +145,11 @@ pub fn surprise() {
 fn fresh_rng() -> Rng { random.new(Random.below(1_000_000_000)) }
 
 pub fn refuse(refusal: Refusal) {
-  @notice = Notice { text: words.reason(refusal), is_refusal: true }
+  dismiss_notice()
+  @news = Notice { text: words.reason(refusal), is_refusal: true }
 }
 
-pub fn dismiss_notice() { @notice = none }
+pub fn dismiss_notice() { (@news, @shortage) = (none, Shortage {}) }
 
 pub fn start_over() { replace_with(Doodle.blank(sheet_for_window())) }
 
