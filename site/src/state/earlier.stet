@@ -16,7 +16,8 @@ pub live doodles = @saved.value.filter_map(restore)
 pub fn put_by(doodle: Doodle, opened: Doodle) -> Int? {
   @saved.read_again()
   before = copy @saved.value
-  wanted = shelf.put_by(@doodles, doodle, opened).map(it => it.to_save())
+  places = shelf.staying(@doodles.size, @doodles.find(doodle), @doodles.find(opened))
+  wanted = [doodle.to_save()].list() + places.map(at => @doodles[at].to_save())
   for dropped in 0..wanted.size {
     @saved.set(wanted[..wanted.size - dropped].list())
     if not @saved.has_failed { return dropped }
