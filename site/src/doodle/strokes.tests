@@ -98,12 +98,12 @@ pub fn tangle(jabs: Int, edit rng: Rng) -> Doodle {
   doodle
 }
 
-// A wide braid with a loop that rejoins it near a square corner, and a branch soon after that.
+// A wide braid with a loop that rejoins it near a square or sharper corner, and a branch soon after that.
 pub fn rejoined_at_a_corner(edit rng: Rng) -> Doodle {
-  var doodle = bent_trunk(rng.between(8, 11), [(600, 330), (600, 750)])
+  var doodle = bent_trunk(rng.between(8, 11), [(600, 330), (rng.between(300, 600), 750)])
   trunk = copy doodle.lines[0]
   corner = trunk.nearest(Point { x: 600.0, y: 330.0 })
-  end = trunk.poses[corner + rng.between(-12, 4)]
+  end = trunk.poses[corner + rng.between(-12, 8)]
   start = trunk.poses[corner + rng.between(-4, 12)]
   way = if rng.chance(0.5) { 1.0 } else { -1.0 }
   strokes: List<List<Point>> = [

@@ -11,7 +11,7 @@ import ../doodle/pruning { without }
 import ../doodle/restoring { restore }
 import ../doodle/sample { sample }
 import ../doodle/sheet { Sheet }
-import ../doodle/strokes { rejoined_at_a_corner, stroke, tangle, the_line }
+import ../doodle/strokes { bent_trunk, rejoined_at_a_corner, stroke, tangle, the_line }
 import ../geometry/point { Point }
 import ../geometry/steering { walk, walk_to }
 import ./cord { cords_of, crossings }
@@ -123,12 +123,13 @@ fn saved_long_ago(doodle: Doodle) -> Doodle {
   restore(json.decode<Draft>(text)) else panic("it didn't open")
 }
 
+fn on_trunk(index: Int) -> Anchor { Anchor { spot: Spot { span: 0, index }, side: :left } }
+
 // The line, with a loop that rejoins at any place. The trunk forks at 95.
 fn looped_to(index: Int) -> Doodle {
   trunk = the_line().lines[0].poses
-  fork = Anchor { spot: Spot { span: 0, index: 30 }, side: :left }
-  join = Anchor { spot: Spot { span: 0, index }, side: :left }
-  the_line().with_link(fork, walk_to(trunk[30], [Point { x: 650.0, y: 150.0 }], trunk[index]), join)
+  line = walk_to(trunk[30], [Point { x: 650.0, y: 150.0 }], trunk[index])
+  the_line().with_link(on_trunk(30), line, on_trunk(index))
 }
 
 test "a flat join that was saved opens as it is, and its doodle can still be drawn on" {
@@ -140,8 +141,16 @@ test "a flat join that was saved opens as it is, and its doodle can still be dra
 }
 
 test "a saved join that's flat in a tight turn stays so until its doodle's junctions change" {
-  var rng = random.new(856881557)
-  doodle = rejoined_at_a_corner(edit rng)
+  bent = bent_trunk(11, [(600, 330), (300, 750)])
+  trunk = bent.lines[0]
+  corner = trunk.nearest(Point { x: 600.0, y: 330.0 })
+  (start, end) = (trunk.poses[corner + 3], trunk.poses[corner - 3])
+  doodle = bent.with_branch(on_trunk(corner + 3), walk(start, [start.beside(-200.0)])).with_link(
+    on_trunk(12),
+    walk_to(trunk.poses[12], [Point { x: 400.0, y: 150.0 }], end),
+    on_trunk(corner - 3),
+  )
+
   opened = saved_long_ago(doodle)
   expect flat_joins(doodle) == [] and flat_joins(opened).size == 1
   expect flat_joins(without(opened, :red)) == []
