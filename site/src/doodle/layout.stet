@@ -47,13 +47,16 @@ pub fn Layout.of(doodle: Doodle) -> Layout {
   nudges = settled_nudges(doodle)
   spines = List<Line>.filled_by(nudges.size, span => nudged(doodle.lines[span], nudges[span]))
   knots = List<List<F64>>.filled_by(spines.size, span => {
-    reach = F64(doodle.shares.counts[span] - 1) * plaited_lane_width / 2.0
+    reach = reach_of(doodle.shares.counts[span])
     row_ends(spines[span], reach, loose_rows(span) + rows_owed(doodle, span))
   })
 
   plaited_rows = List.filled_by(knots.size, span => Size(knots[span].size - 1 - loose_rows(span)))
   Layout { doodle, weave: weave(doodle.shares, plaited_rows), spines, knots }
 }
+
+// How far a plait's outermost strands are from its spine.
+pub fn reach_of(strands: Int) -> F64 { F64(strands - 1) * plaited_lane_width / 2.0 }
 
 // Strands lie unplaited for a row at each end of a span, and for longer as they fan out of the
 // hand.

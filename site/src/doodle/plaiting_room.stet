@@ -1,26 +1,45 @@
 // The strands that meet at a join need a stretch of braid to cross in. So a new fork can't go just
 // after a join, and a new join can't go just before a junction. It moves a little way along.
+import ../geometry/line { Line }
 import ../geometry/point { Point }
+import ../rules/leash { leash_count }
 import ./anchoring { first_place, last_place }
 import ./draft { Spot }
-import ./layout { Layout }
+import ./layout { Layout, reach_of }
+import ./rows { row_ends }
 
-// A span that's this many steps long has room for the rows in which a join's two sides cross.
-const plaiting_steps = 6
+// Two sides cross within two rows, and there's a loose row before and after those.
+const rows_needed = 4
 
-// The most steps that a junction moves for this.
+// A stretch that's this many steps long has room for those rows, however it bends.
+const ample_steps = 21
+
+// The most steps that a junction moves.
 const little_way = 16
 
 pub type Kind = fork | join
 
-// The nearest spot with room on each span that's a little way along the braid, in either direction.
-// The spot's own span comes first, and then the others in order of how near they are to a point.
+// The spots a little way along the braid that have room for a junction, best first. A wide braid
+// needs more in a tight turn, or its strands bunch up. Any braid may grow wide, so a spot that
+// allows for that is better than one that doesn't.
 pub fn spots_with_room(layout: Layout, kind: Kind, spot: Spot, toward: Point) -> List<Spot> {
+  wide = nearest_spots(layout, kind, spot, toward, leash_count)
+  wide + nearest_spots(layout, kind, spot, toward, 1).filter(it => not wide.has(it))
+}
+
+// There's at most one on each span. The spot's own span comes first, and then the others in order
+// of how near they are to a point.
+fn nearest_spots(
+  layout: Layout,
+  kind: Kind,
+  spot: Spot,
+  toward: Point,
+  strands: Int,
+) -> List<Spot> {
   var found = List<Spot>()
   for steps in 0..=little_way {
     for other in ahead(layout, spot, steps) + behind(layout, spot, steps) {
-      (first, last) = room_on(layout, kind, other.span)
-      if first <= other.index <= last and found.all(it => it.span != other.span) {
+      if found.all(it => it.span != other.span) and has_room(layout, kind, other, strands) {
         found.push(other)
       }
     }
@@ -31,19 +50,25 @@ pub fn spots_with_room(layout: Layout, kind: Kind, spot: Spot, toward: Point) ->
   )
 }
 
-// Moves a spot that has room along its span, as far as there's still room.
+// Moves a spot along its span, as far as there's room for any braid.
 pub fn slid(layout: Layout, kind: Kind, spot: Spot, steps: Int) -> Spot {
-  (first, last) = room_on(layout, kind, spot.span)
-  Spot { ..spot, index: (spot.index + steps).clamp(first, last) }
+  for done in reverse 1..=steps.abs() {
+    moved = Spot { ..spot, index: spot.index + if steps < 0 { -done } else { done } }
+    if has_room(layout, kind, moved, leash_count) { return moved }
+  }
+
+  spot
 }
 
-// The first and the last place for a junction on a span. If there's none, the last comes first.
-fn room_on(layout: Layout, kind: Kind, span: Int) -> (Int, Int) {
-  (first, last) = (first_place(span), last_place(layout, span))
-  (
-    if layout.doodle.left_of_join(span) is none { first } else { max(first, plaiting_steps) },
-    if kind == :fork { last } else { min(last, layout.spines[span].steps() - plaiting_steps) },
-  )
+fn has_room(layout: Layout, kind: Kind, spot: Spot, strands: Int) -> Bool {
+  line = layout.doodle.lines[spot.span]
+  first_place(spot.span) <= spot.index <= last_place(layout, spot.span)
+    and (layout.doodle.left_of_join(spot.span) is none or can_braid(line, 0, spot.index, strands))
+    and (kind == :fork or can_braid(line, spot.index, line.steps(), strands))
+}
+
+fn can_braid(line: Line, from: Int, to: Int, strands: Int) -> Bool {
+  to - from >= ample_steps or row_ends(line.part(from, to), reach_of(strands), 1).size > rows_needed
 }
 
 fn ahead(layout: Layout, spot: Spot, steps: Int) -> List<Spot> {

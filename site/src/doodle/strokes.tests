@@ -98,7 +98,8 @@ pub fn tangle(jabs: Int, edit rng: Rng) -> Doodle {
   doodle
 }
 
-// A wide braid with a loop that rejoins it near a square or sharper corner, and a branch soon after that.
+// A wide braid with a loop that rejoins it near a square or sharper corner, and a branch soon after
+// that.
 pub fn rejoined_at_a_corner(edit rng: Rng) -> Doodle {
   var doodle = bent_trunk(rng.between(8, 11), [(600, 330), (rng.between(300, 600), 750)])
   trunk = copy doodle.lines[0]

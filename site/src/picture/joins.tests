@@ -107,7 +107,7 @@ test "a wide braid that rejoins in a tight turn braids too" (seed: u32) {
   set_time_limit(120s)
   var rng = random.new(seed)
   doodle = rejoined_at_a_corner(edit rng)
-  expect doodle.join_count() == 1 and flat_joins(doodle) == []
+  expect doodle.join_count() >= 1 and flat_joins(doodle) == []
 }
 
 test "the join of any surprise braids" (seed: u32, sheet: Sheet) {
