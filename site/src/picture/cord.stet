@@ -9,6 +9,9 @@ import ../rules/plait { Level, level }
 // A touch is compared with points on a cord that are this far apart.
 pub const touch_spacing = 1.5
 
+// After a join, strands have pulled together by this far from either end of their span.
+const tightening_length = 56.0
+
 // The curve has a knot between each row and the next, and there's a level for each row.
 pub data Cord { leash: Leash, curve: Curve, levels: List<Level> }
 
@@ -25,7 +28,8 @@ fn cord_of(layout: Layout, span: Int, leash: Leash) -> Cord {
   rows = loose + braid.rows() + 1
   knots = List<Point>.filled_by(rows + 1, knot => {
     from_middle = F64(lanes[(knot - loose).clamp(0, braid.rows())]) - F64(braid.count - 1) / 2.0
-    spine.pose_at(layout.knots[span][knot]).beside(from_middle * lane_width_at(span, knot, rows))
+    spine.pose_at(layout.knots[span][knot])
+      .beside(from_middle * lane_width_at(layout, span, knot, rows))
   })
 
   levels = List<Level>.filled_by(rows, row => {
@@ -39,7 +43,7 @@ fn cord_of(layout: Layout, span: Int, leash: Leash) -> Cord {
   Cord { leash, curve: Curve.through(knots, spine.start().angle, spine.end().angle), levels }
 }
 
-fn lane_width_at(span: Int, knot: Int, rows: Int) -> F64 {
+fn lane_width_at(layout: Layout, span: Int, knot: Int, rows: Int) -> F64 {
   loose = loose_rows_before(span)
   if span == 0 and knot < loose {
     opened = F64(knot) / F64(loose)
@@ -47,7 +51,14 @@ fn lane_width_at(span: Int, knot: Int, rows: Int) -> F64 {
   }
 
   // The change is gradual, or the strands would ripple between junctions that are close.
-  tightness = min(F64(min(knot, rows - knot)) / 4.0, 1.0)
+  var tightness = min(F64(min(knot, rows - knot)) / 4.0, 1.0)
+
+  // A join in a tight turn may have only a few long rows to braid in, and they have to be tight.
+  if layout.doodle.braids_tight_joins and layout.doodle.left_of_join(span) is not none {
+    share = min(layout.knots[span][knot], 1.0 - layout.knots[span][knot])
+    tightness = (share * layout.spines[span].length() / tightening_length).clamp(tightness, 1.0)
+  }
+
   lane_width + (plaited_lane_width - lane_width) * tightness * tightness
 }
 

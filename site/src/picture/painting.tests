@@ -149,6 +149,11 @@ test "no strand passes through another in these crowded tangles" {
   expect painting_of(tangle(25, edit rng)).piercings().size == 0
 }
 
+test "no strand passes through another where twelve rejoin for a few long rows" {
+  var rng = random.new(each(1888, 8762, 17608))
+  expect painting_of(tangle(50, edit rng)).piercings().size == 0
+}
+
 test "no strand passes through another anywhere in the samples or in these surprises" {
   var rng = random.new(each(0..6))
   sheet = each(Sheet.wide, Sheet.tall)
