@@ -9,12 +9,6 @@ It's a web page of HTML and SVG, written in Stet. Stet's pages are experimental,
     stet prove
     stet release        # writes the site to site/dist
 
-## Questions for the owner
-
-- **Should a doodle outlast Start over or Surprise me?** Undo brings it back, but only for 200 steps, and only until the page is reloaded or another tab makes a change. The alternative is to save the doodle that was replaced, or the whole history.
-- **Should the keyboard be able to draw?** It can add, light and remove dogs. It can't choose where a branch goes, rejoin two braids or move a dog. That would need a pen that the arrow keys steer.
-- **Are the flaws under "Where the picture still falls short" acceptable?** The alternatives are to refuse such a stroke, or to paint and place junctions in another way.
-
 ## How to use it
 
 | To | Do this |
@@ -25,15 +19,23 @@ It's a web page of HTML and SVG, written in Stet. Stet's pages are experimental,
 | Move a dog | Drag it, and its leash grows |
 | Light a leash | Touch its dog, its strand or its face below the picture. Escape puts it out |
 | Remove a dog | Light it, and press **Send home** (Delete) |
+| Get a doodle back | Press **Earlier doodles**, and choose its picture |
 
 **Surprise me** (S) doodles by itself, and **Counts** (C) labels each braid that has room with its count and its plait. There's Undo and Redo, and the picture can be saved as an SVG file. The doodle is kept in the browser, and is the same in every tab.
+
+## Earlier doodles
+
+- A doodle is your own once you've drawn on it, added a dog or sent one home. So is one that was saved before there was a list. A blank page, the untouched sample and an untouched surprise aren't.
+- When Start over, Surprise me or an earlier doodle replaces your own, it's put by. The last five are kept, newest first, and one that's already there moves to the front. The list outlasts a reload, and is the same in every tab.
+- Choosing one leaves it in the list, and Undo takes the choice back. If you choose the oldest of five, and your own doodle is put by for it, the list has six until the next is put by. Otherwise one would go before it had five newer ones.
+- If the browser has no room, the doodle on the page is saved first, the oldest are dropped, and the line under the picture says so. None is dropped if that wouldn't make enough room. This is the only way in which Undo or Redo can change the list.
 
 ## What the brief left open
 
 - Each dog has one leash, so the trunk has as many strands as there are dogs. The first line frays to three dogs, so that it's a braid from the start. If it's very short, it gets one.
 - A branch that rejoins brings no dog, so it borrows leashes from the dogs beyond the join. The two sides of a join get shares that are as even as they can be. If there aren't enough for every branch to have one, the new branch is refused, and so is a thirteenth dog.
 - Junctions need some room. A branch is refused if no stretch of braid is long enough to fork, and so is a loop that has both ends on one very short stretch.
-- After a join, a strand from one side crosses a strand from the other before the next fork or join. That takes 48 of braid, so a new junction may sit up to 128 along its braid from where it would have gone, even past another junction. If there's no such place, the stroke is refused as having no room. A run of close forks may stay flat, and so may a join in a doodle that was saved before this rule.
+- After a join, a strand from one side crosses a strand from the other before the next fork or join. That takes 48 of braid, and a tight turn is given more if there's more to be had. So a new junction may move up to 128 along its braid, even past another junction, and a loop may curl to reach it. If there's no such place, the stroke is refused as having no room.
 - A dog never changes color, but a new branch may change its leash's place in the plait, or which side of a loop it takes.
 - A line only joins where it ends. Anywhere else it passes over or under the braids that it meets. Dragging a dog never makes a join.
 - Leashes only run away from the hand, so a line that's drawn against them is turned round. Sharp corners are rounded, since a wide braid can't take them, and a hairpin may become a curl. A wide braid's rows are longer in a tight turn.
@@ -53,6 +55,8 @@ The rules are in site/src/rules, which knows which strand lies beside which, and
 - No strand of a plait passes through another. Two never land in the same place, and when they change places, one goes over and the other goes under (plait.stet).
 - Every branch has from one to twelve strands, and the one that ends at a dog has just that dog's leash (braid.stet, weave.stet).
 - A new dog is refused once all twelve leashes have one (doodle.stet).
+- If a join has 40 of braid before the next junction, a strand from one side changes places with one from the other (layout.stet, braid.stet). That leaves out a doodle that was saved before this rule, until one of its junctions changes. That new junctions leave this room is only tested.
+- When a doodle is put by, the others keep their order, and one is only pushed out if it has five newer ones and isn't being opened (shelf.stet). Knowing which doodles to put by, and saving them, are only tested.
 
 The weave that's laid out is the doodle's own (layout.stet), and there the proofs stop. None covers a position on the page, or what's painted.
 
@@ -63,24 +67,35 @@ The weave that's laid out is the doodle's own (layout.stet), and there the proof
 - That a branch is refused for want of a strand only when no sharing would do, and that joins are shared evenly. Both are compared with a search of every sharing, on generated networks.
 - That a stroke which gets well clear of the braids is only refused for want of a leash or of room, and that no stroke loses or recolors a dog.
 - That every plait holds together.
+- That the sides of each join cross on the page, in generated doodles and surprises, as dogs come and go. In the samples, each strand crosses at least twice after the join.
+- That a dog which is drawn, dragged or added, or comes with a surprise, sits at least 60 from the others, and walks no further than it has to.
+- The earlier doodles. Random presses and reloads are compared with a model, and there are examples for a second tab, a full browser and damaged data.
 - All of the drawing, on generated doodles. Each leash is unbroken from the hand to its dog, and wherever two strands of a braid cross on the page, just one is on top.
 - What ends up on top. A model reads the SVG paths in the order that they're painted, and a page test checks that order. In the model, each crossing of each plait has the right strand on top. And no strand goes from under another to over it while they overlap. That's tried on generated doodles of up to eight strokes, on braids of up to twelve that go round sharp corners, and on some fixed doodles of 25 strokes. The model goes by the strands' middles, and leaves out their shadows. Their edges are only tested between one row of a plait and the next.
 - That the light follows all that's painted in its leash's color and nothing else, and that touching a strand or any part of a dog lights the one that's seen there.
 - That a new line goes where it was drawn, whether it ends at a dog or rejoins. On a sheet that's 1280 wide, it comes within 80 of each corner of the stroke and within 125 of the rest, or 197 if the stroke goes through the walker. That leaves out the stroke's ends, while they're within 80 of a braid.
 - What a stroke is taken to mean, and the page itself: drawing, lighting, touch, interrupted gestures, held keys, Undo, saving, long scribbles and a phone's screen.
 
-**Where the picture still falls short.** The strands' order is right in both of these, but one can seem to cut into another:
+## Limits
+
+- The keyboard doesn't draw. It can add, light and remove dogs, but it can't choose where a branch goes, rejoin two braids or move a dog.
+- Undo goes back 200 steps, and only until the page is reloaded or another tab makes a change.
+- A run of close forks may stay flat, with its strands side by side.
+- A doodle that was saved before these rules opens as it was, even with a flat join or one dog on another.
+- A dog that's within 240 of its fork is pulled along when that fork is nudged aside. So a later branch can leave two dogs nearer than 60, and so can sending one home or dragging a neighbor. In 2,000 crowded doodles of 25 strokes, one branch moved a dog by at most 23 and one drag by 4, and no two came nearer than 45.
+
+**Where the picture still falls short.** The strands' order is right in both of these, but one can seem to cut into another. No stroke is refused for them, and a change mustn't make them commoner.
 
 - Braids are nudged aside to make room at their junctions. Where many crowd together, that can bend a wide braid too tightly for any length of row, and its strands bunch up.
 - Where a braid crosses a junction in a very crowded doodle, there may be no order of painting that suits every crossing.
 
-Of 1,500 deliberately crowded doodles of 25 strokes, 1 had the first flaw and 3 had the second. At 50 strokes it was 10 and 3, and at 15 it was none and 1.
+Of 24,000 deliberately crowded doodles of 25 strokes (`tangle` in strokes.tests, from seed 0), 19 had the first flaw and 35 had the second. At 50 strokes it was 166 and 65, and at 15 it was 2 and 29.
 
 ## The code
 
 | In site/src | |
 |-|-|
-| rules/ | Leashes, the network of spans, sharing, plaits and the weave, with their proofs |
+| rules/ | Leashes, the network of spans, sharing, plaits, the weave and which earlier doodles are kept, with their proofs |
 | geometry/ | Points, curves, and steering a smooth line along a pointer's trail |
 | doodle/ | What's been drawn, what a stroke means, and where the braids and their rows lie |
 | picture/ | Strands as curves and SVG paths, and the order in which they're painted |
@@ -90,4 +105,4 @@ The weave is worked out backward, from the dogs to the hand. Each span only has 
 
 A braid is painted in short patches. Each place where braids cross is decided as a whole, with one side over the other, and the patches are then stacked to agree (picture/stacking.stet).
 
-The page uses Stet's look, icons, tooltips, shortcuts and extra/undo. It leaves out extra/zoomable and extra/gestures, because a drag here has to draw, and the view draws back by itself to fit the doodle. It leaves out toasts, because they'd cover the place where someone is drawing, so refusals go beside the pen and in the line under the picture. Nothing asks "Are you sure?" in a dialog, since there's Undo.
+The page uses Stet's look, icons, dialog, tooltips, shortcuts and extra/undo. It leaves out extra/zoomable and extra/gestures, because a drag here has to draw, and the view draws back by itself to fit the doodle. It leaves out toasts, because they'd cover the place where someone is drawing, so refusals go beside the pen and in the line under the picture. Nothing asks "Are you sure?" in a dialog, since there's Undo.
