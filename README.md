@@ -19,13 +19,27 @@ It's a web page of HTML and SVG, written in Stet. Stet's pages are experimental,
 | Move a dog | Drag it, and its leash grows |
 | Light a leash | Touch its dog, its strand or its face below the picture. Escape puts it out |
 | Remove a dog | Light it, and press **Send home** (Delete) |
+| Bend a braid, or move a dog or a junction | Turn on **Reshape** (R), and drag it |
+| Lose a loop or a branch | With Reshape on, touch a stretch, and press **Cut** (Delete) |
 | Get a doodle back | Press **Earlier doodles**, and choose its picture |
 
 **Surprise me** (S) doodles by itself, and **Counts** (C) labels each braid that has room with its count and its plait. There's Undo and Redo, and the picture can be saved as an SVG file. The doodle is kept in the browser, and is the same in every tab.
 
+## Reshape
+
+Reshape stays on until it's pressed again, the page is blank or it's reloaded. While it's on, a drag draws nothing. A *stretch* is the braid from the hand or a junction to the next junction or dog. The code calls it a span.
+
+- A stretch bends, with its ends where they were. Where stretches overlap, you get the one on top.
+- A dog's leash shortens or grows, and the dog still lands 60 from the others.
+- A junction has a handle, and its stretches follow it. Junctions less than 40 apart along a braid share one, and a drag brings no others that close.
+- A drag changes only shapes. The dogs, the way the branches connect and each stretch's count stay the same. The braid is plaited again when you let go.
+- A drag stops short of bunching a braid, adding a curl or leaving a join no room to plait. The last good shape is kept, and the line under the picture says why. A flaw that was already there blocks no drag.
+- A cut sends home just the dogs that the hand can no longer reach, which are marked beforehand and named afterward. Whatever is left without a leash is unpicked. Cutting the stretch at the hand is the same as Start over.
+- Each drag or cut is one step of Undo, and is saved. Escape, or an interrupted drag, changes nothing. Handles and marks aren't in a saved picture.
+
 ## Earlier doodles
 
-- A doodle is your own once you've drawn on it, added a dog or sent one home. So is one that was saved before there was a list. A blank page, the untouched sample and an untouched surprise aren't.
+- A doodle is your own once you've drawn on it, reshaped it, cut it, added a dog or sent one home. So is one that was saved before there was a list. A blank page, the untouched sample and an untouched surprise aren't.
 - When Start over, Surprise me or an earlier doodle replaces your own, it's put by. The last five are kept, newest first, and one that's already there moves to the front. The list outlasts a reload, and is the same in every tab.
 - Choosing one leaves it in the list, and Undo takes the choice back. If you choose the oldest of five, and your own doodle is put by for it, the list has six until the next is put by. Otherwise one would go before it had five newer ones.
 - If the browser has no room, the doodle on the page is saved first, the oldest are dropped, and the line under the picture says so. None is dropped if that wouldn't make enough room. This is the only way in which Undo or Redo can change the list.
@@ -36,8 +50,9 @@ It's a web page of HTML and SVG, written in Stet. Stet's pages are experimental,
 - A branch that rejoins brings no dog, so it borrows leashes from the dogs beyond the join. The two sides of a join get shares that are as even as they can be. If there aren't enough for every branch to have one, the new branch is refused, and so is a thirteenth dog.
 - Junctions need some room. A branch is refused if no stretch of braid is long enough to fork, and so is a loop that has both ends on one very short stretch.
 - After a join, a strand from one side crosses a strand from the other before the next fork or join. That takes 48 of braid, and a tight turn is given more if there's more to be had. So a new junction may move up to 128 along its braid, even past another junction, and a loop may curl to reach it. If there's no such place, the stroke is refused as having no room.
-- A dog never changes color, but a new branch may change its leash's place in the plait, or which side of a loop it takes.
-- A line only joins where it ends. Anywhere else it passes over or under the braids that it meets. Dragging a dog never makes a join.
+- A loop comes in from the side where it was drawn, if any place within 128 allows.
+- A dog never changes color, but a new branch, a drag or a cut may change its leash's place in the plait, or which side of a loop it takes.
+- A line only joins where it ends. Anywhere else it passes over or under the braids that it meets, and the one on top casts a shadow. Dragging a dog never makes a join.
 - Leashes only run away from the hand, so a line that's drawn against them is turned round. Sharp corners are rounded, since a wide braid can't take them, and a hairpin may become a curl. A wide braid's rows are longer in a tight turn.
 - Sending a dog home also unpicks any branch that's left without a leash. Of a loop's two sides, that may be the one that was drawn first.
 - A dog that's drawn, dragged or added, or that comes with a surprise, sits at least 60 from every other, collar to collar. If it would land nearer, it walks straight on until it's clear.
