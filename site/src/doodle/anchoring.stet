@@ -57,6 +57,13 @@ pub fn join_for(layout: Layout, end: Spot, points: [Point]) -> Junction {
   Junction { spot: with_room(layout, entry.spot, steps_to_turn(turn) + 2), skipped: entry.skipped }
 }
 
+// The side of its braid that a stroke comes in from. The points are listed from that end.
+pub fn side_of_entry(layout: Layout, end: Spot, points: [Point]) -> Side {
+  entry = departure(layout, end, points)
+  pose = layout.spines[entry.spot.span].poses[entry.spot.index]
+  if pose.sideways_to(points[entry.skipped]) < 0.0 { :left } else { :right }
+}
+
 // Whether a stroke between two spots comes back to the braids nearer the hand than it left them.
 pub fn goes_backward(layout: Layout, start: Spot, points: [Point], end: Spot) -> Bool {
   exit = with_room(layout, departure(layout, start, points).spot, 0)

@@ -37,17 +37,33 @@ fn nearest_spots(
   strands: Int,
 ) -> List<Spot> {
   var found = List<Spot>()
-  for steps in 0..=little_way {
-    for other in ahead(layout, spot, steps) + behind(layout, spot, steps) {
-      if found.all(it => it.span != other.span) and has_room(layout, kind, other, strands) {
-        found.push(other)
-      }
+  for other in spots_near(layout, spot) {
+    if found.all(it => it.span != other.span) and has_room(layout, kind, other, strands) {
+      found.push(other)
     }
   }
 
   found.sorted_by(
     it => (it.span != spot.span, layout.spines[it.span].poses[it.index].at.distance_to(toward))
   )
+}
+
+// Every spot a little way along the braid that has room for a join. The first list allows for any
+// braid, and the second has the rest.
+pub fn all_joins_near(layout: Layout, spot: Spot) -> [List<Spot>; 2] {
+  roomy = spots_near(layout, spot).filter(it => has_room(layout, :join, it, 1))
+  wide = roomy.filter(it => has_room(layout, :join, it, leash_count))
+  [copy wide, roomy.filter(it => not wide.has(it))]
+}
+
+// Nearest first.
+fn spots_near(layout: Layout, spot: Spot) -> List<Spot> {
+  var found: List<Spot> = [spot]
+  for steps in 1..=little_way {
+    found.append(ahead(layout, spot, steps) + behind(layout, spot, steps))
+  }
+
+  found
 }
 
 // Moves a spot along its span, as far as there's room for any braid.

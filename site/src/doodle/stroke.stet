@@ -4,16 +4,23 @@ import ../geometry/point { Point }
 import ../geometry/steering { neglect, walk, walk_to }
 import ../geometry/trail
 import ../rules/leash { Leash }
-import ./anchoring { Junction, are_apart, fork_for, goes_backward, join_for, side_of }
+import ../rules/network { Side }
+import ./anchoring {
+  Junction, are_apart, fork_for, goes_backward, join_for, side_of, side_of_entry,
+}
 import ./doodle { Doodle, Refusal }
 import ./draft { Anchor, Spot }
 import ./layout { Layout }
-import ./plaiting_room { slid, spots_with_room }
+import ./plaiting_room { all_joins_near, slid, spots_with_room }
 import ./sheet { Sheet }
 import ./spacing { walked_clear }
 import ./touch { braid_at, dog_at }
 
 const shortest_stroke = 56.0
+
+// To come in from its own side, a link may cut this much off the last bend of its stroke.
+const most_cut_off = 79.0
+const last_bend_steps = 80
 
 // A first line that's long enough frays into three at its end, so that it's a braid from the start.
 const fray_steps = 19
@@ -123,11 +130,16 @@ fn link(layout: Layout, from: Spot, points: [Point], to: Spot) -> Drawn {
   doodle = layout.doodle
   if doodle.bar_to_link(fork.span, join.span) is some(refusal) { fail refusal }
 
+  side = side_of_entry(layout, to, points.reversed())
   joins = spots_with_room(layout, :join, join, points[points.size - 1 - arriving.skipped])
   for start in spots_with_room(layout, :fork, fork, points[leaving.skipped]) {
     for end in joins {
       if doodle.bar_to_link(start.span, end.span) is not none { continue }
-      best = best_link(layout, start, between, end) else continue
+      var best = best_link(layout, start, between, end) else continue
+      if best.to.side != side and link_from(side, layout, start, between, join) is some(better) {
+        best = better
+      }
+
       return Drawn { doodle: doodle.with_link(best.from, best.line, best.to), change: :linked }
     }
   }
@@ -145,15 +157,42 @@ fn best_link(layout: Layout, fork: Spot, points: [Point], join: Spot) -> Link? {
     )
     .filter(((start, end)) => are_apart(start, end))
     .map(((start, end)) => link_between(layout.doodle, start, points, end))
-    .min_by(it => it.line.length() + neglect(it.line, points))
+    .min_by(it => it.cost(points))
+}
+
+// A link that can't turn in time for the nearest join overshoots, and curls back from the far side.
+// This looks for any join that it can reach from the side where it was drawn.
+fn link_from(side: Side, layout: Layout, fork: Spot, points: [Point], wanted: Spot) -> Link? {
+  doodle = layout.doodle
+  last_bend = points[max(0, points.size - last_bend_steps)..]
+  for joins in all_joins_near(layout, wanted) {
+    links = joins
+      .filter(join => are_apart(fork, join) and doodle.bar_to_link(fork.span, join.span) is none)
+      .map(join => link_between(doodle, fork, points, join, side: side))
+      .filter(it => it.to.side == side)
+      .filter(it => last_bend.all(point => it.line.passes_within(most_cut_off, point)))
+
+    if links.min_by(it => it.cost(last_bend)) is some(best) { return best }
+  }
+
+  none
 }
 
 data Link { from: Anchor, line: Line, to: Anchor }
 
-fn link_between(doodle: Doodle, fork: Spot, points: [Point], join: Spot) -> Link {
+fn Link.cost(self, points: [Point]) -> F64 { @line.length() + neglect(@line, points) }
+
+fn link_between(
+  doodle: Doodle,
+  fork: Spot,
+  points: [Point],
+  join: Spot,
+  side: Side? = none,
+) -> Link {
   onward = doodle.lines[fork.span].poses[fork.index..]
   backward = doodle.lines[join.span].poses[..join.index + 1].reversed()
-  line = walk_to(onward[0], points, backward[0])
+  way = side.map(it => if it == :left { -1.0 } else { 1.0 })
+  line = walk_to(onward[0], points, backward[0], side: way)
   Link {
     from: Anchor { spot: fork, side: side_of(onward, line.poses) },
     to: Anchor { spot: join, side: side_of(backward, line.poses.reversed()) },

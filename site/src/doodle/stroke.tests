@@ -1,7 +1,7 @@
-import random
+import random { Rng }
 
 import ../geometry/point { turn_between }
-import ./strokes { Scribble, jab, points_of, scribbled, stroke, tangle, three_dogs }
+import ./strokes { Scribble, jab, points_of, scribbled, stroke, tangle, the_line, three_dogs }
 
 fn is_near(doodle: Doodle, leash: Leash, x: Int, y: Int) -> Bool {
   place = Layout.of(doodle).place_of(leash) else return false
@@ -213,4 +213,37 @@ test "a stroke never loses, moves or recolors a dog, except one that it leads" (
       expect doodle.end_of(leash) == before.end_of(leash)
     }
   }
+}
+
+test "a loop that's drawn from below joins from below, though a fork is in its way" {
+  before = stroke(the_line(), [(700, 330), (760, 600)]).doodle
+  after = stroke(before, [(330, 330), (410, 510), (580, 510), (660, 330)]).doodle
+  expect after.join_count() == 1 and added(before, after).all(place => place.y >= 310.0)
+}
+
+test "a loop that comes in steeply just before the last forks swings back on its own side" {
+  after = stroke(the_line(), [(330, 330), (410, 510), (900, 510), (each(860, 900), 330)]).doodle
+  expect after.join_count() == 1 and added(the_line(), after).all(place => place.y >= 310.0)
+}
+
+// How far a loop on one side of the line strays to the other. There may be branches near its end.
+fn overshoot(edit rng: Rng) -> F64? {
+  (from, width, way) = (rng.between(260, 420), rng.between(220, 500), 2 * rng.below(2) - 1)
+  var before = the_line()
+  for tip in [60, 600] {
+    x = min(from + width + rng.between(-80, 120), 880)
+    if rng.chance(0.6) { before = stroke(before, [(x, 330), (x + 60, tip)]).doodle }
+  }
+
+  (y, slant) = (330 + way * rng.between(120, 240), rng.between(-30, 100))
+
+  // No join fits beyond 882, and a low loop that turns beyond that can't get back without a curl.
+  corners = [(from, 330), (from + 80, y), (min(from + width - slant, 882), y), (from + width, 330)]
+  drawn = stroke(before, corners) catch _ { return none }
+  added(before, drawn.doodle).map(place => F64(way) * (330.0 - place.y)).max()
+}
+
+test "a plain loop stays on the side where it was drawn" (seed: u32) {
+  var rng = random.new(seed)
+  if overshoot(edit rng) is some(distance) { expect distance <= 20.0 }
 }

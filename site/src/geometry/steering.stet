@@ -44,8 +44,9 @@ fn curvature(bearing: F64, distance: F64) -> F64 {
   (2.0 * bearing.sin() / distance).clamp(-1.0 / turn_radius, 1.0 / turn_radius)
 }
 
-// Follows the trail for as long as it can while still arriving exactly at `end`.
-pub fn walk_to(start: Pose, points: [Point], end: Pose) -> Line {
+// Follows the trail for as long as it can while still arriving exactly at `end`. It can be asked
+// to come in from the left, which is -1, or from the right.
+pub fn walk_to(start: Pose, points: [Point], end: Pose, side: F64? = none) -> Line {
   walked = walk(start, points)
   earliest = max(0, walked.poses.size - approach_steps)
   var exits = List<(Int, Approach)>()
@@ -53,6 +54,10 @@ pub fn walk_to(start: Pose, points: [Point], end: Pose) -> Line {
     for approach in approaches(walked.poses[index], end) {
       exits.push((index, approach.with_room_for_steps()))
     }
+  }
+
+  if side is some(way) and exits.any(exit => exit.1.comes_from(way)) {
+    exits.retain(exit => exit.1.comes_from(way))
   }
 
   // The shortest approach may be one that leaves early, and cuts off the last bend of the trail.
@@ -88,6 +93,11 @@ data Approach { start: Pose, first_turn: F64, straight: F64, last_turn: F64 }
 
 fn Approach.length(self) -> F64 {
   (@first_turn.abs() + @last_turn.abs()) * turn_radius + @straight
+}
+
+// Whether it turns in from that side, with no curl on the way.
+fn Approach.comes_from(self, side: F64) -> Bool {
+  @last_turn * side >= 0.0 and (@first_turn + @last_turn).abs() < 1.5 * pi
 }
 
 // A very short approach can't be cut into even steps, so it goes once round first. That's only

@@ -54,6 +54,12 @@ test "a branch that leaves just after a join lets its sides cross first" {
   expect join.left == 2 and join.right == 2 and join.crossings >= 1
 }
 
+test "a loop that moves its join to come in from its own side still braids" {
+  branched = stroke(the_line(), [(700, 330), (760, 600)]).doodle
+  doodle = stroke(branched, [(330, 330), (410, 510), (580, 510), (660, 330)]).doodle
+  expect doodle.join_count() == 1 and flat_joins(doodle) == []
+}
+
 test "a branch from a stretch that a join needs all of leaves from just beside it" {
   looped = stroke(the_line(), [(400, 330), (480, 150), (760, 150), (860, 330)]).doodle
   doodle = stroke(looped, [(each(890, 920), 330), (880, 600)]).doodle
