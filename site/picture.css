@@ -21,6 +21,7 @@
 .ground-shadow { stroke: #4a3a1c; opacity: 0.13; transform: translate(3px, 7px); stroke-width: 11; stroke-linecap: round }
 .halo { stroke: #33261a; stroke-opacity: 0.14; stroke-width: 15 }
 .halo.wide { stroke-opacity: 0.06; stroke-width: 22 }
+.overpass { stroke: #1c1008; stroke-width: 4.2 }
 .outline { stroke: color-mix(in srgb, var(--leash) 22%, #2a1c14); stroke-width: 10.2 }
 .color { stroke: var(--leash); stroke-width: 7.6 }
 .cast { stroke: #1c1008; stroke-opacity: 0.2; stroke-width: 14 }

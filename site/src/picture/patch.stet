@@ -3,6 +3,7 @@
 import ../doodle/layout { Layout }
 import ../rules/leash { Leash }
 import ./cord { Cord, Stretch, cords_of }
+import ./overpass { Strip, shadows_of }
 import ./seams { Piece, painting_order }
 
 // A patch ends with the row that makes it this long, so it can't curl round and meet itself.
@@ -15,14 +16,23 @@ const overlap = 0.07
 pub data Paths { leash: Leash, outline: Text, color: Text }
 
 // Every strand is painted in `lower`, and then again in `upper` wherever it's on top.
-pub data Patch { distance_from_hand: F64, silhouette: Text, lower: List<Paths>, upper: List<Paths> }
+pub data Patch {
+  distance_from_hand: F64,
+  silhouette: Text,
+  shadow: List<Strip>,
+  lower: List<Paths>,
+  upper: List<Paths>,
+}
 
 // The patches, in the order that they're painted.
 pub fn patches_of(layout: Layout) -> List<Patch> {
   cords = List.filled_by(layout.spines.size, span => cords_of(layout, span))
   distances = distances_from_hand(layout)
-  pieces_of(layout, cords).map(piece => {
-    patch_of(layout, piece.span, cords[piece.span], piece.rows, distances[piece.span])
+  pieces = pieces_of(layout, cords)
+  shadows = shadows_of(layout, pieces)
+  List.filled_by(pieces.size, number => {
+    span = pieces[number].span
+    patch_of(layout, pieces[number], cords[span], distances[span], shadows[number])
   })
 }
 
@@ -56,7 +66,14 @@ pub fn distances_from_hand(layout: Layout) -> List<F64> {
   distances
 }
 
-fn patch_of(layout: Layout, span: Int, cords: [Cord], part: Stretch, span_distance: F64) -> Patch {
+fn patch_of(
+  layout: Layout,
+  piece: Piece,
+  cords: [Cord],
+  span_distance: F64,
+  shadow: [Strip],
+) -> Patch {
+  Piece { span, rows: part } = piece
   (spine, end) = (layout.spines[span], cords[0].curve.end_place())
   start = layout.knots[span][part.from.to_int_clamped()]
 
@@ -66,6 +83,7 @@ fn patch_of(layout: Layout, span: Int, cords: [Cord], part: Stretch, span_distan
   Patch {
     distance_from_hand: span_distance + spine.length() * start,
     silhouette: lower.map(paths => paths.outline).join(""),
+    shadow,
     lower,
     upper: cords.filter_map(cord => upper_paths(cord, lagging)),
   }

@@ -9,6 +9,9 @@ pub view Braids(patches: [Patch], lit: Leash?) {
   </g>
   for index, patch in patches key index {
     <g class="patch" style.animation-delay="{unrolled_at(patch.distance_from_hand)}ms">
+      for depth, strip in patch.shadow key depth {
+        <path class="overpass" d={strip.path} stroke-opacity={strip.darkness}/>
+      }
       <path class="halo wide" d={patch.silhouette}/>
       <path class="halo" d={patch.silhouette}/>
       for paths in patch.lower key paths.leash {

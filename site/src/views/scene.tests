@@ -52,3 +52,13 @@ test "the page paints the coats in the order that the model of painting is given
   layers = quoted_after(`<path class="`, svg).filter(it => it == "outline" or it == "color")
   expect layers.chunks(2).all(pair => pair == ["outline", "color"])
 }
+
+test "a crossing's shadow is on the page, and in the saved picture" {
+  tab = open_blank_page()
+  draw_line(tab, [(170, 330), (1002, 330)])
+  expect tab.count(css(".overpass")) == 0
+  draw_line(tab, [(300, 330), (400, 540), (600, 540), (600, 60)])
+  expect tab.count(css(".patch .overpass")) > 0
+  svg = saved_picture(tab)
+  expect svg.contains(`class="overpass"`) and svg.contains(".overpass \{")
+}
