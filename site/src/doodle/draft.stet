@@ -84,6 +84,28 @@ pub fn Draft.cut(edit self, span: Int) {
   @spans = @in_order()
 }
 
+// Takes out every span that isn't kept, and mends the junctions that are left with one arm. The
+// spans have to be in order, and each that's kept has to be on a kept way from the hand to a dog.
+pub fn Draft.keep(edit self, is_kept: [Bool]) {
+  @braids_tight_joins = true
+  endings = @spans.map(span => span.ending)
+  for span, ending in reverse endings {
+    if not is_kept[span] { continue }
+    match ending {
+      :dog(_) => {}
+      :fork(left, right) => if is_kept[left] != is_kept[right] {
+        @absorb(span, if is_kept[left] { left } else { right })
+      }
+      :join(into, side) => {
+        partner = endings.find(:join(into, side.opposite())) else panic("a join has two sides")
+        if not is_kept[partner] { @absorb(span, into) }
+      }
+    }
+  }
+
+  @spans = @in_order()
+}
+
 fn Draft.absorb(edit self, span: Int, next: Int) {
   @spans[span] = Span {
     line: @spans[span].line.then(@spans[next].line),

@@ -1,17 +1,40 @@
-// Sending a dog home takes its leash out of the doodle.
+// Sending a dog home takes its leash out of the doodle, and a cut takes out a span.
+import ../rules/cutting { left_by, stranded_by }
 import ../rules/leash { Leash }
 import ../rules/network { Network }
 import ../rules/routing { route_dogs }
 import ./doodle { Doodle }
 import ./draft { Draft }
 
-// A link that's left without a strand is unpicked too.
 pub fn without(doodle: Doodle, leash: Leash) -> Doodle {
   span = doodle.span_of(leash) else return doodle
   if span == 0 { return Doodle.blank(doodle.sheet) }
 
   var draft = doodle.draft()
   draft.cut(span)
+  unpicked(draft)
+}
+
+// The leashes take another way if there is one, and a dog that has none goes home.
+pub fn severed(doodle: Doodle, span: Int) -> Doodle {
+  is_left = left_by(doodle.shares.network, span)
+  var rest = Doodle.blank(doodle.sheet)
+  if is_left[0] {
+    var draft = doodle.draft()
+    draft.keep(is_left)
+    rest = unpicked(draft)
+  }
+
+  leaving = stranded_by(doodle.shares.network, span)
+  if rest.dogs() != doodle.dogs().filter(leash => not leaving.has(leash)) {
+    panic("a cut sends home just the dogs that it strands")
+  }
+
+  rest
+}
+
+// A link that's left without a strand is unpicked.
+fn unpicked(take draft: Draft) -> Doodle {
   while empty_link(draft) is some(link) { draft.cut(link) }
   Doodle.of(draft) catch _ { panic("every span that's left has a strand") }
 }

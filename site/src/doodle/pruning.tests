@@ -1,4 +1,9 @@
-import ./strokes { Scribble, scribbled, stroke, three_dogs }
+import random
+
+import ../geometry/line { Line }
+import ../geometry/point { Point }
+import ./restoring { restore }
+import ./strokes { Scribble, scribbled, stroke, tangle, the_line, three_dogs, with_the_loop }
 
 test "sending home the dog that came last undoes its branch exactly" {
   expect without(stroke(three_dogs(), [(500, 330), (520, 80)]).doodle, :green) == three_dogs()
@@ -31,4 +36,67 @@ test "the dogs of any doodle can go home in any order" (
   }
 
   expect doodle.is_blank()
+}
+
+fn span_at(doodle: Doodle, x: F64, y: F64) -> Int {
+  found = doodle.lines.find_where(line => line.passes_within(20.0, Point { x, y }))
+  found else panic("there's no braid there")
+}
+
+test "cutting either side of a loop sends every leash round the other" {
+  looped = with_the_loop()
+  expect severed(looped, span_at(looped, 451.0, 146.0)) == the_line()
+
+  arched = severed(looped, span_at(looped, 458.0, 330.0))
+  expect arched.shares == the_line().shares and span_at(arched, 451.0, 146.0) == 0
+}
+
+test "a cut strands the dogs beyond it, and takes the branches that only they or it fed" {
+  doodle = stroke(with_the_loop(), [(450, 150), (470, 30), (640, 60)]).doodle
+  after_her_fork = severed(doodle, span_at(doodle, 551.0, 211.0))
+  expect after_her_fork.dogs().size == 4 and after_her_fork.shares.counts[..3] == [4, 1, 3]
+  expect severed(doodle, span_at(doodle, 345.0, 244.0)) == the_line()
+  expect severed(doodle, span_at(doodle, 800.0, 330.0)).endings() == [:dog(:green)]
+  expect severed(doodle, 0).is_blank()
+}
+
+test "a cut that leaves no dog leaves no braid" {
+  expect severed(with_the_loop(), span_at(with_the_loop(), 800.0, 330.0)).is_blank()
+}
+
+// The dog at the end of every way from a span that doesn't go by the cut.
+fn dogs_found(doodle: Doodle, span: Int, cut: Int) -> List<Leash> {
+  if span == cut { return [] }
+  match doodle.endings()[span] {
+    :dog(leash) => [leash]
+    :fork(left, right) => dogs_found(doodle, left, cut) + dogs_found(doodle, right, cut)
+    :join(into, _) => dogs_found(doodle, into, cut)
+  }
+}
+
+fn steps_of(lines: [Line]) -> Set<Text> {
+  Set.of(lines.flat_map(line => {
+    List<Text>.filled_by(line.steps(), at => {
+      (from, to) = (line.poses[at].at, line.poses[at + 1].at)
+      "{from.x} {from.y} {to.x} {to.y}"
+    })
+  }))
+}
+
+test "any cut keeps just the dogs that can be walked to, and moves nothing that's left" (
+  seed: u32,
+) {
+  set_time_limit(120s)
+  var rng = random.new(seed)
+  doodle = tangle(rng.below(25), edit rng)
+  old_steps = steps_of(doodle.lines)
+  for cut in 0..doodle.lines.size {
+    (rest, found) = (severed(doodle, cut), dogs_found(doodle, 0, cut))
+    expect rest.dogs() == Leash.all.filter(it => found.has(it))
+    expect stranded_by(doodle.shares.network, cut) == doodle.dogs().filter(it => not found.has(it))
+    expect rest.dogs().all(leash => rest.end_of(leash) == doodle.end_of(leash))
+    expect restore(rest.to_save()) == rest
+    expect every it in steps_of(rest.lines) { old_steps.has(it) }
+    expect rest.lines.sum(Line.steps) <= doodle.lines.sum(Line.steps) - doodle.lines[cut].steps()
+  }
 }

@@ -26,6 +26,14 @@ pub fn the_line() -> Doodle {
   drawn.doodle
 }
 
+// The line, and a branch from (370, 330) to the green dog at (500, 120).
+pub fn with_mochi() -> Doodle { stroke(the_line(), [(400, 330), (500, 120)]).doodle }
+
+// The line, and a loop above it from (266, 330) to (642, 330).
+pub fn with_the_loop() -> Doodle {
+  stroke(the_line(), [(300, 330), (380, 150), (520, 150), (600, 330)]).doodle
+}
+
 // A stroke that starts on a braid, and either ends on one or is left loose. The numbers choose.
 pub data Scribble { from: (u8, u8), corners: [(u8, u8); 2], to: (u8, u8)? }
 

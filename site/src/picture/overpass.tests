@@ -2,7 +2,6 @@ import random
 
 import ../doodle/doodle { Doodle }
 import ../doodle/strokes { bent_trunk, stroke, tangle, the_line }
-import ./painter { Painting, coats_of }
 import ./patch { patches_of }
 
 // The points of the strips that are at least this dark.
