@@ -45,7 +45,7 @@ footer [role="status"] {
 footer .refused { color: #b3261e; font-weight: 600 }
 
 .park { position: relative }
-.send-home { position: absolute; top: 0.5rem; left: 0.5rem }
+.send-home, .cut { position: absolute; top: 0.5rem; left: 0.5rem }
 
 /* The pointer is measured against this element, so its rules are shadows and not borders. */
 .stage {
@@ -76,6 +76,10 @@ footer .refused { color: #b3261e; font-weight: 600 }
 .ink.leash-white { stroke: #fff; opacity: 0.95 }
 .ink.linking { stroke: #2f7f86 }
 .ink.refused { stroke: #8b7c66; stroke-width: 12; stroke-dasharray: 0 22 }
+
+.selection, .leaving .ring { fill: #fff6; stroke: #b3261e; stroke-width: 3.5; stroke-dasharray: 10 7; stroke-linejoin: round }
+.leaving .badge { fill: #b3261e }
+.leaving path { fill: #fff }
 
 .tag rect { fill: #33241c }
 .tag.refused rect { fill: #b3261e }
@@ -142,7 +146,7 @@ footer .refused { color: #b3261e; font-weight: 600 }
 @keyframes run { to { stroke-dashoffset: -13 } }
 @keyframes wag { from { rotate: -14deg } to { rotate: 16deg } }
 
-@media (max-width: 1040px) {
+@media (max-width: 1150px) {
   .toolbar .ghost .label { display: none }
 }
 
@@ -156,7 +160,7 @@ footer .refused { color: #b3261e; font-weight: 600 }
   h1 { font-size: 1.2rem }
   .tag > * { scale: 1.5; translate: 0 -30px }
   .toolbar { gap: 0 }
-  .toolbar .ghost { width: min(2.4rem, (100vw - 9rem) / 7); min-width: 0; padding: 0 }
+  .toolbar .ghost { width: min(2.4rem, (100vw - 7.8rem) / 8); min-width: 0; padding: 0 }
   footer [role="status"] { height: 3lh }
   .roster { gap: 2px }
   .roster > * { width: min(3.1rem, (100vw - 1rem) / 12 - 2px); height: auto; aspect-ratio: 1; padding: 0 }

@@ -3,6 +3,7 @@ import icons { Icon }
 import widgets/tooltips { Tooltips }
 
 import ./state/commands
+import ./state/reshaping
 import ./state/spotlight
 import ./state/studio
 import ./views/gallery { Gallery }
@@ -23,6 +24,8 @@ view Page() {
         <button class="send-home" on.click={commands.run(:send_home)}>
           <Icon name={icons.house}/>"Send {leash.dog} home"
         </button>
+      } else if spotlight.selected is not none {
+        <button class="cut" on.click={commands.run(:cut)}><Icon name={icons.scissors}/>"Cut"</button>
       }
     </div>
     <footer><Status/><Roster/></footer>
@@ -37,6 +40,10 @@ view Status() {
       {notice.text}
     } else if spotlight.chosen is some(leash) {
       {words.trace(studio.layout.weave, leash)}
+    } else if spotlight.selected is not none {
+      {words.cut_offered(spotlight.leaving)}
+    } else if reshaping.is_on {
+      {words.reshaping_hint}
     } else {
       {words.hint(studio.doodle)}
     }

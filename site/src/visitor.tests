@@ -35,6 +35,16 @@ pub fn open_with_four_dogs() -> BrowserTab {
   tab
 }
 
+// That trunk, and a loop above it from (266, 330) to (642, 330).
+pub fn open_with_the_loop() -> BrowserTab {
+  tab = open_tab("/")
+  draw_the_line(tab)
+  draw_line(tab, [(300, 330), (380, 150), (520, 150), (600, 330)])
+  tab
+}
+
+pub fn is_reshaping(tab: BrowserTab) -> Bool { tab.attribute("Reshape", "aria-pressed") == "true" }
+
 pub fn move_to(tab: BrowserTab, point: (Int, Int)) {
   tab.point_at(css(".stage"), F64(point.0), F64(point.1))
 }

@@ -12,6 +12,8 @@ pub fn hint(doodle: Doodle) -> Str {
   "Draw out from a braid to add a dog, or from braid to braid to join them. Touch a dog to light its leash."
 }
 
+pub const reshaping_hint = "Drag a stretch to bend it, or a dog or a handle to move it. Touch a stretch to cut it."
+
 pub fn full_name(leash: Leash) -> Text { "{leash.dog} the {breed_on(leash).title}" }
 
 pub fn trace(weave: Weave, leash: Leash) -> Text {
@@ -35,6 +37,22 @@ pub fn news(doodle: Doodle, change: Change) -> Text {
 pub fn farewell(leash: Leash, before: Doodle, after: Doodle) -> Text {
   if after.join_count() == before.join_count() { return "{leash.dog} has gone home." }
   "{leash.dog} has gone home, and a branch that needed the leash has been unpicked."
+}
+
+pub fn cut_offered(leaving: [Leash]) -> Text {
+  if leaving.is_empty() { return "Cut this stretch, and its leashes will take another way." }
+  "Cut this stretch, and {names_of(leaving)} will go home."
+}
+
+pub fn cut_made(before: Doodle, after: Doodle) -> Text {
+  gone = before.dogs().filter(leash => after.span_of(leash) is none)
+  if gone.is_empty() { return "The stretch is cut, and its leashes take another way." }
+  "{names_of(gone)} {if gone.size == 1 { "has" } else { "have" }} gone home."
+}
+
+fn names_of(leashes: [Leash]) -> Text {
+  (names, last) = (leashes.map(leash => Text(leash.dog)), leashes.size - 1)
+  if last == 0 { names[0] } else { "{names[..last].join(", ")} and {names[last]}" }
 }
 
 // What the browser had no room for. `dropped` counts earlier doodles.

@@ -1,4 +1,5 @@
-// Which leash a touch on a braid lights.
+// Which leash a touch on a braid lights, and which stretch it takes hold of.
+import ../doodle/draft { Spot }
 import ../doodle/layout { Layout, lane_width }
 import ../doodle/touch { braid_at }
 import ../geometry/point { Point }
@@ -6,13 +7,16 @@ import ../rules/leash { Leash }
 import ./cord { Cord, Stretch, cords_of, leash_at, leash_near, touch_spacing }
 import ./patch { pieces_of }
 
+// No point within a plait is further than this from the middle of a strand.
+const widest_chink = 6.0
+
 // Where braids cross, it's the one that's painted last. A touch that just misses gets the nearest.
 pub fn leash_seen_at(layout: Layout, point: Point) -> Leash? {
   nearest = try braid_at(layout, point)
   cords = List.filled_by(layout.spines.size, span => cords_of(layout, span))
   for piece in reverse pieces_of(layout, cords) {
     for cord in cords[piece.span] {
-      place = place_under(cord, piece.rows, point) else continue
+      place = place_under(cord, piece.rows, point, lane_width / 2.0) else continue
       return leash_near(cords[piece.span], place, point)
     }
   }
@@ -20,8 +24,26 @@ pub fn leash_seen_at(layout: Layout, point: Point) -> Leash? {
   leash_at(layout, nearest, point)
 }
 
+// The same goes for a spot. A touch in a chink between a plait's strands doesn't fall through it.
+pub fn spot_seen_at(layout: Layout, point: Point) -> Spot? {
+  nearest = try braid_at(layout, point)
+  cords = List.filled_by(layout.spines.size, span => cords_of(layout, span))
+  for piece in reverse pieces_of(layout, cords) {
+    if cords[piece.span].all(cord => place_under(cord, piece.rows, point, widest_chink) is none) {
+      continue
+    }
+
+    (spine, knots) = (layout.spines[piece.span], layout.knots[piece.span])
+    first = (knots[piece.rows.from.to_int_clamped()] * F64(spine.steps())).floor().to_int_clamped()
+    last = (knots[piece.rows.to.to_int_clamped()] * F64(spine.steps())).ceil().to_int_clamped()
+    return Spot { span: piece.span, index: first + spine.part(first, last).nearest(point) }
+  }
+
+  nearest
+}
+
 // The place on a cord that a point is at, if these rows of it cover the point.
-fn place_under(cord: Cord, rows: Stretch, point: Point) -> F64? {
+fn place_under(cord: Cord, rows: Stretch, point: Point, reach: F64) -> F64? {
   places = cord.curve.places(rows.from, rows.to, touch_spacing)
-  places.first_where(it => cord.curve.point_at(it).distance_to(point) < lane_width / 2.0)
+  places.first_where(it => cord.curve.point_at(it).distance_to(point) < reach)
 }

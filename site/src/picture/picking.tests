@@ -42,3 +42,22 @@ test "a touch finds the strand that's seen in the long rows of a wide braid's tu
     expect leash_seen_at(layout, painting.bits[index].middle) == leash
   }
 }
+
+test "where a wide braid crosses itself, a touch anywhere on the top part takes hold of that" {
+  set_time_limit(120s)
+
+  // It goes along y = 330, and later comes down over that at x = 450.
+  layout = Layout.of(bent_trunk(12, [(700, 330), (700, 100), (450, 100), (450, 750)]))
+  for x in 407..=493 by 7 {
+    point = Point { x: F64(x), y: 300.0 + F64(x * 13 % 60) }
+    spot = spot_seen_at(layout, point) else panic("the point is on the braid")
+    expect layout.spines[spot.span].poses[spot.index].at.distance_to(Point { ..point, x: 450.0 })
+      < 6.0
+  }
+}
+
+test "a touch where a branch passes over the trunk takes hold of the branch" {
+  doodle = stroke(three_dogs(), [(300, 330), (400, 540), (600, 540), (600, 60)]).doodle
+  point = Point { x: 602.0, y: F64(each(322..339)) }
+  expect spot_seen_at(Layout.of(doodle), point)?.span == doodle.span_of(:green)
+}

@@ -5,6 +5,7 @@ import ../doodle/doodle { Doodle }
 import ./earlier
 import ./keepsake
 import ./pen
+import ./reshaping
 import ./spotlight
 import ./studio
 
@@ -13,9 +14,11 @@ pub table Command | label: Str        | keys: Keys {
   redo            | "Redo"            | "mod+shift+z"
   add_dog         | "Add a dog"       | "a"
   surprise        | "Surprise me"     | "s"
+  reshape         | "Reshape"         | "r"
   counts          | "Counts"          | "c"
   save            | "Save picture"    | ""
   send_home       | "Send home"       | "delete"
+  cut             | "Cut"             | "delete"
   earlier         | "Earlier doodles" | ""
   start_over      | "Start over"      | ""
 }
@@ -27,8 +30,9 @@ pub fn is_available(command: Command) -> Bool {
     :add_dog => studio.doodle.spare_leash() is not none
     :surprise | :counts => true
     :send_home => spotlight.chosen is not none
+    :cut => spotlight.selected is not none
     :earlier => not earlier.doodles.is_empty()
-    :save | :start_over => not studio.doodle.is_blank()
+    :reshape | :save | :start_over => not studio.doodle.is_blank()
   }
 }
 
@@ -42,14 +46,16 @@ pub fn run(command: Command) {
     :redo => studio.redo()
     :add_dog => studio.add_dog()
     :surprise => studio.surprise()
+    :reshape => reshaping.toggle()
     :counts => @shows_counts = not @shows_counts
     :save => keepsake.download()
     :send_home => if spotlight.chosen is some(leash) { studio.send_home(leash) }
+    :cut => if spotlight.selected is some(span) { studio.cut(span) }
     :earlier => @shows_earlier = true
     :start_over => studio.start_over()
   }
 
-  // A half-drawn line and a lit leash belong to the doodle as it was.
+  // A half-drawn line, a lit leash and a selection belong to the doodle as it was.
   if command is not (:counts | :save | :earlier) { interrupt() }
 }
 
@@ -70,7 +76,12 @@ var listener = shortcuts.Listener()
 
 pub fn press_key(event: KeyEvent) {
   if event.key == "Escape" { interrupt() }
-  offered = Command.all.map(id => shortcuts.Command { id, label: id.label, keys: id.keys })
+
+  // Cut and Send home share a key.
+  idle: Command = if is_available(:cut) { :send_home } else { :cut }
+  offered = Command.all
+    .filter(id => id != idle)
+    .map(id => shortcuts.Command { id, label: id.label, keys: id.keys })
   command = @listener.press(event, offered) else return
 
   // A command that could repeat without end would push the doodle out of the history.

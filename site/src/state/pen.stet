@@ -3,8 +3,9 @@ import ../doodle/doodle { Refusal }
 import ../doodle/stroke { Drawn, draw }
 import ../doodle/touch { dog_at }
 import ../geometry/point { Point }
-import ../picture/picking { leash_seen_at }
+import ../picture/picking { leash_seen_at, spot_seen_at }
 import ../rules/leash { Leash }
+import ./reshaping
 import ./spotlight
 import ./studio
 
@@ -18,7 +19,7 @@ data Press { pointer: Int, points: List<Point>, is_stroke: Bool = false }
 var press: Press? = none
 
 // These are empty until the press has become a stroke.
-pub live points: List<Point> = if @press is some(press) and press.is_stroke {
+pub live points: List<Point> = if @press is some(press) and press.is_stroke and not reshaping.is_on {
   press.points
 } else {
   []
@@ -70,6 +71,7 @@ action dry(trace: Trace) {
 pub fn lift(pointer: Int) {
   if @press?.pointer != pointer { return }
   start = @press?.points.first() else return
+  is_tap = @press?.is_stroke == false
   (result, trail) = (copy @outcome, copy @points)
   @press = none
   match result {
@@ -81,14 +83,20 @@ pub fn lift(pointer: Int) {
       studio.refuse(refusal)
       dry(Trace { points: trail, refusal })
     }
-    none => spotlight.touch(leash_touched(start))
+    none => if is_tap { tap(start) }
   }
 }
 
-// A tap on a dog picks its leash, and a tap on a braid picks the strand that's there.
-fn leash_touched(point: Point) -> Leash? {
-  if dog_at(studio.layout, point) is some(leash) { return leash }
-  leash_seen_at(studio.layout, point)
+// A tap on a dog picks its leash, and a tap on a braid picks the strand that's there. In Reshape
+// it picks the whole stretch.
+fn tap(point: Point) {
+  if dog_at(studio.layout, point) is some(leash) {
+    spotlight.touch(leash)
+  } else if reshaping.is_on and spot_seen_at(studio.layout, point) is some(spot) {
+    spotlight.select(spot.span)
+  } else {
+    spotlight.touch(leash_seen_at(studio.layout, point))
+  }
 }
 
 pub fn lose(pointer: Int) {

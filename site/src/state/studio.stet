@@ -7,7 +7,7 @@ import ../doodle/doodle { Doodle, Refusal }
 import ../doodle/draft { Draft }
 import ../doodle/improvising
 import ../doodle/layout { Layout }
-import ../doodle/pruning { without }
+import ../doodle/pruning { severed, without }
 import ../doodle/restoring { restore }
 import ../doodle/sample { sample }
 import ../doodle/sheet { Sheet }
@@ -129,6 +129,13 @@ pub fn send_home(leash: Leash) {
   before = copy @doodle
   change_to(without(before, leash))
   @news = Notice { text: words.farewell(leash, before, @doodle) }
+}
+
+// A cut that would leave nothing is the same as Start over.
+pub fn cut(span: Int) {
+  (before, rest) = (copy @doodle, severed(@doodle, span))
+  if rest.is_blank() { start_over() } else { change_to(rest) }
+  @news = Notice { text: words.cut_made(before, rest) }
 }
 
 pub fn add_dog() {

@@ -42,7 +42,7 @@ test "an earlier doodle can be chosen by keyboard, and no shortcut reaches the p
 }
 
 test "the button and the list fit any window, and work by touch" {
-  (width, height) = each((320, 640), (390, 800), (720, 360), (910, 700), (1050, 700))
+  (width, height) = each((320, 640), (390, 800), (720, 360), (910, 700), (1050, 700), (1160, 700))
   tab = open_with_five(width, height)
   expect not tab.overflows_horizontally(css("html"))
     and not tab.overflows_horizontally(css("main > header"))

@@ -7,6 +7,7 @@ import ../state/pen
 import ../state/spotlight
 import ../state/studio
 import ./ink { DryingInk, Ink }
+import ./marks { Selection }
 import ./scene { Scene }
 
 const zoom_milliseconds = 350.0
@@ -56,6 +57,9 @@ pub view Stage() {
         being_led={pen.dog_being_led}
       />
     </g>
+    if spotlight.selected is some(span) {
+      <Selection layout={studio.layout} span={span} leaving={spotlight.leaving}/>
+    }
     if pen.drying is some(trace) { <DryingInk trace={trace} key={trace.points.size}/> }
     if pen.outcome is some(outcome) {
       <Ink points={pen.points} outcome={outcome}/>

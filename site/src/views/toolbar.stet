@@ -1,6 +1,7 @@
 import icons { Icon }
 
 import ../state/commands { Command }
+import ../state/reshaping
 
 pub view Toolbar() {
   <div class="toolbar">
@@ -9,6 +10,9 @@ pub view Toolbar() {
     <Tool command={:save} class="ghost icon"><Icon name={icons.download}/></Tool>
     <Tool command={:counts} class="ghost" aria-pressed={commands.shows_counts}>
       <Icon name={icons.hash}/>
+    </Tool>
+    <Tool command={:reshape} class="ghost" aria-pressed={reshaping.is_on}>
+      <Icon name={icons.spline}/>
     </Tool>
     <Tool command={:add_dog} class="ghost"><Icon name={icons.dog}/></Tool>
     <Tool command={:surprise} class="ghost"><Icon name={icons.dices}/></Tool>
