@@ -115,11 +115,23 @@ pub fn Doodle.bar_to_link(self, from: Int, to: Int) -> Refusal? {
   none
 }
 
+// The same doodle in another shape, which is the visitor's own.
+pub fn Doodle.with_lines(self, take lines: List<Line>) -> Doodle {
+  require lines.size == @lines.size
+  claim identical(result.shares, @shares)
+
+  Doodle { ..self, lines, is_untouched: false }
+}
+
+pub fn Doodle.with_line(self, span: Int, line: Line) -> Doodle {
+  var lines = copy @lines
+  lines[span] = line
+  @with_lines(lines)
+}
+
 // Makes a span that ends at a dog longer.
 pub fn Doodle.with_lead(self, span: Int, line: Line) -> Doodle {
-  var changed = @draft()
-  changed.spans[span].line = @lines[span].then(line)
-  Doodle.of(changed)
+  @with_line(span, @lines[span].then(line))
 }
 
 // Whether someone who walks from one spot toward the dogs could come to the other.

@@ -83,7 +83,7 @@ fn has_room(layout: Layout, kind: Kind, spot: Spot, strands: Int) -> Bool {
     and (kind == :fork or can_braid(line, spot.index, line.steps(), strands))
 }
 
-fn can_braid(line: Line, from: Int, to: Int, strands: Int) -> Bool {
+pub fn can_braid(line: Line, from: Int, to: Int, strands: Int) -> Bool {
   to - from >= ample_steps or row_ends(line.part(from, to), reach_of(strands), 1).size > rows_needed
 }
 

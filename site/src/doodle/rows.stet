@@ -36,9 +36,21 @@ pub fn row_ends(spine: Line, reach: F64, fewest_rows: Int) -> List<F64> {
 
 // The share of a step's usual rows that there's room for.
 fn room_in_step(spine: Line, index: Int, reach: F64) -> F64 {
-  (from, to) = (spine.poses[index], spine.poses[index + 1])
-  inside = from.at.distance_to(to.at) - reach * turn_between(from.angle, to.angle).abs()
+  inside = inside_of_step(spine, index, reach)
   (inside / step * row_length / shortest_row).clamp(row_length / longest_row, 1.0)
+}
+
+// How far the strand on the inside of a turn goes in one step.
+fn inside_of_step(spine: Line, index: Int, reach: F64) -> F64 {
+  (from, to) = (spine.poses[index], spine.poses[index + 1])
+  from.at.distance_to(to.at) - reach * turn_between(from.angle, to.angle).abs()
+}
+
+// Whether a braid turns too tightly anywhere for even the longest rows, so that its strands bunch.
+pub fn is_too_tight(spine: Line, reach: F64) -> Bool {
+  any index in 0..spine.steps() {
+    inside_of_step(spine, index, reach) * longest_row / step < shortest_row
+  }
 }
 
 // A row that's much longer than the next would make the strands kink.

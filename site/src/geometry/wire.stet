@@ -14,14 +14,23 @@ const tolerance = 0.05
 // A higher number makes the wire readier to stretch than to bend.
 const stiffness = 0.2
 
-// A pull is felt this far along a line, and further if it's a long pull.
+// A pull on an end is felt this far along a line, and further if it's a long pull.
 const pull_reach = 480.0
+
+// The same goes for a pull in between, which is felt about as far as the nearer end.
+const least_bend_reach = 180.0
+const most_bend_reach = 320.0
 
 // Moves one place on a line, and leaves its ends where they are. All three of these return none if
 // the line can't bend enough.
 pub fn bent(line: Line, index: Int, offset: Point, end_can_swivel: Bool) -> Line? {
   if index == 0 or index == line.steps() { return none }
-  reach = steps_felt(offset)
+
+  // A long part beside a short one would swing out like a lever, so it only bends nearby.
+  nearer_end = F64(min(index, line.steps() - index)) * step
+  reach = (
+    (nearer_end.clamp(least_bend_reach, most_bend_reach) + 0.5 * offset.length()) / step
+  ).to_int_clamped()
   (from, to) = (max(index - reach, 0), min(index + reach, line.steps()))
   held = line.poses[index]
   spliced(line, from, to, line.poses[from], [

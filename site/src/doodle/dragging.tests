@@ -1,0 +1,69 @@
+import ./strokes { bent_trunk, points_of, stroke, the_line, with_mochi, with_the_loop }
+import ./touch { braid_at }
+
+// A drag that takes hold at the first of these points, and goes to each of the rest.
+pub fn dragged(doodle: Doodle, corners: [(Int, Int)]) -> Drag {
+  (layout, points) = (Layout.of(doodle), points_of(corners))
+  var drag = Drag(layout, :stretch(braid_at(layout, points[0]) else panic("nothing is there")))
+  for point in points[1..] { drag.move_to(point - points[0]) }
+  drag
+}
+
+fn comes_within(layout: Layout, reach: F64, x: F64, y: F64) -> Bool {
+  layout.spines.any(spine => spine.passes_within(reach, Point { x, y }))
+}
+
+// The furthest that a dog or a junction is seen to move.
+fn most_moved(drag: Drag) -> F64 {
+  var most = 0.0
+  for span, spine in drag.shape.spines {
+    most = max(most, spine.end().at.distance_to(drag.before.spines[span].end().at))
+  }
+
+  most
+}
+
+test "a stretch follows the pointer, its ends stay put, and it's plaited to suit" {
+  drag = dragged(with_mochi(), [(650, 330), (650, 480)])
+  expect drag.snag is none
+    and comes_within(drag.shape, 5.0, 650.0, 480.0)
+    and most_moved(drag) < 1.0
+  span = drag.shape.weave.braids.find_where(it => it.count == 3) else panic("there's no plait")
+  expect drag.shape.weave.braids[span].rows() > drag.before.weave.braids[span].rows() + 5
+}
+
+test "a dog stays where it's seen when its short leash is bent into a long one" {
+  wide = stroke(bent_trunk(11, []), [(400, 430), (450, 300)]).doodle
+  leash = Layout.of(wide).spines[wide.span_of(:sky) else panic("Maple is missing")]
+  Point { x, y } = leash.pose_at(0.6).at
+  from = (x.to_int_clamped(), y.to_int_clamped())
+  drag = dragged(wide, [from, (from.0 + 150, from.1 - 100)])
+  expect drag.snag is none and most_moved(drag) < 2.0
+  expect comes_within(drag.shape, 6.0, x + 150.0, y - 100.0)
+}
+
+test "a drag that goes too far and comes back is as if it had gone straight there" {
+  straight = dragged(with_the_loop(), [(451, 146), (470, 100)])
+  roundabout = dragged(with_the_loop(), [(451, 146), (1200, 690), (0, 330), (470, 100)])
+  expect roundabout.snag is none and roundabout.shape.doodle == straight.shape.doodle
+  expect dragged(with_the_loop(), [(451, 146), (500, 50), (451, 146)]).shape.doodle
+    == with_the_loop()
+}
+
+test "a short stretch stops before it turns too tightly, and keeps its last good shape" {
+  drag = dragged(with_the_loop(), [(220, 330), (220, 336), (220, 500)])
+  expect drag.snag == :bunches and drag.shape.doodle != with_the_loop()
+  expect drag.shape.spines[0].poses.all(pose => pose.at.y < 360.0)
+}
+
+test "a stretch stops before it curls" {
+  hooked = stroke(Doodle.blank(:wide), [(170, 330), (800, 330), (800, 530), (300, 530)]).doodle
+  expect dragged(hooked, [(600, 530), (600, 200)]).snag == :curls
+}
+
+test "a curl that was drawn blocks no drag, even of the curl itself" {
+  corners = [(170, 330), (700, 330), (700, 100), (450, 100), (450, 600), (1200, 600)]
+  curled = stroke(Doodle.blank(:wide), corners).doodle
+  way = each([(800, 600), (800, 500)], [(700, 210), (820, 180)])
+  expect dragged(curled, way).snag is none
+}

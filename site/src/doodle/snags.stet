@@ -1,0 +1,49 @@
+// Why a drag stops short. Each is judged against the doodle as it was when the drag began, so a
+// flaw that was already there stops nothing.
+import ../geometry/curls { adds_a_curl }
+import ../geometry/line { Line }
+import ../rules/braid { rows_to_cross }
+import ../rules/leash { leash_count }
+import ./layout { Layout, reach_of }
+import ./plaiting_room { can_braid }
+import ./rows { is_too_tight }
+
+pub type Snag = bunches | curls | no_room_to_plait
+
+pub fn snag_in(before: Layout, after: Layout) -> Snag? {
+  for span, line in after.doodle.lines {
+    old_line = before.doodle.lines[span]
+    if line == old_line { continue }
+    is_after_join = after.doodle.left_of_join(span) is not none
+    if is_after_join and loses_room(old_line, line) { return :no_room_to_plait }
+    if adds_a_curl(old_line, line) { return :curls }
+  }
+
+  // A braid that the drag hasn't touched may still be nudged differently.
+  for span in 0..after.spines.size {
+    if is_braided_join(before, span) and not is_braided_join(after, span) {
+      return :no_room_to_plait
+    }
+
+    if is_bunched(after, span) and not is_bunched(before, span) { return :bunches }
+  }
+
+  none
+}
+
+// Any braid may grow wide, so a join keeps whatever room it has for that.
+fn loses_room(before: Line, after: Line) -> Bool {
+  [1, leash_count].any(strands => {
+    can_braid(before, 0, before.steps(), strands)
+      and not can_braid(after, 0, after.steps(), strands)
+  })
+}
+
+fn is_braided_join(layout: Layout, span: Int) -> Bool {
+  left = layout.doodle.left_of_join(span) else return false
+  layout.weave.braids[span].rows() >= rows_to_cross(layout.weave.braids[left].count)
+}
+
+fn is_bunched(layout: Layout, span: Int) -> Bool {
+  is_too_tight(layout.spines[span], reach_of(layout.weave.braids[span].count))
+}
