@@ -62,7 +62,7 @@ footer .refused { color: #b3261e; font-weight: 600 }
 .stage > * { pointer-events: none }
 .stage.over-dog { cursor: grab }
 
-.dog.led { opacity: 0.2 }
+.dog.led, .left-behind { opacity: 0.2 }
 
 .ink {
   fill: none;

@@ -3,6 +3,7 @@ import icons { Icon }
 import widgets/tooltips { Tooltips }
 
 import ./state/commands
+import ./state/pen
 import ./state/reshaping
 import ./state/spotlight
 import ./state/studio
@@ -25,7 +26,9 @@ view Page() {
           <Icon name={icons.house}/>"Send {leash.dog} home"
         </button>
       } else if spotlight.selected is not none {
-        <button class="cut" on.click={commands.run(:cut)}><Icon name={icons.scissors}/>"Cut"</button>
+        <button class="cut" on.click={commands.run(:cut)}>
+          <Icon name={icons.scissors}/>"Cut"
+        </button>
       }
     </div>
     <footer><Status/><Roster/></footer>
@@ -35,8 +38,10 @@ view Page() {
 }
 
 view Status() {
-  <p role="status" class.refused={studio.notice?.is_refusal == true}>
-    if studio.notice is some(notice) {
+  <p role="status" class.refused={pen.drag?.snag is not none or studio.notice?.is_refusal == true}>
+    if pen.drag?.snag is some(snag) {
+      {words.snag_reason(snag)}
+    } else if studio.notice is some(notice) {
       {notice.text}
     } else if spotlight.chosen is some(leash) {
       {words.trace(studio.layout.weave, leash)}

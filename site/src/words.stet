@@ -1,5 +1,6 @@
 // The sentences that the page says about a doodle.
 import ./doodle/doodle { Doodle, Refusal }
+import ./doodle/snags { Snag }
 import ./doodle/stroke { Change }
 import ./picture/breed { breed_on }
 import ./rules/journey { Journey, journey_of }
@@ -12,7 +13,8 @@ pub fn hint(doodle: Doodle) -> Str {
   "Draw out from a braid to add a dog, or from braid to braid to join them. Touch a dog to light its leash."
 }
 
-pub const reshaping_hint = "Drag a stretch to bend it, or a dog or a handle to move it. Touch a stretch to cut it."
+pub const reshaping_hint =
+  "Drag a stretch to bend it, or a dog or a handle to move it. Touch a stretch to cut it."
 
 pub fn full_name(leash: Leash) -> Text { "{leash.dog} the {breed_on(leash).title}" }
 
@@ -40,13 +42,19 @@ pub fn farewell(leash: Leash, before: Doodle, after: Doodle) -> Text {
 }
 
 pub fn cut_offered(leaving: [Leash]) -> Text {
-  if leaving.is_empty() { return "Cut this stretch, and its leashes will take another way." }
+  if leaving.is_empty() {
+    return "Cut this stretch, and its leashes will take another way."
+  }
+
   "Cut this stretch, and {names_of(leaving)} will go home."
 }
 
 pub fn cut_made(before: Doodle, after: Doodle) -> Text {
   gone = before.dogs().filter(leash => after.span_of(leash) is none)
-  if gone.is_empty() { return "The stretch is cut, and its leashes take another way." }
+  if gone.is_empty() {
+    return "The stretch is cut, and its leashes take another way."
+  }
+
   "{names_of(gone)} {if gone.size == 1 { "has" } else { "have" }} gone home."
 }
 
@@ -91,4 +99,16 @@ pub table reason(refusal: Refusal) -> Str {
   :none_to_spare    => "No leash can be spared for that branch. It needs more dogs beyond the place where it joins."
   :goes_in_a_circle => "That branch would send a leash round in a circle."
   :no_room          => "There’s no room for that branch. Try a longer stretch of braid, or drag a dog further out first."
+}
+
+pub table short_snag(snag: Snag) -> Str {
+  :bunches          => "Too tight"
+  :curls            => "It would curl"
+  :no_room_to_plait => "No room to plait"
+}
+
+pub table snag_reason(snag: Snag) -> Str {
+  :bunches          => "That’s as far as it goes. Any further, and a braid would bend too tightly and bunch up."
+  :curls            => "That’s as far as it goes. Any further, and a braid would curl."
+  :no_room_to_plait => "That’s as far as it goes. Any further, and a join would have no room to plait."
 }

@@ -47,6 +47,11 @@ pub fn Drag.move_to(edit self, offset: Point) {
   }
 }
 
+pub fn Drag.changed_spans(self) -> List<Int> {
+  (lines, old_lines) = (@shape.doodle.lines, @before.doodle.lines)
+  List<Int>.filled_by(lines.size, span => span).filter(span => lines[span] != old_lines[span])
+}
+
 // Takes the shape for an offset, or else says why not.
 fn Drag.try_offset(edit self, offset: Point) -> Snag? {
   lines = lines_for(@before, @grip, offset) else return :bunches

@@ -17,6 +17,7 @@ pub data Paths { leash: Leash, outline: Text, color: Text }
 
 // Every strand is painted in `lower`, and then again in `upper` wherever it's on top.
 pub data Patch {
+  span: Int,
   distance_from_hand: F64,
   silhouette: Text,
   shadow: List<Strip>,
@@ -81,6 +82,7 @@ fn patch_of(
   lagging = Stretch { from: part.from - 1.0, to: if part.to == end { end } else { part.to - 1.0 } }
   lower = cords.map(cord => paths_of(cord, [part]))
   Patch {
+    span,
     distance_from_hand: span_distance + spine.length() * start,
     silhouette: lower.map(paths => paths.outline).join(""),
     shadow,

@@ -1,5 +1,6 @@
 // Which leash a touch on a braid lights, and which stretch it takes hold of.
 import ../doodle/draft { Spot }
+import ../doodle/dragging { Grip }
 import ../doodle/layout { Layout, lane_width }
 import ../doodle/touch { braid_at }
 import ../geometry/point { Point }
@@ -24,7 +25,11 @@ pub fn leash_seen_at(layout: Layout, point: Point) -> Leash? {
   leash_at(layout, nearest, point)
 }
 
-// The same goes for a spot. A touch in a chink between a plait's strands doesn't fall through it.
+// What a drag in Reshape takes hold of.
+pub fn grip_at(layout: Layout, point: Point) -> Grip? { :stretch(try spot_seen_at(layout, point)) }
+
+// Here too it's the braid that's painted last. A touch in a chink between a plait's strands doesn't
+// fall through it.
 pub fn spot_seen_at(layout: Layout, point: Point) -> Spot? {
   nearest = try braid_at(layout, point)
   cords = List.filled_by(layout.spines.size, span => cords_of(layout, span))

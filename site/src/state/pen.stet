@@ -1,9 +1,10 @@
-// The stroke that's being drawn.
+// The stroke that's being drawn, or in Reshape the drag that's being made.
 import ../doodle/doodle { Refusal }
+import ../doodle/dragging { Drag }
 import ../doodle/stroke { Drawn, draw }
 import ../doodle/touch { dog_at }
 import ../geometry/point { Point }
-import ../picture/picking { leash_seen_at, spot_seen_at }
+import ../picture/picking { grip_at, leash_seen_at, spot_seen_at }
 import ../rules/leash { Leash }
 import ./reshaping
 import ./spotlight
@@ -14,12 +15,14 @@ const tap_radius = 14.0
 
 pub type Outcome = accepted(Drawn) | refused(Refusal)
 
-data Press { pointer: Int, points: List<Point>, is_stroke: Bool = false }
+data Press { pointer: Int, points: List<Point>, is_stroke: Bool = false, drag: Drag? = none }
 
 var press: Press? = none
 
 // These are empty until the press has become a stroke.
-pub live points: List<Point> = if @press is some(press) and press.is_stroke and not reshaping.is_on {
+pub live points: List<Point> = if @press is some(press)
+    and press.is_stroke
+    and not reshaping.is_on {
   press.points
 } else {
   []
@@ -33,6 +36,16 @@ pub live dog_being_led: Leash? = match @outcome {
   else => none
 }
 
+// A drag is dropped if another tab changes the doodle under it.
+pub live drag: Drag? = if @press?.drag is some(drag) and drag.before.doodle == studio.doodle {
+  drag
+} else {
+  none
+}
+
+pub live spans_pulled: List<Int> = @drag?.changed_spans() else []
+pub live tip: Point? = @press?.points.last()
+
 fn outcome_of(trail: [Point]) -> Outcome {
   :accepted(draw(studio.layout, trail) catch refusal { return :refused(refusal) })
 }
@@ -45,7 +58,16 @@ pub fn put_down(pointer: Int, at: Point) {
 pub fn move(pointer: Int, to: Point) {
   if edit @press is some(press) and press.pointer == pointer {
     press.points.push(to)
-    if to.distance_to(press.points[0]) > tap_radius { press.is_stroke = true }
+    start = copy press.points[0]
+    if not press.is_stroke and to.distance_to(start) > tap_radius {
+      press.is_stroke = true
+      if reshaping.is_on {
+        press.drag = grip_at(studio.layout, start).map(grip => Drag(studio.layout, grip))
+        studio.dismiss_notice()
+      }
+    }
+
+    if edit press.drag is some(drag) { drag.move_to(to - start) }
   }
 
   if @press is none {
@@ -73,6 +95,7 @@ pub fn lift(pointer: Int) {
   start = @press?.points.first() else return
   is_tap = @press?.is_stroke == false
   (result, trail) = (copy @outcome, copy @points)
+  if copy @drag is some(drag) { studio.reshape(drag) }
   @press = none
   match result {
     some(:accepted(drawn)) => {

@@ -1,6 +1,11 @@
-import test_tabs { css, open_tab, wait }
+import test_tabs { BrowserTab, css, open_blank_tab, open_tab, wait }
 
-import ../visitor { dogs_shown, draw_line, is_reshaping, open_with_four_dogs, status }
+import ../doodle/layout { Layout }
+import ../geometry/point { Point }
+import ../visitor {
+  begin_line, dogs_shown, draw_line, earlier_dogs, is_reshaping, move_to, open_with_four_dogs,
+  open_with_the_loop, places_of_dogs, quoted_after, saved_picture, status, stored_doodle,
+}
 
 with test_tabs
 
@@ -34,4 +39,140 @@ test "in Reshape, a drag from the grass to a braid draws nothing" {
   wait(2s)
   draw_line(tab, [(700, 600), (650, 330)])
   expect dogs_shown(tab).size == 4 and tab.count(css(".ink, .drying, .selection")) == 0
+}
+
+test "a bend is plaited to suit, is one step of Undo, and can be drawn from" {
+  tab = open_with_four_dogs()
+  (picture, dogs, crossings) = (saved_picture(tab), places_of_dogs(tab), tab.count(css(".sheen")))
+  tab.click("Reshape")
+  draw_line(tab, [(650, 330), (650, 400), (650, 480)])
+  bent = saved_picture(tab)
+  layout = Layout.of(stored_doodle(tab))
+  span = layout.spines.find_where(it => it.passes_within(15.0, Point { x: 650.0, y: 480.0 }))
+  expect layout.weave.braids[span else panic("the braid isn't there")].count == 3
+  expect tab.count(css(".sheen")) > crossings and places_of_dogs(tab) == dogs
+
+  tab.click("Undo")
+  expect saved_picture(tab) == picture
+  tab.click("Redo")
+  expect saved_picture(tab) == bent
+  tab.click("Reshape")
+  draw_line(tab, [(650, 480), (720, 640)])
+  expect status(tab).starts_with("Duchess the poodle takes the pink leash.")
+}
+
+// The strands' colors as they leave the hand, and then those of the slack strands.
+fn colors(tab: BrowserTab) -> List<Text?> {
+  at_hand = List.filled_by(4, at => ".ground-shadow + .patch > g:nth-of-type({at + 1})")
+  slack = List.filled_by(tab.count(css(".thread")), at => ".thread:nth-child({at + 1})")
+  (at_hand + slack).map(it => tab.attribute(css(it), "class"))
+}
+
+test "while a stretch is dragged, its new shape is shown and no color changes" {
+  tab = open_with_four_dogs()
+  plaited = colors(tab)
+  tab.click("Reshape")
+  begin_line(tab, [(650, 330), (650, 350)])
+  first = colors(tab)
+  expect first[..plaited.size] == plaited and first.size == plaited.size + 3
+  for y in 380..=600 by 44 {
+    move_to(tab, (650, y))
+    box = tab.bounding_box(css(".pulled"))
+    scale = box.width / 560.0
+    expect colors(tab) == first and (box.height / scale).is_near(F64(y - 330) + 20.0, 15.0)
+  }
+
+  tab.pointer_up()
+  expect tab.count(css(".pulled, .left-behind")) == 0
+}
+
+test "a drag that's stopped says why, both then and afterward" {
+  tab = open_with_the_loop()
+  tab.click("Reshape")
+  begin_line(tab, [(220, 330), (220, 500)])
+  reason = "That’s as far as it goes. Any further, and a braid would bend too tightly and bunch up."
+  expect status(tab) == reason and tab.texts(css(".tag")) == ["Too tight"]
+  tab.pointer_up()
+  expect status(tab) == reason and tab.count(css(".tag")) == 0
+}
+
+test "a drag that comes back to where it began isn't a step to undo" {
+  tab = open_tab("/")
+  tab.click("Reshape")
+  draw_line(tab, [(300, 385), (300, 450), (300, 385)])
+  expect tab.is_disabled("Undo")
+}
+
+test "a drag is dropped if another tab changes the doodle" {
+  first = open_with_four_dogs()
+  first.click("Reshape")
+  begin_line(first, [(650, 330), (650, 480)])
+  open_tab("/").click("Surprise me")
+  move_to(first, (650, 500))
+  expect first.count(css(".pulled")) == 0
+  first.pointer_up()
+  expect dogs_shown(first).size == 12 and first.is_disabled("Undo")
+}
+
+// The middle of a surprise's trunk, and a point beside that.
+fn across_the_trunk(tab: BrowserTab) -> (Point, Point) {
+  middle = Layout.of(stored_doodle(tab)).spines[0].pose_at(0.55)
+  (middle.at, middle.beside(30.0))
+}
+
+fn press(tab: BrowserTab, is_touch: Bool, points: [Point]) {
+  for index, Point { x, y } in points {
+    if not is_touch {
+      tab.point_at(css(".stage"), x, y)
+      if index == 0 { tab.pointer_down() }
+    } else if index == 0 {
+      tab.finger_down(css(".stage"), x, y)
+    } else {
+      tab.finger_move(css(".stage"), x, y)
+    }
+  }
+}
+
+fn let_go(tab: BrowserTab, is_touch: Bool) {
+  if is_touch { tab.finger_up() } else { tab.pointer_up() }
+}
+
+test "a surprise is only my own once a drag is finished, by mouse or on a phone" {
+  set_time_limit(120s)
+  (tab, is_touch) = (open_blank_tab(), each(false, true))
+  if is_touch {
+    tab.add_touch_screen()
+    tab.resize(390, 800)
+  }
+
+  tab.visit("/")
+  tab.click("Surprise me")
+  wait(4s)
+  tab.click("Reshape")
+  (picture, (from, to)) = (saved_picture(tab), across_the_trunk(tab))
+  press(tab, is_touch, [from, to])
+  expect tab.count(css(".pulled .thread")) == 12
+  if is_touch { tab.cancel_touch() } else { tab.press("escape") }
+  if not is_touch { tab.pointer_up() }
+  expect saved_picture(tab) == picture and tab.count(css(".pulled")) == 0
+  tab.click("Start over")
+  expect not is_reshaping(tab) and tab.is_disabled("Earlier doodles")
+
+  tab.click("Surprise me")
+  wait(4s)
+  tab.click("Reshape")
+  (surprise, (on_trunk, aside)) = (stored_doodle(tab), across_the_trunk(tab))
+  press(tab, is_touch, [on_trunk, aside])
+  let_go(tab, is_touch)
+  bent = stored_doodle(tab)
+  tab.reload()
+  wait(4s)
+  expect bent.lines[0] != surprise.lines[0] and not is_reshaping(tab)
+  tab.click("Reshape")
+  press(tab, is_touch, [across_the_trunk(tab).0])
+  let_go(tab, is_touch)
+  tab.click("Cut")
+  expect dogs_shown(tab) == [] and earlier_dogs(tab) == [12]
+  visitor.choose_earlier(tab, 0)
+  expect stored_doodle(tab) == bent
 }

@@ -5,6 +5,7 @@ import extra/undo { History }
 
 import ../doodle/doodle { Doodle, Refusal }
 import ../doodle/draft { Draft }
+import ../doodle/dragging { Drag }
 import ../doodle/improvising
 import ../doodle/layout { Layout }
 import ../doodle/pruning { severed, without }
@@ -129,6 +130,12 @@ pub fn send_home(leash: Leash) {
   before = copy @doodle
   change_to(without(before, leash))
   @news = Notice { text: words.farewell(leash, before, @doodle) }
+}
+
+// A drag that got nowhere isn't a step to undo.
+pub fn reshape(drag: Drag) {
+  if drag.shape.doodle.lines != @doodle.lines { change_to(drag.shape.doodle) }
+  @news = drag.snag.map(snag => Notice { text: words.snag_reason(snag), is_refusal: true })
 }
 
 // A cut that would leave nothing is the same as Start over.

@@ -1,14 +1,23 @@
 import ../picture/patch { Patch }
 import ../rules/leash { Leash }
 
-pub view Braids(patches: [Patch], lit: Leash?) {
+pub view Braids(patches: [Patch], lit: Leash?, pulled: [Int]) {
   <g class="ground-shadow">
     for index, patch in patches key index {
-      <path d={patch.silhouette} style.animation-delay="{unrolled_at(patch.distance_from_hand)}ms"/>
+      <path
+        class="silhouette"
+        d={patch.silhouette}
+        class.left-behind={pulled.has(patch.span)}
+        style.animation-delay="{unrolled_at(patch.distance_from_hand)}ms"
+      />
     }
   </g>
   for index, patch in patches key index {
-    <g class="patch" style.animation-delay="{unrolled_at(patch.distance_from_hand)}ms">
+    <g
+      class="patch"
+      class.left-behind={pulled.has(patch.span)}
+      style.animation-delay="{unrolled_at(patch.distance_from_hand)}ms"
+    >
       for depth, strip in patch.shadow key depth {
         <path class="overpass" d={strip.path} stroke-opacity={strip.darkness}/>
       }

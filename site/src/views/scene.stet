@@ -9,8 +9,16 @@ import ./counts { Counts }
 import ./dog { Dog }
 import ./walker { Hand, Walker }
 
-// At dusk, everything but the lit leash and its dog is in the dark.
-pub view Scene(layout: Layout, lit: Leash?, is_dusk: Bool, shows_counts: Bool, being_led: Leash?) {
+// At dusk, everything but the lit leash and its dog is in the dark. The spans that are being
+// pulled into another shape are faded.
+pub view Scene(
+  layout: Layout,
+  lit: Leash?,
+  is_dusk: Bool,
+  shows_counts: Bool,
+  being_led: Leash?,
+  pulled: [Int],
+) {
   live patches = patches_of(layout)
   live distances = distances_from_hand(layout)
   live lit_path = lit.map(leash => whole_leash(layout, leash))
@@ -20,7 +28,7 @@ pub view Scene(layout: Layout, lit: Leash?, is_dusk: Bool, shows_counts: Bool, b
   <g class="scene" class.dusk={is_dusk}>
     <Lawn/>
     <g class="person" transform={@at_hand}><Walker dogs={@dogs.size}/></g>
-    <Braids patches={@patches} lit={lit}/>
+    <Braids patches={@patches} lit={lit} pulled={pulled}/>
     if lit is some(leash) {
       <g class="shine leash-{leash.name}" key={leash}>
         <path class="glow" d={@lit_path}/>
@@ -34,7 +42,7 @@ pub view Scene(layout: Layout, lit: Leash?, is_dusk: Bool, shows_counts: Bool, b
       <g
         class="dog dog-{leash.name}"
         class.lit={lit == leash}
-        class.led={being_led == leash}
+        class.led={being_led == leash or pulled.has(span)}
         transform="translate({coordinates(spine.end().at)})"
       >
         <g

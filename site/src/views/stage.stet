@@ -6,8 +6,10 @@ import ../state/commands
 import ../state/pen
 import ../state/spotlight
 import ../state/studio
-import ./ink { DryingInk, Ink }
+import ../words
+import ./ink { DryingInk, Ink, Tag }
 import ./marks { Selection }
+import ./pulled { Pulled }
 import ./scene { Scene }
 
 const zoom_milliseconds = 350.0
@@ -55,10 +57,17 @@ pub view Stage() {
         is_dusk={spotlight.chosen is not none}
         shows_counts={commands.shows_counts}
         being_led={pen.dog_being_led}
+        pulled={pen.spans_pulled}
       />
     </g>
     if spotlight.selected is some(span) {
       <Selection layout={studio.layout} span={span} leaving={spotlight.leaving}/>
+    }
+    if pen.drag is some(drag) {
+      <Pulled drag={drag}/>
+      if drag.snag is some(snag) and pen.tip is some(tip) {
+        <Tag at={tip} text={words.short_snag(snag)} is_refusal={true}/>
+      }
     }
     if pen.drying is some(trace) { <DryingInk trace={trace} key={trace.points.size}/> }
     if pen.outcome is some(outcome) {
