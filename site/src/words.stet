@@ -105,10 +105,12 @@ pub table short_snag(snag: Snag) -> Str {
   :bunches          => "Too tight"
   :curls            => "It would curl"
   :no_room_to_plait => "No room to plait"
+  :too_short        => "Too short"
 }
 
 pub table snag_reason(snag: Snag) -> Str {
   :bunches          => "That’s as far as it goes. Any further, and a braid would bend too tightly and bunch up."
   :curls            => "That’s as far as it goes. Any further, and a braid would curl."
   :no_room_to_plait => "That’s as far as it goes. Any further, and a join would have no room to plait."
+  :too_short        => "That’s as far as it goes. Any further, and a dog would be sitting on its fork."
 }

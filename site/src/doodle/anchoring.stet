@@ -13,7 +13,7 @@ import ./touch { braid_at }
 const clearance = 2
 
 // A fork or a join keeps this many steps from a dog, who would otherwise be sitting on it.
-const dog_clearance = 7
+pub const dog_clearance = 7
 
 // The strands need this many steps to fan out of the hand.
 const hand_clearance = 9

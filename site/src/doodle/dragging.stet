@@ -1,18 +1,19 @@
 // A drag in Reshape. Each shape is made afresh from the doodle as it was when the drag began, so
 // going too far and coming back does no harm.
-import ../geometry/line { Line }
-import ../geometry/point { Point, Pose }
-import ../geometry/wire
+import ../geometry/point { Point }
+import ../rules/leash { Leash }
+import ./anchoring { dog_clearance }
 import ./doodle { Doodle }
 import ./draft { Spot }
-import ./layout { Layout, collars_of }
+import ./layout { Layout }
+import ./shapes { with_bend, with_dog_moved }
 import ./snags { Snag, snag_in }
 
 // A drag that's stopped gets to within this of where it has to.
 const precision = 3.0
 
-// What's being held.
-pub type Grip = stretch(spot: Spot)
+// What's being held. A dog's leash is kept as far as a spot, which is its end at first.
+pub type Grip = stretch(spot: Spot) | dog(leash: Leash, kept: Spot)
 
 // The shape is the last good one, in which the grip has moved by `reached`.
 pub type Drag {
@@ -54,51 +55,26 @@ pub fn Drag.changed_spans(self) -> List<Int> {
 
 // Takes the shape for an offset, or else says why not.
 fn Drag.try_offset(edit self, offset: Point) -> Snag? {
-  lines = lines_for(@before, @grip, offset) else return :bunches
-  shape = Layout.of(@before.doodle.with_lines(lines))
+  grip = slid(@before.doodle, @grip, offset)
+  wanted = shape_for(@before, grip, offset) else return :bunches
+  shape = Layout.of(@before.doodle.with_lines(wanted.lines))
   if snag_in(@before, shape) is some(snag) { return snag }
-  (@shape, @reached) = (shape, offset)
+  (@shape, @grip, @reached) = (shape, grip, offset)
   none
 }
 
-fn lines_for(layout: Layout, grip: Grip, offset: Point) -> List<Line>? {
-  if offset == Point {} { return layout.doodle.lines }
-  moved = match grip {
-    :stretch(spot) => try with_bend(layout, spot, offset)
+// A dog that's dragged back along its leash takes it up, as a bead slides along a wire.
+fn slid(doodle: Doodle, grip: Grip, offset: Point) -> Grip {
+  :dog(leash, kept) = grip else return grip
+  line = doodle.lines[kept.span]
+  index = line.nearest_from(kept.index, line.end().at + offset)
+  :dog(leash, Spot { ..kept, index: max(index, min(dog_clearance, line.steps())) })
+}
+
+fn shape_for(layout: Layout, grip: Grip, offset: Point) -> Doodle? {
+  if offset == Point {} { return layout.doodle }
+  match grip {
+    :stretch(spot) => with_bend(layout, spot, offset)
+    :dog(leash, kept) => with_dog_moved(layout.doodle, leash, kept, offset)
   }
-
-  with_dogs_seated(moved, layout.doodle).lines
-}
-
-// A line is nudged aside near its ends, and by less once it's longer, so a second try allows for
-// that.
-fn with_bend(layout: Layout, spot: Spot, offset: Point) -> Doodle? {
-  (doodle, line) = (layout.doodle, layout.doodle.lines[spot.span])
-  is_dogs = doodle.endings()[spot.span] is :dog(_)
-  first = doodle.with_line(spot.span, try wire.bent(line, spot.index, offset, is_dogs))
-  index = first.lines[spot.span].nearest(line.poses[spot.index].at + offset)
-  slip = nudge_at(Layout.of(first), Spot { ..spot, index }) - nudge_at(layout, spot)
-  if slip.length() < 1.0 { return first }
-  doodle.with_line(spot.span, wire.bent(line, spot.index, offset - slip, is_dogs) else return first)
-}
-
-fn nudge_at(layout: Layout, spot: Spot) -> Point {
-  layout.spines[spot.span].poses[spot.index].at
-    - layout.doodle.lines[spot.span].poses[spot.index].at
-}
-
-// The same goes for a dog whose leash has changed. This puts it back where it was seen.
-fn with_dogs_seated(doodle: Doodle, before: Doodle) -> Doodle {
-  (collars, seats) = (collars_of(doodle), collars_of(before))
-  var lines = copy doodle.lines
-  for span, ending in doodle.endings() {
-    :dog(leash) = ending else continue
-    (end, slip) = (lines[span].end(), collars[leash] - seats[leash])
-    if lines[span] == before.lines[span] or slip.length() < 0.5 { continue }
-    if wire.with_end(lines[span], Pose { ..end, at: end.at - slip }, true) is some(line) {
-      lines[span] = line
-    }
-  }
-
-  doodle.with_lines(lines)
 }

@@ -1,10 +1,11 @@
+import ../geometry/line { Line }
+import ../picture/picking { grip_at }
 import ./strokes { bent_trunk, points_of, stroke, the_line, with_mochi, with_the_loop }
-import ./touch { braid_at }
 
 // A drag that takes hold at the first of these points, and goes to each of the rest.
 pub fn dragged(doodle: Doodle, corners: [(Int, Int)]) -> Drag {
   (layout, points) = (Layout.of(doodle), points_of(corners))
-  var drag = Drag(layout, :stretch(braid_at(layout, points[0]) else panic("nothing is there")))
+  var drag = Drag(layout, grip_at(layout, points[0]) else panic("nothing is there"))
   for point in points[1..] { drag.move_to(point - points[0]) }
   drag
 }
@@ -66,4 +67,33 @@ test "a curl that was drawn blocks no drag, even of the curl itself" {
   curled = stroke(Doodle.blank(:wide), corners).doodle
   way = each([(800, 600), (800, 500)], [(700, 210), (820, 180)])
   expect dragged(curled, way).snag is none
+}
+
+fn leash_of(drag: Drag, leash: Leash) -> Line {
+  drag.shape.spines[drag.shape.doodle.span_of(leash) else panic("the dog is missing")]
+}
+
+test "a dog that's dragged back along a winding leash takes it up, and the rest keeps its shape" {
+  way = [(300, 330), (350, 100), (550, 100), (550, 250), (750, 250), (750, 80), (950, 80)]
+  drag = dragged(stroke(the_line(), way).doodle, way[2..].reversed())
+  drawn = drag.before.spines[drag.before.doodle.span_of(:green) else panic("Mochi is missing")]
+  expect drag.snag is none and leash_of(drag, :green).length() < 500.0
+  expect leash_of(drag, :green).poses.all(pose => drawn.passes_within(25.0, pose.at))
+}
+
+test "a dog can be taken round behind its fork" {
+  (x, y) = each((800, 150), (700, 450), (900, 620))
+  drag = dragged(the_line(), [(1098, 330), (x, y)])
+  expect drag.snag is none
+  expect leash_of(drag, :red).end().at.distance_to(Point { x: F64(x), y: F64(y) }) < 2.0
+}
+
+test "a dog that's dragged straight back stops short of its fork" {
+  drag = dragged(the_line(), [(1098, 330), (each(960, 700), each(330, 334))])
+  expect drag.snag == :too_short and leash_of(drag, :red).length() == 56.0
+}
+
+test "a dog that has the walker to itself can be dragged too" {
+  alone = stroke(Doodle.blank(:wide), [(170, 330), (300, 330)]).doodle
+  expect comes_within(dragged(alone, [(298, 330), (600, 500)]).shape, 6.0, 600.0, 500.0)
 }

@@ -4,11 +4,12 @@ import ../geometry/curls { adds_a_curl }
 import ../geometry/line { Line }
 import ../rules/braid { rows_to_cross }
 import ../rules/leash { leash_count }
+import ./anchoring { dog_clearance }
 import ./layout { Layout, reach_of }
 import ./plaiting_room { can_braid }
 import ./rows { is_too_tight }
 
-pub type Snag = bunches | curls | no_room_to_plait
+pub type Snag = bunches | curls | no_room_to_plait | too_short
 
 pub fn snag_in(before: Layout, after: Layout) -> Snag? {
   for span, line in after.doodle.lines {
@@ -16,6 +17,11 @@ pub fn snag_in(before: Layout, after: Layout) -> Snag? {
     if line == old_line { continue }
     is_after_join = after.doodle.left_of_join(span) is not none
     if is_after_join and loses_room(old_line, line) { return :no_room_to_plait }
+    if after.doodle.endings()[span] is :dog(_)
+        and gets_shorter_than(dog_clearance, old_line, line) {
+      return :too_short
+    }
+
     if adds_a_curl(old_line, line) { return :curls }
   }
 
@@ -29,6 +35,10 @@ pub fn snag_in(before: Layout, after: Layout) -> Snag? {
   }
 
   none
+}
+
+fn gets_shorter_than(steps: Int, before: Line, after: Line) -> Bool {
+  after.steps() < min(steps, before.steps())
 }
 
 // Any braid may grow wide, so a join keeps whatever room it has for that.

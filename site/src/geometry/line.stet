@@ -40,6 +40,19 @@ pub fn Line.nearest(self, point: Point) -> Int {
   best
 }
 
+// Where someone stops who sets off from a place, and keeps going while that brings a point nearer.
+pub fn Line.nearest_from(self, from: Int, point: Point) -> Int {
+  var place = from
+  for way in [-1, 1] {
+    while @poses.get(place + way) is some(next)
+        and next.at.distance_to(point) < @poses[place].at.distance_to(point) {
+      place += way
+    }
+  }
+
+  place
+}
+
 pub fn Line.distance_to(self, point: Point) -> F64 { @poses[@nearest(point)].at.distance_to(point) }
 
 // This is quicker than finding the distance, since it skips the poses that can't be near enough.

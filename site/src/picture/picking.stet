@@ -2,7 +2,7 @@
 import ../doodle/draft { Spot }
 import ../doodle/dragging { Grip }
 import ../doodle/layout { Layout, lane_width }
-import ../doodle/touch { braid_at }
+import ../doodle/touch { braid_at, dog_at }
 import ../geometry/point { Point }
 import ../rules/leash { Leash }
 import ./cord { Cord, Stretch, cords_of, leash_at, leash_near, touch_spacing }
@@ -26,7 +26,14 @@ pub fn leash_seen_at(layout: Layout, point: Point) -> Leash? {
 }
 
 // What a drag in Reshape takes hold of.
-pub fn grip_at(layout: Layout, point: Point) -> Grip? { :stretch(try spot_seen_at(layout, point)) }
+pub fn grip_at(layout: Layout, point: Point) -> Grip? {
+  if dog_at(layout, point) is some(leash) {
+    span = layout.doodle.span_of(leash) else panic("the dog was just touched")
+    return :dog(leash, Spot { span, index: layout.spines[span].steps() })
+  }
+
+  :stretch(try spot_seen_at(layout, point))
+}
 
 // Here too it's the braid that's painted last. A touch in a chink between a plait's strands doesn't
 // fall through it.

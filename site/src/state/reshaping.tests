@@ -2,9 +2,11 @@ import test_tabs { BrowserTab, css, open_blank_tab, open_tab, wait }
 
 import ../doodle/layout { Layout }
 import ../geometry/point { Point }
+import ../rules/leash { Leash }
 import ../visitor {
   begin_line, dogs_shown, draw_line, earlier_dogs, is_reshaping, move_to, open_with_four_dogs,
-  open_with_the_loop, places_of_dogs, quoted_after, saved_picture, status, stored_doodle,
+  open_with_the_loop, place_of_dog, places_of_dogs, quoted_after, saved_picture, status,
+  stored_doodle,
 }
 
 with test_tabs
@@ -59,6 +61,31 @@ test "a bend is plaited to suit, is one step of Undo, and can be drawn from" {
   tab.click("Reshape")
   draw_line(tab, [(650, 480), (720, 640)])
   expect status(tab).starts_with("Duchess the poodle takes the pink leash.")
+}
+
+fn seat_of(tab: BrowserTab, leash: Leash) -> Point {
+  place_of_dog(tab, leash) else panic("{leash.dog} is missing")
+}
+
+test "a dog's leash shortens or grows to suit, and she lands clear of the others" {
+  tab = open_with_four_dogs()
+  others = [Leash.red, Leash.blue, Leash.yellow].map(leash => (leash, seat_of(tab, leash)))
+  tab.click("Reshape")
+  draw_line(tab, [(500, 120), (470, 200)])
+  doodle = stored_doodle(tab)
+  line = doodle.lines[doodle.span_of(:green) else panic("Mochi is missing")]
+  expect seat_of(tab, :green).distance_to(Point { x: 470.0, y: 200.0 }) < 10.0
+  expect line.length() < 220.0 and line.poses.all(pose => -1.5 < pose.angle <= 0.1)
+
+  begin_line(tab, [(470, 200), (1060, 240)])
+  coming = tab.attribute(css(".pulled .coming-dog"), "transform")
+  tab.pointer_up()
+  expect tab.attribute(css(".dog-green"), "transform") == coming
+  expect seat_of(tab, :green).distance_to(seat_of(tab, :blue)) <= 100.0
+  for (leash, seat) in others {
+    expect seat_of(tab, leash).distance_to(seat) <= 5.0
+    expect seat_of(tab, leash).distance_to(seat_of(tab, :green)) >= 60.0
+  }
 }
 
 // The strands' colors as they leave the hand, and then those of the slack strands.

@@ -1,0 +1,85 @@
+// The shapes that a drag in Reshape asks for. Each is none if a line can't bend enough.
+import math { pi }
+
+import ../geometry/curls { adds_a_curl }
+import ../geometry/line { Line, step }
+import ../geometry/point { Point, Pose }
+import ../geometry/steering { turn_radius, walk }
+import ../geometry/wire
+import ../rules/leash { Leash }
+import ./doodle { Doodle }
+import ./draft { Spot }
+import ./layout { Layout, collars_of }
+import ./spacing { walked_clear }
+
+// A leash that can't be pulled to its dog is laid afresh from at most this many steps back.
+const most_relaid = 80
+
+// A line is nudged aside near its ends, and by less once it's longer, so a second try allows for
+// that.
+pub fn with_bend(layout: Layout, spot: Spot, offset: Point) -> Doodle? {
+  (doodle, line) = (layout.doodle, layout.doodle.lines[spot.span])
+  is_dogs = doodle.endings()[spot.span] is :dog(_)
+  var bent = doodle.with_line(spot.span, try wire.bent(line, spot.index, offset, is_dogs))
+  index = bent.lines[spot.span].nearest(line.poses[spot.index].at + offset)
+  slip = nudge_at(Layout.of(bent), Spot { ..spot, index }) - nudge_at(layout, spot)
+  if slip.length() > 1.0 and wire.bent(line, spot.index, offset - slip, is_dogs) is some(closer) {
+    bent = doodle.with_line(spot.span, closer)
+  }
+
+  with_dogs_seated(bent, doodle, collars_of(doodle))
+}
+
+fn nudge_at(layout: Layout, spot: Spot) -> Point {
+  layout.spines[spot.span].poses[spot.index].at
+    - layout.doodle.lines[spot.span].poses[spot.index].at
+}
+
+// The dog's leash is kept as far as a spot, and pulled from there to the dog's new place.
+pub fn with_dog_moved(doodle: Doodle, leash: Leash, kept: Spot, offset: Point) -> Doodle? {
+  line = doodle.lines[kept.span]
+  (part, goal) = (line.part(0, kept.index), line.end().at + offset)
+  var moved = wire.with_end(part, Pose { ..part.end(), at: goal }, true)
+  if moved.map(it => adds_a_curl(line, it)) != false and relaid(part, goal) is some(walked) {
+    moved = walked
+  }
+
+  var seats = collars_of(doodle)
+  seats[leash] = seats[leash] + offset
+  walked_clear(with_dogs_seated(doodle.with_line(kept.span, try moved), doodle, seats), [leash])
+}
+
+// A wire can't be pulled straight past its own fork, but a walker can go round. That isn't done for
+// a dog that's straight behind its fork, which has only been dragged back too far.
+fn relaid(line: Line, goal: Point) -> Line? {
+  fork = line.start()
+  if fork.bearing_of(goal).abs() > pi / 2.0 and fork.sideways_to(goal).abs() < turn_radius {
+    return none
+  }
+
+  for exit in reverse max(line.steps() - most_relaid, 0)..=line.steps() {
+    rest = walk(line.poses[exit], [goal])
+    if rest.end().at.distance_to(goal) > step { continue }
+    whole = Line { poses: line.poses[..exit].list() + rest.poses }
+    if not adds_a_curl(line, whole) { return whole }
+  }
+
+  none
+}
+
+// A dog on a short leash is nudged along with it. This puts each dog whose leash has changed where
+// it's meant to be seen.
+fn with_dogs_seated(doodle: Doodle, before: Doodle, seats: Map<Leash, Point>) -> Doodle {
+  collars = collars_of(doodle)
+  var lines = copy doodle.lines
+  for span, ending in doodle.endings() {
+    :dog(leash) = ending else continue
+    (end, slip) = (lines[span].end(), collars[leash] - seats[leash])
+    if lines[span] == before.lines[span] or slip.length() < 0.5 { continue }
+    if wire.with_end(lines[span], Pose { ..end, at: end.at - slip }, true) is some(line) {
+      lines[span] = line
+    }
+  }
+
+  doodle.with_lines(lines)
+}
