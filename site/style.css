@@ -60,7 +60,7 @@ footer .refused { color: #b3261e; font-weight: 600 }
 }
 
 .stage > * { pointer-events: none }
-.stage.over-dog { cursor: grab }
+.stage.over-dog, .stage.reshaping { cursor: grab }
 
 .dog.led, .left-behind { opacity: 0.2 }
 
@@ -77,6 +77,8 @@ footer .refused { color: #b3261e; font-weight: 600 }
 .ink.linking { stroke: #2f7f86 }
 .ink.refused { stroke: #8b7c66; stroke-width: 12; stroke-dasharray: 0 22 }
 
+.handle { fill: none; stroke: #33241c; stroke-width: 2; stroke-linecap: round; stroke-linejoin: round }
+.handle circle { fill: #fffaf0; stroke-width: 2.5 }
 .selection, .leaving .ring { fill: #fff6; stroke: #b3261e; stroke-width: 3.5; stroke-dasharray: 10 7; stroke-linejoin: round }
 .leaving .badge { fill: #b3261e }
 .leaving path { fill: #fff }
@@ -158,6 +160,7 @@ footer .refused { color: #b3261e; font-weight: 600 }
   main > header { flex-direction: column; gap: 0.2rem; padding: 0.4rem 0.5rem }
   main > footer { padding: 0.4rem 0.5rem; font-size: 0.875rem }
   h1 { font-size: 1.2rem }
+  .handle > * { scale: 1.2 }
   .tag > * { scale: 1.5; translate: 0 -30px }
   .toolbar { gap: 0 }
   .toolbar .ghost { width: min(2.4rem, (100vw - 7.8rem) / 8); min-width: 0; padding: 0 }

@@ -67,8 +67,10 @@ pub fn dogs_shown(tab: BrowserTab) -> List<Leash> {
   Leash.all.filter(leash => tab.count(css(".dog-{leash.name}")) == 1)
 }
 
-pub fn place_of_dog(tab: BrowserTab, leash: Leash) -> Point? {
-  transform = try tab.attribute(css(".dog-{leash.name}"), "transform")
+pub fn place_of_dog(tab: BrowserTab, leash: Leash) -> Point? { place_of(tab, ".dog-{leash.name}") }
+
+pub fn place_of(tab: BrowserTab, selector: Str) -> Point? {
+  transform = try tab.attribute(css(selector), "transform")
   numbers = transform
     .replace("translate(", "")
     .replace(")", "")

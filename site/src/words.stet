@@ -106,11 +106,13 @@ pub table short_snag(snag: Snag) -> Str {
   :curls            => "It would curl"
   :no_room_to_plait => "No room to plait"
   :too_short        => "Too short"
+  :crowds           => "Too close"
 }
 
 pub table snag_reason(snag: Snag) -> Str {
-  :bunches          => "That’s as far as it goes. Any further, and a braid would bend too tightly and bunch up."
+  :bunches          => "That’s as far as it goes. Any further, and a braid could bunch up in too tight a turn."
   :curls            => "That’s as far as it goes. Any further, and a braid would curl."
   :no_room_to_plait => "That’s as far as it goes. Any further, and a join would have no room to plait."
-  :too_short        => "That’s as far as it goes. Any further, and a dog would be sitting on its fork."
+  :too_short        => "That’s as far as it goes. Any further, and a stretch would be too short."
+  :crowds           => "That’s as far as it goes. Any further, and two junctions would be too close."
 }

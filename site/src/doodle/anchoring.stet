@@ -16,7 +16,7 @@ const clearance = 2
 pub const dog_clearance = 7
 
 // The strands need this many steps to fan out of the hand.
-const hand_clearance = 9
+pub const hand_clearance = 9
 
 // The stroke's first few points are too close to the junction to steer by, and are skipped.
 pub data Junction { spot: Spot, skipped: Int }

@@ -5,15 +5,16 @@ import ../rules/leash { Leash }
 import ./anchoring { dog_clearance }
 import ./doodle { Doodle }
 import ./draft { Spot }
+import ./handles { Handle }
 import ./layout { Layout }
-import ./shapes { with_bend, with_dog_moved }
+import ./shapes { with_bend, with_dog_moved, with_handle_moved }
 import ./snags { Snag, snag_in }
 
 // A drag that's stopped gets to within this of where it has to.
 const precision = 3.0
 
 // What's being held. A dog's leash is kept as far as a spot, which is its end at first.
-pub type Grip = stretch(spot: Spot) | dog(leash: Leash, kept: Spot)
+pub type Grip = stretch(spot: Spot) | dog(leash: Leash, kept: Spot) | handle(Handle)
 
 // The shape is the last good one, in which the grip has moved by `reached`.
 pub type Drag {
@@ -76,5 +77,6 @@ fn shape_for(layout: Layout, grip: Grip, offset: Point) -> Doodle? {
   match grip {
     :stretch(spot) => with_bend(layout, spot, offset)
     :dog(leash, kept) => with_dog_moved(layout.doodle, leash, kept, offset)
+    :handle(handle) => with_handle_moved(layout, handle, offset)
   }
 }

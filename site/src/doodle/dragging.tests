@@ -1,5 +1,9 @@
 import ../geometry/line { Line }
+import ../geometry/steering { walk_to }
 import ../picture/picking { grip_at }
+import ./draft { Anchor }
+import ./handles { handles_of }
+import ./restoring { restore }
 import ./strokes { bent_trunk, points_of, stroke, the_line, with_mochi, with_the_loop }
 
 // A drag that takes hold at the first of these points, and goes to each of the rest.
@@ -96,4 +100,29 @@ test "a dog that's dragged straight back stops short of its fork" {
 test "a dog that has the walker to itself can be dragged too" {
   alone = stroke(Doodle.blank(:wide), [(170, 330), (300, 330)]).doodle
   expect comes_within(dragged(alone, [(298, 330), (600, 500)]).shape, 6.0, 600.0, 500.0)
+}
+
+test "a join that's dragged along its braid stops at the same place, by one move or by many" {
+  moves = List.filled_by(37, it => (640 + it * 10, 330))
+  drag = dragged(with_the_loop(), each(moves, [(642, 330), (1000, 330)].list()))
+  expect drag.snag == :no_room_to_plait and 875.0 < drag.shape.spines[3].start().at.x < 890.0
+  expect drag.shape.spines[1].poses.all(pose => pose.at.y < 331.0 and pose.angle.abs() < 1.6)
+}
+
+test "a fork stops 40 short of the next, and short of the hand and of a dog" {
+  drag = dragged(with_mochi(), [(370, 330), (1000, 330)])
+  expect drag.snag == :crowds and handles_of(drag.shape.doodle).size == 2
+  expect 885.0 < drag.shape.doodle.lines[0].end().at.x <= 890.0
+  expect dragged(the_line(), [(938, 330), (each(100, 1200), 330)]).snag == :too_short
+}
+
+test "a loop whose fork and join share a handle moves with it, in one piece" {
+  trunk = the_line().lines[0].poses
+  teardrop = walk_to(trunk[40], points_of([(650, 150), (500, 50), (350, 150)]), trunk[43])
+  (fork, join) = (Spot { span: 0, index: 40 }, Spot { span: 0, index: 43 })
+  looped = the_line()
+    .with_link(Anchor { spot: fork, side: :left }, teardrop, Anchor { spot: join, side: :left })
+  drag = dragged(looped, [(502, 330), (560, 420)])
+  expect drag.snag is none and drag.shape.doodle.lines[1].steps() == teardrop.steps()
+  expect restore(drag.shape.doodle.to_save()) == drag.shape.doodle
 }

@@ -3,12 +3,13 @@ import math { pi }
 
 import ../geometry/curls { adds_a_curl }
 import ../geometry/line { Line, step }
-import ../geometry/point { Point, Pose }
+import ../geometry/point { Point, Pose, turn_between }
 import ../geometry/steering { turn_radius, walk }
 import ../geometry/wire
 import ../rules/leash { Leash }
 import ./doodle { Doodle }
 import ./draft { Spot }
+import ./handles { Handle }
 import ./layout { Layout, collars_of }
 import ./spacing { walked_clear }
 
@@ -65,6 +66,63 @@ fn relaid(line: Line, goal: Point) -> Line? {
   }
 
   none
+}
+
+// As with a bend, the second try allows for the change in the nudges.
+pub fn with_handle_moved(layout: Layout, handle: Handle, offset: Point) -> Doodle? {
+  (doodle, place) = (layout.doodle, handle.place(layout))
+  twist = twist_for(doodle, handle, offset)
+  var moved = try with_junctions_moved(doodle, handle, Move { pivot: place, offset, twist })
+  slip = handle.place(Layout.of(moved)) - (place + offset)
+  closer = Move { pivot: place, offset: offset - slip, twist }
+  if slip.length() > 1.0 and with_junctions_moved(doodle, handle, closer) is some(better) {
+    moved = better
+  }
+
+  with_dogs_seated(moved, doodle, collars_of(doodle))
+}
+
+// A turn about a point, and then a shift.
+data Move { pivot: Point, offset: Point, twist: F64 }
+
+fn Move.applied(self, pose: Pose) -> Pose {
+  Pose { at: @pivot + @offset + (pose.at - @pivot).turned(@twist), angle: pose.angle + @twist }
+}
+
+fn with_junctions_moved(doodle: Doodle, handle: Handle, move: Move) -> Doodle? {
+  var lines = copy doodle.lines
+  for span, line in doodle.lines {
+    is_dogs = doodle.endings()[span] is :dog(_)
+    lines[span] = match (handle.has_start_of(doodle, span), handle.has_end_of(doodle, span)) {
+      (true, true) => Line { poses: line.poses.map(pose => move.applied(pose)) }
+      (true, false) => try wire.with_start(line, move.applied(line.start()), is_dogs)
+      (false, true) => try wire.with_end(line, move.applied(line.end()), false)
+      (false, false) => continue
+    }
+  }
+
+  doodle.with_lines(lines)
+}
+
+// A junction turns as its stretches swing round their far ends. One that's short, straight and wide
+// has the most say, since it has the least room to bend in.
+fn twist_for(doodle: Doodle, handle: Handle, offset: Point) -> F64 {
+  var total = 0.0, total_stiffness = 0.0
+  for span, line in doodle.lines {
+    is_start = handle.has_start_of(doodle, span)
+    if is_start == handle.has_end_of(doodle, span) { continue }
+    chord = line.end().at - line.start().at
+    swung = if is_start { chord - offset } else { chord + offset }
+    slack = max(line.length() - chord.length(), 0.0)
+    stiffness = (F64(doodle.shares.counts[span]) / (swung.length() + slack + turn_radius)).powi(2)
+    straightness = chord.length() / line.length()
+
+    // By the sine, a junction that's dragged straight past a far end doesn't spin round.
+    total += stiffness * straightness * (swung.angle() - chord.angle()).sin()
+    total_stiffness += stiffness
+  }
+
+  total / total_stiffness
 }
 
 // A dog on a short leash is nudged along with it. This puts each dog whose leash has changed where

@@ -1,15 +1,17 @@
 // Why a drag stops short. Each is judged against the doodle as it was when the drag began, so a
 // flaw that was already there stops nothing.
 import ../geometry/curls { adds_a_curl }
-import ../geometry/line { Line }
+import ../geometry/line { Line, step }
+import ../geometry/trail
 import ../rules/braid { rows_to_cross }
 import ../rules/leash { leash_count }
-import ./anchoring { dog_clearance }
+import ./anchoring { dog_clearance, hand_clearance }
+import ./handles { handle_clearance }
 import ./layout { Layout, reach_of }
 import ./plaiting_room { can_braid }
 import ./rows { is_too_tight }
 
-pub type Snag = bunches | curls | no_room_to_plait | too_short
+pub type Snag = bunches | curls | no_room_to_plait | too_short | crowds
 
 pub fn snag_in(before: Layout, after: Layout) -> Snag? {
   for span, line in after.doodle.lines {
@@ -17,11 +19,13 @@ pub fn snag_in(before: Layout, after: Layout) -> Snag? {
     if line == old_line { continue }
     is_after_join = after.doodle.left_of_join(span) is not none
     if is_after_join and loses_room(old_line, line) { return :no_room_to_plait }
-    if after.doodle.endings()[span] is :dog(_)
-        and gets_shorter_than(dog_clearance, old_line, line) {
-      return :too_short
+    (fewest_steps, snag) = match after.doodle.endings()[span] {
+      :dog(_) => (dog_clearance, Snag.too_short)
+      _ if span == 0 => (hand_clearance, Snag.too_short)
+      else => (handle_clearance, Snag.crowds)
     }
 
+    if gets_shorter_than(fewest_steps, old_line, line) { return snag }
     if adds_a_curl(old_line, line) { return :curls }
   }
 
@@ -37,9 +41,13 @@ pub fn snag_in(before: Layout, after: Layout) -> Snag? {
   none
 }
 
+// A line's steps aren't all quite the usual length, so it's measured too.
 fn gets_shorter_than(steps: Int, before: Line, after: Line) -> Bool {
   after.steps() < min(steps, before.steps())
+    or true_length(after) < min(F64(steps) * step, true_length(before) - 0.01)
 }
+
+fn true_length(line: Line) -> F64 { trail.length(line.poses.map(pose => pose.at)) }
 
 // Any braid may grow wide, so a join keeps whatever room it has for that.
 fn loses_room(before: Line, after: Line) -> Bool {

@@ -1,12 +1,17 @@
 // Which leash a touch on a braid lights, and which stretch it takes hold of.
 import ../doodle/draft { Spot }
 import ../doodle/dragging { Grip }
+import ../doodle/handles { Handle, handle_clearance, handles_of }
 import ../doodle/layout { Layout, lane_width }
 import ../doodle/touch { braid_at, dog_at }
 import ../geometry/point { Point }
 import ../rules/leash { Leash }
 import ./cord { Cord, Stretch, cords_of, leash_at, leash_near, touch_spacing }
 import ./patch { pieces_of }
+
+// How large a handle is drawn, and how far from its middle a finger can still get it.
+pub const handle_radius = 16.0
+const handle_reach = 34.0
 
 // No point within a plait is further than this from the middle of a strand.
 const widest_chink = 6.0
@@ -25,14 +30,34 @@ pub fn leash_seen_at(layout: Layout, point: Point) -> Leash? {
   leash_at(layout, nearest, point)
 }
 
-// What a drag in Reshape takes hold of.
+// What a drag in Reshape takes hold of. Handles are drawn over the dogs, but a touch that just
+// misses one only gets it if there's no dog there.
 pub fn grip_at(layout: Layout, point: Point) -> Grip? {
+  if handle_within(handle_radius, layout, point) is some(handle) { return :handle(handle) }
   if dog_at(layout, point) is some(leash) {
     span = layout.doodle.span_of(leash) else panic("the dog was just touched")
     return :dog(leash, Spot { span, index: layout.spines[span].steps() })
   }
 
-  :stretch(try spot_seen_at(layout, point))
+  if handle_within(handle_reach, layout, point) is some(handle) { return :handle(handle) }
+
+  // A stretch between junctions that share a handle moves with them.
+  spot = try spot_seen_at(layout, point)
+  doodle = layout.doodle
+  if doodle.lines[spot.span].steps() < handle_clearance {
+    for handle in handles_of(doodle) {
+      if handle.has_start_of(doodle, spot.span) and handle.has_end_of(doodle, spot.span) {
+        return :handle(handle)
+      }
+    }
+  }
+
+  :stretch(spot)
+}
+
+fn handle_within(reach: F64, layout: Layout, point: Point) -> Handle? {
+  nearest = try handles_of(layout.doodle).min_by(it => it.place(layout).distance_to(point))
+  if nearest.place(layout).distance_to(point) <= reach { nearest } else { none }
 }
 
 // Here too it's the braid that's painted last. A touch in a chink between a plait's strands doesn't

@@ -4,9 +4,9 @@ import ../doodle/layout { Layout }
 import ../geometry/point { Point }
 import ../rules/leash { Leash }
 import ../visitor {
-  begin_line, dogs_shown, draw_line, earlier_dogs, is_reshaping, move_to, open_with_four_dogs,
-  open_with_the_loop, place_of_dog, places_of_dogs, quoted_after, saved_picture, status,
-  stored_doodle,
+  begin_line, dogs_shown, draw_line, draw_the_line, earlier_dogs, is_reshaping, move_to,
+  open_with_four_dogs, open_with_the_loop, place_of, place_of_dog, places_of_dogs, quoted_after,
+  saved_picture, status, stored_doodle,
 }
 
 with test_tabs
@@ -88,6 +88,52 @@ test "a dog's leash shortens or grows to suit, and she lands clear of the others
   }
 }
 
+fn handles_shown(tab: BrowserTab) -> List<Point> {
+  List.filled_by(tab.count(css(".handle")), at => {
+    place_of(tab, ".stage > :nth-child({at + 1} of .handle)") else panic("a handle has no place")
+  })
+}
+
+fn has_handle_near(tab: BrowserTab, x: F64, y: F64, reach: F64) -> Bool {
+  handles_shown(tab).any(it => it.distance_to(Point { x, y }) < reach)
+}
+
+test "two close forks share a handle, and their dogs stay where they are when it's dragged" {
+  tab = open_tab("/")
+  draw_the_line(tab)
+  seats = [Leash.red, Leash.blue, Leash.yellow].map(leash => (leash, seat_of(tab, leash)))
+  expect handles_shown(tab) == []
+  tab.click("Reshape")
+  expect handles_shown(tab).size == 1 and has_handle_near(tab, 938.0, 330.0, 5.0)
+  draw_line(tab, [(938, 330), (700, 330)])
+  doodle = stored_doodle(tab)
+  expect doodle.lines[0].end().at.distance_to(Point { x: 700.0, y: 330.0 }) < 30.0
+  for (leash, seat) in seats {
+    expect seat_of(tab, leash).distance_to(seat) < 5.0
+    expect doodle.lines[doodle.span_of(leash) else panic("a dog is missing")].length() > 370.0
+  }
+}
+
+test "a fork can be dragged off its line, and keeps its counts" {
+  tab = open_with_four_dogs()
+  tab.click("Reshape")
+  begin_line(tab, [(370, 330), (420, 420)])
+  expect has_handle_near(tab, 420.0, 420.0, 5.0)
+  tab.pointer_up()
+  layout = Layout.of(stored_doodle(tab))
+  expect layout.spines[0].end().at.distance_to(Point { x: 420.0, y: 420.0 }) < 15.0
+  expect layout.doodle.endings()[0] == :fork(1, 2) and layout.doodle.shares.counts[..3] == [4, 1, 3]
+}
+
+test "a join that's dragged at the next fork stops while it has room to plait, and says so" {
+  tab = open_with_the_loop()
+  tab.click("Reshape")
+  draw_line(tab, [(642, 330), (1000, 330)])
+  expect status(tab).ends_with("a join would have no room to plait.")
+  expect has_handle_near(tab, 825.0, 330.0, 65.0) and handles_shown(tab).size == 3
+  expect stored_doodle(tab).shares.counts[..4] == [3, 2, 1, 3]
+}
+
 // The strands' colors as they leave the hand, and then those of the slack strands.
 fn colors(tab: BrowserTab) -> List<Text?> {
   at_hand = List.filled_by(4, at => ".ground-shadow + .patch > g:nth-of-type({at + 1})")
@@ -116,8 +162,8 @@ test "while a stretch is dragged, its new shape is shown and no color changes" {
 test "a drag that's stopped says why, both then and afterward" {
   tab = open_with_the_loop()
   tab.click("Reshape")
-  begin_line(tab, [(220, 330), (220, 500)])
-  reason = "That’s as far as it goes. Any further, and a braid would bend too tightly and bunch up."
+  begin_line(tab, [(215, 330), (215, 500)])
+  reason = "That’s as far as it goes. Any further, and a braid could bunch up in too tight a turn."
   expect status(tab) == reason and tab.texts(css(".tag")) == ["Too tight"]
   tab.pointer_up()
   expect status(tab) == reason and tab.count(css(".tag")) == 0

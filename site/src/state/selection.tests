@@ -99,12 +99,13 @@ test "touching a dog in Reshape still lights its leash, and Delete then sends ju
   expect dogs_shown(tab) == [:blue, :yellow, :green]
 }
 
-test "a selection isn't in a saved picture" {
+test "handles and marks aren't in a saved picture" {
   tab = open_with_four_dogs()
   before = saved_picture(tab)
   tab.click("Reshape")
   tap(tab, (650, 330))
-  expect dogs_marked(tab).size == 3 and saved_picture(tab) == before
+  expect dogs_marked(tab).size == 3 and tab.count(css(".handle")) == 2
+  expect saved_picture(tab) == before
 }
 
 test "a selection doesn't pass to a stretch of another tab's doodle" {

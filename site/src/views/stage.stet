@@ -4,11 +4,12 @@ import ../geometry/point { Point }
 import ../picture/frame { Frame }
 import ../state/commands
 import ../state/pen
+import ../state/reshaping
 import ../state/spotlight
 import ../state/studio
 import ../words
 import ./ink { DryingInk, Ink, Tag }
-import ./marks { Selection }
+import ./marks { Handles, Selection }
 import ./pulled { Pulled }
 import ./scene { Scene }
 
@@ -41,6 +42,7 @@ pub view Stage() {
   <svg
     class="stage"
     class.over-dog={spotlight.hovered is not none}
+    class.reshaping={reshaping.is_on}
     viewBox={@frame.view_box()}
     role="img"
     aria-label="The doodle"
@@ -65,9 +67,12 @@ pub view Stage() {
     }
     if pen.drag is some(drag) {
       <Pulled drag={drag}/>
+      <Handles layout={drag.shape}/>
       if drag.snag is some(snag) and pen.tip is some(tip) {
         <Tag at={tip} text={words.short_snag(snag)} is_refusal={true}/>
       }
+    } else if reshaping.is_on {
+      <Handles layout={studio.layout}/>
     }
     if pen.drying is some(trace) { <DryingInk trace={trace} key={trace.points.size}/> }
     if pen.outcome is some(outcome) {
