@@ -49,9 +49,15 @@ pub fn Drag.move_to(edit self, offset: Point) {
   }
 }
 
-pub fn Drag.changed_spans(self) -> List<Int> {
-  (lines, old_lines) = (@shape.doodle.lines, @before.doodle.lines)
-  List<Int>.filled_by(lines.size, span => span).filter(span => lines[span] != old_lines[span])
+// The spans that take a new shape. The rest are seen as they were.
+pub fn Drag.spans(self) -> List<Int> {
+  doodle = @before.doodle
+  match @grip {
+    :stretch(spot) | :dog(_, spot) => [spot.span]
+    :handle(handle) => List<Int>
+      .filled_by(doodle.lines.size, span => span)
+      .filter(span => handle.has_start_of(doodle, span) or handle.has_end_of(doodle, span))
+  }
 }
 
 // Takes the shape for an offset, or else says why not.
@@ -59,7 +65,7 @@ fn Drag.try_offset(edit self, offset: Point) -> Snag? {
   grip = slid(@before.doodle, @grip, offset)
   wanted = shape_for(@before, grip, offset) else return :bunches
   shape = Layout.of(@before.doodle.with_lines(wanted.lines))
-  if snag_in(@before, shape) is some(snag) { return snag }
+  if snag_in(@before, shape, @spans()) is some(snag) { return snag }
   (@shape, @grip, @reached) = (shape, grip, offset)
   none
 }

@@ -96,6 +96,41 @@ pub fn collars_of(doodle: Doodle) -> Map<Leash, Point> {
   collars
 }
 
+// A line that changes length changes the nudges all round it. This shifts the lines to make up for
+// that, so each junction that hasn't been moved is still seen where it was, and each dog at its
+// seat.
+pub fn held_still(doodle: Doodle, before: Doodle, seats: Map<Leash, Point>) -> Doodle {
+  (nudges, old_nudges) = (settled_nudges(doodle), settled_nudges(before))
+  var shifts = List.filled(doodle.lines.size, Nudge {})
+  for span, ending in doodle.endings() {
+    end = doodle.lines[span].end()
+    wanted = match ending {
+      :dog(leash) => seats[leash] - end.at
+      _ if end == before.lines[span].end() => old_nudges[span].end
+      else => continue
+    }
+
+    shift = wanted - nudges[span].end
+    if shift.length() < 0.25 { continue }
+
+    // The ends that meet at a junction have to get exactly the same shift.
+    shifts[span].end = shift
+    for other, other_ending in doodle.endings() {
+      if ending.leads_to(other) { shifts[other].start = shift }
+      if ending is :join(into, _) and other_ending.leads_to(into) { shifts[other].end = shift }
+    }
+  }
+
+  doodle.with_lines(List.filled_by(shifts.size, span => shifted(doodle.lines[span], shifts[span])))
+}
+
+fn shifted(line: Line, shift: Nudge) -> Line {
+  if shift == Nudge {} { return line }
+  var poses = nudged(line, shift).poses
+  for end in [0, line.steps()] { poses[end].angle = line.poses[end].angle }
+  Line { poses }
+}
+
 // A dog that's lower on the page is nearer, so it's in front.
 pub fn Layout.dogs_back_to_front(self) -> List<Leash> {
   @doodle.dogs().sorted_by(leash => @place_of(leash)?.y else 0.0)

@@ -10,30 +10,31 @@ import ../rules/leash { Leash }
 import ./doodle { Doodle }
 import ./draft { Spot }
 import ./handles { Handle }
-import ./layout { Layout, collars_of }
+import ./layout { Layout, collars_of, held_still }
 import ./spacing { walked_clear }
 
 // A leash that can't be pulled to its dog is laid afresh from at most this many steps back.
 const most_relaid = 80
+
+// What's held may be seen this far from where it should be.
+const most_slip = 2.0
 
 // A line is nudged aside near its ends, and by less once it's longer, so a second try allows for
 // that.
 pub fn with_bend(layout: Layout, spot: Spot, offset: Point) -> Doodle? {
   (doodle, line) = (layout.doodle, layout.doodle.lines[spot.span])
   is_dogs = doodle.endings()[spot.span] is :dog(_)
+  seats = collars_of(doodle)
   var bent = doodle.with_line(spot.span, try wire.bent(line, spot.index, offset, is_dogs))
   index = bent.lines[spot.span].nearest(line.poses[spot.index].at + offset)
-  slip = nudge_at(Layout.of(bent), Spot { ..spot, index }) - nudge_at(layout, spot)
-  if slip.length() > 1.0 and wire.bent(line, spot.index, offset - slip, is_dogs) is some(closer) {
-    bent = doodle.with_line(spot.span, closer)
+  seen = Layout.of(held_still(bent, doodle, seats)).spines[spot.span].poses[index].at
+  old_nudge = layout.spines[spot.span].poses[spot.index].at - line.poses[spot.index].at
+  slip = seen - bent.lines[spot.span].poses[index].at - old_nudge
+  if slip.length() > most_slip {
+    bent = doodle.with_line(spot.span, try wire.bent(line, spot.index, offset - slip, is_dogs))
   }
 
-  with_dogs_seated(bent, doodle, collars_of(doodle))
-}
-
-fn nudge_at(layout: Layout, spot: Spot) -> Point {
-  layout.spines[spot.span].poses[spot.index].at
-    - layout.doodle.lines[spot.span].poses[spot.index].at
+  settled(bent, doodle, seats)
 }
 
 // The dog's leash is kept as far as a spot, and pulled from there to the dog's new place.
@@ -47,7 +48,7 @@ pub fn with_dog_moved(doodle: Doodle, leash: Leash, kept: Spot, offset: Point) -
 
   var seats = collars_of(doodle)
   seats[leash] = seats[leash] + offset
-  walked_clear(with_dogs_seated(doodle.with_line(kept.span, try moved), doodle, seats), [leash])
+  walked_clear(settled(doodle.with_line(kept.span, try moved), doodle, seats), [leash])
 }
 
 // A wire can't be pulled straight past its own fork, but a walker can go round. That isn't done for
@@ -74,12 +75,12 @@ pub fn with_handle_moved(layout: Layout, handle: Handle, offset: Point) -> Doodl
   twist = twist_for(doodle, handle, offset)
   var moved = try with_junctions_moved(doodle, handle, Move { pivot: place, offset, twist })
   slip = handle.place(Layout.of(moved)) - (place + offset)
-  closer = Move { pivot: place, offset: offset - slip, twist }
-  if slip.length() > 1.0 and with_junctions_moved(doodle, handle, closer) is some(better) {
-    moved = better
+  if slip.length() > most_slip {
+    moved =
+      try with_junctions_moved(doodle, handle, Move { pivot: place, offset: offset - slip, twist })
   }
 
-  with_dogs_seated(moved, doodle, collars_of(doodle))
+  settled(moved, doodle, collars_of(doodle))
 }
 
 // A turn about a point, and then a shift.
@@ -126,8 +127,8 @@ fn twist_for(doodle: Doodle, handle: Handle, offset: Point) -> F64 {
 }
 
 // A dog on a short leash is nudged along with it. This puts each dog whose leash has changed where
-// it's meant to be seen.
-fn with_dogs_seated(doodle: Doodle, before: Doodle, seats: Map<Leash, Point>) -> Doodle {
+// it's meant to be seen, and leaves all else where it was.
+fn settled(doodle: Doodle, before: Doodle, seats: Map<Leash, Point>) -> Doodle {
   collars = collars_of(doodle)
   var lines = copy doodle.lines
   for span, ending in doodle.endings() {
@@ -139,5 +140,5 @@ fn with_dogs_seated(doodle: Doodle, before: Doodle, seats: Map<Leash, Point>) ->
     }
   }
 
-  doodle.with_lines(lines)
+  held_still(doodle.with_lines(lines), before, seats)
 }

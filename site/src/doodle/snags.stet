@@ -13,10 +13,9 @@ import ./rows { is_too_tight }
 
 pub type Snag = bunches | curls | no_room_to_plait | too_short | crowds
 
-pub fn snag_in(before: Layout, after: Layout) -> Snag? {
-  for span, line in after.doodle.lines {
-    old_line = before.doodle.lines[span]
-    if line == old_line { continue }
+pub fn snag_in(before: Layout, after: Layout, pulled: [Int]) -> Snag? {
+  for span in pulled {
+    (old_line, line) = (before.doodle.lines[span], after.doodle.lines[span])
     is_after_join = after.doodle.left_of_join(span) is not none
     if is_after_join and loses_room(old_line, line) { return :no_room_to_plait }
     (fewest_steps, snag) = match after.doodle.endings()[span] {
@@ -29,7 +28,7 @@ pub fn snag_in(before: Layout, after: Layout) -> Snag? {
     if adds_a_curl(old_line, line) { return :curls }
   }
 
-  // A braid that the drag hasn't touched may still be nudged differently.
+  // These go by the braids as they're seen.
   for span in 0..after.spines.size {
     if is_braided_join(before, span) and not is_braided_join(after, span) {
       return :no_room_to_plait
@@ -62,6 +61,7 @@ fn is_braided_join(layout: Layout, span: Int) -> Bool {
   layout.weave.braids[span].rows() >= rows_to_cross(layout.weave.braids[left].count)
 }
 
+// A thin braid is judged as a middling one, so that it can't be kinked.
 fn is_bunched(layout: Layout, span: Int) -> Bool {
-  is_too_tight(layout.spines[span], reach_of(layout.weave.braids[span].count))
+  is_too_tight(layout.spines[span], reach_of(max(layout.weave.braids[span].count, leash_count / 2)))
 }

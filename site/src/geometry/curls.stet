@@ -7,8 +7,17 @@ import ./point { Pose, turn_between }
 // No line can turn tightly enough to cross itself in fewer steps than this.
 const shortest_curl = 30
 
+// A line that turns through more than this is curling.
+const widest_sweep = 1.5 * pi
+
 pub fn adds_a_curl(before: Line, after: Line) -> Bool {
-  loops_in(after) > loops_in(before) or sweep_of(after) > max(sweep_of(before) + pi / 2.0, 1.5 * pi)
+  (loops, sweep) = (loops_in(before), sweep_of(before))
+  if loops == 0 and sweep <= widest_sweep {
+    return loops_in(after) > 0 or sweep_of(after) > widest_sweep
+  }
+
+  // A curl that's there already may open or close, and be turned some way.
+  loops_in(after) > max(loops, 1) or sweep_of(after) > sweep + pi
 }
 
 // Counting starts afresh after each, so that no part of the line is in two of them.

@@ -92,8 +92,9 @@ fn between(from: Pose, to: Pose, share: F64) -> Pose {
   }
 }
 
-// A step of the line. One that's taut is turning as tightly as it can.
-data Arc { length: F64, turn: F64, is_taut: Bool = false }
+// A step of the line. One that's taut is turning as tightly as it can, which is no more than a
+// walker could unless it was tighter to begin with.
+data Arc { length: F64, turn: F64, most_curvature: F64, is_taut: Bool = false }
 
 type Wire { start: Pose, arcs: List<Arc> }
 
@@ -103,7 +104,8 @@ fn Wire.of(line: Line) -> Wire {
     turn = turn_between(from.angle, to.angle)
 
     // An arc is a little longer than its chord.
-    Arc { length: from.at.distance_to(to.at) * (1.0 + turn * turn / 24.0), turn }
+    length = from.at.distance_to(to.at) * (1.0 + turn * turn / 24.0)
+    Arc { length, turn, most_curvature: max(1.0 / turn_radius, turn.abs() / length) }
   })
 
   Wire { start: line.start(), arcs }
@@ -202,8 +204,10 @@ fn Wire.adjust(edit self, change: [F64]) {
     growth = (1.0 + change[2 * index + 1] * units[index].1 / arc.length).clamp(0.5, 2.0)
     arc.length *= growth
     arc.turn += change[2 * index] * units[index].0
-    arc.is_taut = arc.is_taut or arc.turn.abs() > arc.length / turn_radius
-    if arc.is_taut { arc.turn = (arc.length / turn_radius).copysign(arc.turn) }
+    arc.is_taut = arc.is_taut or arc.turn.abs() > arc.length * arc.most_curvature
+    if arc.is_taut {
+      arc.turn = (arc.length * arc.most_curvature).copysign(arc.turn)
+    }
   }
 }
 

@@ -43,7 +43,7 @@ pub live drag: Drag? = if @press?.drag is some(drag) and drag.before.doodle == s
   none
 }
 
-pub live spans_pulled: List<Int> = @drag?.changed_spans() else []
+pub live spans_pulled: List<Int> = @drag?.spans() else []
 pub live tip: Point? = @press?.points.last()
 
 fn outcome_of(trail: [Point]) -> Outcome {

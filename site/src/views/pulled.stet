@@ -6,7 +6,7 @@ import ./dog { Dog }
 import ./walker { Hand }
 
 pub view Pulled(drag: Drag) {
-  live spans = drag.changed_spans()
+  live spans = drag.spans()
 
   <g class="pulled">
     for span in @spans {

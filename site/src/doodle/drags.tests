@@ -1,0 +1,54 @@
+// Helpers that reshape doodles at random for tests.
+import random { Rng }
+
+import ../geometry/point { Point }
+import ./doodle { Doodle }
+import ./draft { Spot }
+import ./dragging { Drag, Grip }
+import ./handles { handles_of }
+import ./layout { Layout }
+import ./pruning { severed }
+import ./strokes { near }
+
+pub fn any_grip(doodle: Doodle, edit rng: Rng) -> Grip {
+  (handles, dogs) = (handles_of(doodle), doodle.dogs())
+  kind = rng.below(3)
+  if kind == 0 and not handles.is_empty() { return :handle(handles[rng.below(handles.size)]) }
+  if kind == 1 {
+    leash = dogs[rng.below(dogs.size)]
+    span = doodle.span_of(leash) else panic("it's one of the dogs")
+    return :dog(leash, Spot { span, index: doodle.lines[span].steps() })
+  }
+
+  span = rng.weighted(doodle.lines.map(line => line.length())) else panic("there's a trunk")
+  :stretch(Spot { span, index: rng.below(doodle.lines[span].steps()) })
+}
+
+// A drag of up to three moves, which often goes until it's stopped. It comes with its last offset.
+pub fn tug(doodle: Doodle, grip: Grip, edit rng: Rng) -> (Drag, Point) {
+  var drag = Drag(Layout.of(doodle), grip), offset = Point {}
+  reach = 30.0 + 250.0 * rng.float()
+  for _ in 0..=rng.below(3) {
+    offset = near(offset, reach, edit rng)
+    drag.move_to(offset)
+  }
+
+  (drag, offset)
+}
+
+// One change in ten is a cut, unless it would leave nothing.
+pub fn reshaped(doodle: Doodle, changes: Int, edit rng: Rng) -> Doodle {
+  var changed = copy doodle
+  for _ in 0..changes {
+    next = if rng.chance(0.1) {
+      severed(changed, rng.below(changed.lines.size))
+    } else {
+      grip = any_grip(changed, edit rng)
+      tug(changed, grip, edit rng).0.shape.doodle
+    }
+
+    if not next.is_blank() { changed = next }
+  }
+
+  changed
+}
