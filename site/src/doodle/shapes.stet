@@ -5,12 +5,12 @@ import ../geometry/curls { adds_a_curl }
 import ../geometry/line { Line, step }
 import ../geometry/point { Point, Pose, turn_between }
 import ../geometry/steering { turn_radius, walk }
-import ../geometry/wire
-import ../rules/leash { Leash }
+import ../geometry/wire { Give }
+import ../rules/leash { Leash, leash_count }
 import ./doodle { Doodle }
 import ./draft { Spot }
 import ./handles { Handle }
-import ./layout { Layout, collars_of, held_still }
+import ./layout { Layout, collars_of, held_still, reach_of }
 import ./spacing { walked_clear }
 
 // A leash that can't be pulled to its dog is laid afresh from at most this many steps back.
@@ -19,19 +19,37 @@ const most_relaid = 80
 // What's held may be seen this far from where it should be.
 const most_slip = 2.0
 
+// No braid is pulled into a turn whose radius is less than this, or than this many times its reach.
+const least_radius = 36.0
+const radius_per_reach = 1.55
+
+// A thin braid can turn more tightly than a drawn line, but only if it's going to stay thin. It
+// may yet get the leash of every dog beyond it, and every leash that's spare.
+fn give_of(doodle: Doodle, span: Int) -> Give {
+  start = Spot { span, index: 0 }
+  elsewhere = doodle.dogs()
+    .filter_map(leash => doodle.span_of(leash))
+    .count(it => not doodle.is_before(start, Spot { span: it, index: 1 }))
+
+  one_day = (radius_per_reach * reach_of(leash_count - elsewhere)).clamp(least_radius, turn_radius)
+  Give {
+    radius: max(one_day, radius_per_reach * reach_of(doodle.shares.counts[span])),
+    end_can_swivel: doodle.endings()[span] is :dog(_),
+  }
+}
+
 // A line is nudged aside near its ends, and by less once it's longer, so a second try allows for
 // that.
 pub fn with_bend(layout: Layout, spot: Spot, offset: Point) -> Doodle? {
   (doodle, line) = (layout.doodle, layout.doodle.lines[spot.span])
-  is_dogs = doodle.endings()[spot.span] is :dog(_)
-  seats = collars_of(doodle)
-  var bent = doodle.with_line(spot.span, try wire.bent(line, spot.index, offset, is_dogs))
+  (give, seats) = (give_of(doodle, spot.span), collars_of(doodle))
+  var bent = doodle.with_line(spot.span, try wire.bent(line, spot.index, offset, give))
   index = bent.lines[spot.span].nearest(line.poses[spot.index].at + offset)
   seen = Layout.of(held_still(bent, doodle, seats)).spines[spot.span].poses[index].at
   old_nudge = layout.spines[spot.span].poses[spot.index].at - line.poses[spot.index].at
   slip = seen - bent.lines[spot.span].poses[index].at - old_nudge
   if slip.length() > most_slip {
-    bent = doodle.with_line(spot.span, try wire.bent(line, spot.index, offset - slip, is_dogs))
+    bent = doodle.with_line(spot.span, try wire.bent(line, spot.index, offset - slip, give))
   }
 
   settled(bent, doodle, seats)
@@ -41,7 +59,7 @@ pub fn with_bend(layout: Layout, spot: Spot, offset: Point) -> Doodle? {
 pub fn with_dog_moved(doodle: Doodle, leash: Leash, kept: Spot, offset: Point) -> Doodle? {
   line = doodle.lines[kept.span]
   (part, goal) = (line.part(0, kept.index), line.end().at + offset)
-  var moved = wire.with_end(part, Pose { ..part.end(), at: goal }, true)
+  var moved = wire.with_end(part, Pose { ..part.end(), at: goal }, give_of(doodle, kept.span))
   if moved.map(it => adds_a_curl(line, it)) != false and relaid(part, goal) is some(walked) {
     moved = walked
   }
@@ -93,11 +111,10 @@ fn Move.applied(self, pose: Pose) -> Pose {
 fn with_junctions_moved(doodle: Doodle, handle: Handle, move: Move) -> Doodle? {
   var lines = copy doodle.lines
   for span, line in doodle.lines {
-    is_dogs = doodle.endings()[span] is :dog(_)
     lines[span] = match (handle.has_start_of(doodle, span), handle.has_end_of(doodle, span)) {
       (true, true) => Line { poses: line.poses.map(pose => move.applied(pose)) }
-      (true, false) => try wire.with_start(line, move.applied(line.start()), is_dogs)
-      (false, true) => try wire.with_end(line, move.applied(line.end()), false)
+      (true, false) => try wire.with_start(line, move.applied(line.start()), give_of(doodle, span))
+      (false, true) => try wire.with_end(line, move.applied(line.end()), give_of(doodle, span))
       (false, false) => continue
     }
   }
@@ -135,7 +152,8 @@ fn settled(doodle: Doodle, before: Doodle, seats: Map<Leash, Point>) -> Doodle {
     :dog(leash) = ending else continue
     (end, slip) = (lines[span].end(), collars[leash] - seats[leash])
     if lines[span] == before.lines[span] or slip.length() < 0.5 { continue }
-    if wire.with_end(lines[span], Pose { ..end, at: end.at - slip }, true) is some(line) {
+    if wire.with_end(lines[span], Pose { ..end, at: end.at - slip }, give_of(doodle, span))
+        is some(line) {
       lines[span] = line
     }
   }

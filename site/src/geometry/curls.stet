@@ -5,7 +5,7 @@ import ./line { Line, step }
 import ./point { Pose, turn_between }
 
 // No line can turn tightly enough to cross itself in fewer steps than this.
-const shortest_curl = 30
+const shortest_curl = 16
 
 // A line that turns through more than this is curling.
 const widest_sweep = 1.5 * pi

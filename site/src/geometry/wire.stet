@@ -1,5 +1,5 @@
-// Reshapes a line as if it were a wire that can bend and stretch, but never turns more tightly than
-// a walker could. It's pulled a little at a time, and each time it gives as little as it can.
+// Reshapes a line as if it were a wire that can bend and stretch, but can only turn so tightly.
+// It's pulled a little at a time, and each time it gives as little as it can.
 import ./line { Line, step }
 import ./point { Point, Pose, turn_between }
 import ./steering { turn_radius }
@@ -21,9 +21,12 @@ const pull_reach = 480.0
 const least_bend_reach = 180.0
 const most_bend_reach = 320.0
 
+// How tightly a line may turn, and whether its end may face any way.
+pub data Give { radius: F64, end_can_swivel: Bool = false }
+
 // Moves one place on a line, and leaves its ends where they are. All three of these return none if
 // the line can't bend enough.
-pub fn bent(line: Line, index: Int, offset: Point, end_can_swivel: Bool) -> Line? {
+pub fn bent(line: Line, index: Int, offset: Point, give: Give) -> Line? {
   if index == 0 or index == line.steps() { return none }
 
   // A long part beside a short one would swing out like a lever, so it only bends nearby.
@@ -33,22 +36,23 @@ pub fn bent(line: Line, index: Int, offset: Point, end_can_swivel: Bool) -> Line
   ).to_int_clamped()
   (from, to) = (max(index - reach, 0), min(index + reach, line.steps()))
   held = line.poses[index]
-  spliced(line, from, to, line.poses[from], [
+  can_swivel = give.end_can_swivel and to == line.steps()
+  spliced(line, from, to, give.radius, line.poses[from], [
     Pin { index: index - from, to: Pose { ..held, at: held.at + offset }, can_swivel: true },
-    Pin { index: to - from, to: line.poses[to], can_swivel: end_can_swivel and to == line.steps() },
+    Pin { index: to - from, to: line.poses[to], can_swivel },
   ])
 }
 
-pub fn with_start(line: Line, start: Pose, end_can_swivel: Bool) -> Line? {
+pub fn with_start(line: Line, start: Pose, give: Give) -> Line? {
   to = min(steps_felt(start.at - line.start().at), line.steps())
-  can_swivel = end_can_swivel and to == line.steps()
-  spliced(line, 0, to, start, [Pin { index: to, to: line.poses[to], can_swivel }])
+  can_swivel = give.end_can_swivel and to == line.steps()
+  spliced(line, 0, to, give.radius, start, [Pin { index: to, to: line.poses[to], can_swivel }])
 }
 
-pub fn with_end(line: Line, end: Pose, can_swivel: Bool) -> Line? {
+pub fn with_end(line: Line, end: Pose, give: Give) -> Line? {
   from = max(line.steps() - steps_felt(end.at - line.end().at), 0)
-  pin = Pin { index: line.steps() - from, to: end, can_swivel }
-  spliced(line, from, line.steps(), line.poses[from], [pin])
+  pin = Pin { index: line.steps() - from, to: end, can_swivel: give.end_can_swivel }
+  spliced(line, from, line.steps(), give.radius, line.poses[from], [pin])
 }
 
 fn steps_felt(offset: Point) -> Int {
@@ -56,8 +60,8 @@ fn steps_felt(offset: Point) -> Int {
 }
 
 // The line with just one part of it pulled.
-fn spliced(line: Line, from: Int, to: Int, start: Pose, pins: [Pin]) -> Line? {
-  part = try pulled(line.part(from, to), start, pins)
+fn spliced(line: Line, from: Int, to: Int, radius: F64, start: Pose, pins: [Pin]) -> Line? {
+  part = try pulled(line.part(from, to), radius, start, pins)
   Line { poses: line.poses[..from].list() + part.poses + line.poses[to + 1..].list() }
 }
 
@@ -65,10 +69,10 @@ fn spliced(line: Line, from: Int, to: Int, start: Pose, pins: [Pin]) -> Line? {
 data Pin { index: Int, to: Pose, can_swivel: Bool = false }
 
 // The last pin has to be at the line's end.
-fn pulled(line: Line, start: Pose, pins: [Pin]) -> Line? {
+fn pulled(line: Line, radius: F64, start: Pose, pins: [Pin]) -> Line? {
   all_pins = [Pin { index: 0, to: start }].list() + pins
   distance = all_pins.map(pin => gap_between(line.poses[pin.index], pin.to)).max() else 0.0
-  var wire = Wire.of(line)
+  var wire = Wire.of(line, radius)
   for done in 1..=max((distance / stride).ceil().to_int_clamped(), 1) {
     share = if F64(done) * stride < distance { F64(done) * stride / distance } else { 1.0 }
     on_the_way =
@@ -92,20 +96,20 @@ fn between(from: Pose, to: Pose, share: F64) -> Pose {
   }
 }
 
-// A step of the line. One that's taut is turning as tightly as it can, which is no more than a
-// walker could unless it was tighter to begin with.
+// A step of the line. One that's taut is turning as tightly as it can. One that was too tight to
+// begin with may stay so.
 data Arc { length: F64, turn: F64, most_curvature: F64, is_taut: Bool = false }
 
 type Wire { start: Pose, arcs: List<Arc> }
 
-fn Wire.of(line: Line) -> Wire {
+fn Wire.of(line: Line, radius: F64) -> Wire {
   arcs = List.filled_by(line.steps(), index => {
     (from, to) = (line.poses[index], line.poses[index + 1])
     turn = turn_between(from.angle, to.angle)
 
     // An arc is a little longer than its chord.
     length = from.at.distance_to(to.at) * (1.0 + turn * turn / 24.0)
-    Arc { length, turn, most_curvature: max(1.0 / turn_radius, turn.abs() / length) }
+    Arc { length, turn, most_curvature: max(1.0 / radius, turn.abs() / length) }
   })
 
   Wire { start: line.start(), arcs }

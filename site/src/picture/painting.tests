@@ -2,6 +2,7 @@
 import random
 
 import ../doodle/doodle { Doodle }
+import ../doodle/drags { reshaped }
 import ../doodle/improvising { surprise }
 import ../doodle/layout { Layout }
 import ../doodle/sample { sample }
@@ -159,4 +160,10 @@ test "no strand passes through another anywhere in the samples or in these surpr
   sheet = each(Sheet.wide, Sheet.tall)
   expect painting_of(sample(sheet)).piercings() == []
   expect painting_of(surprise(sheet, edit rng)).piercings() == []
+}
+
+test "no strand passes through another where a drag has pulled a wide braid as far as it goes" {
+  set_time_limit(120s)
+  var rng = random.new(each(211, 485, 1250, 1351, 1915, 2834))
+  expect painting_of(reshaped(surprise(:wide, edit rng), 4, edit rng)).piercings().size == 0
 }
