@@ -1,4 +1,5 @@
 // Works out what a stroke means from where it starts and ends, and makes that change.
+import ../geometry/curls { loops_in }
 import ../geometry/line { Line }
 import ../geometry/point { Point }
 import ../geometry/steering { neglect, walk, walk_to }
@@ -161,7 +162,8 @@ fn best_link(layout: Layout, fork: Spot, points: [Point], join: Spot) -> Link? {
 }
 
 // A link that can't turn in time for the nearest join overshoots, and curls back from the far side.
-// This looks for any join that it can reach from the side where it was drawn.
+// This looks for any join that it can reach from the side where it was drawn, without crossing
+// itself.
 fn link_from(side: Side, layout: Layout, fork: Spot, points: [Point], wanted: Spot) -> Link? {
   doodle = layout.doodle
   last_bend = points[max(0, points.size - last_bend_steps)..]
@@ -169,7 +171,7 @@ fn link_from(side: Side, layout: Layout, fork: Spot, points: [Point], wanted: Sp
     links = joins
       .filter(join => are_apart(fork, join) and doodle.bar_to_link(fork.span, join.span) is none)
       .map(join => link_between(doodle, fork, points, join, side: side))
-      .filter(it => it.to.side == side)
+      .filter(it => it.to.side == side and loops_in(it.line) == 0)
       .filter(it => last_bend.all(point => it.line.passes_within(most_cut_off, point)))
 
     if links.min_by(it => it.cost(last_bend)) is some(best) { return best }

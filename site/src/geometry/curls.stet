@@ -21,7 +21,7 @@ pub fn adds_a_curl(before: Line, after: Line) -> Bool {
 }
 
 // Counting starts afresh after each, so that no part of the line is in two of them.
-fn loops_in(line: Line) -> Int {
+pub fn loops_in(line: Line) -> Int {
   var loops = 0, first = 0
   for last in 0..line.steps() {
     if crosses_any(

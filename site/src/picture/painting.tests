@@ -151,8 +151,13 @@ test "no strand passes through another in these crowded tangles" {
 }
 
 test "no strand passes through another where twelve rejoin for a few long rows" {
-  var rng = random.new(each(1888, 8762, 17608))
+  var rng = random.new(each(1888, 4341, 6604, 11504, 17608))
   expect painting_of(tangle(50, edit rng)).piercings().size == 0
+}
+
+test "no strand passes through another where a loop could only keep its side by curling" {
+  var rng = random.new(each(1209, 1560, 2809, 3478))
+  expect painting_of(tangle(25, edit rng)).piercings().size == 0
 }
 
 test "no strand passes through another anywhere in the samples or in these surprises" {
