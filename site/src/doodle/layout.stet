@@ -127,7 +127,7 @@ pub fn held_still(doodle: Doodle, before: Doodle, seats: Map<Leash, Point>) -> D
 fn shifted(line: Line, shift: Nudge) -> Line {
   if shift == Nudge {} { return line }
   var poses = nudged(line, shift).poses
-  for end in [0, line.steps()] { poses[end].angle = line.poses[end].angle }
+  for end in [0, line.steps()] { poses[end] = Pose { ..line.poses[end], at: poses[end].at } }
   Line { poses }
 }
 

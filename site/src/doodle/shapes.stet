@@ -105,7 +105,9 @@ pub fn with_handle_moved(layout: Layout, handle: Handle, offset: Point) -> Doodl
 data Move { pivot: Point, offset: Point, twist: F64 }
 
 fn Move.applied(self, pose: Pose) -> Pose {
-  Pose { at: @pivot + @offset + (pose.at - @pivot).turned(@twist), angle: pose.angle + @twist }
+  arm = pose.at - @pivot
+  turned = Point.toward(arm.angle() + @twist) * arm.length()
+  Pose { at: @pivot + @offset + turned, angle: pose.angle + @twist }
 }
 
 fn with_junctions_moved(doodle: Doodle, handle: Handle, move: Move) -> Doodle? {

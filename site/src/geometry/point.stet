@@ -12,10 +12,6 @@ pub fn Point.angle(self) -> F64 { @y.atan2(@x) }
 pub fn Point.distance_to(self, other: Point) -> F64 { (other - self).length() }
 pub fn Point.mix(self, other: Point, share: F64) -> Point { self + (other - self) * share }
 
-pub fn Point.turned(self, angle: F64) -> Point {
-  Point { x: @x * angle.cos() - @y * angle.sin(), y: @x * angle.sin() + @y * angle.cos() }
-}
-
 // The shortest turn from one direction to another.
 pub fn turn_between(from: F64, to: F64) -> F64 { (to - from + pi).floor_mod(2.0 * pi) - pi }
 
