@@ -34,19 +34,22 @@ pub fn Drag.new(layout: Layout, grip: Grip) -> Drag {
 }
 
 // The offset is from where the drag began. If that's too far, it goes as far toward it as it can.
-pub fn Drag.move_to(edit self, offset: Point) {
-  claim identical(@before, old @before)
+pub fn Drag.moved_to(self, offset: Point) -> Drag {
+  claim identical(result.before, @before)
 
-  @snag = @try_offset(offset)
-  if @snag is none { return }
+  var drag = copy self
+  drag.snag = drag.try_offset(offset)
+  if drag.snag is none { return drag }
 
   // A drag that has already been stopped is most likely stopped still, so a short way comes first.
-  var too_far = copy offset, share = precision / @reached.distance_to(offset)
-  while @reached.distance_to(too_far) > precision {
-    guess = @reached.mix(too_far, share)
-    if @try_offset(guess) is some(snag) { (too_far, @snag) = (guess, snag) }
+  var too_far = copy offset, share = precision / drag.reached.distance_to(offset)
+  while drag.reached.distance_to(too_far) > precision {
+    guess = drag.reached.mix(too_far, share)
+    if drag.try_offset(guess) is some(snag) { (too_far, drag.snag) = (guess, snag) }
     share = 0.5
   }
+
+  drag
 }
 
 // The spans that take a new shape. The rest are seen as they were.

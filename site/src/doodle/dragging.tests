@@ -10,7 +10,7 @@ import ./strokes { bent_trunk, points_of, stroke, the_line, with_mochi, with_the
 pub fn dragged(doodle: Doodle, corners: [(Int, Int)]) -> Drag {
   (layout, points) = (Layout.of(doodle), points_of(corners))
   var drag = Drag(layout, grip_at(layout, points[0]) else panic("nothing is there"))
-  for point in points[1..] { drag.move_to(point - points[0]) }
+  for point in points[1..] { drag = drag.moved_to(point - points[0]) }
   drag
 }
 

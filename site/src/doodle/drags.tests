@@ -30,7 +30,7 @@ pub fn tug(doodle: Doodle, grip: Grip, edit rng: Rng) -> (Drag, Point) {
   reach = 30.0 + 250.0 * rng.float()
   for _ in 0..=rng.below(3) {
     offset = near(offset, reach, edit rng)
-    drag.move_to(offset)
+    drag = drag.moved_to(offset)
   }
 
   (drag, offset)

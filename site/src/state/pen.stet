@@ -15,14 +15,17 @@ const tap_radius = 14.0
 
 pub type Outcome = accepted(Drawn) | refused(Refusal)
 
-data Press { pointer: Int, points: List<Point>, is_stroke: Bool = false, drag: Drag? = none }
+data Press { pointer: Int, points: List<Point>, is_reshaping: Bool, is_stroke: Bool = false }
 
 var press: Press? = none
+
+// This is replaced whole at each move. If it were edited in place, drawing would be slower too.
+var held: Drag? = none
 
 // These are empty until the press has become a stroke.
 pub live points: List<Point> = if @press is some(press)
     and press.is_stroke
-    and not reshaping.is_on {
+    and not press.is_reshaping {
   press.points
 } else {
   []
@@ -37,7 +40,7 @@ pub live dog_being_led: Leash? = match @outcome {
 }
 
 // A drag is dropped if another tab changes the doodle under it.
-pub live drag: Drag? = if @press?.drag is some(drag) and drag.before.doodle == studio.doodle {
+pub live drag: Drag? = if @held is some(drag) and drag.before.doodle == studio.doodle {
   drag
 } else {
   none
@@ -52,7 +55,10 @@ fn outcome_of(trail: [Point]) -> Outcome {
 
 // A second finger is ignored while the first is down.
 pub fn put_down(pointer: Int, at: Point) {
-  if @press is none or @press?.pointer == pointer { @press = Press { pointer, points: [at] } }
+  if @press is none or @press?.pointer == pointer {
+    @press = Press { pointer, points: [at], is_reshaping: reshaping.is_on }
+    @held = none
+  }
 }
 
 pub fn move(pointer: Int, to: Point) {
@@ -61,13 +67,13 @@ pub fn move(pointer: Int, to: Point) {
     start = copy press.points[0]
     if not press.is_stroke and to.distance_to(start) > tap_radius {
       press.is_stroke = true
-      if reshaping.is_on {
-        press.drag = grip_at(studio.layout, start).map(grip => Drag(studio.layout, grip))
+      if press.is_reshaping {
+        @held = grip_at(studio.layout, start).map(grip => Drag(studio.layout, grip))
         studio.dismiss_notice()
       }
     }
 
-    if edit press.drag is some(drag) { drag.move_to(to - start) }
+    @held = @held.map(drag => drag.moved_to(to - start))
   }
 
   if @press is none {
@@ -96,7 +102,7 @@ pub fn lift(pointer: Int) {
   is_tap = @press?.is_stroke == false
   (result, trail) = (copy @outcome, copy @points)
   if copy @drag is some(drag) { studio.reshape(drag) }
-  @press = none
+  cancel()
   match result {
     some(:accepted(drawn)) => {
       studio.accept(drawn)
@@ -126,7 +132,7 @@ pub fn lose(pointer: Int) {
   if @press?.pointer == pointer { cancel() }
 }
 
-pub fn cancel() { @press = none }
+pub fn cancel() { (@press, @held) = (none, none) }
 
 // A button that's let go in another window is never reported.
 task cancel_on_blur {

@@ -180,11 +180,12 @@ test "a drag is dropped if another tab changes the doodle" {
   first = open_with_four_dogs()
   first.click("Reshape")
   begin_line(first, [(650, 330), (650, 480)])
-  open_tab("/").click("Surprise me")
-  move_to(first, (650, 500))
-  expect first.count(css(".pulled")) == 0
+  (command, dogs) = each(("Surprise me", 12), ("Start over", 0))
+  open_tab("/").click(command)
+  move_to(first, (170, 330))
+  expect first.count(css(".pulled, .ink")) == 0
   first.pointer_up()
-  expect dogs_shown(first).size == 12 and first.is_disabled("Undo")
+  expect dogs_shown(first).size == dogs and first.is_disabled("Undo")
 }
 
 // The middle of a surprise's trunk, and a point beside that.
