@@ -166,6 +166,9 @@ fn best_link(layout: Layout, fork: Spot, points: [Point], join: Spot) -> Link? {
 // itself.
 fn link_from(side: Side, layout: Layout, fork: Spot, points: [Point], wanted: Spot) -> Link? {
   doodle = layout.doodle
+
+  // A scribble would cross itself whichever join it had, and it takes long to try them all.
+  if loops_in(walk(doodle.lines[fork.span].poses[fork.index], points)) > 0 { return none }
   last_bend = points[max(0, points.size - last_bend_steps)..]
   for joins in all_joins_near(layout, wanted) {
     links = joins
