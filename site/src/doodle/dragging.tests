@@ -1,10 +1,14 @@
+import random
+
 import ../geometry/line { Line }
 import ../geometry/steering { walk_to }
 import ../picture/picking { grip_at }
 import ./draft { Anchor }
 import ./handles { handles_of }
+import ./layout { reach_of }
 import ./restoring { restore }
-import ./strokes { bent_trunk, points_of, stroke, the_line, with_mochi, with_the_loop }
+import ./rows { is_too_tight }
+import ./strokes { bent_trunk, points_of, stroke, tangle, the_line, with_mochi, with_the_loop }
 
 // A drag that takes hold at the first of these points, and goes to each of the rest.
 pub fn dragged(doodle: Doodle, corners: [(Int, Int)]) -> Drag {
@@ -125,4 +129,22 @@ test "a loop whose fork and join share a handle moves with it, in one piece" {
   drag = dragged(looped, [(502, 330), (560, 420)])
   expect drag.snag is none and drag.shape.doodle.lines[1].steps() == teardrop.steps()
   expect restore(drag.shape.doodle.to_save()) == drag.shape.doodle
+}
+
+test "a braid that's already bunched up blocks no drag, even of itself" {
+  set_time_limit(120s)
+  var rng = random.new(8762)
+  layout = Layout.of(tangle(50, edit rng))
+  expect is_too_tight(layout.spines[3], reach_of(12)) and layout.weave.braids[3].count == 12
+
+  // This way eases its turn, though not by enough to mend it.
+  handles = handles_of(layout.doodle).filter(it => it.has_start_of(layout.doodle, 3))
+  drag = Drag(layout, :handle(handles[0])).moved_to(Point { x: 0.5, y: 0.5 })
+  expect drag.snag is none and is_too_tight(drag.shape.spines[3], reach_of(12))
+  for leash in layout.doodle.dogs() {
+    span = layout.doodle.span_of(leash) else panic("it's one of the dogs")
+    end = layout.spines[span].end()
+    held = Drag(layout, :dog(leash, Spot { span, index: layout.spines[span].steps() }))
+    expect held.moved_to(end.ahead(20.0) - end.at).snag != :bunches
+  }
 }

@@ -1,4 +1,7 @@
-import ../doodle/strokes { Scribble, scribbled, three_dogs }
+import random
+
+import ../doodle/drags { reshaped }
+import ../doodle/strokes { Scribble, scribbled, tangle, three_dogs }
 import ../doodle/touch { braid_at }
 
 // Where two straight segments cross, as a share of the way along each.
@@ -51,7 +54,16 @@ test "where two strands of a braid cross on the page, just one of them is drawn 
 
 test "each leash is drawn without a gap, from the hand to its dog" (scribbles: [Scribble; 12]) {
   set_time_limit(120s)
-  layout = Layout.of(scribbled(scribbles))
+  expect_no_gap(Layout.of(scribbled(scribbles)))
+}
+
+test "and so it is after any drags and cuts" (seed: u32) {
+  set_time_limit(120s)
+  var rng = random.new(seed)
+  expect_no_gap(Layout.of(reshaped(tangle(rng.below(25), edit rng), 6, edit rng)))
+}
+
+fn expect_no_gap(layout: Layout) {
   for leash in layout.doodle.dogs() {
     var at = layout.doodle.sheet.hand
     for span in layout.weave.route_of(leash) {

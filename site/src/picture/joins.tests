@@ -4,6 +4,8 @@ import json
 import random
 
 import ../doodle/doodle { Doodle, Refusal }
+import ../doodle/dragging { dragged }
+import ../doodle/drags { reshaped }
 import ../doodle/draft { Anchor, Draft, Spot }
 import ../doodle/improvising { dog_added, surprise }
 import ../doodle/layout { Layout }
@@ -11,7 +13,9 @@ import ../doodle/pruning { without }
 import ../doodle/restoring { restore }
 import ../doodle/sample { sample }
 import ../doodle/sheet { Sheet }
-import ../doodle/strokes { bent_trunk, rejoined_at_a_corner, stroke, tangle, the_line }
+import ../doodle/strokes {
+  bent_trunk, rejoined_at_a_corner, stroke, tangle, the_line, with_the_loop,
+}
 import ../geometry/point { Point }
 import ../geometry/steering { walk, walk_to }
 import ./cord { cords_of, crossings }
@@ -109,6 +113,22 @@ test "every join braids, whatever is drawn and whichever dogs come and go" (seed
   }
 }
 
+test "every join still braids after any drags and cuts" (seed: u32) {
+  set_time_limit(120s)
+  var rng = random.new(seed)
+  var doodle = tangle(rng.below(25), edit rng)
+  for _ in 0..6 {
+    doodle = reshaped(doodle, 1, edit rng)
+    expect flat_joins(doodle) == []
+  }
+}
+
+test "a join that's dragged as far as it goes toward a fork still braids" {
+  doodle = dragged(with_the_loop(), [(642, 330), (1000, 330)]).shape.doodle
+  [join] = joins_of(doodle) else panic("there isn't just one join")
+  expect [join.left, join.right].sorted() == [1, 2] and join.crossings >= 1
+}
+
 test "a wide braid that rejoins in a tight turn braids too" (seed: u32) {
   set_time_limit(120s)
   var rng = random.new(seed)
@@ -167,4 +187,17 @@ test "a saved join that has only just room to braid isn't flattened as dogs are 
     doodle = stroke(doodle, [(x, 330), (x + 40, 600)]).doodle
     expect flat_joins(doodle) == []
   }
+}
+
+test "a flat join that was saved blocks no drag, even of its own handle" {
+  way = each([(300, 330), (300, 370)], [(650, 330), (650, 450)], [(930, 330), (850, 400)])
+  drag = dragged(saved_long_ago(looped_to(93)), way)
+  expect drag.snag is none and drag.shape.doodle.lines != drag.before.doodle.lines
+}
+
+test "a saved join that braids isn't flattened by any drag or cut" (seed: u32) {
+  set_time_limit(120s)
+  var rng = random.new(seed)
+  doodle = saved_long_ago(tangle(rng.below(25), edit rng))
+  if flat_joins(doodle) == [] { expect flat_joins(reshaped(doodle, 4, edit rng)) == [] }
 }

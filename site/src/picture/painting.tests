@@ -172,3 +172,9 @@ test "no strand passes through another where a drag has pulled a wide braid as f
   var rng = random.new(each(211, 485, 1250, 1351, 1915, 2834))
   expect painting_of(reshaped(surprise(:wide, edit rng), 4, edit rng)).piercings().size == 0
 }
+
+test "no strand passes through another in these crowded tangles once they're reshaped" {
+  set_time_limit(120s)
+  var rng = random.new(each(0..24))
+  expect painting_of(reshaped(tangle(25, edit rng), 10, edit rng)).piercings().size == 0
+}
