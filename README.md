@@ -16,7 +16,7 @@ It's a web page of HTML and SVG, written in Stet. Stet's pages are experimental,
 | Begin | Press **Start over**, and draw from the walker's hand |
 | Add a dog | Draw out from any braid, or press **Add a dog** (A) |
 | Rejoin | Draw from a braid to another, or to the same one further on |
-| Move a dog | Drag it, and its leash grows |
+| Lead a dog on | Drag it, and its leash grows |
 | Light a leash | Touch its dog, its strand or its face below the picture. Escape puts it out |
 | Remove a dog | Light it, and press **Send home** (Delete) |
 | Bend a braid, or move a dog or a junction | Turn on **Reshape** (R), and drag it |
@@ -29,13 +29,14 @@ It's a web page of HTML and SVG, written in Stet. Stet's pages are experimental,
 
 Reshape stays on until it's pressed again, the page is blank or it's reloaded. While it's on, a drag draws nothing. A *stretch* is the braid from the hand or a junction to the next junction or dog. The code calls it a span.
 
-- A stretch bends, with its ends where they were. Where stretches overlap, you get the one on top.
-- A dog's leash shortens or grows, and the dog still lands 60 from the others.
-- A junction has a handle, and its stretches follow it. Junctions less than 40 apart along a braid share one, and a drag brings no others that close.
-- A drag changes only shapes. The dogs, the way the branches connect and each stretch's count stay the same. The braid is plaited again when you let go.
+- A stretch bends, with its ends where they were. Where stretches overlap, you get the one on top. On a long stretch, only the part near the pointer bends.
+- A dog's leash shortens or grows, and the dog still lands 60 from the others. Dragged back along its leash, a dog takes it up, and stops 56 from its fork.
+- A junction has a handle, and its stretches follow it. It turns as they swing. Junctions less than 40 apart along a braid share one, and a drag brings no others that close, nor any within 72 of the hand or 56 of a dog. A touch on a handle selects the stretch under it.
+- A drag changes only shapes. The dogs, the way the branches connect and each stretch's count stay the same. While you drag, the strands of the stretches that move lie slack, and keep their colors. They're plaited again when you let go.
 - A drag stops short of bunching a braid, adding a curl or leaving a join no room to plait. The last good shape is kept, and the line under the picture says why. A flaw that was already there blocks no drag.
-- A cut sends home just the dogs that the hand can no longer reach, which are marked beforehand and named afterward. Whatever is left without a leash is unpicked. Cutting the stretch at the hand is the same as Start over.
-- Each drag or cut is one step of Undo, and is saved. Escape, or an interrupted drag, changes nothing. Handles and marks aren't in a saved picture.
+- A turn is too tight for a drag at a radius of 52, as for a drawn line. A braid of ten or more needs up to 67, and one that could never have more than nine leashes, counting the spare ones, can go down to 36. A line is curled if it crosses itself, or turns through three quarters of a circle.
+- A cut sends home just the dogs that the hand can no longer reach, which are marked beforehand and named afterward. Whatever is left without a leash is unpicked. Cutting the stretch at the hand is the same as Start over, and so is any other cut that leaves no dog.
+- Each drag or cut is one step of Undo, and is saved. Escape, or an interrupted drag, changes nothing, and nor does a drag during which another tab changes the doodle. Handles and marks aren't in a saved picture.
 
 ## Earlier doodles
 
@@ -49,8 +50,8 @@ Reshape stays on until it's pressed again, the page is blank or it's reloaded. W
 - Each dog has one leash, so the trunk has as many strands as there are dogs. The first line frays to three dogs, so that it's a braid from the start. If it's very short, it gets one.
 - A branch that rejoins brings no dog, so it borrows leashes from the dogs beyond the join. The two sides of a join get shares that are as even as they can be. If there aren't enough for every branch to have one, the new branch is refused, and so is a thirteenth dog.
 - Junctions need some room. A branch is refused if no stretch of braid is long enough to fork, and so is a loop that has both ends on one very short stretch.
-- After a join, a strand from one side crosses a strand from the other before the next fork or join. That takes 48 of braid, and a tight turn is given more if there's more to be had. So a new junction may move up to 128 along its braid, even past another junction, and a loop may curl to reach it. If there's no such place, the stroke is refused as having no room.
-- A loop comes in from the side where it was drawn, if any place within 128 allows.
+- After a join, a strand from one side crosses a strand from the other before the next fork or join. That takes 48 of braid, and a tight turn is given more if there's more to be had. So a new junction may move up to 128 along its braid, even past another junction, and a loop may swing back to reach it. If there's no such place, the stroke is refused as having no room.
+- A loop comes in from the side where it was drawn, if any place within 128 allows that without the loop crossing itself or missing a corner of the stroke by 80.
 - A dog never changes color, but a new branch, a drag or a cut may change its leash's place in the plait, or which side of a loop it takes.
 - A line only joins where it ends. Anywhere else it passes over or under the braids that it meets, and the one on top casts a shadow. Dragging a dog never makes a join.
 - Leashes only run away from the hand, so a line that's drawn against them is turned round. Sharp corners are rounded, since a wide braid can't take them, and a hairpin may become a curl. A wide braid's rows are longer in a tight turn.
@@ -70,7 +71,9 @@ The rules are in site/src/rules, which knows which strand lies beside which, and
 - No strand of a plait passes through another. Two never land in the same place, and when they change places, one goes over and the other goes under (plait.stet).
 - Every branch has from one to twelve strands, and the one that ends at a dog has just that dog's leash (braid.stet, weave.stet).
 - A new dog is refused once all twelve leashes have one (doodle.stet).
-- If a join has 40 of braid before the next junction, a strand from one side changes places with one from the other (layout.stet, braid.stet). That leaves out a doodle that was saved before this rule, until one of its junctions changes. That new junctions leave this room is only tested.
+- If a join has 40 of braid before the next junction, a strand from one side changes places with one from the other (layout.stet, braid.stet). That leaves out a doodle that was saved before this rule, until a junction is added or taken out. That new and dragged junctions leave this room is only tested.
+- A drag in Reshape leaves the dogs, the way the branches connect and each stretch's count just as they were (dragging.stet). That the page saves the drag's own doodle is only tested.
+- The dogs that are marked for a cut are just those to which no way from the hand is left (cutting.stet). That the cut then sends home those and no others is checked on every cut.
 - When a doodle is put by, the others keep their order, and one is only pushed out if it has five newer ones and isn't being opened (shelf.stet). Knowing which doodles to put by, and saving them, are only tested.
 
 The weave that's laid out is the doodle's own (layout.stet), and there the proofs stop. None covers a position on the page, or what's painted.
@@ -82,19 +85,25 @@ The weave that's laid out is the doodle's own (layout.stet), and there the proof
 - That a branch is refused for want of a strand only when no sharing would do, and that joins are shared evenly. Both are compared with a search of every sharing, on generated networks.
 - That a stroke which gets well clear of the braids is only refused for want of a leash or of room, and that no stroke loses or recolors a dog.
 - That every plait holds together.
-- That the sides of each join cross on the page, in generated doodles and surprises, as dogs come and go. In the samples, each strand crosses at least twice after the join.
+- That the sides of each join cross on the page, in generated doodles and surprises, as dogs come and go, and after drags and cuts. In the samples, each strand crosses at least twice after the join.
 - That a dog which is drawn, dragged or added, or comes with a surprise, sits at least 60 from the others, and walks no further than it has to.
+- The shapes that drags give, on generated doodles. What's held comes within 15 of the pointer unless the drag says why not, and no other dog or junction moves by 5. No junctions come within 40, no line that wasn't curled is curled, and the doodle opens again once it's saved.
+- That a cut moves nothing that's left, apart from nudges. Its dogs are compared with a walk along every way from the hand.
+- That a plain loop stays on the side where it was drawn.
 - The earlier doodles. Random presses and reloads are compared with a model, and there are examples for a second tab, a full browser and damaged data.
-- All of the drawing, on generated doodles. Each leash is unbroken from the hand to its dog, and wherever two strands of a braid cross on the page, just one is on top.
+- All of the drawing, on generated doodles. Each leash is unbroken from the hand to its dog, also after drags and cuts, and wherever two strands of a braid cross on the page, just one is on top.
 - What ends up on top. A model reads the SVG paths in the order that they're painted, and a page test checks that order. In the model, each crossing of each plait has the right strand on top. And no strand goes from under another to over it while they overlap. That's tried on generated doodles of up to eight strokes, on braids of up to twelve that go round sharp corners, and on some fixed doodles of 25 strokes. The model goes by the strands' middles, and leaves out their shadows. Their edges are only tested between one row of a plait and the next.
+- That a braid which lies over another, or over itself, shades it and not the lawn. That's tried on a few crossings, and the second part on generated doodles too.
 - That the light follows all that's painted in its leash's color and nothing else, and that touching a strand or any part of a dog lights the one that's seen there.
 - That a new line goes where it was drawn, whether it ends at a dog or rejoins. On a sheet that's 1280 wide, it comes within 80 of each corner of the stroke and within 125 of the rest, or 197 if the stroke goes through the walker. That leaves out the stroke's ends, while they're within 80 of a braid.
-- What a stroke is taken to mean, and the page itself: drawing, lighting, touch, interrupted gestures, held keys, Undo, saving, long scribbles and a phone's screen.
+- What a stroke is taken to mean, and the page itself: drawing, reshaping, lighting, touch, interrupted gestures, held keys, Undo, saving, long scribbles and a phone's screen.
 
 ## Limits
 
-- The keyboard doesn't draw. It can add, light and remove dogs, but it can't choose where a branch goes, rejoin two braids or move a dog.
+- The keyboard doesn't draw. It can add, light and remove dogs, but it can't choose where a branch goes, rejoin two braids, move a dog, or drag or select a stretch.
 - Undo goes back 200 steps, and only until the page is reloaded or another tab makes a change.
+- A short stretch can't bend far, so a junction with close neighbors can't be dragged far either. In a surprise, three drags of a handle in four go a full 30, and two in five go 100.
+- A low loop that turns down beyond the last place for a join may still curl in from the far side. That was 8 of 8,000 generated loops.
 - A run of close forks may stay flat, with its strands side by side.
 - A doodle that was saved before these rules opens as it was, even with a flat join or one dog on another.
 - A dog that's within 240 of its fork is pulled along when that fork is nudged aside. So a later branch can leave two dogs nearer than 60, and so can sending one home or dragging a neighbor. In 2,000 crowded doodles of 25 strokes, one branch moved a dog by at most 23 and one drag by 4, and no two came nearer than 45.
@@ -104,15 +113,15 @@ The weave that's laid out is the doodle's own (layout.stet), and there the proof
 - Braids are nudged aside to make room at their junctions. Where many crowd together, that can bend a wide braid too tightly for any length of row, and its strands bunch up.
 - Where a braid crosses a junction in a very crowded doodle, there may be no order of painting that suits every crossing.
 
-Of 24,000 deliberately crowded doodles of 25 strokes (`tangle` in strokes.tests, from seed 0), 19 had the first flaw and 35 had the second. At 50 strokes it was 166 and 65, and at 15 it was 2 and 29.
+Of 24,000 deliberately crowded doodles of 25 strokes (`tangle` in strokes.tests, from seed 0), 18 had the first flaw and 37 had the second. After ten random drags and cuts each (`reshaped` in drags.tests), it was 14 and 27, and with the reshaping before most of the strokes, it was 15 and 36. None of 8,000 surprises had either, before or after reshaping.
 
 ## The code
 
 | In site/src | |
 |-|-|
-| rules/ | Leashes, the network of spans, sharing, plaits, the weave and which earlier doodles are kept, with their proofs |
-| geometry/ | Points, curves, and steering a smooth line along a pointer's trail |
-| doodle/ | What's been drawn, what a stroke means, and where the braids and their rows lie |
+| rules/ | Leashes, the network of spans, sharing, plaits, the weave, what a cut strands and which earlier doodles are kept, with their proofs |
+| geometry/ | Points, curves, steering a smooth line along a pointer's trail, and pulling one like a wire |
+| doodle/ | What's been drawn, what a stroke, a drag or a cut does to it, and where the braids and their rows lie |
 | picture/ | Strands as curves and SVG paths, and the order in which they're painted |
 | state/, views/ | The page |
 
@@ -120,4 +129,6 @@ The weave is worked out backward, from the dogs to the hand. Each span only has 
 
 A braid is painted in short patches. Each place where braids cross is decided as a whole, with one side over the other, and the patches are then stacked to agree (picture/stacking.stet).
 
-The page uses Stet's look, icons, dialog, tooltips, shortcuts and extra/undo. It leaves out extra/zoomable and extra/gestures, because a drag here has to draw, and the view draws back by itself to fit the doodle. It leaves out toasts, because they'd cover the place where someone is drawing, so refusals go beside the pen and in the line under the picture. Nothing asks "Are you sure?" in a dialog, since there's Undo.
+A drag treats a line as a wire that bends and stretches as little as it can (geometry/wire.stet). Each shape is made afresh from the doodle as it was when the drag began, and is then checked for snags. If it has one, the drag looks for the furthest shape that hasn't.
+
+The page uses Stet's look, icons, dialog, tooltips, shortcuts and extra/undo. It leaves out extra/zoomable and extra/gestures, because a drag here has to draw or reshape, and the view draws back by itself to fit the doodle. It leaves out toasts, because they'd cover the place where someone is drawing, so refusals go beside the pen and in the line under the picture. Nothing asks "Are you sure?" in a dialog, since there's Undo.
