@@ -4,6 +4,7 @@ import random { Rng }
 import ../geometry/line { Line }
 import ../geometry/point { Point, turn_between }
 import ./doodle { Doodle }
+import ./draft { Spot }
 import ./dragging { Drag, Grip }
 import ./drags { any_grip, reshaped, tug }
 import ./handles { handles_of }
@@ -115,6 +116,26 @@ test "a drag curls no line that wasn't curled" (seed: u32) {
   for span in drag.spans() {
     if not is_curled(drag.before.doodle.lines[span]) {
       expect not is_curled(drag.shape.doodle.lines[span])
+    }
+  }
+}
+
+test "a dog that's dropped on another walks clear, and the rest stay put" (seed: u32) {
+  set_time_limit(120s)
+  var rng = random.new(seed)
+  layout = Layout.of(tangle(rng.below(25), edit rng))
+  dogs = layout.doodle.dogs()
+  (leash, host) = (dogs[rng.below(dogs.size)], dogs[rng.below(dogs.size)])
+  span = layout.doodle.span_of(leash) else panic("it's one of the dogs")
+  offset = (layout.place_of(host) else panic("so is this")) - collar(layout, span)
+  grip = Grip.dog(leash, Spot { span, index: layout.spines[span].steps() })
+  drag = Drag(layout, grip).moved_to(offset)
+  if drag.shape.doodle == layout.doodle { return }
+  for other, ending in layout.doodle.endings() {
+    if other == span { continue }
+    expect collar(drag.shape, other).distance_to(collar(layout, other)) < 2.0
+    if ending is :dog(_) {
+      expect collar(drag.shape, other).distance_to(collar(drag.shape, span)) >= 60.0
     }
   }
 }

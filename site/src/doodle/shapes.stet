@@ -66,7 +66,13 @@ pub fn with_dog_moved(doodle: Doodle, leash: Leash, kept: Spot, offset: Point) -
 
   var seats = collars_of(doodle)
   seats[leash] = seats[leash] + offset
-  walked_clear(settled(doodle.with_line(kept.span, try moved), doodle, seats), [leash])
+  landed = settled(doodle.with_line(kept.span, try moved), doodle, seats)
+  clear = walked_clear(landed, [leash])
+  if clear == landed { return landed }
+
+  // Walking on changes the nudges again, and making up for that may leave it a step short.
+  seats[leash] = collars_of(clear)[leash]
+  walked_clear(held_still(clear, landed, seats), [leash])
 }
 
 // A wire can't be pulled straight past its own fork, but a walker can go round. That isn't done for
