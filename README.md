@@ -18,12 +18,23 @@ It's a web page of HTML and SVG, written in Stet. Stet's pages are experimental,
 | Rejoin | Draw from a braid to another, or to the same one further on |
 | Lead a dog on | Drag it, and its leash grows |
 | Light a leash | Touch its dog, its strand or its face below the picture. Escape puts it out |
+| Choose which dog sits where | Light a dog, and press **Change dog** (D) |
 | Remove a dog | Light it, and press **Send home** (Delete) |
 | Bend a braid, or move a dog or a junction | Turn on **Reshape** (R), and drag it |
 | Lose a loop or a branch | With Reshape on, touch a stretch, and press **Cut** (Delete) |
 | Get a doodle back | Press **Earlier doodles**, and choose its picture |
 
 **Surprise me** (S) doodles by itself, and **Counts** (C) labels each braid that has room with its count and its plait. There's Undo and Redo, and the picture can be saved as an SVG file. The doodle is kept in the browser, and is the same in every tab.
+
+## Change dog
+
+While a dog is lit, with Reshape on or off, Change dog shows all twelve, each with its face, name and color.
+
+- The chosen dog takes the lit dog's place, and its color runs from there back to the hand. It's then lit, and the line under the picture names them both.
+- If the chosen dog is already in the picture, the two swap places, since each dog has just one leash. Otherwise the dog that it replaced goes home, and that leash is spare.
+- Nothing else moves. Every stretch keeps its shape, its count and its crossings.
+- A change is one step of Undo, and is saved. Escape, closing the choice or choosing the lit dog changes nothing, and leaves that dog lit. If another tab changes the doodle, the choice closes.
+- A new branch brings the first spare dog in the row, whichever dogs have been chosen.
 
 ## Reshape
 
@@ -40,7 +51,7 @@ Reshape stays on until it's pressed again, the page is blank or it's reloaded. W
 
 ## Earlier doodles
 
-- A doodle is your own once you've drawn on it, reshaped it, cut it, added a dog or sent one home. So is one that was saved before there was a list. A blank page, the untouched sample and an untouched surprise aren't.
+- A doodle is your own once you've drawn on it, reshaped it, cut it, added a dog, changed one or sent one home. So is one that was saved before there was a list. A blank page, the untouched sample and an untouched surprise aren't.
 - When Start over, Surprise me or an earlier doodle replaces your own, it's put by. The last five are kept, newest first, and one that's already there moves to the front. The list outlasts a reload, and is the same in every tab.
 - Choosing one leaves it in the list, and Undo takes the choice back. If you choose the oldest of five, and your own doodle is put by for it, the list has six until the next is put by. Otherwise one would go before it had five newer ones.
 - If the browser has no room, the doodle on the page is saved first, the oldest are dropped, and the line under the picture says so. None is dropped if that wouldn't make enough room. This is the only way in which Undo or Redo can change the list.
@@ -53,7 +64,7 @@ Reshape stays on until it's pressed again, the page is blank or it's reloaded. W
 - After a join, a strand from one side crosses a strand from the other before the next fork or join. That takes 48 of braid, and a tight turn is given more if there's more to be had. So a new junction may move up to 128 along its braid, even past another junction, and a loop may swing back to reach it. If there's no such place, the stroke is refused as having no room.
 - A loop comes in from the side where it was drawn, if any place within 128 allows that without the loop crossing itself or missing a corner of the stroke by 80.
 - A dog never changes color, but a new branch, a drag or a cut may change its leash's place in the plait, or which side of a loop it takes.
-- A line only joins where it ends. Anywhere else it passes over or under the braids that it meets, and the one on top casts a shadow. Dragging a dog never makes a join.
+- A line only joins where it ends. Anywhere else it passes over or under the braids that it meets, and the one on top casts a shadow on what it crosses. A leash that only lies beside another keeps its color. Dragging a dog never makes a join.
 - Leashes only run away from the hand, so a line that's drawn against them is turned round. Sharp corners are rounded, since a wide braid can't take them, and a hairpin may become a curl. A wide braid's rows are longer in a tight turn.
 - Sending a dog home also unpicks any branch that's left without a leash. Of a loop's two sides, that may be the one that was drawn first.
 - A dog that's drawn, dragged or added, or that comes with a surprise, sits at least 60 from every other, collar to collar. If it would land nearer, it walks straight on until it's clear.
@@ -100,7 +111,7 @@ The weave that's laid out is the doodle's own (layout.stet), and there the proof
 
 ## Limits
 
-- The keyboard doesn't draw. It can add, light and remove dogs, but it can't choose where a branch goes, rejoin two braids, move a dog, or drag or select a stretch.
+- The keyboard doesn't draw. It can add, light, change and remove dogs, but it can't choose where a branch goes, rejoin two braids, move a dog, or drag or select a stretch.
 - Undo goes back 200 steps, and only until the page is reloaded or another tab makes a change.
 - A short stretch can't bend far, so a junction with close neighbors can't be dragged far either. In a surprise, three drags of a handle in four go a full 30, and two in five go 100.
 - A low loop that turns down beyond the last place for a join may still curl in from the far side. That was 8 of 8,000 generated loops.
