@@ -134,6 +134,24 @@ pub fn Doodle.with_lead(self, span: Int, line: Line) -> Doodle {
   @with_line(span, @lines[span].then(line))
 }
 
+// The chosen dog takes the lit dog's place. If it was already out, the lit dog takes its old one.
+pub fn Doodle.with_dog_changed(self, lit: Leash, chosen: Leash) -> Doodle {
+  claim result.endings().size == @endings().size
+  claim every span, before in @endings() {
+    result.endings()[span] == match before {
+      :dog(leash) if leash == lit => Ending.dog(chosen)
+      :dog(leash) if leash == chosen => Ending.dog(lit)
+      else => before
+    }
+  }
+
+  // Nothing moves.
+  claim identical(result.lines, @lines) and result.shares.counts == @shares.counts
+  claim result.sheet == @sheet and result.braids_tight_joins == @braids_tight_joins
+
+  Doodle { ..self, shares: @shares.with_swap(lit, chosen), is_untouched: false }
+}
+
 // Whether someone who walks from one spot toward the dogs could come to the other.
 pub fn Doodle.is_before(self, one: Spot, other: Spot) -> Bool {
   if one.span == other.span { return one.index < other.index }

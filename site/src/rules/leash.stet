@@ -21,3 +21,8 @@ pub Leash is Json
 pub const leash_count = 12
 
 expect Leash.all.size == leash_count
+
+// What this leash becomes when two leashes swap places.
+pub fn Leash.swapped(self, one: Leash, other: Leash) -> Leash {
+  if self == one { other } else if self == other { one } else { self }
+}

@@ -35,6 +35,16 @@ pub fn Network.of(endings: [Ending]) -> Network? {
   if is_sound(endings) { Network { endings } } else { none }
 }
 
+// Two dogs swap places. If only one of them is out, the other takes its place.
+pub fn Network.with_swap(self, one: Leash, other: Leash) -> Network {
+  Network {
+    endings: @endings.map(ending => match ending {
+      :dog(leash) => Ending.dog(leash.swapped(one, other))
+      else => ending
+    }),
+  }
+}
+
 pub fn is_sound(endings: [Ending]) -> Bool {
   every span in 0..endings.size {
     leads_onward(endings, span)

@@ -1,6 +1,6 @@
 // How many strands each span gets. A dog needs one, a fork needs what its branches need, and the
 // only choice is how to divide the strands of a join between the two spans that bring them.
-import ./leash { leash_count }
+import ./leash { Leash, leash_count }
 import ./network { Ending, Network, is_sound }
 import ./routing
 
@@ -13,6 +13,10 @@ pub fn share(network: Network) -> Shares? {
 
   counts = routing.route_dogs(network)
   if is_fair(network.endings, counts) { Shares { network, counts } } else { none }
+}
+
+pub fn Shares.with_swap(self, one: Leash, other: Leash) -> Shares {
+  Shares { network: @network.with_swap(one, other), counts: @counts }
 }
 
 pub fn is_fair(endings: [Ending], counts: [Int]) -> Bool {

@@ -37,6 +37,60 @@ pub proof fn strands_lead_to_their_dogs(weave: Weave, span: Int, row: Int, lane:
   claim dog_reached(weave, span, row, lane) == weave.braids[span].lineups[row][lane]
 }
 
+// When two dogs swap places and the plaits stay the same, their two strands swap colors from end to
+// end, and no other strand changes.
+pub proof fn colors_follow_a_swap(
+  before: Weave,
+  after: Weave,
+  one: Leash,
+  other: Leash,
+  span: Int,
+  row: Int,
+  lane: Int,
+) {
+  require after.network == before.network.with_swap(one, other)
+  require every at, braid in before.braids {
+    after.braids[at].count == braid.count and after.braids[at].rows() == braid.rows()
+  }
+
+  require is_on_a_strand(before, span, row, lane)
+  claim after.braids[span].lineups[row][lane]
+    == before.braids[span].lineups[row][lane].swapped(one, other)
+  decreases (before.braids.size - span, before.braids[span].rows() - row)
+
+  braid = before.braids[span]
+  if row < braid.rows() {
+    colors_follow_a_swap(
+      before,
+      after,
+      one,
+      other,
+      span,
+      row + 1,
+      next_lane(braid.count, row, lane),
+    )
+    return
+  }
+
+  match before.network.endings[span] {
+    :dog(_) => {}
+    :fork(left, _) if lane < before.braids[left].count =>
+      colors_follow_a_swap(before, after, one, other, left, 0, lane)
+    :fork(left, right) =>
+      colors_follow_a_swap(before, after, one, other, right, 0, lane - before.braids[left].count)
+    :join(into, :left) => colors_follow_a_swap(before, after, one, other, into, 0, lane)
+    :join(into, :right) => colors_follow_a_swap(
+      before,
+      after,
+      one,
+      other,
+      into,
+      0,
+      before.braids[into].count - braid.count + lane,
+    )
+  }
+}
+
 // Every strand, anywhere, has a color that's in the hand. So none starts from nowhere, and no dog
 // is loose. The proof follows the strand backward, a row or a junction at a time.
 pub proof fn strands_come_from_the_hand(weave: Weave, span: Int, row: Int, lane: Int) {

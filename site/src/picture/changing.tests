@@ -1,0 +1,71 @@
+// A picture in which a dog has been changed, compared with the one before.
+import json
+import random
+
+import ../doodle/doodle { Doodle }
+import ../doodle/draft { Draft }
+import ../doodle/drags { reshaped }
+import ../doodle/layout { Layout }
+import ../doodle/restoring { restore }
+import ../doodle/sample { sample }
+import ../doodle/strokes { tangle, the_line, with_mochi }
+import ../doodle/touch { dog_at }
+import ../geometry/point { Point }
+import ../rules/leash { Leash }
+import ./cord { whole_leash }
+import ./patch { Patch, patches_of }
+
+// The patches, with each of two colors painted in place of the other.
+fn repainted(patches: [Patch], one: Leash, other: Leash) -> List<Patch> {
+  var changed = patches.list()
+  colors = Map.of([(one, other), (other, one)], it => it)
+  for edit patch in changed {
+    for edit paths in patch.lower { paths.leash = colors.get(paths.leash) else paths.leash }
+    for edit paths in patch.upper { paths.leash = colors.get(paths.leash) else paths.leash }
+  }
+
+  changed
+}
+
+test "changing a dog changes two colors, and nothing else that's painted" (
+  seed: u32,
+  chosen: Leash,
+) {
+  set_time_limit(120s)
+  var rng = random.new(seed)
+  drawn = tangle(rng.below(25), edit rng)
+  doodle = reshaped(drawn, rng.below(2), edit rng)
+  lit = doodle.dogs()[rng.below(doodle.dogs().size)]
+  (before, after) = (Layout.of(doodle), Layout.of(doodle.with_dog_changed(lit, chosen)))
+  expect patches_of(after) == repainted(patches_of(before), lit, chosen)
+  expect after.place_of(chosen) == before.place_of(lit)
+  expect after.place_of(lit) == before.place_of(chosen)
+  expect whole_leash(after, chosen) == whole_leash(before, lit)
+  expect restore(json.decode<Draft>(json.encode(after.doodle.to_save()))) == after.doodle
+}
+
+test "any dog can be touched in any other's place, however large its neighbors" (seed: u32) {
+  set_time_limit(120s)
+  var rng = random.new(seed)
+  doodle = tangle(rng.below(40), edit rng)
+  lit = doodle.dogs()[rng.below(doodle.dogs().size)]
+  for chosen in Leash.all {
+    layout = Layout.of(doodle.with_dog_changed(lit, chosen))
+    collar = layout.place_of(chosen) else panic("the dog was just chosen")
+    expect dog_at(layout, collar - Point { y: 25.0 }) == chosen
+  }
+}
+
+test "a dog that's replaced leaves a spare leash, and one that's already out swaps places" {
+  expect with_mochi().with_dog_changed(:green, :sky).dogs() == [:red, :blue, :yellow, :sky]
+  expect with_mochi().with_dog_changed(:green, :sky).spare_leash() == :green
+  swapped = the_line().with_dog_changed(:red, :blue)
+  expect swapped.end_of(:blue) == the_line().end_of(:red)
+  expect swapped.end_of(:red) == the_line().end_of(:blue)
+}
+
+test "a change makes the sample my own, and keeps an old doodle's look" {
+  expect sample(:wide).with_dog_changed(:white, :lime).is_own()
+  old_doodle = Doodle.of(Draft { ..the_line().draft(), braids_tight_joins: false })
+  expect not old_doodle.with_dog_changed(:red, :sky).braids_tight_joins
+}
