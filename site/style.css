@@ -45,7 +45,8 @@ footer [role="status"] {
 footer .refused { color: #b3261e; font-weight: 600 }
 
 .park { position: relative }
-.send-home, .cut { position: absolute; top: 0.5rem; left: 0.5rem }
+.for-dog, .cut { position: absolute; top: 0.5rem; left: 0.5rem }
+.for-dog { display: flex; flex-wrap: wrap; gap: 0.4rem }
 
 /* The pointer is measured against this element, so its rules are shadows and not borders. */
 .stage {
@@ -110,9 +111,9 @@ footer .refused { color: #b3261e; font-weight: 600 }
   opacity: 0.75;
 }
 
-.gallery { width: 52rem; background: #fffaf0; color: #33241c }
-.gallery header { display: flex; align-items: center; justify-content: space-between }
-.gallery h2 { margin: 0; font-style: italic }
+.gallery, .kennel { width: 52rem; background: #fffaf0; color: #33241c }
+.gallery header, .kennel header { display: flex; align-items: center; justify-content: space-between }
+.gallery h2, .kennel h2 { margin: 0; font-style: italic }
 
 .gallery ol {
   display: grid;
@@ -127,6 +128,45 @@ footer .refused { color: #b3261e; font-weight: 600 }
 .gallery li svg { width: 100%; height: auto; aspect-ratio: 3 / 2; border-radius: var(--radius); background: #eef0d8 }
 .gallery li button:hover svg { background: #e2e8c0 }
 .thread { fill: none; stroke-linejoin: round }
+
+.kennel ul {
+  display: grid;
+  grid-template-columns: repeat(auto-fill, minmax(max(4.9rem, 15%), 1fr));
+  gap: 0.4rem;
+  padding: 0;
+  list-style: none;
+}
+
+.kennel li { margin: 0 }
+
+.kennel li button {
+  display: grid;
+  justify-items: center;
+  gap: 0;
+  width: 100%;
+  padding: 0.4rem 0.2rem;
+  border-radius: var(--radius);
+  background: color-mix(in srgb, var(--leash) 22%, #f3ecd9);
+  line-height: 1.25;
+  white-space: nowrap;
+}
+
+.kennel li button:hover { background: color-mix(in srgb, var(--leash) 40%, #f3ecd9) }
+.kennel li [aria-current="true"] { box-shadow: inset 0 0 0 2.5px #33241c }
+.kennel li svg { width: auto; height: clamp(2rem, 100dvh / 4 - 7.6rem, 4.5rem) }
+.kennel small { min-height: 1lh; color: #5c4a3e; font-size: 0.75rem }
+
+/* A short piece of the leash lies beside the name of its color. */
+.kennel .hue::before {
+  content: "";
+  display: inline-block;
+  width: 1.3em;
+  height: 0.65em;
+  margin-right: 0.3em;
+  border: 1px solid #33241c;
+  border-radius: 1em;
+  background: var(--leash);
+}
 
 .lawn { transition: fill 0.35s }
 .grass { transition: opacity 0.35s }
@@ -156,12 +196,17 @@ footer .refused { color: #b3261e; font-weight: 600 }
   footer [role="status"] { height: 2lh }
 }
 
+/* A touch screen's buttons are wider, and need the room. */
+@media (max-width: 760px) {
+  h1 { font-size: 1.2rem }
+}
+
 @media (max-width: 700px) {
   main > header { flex-direction: column; gap: 0.2rem; padding: 0.4rem 0.5rem }
   main > footer { padding: 0.4rem 0.5rem; font-size: 0.875rem }
-  h1 { font-size: 1.2rem }
   .handle > * { scale: 1.2 }
   .tag > * { scale: 1.5; translate: 0 -30px }
+  .kennel { padding: 0.85rem }
   .toolbar { gap: 0 }
   .toolbar .ghost { width: min(2.4rem, (100vw - 7.8rem) / 8); min-width: 0; padding: 0 }
   footer [role="status"] { height: 3lh }

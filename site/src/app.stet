@@ -2,12 +2,14 @@
 import icons { Icon }
 import widgets/tooltips { Tooltips }
 
+import ./state/changing
 import ./state/commands
 import ./state/pen
 import ./state/reshaping
 import ./state/spotlight
 import ./state/studio
 import ./views/gallery { Gallery }
+import ./views/kennel { Kennel }
 import ./views/roster { Roster }
 import ./views/stage { Stage }
 import ./views/toolbar { Toolbar }
@@ -22,9 +24,14 @@ view Page() {
     <div class="park">
       <Stage/>
       if spotlight.chosen is some(leash) {
-        <button class="send-home" on.click={commands.run(:send_home)}>
-          <Icon name={icons.house}/>"Send {leash.dog} home"
-        </button>
+        <div class="for-dog">
+          <button on.click={commands.run(:send_home)}>
+            <Icon name={icons.house}/>"Send {leash.dog} home"
+          </button>
+          <button aria-haspopup="dialog" on.click={commands.run(:change_dog)}>
+            <Icon name={icons.paw_print}/>"Change dog"
+          </button>
+        </div>
       } else if spotlight.selected is not none {
         <button class="cut" on.click={commands.run(:cut)}>
           <Icon name={icons.scissors}/>"Cut"
@@ -33,6 +40,7 @@ view Page() {
     </div>
     <footer><Status/><Roster/></footer>
     if commands.shows_earlier { <Gallery/> }
+    if changing.lit is some(leash) { <Kennel lit={leash}/> }
     <Tooltips/>
   </main>
 }

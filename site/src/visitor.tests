@@ -122,6 +122,15 @@ pub fn choose_earlier(tab: BrowserTab, number: Int) {
   tab.click(css("dialog li:nth-child({number + 1}) button"))
 }
 
+pub fn choice_of(leash: Leash) -> Text { css("dialog button.leash-{leash.name}") }
+
+// Leaves the chosen dog lit.
+pub fn change_dog(tab: BrowserTab, from: Leash, to: Leash) {
+  tab.click(css(".roster button.leash-{from.name}"))
+  tab.click("Change dog")
+  tab.click(choice_of(to))
+}
+
 pub fn places_of_dogs(tab: BrowserTab) -> List<Point?> {
   Leash.all.map(leash => if tab.count(css(".dog-{leash.name}")) == 0 {
     none

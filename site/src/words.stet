@@ -41,6 +41,17 @@ pub fn farewell(leash: Leash, before: Doodle, after: Doodle) -> Text {
   "{leash.dog} has gone home, and a branch that needed the leash has been unpicked."
 }
 
+// What's said of a dog that could be chosen for the lit one's place.
+pub fn choice_note(doodle: Doodle, lit: Leash, leash: Leash) -> Str {
+  if leash == lit { return "here now" }
+  if doodle.span_of(leash) is none { "" } else { "swaps places" }
+}
+
+pub fn dog_changed(lit: Leash, chosen: Leash, after: Doodle) -> Text {
+  if after.span_of(lit) is not none { return "{full_name(chosen)} swaps places with {lit.dog}." }
+  "{full_name(chosen)} takes {lit.dog}’s place, on the {chosen.name} leash."
+}
+
 pub fn cut_offered(leaving: [Leash]) -> Text {
   if leaving.is_empty() {
     return "Cut this stretch, and its leashes will take another way."

@@ -2,6 +2,7 @@
 import widgets/shortcuts { Keys }
 
 import ../doodle/doodle { Doodle }
+import ./changing
 import ./earlier
 import ./keepsake
 import ./pen
@@ -17,6 +18,7 @@ pub table Command | label: Str        | keys: Keys {
   reshape         | "Reshape"         | "r"
   counts          | "Counts"          | "c"
   save            | "Save picture"    | ""
+  change_dog      | "Change dog"      | "d"
   send_home       | "Send home"       | "delete"
   cut             | "Cut"             | "delete"
   earlier         | "Earlier doodles" | ""
@@ -29,7 +31,7 @@ pub fn is_available(command: Command) -> Bool {
     :redo => studio.history.can_redo()
     :add_dog => studio.doodle.spare_leash() is not none
     :surprise | :counts => true
-    :send_home => spotlight.chosen is not none
+    :change_dog | :send_home => spotlight.chosen is not none
     :cut => spotlight.selected is not none
     :earlier => not earlier.doodles.is_empty()
     :reshape | :save | :start_over => not studio.doodle.is_blank()
@@ -49,6 +51,7 @@ pub fn run(command: Command) {
     :reshape => reshaping.toggle()
     :counts => @shows_counts = not @shows_counts
     :save => keepsake.download()
+    :change_dog => if spotlight.chosen is some(leash) { changing.open(leash) }
     :send_home => if spotlight.chosen is some(leash) { studio.send_home(leash) }
     :cut => if spotlight.selected is some(span) { studio.cut(span) }
     :earlier => @shows_earlier = true
@@ -56,7 +59,7 @@ pub fn run(command: Command) {
   }
 
   // A half-drawn line, a lit leash and a selection belong to the doodle as it was.
-  if command is not (:counts | :save | :earlier) { interrupt() }
+  if command is not (:counts | :save | :earlier | :change_dog) { interrupt() }
 }
 
 pub fn close_earlier() { @shows_earlier = false }

@@ -52,9 +52,16 @@ fn saved_doodle() -> Doodle {
   sample(sheet_for_window())
 }
 
+// How many times another tab has changed the doodle.
+pub var outside_changes = 0
+
+// A tab that was asleep may not have heard of the doodle that it's about to save over.
+pub fn catch_up() { @saved.read_again() }
+
 // The history is forgotten, or Undo would erase the other tab's work.
 fn follow_other_tab() {
   @doodle = saved_doodle()
+  @outside_changes += 1
   @history.clear()
   dismiss_notice()
 }
@@ -99,8 +106,7 @@ fn change_to(changed: Doodle) {
 
 // Puts another doodle on the page, and puts by the one that was there if it's the visitor's own.
 fn replace_with(other: Doodle) {
-  // A tab that was asleep may not have heard of the doodle that it's about to save over.
-  @saved.read_again()
+  catch_up()
   replaced = copy @doodle
   change_to(other)
   if not replaced.is_own() { return }
@@ -130,6 +136,11 @@ pub fn send_home(leash: Leash) {
   before = copy @doodle
   change_to(without(before, leash))
   @news = Notice { text: words.farewell(leash, before, @doodle) }
+}
+
+pub fn change_dog(lit: Leash, chosen: Leash) {
+  change_to(@doodle.with_dog_changed(lit, chosen))
+  @news = Notice { text: words.dog_changed(lit, chosen, @doodle) }
 }
 
 // A drag that got nowhere isn't a step to undo.

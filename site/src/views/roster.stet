@@ -16,6 +16,7 @@ pub view Roster() {
         ></span>
       } else {
         <button
+          id="face-{leash.name}"
           class="plain leash-{leash.name}"
           aria-label={words.full_name(leash)}
           aria-pressed={spotlight.chosen == leash}

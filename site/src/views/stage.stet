@@ -51,6 +51,8 @@ pub view Stage() {
     on.pointerup={pen.lift(event.id)}
     on.pointerleave={spotlight.hover(none)}
     on.pointercancel={pen.lose(event.id)}
+    // Otherwise a tap would go on to click whichever button it had brought up under the finger.
+    on.touchend={event.prevent_default()}
   >
     <g class.unrolling={studio.is_unrolling} key={studio.edition}>
       <Scene
