@@ -30,7 +30,7 @@ It's a web page of HTML and SVG, written in Stet. Stet's pages are experimental,
 
 While a dog is lit, with Reshape on or off, Change dog shows all twelve, each with its face, name and color.
 
-- The chosen dog takes the lit dog's place, and its color runs from there back to the hand. It's then lit, and the line under the picture names them both.
+- The chosen dog takes the lit dog's place, and its color runs from there back to the hand. It's then lit, its face in the row has the focus, and the line under the picture names them both.
 - If the chosen dog is already in the picture, the two swap places, since each dog has just one leash. Otherwise the dog that it replaced goes home, and that leash is spare.
 - Nothing else moves. Every stretch keeps its shape, its count and its crossings.
 - A change is one step of Undo, and is saved. Escape, closing the choice or choosing the lit dog changes nothing, and leaves that dog lit. If another tab changes the doodle, the choice closes.
@@ -84,6 +84,7 @@ The rules are in site/src/rules, which knows which strand lies beside which, and
 - A new dog is refused once all twelve leashes have one (doodle.stet).
 - If a join has 40 of braid before the next junction, a strand from one side changes places with one from the other (layout.stet, braid.stet). That leaves out a doodle that was saved before this rule, until a junction is added or taken out. That new and dragged junctions leave this room is only tested.
 - A drag in Reshape leaves the dogs, the way the branches connect and each stretch's count just as they were (dragging.stet). That the page saves the drag's own doodle is only tested.
+- Changing a dog puts the chosen one at the end of the lit one's stretch, and the lit one where the chosen one was, if it was out. Every other dog, every line, the way the branches connect and each stretch's count stay as they were (doodle.stet). If each stretch keeps its number of rows, the two strands swap colors from end to end, and no other strand changes (tracing.stet). That the rows are kept, and that the page changes the dogs that were lit and chosen, are only tested.
 - The dogs that are marked for a cut are just those to which no way from the hand is left (cutting.stet). That the cut then sends home those and no others is checked on every cut.
 - When a doodle is put by, the others keep their order, and one is only pushed out if it has five newer ones and isn't being opened (shelf.stet). Knowing which doodles to put by, and saving them, are only tested.
 
@@ -100,14 +101,16 @@ The weave that's laid out is the doodle's own (layout.stet), and there the proof
 - That a dog which is drawn, dragged or added, or comes with a surprise, sits at least 60 from the others, and walks no further than it has to.
 - The shapes that drags give, on generated doodles. What's held comes within 15 of the pointer unless the drag says why not, and no other dog or junction moves by 5. No junctions come within 40, no line that wasn't curled is curled, and the doodle opens again once it's saved.
 - That a cut moves nothing that's left, apart from nudges. Its dogs are compared with a walk along every way from the hand.
+- That changing a dog leaves every painted path and shadow as it was, apart from two colors, and that a touch on the chosen dog's face finds it. Both are tried on generated doodles.
 - That a plain loop stays on the side where it was drawn.
 - The earlier doodles. Random presses and reloads are compared with a model, and there are examples for a second tab, a full browser and damaged data.
 - All of the drawing, on generated doodles. Each leash is unbroken from the hand to its dog, also after drags and cuts, and wherever two strands of a braid cross on the page, just one is on top.
 - What ends up on top. A model reads the SVG paths in the order that they're painted, and a page test checks that order. In the model, each crossing of each plait has the right strand on top. And no strand goes from under another to over it while they overlap. That's tried on generated doodles of up to eight strokes, on braids of up to twelve that go round sharp corners, and on some fixed doodles of 25 strokes. The model goes by the strands' middles, and leaves out their shadows. Their edges are only tested between one row of a plait and the next.
 - That a braid which lies over another, or over itself, shades it and not the lawn. That's tried on a few crossings, and the second part on generated doodles too.
+- That a leash which only lies beside another isn't shaded. In generated surprises, the darkest shadow is within 35 of a place where two braids' strands cross, and the palest within 85.
 - That the light follows all that's painted in its leash's color and nothing else, and that touching a strand or any part of a dog lights the one that's seen there.
 - That a new line goes where it was drawn, whether it ends at a dog or rejoins. On a sheet that's 1280 wide, it comes within 80 of each corner of the stroke and within 125 of the rest, or 197 if the stroke goes through the walker. That leaves out the stroke's ends, while they're within 80 of a braid.
-- What a stroke is taken to mean, and the page itself: drawing, reshaping, lighting, touch, interrupted gestures, held keys, Undo, saving, long scribbles and a phone's screen.
+- What a stroke is taken to mean, and the page itself: drawing, reshaping, lighting, changing a dog, touch, interrupted gestures, held keys, Undo, saving, long scribbles and a phone's screen.
 
 ## Limits
 
@@ -115,6 +118,7 @@ The weave that's laid out is the doodle's own (layout.stet), and there the proof
 - Undo goes back 200 steps, and only until the page is reloaded or another tab makes a change.
 - A short stretch can't bend far, so a junction with close neighbors can't be dragged far either. In a surprise, three drags of a handle in four go a full 30, and two in five go 100.
 - A low loop that turns down beyond the last place for a join may still curl in from the far side. That was 8 of 8,000 generated loops.
+- A leash that crosses another at less than about 25 degrees counts as lying beside it, so there's no dark shadow there.
 - A run of close forks may stay flat, with its strands side by side.
 - A doodle that was saved before these rules opens as it was, even with a flat join or one dog on another.
 - A dog that's within 240 of its fork is pulled along when that fork is nudged aside. So a later branch can leave two dogs nearer than 60, and so can sending one home or dragging a neighbor. In 2,000 crowded doodles of 25 strokes, one branch moved a dog by at most 23 and one drag by 4, and no two came nearer than 45.
@@ -142,4 +146,4 @@ A braid is painted in short patches. Each place where braids cross is decided as
 
 A drag treats a line as a wire that bends and stretches as little as it can (geometry/wire.stet). Each shape is made afresh from the doodle as it was when the drag began, and is then checked for snags. If it has one, the drag looks for the furthest shape that hasn't.
 
-The page uses Stet's look, icons, dialog, tooltips, shortcuts and extra/undo. It leaves out extra/zoomable and extra/gestures, because a drag here has to draw or reshape, and the view draws back by itself to fit the doodle. It leaves out toasts, because they'd cover the place where someone is drawing, so refusals go beside the pen and in the line under the picture. Nothing asks "Are you sure?" in a dialog, since there's Undo.
+The page uses Stet's look, icons, dialog, tooltips, shortcuts and extra/undo. It leaves out extra/zoomable and extra/gestures, because a drag here has to draw or reshape, and the view draws back by itself to fit the doodle. It leaves out menus and combobox for Change dog, because all twelve faces have to show at once on a phone, and another tab has to be able to close the choice. So that's a dialog of plain buttons, which Tab goes through. It leaves out toasts, because they'd cover the place where someone is drawing, so refusals go beside the pen and in the line under the picture. Nothing asks "Are you sure?" in a dialog, since there's Undo.
