@@ -72,25 +72,25 @@ Reshape stays on until it's pressed again, the page is blank or it's reloaded. W
 
 ## The rules, and how they're kept
 
-The rules are in site/src/rules, which knows which strand lies beside which, and nothing of where they are on the page.
+The rules are in site/src/rules. The proofs are about which strand lies beside which, and which goes over which, in the braids that the page lays out (layout.stet). None covers a position on the page or what's painted, so a strand can still seem to cut into another in a tight turn or a crowded place.
 
 **Proved,** for every doodle:
 
 - The strands that leave a fork or a join are those that entered it: the same number, in the same colors and the same order (weave.stet).
-- No strand changes color. Follow one from any point, by its position alone, and you come to the dog whose color it had there. Every strand's color is also one that's in the hand (tracing.stet).
-- Each color makes just one strand. The hand holds exactly one leash for each dog, and the spans that have a leash make one unbroken route from the hand to that dog (uniqueness.stet, weave.stet).
-- No strand of a plait passes through another. Two never land in the same place, and when they change places, one goes over and the other goes under (plait.stet).
-- Every branch has from one to twelve strands, and the one that ends at a dog has just that dog's leash (braid.stet, weave.stet).
+- No strand changes color. Follow one from any point, and you come to the dog of that color (tracing.stet).
+- The hand holds exactly one leash for each dog, and no others. Each leash takes one unbroken route from the hand to its dog (uniqueness.stet, weave.stet).
+- No strand of a plait passes through another. When two change places, one goes over and the other goes under (plait.stet).
+- Every stretch has from one to twelve strands, and one that ends at a dog has just that dog's leash (braid.stet, weave.stet).
 - A new dog is refused once all twelve leashes have one (doodle.stet).
-- If a join has 40 of braid before the next junction, a strand from one side changes places with one from the other (layout.stet, braid.stet). That leaves out a doodle that was saved before this rule, until a junction is added or taken out. That new and dragged junctions leave this room is only tested.
-- A drag in Reshape leaves the dogs, the way the branches connect and each stretch's count just as they were (dragging.stet). That the page saves the drag's own doodle is only tested.
-- Changing a dog puts the chosen one at the end of the lit one's stretch, and the lit one where the chosen one was, if it was out. Every other dog, every line, the way the branches connect and each stretch's count stay as they were (doodle.stet). If each stretch keeps its number of rows, the two strands swap colors from end to end, and no other strand changes (tracing.stet). That the rows are kept, and that the page changes the dogs that were lit and chosen, are only tested.
-- The dogs that are marked for a cut are just those to which no way from the hand is left (cutting.stet). That the cut then sends home those and no others is checked on every cut.
-- When a doodle is put by, the others keep their order, and one is only pushed out if it has five newer ones and isn't being opened (shelf.stet). Knowing which doodles to put by, and saving them, are only tested.
+- If a join has 40 of braid before the next junction, a strand from one side crosses one from the other (layout.stet, braid.stet). A doodle that was saved before this rule is excused, until a junction is added or taken out. That no other doodle is excused, and that new and dragged junctions leave this room, are only tested.
+- A drag in Reshape keeps the dogs, the way the branches connect and each stretch's count (dragging.stet).
+- Change dog puts the chosen dog in the lit one's place, and swaps the two if both were out. It keeps every other dog, every line, the way the branches connect and each stretch's count (doodle.stet). As long as the plaits stay the same, which is only tested, the two colors swap from end to end and no other strand changes (tracing.stet).
+- The dogs that a cut picks to send home are just those that the hand can no longer reach (cutting.stet). That they go, and no others, is checked on every cut.
+- When a doodle is put by, the earlier ones keep their order, and one is only pushed out if it has five newer ones and isn't being opened (shelf.stet). That's while the browser has room. When it's full, any of them may be dropped.
 
-The weave that's laid out is the doodle's own (layout.stet), and there the proofs stop. None covers a position on the page, or what's painted.
+For the last four, the page's own part is only tested: acting on the stretch or dog that you chose, marking the dogs that would go home, knowing which doodles to put by, and saving the result.
 
-**Checked on every change:** that the branches connect without going in a circle, and that the proposed shares add up and leave no branch empty. The proofs above start from those two checks, and a change that fails either is refused (network.stet, sharing.stet).
+**Checked whenever a branch is added or taken out,** and when a doodle is opened: that the branches connect without going in a circle, and that their counts of strands add up and leave none empty. A change that fails either check isn't made, and the proofs above rely on that (network.stet, sharing.stet). They don't say that a branch which could be made is accepted, or that a join's sides are even.
 
 **Only tested:**
 
