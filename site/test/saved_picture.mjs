@@ -19,22 +19,26 @@ const [width, height] = [1280, 700];
 const folder = mkdtempSync(`${tmpdir()}/braids-`);
 const file = `${folder}/braids-that-branch.svg`;
 
-// The window is sized so that a pixel of the stage is a point of the wide sheet.
-async function openSample(tab) {
-  const resize = (height) =>
-    tab.send("Emulation.setDeviceMetricsOverride", { width, height, deviceScaleFactor: 1, mobile: false });
+// The stage is made to fill a window of the wide sheet's size, so that its pixels are points.
+async function openPage(tab) {
   await tab.send("Emulation.setEmulatedMedia", { features: [{ name: "prefers-reduced-motion", value: "reduce" }] });
   await tab.send("Browser.setDownloadBehavior", { behavior: "allow", downloadPath: folder });
-  await resize(height);
+  await tab.send("Emulation.setDeviceMetricsOverride", { width, height, deviceScaleFactor: 1, mobile: false });
   await tab.visit(tab.address, ".dog");
-  await resize(2 * height - Math.round((await boxOf(tab, ".stage")).height));
+  await tab.run(() => document.querySelector(".stage").style.cssText = "position: fixed; inset: 0; z-index: 1");
 }
-
-const boxOf = (tab, selector) =>
-  tab.run((it) => document.querySelector(it).getBoundingClientRect().toJSON(), selector);
 
 const click = (tab, label) =>
   tab.run((it) => document.querySelector(`[aria-label^="${it}"]`).click(), label);
+
+async function draw(tab, ...corners) {
+  const mouse = (type, [x, y]) =>
+    tab.send("Input.dispatchMouseEvent", { type, x, y, button: "left", clickCount: 1 });
+  await mouse("mousePressed", corners[0]);
+  for (const corner of corners) await mouse("mouseMoved", corner);
+  await mouse("mouseReleased", corners.at(-1));
+  await mouse("mouseMoved", [0, 0]);
+}
 
 // Four bytes for each pixel, row by row.
 async function pixelsOf(tab, png) {
@@ -48,10 +52,12 @@ async function pixelsOf(tab, png) {
   return Buffer.from(bytes, "base64");
 }
 
+const screenshot = async (tab) => pixelsOf(tab, (await tab.send("Page.captureScreenshot")).data);
+
 async function savedAndViewed(tab) {
   rmSync(file, { force: true });
   await click(tab, "Save picture");
-  while (!existsSync(file)) await sleep(20);
+  while (!existsSync(file) || !readFileSync(file, "utf8").endsWith("</svg>")) await sleep(20);
   execFileSync(thumbnailer, ["-s", `${width}`, file, `${folder}/viewed.png`]);
   return pixelsOf(tab, readFileSync(`${folder}/viewed.png`, "base64"));
 }
@@ -69,10 +75,83 @@ async function sampleHasItsColors(tab) {
   assert.deepEqual(colors.filter((it) => !seen.has(it)), [], "these leashes aren't painted");
 }
 
+// Two painters smooth their edges and space the light's beads a little differently, so it's the
+// average of each small square that has to agree. A missing outline or glow is off by more than this.
+const [square, tolerance] = [10, 18];
+
+function squaresThatDiffer(one, other) {
+  const found = [];
+  for (let top = 0; top < height; top += square) {
+    for (let left = 0; left < width; left += square) {
+      const gaps = [0, 0, 0, 0];
+      for (let y = top; y < top + square; y++) {
+        for (let at = 4 * (y * width + left); at < 4 * (y * width + left + square); at++) gaps[at % 4] += one[at] - other[at];
+      }
+
+      const gap = Math.max(...gaps.map(Math.abs)) / square ** 2;
+      if (!(gap <= tolerance)) found.push({ left, top, gap });
+    }
+  }
+
+  return found.sort((a, b) => b.gap - a.gap);
+}
+
+function expectAlike(one, other, what) {
+  const found = squaresThatDiffer(one, other);
+  assert(found.length === 0, `${what} differs in ${found.length} squares, most in ${JSON.stringify(found[0])}`);
+}
+
+async function expectSavedAsShown(tab, what) {
+  const viewed = await savedAndViewed(tab);
+  expectAlike(await screenshot(tab), viewed, what);
+  return viewed;
+}
+
+async function sampleIsSavedAsShown(tab) {
+  await expectSavedAsShown(tab, "the sample");
+  await click(tab, "Counts");
+  await expectSavedAsShown(tab, "the sample with Counts");
+  await click(tab, "Biscuit");
+  const viewed = await expectSavedAsShown(tab, "the sample with Counts, and Biscuit lit");
+  await tab.visit(`file://${file}`, "svg:root");
+  expectAlike(await screenshot(tab), viewed, "that file in a browser");
+}
+
+async function levelLeashGlows(tab) {
+  await click(tab, "Start over");
+  await draw(tab, [170, 330], [380, 330]);
+  await click(tab, "Biscuit");
+  await expectSavedAsShown(tab, "one level leash");
+}
+
+async function everyLeashIsSavedAsShown(tab) {
+  await click(tab, "Start over");
+  await draw(tab, [170, 330], [1100, 330]);
+
+  // This branch crosses the trunk, and casts a shadow.
+  await draw(tab, [260, 330], [300, 540], [420, 540], [420, 100]);
+  for (let index = 0; index < 8; index++) {
+    await draw(tab, [880 - 50 * index, 330], [900 - 50 * index, index % 2 ? 600 : 100]);
+  }
+
+  await expectSavedAsShown(tab, "a doodle of twelve dogs");
+  const dogs = await tab.run(() => [...document.querySelectorAll(".roster button")].map((it) => it.ariaLabel));
+  assert.equal(dogs.length, 12);
+  for (const dog of dogs) {
+    await click(tab, dog);
+    await expectSavedAsShown(tab, `that doodle with ${dog} lit`);
+  }
+}
+
 try {
   await withBrowser(folder, async (tab) => {
-    await openSample(tab);
-    await sampleHasItsColors(tab);
+    for (const check of [sampleHasItsColors, sampleIsSavedAsShown, levelLeashGlows, everyLeashIsSavedAsShown]) {
+      await openPage(tab);
+      await check(tab).catch((error) => {
+        console.error(error.message);
+        process.exitCode = 1;
+      });
+    }
   });
 } finally {
   rmSync(folder, { recursive: true, force: true, maxRetries: 5 });
