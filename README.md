@@ -6,6 +6,7 @@ It's a web page of HTML and SVG, written in Stet. Stet's pages are experimental,
 
     stet run --watch    # serves it at http://127.0.0.1:8080
     stet test           # needs Node 22.15 or later, and Chromium
+    stet test --scripts # also opens saved pictures with gdk-pixbuf-thumbnailer
     stet prove
     stet release        # writes the site to site/dist
 
@@ -25,6 +26,8 @@ It's a web page of HTML and SVG, written in Stet. Stet's pages are experimental,
 | Get a doodle back | Press **Earlier doodles**, and choose its picture |
 
 **Surprise me** (S) doodles by itself, and **Counts** (C) labels each braid that has room with its count and its plait. There's Undo and Redo, and the picture can be saved as an SVG file. The doodle is kept in the browser, and is the same in every tab.
+
+A saved picture shows what the page showed, lit or not, and with Counts on or off. It's been tried in Chromium, and in librsvg 2.54 by way of `gdk-pixbuf-thumbnailer`. That's the library behind GNOME's thumbnails and image viewer. No other program has been tried.
 
 ## Change dog
 
@@ -109,6 +112,7 @@ For the last four, the page's own part is only tested: acting on the stretch or 
 - That a braid which lies over another, or over itself, shades it and not the lawn. That's tried on a few crossings, and the second part on generated doodles too.
 - That a leash which only lies beside another isn't shaded. In generated surprises, the darkest shadow is within 35 of a place where two braids' strands cross, and the palest within 85.
 - That the light follows all that's painted in its leash's color and nothing else, and that touching a strand or any part of a dog lights the one that's seen there.
+- That a saved picture looks in librsvg as the page did, give or take its edges. The two are compared in squares of 10, for the sample with Counts and a light, and with each of twelve leashes lit (site/test/saved_picture.mjs).
 - That a new line goes where it was drawn, whether it ends at a dog or rejoins. On a sheet that's 1280 wide, it comes within 80 of each corner of the stroke and within 125 of the rest, or 197 if the stroke goes through the walker. That leaves out the stroke's ends, while they're within 80 of a braid.
 - What a stroke is taken to mean, and the page itself: drawing, reshaping, lighting, changing a dog, touch, interrupted gestures, held keys, Undo, saving, long scribbles and a phone's screen.
 

@@ -8,6 +8,20 @@
   --radius: 12px;
 }
 
+/* The leashes' colors, for what's outside the picture. They're the same as in picture.css. */
+.leash-red { --leash: #e8443a }
+.leash-blue { --leash: #3570e0 }
+.leash-yellow { --leash: #ffcf33 }
+.leash-green { --leash: #2a9d55 }
+.leash-pink { --leash: #ff9cc6 }
+.leash-violet { --leash: #9560de }
+.leash-orange { --leash: #ff8c2b }
+.leash-teal { --leash: #1fc2b4 }
+.leash-white { --leash: #fffdf6 }
+.leash-lime { --leash: #b9e041 }
+.leash-wine { --leash: #a8245f }
+.leash-sky { --leash: #96d4ff }
+
 main {
   display: grid;
   grid-template: auto minmax(0, 1fr) auto / minmax(0, 1fr);
@@ -172,8 +186,7 @@ footer .refused { color: #b3261e; font-weight: 600 }
 .grass { transition: opacity 0.35s }
 .beads { animation: run 0.5s linear infinite }
 .happy .tail { transform-origin: 15px 30px; animation: wag 0.16s ease-in-out infinite alternate }
-.head { transition: rotate 0.25s }
-.happy .head { rotate: -9deg }
+.head { transition: transform 0.25s }
 
 .unrolling .patch, .unrolling .ground-shadow path { animation: appear 0.2s backwards }
 .arrival { animation: pop 0.4s cubic-bezier(0.3, 1.8, 0.5, 1) backwards }

@@ -13,11 +13,15 @@ test "the saved picture has the dogs, the lit leash and the styles that they nee
   expect svg.contains("shine leash-violet") and svg.contains(".leash-violet \{")
 }
 
-test "each of the twelve leashes has a color of its own" {
-  colors = Leash.all.map(leash => {
-    (_, rest) = styles.cut_text(".leash-{leash.name} \{ --leash: ")
-    Text((rest else panic("the {leash.name} leash has no color")).first_bytes(7))
-  })
+const page_styles: Str = embed "../../style.css"
 
+fn color_after(opening: Str, css: Str) -> Text {
+  (css.cut_text(opening).1 else panic("there's no {opening}")).first_bytes(7)
+}
+
+test "each of the twelve leashes has a color of its own, in the picture and in the row of faces" {
+  colors = Leash.all.map(leash => color_after(".leash-{leash.name} \{ color: ", styles))
   expect Set.of(colors).size == 12
+  expect colors
+    == Leash.all.map(leash => color_after(".leash-{leash.name} \{ --leash: ", page_styles))
 }

@@ -26,6 +26,7 @@ pub view Scene(
   live dogs = layout.dogs_back_to_front()
 
   <g class="scene" class.dusk={is_dusk}>
+    <Filters/>
     <Lawn/>
     <g class="person" transform={@at_hand}><Walker dogs={@dogs.size}/></g>
     <Braids patches={@patches} lit={lit} pulled={pulled}/>
@@ -55,6 +56,26 @@ pub view Scene(
     }
     if shows_counts { <Counts layout={layout}/> }
   </g>
+}
+
+// CSS has shorthands for these, but an image viewer paints them differently.
+view Filters() {
+  <defs>
+    // This covers the whole view. If it went by its path's size, a level leash would get no glow.
+    <filter id="blur" filterUnits="userSpaceOnUse" x="-50%" y="-50%" width="150%" height="150%">
+      <feGaussianBlur stdDeviation="6"/>
+    </filter>
+    <filter id="dim">
+      <feColorMatrix type="saturate" values="0.6"/>
+      <feColorMatrix values="0.45 0 0 0 0  0 0.45 0 0 0  0 0 0.45 0 0  0 0 0 1 0"/>
+    </filter>
+    <filter id="aura" x="-75%" y="-75%" width="250%" height="250%">
+      <feGaussianBlur in="SourceAlpha" stdDeviation="14" result="blurred"/>
+      <feFlood flood-color="#fff3c4" flood-opacity="0.533"/>
+      <feComposite in2="blurred" operator="in"/>
+      <feComposite in="SourceGraphic"/>
+    </filter>
+  </defs>
 }
 
 // The lawn is far larger than any window.
