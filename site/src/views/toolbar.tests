@@ -1,6 +1,6 @@
 import test_tabs { BoundingBox, BrowserTab, css, open_blank_tab, wait }
 
-import ../visitor { dogs_shown, draw_line, leashes_lit }
+import ../visitor { dogs_shown, draw_line, leashes_lit, tap }
 import ../words
 
 with test_tabs
@@ -60,4 +60,39 @@ test "on a small phone, the buttons hide no dog and none of the walker, who stay
   tab.finger_up()
   expect tab.count(css(".leaving")) == 9 and tab.bounding_box(css(".hand")) == hand
   expect not covers_any(tab, "Cut", ".selection, .person, .hand")
+}
+
+// Common screens, and those on each side of every size at which the page is laid out differently.
+const widths = [320, 360, 390, 568, 640, 700, 701, 760, 761, 900, 901, 1150, 1151, 1280, 1920]
+const heights = [360, 480, 481, 568, 844, 1200]
+
+// Each button is whole and on the screen, and is clear of the picture and of all else that's used.
+fn expect_room_for(tab: BrowserTab, buttons: [Str], width: Int) {
+  var taken = tab.bounding_boxes(css(".stage, .toolbar button, footer [role=status], .roster > *"))
+  for button in buttons {
+    box = tab.bounding_box(button)
+    expect box.x >= 0.0 and box.y >= 0.0 and box.x + box.width <= F64(width)
+    expect min(box.width, box.height) >= 32.0 and not tab.overflows_horizontally(button)
+    expect taken.all(it => not it.overlaps(box))
+    taken.push(box)
+  }
+}
+
+test "on any screen, no button comes up over the picture, and the picture doesn't move" {
+  set_time_limit(240s)
+  tab = open_on(1280, 800, is_touch: each(true, false))
+  tab.click("Reshape")
+  for width in widths {
+    for height in heights {
+      tab.resize(width, height)
+      stage = tab.bounding_box(css(".stage"))
+      tab.press_in("Duchess the poodle", "enter")
+      expect_room_for(tab, ["Send Duchess home", "Change dog"], width)
+      expect tab.bounding_box(css(".stage")) == stage
+      tap(tab, (300, 385))
+      expect_room_for(tab, ["Cut"], width)
+      expect tab.bounding_box(css(".stage")) == stage
+      tab.press("escape")
+    }
+  }
 }
