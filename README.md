@@ -27,6 +27,8 @@ It's a web page of HTML and SVG, written in Stet. Stet's pages are experimental,
 
 **Surprise me** (S) doodles by itself, and **Counts** (C) labels each braid that has room with its count and its plait. There's Undo and Redo, and the picture can be saved as an SVG file. The doodle is kept in the browser, and is the same in every tab.
 
+Send home, Change dog and Cut take the title's place while they're offered. So they never cover the picture, and it doesn't move for them.
+
 A saved picture shows what the page showed, lit or not, and with Counts on or off. It's been tried in Chromium, and in librsvg 2.54 by way of `gdk-pixbuf-thumbnailer`. That's the library behind GNOME's thumbnails and image viewer. No other program has been tried.
 
 ## Change dog
@@ -112,6 +114,7 @@ For the last four, the page's own part is only tested: acting on the stretch or 
 - That a braid which lies over another, or over itself, shades it and not the lawn. That's tried on a few crossings, and the second part on generated doodles too.
 - That a leash which only lies beside another isn't shaded. In generated surprises, the darkest shadow is within 35 of a place where two braids' strands cross, and the palest within 85.
 - That the light follows all that's painted in its leash's color and nothing else, and that touching a strand or any part of a dog lights the one that's seen there.
+- That Send home, Change dog and Cut are on the screen and clear of the picture, on 90 sizes of screen from 320 to 1920 wide.
 - That a saved picture looks in librsvg as the page did, give or take its edges. The two are compared in squares of 10, for the sample with Counts and a light, and with each of twelve leashes lit (site/test/saved_picture.mjs).
 - That a new line goes where it was drawn, whether it ends at a dog or rejoins. On a sheet that's 1280 wide, it comes within 80 of each corner of the stroke and within 125 of the rest, or 197 if the stroke goes through the walker. That leaves out the stroke's ends, while they're within 80 of a braid.
 - What a stroke is taken to mean, and the page itself: drawing, reshaping, lighting, changing a dog, touch, interrupted gestures, held keys, Undo, saving, long scribbles and a phone's screen.

@@ -31,14 +31,25 @@ main {
 }
 
 main > header {
-  display: flex;
+  display: grid;
+  grid-template-columns: 1fr auto;
   align-items: center;
-  justify-content: space-between;
   gap: 0.5rem;
   padding: 0.55rem 1.25rem;
 }
 
 h1 { margin: 0; font-size: 1.55rem; font-style: italic; white-space: nowrap }
+h1, .offers { grid-area: 1 / 1 }
+header:has(.offers > *) h1 { opacity: 0; pointer-events: none }
+
+/* The buttons fit whatever room the title has. They ask for none, so the picture never moves. */
+.offers { container-type: size; place-self: stretch; display: flex; gap: 0.4rem }
+.offers button { flex: 0 1 auto; min-height: 0; font-size: 0.875rem; line-height: 1.1; white-space: normal }
+
+@container (max-width: 18.5rem) {
+  .offers button { min-width: 2.75rem; padding: 0 0.4rem; font-size: 0.8rem }
+  .offers svg { display: none }
+}
 
 .toolbar { display: flex; align-items: center; gap: 0.3rem }
 .toolbar .icon .label { display: none }
@@ -59,8 +70,6 @@ footer [role="status"] {
 footer .refused { color: #b3261e; font-weight: 600 }
 
 .park { position: relative }
-.for-dog, .cut { position: absolute; top: 0.5rem; left: 0.5rem }
-.for-dog { display: flex; flex-wrap: wrap; gap: 0.4rem }
 
 /* The pointer is measured against this element, so its rules are shadows and not borders. */
 .stage {
@@ -215,7 +224,7 @@ footer .refused { color: #b3261e; font-weight: 600 }
 }
 
 @media (max-width: 700px) {
-  main > header { flex-direction: column; gap: 0.2rem; padding: 0.4rem 0.5rem }
+  main > header { gap: 0.2rem; padding: 0.4rem 0.5rem }
   main > footer { padding: 0.4rem 0.5rem; font-size: 0.875rem }
   .handle > * { scale: 1.2 }
   .tag > * { scale: 1.5; translate: 0 -30px }
@@ -227,8 +236,13 @@ footer .refused { color: #b3261e; font-weight: 600 }
   .roster > * { width: min(3.1rem, (100vw - 1rem) / 12 - 2px); height: auto; aspect-ratio: 1; padding: 0 }
 }
 
+@media (max-width: 700px) and (min-height: 481px) {
+  main > header { grid-template: 2.5rem auto / minmax(0, 1fr); justify-items: center; padding-top: 0.2rem }
+  .offers { justify-content: center }
+}
+
 @media (max-height: 480px) {
-  main > header, main > footer { flex-direction: row; padding-block: 0.15rem }
+  main > header, main > footer { padding-block: 0.15rem }
   main > footer { grid-template-columns: 1fr auto; align-items: center; font-size: 0.8rem }
   footer [role="status"] { height: 3lh }
   .roster { gap: 2px }

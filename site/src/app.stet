@@ -1,5 +1,4 @@
 // Braids That Branch: the page's frame. README.md says where the rest is.
-import icons { Icon }
 import widgets/tooltips { Tooltips }
 
 import ./state/changing
@@ -12,7 +11,7 @@ import ./views/gallery { Gallery }
 import ./views/kennel { Kennel }
 import ./views/roster { Roster }
 import ./views/stage { Stage }
-import ./views/toolbar { Toolbar }
+import ./views/toolbar { Offers, Toolbar }
 import ./words
 
 view Page() {
@@ -20,24 +19,9 @@ view Page() {
     <header>
       <h1>"Braids That Branch"</h1>
       <Toolbar/>
+      <Offers/>
     </header>
-    <div class="park">
-      <Stage/>
-      if spotlight.chosen is some(leash) {
-        <div class="for-dog">
-          <button on.click={commands.run(:send_home)}>
-            <Icon name={icons.house}/>"Send {leash.dog} home"
-          </button>
-          <button aria-haspopup="dialog" on.click={commands.run(:change_dog)}>
-            <Icon name={icons.paw_print}/>"Change dog"
-          </button>
-        </div>
-      } else if spotlight.selected is not none {
-        <button class="cut" on.click={commands.run(:cut)}>
-          <Icon name={icons.scissors}/>"Cut"
-        </button>
-      }
-    </div>
+    <div class="park"><Stage/></div>
     <footer><Status/><Roster/></footer>
     if commands.shows_earlier { <Gallery/> }
     if changing.lit is some(leash) { <Kennel lit={leash}/> }

@@ -1,8 +1,6 @@
-import test_tabs { BoundingBox, css, open_blank_tab, wait }
+import test_tabs { BoundingBox, css, open_blank_tab }
 
-import ../visitor {
-  choice_of, dogs_shown, draw_line, leashes_lit, open_with_four_dogs, place_of_dog,
-}
+import ../visitor { choice_of, dogs_shown, leashes_lit, open_with_four_dogs, place_of_dog }
 
 with test_tabs
 
@@ -48,22 +46,4 @@ test "both buttons and all twelve choices fit a phone, and work by touch" {
   tab.tap(choice_of(:violet))
   expect dogs_shown(tab) == [:blue, :yellow, :violet] and leashes_lit(tab) == [:violet]
   expect place_of_dog(tab, :violet) == biscuit
-}
-
-test "a tap on a dog doesn't press the button that comes up over it" {
-  x = each(430, 280)
-  tab = open_blank_tab()
-  tab.add_touch_screen()
-  tab.resize(390, 800)
-  tab.visit("/")
-  tab.click("Start over")
-  draw_line(tab, [(165, 125), (320, 400), (320, 900)])
-  draw_line(tab, [(300, 350), (450, 300), (x, 75)])
-  wait(1s)
-  tab.finger_down(css(".stage"), F64(x), 50.0)
-  tab.finger_up()
-  wait(1s)
-  expect leashes_lit(tab) == [:green] and tab.count(css("dialog")) == 0
-  button = tab.bounding_box(if x == 430 { "Change dog" } else { "Send Mochi home" })
-  expect button.overlaps(tab.bounding_box(css(".dog-green .head")))
 }

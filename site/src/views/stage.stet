@@ -51,7 +51,7 @@ pub view Stage() {
     on.pointerup={pen.lift(event.id)}
     on.pointerleave={spotlight.hover(none)}
     on.pointercancel={pen.lose(event.id)}
-    // Otherwise a tap would go on to click whichever button it had brought up under the finger.
+    // Otherwise a tap at the picture's edge could go on to click a button that's just outside it.
     on.touchend={event.prevent_default()}
   >
     <g class.unrolling={studio.is_unrolling} key={studio.edition}>

@@ -2,6 +2,7 @@ import icons { Icon }
 
 import ../state/commands { Command }
 import ../state/reshaping
+import ../state/spotlight
 
 pub view Toolbar() {
   <div class="toolbar">
@@ -32,4 +33,21 @@ view Tool(command: Command, children: view(), ...button) {
     children()
     <span class="label">{command.label}</span>
   </button>
+}
+
+// What can be done with the lit dog or the selected stretch. These take the title's place, since
+// anywhere on the picture they could cover a dog.
+pub view Offers() {
+  <div class="offers">
+    if spotlight.chosen is some(leash) {
+      <button on.click={commands.run(:send_home)}>
+        <Icon name={icons.house}/>"Send {leash.dog} home"
+      </button>
+      <button aria-haspopup="dialog" on.click={commands.run(:change_dog)}>
+        <Icon name={icons.paw_print}/>"Change dog"
+      </button>
+    } else if spotlight.selected is not none {
+      <button on.click={commands.run(:cut)}><Icon name={icons.scissors}/>"Cut"</button>
+    }
+  </div>
 }

@@ -1,6 +1,6 @@
 import test_tabs { BoundingBox, BrowserTab, css, open_blank_tab, wait }
 
-import ../visitor { dogs_shown, draw_line, leashes_lit, tap }
+import ../visitor { change_dog, dogs_shown, draw_line, leashes_lit, tap }
 import ../words
 
 with test_tabs
@@ -78,21 +78,31 @@ fn expect_room_for(tab: BrowserTab, buttons: [Str], width: Int) {
   }
 }
 
-test "on any screen, no button comes up over the picture, and the picture doesn't move" {
-  set_time_limit(240s)
-  tab = open_on(1280, 800, is_touch: each(true, false))
-  tab.click("Reshape")
+// The stage's box on each screen.
+fn stages_with(tab: BrowserTab, buttons: [Str]) -> List<BoundingBox> {
+  var stages = List<BoundingBox>()
   for width in widths {
     for height in heights {
       tab.resize(width, height)
-      stage = tab.bounding_box(css(".stage"))
-      tab.press_in("Duchess the poodle", "enter")
-      expect_room_for(tab, ["Send Duchess home", "Change dog"], width)
-      expect tab.bounding_box(css(".stage")) == stage
-      tap(tab, (300, 385))
-      expect_room_for(tab, ["Cut"], width)
-      expect tab.bounding_box(css(".stage")) == stage
-      tab.press("escape")
+      expect_room_for(tab, buttons, width)
+      stages.push(tab.bounding_box(css(".stage")))
     }
   }
+
+  stages
+}
+
+test "on any screen, no button comes up over the picture, and the picture doesn't move" {
+  set_time_limit(240s)
+  tab = open_on(1280, 800, is_touch: each(true, false))
+  tab.click("Start over")
+  draw_line(tab, [(170, 330), (380, 330)])
+
+  // Duchess has the widest name.
+  change_dog(tab, :red, :pink)
+  lit = stages_with(tab, ["Send Duchess home", "Change dog"])
+  tab.click("Reshape")
+  plain = stages_with(tab, [])
+  tap(tab, (260, 330))
+  expect lit == plain and stages_with(tab, ["Cut"]) == plain
 }
