@@ -1,7 +1,9 @@
 import random { Rng }
 
 import ../geometry/point { turn_between }
-import ./strokes { Scribble, jab, points_of, scribbled, stroke, tangle, the_line, three_dogs }
+import ./strokes {
+  Scribble, jab, points_of, scribbled, stroke, tangle, the_line, three_dogs, with_a_hidden_leash,
+}
 
 fn is_near(doodle: Doodle, leash: Leash, x: Int, y: Int) -> Bool {
   place = Layout.of(doodle).place_of(leash) else return false
@@ -246,4 +248,29 @@ fn overshoot(edit rng: Rng) -> F64? {
 test "a plain loop stays on the side where it was drawn" (seed: u32) {
   var rng = random.new(seed)
   if overshoot(edit rng) is some(distance) { expect distance <= 20.0 }
+}
+
+// The count of each stretch that's drawn through a point, from the hand outward.
+fn counts_at(doodle: Doodle, x: F64, y: F64) -> List<Int> {
+  List<Int>
+    .filled_by(doodle.lines.size, span => span)
+    .filter(span => doodle.lines[span].passes_within(12.0, Point { x, y }))
+    .map(span => doodle.shares.counts[span])
+}
+
+test "a branch forks from the weave that's seen, and not from a leash that's hidden under it" {
+  from_weave = stroke(with_a_hidden_leash(), [(600, 315), (730, 170)])
+  expect from_weave.change == :branched(:teal)
+  expect counts_at(from_weave.doodle, 500.0, 120.0) == [1]
+  expect counts_at(from_weave.doodle, 450.0, 330.0) == [7]
+
+  from_mochi = stroke(with_a_hidden_leash(), [(600, 470), (450, 600)]).doodle
+  expect counts_at(from_mochi, 500.0, 120.0) == [2] and counts_at(from_mochi, 450.0, 330.0) == [6]
+}
+
+test "a loop joins the weave that's seen, and not a leash that's hidden under it" {
+  corners = [(350, 330), (400, 520), (500, 500), (each(590, 600), 345)]
+  looped = stroke(with_a_hidden_leash(), corners).doodle
+  expect looped.join_count() == 1 and counts_at(looped, 500.0, 120.0) == [1]
+  expect counts_at(looped, 450.0, 330.0) == [3] and counts_at(looped, 450.0, 510.0) == [3]
 }

@@ -127,3 +127,13 @@ pub fn rejoined_at_a_corner(edit rng: Rng) -> Doodle {
 
   doodle
 }
+
+// Mochi's leash comes down x = 600, and passes under a basket weave of six.
+pub fn with_a_hidden_leash() -> Doodle {
+  var doodle = stroke(the_line(), [(300, 330), (400, 120), (600, 120), (600, 600)]).doodle
+  for (from, to) in [(880, (900, 100)), (860, (900, 600)), (830, (810, 90))] {
+    doodle = stroke(doodle, [(from, 330), to]).doodle
+  }
+
+  doodle
+}
