@@ -1,0 +1,90 @@
+// A stroke means the braid that's seen where it starts or ends. What's seen is found by the model
+// of painting, and not by the page's own code.
+import random { Rng }
+
+import ../doodle/doodle { Doodle }
+import ../doodle/draft { Spot }
+import ../doodle/layout { Layout }
+import ../doodle/stroke { draw }
+import ../doodle/strokes { tangle }
+import ../doodle/touch { dog_at }
+import ../geometry/point { Point }
+import ./painter { Bit, Painting, coats_of }
+
+fn are_one_plait(one: Bit, other: Bit) -> Bool {
+  one.span == other.span and (one.row - other.row).abs() <= 9
+}
+
+// Some bits of strands that lie over another braid, or over their own, and have nothing over them.
+fn bits_on_top(layout: Layout, tries: Int, edit rng: Rng) -> List<Bit> {
+  painting = Painting.of(layout, coats_of(layout))
+  var overlapping = List<Int>.filled_by(painting.bits.size, it => it).filter(index => {
+    painting.overlapping(index)
+      .any(it => not are_one_plait(painting.bits[index], painting.bits[it]))
+  })
+
+  rng.shuffle(edit overlapping)
+  overlapping.truncate(tries)
+  overlapping.map(index => painting.bits[index]).filter(bit => {
+    dog_at(layout, bit.middle) is none
+      and painting.bits.all(
+        it => it.middle.distance_to(bit.middle) > 9.0
+          or are_one_plait(it, bit)
+          or (it.height else 0) < (bit.height else 0)
+      )
+  })
+}
+
+fn spot_of(layout: Layout, bit: Bit) -> Spot {
+  steps = layout.spines[bit.span].steps()
+  index = (layout.knots[bit.span][bit.row] * F64(steps)).to_int_clamped(1, steps - 1)
+  Spot { span: bit.span, index }
+}
+
+// The places that can be walked to along the braids, either way, in some steps from a spot.
+fn places_along(doodle: Doodle, from: Spot, steps: Int) -> List<Point> {
+  line = doodle.lines[from.span]
+  var places = line.poses[
+    max(from.index - steps, 0)..min(from.index + steps, line.steps()) + 1
+  ].map(pose => pose.at)
+  for end in [0, line.steps()] {
+    walked = (end - from.index).abs()
+    if not (0 < walked <= steps) { continue }
+    for span, other in doodle.lines {
+      for index in [0, other.steps()] {
+        if span != from.span and other.poses[index] == line.poses[end] {
+          places.append(places_along(doodle, Spot { span, index }, steps - walked))
+        }
+      }
+    }
+  }
+
+  places
+}
+
+fn junctions_of(doodle: Doodle) -> List<Point> { doodle.lines.map(line => line.start().at) }
+
+// A junction is set back to turn in, and may then move to find room and to ease a loop's bend.
+const most_steps_moved = 50
+
+test "where braids overlap, a stroke meets the one that's on top" (seed: u32) {
+  set_time_limit(120s)
+  var rng = random.new(seed)
+  layout = Layout.of(tangle(4 + rng.below(12), edit rng))
+  old_junctions = junctions_of(layout.doodle)
+  for bit in bits_on_top(layout, 16, edit rng) {
+    seen = spot_of(layout, bit)
+    aside = layout.spines[seen.span].poses[seen.index].beside(
+      if rng.chance(0.5) { 200.0 } else { -200.0 }
+    )
+    along = places_along(layout.doodle, seen, most_steps_moved)
+    for points in [
+      [bit.middle, aside].list(),
+      [layout.spines[0].pose_at(0.5).at, aside, bit.middle].list(),
+    ] {
+      drawn = draw(layout, points) catch _ { continue }
+      if drawn.change is :led(_) { continue }
+      expect junctions_of(drawn.doodle).any(it => along.has(it) and not old_junctions.has(it))
+    }
+  }
+}
