@@ -69,6 +69,7 @@ Reshape stays on until it's pressed again, the page is blank or it's reloaded. W
 - After a join, a strand from one side crosses a strand from the other before the next fork or join. That takes 48 of braid, and a tight turn is given more if there's more to be had. So a new junction may move up to 128 along its braid, even past another junction, and a loop may swing back to reach it. If there's no such place, the stroke is refused as having no room.
 - A loop comes in from the side where it was drawn, if any place within 128 allows that without the loop crossing itself or missing a corner of the stroke by 80.
 - A dog never changes color, but a new branch, a drag or a cut may change its leash's place in the plait, or which side of a loop it takes.
+- Where braids overlap, the start or end of a stroke means the one that's seen there, as a touch does. If that stretch is too short for a junction, it's the nearest one that it meets.
 - A line only joins where it ends. Anywhere else it passes over or under the braids that it meets, and the one on top casts a shadow on what it crosses. A leash that only lies beside another keeps its color. Dragging a dog never makes a join.
 - Leashes only run away from the hand, so a line that's drawn against them is turned round. Sharp corners are rounded, since a wide braid can't take them, and a hairpin may become a curl. A wide braid's rows are longer in a tight turn.
 - Sending a dog home also unpicks any branch that's left without a leash. Of a loop's two sides, that may be the one that was drawn first.
@@ -107,6 +108,7 @@ For the last four, the page's own part is only tested: acting on the stretch or 
 - The shapes that drags give, on generated doodles. What's held comes within 15 of the pointer unless the drag says why not, and no other dog or junction moves by 5. No junctions come within 40, no line that wasn't curled is curled, and the doodle opens again once it's saved.
 - That a cut moves nothing that's left, apart from nudges. Its dogs are compared with a walk along every way from the hand.
 - That changing a dog leaves every painted path and shadow as it was, apart from two colors, and that a touch on the chosen dog's face finds it. Both are tried on generated doodles.
+- That a stroke meets the braid that's on top. That's tried where braids overlap in generated doodles, against the model of painting.
 - That a plain loop stays on the side where it was drawn.
 - The earlier doodles. Random presses and reloads are compared with a model, and there are examples for a second tab, a full browser and damaged data.
 - All of the drawing, on generated doodles. Each leash is unbroken from the hand to its dog, also after drags and cuts, and wherever two strands of a braid cross on the page, just one is on top.

@@ -6,6 +6,7 @@ import ../geometry/steering { turn_radius }
 import ../rules/network { Side }
 import ./doodle { Refusal }
 import ./draft { Spot }
+import ./handles { handles_of }
 import ./layout { Layout }
 import ./touch { braid_at }
 
@@ -80,7 +81,7 @@ pub fn are_apart(fork: Spot, join: Spot, steps: Int = clearance) -> Bool {
 fn departure(layout: Layout, start: Spot, points: [Point]) -> Junction {
   var exit = start, along = 0
   while along < points.size and braid_at(layout, points[along]) is some(spot) {
-    if not is_next_to(layout, exit, spot) { break }
+    if not layout.doodle.are_close_along(exit, spot) { break }
     (exit, along) = (spot, along + 1)
   }
 
@@ -95,33 +96,47 @@ fn first_beyond(points: [Point], from: Int, center: Point, radius: F64) -> Int {
   found.map(it => from + it) else points.size - 1
 }
 
-fn is_next_to(layout: Layout, one: Spot, other: Spot) -> Bool {
-  endings = layout.doodle.endings()
-  one.span == other.span
-    or endings[one.span].leads_to(other.span)
-    or endings[other.span].leads_to(one.span)
-}
-
 fn steps_to_turn(angle: F64) -> Int {
   (turn_radius / step * (min(angle, 1.7) / 2.0).tan()).round().to_int_clamped()
 }
 
 // Moves a spot along its span, and keeps it clear of the span's ends. If the span is too short for
-// that, the nearest one that's long enough takes its place.
+// that, the nearest one that it meets takes its place.
 fn with_room(layout: Layout, spot: Spot, steps: Int) -> Spot {
-  point = layout.spines[spot.span].poses[spot.index].at
-  roomy = List<Int>
-    .filled_by(layout.spines.size, span => span)
-    .filter(span => { first_place(span) <= last_place(layout, span) })
-
-  span = if roomy.has(spot.span) {
-    spot.span
+  Spot { span, index } = if is_roomy(layout, spot.span) {
+    spot
   } else {
-    roomy.min_by(other => layout.spines[other].distance_to(point)) else fail Refusal.no_room
+    braids_met(layout, spot, layout.spines[spot.span].steps()).first() else fail Refusal.no_room
   }
 
-  index = if span == spot.span { spot.index } else { layout.spines[span].nearest(point) }
   Spot { span, index: (index + steps).clamp(first_place(span), last_place(layout, span)) }
+}
+
+fn is_roomy(layout: Layout, span: Int) -> Bool { first_place(span) <= last_place(layout, span) }
+
+// A place on each roomy span that meets a spot's own within some steps of it, nearest first.
+// Junctions that share a handle count as one.
+fn braids_met(layout: Layout, spot: Spot, steps: Int) -> List<Spot> {
+  (doodle, own) = (layout.doodle, layout.spines[spot.span])
+  point = own.poses[spot.index].at
+  var found = List<Spot>()
+  for handle in handles_of(doodle) {
+    is_near = (spot.index <= steps and handle.has_start_of(doodle, spot.span))
+      or (own.steps() - spot.index <= steps and handle.has_end_of(doodle, spot.span))
+    if not is_near { continue }
+    for span, spine in layout.spines {
+      if not is_roomy(layout, span) { continue }
+      if handle.has_start_of(doodle, span) {
+        found.push(Spot { span, index: spine.nearest_from(0, point) })
+      }
+
+      if handle.has_end_of(doodle, span) {
+        found.push(Spot { span, index: spine.nearest_from(spine.steps(), point) })
+      }
+    }
+  }
+
+  found.sorted_by(it => layout.spines[it.span].poses[it.index].at.distance_to(point))
 }
 
 pub fn first_place(span: Int) -> Int {

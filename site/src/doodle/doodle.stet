@@ -8,6 +8,9 @@ import ../rules/sharing { Shares, share }
 import ./draft { Anchor, Draft, Span, Spot }
 import ./sheet { Sheet }
 
+// Parts of a braid that are fewer steps apart than this can't lie over each other.
+const shortest_crossing = 16
+
 // Why a change wasn't made.
 pub type Refusal =
   | starts_nowhere
@@ -161,4 +164,13 @@ pub fn Doodle.is_before(self, one: Spot, other: Spot) -> Bool {
   }
 
   reached.has(other.span)
+}
+
+// Whether a braid goes straight on from one spot to the other, without coming round to cross
+// itself.
+pub fn Doodle.are_close_along(self, one: Spot, other: Spot) -> Bool {
+  if one.span > other.span { return @are_close_along(other, one) }
+  if one.span == other.span { return (one.index - other.index).abs() < shortest_crossing }
+  @endings()[one.span].leads_to(other.span)
+    and @lines[one.span].steps() - one.index + other.index < shortest_crossing
 }

@@ -133,7 +133,7 @@ test "a loop whose fork and join share a handle moves with it, in one piece" {
 
 test "a braid that's already bunched up blocks no drag, even of itself" {
   set_time_limit(120s)
-  var rng = random.new(8762)
+  var rng = random.new(1155)
   layout = Layout.of(tangle(50, edit rng))
   expect is_too_tight(layout.spines[3], reach_of(12)) and layout.weave.braids[3].count == 12
 

@@ -4,6 +4,7 @@ import ../geometry/line { Line }
 import ../geometry/point { Point }
 import ../geometry/steering { neglect, walk, walk_to }
 import ../geometry/trail
+import ../picture/picking { Surface }
 import ../rules/leash { Leash }
 import ../rules/network { Side }
 import ./anchoring {
@@ -15,7 +16,7 @@ import ./layout { Layout }
 import ./plaiting_room { all_joins_near, slid, spots_with_room }
 import ./sheet { Sheet }
 import ./spacing { walked_clear }
-import ./touch { braid_at, dog_at }
+import ./touch { dog_at }
 
 const shortest_stroke = 56.0
 
@@ -33,31 +34,34 @@ pub data Drawn { doodle: Doodle, change: Change }
 // What a stroke can start from.
 pub type Origin = hand | dog(leash: Leash) | braid(spot: Spot)
 
-pub fn origin_at(layout: Layout, point: Point) -> Origin? {
-  if dog_at(layout, point) is some(leash) { return :dog(leash) }
-  if braid_at(layout, point) is some(spot) { return :braid(spot) }
-  if layout.doodle.sheet.is_at_hand(point) { :hand } else { none }
+pub fn origin_at(surface: Surface, point: Point) -> Origin? {
+  if dog_at(surface.layout, point) is some(leash) { return :dog(leash) }
+  if surface.spot_at(point) is some(spot) { return :braid(spot) }
+  if surface.layout.doodle.sheet.is_at_hand(point) { :hand } else { none }
 }
 
-pub fn draw(layout: Layout, points: [Point]) -> Drawn {
+pub fn draw(layout: Layout, points: [Point]) -> Drawn { draw_on(Surface.of(layout), points) }
+
+pub fn draw_on(surface: Surface, points: [Point]) -> Drawn {
   even = trail.evened(points)
   if trail.length(even) < shortest_stroke { fail Refusal.too_short }
-  if origin_at(layout, even[0]) is some(origin) { return draw_from(layout, origin, even) }
+  if origin_at(surface, even[0]) is some(origin) { return draw_from(surface, origin, even) }
 
   // A stroke may just as well be drawn from the loose end inward.
-  match origin_at(layout, even[even.size - 1]) {
+  match origin_at(surface, even[even.size - 1]) {
     some(:dog(_)) | none => fail Refusal.starts_nowhere
-    some(origin) => draw_from(layout, origin, even.reversed())
+    some(origin) => draw_from(surface, origin, even.reversed())
   }
 }
 
-fn draw_from(layout: Layout, origin: Origin, points: [Point]) -> Drawn {
+fn draw_from(surface: Surface, origin: Origin, points: [Point]) -> Drawn {
+  layout = surface.layout
   match origin {
     :dog(leash) => lead(layout.doodle, leash, points)
     :hand if layout.doodle.is_blank() => begin(layout.doodle.sheet, points)
     :hand =>
-      leave(layout, Spot { span: 0, index: 0 }, beyond_the_walker(layout.doodle.sheet, points))
-    :braid(spot) => leave(layout, spot, points)
+      leave(surface, Spot { span: 0, index: 0 }, beyond_the_walker(layout.doodle.sheet, points))
+    :braid(spot) => leave(surface, spot, points)
   }
 }
 
@@ -91,8 +95,9 @@ fn lead(doodle: Doodle, leash: Leash, points: [Point]) -> Drawn {
 }
 
 // A stroke from a braid ends at a new dog, unless it ends on a braid too.
-fn leave(layout: Layout, from: Spot, points: [Point]) -> Drawn {
-  to = braid_at(layout, points[points.size - 1]) else return branch(layout, from, points)
+fn leave(surface: Surface, from: Spot, points: [Point]) -> Drawn {
+  layout = surface.layout
+  to = surface.spot_at(points[points.size - 1]) else return branch(layout, from, points)
 
   // Strands only run away from the hand, so a stroke that goes against them is turned round.
   if goes_backward(layout, from, points, to) {

@@ -4,6 +4,7 @@ import ../geometry/point { turn_between }
 import ./strokes {
   Scribble, jab, points_of, scribbled, stroke, tangle, the_line, three_dogs, with_a_hidden_leash,
 }
+import ./touch { braid_at }
 
 fn is_near(doodle: Doodle, leash: Leash, x: Int, y: Int) -> Bool {
   place = Layout.of(doodle).place_of(leash) else return false

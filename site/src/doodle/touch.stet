@@ -9,7 +9,7 @@ import ./layout { Layout }
 const dog_radius = 46.0
 
 // How far outside a braid's edge still counts as on it.
-const braid_margin = 16.0
+pub const braid_margin = 16.0
 
 // The dog that's seen at a point. A touch that just misses gets the nearest.
 pub fn dog_at(layout: Layout, point: Point) -> Leash? {
@@ -21,6 +21,7 @@ pub fn dog_at(layout: Layout, point: Point) -> Leash? {
   if offset.length() < dog_radius { leash } else { none }
 }
 
+// The nearest braid, whether or not it's on top.
 pub fn braid_at(layout: Layout, point: Point) -> Spot? {
   var best: Spot? = none, least_gap = braid_margin
   for span, spine in layout.spines {

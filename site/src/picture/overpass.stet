@@ -13,9 +13,6 @@ const cell_size = 6.0
 // A braid is looked at this often, both along it and across it. It's also how wide a strip is.
 const spacing = 4.0
 
-// Parts of a braid that are fewer steps apart than this can't lie over each other.
-const shortest_crossing = 16
-
 // A strand that's going under a braid runs no further than this for each 1 that it gets nearer,
 // which is an angle of 25 degrees. Any flatter, and it's lying alongside.
 const longest_slant = 2.4
@@ -118,7 +115,7 @@ fn Cover.path_over(self, layout: Layout, stations: [Station], offset: F64) -> Te
 
 fn Cover.mark_under(self, layout: Layout, station: Station, offset: F64) -> Mark? {
   below = try @cells.get(cell_of(station.pose.beside(offset)))
-  if are_close_along(layout, below.spot, station.spot) { none } else { below }
+  if layout.doodle.are_close_along(below.spot, station.spot) { none } else { below }
 }
 
 // Whether the strand that's this far beside a braid crosses the braid's edge close by. It has to be
@@ -175,11 +172,4 @@ fn forward(pose: Pose, point: Point) -> F64 {
 
 fn cell_of(point: Point) -> (Int, Int) {
   ((point.x / cell_size).floor().to_int_clamped(), (point.y / cell_size).floor().to_int_clamped())
-}
-
-fn are_close_along(layout: Layout, one: Spot, other: Spot) -> Bool {
-  if one.span > other.span { return are_close_along(layout, other, one) }
-  if one.span == other.span { return (one.index - other.index).abs() < shortest_crossing }
-  layout.doodle.endings()[one.span].leads_to(other.span)
-    and layout.spines[one.span].steps() - one.index + other.index < shortest_crossing
 }

@@ -1,13 +1,14 @@
-// Which leash a touch on a braid lights, and which stretch it takes hold of.
+// Which leash a touch on a braid lights, and which stretch a touch or a stroke's end means.
 import ../doodle/draft { Spot }
 import ../doodle/dragging { Grip }
 import ../doodle/handles { Handle, handle_clearance, handles_of }
 import ../doodle/layout { Layout, lane_width }
-import ../doodle/touch { braid_at, dog_at }
+import ../doodle/touch { braid_at, braid_margin, dog_at }
 import ../geometry/point { Point }
 import ../rules/leash { Leash }
 import ./cord { Cord, Stretch, cords_of, leash_at, leash_near, touch_spacing }
 import ./patch { pieces_of }
+import ./seams { Piece }
 
 // How large a handle is drawn, and how far from its middle a finger can still get it.
 pub const handle_radius = 16.0
@@ -19,8 +20,8 @@ const widest_chink = 6.0
 // Where braids cross, it's the one that's painted last. A touch that just misses gets the nearest.
 pub fn leash_seen_at(layout: Layout, point: Point) -> Leash? {
   nearest = try braid_at(layout, point)
-  cords = List.filled_by(layout.spines.size, span => cords_of(layout, span))
-  for piece in reverse pieces_of(layout, cords) {
+  Surface { cords, pieces, .. } = Surface.of(layout)
+  for piece in reverse pieces {
     for cord in cords[piece.span] {
       place = place_under(cord, piece.rows, point, lane_width / 2.0) else continue
       return leash_near(cords[piece.span], place, point)
@@ -60,20 +61,29 @@ fn handle_within(reach: F64, layout: Layout, point: Point) -> Handle? {
   if nearest.place(layout).distance_to(point) <= reach { nearest } else { none }
 }
 
+pub fn spot_seen_at(layout: Layout, point: Point) -> Spot? { Surface.of(layout).spot_at(point) }
+
+// A layout with its strands, and their pieces in the order that they're painted. That order is too
+// slow to work out at each move of the pen.
+pub type Surface { pub readonly layout: Layout, cords: List<List<Cord>>, pieces: List<Piece> }
+
+pub fn Surface.of(layout: Layout) -> Surface {
+  cords = List.filled_by(layout.spines.size, span => cords_of(layout, span))
+  Surface { layout, pieces: pieces_of(layout, cords), cords }
+}
+
 // Here too it's the braid that's painted last. A touch in a chink between a plait's strands doesn't
 // fall through it.
-pub fn spot_seen_at(layout: Layout, point: Point) -> Spot? {
-  nearest = try braid_at(layout, point)
-  cords = List.filled_by(layout.spines.size, span => cords_of(layout, span))
-  for piece in reverse pieces_of(layout, cords) {
-    if cords[piece.span].all(cord => place_under(cord, piece.rows, point, widest_chink) is none) {
-      continue
-    }
-
-    (spine, knots) = (layout.spines[piece.span], layout.knots[piece.span])
-    first = (knots[piece.rows.from.to_int_clamped()] * F64(spine.steps())).floor().to_int_clamped()
-    last = (knots[piece.rows.to.to_int_clamped()] * F64(spine.steps())).ceil().to_int_clamped()
-    return Spot { span: piece.span, index: first + spine.part(first, last).nearest(point) }
+pub fn Surface.spot_at(self, point: Point) -> Spot? {
+  nearest = try braid_at(@layout, point)
+  for Piece { span, rows } in reverse @pieces {
+    (spine, knots) = (@layout.spines[span], @layout.knots[span])
+    first = (knots[rows.from.to_int_clamped()] * F64(spine.steps())).floor().to_int_clamped()
+    last = (knots[rows.to.to_int_clamped()] * F64(spine.steps())).ceil().to_int_clamped()
+    part = spine.part(first, last)
+    is_under = part.passes_within(@layout.half_width(span) + braid_margin, point)
+      and @cords[span].any(cord => place_under(cord, rows, point, widest_chink) is not none)
+    if is_under { return Spot { span, index: first + part.nearest(point) } }
   }
 
   nearest

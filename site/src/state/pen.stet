@@ -1,10 +1,10 @@
 // The stroke that's being drawn, or in Reshape the drag that's being made.
 import ../doodle/doodle { Refusal }
 import ../doodle/dragging { Drag }
-import ../doodle/stroke { Drawn, draw }
+import ../doodle/stroke { Drawn, draw_on }
 import ../doodle/touch { dog_at }
 import ../geometry/point { Point }
-import ../picture/picking { grip_at, leash_seen_at, spot_seen_at }
+import ../picture/picking { Surface, grip_at, leash_seen_at, spot_seen_at }
 import ../rules/leash { Leash }
 import ./reshaping
 import ./spotlight
@@ -31,6 +31,8 @@ pub live points: List<Point> = if @press is some(press)
   []
 }
 
+live surface = Surface.of(studio.layout)
+
 // What would happen if the pen were lifted now.
 pub live outcome: Outcome? = if @points.is_empty() { none } else { outcome_of(@points) }
 
@@ -50,7 +52,7 @@ pub live spans_pulled: List<Int> = @drag?.spans() else []
 pub live tip: Point? = @press?.points.last()
 
 fn outcome_of(trail: [Point]) -> Outcome {
-  :accepted(draw(studio.layout, trail) catch refusal { return :refused(refusal) })
+  :accepted(draw_on(@surface, trail) catch refusal { return :refused(refusal) })
 }
 
 // A second finger is ignored while the first is down.
