@@ -275,3 +275,17 @@ test "a loop joins the weave that's seen, and not a leash that's hidden under it
   expect looped.join_count() == 1 and counts_at(looped, 500.0, 120.0) == [1]
   expect counts_at(looped, 450.0, 330.0) == [3] and counts_at(looped, 450.0, 510.0) == [3]
 }
+
+test "a loop that ends at a fork is made, though one of the fork's braids has no leash to spare" {
+  before = stroke(the_line(), [(700, 330), (760, 600)]).doodle
+  (turn, end) = each((720, 650), (720, 655), (720, 660), (720, 665), (720, 670), (660, 665))
+  corners = [(260, 330), (300, 510), (turn, 510), (end, 330)]
+  drawn = stroke(before, each(corners.list(), corners.reversed()))
+  expect drawn.change == :linked and drawn.doodle.shares.counts[0] == 4
+}
+
+test "a loop that ends on a single leash, well clear of its fork, is refused" {
+  before = stroke(the_line(), [(700, 330), (760, 600)]).doodle
+  end = each((745, 510), (722, 400))
+  expect stroke(before, [(260, 330), (300, 510), end]) fails Refusal.none_to_spare
+}
