@@ -6,10 +6,11 @@ import ../doodle/doodle { Doodle }
 import ../doodle/draft { Spot }
 import ../doodle/layout { Layout }
 import ../doodle/stroke { draw }
-import ../doodle/strokes { tangle }
+import ../doodle/strokes { near, tangle }
 import ../doodle/touch { dog_at }
 import ../geometry/point { Point }
 import ./painter { Bit, Painting, coats_of }
+import ./picking { spot_seen_at }
 
 fn are_one_plait(one: Bit, other: Bit) -> Bool {
   one.span == other.span and (one.row - other.row).abs() <= 9
@@ -85,6 +86,52 @@ test "where braids overlap, a stroke meets the one that's on top" (seed: u32) {
       drawn = draw(layout, points) catch _ { continue }
       if drawn.change is :led(_) { continue }
       expect junctions_of(drawn.doodle).any(it => along.has(it) and not old_junctions.has(it))
+    }
+  }
+}
+
+// The stretch that a touch at a point would select, and those that meet it within 40 of there. One
+// that's too short for a junction is left out.
+fn braids_meant(layout: Layout, point: Point) -> List<Int> {
+  seen = spot_seen_at(layout, point) else panic("the point is on a braid")
+  lines = layout.doodle.lines
+  near_ends = [0, lines[seen.span].steps()]
+    .filter(end => (end - seen.index).abs() <= 5)
+    .map(end => lines[seen.span].poses[end])
+  List<Int>.filled_by(lines.size, span => span).filter(span => {
+    lines[span].steps() > 10
+      and (span == seen.span
+        or near_ends.has(lines[span].start())
+        or near_ends.has(lines[span].end()))
+  })
+}
+
+// Half of these are at a junction, or at the hand or a dog.
+fn on_a_braid(layout: Layout, edit rng: Rng) -> Point {
+  spine = layout.spines[rng.below(layout.spines.size)]
+  share = if rng.chance(0.5) { F64(rng.below(2)) } else { rng.float() }
+  near(spine.pose_at(share).at, 12.0, edit rng)
+}
+
+test "a loop is only refused for want of a leash if no braid that it could mean has one" (
+  seed: u32,
+) {
+  set_time_limit(120s)
+  var rng = random.new(seed)
+  layout = Layout.of(tangle(rng.below(12), edit rng))
+  for _ in 0..20 {
+    (start, end) = (on_a_braid(layout, edit rng), on_a_braid(layout, edit rng))
+    points = [start, near(start, 250.0, edit rng), near(end, 250.0, edit rng), end]
+    _ = draw(layout, points) catch refusal {
+      if refusal != :none_to_spare { continue }
+      for from in braids_meant(layout, start) {
+        for to in braids_meant(layout, end) {
+          // A loop that's drawn against the leashes is turned round.
+          bar = layout.doodle.bar_to_link(from, to)
+          expect :none_to_spare
+            == if bar == :goes_in_a_circle { layout.doodle.bar_to_link(to, from) } else { bar }
+        }
+      }
     }
   }
 }
