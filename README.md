@@ -70,6 +70,7 @@ Reshape stays on until it's pressed again, the page is blank or it's reloaded. W
 - A loop comes in from the side where it was drawn, if any place within 128 allows that without the loop crossing itself or missing a corner of the stroke by 80.
 - A dog never changes color, but a new branch, a drag or a cut may change its leash's place in the plait, or which side of a loop it takes.
 - Where braids overlap, the start or end of a stroke means the one that's seen there, as a touch does. If that stretch is too short for a junction, it's the nearest one that it meets.
+- A loop that starts or ends within 48 of a junction is made if any braid that meets there can take it. Junctions that share a handle count as one, so its join may go to the start of a run of close forks. Further along a single leash, a loop is refused.
 - A line only joins where it ends. Anywhere else it passes over or under the braids that it meets, and the one on top casts a shadow on what it crosses. A leash that only lies beside another keeps its color. Dragging a dog never makes a join.
 - Leashes only run away from the hand, so a line that's drawn against them is turned round. Sharp corners are rounded, since a wide braid can't take them, and a hairpin may become a curl. A wide braid's rows are longer in a tight turn.
 - Sending a dog home also unpicks any branch that's left without a leash. Of a loop's two sides, that may be the one that was drawn first.
@@ -109,6 +110,7 @@ For the last four, the page's own part is only tested: acting on the stretch or 
 - That a cut moves nothing that's left, apart from nudges. Its dogs are compared with a walk along every way from the hand.
 - That changing a dog leaves every painted path and shadow as it was, apart from two colors, and that a touch on the chosen dog's face finds it. Both are tried on generated doodles.
 - That a stroke meets the braid that's on top. That's tried where braids overlap in generated doodles, against the model of painting.
+- That a loop is only refused for want of a leash if no braid that's seen at its ends, or that meets at a junction there, has one to spare. That's tried on generated doodles too.
 - That a plain loop stays on the side where it was drawn.
 - The earlier doodles. Random presses and reloads are compared with a model, and there are examples for a second tab, a full browser and damaged data.
 - All of the drawing, on generated doodles. Each leash is unbroken from the hand to its dog, also after drags and cuts, and wherever two strands of a braid cross on the page, just one is on top.

@@ -19,12 +19,14 @@ pub const dog_clearance = 7
 // The strands need this many steps to fan out of the hand.
 pub const hand_clearance = 9
 
+// A stroke that starts or ends within this many steps of a junction is at it.
+const junction_reach = 6
+
 // The stroke's first few points are too close to the junction to steer by, and are skipped.
 pub data Junction { spot: Spot, skipped: Int }
 
-// The fork for a stroke that starts at a spot.
-pub fn fork_for(layout: Layout, start: Spot, points: [Point]) -> Junction {
-  exit = departure(layout, start, points)
+// The fork for a stroke that leaves its braid at an exit.
+pub fn fork_for(layout: Layout, exit: Junction, points: [Point]) -> Junction {
   pose = layout.spines[exit.spot.span].poses[exit.spot.index]
   turn = pose.bearing_of(points[exit.skipped]).abs()
 
@@ -50,26 +52,30 @@ fn straight_run(points: [Point]) -> Int {
   points.size - 1
 }
 
-// The join for a stroke that ends at a spot. Here the points are listed from that end.
-pub fn join_for(layout: Layout, end: Spot, points: [Point]) -> Junction {
-  entry = departure(layout, end, points)
+// The join for a stroke that comes onto a braid at an entry. Here the points are listed from that
+// end.
+pub fn join_for(layout: Layout, entry: Junction, points: [Point]) -> Junction {
   pose = layout.spines[entry.spot.span].poses[entry.spot.index]
   turn = Pose { at: points[entry.skipped], angle: pose.angle }.bearing_of(pose.at).abs()
   Junction { spot: with_room(layout, entry.spot, steps_to_turn(turn) + 2), skipped: entry.skipped }
 }
 
 // The side of its braid that a stroke comes in from. The points are listed from that end.
-pub fn side_of_entry(layout: Layout, end: Spot, points: [Point]) -> Side {
-  entry = departure(layout, end, points)
+pub fn side_of_entry(layout: Layout, entry: Junction, points: [Point]) -> Side {
   pose = layout.spines[entry.spot.span].poses[entry.spot.index]
   if pose.sideways_to(points[entry.skipped]) < 0.0 { :left } else { :right }
 }
 
-// Whether a stroke between two spots comes back to the braids nearer the hand than it left them.
-pub fn goes_backward(layout: Layout, start: Spot, points: [Point], end: Spot) -> Bool {
-  exit = with_room(layout, departure(layout, start, points).spot, 0)
-  entry = with_room(layout, departure(layout, end, points.reversed()).spot, 0)
-  layout.doodle.is_before(entry, exit)
+// Whether a stroke comes back to the braids nearer the hand than it left them.
+pub fn goes_backward(layout: Layout, exit: Junction, entry: Junction) -> Bool {
+  layout.doodle.is_before(with_room(layout, entry.spot, 0), with_room(layout, exit.spot, 0))
+}
+
+// Whether a leash can be spared for a loop between two braids.
+pub fn has_leash_for(layout: Layout, exit: Junction, entry: Junction) -> Bool {
+  if goes_backward(layout, exit, entry) { return has_leash_for(layout, entry, exit) }
+  (fork, join) = (with_room(layout, exit.spot, 0), with_room(layout, entry.spot, 0))
+  layout.doodle.bar_to_link(fork.span, join.span) is none
 }
 
 // Whether there are this many steps from a fork to its join, if they're on one span.
@@ -78,7 +84,7 @@ pub fn are_apart(fork: Spot, join: Spot, steps: Int = clearance) -> Bool {
 }
 
 // A stroke may run along its braid for a while. This finds where it leaves.
-fn departure(layout: Layout, start: Spot, points: [Point]) -> Junction {
+pub fn departure(layout: Layout, start: Spot, points: [Point]) -> Junction {
   var exit = start, along = 0
   while along < points.size and braid_at(layout, points[along]) is some(spot) {
     if not layout.doodle.are_close_along(exit, spot) { break }
@@ -88,6 +94,19 @@ fn departure(layout: Layout, start: Spot, points: [Point]) -> Junction {
   if along == points.size { fail Refusal.too_short }
   at = layout.spines[exit.span].poses[exit.index].at
   Junction { spot: exit, skipped: first_beyond(points, along, at, turn_radius) }
+}
+
+// Each place that one end of a loop could mean, best first. It's where the stroke leaves the
+// braids, or else where it's seen to start, or else any braid of a junction that it starts at.
+pub fn departures(layout: Layout, start: Spot, points: [Point]) -> List<Junction> {
+  var found: List<Junction> = [departure(layout, start, points)]
+  for spot in [start].list() + braids_met(layout, start, junction_reach) {
+    if found.any(it => it.spot.span == spot.span) { continue }
+    at = layout.spines[spot.span].poses[spot.index].at
+    found.push(Junction { spot, skipped: first_beyond(points, 0, at, turn_radius) })
+  }
+
+  found
 }
 
 // The first point after `from` that's outside a circle, or else the last.

@@ -8,7 +8,8 @@ import ../picture/picking { Surface }
 import ../rules/leash { Leash }
 import ../rules/network { Side }
 import ./anchoring {
-  Junction, are_apart, fork_for, goes_backward, join_for, side_of, side_of_entry,
+  Junction, are_apart, departure, departures, fork_for, goes_backward, has_leash_for, join_for,
+  side_of, side_of_entry,
 }
 import ./doodle { Doodle, Refusal }
 import ./draft { Anchor, Spot }
@@ -98,19 +99,29 @@ fn lead(doodle: Doodle, leash: Leash, points: [Point]) -> Drawn {
 fn leave(surface: Surface, from: Spot, points: [Point]) -> Drawn {
   layout = surface.layout
   to = surface.spot_at(points[points.size - 1]) else return branch(layout, from, points)
+  (exits, entries) = (departures(layout, from, points), departures(layout, to, points.reversed()))
+  link(layout, exits[0], points, entries[0]) catch refusal {
+    if refusal == :too_short { fail refusal }
 
-  // Strands only run away from the hand, so a stroke that goes against them is turned round.
-  if goes_backward(layout, from, points, to) {
-    link(layout, to, points.reversed(), from)
-  } else {
-    link(layout, from, points, to)
+    // Another braid that the stroke could mean may have a leash for it, or more room.
+    var reason = refusal
+    for exit in exits {
+      for entry in entries.filter(it => has_leash_for(layout, exit, it)) {
+        return link(layout, exit, points, entry) catch other {
+          reason = other
+          continue
+        }
+      }
+    }
+
+    fail reason
   }
 }
 
 fn branch(layout: Layout, from: Spot, points: [Point]) -> Drawn {
   doodle = layout.doodle
   leash = doodle.spare_leash() else fail Refusal.no_leash_left
-  Junction { spot: wanted, skipped } = fork_for(layout, from, points)
+  Junction { spot: wanted, skipped } = fork_for(layout, departure(layout, from, points), points)
   for spot in spots_with_room(layout, :fork, wanted, points[skipped]) {
     stem = doodle.lines[spot.span].poses[spot.index..]
     line = walk(stem[0], points[skipped..])
@@ -126,7 +137,10 @@ fn branch(layout: Layout, from: Spot, points: [Point]) -> Drawn {
   fail Refusal.no_room
 }
 
-fn link(layout: Layout, from: Spot, points: [Point], to: Spot) -> Drawn {
+fn link(layout: Layout, from: Junction, points: [Point], to: Junction) -> Drawn {
+  // Strands only run away from the hand, so a stroke that goes against them is turned round.
+  if goes_backward(layout, from, to) { return link(layout, to, points.reversed(), from) }
+
   (leaving, arriving) = (fork_for(layout, from, points), join_for(layout, to, points.reversed()))
   (fork, join) = (leaving.spot, arriving.spot)
   between = points[leaving.skipped..max(points.size - arriving.skipped, leaving.skipped)]

@@ -63,7 +63,10 @@ fn places_along(doodle: Doodle, from: Spot, steps: Int) -> List<Point> {
   places
 }
 
-fn junctions_of(doodle: Doodle) -> List<Point> { doodle.lines.map(line => line.start().at) }
+// Two arms may run together for a few steps, so a new junction can be just where an old one is.
+fn starts_at(doodle: Doodle, place: Point) -> Int {
+  doodle.lines.count(line => line.start().at == place)
+}
 
 // A junction is set back to turn in, and may then move to find room and to ease a loop's bend.
 const most_steps_moved = 50
@@ -72,7 +75,6 @@ test "where braids overlap, a stroke meets the one that's on top" (seed: u32) {
   set_time_limit(120s)
   var rng = random.new(seed)
   layout = Layout.of(tangle(4 + rng.below(12), edit rng))
-  old_junctions = junctions_of(layout.doodle)
   for bit in bits_on_top(layout, 16, edit rng) {
     seen = spot_of(layout, bit)
     aside = layout.spines[seen.span].poses[seen.index].beside(
@@ -85,7 +87,7 @@ test "where braids overlap, a stroke meets the one that's on top" (seed: u32) {
     ] {
       drawn = draw(layout, points) catch _ { continue }
       if drawn.change is :led(_) { continue }
-      expect junctions_of(drawn.doodle).any(it => along.has(it) and not old_junctions.has(it))
+      expect along.any(it => starts_at(drawn.doodle, it) > starts_at(layout.doodle, it))
     }
   }
 }

@@ -151,12 +151,12 @@ test "no strand passes through another in these crowded tangles" {
 }
 
 test "no strand passes through another where twelve rejoin for a few long rows" {
-  var rng = random.new(each(1888, 4341, 6604, 11504))
+  var rng = random.new(each(1666, 3118, 3892, 7322, 7444))
   expect painting_of(tangle(50, edit rng)).piercings().size == 0
 }
 
 test "no strand passes through another where a loop could only keep its side by curling" {
-  var rng = random.new(each(1209, 1560, 2809, 3478))
+  var rng = random.new(each(21, 55, 2058, 2561))
   expect painting_of(tangle(25, edit rng)).piercings().size == 0
 }
 
