@@ -79,6 +79,22 @@ test "a drag brings no junctions within 40 of each other" (seed: u32) {
   expect handles_of(drag.shape.doodle).size >= handles_of(drag.before.doodle).size
 }
 
+fn tightest_radius(line: Line) -> F64 {
+  var radius = F64.infinity()
+  for at in 0..line.steps() {
+    (from, to) = (line.poses[at], line.poses[at + 1])
+    radius = min(radius, from.at.distance_to(to.at) / turn_between(from.angle, to.angle).abs())
+  }
+
+  radius
+}
+
+// The outermost of twelve strands is 48 from the middle of its braid, where they lie loose.
+test "no drag leaves any line with a turn that twelve strands couldn't go round" (seed: u32) {
+  set_time_limit(120s)
+  expect trial_for(seed).drag.shape.doodle.lines.all(line => tightest_radius(line) > 50.0)
+}
+
 fn is_left_of(from: Point, to: Point, point: Point) -> Bool {
   (to.x - from.x) * (point.y - from.y) < (to.y - from.y) * (point.x - from.x)
 }

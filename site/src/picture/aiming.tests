@@ -9,12 +9,8 @@ import ../doodle/stroke { draw }
 import ../doodle/strokes { near, tangle }
 import ../doodle/touch { dog_at }
 import ../geometry/point { Point }
-import ./painter { Bit, Painting, coats_of }
+import ./painter { Bit, Painting, are_one_plait, coats_of }
 import ./picking { spot_seen_at }
-
-fn are_one_plait(one: Bit, other: Bit) -> Bool {
-  one.span == other.span and (one.row - other.row).abs() <= 9
-}
 
 // Some bits of strands that lie over another braid, or over their own, and have nothing over them.
 fn bits_on_top(layout: Layout, tries: Int, edit rng: Rng) -> List<Bit> {

@@ -1,15 +1,21 @@
 // A turn that a drag has made stays, however many leashes go round it later.
 import json
+import random { Rng }
 
 import ../doodle/doodle { Doodle }
-import ../doodle/draft { Draft }
+import ../doodle/draft { Anchor, Draft, Spot }
 import ../doodle/dragging { dragged }
+import ../doodle/drags { reshaped }
+import ../doodle/improvising { surprise }
 import ../doodle/layout { Layout }
 import ../doodle/pruning { severed, without }
 import ../doodle/restoring { restore }
-import ../doodle/strokes { stroke, the_line }
+import ../doodle/strokes { stroke, tangle, the_line }
 import ../geometry/point { Point }
-import ./painter { Bit, Painting, coats_of }
+import ../geometry/steering { walk }
+import ../geometry/wire { Give }
+import ../rules/leash { Leash }
+import ./painter { Bit, Painting, are_one_plait, coats_of }
 import ./picking { spot_seen_at }
 
 fn piercings_in(doodle: Doodle) -> List<(Bit, Bit)> {
@@ -59,4 +65,62 @@ test "no strand passes through another where a single leash was bent, and then g
   drag = dragged(with_angus(), [(450, 195), (250, 560)])
   expect drag.shape.doodle != with_angus()
   expect_room_for_twelve(drag.shape.doodle)
+}
+
+test "nor where the leash was saved with a tighter turn than a drag can make" {
+  set_time_limit(120s)
+  span = with_angus().span_of(:orange) else panic("Angus is missing")
+  line = with_angus().lines[span]
+  held = line.nearest(Point { x: 450.0, y: 195.0 })
+  tight = wire.bent(line, held, Point { x: -200.0, y: 365.0 }, Give { radius: 36.0 })
+  saved = with_angus().with_line(span, tight else panic("it didn't bend"))
+  expect reloaded(saved) == saved
+  expect_room_for_twelve(reloaded(saved))
+}
+
+// The other dogs are sent home or cut off, in any order. A cut may take one side of a loop.
+fn left_alone(doodle: Doodle, leash: Leash, edit rng: Rng) -> Doodle {
+  var rest = copy doodle
+  while rest.lines.size > 1 {
+    span = rng.below(rest.lines.size)
+    next = if rest.endings()[span] is :dog(other) {
+      without(rest, other)
+    } else {
+      severed(rest, span)
+    }
+
+    if next.span_of(leash) is not none { rest = next }
+  }
+
+  rest
+}
+
+// A dog is led straight on, and every spare leash forks from its own, from some steps along that.
+fn grown(doodle: Doodle, leash: Leash, steps: Int) -> Doodle {
+  end = doodle.lines[0].end()
+  var wide = doodle.with_lead(0, walk(end, [end.ahead(1400.0)]))
+  for number in 0..11 {
+    span = wide.span_of(leash) else panic("the dog is missing")
+    spot = Spot { span, index: if span == 0 { doodle.lines[0].steps() + steps } else { 10 } }
+    (start, is_left) = (wide.lines[span].poses[spot.index], number % 2 == 1)
+    line = walk(start, [start.advanced(100.0, 0.0).beside(if is_left { -200.0 } else { 200.0 })])
+    wide = wide.with_branch(Anchor { spot, side: if is_left { :left } else { :right } }, line)
+  }
+
+  wide
+}
+
+// Where a braid of twelve folds over itself, after it was dragged about as part of another doodle.
+fn folds(seed: u32, steps_to_fork: Int) -> List<(Bit, Bit)> {
+  var rng = random.new(seed)
+  drawn = if rng.chance(0.5) { surprise(:wide, edit rng) } else { tangle(rng.below(9), edit rng) }
+  doodle = reshaped(drawn, 8, edit rng)
+  leash = doodle.dogs()[rng.below(doodle.dogs().size)]
+  wide = grown(reloaded(left_alone(doodle, leash, edit rng)), leash, steps_to_fork)
+  piercings_in(wide).filter(((one, other)) => are_one_plait(one, other))
+}
+
+test "after any drags, the way to any dog can take all twelve leashes" (seed: u32) {
+  set_time_limit(120s)
+  expect folds(seed, 40).size == 0
 }

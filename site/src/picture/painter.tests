@@ -32,6 +32,11 @@ pub data Bit {
   height: Int? = none,
 }
 
+// Any further apart than this, and one braid is passing over another or over itself.
+pub fn are_one_plait(one: Bit, other: Bit) -> Bool {
+  one.span == other.span and (one.row - other.row).abs() <= 9
+}
+
 // The bits are listed leash by leash, each from the hand to its dog. The cells say which are where.
 pub type Painting { pub readonly bits: List<Bit>, cells: Map<(Int, Int), List<Int>> }
 
