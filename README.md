@@ -50,7 +50,7 @@ Reshape stays on until it's pressed again, the page is blank or it's reloaded. W
 - A junction has a handle, and its stretches follow it. It turns as they swing. Junctions less than 40 apart along a braid share one, and a drag brings no others that close, nor any within 72 of the hand or 56 of a dog. A touch on a handle selects the stretch under it.
 - A drag changes only shapes. The dogs, the way the branches connect and each stretch's count stay the same. While you drag, the strands of the stretches that move lie slack, and keep their colors. They're plaited again when you let go.
 - A drag stops short of bunching a braid, adding a curl or leaving a join no room to plait. The last good shape is kept, and the line under the picture says why. A flaw that was already there blocks no drag.
-- A turn is too tight for a drag at a radius of 52, as for a drawn line. A braid of ten or more needs up to 67, and one that could never have more than nine leashes, counting the spare ones, can go down to 36. A line is curled if it crosses itself, or turns through three quarters of a circle.
+- Dogs come and go, so even a single leash is only bent as a braid of twelve could be, to a radius of 67. A turn that was drawn at 52 may stay so, and a leash that's taken round behind its fork turns as a drawn one does. A turn that was saved tighter still is opened out to 52 once its braid has seven leashes, and no dog or junction moves for that. A line is curled if it crosses itself, or turns through three quarters of a circle.
 - A cut sends home just the dogs that the hand can no longer reach, which are marked beforehand and named afterward. Whatever is left without a leash is unpicked. Cutting the stretch at the hand is the same as Start over, and so is any other cut that leaves no dog.
 - Each drag or cut is one step of Undo, and is saved. Escape, or an interrupted drag, changes nothing, and nor does a drag during which another tab changes the doodle. Handles and marks aren't in a saved picture.
 
@@ -107,6 +107,7 @@ For the last four, the page's own part is only tested: acting on the stretch or 
 - That the sides of each join cross on the page, in generated doodles and surprises, as dogs come and go, and after drags and cuts. In the samples, each strand crosses at least twice after the join.
 - That a dog which is drawn, dragged or added, or comes with a surprise, sits at least 60 from the others, and walks no further than it has to.
 - The shapes that drags give, on generated doodles. What's held comes within 15 of the pointer unless the drag says why not, and no other dog or junction moves by 5. No junctions come within 40, no line that wasn't curled is curled, and the doodle opens again once it's saved.
+- That a braid which was dragged can grow to twelve with no strand passing through another. In generated doodles, all the dogs but one are sent home or cut off, and eleven are added beyond it. And no drag leaves any line with a radius under 50.
 - That a cut moves nothing that's left, apart from nudges. Its dogs are compared with a walk along every way from the hand.
 - That changing a dog leaves every painted path and shadow as it was, apart from two colors, and that a touch on the chosen dog's face finds it. Both are tried on generated doodles.
 - That a stroke meets the braid that's on top. That's tried where braids overlap in generated doodles, against the model of painting.
@@ -127,11 +128,11 @@ For the last four, the page's own part is only tested: acting on the stretch or 
 
 - The keyboard doesn't draw. It can add, light, change and remove dogs, but it can't choose where a branch goes, rejoin two braids, move a dog, or drag or select a stretch.
 - Undo goes back 200 steps, and only until the page is reloaded or another tab makes a change.
-- A short stretch can't bend far, so a junction with close neighbors can't be dragged far either. In a surprise, three drags of a handle in four go a full 30, and two in five go 100.
+- A short stretch can't bend far, so a junction with close neighbors can't be dragged far either. In a surprise, about half of a handle's drags go a full 30, and one in eight goes 100.
 - A low loop that turns down beyond the last place for a join may still curl in from the far side. That was 8 of 8,000 generated loops.
 - A leash that crosses another at less than about 25 degrees counts as lying beside it, so there's no dark shadow there.
 - A run of close forks may stay flat, with its strands side by side.
-- A doodle that was saved before these rules opens as it was, even with a flat join or one dog on another.
+- A doodle that was saved before these rules opens as it was, even with a flat join or one dog on another. If it has a very tight turn in a short stretch, there may be no room to open that out, and a wide braid bunches there.
 - A dog that's within 240 of its fork is pulled along when that fork is nudged aside. So a later branch can leave two dogs nearer than 60, and so can sending one home or dragging a neighbor. In 2,000 crowded doodles of 25 strokes, one branch moved a dog by at most 23 and one drag by 4, and no two came nearer than 45.
 
 **Where the picture still falls short.** The strands' order is right in both of these, but one can seem to cut into another. No stroke is refused for them, and a change mustn't make them commoner.

@@ -2,10 +2,14 @@
 // leave one without is refused.
 import ../geometry/line { Line }
 import ../geometry/point { Point }
-import ../rules/leash { Leash }
+import ../geometry/steering { turn_radius }
+import ../geometry/wire { opened_out }
+import ../rules/leash { Leash, leash_count }
 import ../rules/network { Ending, Network }
 import ../rules/sharing { Shares, share }
 import ./draft { Anchor, Draft, Span, Spot }
+import ./layout { reach_of }
+import ./rows { is_too_tight }
 import ./sheet { Sheet }
 
 // Parts of a braid that are fewer steps apart than this can't lie over each other.
@@ -35,11 +39,18 @@ pub fn Doodle.of(draft: Draft) -> Doodle {
   shares = share(network) else fail Refusal.none_to_spare
   Doodle {
     sheet: draft.sheet,
-    lines: spans.map(span => span.line),
+    lines: List.filled_by(spans.size, span => fit_for(shares.counts[span], spans[span].line)),
     shares,
     braids_tight_joins: draft.braids_tight_joins,
     is_untouched: draft.is_untouched,
   }
+}
+
+// A saved doodle may have a turn that's tighter than a drag can now make. It's opened out when its
+// braid is wide enough to need that.
+fn fit_for(strands: Int, line: Line) -> Line {
+  if strands <= leash_count / 2 or not is_too_tight(line, reach_of(leash_count)) { return line }
+  opened_out(line, turn_radius) else line
 }
 
 pub fn Doodle.blank(sheet: Sheet) -> Doodle {

@@ -117,7 +117,17 @@ test "a fork stops 40 short of the next, and short of the hand and of a dog" {
   drag = dragged(with_mochi(), [(370, 330), (1000, 330)])
   expect drag.snag == :crowds and handles_of(drag.shape.doodle).size == 2
   expect 885.0 < drag.shape.doodle.lines[0].end().at.x <= 890.0
-  expect dragged(the_line(), [(938, 330), (each(100, 1200), 330)]).snag == :too_short
+  expect dragged(the_line(), [(938, 330), (100, 330)]).snag == :too_short
+
+  // On the line, the outer dogs' leashes turn too tightly before the middle one is too short.
+  expect dragged(the_line(), [(938, 330), (1200, 330)]).snag == :bunches
+  var pair = stroke(Doodle.blank(:wide), [(170, 330), (380, 330)]).doodle
+  for corners in [[(380, 330), (900, 330)], [(600, 330), (1100, 600)]] {
+    pair = stroke(pair, corners).doodle
+  }
+
+  at_a_dog = dragged(pair, [(610, 330), (1200, 330)])
+  expect at_a_dog.snag == :too_short and leash_of(at_a_dog, :red).length() == 56.0
 }
 
 test "a loop whose fork and join share a handle moves with it, in one piece" {

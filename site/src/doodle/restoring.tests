@@ -1,10 +1,12 @@
 import json
 import random
 
+import ../geometry/point { Pose }
 import ./improvising { dog_added, surprise }
+import ./layout { collars_of }
 import ./pruning { without }
 import ./sample { sample }
-import ./strokes { Scribble, scribbled, stroke, three_dogs }
+import ./strokes { Scribble, bent_trunk, scribbled, stroke, three_dogs }
 
 test "any doodle comes back just as it was saved" (scribbles: [Scribble; 6]) {
   doodle = scribbled(scribbles)
@@ -41,4 +43,18 @@ test "what the page made is only my own once I've changed it" {
   expect not is_own_once_saved(
     without(stroke(Doodle.blank(:wide), [(170, 330), (300, 330)]).doodle, :red)
   )
+}
+
+test "a wide braid that was saved with a kink still opens, with its dogs where they were" {
+  doodle = bent_trunk(9, [(600, 330), (600, 750)])
+  var saved = doodle.draft()
+  edit poses = saved.spans[0].line.poses
+  match each(0..3) {
+    0 => poses[20].angle += 0.25
+    1 => poses[56] = Pose { ..poses[55], angle: 3.0 }
+    else => poses[20] = Pose { at: poses[19].at.mix(poses[21].at, 0.1), angle: 3.0 }
+  }
+
+  opened = restore(saved) else panic("it didn't open")
+  expect collars_of(opened) == collars_of(doodle) and restore(opened.to_save()) == opened
 }

@@ -6,11 +6,11 @@ import ../geometry/line { Line, step }
 import ../geometry/point { Point, Pose, turn_between }
 import ../geometry/steering { turn_radius, walk }
 import ../geometry/wire { Give }
-import ../rules/leash { Leash, leash_count }
+import ../rules/leash { Leash }
 import ./doodle { Doodle }
 import ./draft { Spot }
 import ./handles { Handle }
-import ./layout { Layout, collars_of, held_still, reach_of }
+import ./layout { Layout, collars_of, held_still }
 import ./spacing { walked_clear }
 
 // A leash that can't be pulled to its dog is laid afresh from at most this many steps back.
@@ -19,23 +19,12 @@ const most_relaid = 80
 // What's held may be seen this far from where it should be.
 const most_slip = 2.0
 
-// No braid is pulled into a turn whose radius is less than this, or than this many times its reach.
-const least_radius = 36.0
-const radius_per_reach = 1.55
+// Dogs come and go, so any braid may get all twelve leashes. Those can take a turn of this radius,
+// with some to spare for being nudged aside.
+const least_radius = 67.0
 
-// A thin braid can turn more tightly than a drawn line, but only if it's going to stay thin. It
-// may yet get the leash of every dog beyond it, and every leash that's spare.
 fn give_of(doodle: Doodle, span: Int) -> Give {
-  start = Spot { span, index: 0 }
-  elsewhere = doodle.dogs()
-    .filter_map(leash => doodle.span_of(leash))
-    .count(it => not doodle.is_before(start, Spot { span: it, index: 1 }))
-
-  one_day = (radius_per_reach * reach_of(leash_count - elsewhere)).clamp(least_radius, turn_radius)
-  Give {
-    radius: max(one_day, radius_per_reach * reach_of(doodle.shares.counts[span])),
-    end_can_swivel: doodle.endings()[span] is :dog(_),
-  }
+  Give { radius: least_radius, end_can_swivel: doodle.endings()[span] is :dog(_) }
 }
 
 // A line is nudged aside near its ends, and by less once it's longer, so a second try allows for

@@ -28,6 +28,14 @@ pub fn snag_in(before: Layout, after: Layout, pulled: [Int]) -> Snag? {
     if adds_a_curl(old_line, line) { return :curls }
   }
 
+  // A line that isn't pulled may still be shifted, and any line may one day have twelve strands.
+  for span, line in after.doodle.lines {
+    if is_too_tight(line, reach_of(leash_count))
+        and not is_too_tight(before.doodle.lines[span], reach_of(leash_count)) {
+      return :bunches
+    }
+  }
+
   // These go by the braids as they're seen.
   for span in 0..after.spines.size {
     if is_braided_join(before, span) and not is_braided_join(after, span) {

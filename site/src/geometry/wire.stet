@@ -21,6 +21,9 @@ const pull_reach = 480.0
 const least_bend_reach = 180.0
 const most_bend_reach = 320.0
 
+// A line that keeps its number of steps can't grow by more than this.
+const most_growth = 1.2
+
 // How tightly a line may turn, and whether its end may face any way.
 pub data Give { radius: F64, end_can_swivel: Bool = false }
 
@@ -55,6 +58,23 @@ pub fn with_end(line: Line, end: Pose, give: Give) -> Line? {
   spliced(line, from, line.steps(), give.radius, line.poses[from], [pin])
 }
 
+// Opens out each turn that's tighter than a radius, a little at a time, or returns none if there's
+// no room to. The ends stay where they are, and so does the number of steps.
+pub fn opened_out(line: Line, radius: F64) -> Line? {
+  var wire = Wire.of(line, radius)
+  end = Pin { index: line.steps(), to: line.end() }
+  for share in [0.7, 0.75, 0.8, 0.85, 0.9, 0.95, 1.0] {
+    for edit arc in wire.arcs {
+      arc.most_curvature = min(arc.most_curvature, 1.0 / (share * radius))
+      arc.length = max(arc.length, arc.turn.abs() / arc.most_curvature)
+    }
+
+    if not wire.reach([end]) { return none }
+  }
+
+  if wire.length() > most_growth * line.length() { none } else { wire.line_to(end, line.steps()) }
+}
+
 fn steps_felt(offset: Point) -> Int {
   ((pull_reach + 1.5 * offset.length()) / step).to_int_clamped()
 }
@@ -82,7 +102,7 @@ fn pulled(line: Line, radius: F64, start: Pose, pins: [Pin]) -> Line? {
   }
 
   wire.start = start
-  wire.line_to(pins[pins.size - 1])
+  wire.line_to(pins[pins.size - 1], max((wire.length() / step).round().to_int_clamped(), 1))
 }
 
 fn gap_between(one: Pose, other: Pose) -> F64 {
@@ -216,9 +236,8 @@ fn Wire.adjust(edit self, change: [F64]) {
 }
 
 // The wire in even steps again, with its end exactly on the pin.
-fn Wire.line_to(self, end: Pin) -> Line {
+fn Wire.line_to(self, end: Pin, steps: Int) -> Line {
   (corners, length) = (@poses(), @length())
-  steps = max((length / step).round().to_int_clamped(), 1)
   var poses: List<Pose> = [@start], index = 0, passed = 0.0
   for done in 1..steps {
     wanted = length * F64(done) / F64(steps)

@@ -9,7 +9,7 @@ import ../rules/plait { Level, level }
 // A touch is compared with points on a cord that are this far apart.
 pub const touch_spacing = 1.5
 
-// After a join, strands have pulled together by this far from either end of their span.
+// Strands have pulled together by this far from either end of their span.
 const tightening_length = 56.0
 
 // The curve has a knot between each row and the next, and there's a level for each row.
@@ -53,8 +53,8 @@ fn lane_width_at(layout: Layout, span: Int, knot: Int, rows: Int) -> F64 {
   // The change is gradual, or the strands would ripple between junctions that are close.
   var tightness = min(F64(min(knot, rows - knot)) / 4.0, 1.0)
 
-  // A join in a tight turn may have only a few long rows to braid in, and they have to be tight.
-  if layout.doodle.braids_tight_joins and layout.doodle.left_of_join(span) is not none {
+  // A wide braid's rows are long in a tight turn, and there's no room there for loose strands.
+  if layout.doodle.braids_tight_joins {
     share = min(layout.knots[span][knot], 1.0 - layout.knots[span][knot])
     tightness = (share * layout.spines[span].length() / tightening_length).clamp(tightness, 1.0)
   }

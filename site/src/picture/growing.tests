@@ -124,3 +124,7 @@ test "after any drags, the way to any dog can take all twelve leashes" (seed: u3
   set_time_limit(120s)
   expect folds(seed, 40).size == 0
 }
+
+test "and it can where the first fork comes just after a tight turn" {
+  expect folds(each(92, 437), 0).size == 0
+}

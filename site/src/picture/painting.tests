@@ -169,7 +169,7 @@ test "no strand passes through another anywhere in the samples or in these surpr
 
 test "no strand passes through another where a drag has pulled a wide braid as far as it goes" {
   set_time_limit(120s)
-  var rng = random.new(each(211, 485, 1250, 1351, 1915, 2834))
+  var rng = random.new(each(211, 485, 1250, 1351, 1915, 2834, 6887, 7426))
   expect painting_of(reshaped(surprise(:wide, edit rng), 4, edit rng)).piercings().size == 0
 }
 
