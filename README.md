@@ -154,7 +154,7 @@ Of 24,000 deliberately crowded doodles of 25 strokes (`tangle` in strokes.tests,
 
 The weave is worked out backward, from the dogs to the hand. Each span only has to deliver the order that the next ones begin with, so no plait is ever interrupted to sort its strands.
 
-A braid is painted in short patches. Each place where braids cross is decided as a whole, with one side over the other, and the patches are then stacked to agree (picture/stacking.stet).
+A braid is painted in short patches. Each place where braids cross is decided as a whole, with one side over the other, and the patches are then stacked to agree (picture/stacking.stet). A braid's later patches go over its earlier ones, unless no stacking can agree that way (picture/seams.stet).
 
 A drag treats a line as a wire that bends and stretches as little as it can (geometry/wire.stet). Each shape is made afresh from the doodle as it was when the drag began, and is then checked for snags. If it has one, the drag looks for the furthest shape that hasn't.
 

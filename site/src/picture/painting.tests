@@ -21,7 +21,10 @@ fn painting_of(doodle: Doodle) -> Painting {
 test "at each crossing of every plait, the strand that should be over ends up on top" (seed: u32) {
   set_time_limit(120s)
   var rng = random.new(seed)
-  painting = painting_of(tangle(rng.below(25), edit rng))
+  expect_overs_on_top(painting_of(tangle(rng.below(25), edit rng)))
+}
+
+fn expect_overs_on_top(painting: Painting) {
   for index, bit in painting.bits {
     if bit.level != :over { continue }
     for other in painting.overlapping(index) {
@@ -156,8 +159,15 @@ test "no strand passes through another where twelve rejoin for a few long rows" 
 }
 
 test "no strand passes through another where a loop could only keep its side by curling" {
-  var rng = random.new(each(21, 55, 2058, 2561))
+  var rng = random.new(each(21, 55, 2058, 2561, 5969, 9196, 11122))
   expect painting_of(tangle(25, edit rng)).piercings().size == 0
+}
+
+test "no strand passes through another where a loop lies across both of its own junctions" {
+  var rng = random.new(each(2390, 3262, 5414, 6832, 22403))
+  painting = painting_of(tangle(25, edit rng))
+  expect painting.piercings().size == 0
+  expect_overs_on_top(painting)
 }
 
 test "no strand passes through another anywhere in the samples or in these surprises" {

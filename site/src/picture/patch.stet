@@ -31,10 +31,28 @@ pub fn patches_of(layout: Layout) -> List<Patch> {
   distances = distances_from_hand(layout)
   pieces = pieces_of(layout, cords)
   shadows = shadows_of(layout, pieces)
-  List.filled_by(pieces.size, number => {
-    span = pieces[number].span
-    patch_of(layout, pieces[number], cords[span], distances[span], shadows[number])
-  })
+  var patches = List<Patch>(), begun = Set<(Int, Int)>()
+  for number, piece in pieces {
+    Piece { span, rows } = piece
+    end = cords[span][0].curve.end_place()
+    upper = Stretch {
+      from: if rows.from == 0.0 { 0.0 } else { rows.from - overhang(edit begun, span, rows.from) },
+      to: if rows.to == end { end } else { rows.to + overhang(edit begun, span, rows.to) },
+    }
+
+    patches.push(patch_of(layout, piece, upper, cords[span], distances[span], shadows[number]))
+  }
+
+  patches
+}
+
+// Of the two patches at a seam, the later paints the upper layer for a row on each side, so that
+// its lower layer can't cut into that.
+fn overhang(edit begun: Set<(Int, Int)>, span: Int, place: F64) -> F64 {
+  seam = (span, place.to_int_clamped())
+  if begun.has(seam) { return 1.0 }
+  begun.add(seam)
+  -1.0
 }
 
 // The rows that each patch paints, in the same order.
@@ -70,16 +88,14 @@ pub fn distances_from_hand(layout: Layout) -> List<F64> {
 fn patch_of(
   layout: Layout,
   piece: Piece,
+  upper: Stretch,
   cords: [Cord],
   span_distance: F64,
   shadow: [Strip],
 ) -> Patch {
   Piece { span, rows: part } = piece
-  (spine, end) = (layout.spines[span], cords[0].curve.end_place())
+  spine = layout.spines[span]
   start = layout.knots[span][part.from.to_int_clamped()]
-
-  // The upper layer keeps a row behind, so that the next patch's lower layer can't cut into it.
-  lagging = Stretch { from: part.from - 1.0, to: if part.to == end { end } else { part.to - 1.0 } }
   lower = cords.map(cord => paths_of(cord, [part]))
   Patch {
     span,
@@ -87,7 +103,7 @@ fn patch_of(
     silhouette: lower.map(paths => paths.outline).join(""),
     shadow,
     lower,
-    upper: cords.filter_map(cord => upper_paths(cord, lagging)),
+    upper: cords.filter_map(cord => upper_paths(cord, upper)),
   }
 }
 

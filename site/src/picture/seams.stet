@@ -2,7 +2,7 @@
 import ../geometry/point { Point }
 import ../rules/network { Ending }
 import ./cord { Cord, Stretch }
-import ./stacking { Pair, Straddle, stacked }
+import ./stacking { Pair, Straddle, keeps_seams_whole, stacked }
 
 // The rows of a span that one patch paints.
 pub data Piece { span: Int, rows: Stretch }
@@ -11,6 +11,9 @@ pub data Piece { span: Int, rows: Stretch }
 // of a junction don't count as overlapping while they're side by side.
 const reach = 7.5
 
+// A doodle with more patches than this is a scribble, and stacking it again would take too long.
+const most_stacked_twice = 600
+
 // Points on some strands, and a circle that has them all.
 data Cloud { points: List<Point>, middle: Point, radius: F64 }
 
@@ -18,13 +21,32 @@ data Seam { pieces: (Int, Int), cloud: Cloud }
 
 // The pieces have to be listed span by span, each from its start. Returns their numbers.
 pub fn painting_order(endings: [Ending], cords: [List<Cord>], pieces: [Piece]) -> List<Int> {
-  var fixed = List<Pair>(), seams = List<Seam>()
+  in_turn = List<Pair>
+    .filled_by(pieces.size, number => Pair { under: number - 1, over: number })
+    .filter(pair => pieces[pair.over].rows.from > 0.0)
+  straddles = straddles_of(endings, cords, pieces, 0.0)
+  order = stacked(pieces.size, in_turn, straddles)
+  if keeps_seams_whole(order, straddles) or pieces.size > most_stacked_twice { return order }
+
+  // A loop that lies across both of its own junctions has to go under an earlier part of itself.
+  either_way = straddles_of(endings, cords, pieces, 1.0)
+  freer = stacked(pieces.size, [], either_way)
+  if keeps_seams_whole(freer, either_way) { freer } else { order }
+}
+
+// A patch finishes the row before it. If it may be painted after the next, it also starts that
+// one's, and so goes a row ahead.
+fn straddles_of(
+  endings: [Ending],
+  cords: [List<Cord>],
+  pieces: [Piece],
+  ahead: F64,
+) -> List<Straddle> {
+  var seams = List<Seam>()
   for number, piece in pieces {
     own = cords[piece.span]
     if piece.rows.from > 0.0 {
-      // A patch finishes the row before it, so within a span they keep their order.
-      fixed.push(Pair { under: number - 1, over: number })
-      cloud = Cloud.along(own, piece.rows.from - 1.0, piece.rows.from)
+      cloud = Cloud.along(own, piece.rows.from - 1.0, piece.rows.from + ahead)
       seams.push(Seam { pieces: (number - 1, number), cloud })
       continue
     }
@@ -39,7 +61,12 @@ pub fn painting_order(endings: [Ending], cords: [List<Cord>], pieces: [Piece]) -
 
   var straddles = List<Straddle>()
   for number, piece in pieces {
-    cloud = Cloud.along(cords[piece.span], max(piece.rows.from - 1.0, 0.0), piece.rows.to)
+    own = cords[piece.span]
+    cloud = Cloud.along(
+      own,
+      max(piece.rows.from - 1.0, 0.0),
+      min(piece.rows.to + ahead, own[0].curve.end_place()),
+    )
     for seam in seams {
       if number != seam.pieces.0 and number != seam.pieces.1 and cloud.touches(seam.cloud) {
         straddles.push(Straddle { patch: number, seam: seam.pieces })
@@ -47,7 +74,7 @@ pub fn painting_order(endings: [Ending], cords: [List<Cord>], pieces: [Piece]) -
     }
   }
 
-  stacked(pieces.size, fixed, straddles)
+  straddles
 }
 
 fn Cloud.along(cords: [Cord], from: F64, to: F64) -> Cloud {

@@ -42,6 +42,15 @@ pub fn stacked(count: Size, fixed: [Pair], straddles: [Straddle]) -> List<Int> {
   pile.bottom_up()
 }
 
+// Whether no patch is painted between the two sides of a seam that it straddles.
+pub fn keeps_seams_whole(order: [Int], straddles: [Straddle]) -> Bool {
+  var heights = List.filled(order.size, 0)
+  for height, patch in order { heights[patch] = height }
+  straddles.all(
+    it => (heights[it.patch] < heights[it.seam.0]) == (heights[it.patch] < heights[it.seam.1])
+  )
+}
+
 // A crossing is the pairs that straddles tie together, which all have to be the same way up. Each
 // is given the way up that has its first pair in the order of their numbers.
 fn crossings_of(straddles: [Straddle]) -> List<List<Pair>> {
