@@ -64,14 +64,14 @@ Reshape stays on until it's pressed again, the page is blank or it's reloaded. W
 ## What the brief left open
 
 - Each dog has one leash, so the trunk has as many strands as there are dogs. The first line frays to three dogs, so that it's a braid from the start. If it's very short, it gets one.
-- A branch that rejoins brings no dog, so it borrows leashes from the dogs beyond the join. The two sides of a join get shares that are as even as they can be. If there aren't enough for every branch to have one, the new branch is refused, and so is a thirteenth dog.
+- A branch that rejoins brings no dog, so it borrows leashes from the dogs beyond the join. The two sides of a join get shares that are as even as they can be, unless one has a loop of its own (see Limits). If there aren't enough for every branch to have one, the new branch is refused, and so is a thirteenth dog.
 - Junctions need some room. A branch is refused if no stretch of braid is long enough to fork, and so is a loop that has both ends on one very short stretch.
 - After a join, a strand from one side crosses a strand from the other before the next fork or join. That takes 48 of braid, and a tight turn is given more if there's more to be had. So a new junction may move up to 128 along its braid, even past another junction, and a loop may swing back to reach it. If there's no such place, the stroke is refused as having no room.
 - A loop comes in from the side where it was drawn, if any place within 128 allows that without the loop crossing itself or missing a corner of the stroke by 80.
 - A dog never changes color, but a new branch, a drag or a cut may change its leash's place in the plait, or which side of a loop it takes.
 - Where braids overlap, the start or end of a stroke means the one that's seen there, as a touch does. If that stretch is too short for a junction, it's the nearest one that it meets.
 - A loop that starts or ends within 48 of a junction is made if any braid that meets there can take it. Junctions that share a handle count as one, so its join may go to the start of a run of close forks. Further along a single leash, a loop is refused.
-- A line only joins where it ends. Anywhere else it passes over or under the braids that it meets, and the one on top casts a shadow on what it crosses. A leash that only lies beside another keeps its color. Dragging a dog never makes a join.
+- A line only joins where it ends. Anywhere else it passes over or under the braids that it meets, and the one on top casts a shadow on what it crosses, with the exceptions under Limits. A leash that only lies beside another keeps its color. Dragging a dog never makes a join.
 - Leashes only run away from the hand, so a line that's drawn against them is turned round. Sharp corners are rounded, since a wide braid can't take them, and a hairpin may become a curl. A wide braid's rows are longer in a tight turn.
 - Sending a dog home also unpicks any branch that's left without a leash. Of a loop's two sides, that may be the one that was drawn first.
 - A dog that's drawn, dragged or added, or that comes with a surprise, sits at least 60 from every other, collar to collar. If it would land nearer, it walks straight on until it's clear.
@@ -101,7 +101,7 @@ For the last four, the page's own part is only tested: acting on the stretch or 
 
 **Only tested:**
 
-- That a branch is refused for want of a strand only when no sharing would do, and that joins are shared evenly. Both are compared with a search of every sharing, on generated networks.
+- That a branch is refused for want of a strand only when no sharing would do, and that joins are shared evenly. Both are compared with a search of every sharing, on generated networks. The comparison doesn't notice the uneven loop within a loop, which is under Limits.
 - That a stroke which gets well clear of the braids is only refused for want of a leash or of room, and that no stroke loses or recolors a dog.
 - That every plait holds together.
 - That the sides of each join cross on the page, in generated doodles and surprises, as dogs come and go, and after drags and cuts. In the samples, each strand crosses at least twice after the join.
@@ -111,7 +111,7 @@ For the last four, the page's own part is only tested: acting on the stretch or 
 - That a cut moves nothing that's left, apart from nudges. Its dogs are compared with a walk along every way from the hand.
 - That changing a dog leaves every painted path and shadow as it was, apart from two colors, and that a touch on the chosen dog's face finds it. Both are tried on generated doodles.
 - That a stroke meets the braid that's on top. That's tried where braids overlap in generated doodles, against the model of painting.
-- That a loop is only refused for want of a leash if no braid that's seen at its ends, or that meets at a junction there, has one to spare. That's tried on generated doodles too.
+- That a loop is only refused for want of a leash if no braid that's seen at its ends, or that meets at a junction there, has one to spare. That's tried on generated doodles too, and leaves out stretches of 80 or less.
 - That a plain loop stays on the side where it was drawn.
 - The earlier doodles. Random presses and reloads are compared with a model, and there are examples for a second tab, a full browser and damaged data.
 - All of the drawing, on generated doodles. Each leash is unbroken from the hand to its dog, also after drags and cuts, and wherever two strands of a braid cross on the page, just one is on top.
@@ -131,16 +131,18 @@ For the last four, the page's own part is only tested: acting on the stretch or 
 - A short stretch can't bend far, so a junction with close neighbors can't be dragged far either. In a surprise, about half of a handle's drags go a full 30, and one in eight goes 100.
 - A low loop that turns down beyond the last place for a join may still curl in from the far side. That was 8 of 8,000 generated loops.
 - A leash that crosses another at less than about 25 degrees counts as lying beside it, so there's no dark shadow there.
+- One single leash may cross another without a dark shadow, even at a right angle. That was 98 of 1,355 generated crossings.
+- A loop that has a loop of its own may be shared unevenly. Eight leashes may go 3 and 5, where 4 and 4 would do.
 - A run of close forks may stay flat, with its strands side by side.
 - A doodle that was saved before these rules opens as it was, even with a flat join or one dog on another. If it has a very tight turn in a short stretch, there may be no room to open that out, and a wide braid bunches there.
 - A dog that's within 240 of its fork is pulled along when that fork is nudged aside. So a later branch can leave two dogs nearer than 60, and so can sending one home or dragging a neighbor. In 2,000 crowded doodles of 25 strokes, one branch moved a dog by at most 23 and one drag by 4, and no two came nearer than 45.
 
 **Where the picture still falls short.** The strands' order is right in both of these, but one can seem to cut into another. No stroke is refused for them, and a change mustn't make them commoner.
 
-- Braids are nudged aside to make room at their junctions. Where many crowd together, that can bend a wide braid too tightly for any length of row, and its strands bunch up.
+- Braids are nudged aside to make room at their junctions. Where many crowd together, or one is in a turn that was drawn as tight as can be, that can bend a wide braid too tightly for any length of row, and its strands bunch up.
 - Where a braid crosses a junction in a very crowded doodle, there may be no order of painting that suits every crossing.
 
-Of 24,000 deliberately crowded doodles of 25 strokes (`tangle` in strokes.tests, from seed 0), 18 had the first flaw and 37 had the second. After ten random drags and cuts each (`reshaped` in drags.tests), it was 14 and 27, and with the reshaping before most of the strokes, it was 15 and 36. None of 8,000 surprises had either, before or after reshaping.
+Of 24,000 deliberately crowded doodles of 25 strokes (`tangle` in strokes.tests, from seed 0), 13 had the first flaw and 5 had the second. After ten random drags and cuts each (`reshaped` in drags.tests), it was 2 and 7, and with the reshaping after the fifth stroke, it was 6 and 5. None of 8,000 surprises had either, before or after reshaping.
 
 ## The code
 
