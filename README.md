@@ -70,7 +70,7 @@ Reshape stays on until it's pressed again, the page is blank or it's reloaded. W
 - A loop comes in from the side where it was drawn, if any place within 128 allows that without the loop crossing itself or missing a corner of the stroke by 80.
 - A dog never changes color, but a new branch, a drag or a cut may change its leash's place in the plait, or which side of a loop it takes.
 - Where braids overlap, the start or end of a stroke means the one that's seen there, as a touch does. If that stretch is too short for a junction, it's the nearest one that it meets.
-- A loop that starts or ends within 48 of a junction is made if any braid that meets there can take it. Junctions that share a handle count as one, so its join may go to the start of a run of close forks. Further along a single leash, a loop is refused.
+- A loop that starts or ends within 48 of a junction is made if any braid that meets there can take it. Junctions that share a handle count as one, so its join may go to the start of a run of close forks. One that ends further along a dog's own leash is refused.
 - A line only joins where it ends. Anywhere else it passes over or under the braids that it meets, and the one on top casts a shadow on what it crosses, with the exceptions under Limits. A leash that only lies beside another keeps its color. Dragging a dog never makes a join.
 - Leashes only run away from the hand, so a line that's drawn against them is turned round. Sharp corners are rounded, since a wide braid can't take them, and a hairpin may become a curl. A wide braid's rows are longer in a tight turn.
 - Sending a dog home also unpicks any branch that's left without a leash. Of a loop's two sides, that may be the one that was drawn first.

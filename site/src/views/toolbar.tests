@@ -1,6 +1,6 @@
 import test_tabs { BoundingBox, BrowserTab, css, open_blank_tab, wait }
 
-import ../visitor { change_dog, dogs_shown, draw_line, leashes_lit, tap }
+import ../visitor { change_dog, choice_of, dogs_shown, draw_line, leashes_lit, status, tap }
 import ../words
 
 with test_tabs
@@ -60,6 +60,19 @@ test "on a small phone, the buttons hide no dog and none of the walker, who stay
   tab.finger_up()
   expect tab.count(css(".leaving")) == 9 and tab.bounding_box(css(".hand")) == hand
   expect not covers_any(tab, "Cut", ".selection, .person, .hand")
+}
+
+test "on a small phone, each of the buttons can be pressed" {
+  tab = open_on(320, 568)
+  for target in ["Duchess the poodle", "Change dog", choice_of(:sky), "Send Maple home"] {
+    tab.tap(target)
+  }
+
+  expect status(tab) == "Maple has gone home." and dogs_shown(tab).size == 8
+  tab.tap("Reshape")
+  tap(tab, (260, 170))
+  tab.tap("Cut")
+  expect dogs_shown(tab) == []
 }
 
 // Common screens, and those on each side of every size at which the page is laid out differently.
