@@ -1,7 +1,7 @@
 import test_tabs { css, open_blank_tab, open_tab, wait }
 
 import ./rules/leash { Leash }
-import ./visitor {
+import ./testing/visitor {
   begin_line, dogs_shown, draw_line, is_dog_near, leashes_lit, open_blank_page, open_with_four_dogs,
   open_with_three_dogs, place_of_dog, status, tap,
 }

@@ -5,7 +5,7 @@ import test_tabs { BrowserTab, css, open_tab, wait }
 import ./doodle/doodle { Doodle }
 import ./geometry/point { Point }
 import ./rules/network { Ending }
-import ./visitor {
+import ./testing/visitor {
   begin_line, dogs_shown, draw_line, draw_the_line, leashes_lit, open_blank_page,
   open_with_four_dogs, place_of_dog, status, stored_doodle, tap,
 }

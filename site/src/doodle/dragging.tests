@@ -2,21 +2,14 @@ import random
 
 import ../geometry/line { Line }
 import ../geometry/steering { walk_to }
-import ../picture/picking { grip_at }
+import ../testing/doodles { bent_trunk, points_of, stroke, the_line, with_mochi, with_the_loop }
+import ../testing/drags { dragged }
+import ../testing/tangles { tangle }
 import ./draft { Anchor }
 import ./handles { handles_of }
 import ./layout { reach_of }
 import ./restoring { restore }
 import ./rows { is_too_tight }
-import ./strokes { bent_trunk, points_of, stroke, tangle, the_line, with_mochi, with_the_loop }
-
-// A drag that takes hold at the first of these points, and goes to each of the rest.
-pub fn dragged(doodle: Doodle, corners: [(Int, Int)]) -> Drag {
-  (layout, points) = (Layout.of(doodle), points_of(corners))
-  var drag = Drag(layout, grip_at(layout, points[0]) else panic("nothing is there"))
-  for point in points[1..] { drag = drag.moved_to(point - points[0]) }
-  drag
-}
 
 fn comes_within(layout: Layout, reach: F64, x: F64, y: F64) -> Bool {
   layout.spines.any(spine => spine.passes_within(reach, Point { x, y }))

@@ -1,5 +1,5 @@
 import ../rules/leash { Leash }
-import ./strokes { three_dogs }
+import ../testing/doodles { three_dogs }
 
 test "a surprise has all twelve dogs and a loop, and no dog sits on another" {
   var rng = random.new(each(0..12))

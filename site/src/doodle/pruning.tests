@@ -2,8 +2,9 @@ import random
 
 import ../geometry/line { Line }
 import ../geometry/point { Point }
+import ../testing/doodles { stroke, the_line, three_dogs, with_the_loop }
+import ../testing/tangles { Scribble, scribbled, tangle }
 import ./restoring { restore }
-import ./strokes { Scribble, scribbled, stroke, tangle, the_line, three_dogs, with_the_loop }
 
 test "sending home the dog that came last undoes its branch exactly" {
   expect without(stroke(three_dogs(), [(500, 330), (520, 80)]).doodle, :green) == three_dogs()

@@ -3,15 +3,14 @@ import random { Rng }
 
 import ../geometry/line { Line }
 import ../geometry/point { Point, turn_between }
-import ./doodle { Doodle }
+import ../testing/drags { any_grip, reshaped, tug }
+import ../testing/tangles { tangle }
 import ./draft { Spot }
 import ./dragging { Drag, Grip }
-import ./drags { any_grip, reshaped, tug }
 import ./handles { handles_of }
 import ./improvising { surprise }
 import ./layout { Layout }
 import ./restoring { restore }
-import ./strokes { tangle }
 
 data Trial { grip: Grip, drag: Drag, offset: Point }
 

@@ -2,11 +2,12 @@ import json
 import random
 
 import ../geometry/point { Pose }
+import ../testing/doodles { bent_trunk, stroke, three_dogs }
+import ../testing/tangles { Scribble, scribbled }
 import ./improvising { dog_added, surprise }
 import ./layout { collars_of }
 import ./pruning { without }
 import ./sample { sample }
-import ./strokes { Scribble, bent_trunk, scribbled, stroke, three_dogs }
 
 test "any doodle comes back just as it was saved" (scribbles: [Scribble; 6]) {
   doodle = scribbled(scribbles)

@@ -3,10 +3,11 @@ import random { Rng }
 
 import ../geometry/point { Point }
 import ../geometry/steering { walk }
+import ../testing/doodles { points_of }
+import ../testing/tangles { jab, near, tangle }
 import ./improvising { dog_added }
 import ./layout { Layout }
 import ./stroke { Drawn, draw }
-import ./strokes { jab, near, points_of, tangle }
 
 fn seen_at(layout: Layout, leash: Leash) -> Point {
   layout.place_of(leash) else panic("the {leash.name} leash has no dog")

@@ -1,9 +1,8 @@
 import random { Rng }
 
 import ../geometry/point { turn_between }
-import ./strokes {
-  Scribble, jab, points_of, scribbled, stroke, tangle, the_line, three_dogs, with_a_hidden_leash,
-}
+import ../testing/doodles { points_of, stroke, the_line, three_dogs, with_a_hidden_leash }
+import ../testing/tangles { Scribble, jab, scribbled, tangle }
 import ./touch { braid_at }
 
 fn is_near(doodle: Doodle, leash: Leash, x: Int, y: Int) -> Bool {

@@ -6,10 +6,10 @@ import ../doodle/doodle { Doodle }
 import ../doodle/draft { Spot }
 import ../doodle/layout { Layout }
 import ../doodle/stroke { draw }
-import ../doodle/strokes { near, tangle }
 import ../doodle/touch { dog_at }
 import ../geometry/point { Point }
-import ./painter { Bit, Painting, are_one_plait, coats_of }
+import ../testing/painter { Bit, Painting, are_one_plait, coats_of }
+import ../testing/tangles { near, tangle }
 import ./picking { spot_seen_at }
 
 // Some bits of strands that lie over another braid, or over their own, and have nothing over them.

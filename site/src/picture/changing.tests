@@ -4,14 +4,15 @@ import random
 
 import ../doodle/doodle { Doodle }
 import ../doodle/draft { Draft }
-import ../doodle/drags { reshaped }
 import ../doodle/layout { Layout }
 import ../doodle/restoring { restore }
 import ../doodle/sample { sample }
-import ../doodle/strokes { tangle, the_line, with_mochi }
 import ../doodle/touch { dog_at }
 import ../geometry/point { Point }
 import ../rules/leash { Leash }
+import ../testing/doodles { the_line, with_mochi }
+import ../testing/drags { reshaped }
+import ../testing/tangles { tangle }
 import ./cord { whole_leash }
 import ./patch { Patch, patches_of }
 

@@ -4,18 +4,18 @@ import random { Rng }
 
 import ../doodle/doodle { Doodle }
 import ../doodle/draft { Anchor, Draft, Spot }
-import ../doodle/dragging { dragged }
-import ../doodle/drags { reshaped }
 import ../doodle/improvising { surprise }
 import ../doodle/layout { Layout }
 import ../doodle/pruning { severed, without }
 import ../doodle/restoring { restore }
-import ../doodle/strokes { stroke, tangle, the_line }
 import ../geometry/point { Point }
 import ../geometry/steering { walk }
 import ../geometry/wire { Give }
 import ../rules/leash { Leash }
-import ./painter { Bit, Painting, are_one_plait, coats_of }
+import ../testing/doodles { stroke, the_line }
+import ../testing/drags { dragged, reshaped }
+import ../testing/painter { Bit, Painting, are_one_plait, coats_of }
+import ../testing/tangles { tangle }
 import ./picking { spot_seen_at }
 
 fn piercings_in(doodle: Doodle) -> List<(Bit, Bit)> {

@@ -4,8 +4,6 @@ import json
 import random
 
 import ../doodle/doodle { Doodle, Refusal }
-import ../doodle/dragging { dragged }
-import ../doodle/drags { reshaped }
 import ../doodle/draft { Anchor, Draft, Spot }
 import ../doodle/improvising { dog_added, surprise }
 import ../doodle/layout { Layout }
@@ -13,12 +11,13 @@ import ../doodle/pruning { without }
 import ../doodle/restoring { restore }
 import ../doodle/sample { sample }
 import ../doodle/sheet { Sheet }
-import ../doodle/strokes {
-  bent_trunk, rejoined_at_a_corner, stroke, tangle, the_line, with_the_loop,
-}
 import ../geometry/point { Point }
 import ../geometry/steering { walk, walk_to }
-import ./cord { cords_of, crossings }
+import ../testing/crossings { crossings }
+import ../testing/doodles { bent_trunk, stroke, the_line, with_the_loop }
+import ../testing/drags { dragged, reshaped }
+import ../testing/tangles { rejoined_at_a_corner, tangle }
+import ./cord { cords_of }
 
 // The counts of a join's two sides, and how often their strands cross before the next junction.
 data Join { span: Int, left: Int, right: Int, crossings: Int }

@@ -2,24 +2,10 @@
 import random
 
 import ../doodle/layout { Layout }
-import ../doodle/strokes { tangle }
-import ../geometry/point { Point }
+import ../testing/paths { runs_along, segments_of }
+import ../testing/tangles { tangle }
 import ./cord { whole_leash }
 import ./patch { patches_of }
-import ./paths { Segment, segments_of }
-
-// Whether a path is one line from the hand to a dog, and is made of just the painted segments.
-pub fn runs_along(light: Str, painted: [Segment], hand: Point, dog: Point) -> Bool {
-  segments = segments_of(light)
-  (first, last) = (segments[0], segments[segments.size - 1])
-
-  // Twelve strands are 15 wide where they come out of the hand.
-  first.from.distance_to(hand) < 8.0
-    and last.to.distance_to(dog) < 0.1
-    and light.bytes.count(it => it == 'M') == 1
-    and segments.size == painted.size
-    and painted.all(segment => segments.has(segment))
-}
 
 test "the light follows all that's painted in a leash's color, and nothing else" (seed: u32) {
   set_time_limit(120s)

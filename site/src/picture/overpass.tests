@@ -3,8 +3,9 @@ import random
 import ../doodle/doodle { Doodle }
 import ../doodle/improvising { surprise }
 import ../doodle/sheet { Sheet }
-import ../doodle/strokes { bent_trunk, stroke, tangle, the_line }
-import ./painter { Bit, Painting, coats_of }
+import ../testing/doodles { bent_trunk, stroke, the_line }
+import ../testing/painter { Bit, Painting, coats_of }
+import ../testing/tangles { tangle }
 import ./patch { patches_of }
 
 // The points of the strips that are at least this dark.

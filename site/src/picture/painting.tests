@@ -2,16 +2,17 @@
 import random
 
 import ../doodle/doodle { Doodle }
-import ../doodle/drags { reshaped }
 import ../doodle/improvising { surprise }
 import ../doodle/layout { Layout }
 import ../doodle/sample { sample }
 import ../doodle/sheet { Sheet }
-import ../doodle/strokes { bent_trunk, rejoined_at_a_corner, stroke, tangle, three_dogs }
 import ../geometry/point { Point }
-import ./painter { Painting, coats_of }
+import ../testing/doodles { bent_trunk, stroke, three_dogs }
+import ../testing/drags { reshaped }
+import ../testing/painter { Painting, coats_of }
+import ../testing/paths { segments_of }
+import ../testing/tangles { rejoined_at_a_corner, tangle }
 import ./patch { patches_of }
-import ./paths { segments_of }
 
 fn painting_of(doodle: Doodle) -> Painting {
   layout = Layout.of(doodle)

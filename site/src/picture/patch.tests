@@ -2,7 +2,8 @@ import random
 
 import ../doodle/doodle { Doodle }
 import ../doodle/stroke { draw }
-import ../doodle/strokes { Scribble, points_of, scribbled, three_dogs }
+import ../testing/doodles { points_of, three_dogs }
+import ../testing/tangles { Scribble, scribbled }
 
 test "every crossing is painted with its over strand in the upper layer, and its under one left out" (
   scribbles: [Scribble; 3],
@@ -33,7 +34,7 @@ fn segment_of(cord: Cord, row: Int) -> Text {
 }
 
 test "a span starts as far from the hand as the longest way to it" {
-  looped = strokes.stroke(three_dogs(), [(300, 330), (380, 180), (620, 180), (700, 330)]).doodle
+  looped = doodles.stroke(three_dogs(), [(300, 330), (380, 180), (620, 180), (700, 330)]).doodle
   (trunk, arch) = (looped.lines[0].length(), looped.lines[1].length())
   expect distances_from_hand(Layout.of(looped))[..4] == [0.0, trunk, trunk, trunk + arch]
 }
@@ -41,7 +42,7 @@ test "a span starts as far from the hand as the longest way to it" {
 // These have no time limit of their own, so that they fail at the usual limit on a test's steps.
 test "a long scribble to and fro is painted without a long wait" {
   sweeps = List.filled_by(500, it => (if it % 2 == 0 { 1000 } else { 400 }, 200 + it * 37 % 250))
-  scribble = strokes.stroke(Doodle.blank(:wide), [(170, 330)].list() + sweeps).doodle
+  scribble = doodles.stroke(Doodle.blank(:wide), [(170, 330)].list() + sweeps).doodle
   expect patches_of(Layout.of(scribble)).size > 3000
 }
 

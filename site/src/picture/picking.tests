@@ -1,7 +1,8 @@
 import random
 
-import ../doodle/strokes { bent_trunk, stroke, tangle, three_dogs }
-import ./painter { Painting, coats_of }
+import ../testing/doodles { bent_trunk, stroke, three_dogs }
+import ../testing/painter { Painting, coats_of }
+import ../testing/tangles { tangle }
 
 // The color at a bit's middle, unless that's so near the edge of another that a finger can't tell.
 fn plainly_seen(painting: Painting, index: Int) -> Leash? {

@@ -1,4 +1,4 @@
-import ./networks { loop_before }
+import ../testing/grown_networks { loop_before }
 import ./sharing { share }
 import ./weave { weave }
 

@@ -1,4 +1,4 @@
-import ./networks { Growth, grown, loop_before, network_of }
+import ../testing/grown_networks { Growth, grown, loop_before, network_of }
 
 test "a branch gets a strand for each dog that it serves" {
   tree = network_of([:fork(1, 2), :dog(:red), :fork(3, 4), :dog(:blue), :dog(:pink)])

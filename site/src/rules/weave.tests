@@ -1,4 +1,4 @@
-import ./networks { Growth, grown, network_of }
+import ../testing/grown_networks { Growth, grown, network_of }
 import ./sharing { share }
 
 fn woven(network: Network, rows: [Size]) -> Weave {

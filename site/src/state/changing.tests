@@ -1,8 +1,8 @@
 import json
 import test_tabs { BrowserTab, css, open_tab }
 
-import ../doodle/strokes { with_mochi }
-import ../visitor {
+import ../testing/doodles { with_mochi }
+import ../testing/visitor {
   begin_line, change_dog, choice_of, choose_earlier, dogs_shown, draw_line, draw_the_line,
   earlier_dogs, is_reshaping, leashes_lit, move_to, open_with_four_dogs, open_with_the_loop,
   place_of_dog, places_of_dogs, quoted_after, saved_picture, status, stored_doodle, tap,

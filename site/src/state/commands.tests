@@ -1,6 +1,8 @@
 import test_tabs { css, open_tab }
 
-import ../visitor { begin_line, dogs_shown, draw_line, leashes_lit, open_with_three_dogs, status }
+import ../testing/visitor {
+  begin_line, dogs_shown, draw_line, leashes_lit, open_with_three_dogs, status,
+}
 
 with test_tabs
 

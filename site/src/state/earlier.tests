@@ -3,13 +3,13 @@ import random
 import test_tabs { BrowserTab, open_blank_tab, open_tab }
 
 import ../doodle/sample { sample }
-import ../doodle/strokes { three_dogs }
 import ../geometry/point { Point }
-import ../words
-import ../visitor {
+import ../testing/visitor {
   choose_earlier, dogs_shown, draw_the_line, earlier_dogs, open_with_four_dogs, places_of_dogs,
   saved_picture, status,
 }
+import ../words
+import ../testing/doodles as strokes { three_dogs }
 
 with test_tabs
 

@@ -3,10 +3,10 @@ import test_tabs { BrowserTab, css, open_blank_tab, open_tab, wait }
 import ../doodle/layout { Layout }
 import ../geometry/point { Point }
 import ../rules/leash { Leash }
-import ../visitor {
+import ../testing/visitor {
   begin_line, dogs_shown, draw_line, draw_the_line, earlier_dogs, is_reshaping, move_to,
-  open_with_four_dogs, open_with_the_loop, place_of, place_of_dog, places_of_dogs, quoted_after,
-  saved_picture, status, stored_doodle,
+  open_with_four_dogs, open_with_the_loop, place_of, place_of_dog, places_of_dogs, saved_picture,
+  status, stored_doodle,
 }
 
 with test_tabs

@@ -1,7 +1,7 @@
 import test_tabs { BrowserTab, css, open_tab }
 
 import ../rules/leash { Leash }
-import ../visitor {
+import ../testing/visitor {
   dogs_shown, draw_line, earlier_dogs, is_reshaping, leashes_lit, open_with_four_dogs,
   open_with_the_loop, saved_picture, status, stored_doodle, tap,
 }

@@ -1,9 +1,8 @@
 import test_tabs { css, open_tab }
 
 import ../geometry/point { Point }
-import ../picture/light { runs_along }
-import ../picture/paths { Segment, segments_of }
-import ../visitor {
+import ../testing/paths { Segment, runs_along, segments_of }
+import ../testing/visitor {
   dogs_shown, draw_line, leashes_lit, move_to, open_blank_page, open_with_three_dogs, place_of_dog,
   quoted_after, saved_picture, status, tap,
 }

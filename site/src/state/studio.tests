@@ -1,6 +1,6 @@
 import test_tabs { css, open_tab }
 
-import ../visitor { dogs_shown, draw_line, is_dog_near, open_with_three_dogs, status }
+import ../testing/visitor { dogs_shown, draw_line, is_dog_near, open_with_three_dogs }
 
 with test_tabs
 

@@ -1,6 +1,6 @@
 import test_tabs { css }
 
-import ../visitor { draw_line, open_with_three_dogs }
+import ../testing/visitor { draw_line, open_with_three_dogs }
 
 with test_tabs
 

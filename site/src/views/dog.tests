@@ -4,11 +4,11 @@ import test_tabs { BoundingBox, css, open_blank_tab }
 
 import ../doodle/improvising { surprise }
 import ../doodle/layout { Layout }
-import ../doodle/strokes { tangle }
 import ../doodle/touch { dog_at }
 import ../geometry/point { Point }
 import ../picture/frame { Frame }
-import ../visitor {
+import ../testing/tangles { tangle }
+import ../testing/visitor {
   draw_line, leashes_lit, open_with_three_dogs, place_of_dog, quoted_after, saved_picture, tap,
 }
 

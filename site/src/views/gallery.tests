@@ -3,8 +3,8 @@ import test_tabs { BrowserTab, css, open_blank_tab }
 
 import ../doodle/pruning { without }
 import ../doodle/sample { sample }
-import ../doodle/strokes { the_line, three_dogs }
-import ../visitor { dogs_shown, leashes_lit }
+import ../testing/doodles { the_line, three_dogs }
+import ../testing/visitor { dogs_shown, leashes_lit }
 
 with test_tabs
 

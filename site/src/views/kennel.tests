@@ -1,6 +1,6 @@
 import test_tabs { BoundingBox, css, open_blank_tab }
 
-import ../visitor { choice_of, dogs_shown, leashes_lit, open_with_four_dogs, place_of_dog }
+import ../testing/visitor { choice_of, dogs_shown, leashes_lit, open_with_four_dogs, place_of_dog }
 
 with test_tabs
 

@@ -1,9 +1,9 @@
 import test_tabs { BrowserTab, css, open_tab }
 
 import ../doodle/layout { Layout }
-import ../picture/painter { coats_of }
 import ../picture/patch { patches_of }
-import ../visitor {
+import ../testing/painter { coats_of }
+import ../testing/visitor {
   dogs_shown, draw_line, open_blank_page, quoted_after, saved_picture, stored_doodle,
 }
 

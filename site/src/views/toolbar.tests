@@ -1,6 +1,6 @@
 import test_tabs { BoundingBox, BrowserTab, css, open_blank_tab, wait }
 
-import ../visitor { change_dog, choice_of, dogs_shown, draw_line, leashes_lit, status, tap }
+import ../testing/visitor { change_dog, choice_of, dogs_shown, draw_line, leashes_lit, status, tap }
 import ../words
 
 with test_tabs

@@ -1,14 +1,24 @@
-// Helpers that reshape doodles at random for tests.
+// Helpers that reshape doodles, by a given drag or at random.
 import random { Rng }
 
+import ../doodle/doodle { Doodle }
+import ../doodle/draft { Spot }
+import ../doodle/dragging { Drag, Grip }
+import ../doodle/handles { handles_of }
+import ../doodle/layout { Layout }
+import ../doodle/pruning { severed }
 import ../geometry/point { Point }
-import ./doodle { Doodle }
-import ./draft { Spot }
-import ./dragging { Drag, Grip }
-import ./handles { handles_of }
-import ./layout { Layout }
-import ./pruning { severed }
-import ./strokes { near }
+import ../picture/picking { grip_at }
+import ./doodles { points_of }
+import ./tangles { near }
+
+// A drag that takes hold at the first of these points, and goes to each of the rest.
+pub fn dragged(doodle: Doodle, corners: [(Int, Int)]) -> Drag {
+  (layout, points) = (Layout.of(doodle), points_of(corners))
+  var drag = Drag(layout, grip_at(layout, points[0]) else panic("nothing is there"))
+  for point in points[1..] { drag = drag.moved_to(point - points[0]) }
+  drag
+}
 
 pub fn any_grip(doodle: Doodle, edit rng: Rng) -> Grip {
   (handles, dogs) = (handles_of(doodle), doodle.dogs())

@@ -1,6 +1,6 @@
 // Helpers that make networks for tests.
-import ./leash { Leash }
-import ./network { Ending, Network, Side }
+import ../rules/leash { Leash }
+import ../rules/network { Ending, Network, Side }
 
 pub fn network_of(endings: [Ending]) -> Network {
   Network.of(endings) else panic("the test's network isn't sound")

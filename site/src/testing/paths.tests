@@ -36,3 +36,16 @@ pub fn segments_of(path: Str) -> List<Segment> {
 
   segments
 }
+
+// Whether a path is one line from the hand to a dog, and is made of just the painted segments.
+pub fn runs_along(light: Str, painted: [Segment], hand: Point, dog: Point) -> Bool {
+  segments = segments_of(light)
+  (first, last) = (segments[0], segments[segments.size - 1])
+
+  // Twelve strands are 15 wide where they come out of the hand.
+  first.from.distance_to(hand) < 8.0
+    and last.to.distance_to(dog) < 0.1
+    and light.bytes.count(it => it == 'M') == 1
+    and segments.size == painted.size
+    and painted.all(segment => segments.has(segment))
+}

@@ -3,10 +3,10 @@
 import json
 import test_tabs { BrowserTab, css, open_tab, role }
 
-import ./doodle/doodle { Doodle }
-import ./doodle/draft { Draft }
-import ./geometry/point { Point }
-import ./rules/leash { Leash }
+import ../doodle/doodle { Doodle }
+import ../doodle/draft { Draft }
+import ../geometry/point { Point }
+import ../rules/leash { Leash }
 
 pub fn open_blank_page() -> BrowserTab {
   tab = open_tab("/")

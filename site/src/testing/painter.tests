@@ -2,10 +2,10 @@
 // works out how high each bit of each strand ends up. It knows nothing of patches or layers.
 import ../doodle/layout { Layout }
 import ../geometry/point { Point }
+import ../picture/cord { cords_of }
+import ../picture/patch { patches_of }
 import ../rules/leash { Leash }
 import ../rules/plait { Level }
-import ./cord { cords_of }
-import ./patch { patches_of }
 import ./paths { Segment, segments_of }
 
 pub data Coat { leash: Leash, path: Text }

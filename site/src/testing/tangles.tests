@@ -1,38 +1,11 @@
-// Helpers that draw doodles for tests. On a wide sheet, the hand is at (170, 330).
+// Helpers that draw doodles at random.
 import random { Rng }
 
+import ../doodle/doodle { Doodle }
+import ../doodle/layout { Layout }
+import ../doodle/stroke { draw }
 import ../geometry/point { Point }
-import ./doodle { Doodle }
-import ./layout { Layout }
-import ./stroke { Drawn, draw }
-
-pub fn points_of(corners: [(Int, Int)]) -> List<Point> {
-  corners.map(((x, y)) => Point { x: F64(x), y: F64(y) })
-}
-
-pub fn stroke(doodle: Doodle, corners: [(Int, Int)]) -> Drawn {
-  draw(Layout.of(doodle), points_of(corners))
-}
-
-// A straight trunk to the red dog at (1002, 330), with the blue dog above it and the yellow below.
-pub fn three_dogs() -> Doodle {
-  drawn = stroke(Doodle.blank(:wide), [(170, 330), (1002, 330)]) catch _ { panic("it was refused") }
-  drawn.doodle
-}
-
-// The same, with the red dog at (1098, 330).
-pub fn the_line() -> Doodle {
-  drawn = stroke(Doodle.blank(:wide), [(170, 330), (1100, 330)]) catch _ { panic("it was refused") }
-  drawn.doodle
-}
-
-// The line, and a branch from (370, 330) to the green dog at (500, 120).
-pub fn with_mochi() -> Doodle { stroke(the_line(), [(400, 330), (500, 120)]).doodle }
-
-// The line, and a loop above it from (266, 330) to (642, 330).
-pub fn with_the_loop() -> Doodle {
-  stroke(the_line(), [(300, 330), (380, 150), (520, 150), (600, 330)]).doodle
-}
+import ./doodles { bent_trunk, points_of, three_dogs }
 
 // A stroke that starts on a braid, and either ends on one or is left loose. The numbers choose.
 pub data Scribble { from: (u8, u8), corners: [(u8, u8); 2], to: (u8, u8)? }
@@ -76,23 +49,11 @@ pub fn near(middle: Point, reach: F64, edit rng: Rng) -> Point {
   middle + Point { x: 2.0 * rng.float() - 1.0, y: 2.0 * rng.float() - 1.0 } * reach
 }
 
-// A trunk that goes round these corners, and then straight on until all its dogs have left it.
-pub fn bent_trunk(dogs: Int, corners: [(Int, Int)]) -> Doodle {
-  way = [(170, 330)].list() + corners.list() + [(1000, 750), (2000, 750)]
-  var doodle = stroke(Doodle.blank(:wide), way).doodle
-  for index in 0..dogs - 3 {
-    x = 1780 - index * 70
-    doodle = stroke(doodle, [(x, 750), (x + 10, if index % 2 == 0 { 520 } else { 980 })]).doodle
-  }
-
-  doodle
-}
-
 // Scribbles tend to be long and far apart. This crowds its junctions and crossings together, on a
 // trunk that may have hairpins and loops.
 pub fn tangle(jabs: Int, edit rng: Rng) -> Doodle {
   bends = List.filled_by(rng.below(4), _ => (rng.between(300, 900), rng.between(50, 650)))
-  trunk = stroke(Doodle.blank(:wide), [(170, 330)].list() + bends + [(1002, 330)]) catch _ {
+  trunk = doodles.stroke(Doodle.blank(:wide), [(170, 330)].list() + bends + [(1002, 330)]) catch _ {
     panic("it was refused")
   }
 
@@ -123,16 +84,6 @@ pub fn rejoined_at_a_corner(edit rng: Rng) -> Doodle {
   for points in strokes {
     drawn = draw(Layout.of(doodle), points) catch _ { continue }
     doodle = drawn.doodle
-  }
-
-  doodle
-}
-
-// Mochi's leash comes down x = 600, and passes under a basket weave of six.
-pub fn with_a_hidden_leash() -> Doodle {
-  var doodle = stroke(the_line(), [(300, 330), (400, 120), (600, 120), (600, 600)]).doodle
-  for (from, to) in [(880, (900, 100)), (860, (900, 600)), (830, (810, 90))] {
-    doodle = stroke(doodle, [(from, 330), to]).doodle
   }
 
   doodle
