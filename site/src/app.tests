@@ -1,9 +1,10 @@
-import test_tabs { css, open_blank_tab, open_tab, wait }
+import test_tabs { css, open_tab, wait }
 
 import ./rules/leash { Leash }
+import ./testing/paths { numbers_in }
 import ./testing/visitor {
-  begin_line, dogs_shown, draw_line, is_dog_near, leashes_lit, open_blank_page, open_with_four_dogs,
-  open_with_three_dogs, place_of_dog, status, tap,
+  begin_line, dogs_shown, draw_line, is_dog_near, leashes_lit, open_blank_page, open_window,
+  open_with_four_dogs, open_with_three_dogs, place_of_dog, status, tap,
 }
 
 with test_tabs
@@ -84,9 +85,9 @@ test "a dog can be led further" {
 
 test "a dog that's dragged onto another walks on, and each face lights its own leash" {
   tab = open_with_four_dogs()
-  mochi = place_of_dog(tab, :green) else panic("Mochi is missing")
+  mochi = place_of_dog(tab, :green)
   draw_line(tab, [(1074, 427), (800, 560), (600, 140), (500, 114)])
-  frank = place_of_dog(tab, :yellow) else panic("Frank is missing")
+  frank = place_of_dog(tab, :yellow)
   expect 60.0 <= frank.distance_to(mochi) <= 80.0 and place_of_dog(tab, :green) == mochi
   for (leash, collar) in [(Leash.yellow, frank), (Leash.green, mochi)] {
     tap(tab, (collar.x.to_int_clamped(), collar.y.to_int_clamped() - 20))
@@ -96,10 +97,10 @@ test "a dog that's dragged onto another walks on, and each face lights its own l
 
 test "a new dog that would land beside another walks on" {
   tab = open_with_four_dogs()
-  mochi = place_of_dog(tab, :green) else panic("Mochi is missing")
+  mochi = place_of_dog(tab, :green)
   draw_line(tab, [(700, 330), (640, 140), (530, 105)])
   expect status(tab).starts_with("Duchess the poodle takes the pink leash.")
-  duchess = place_of_dog(tab, :pink) else panic("Duchess is missing")
+  duchess = place_of_dog(tab, :pink)
   expect 60.0 <= duchess.distance_to(mochi) <= 100.0 and place_of_dog(tab, :green) == mochi
 }
 
@@ -146,15 +147,13 @@ test "the view draws back to keep a dog at the edge in sight, and the pen still 
   draw_line(tab, [(500, 330), (500, 5)])
   wait(1s)
   view_box = tab.attribute(css(".stage"), "viewBox") else panic("the stage has no viewBox")
-  expect -75.0 < (view_box.split(' ').list()[1].to_float() else 0.0) < -55.0
+  expect -75.0 < numbers_in(view_box)[1] < -55.0
   draw_line(tab, [(700, 330), (760, 600)])
   expect is_dog_near(tab, :pink, (760, 600))
 }
 
 test "a phone gets a tall sheet, and everything fits its width" {
-  tab = open_blank_tab()
-  tab.resize(each(320, 390), 800)
-  tab.visit("/")
+  tab = open_window(each(320, 390), 800)
   expect tab.attribute(css(".stage"), "viewBox") == "0 0 640 1040"
   expect dogs_shown(tab).size == 9 and not tab.overflows_horizontally(css("html"))
 }

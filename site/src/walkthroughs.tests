@@ -7,7 +7,7 @@ import ./geometry/point { Point }
 import ./rules/network { Ending }
 import ./testing/visitor {
   begin_line, dogs_shown, draw_line, draw_the_line, leashes_lit, open_blank_page,
-  open_with_four_dogs, place_of_dog, status, stored_doodle, tap,
+  open_with_four_dogs, open_with_the_line, place_of_dog, status, stored_doodle, tap,
 }
 
 with test_tabs
@@ -30,7 +30,7 @@ test "a first line can be drawn backward to the hand, but a line from the grass 
   tab = open_blank_page()
   draw_line(tab, [(1100, 330), (170, 330)])
   expect status(tab) == "Off they go! Now draw a branch from anywhere along it."
-  expect dogs_shown(tab).size == 3 and place_of_dog(tab, :red).map(rounded) == (1098, 330)
+  expect dogs_shown(tab).size == 3 and rounded(place_of_dog(tab, :red)) == (1098, 330)
 
   begin_line(tab, [(1250, 600), (1074, 427)])
   expect tab.texts(css(".tag")) == ["Not attached"]
@@ -40,8 +40,7 @@ test "a first line can be drawn backward to the hand, but a line from the grass 
 }
 
 test "where a leash passes under a weave, a touch lights or selects the one that's seen" {
-  tab = open_tab("/")
-  draw_the_line(tab)
+  tab = open_with_the_line()
   draw_line(tab, [(300, 330), (400, 120), (600, 120), (600, 600)])
   for (from, to) in [(880, (900, 100)), (860, (900, 600)), (830, (810, 90))] {
     draw_line(tab, [(from, 330), to])
@@ -61,8 +60,7 @@ test "where a leash passes under a weave, a touch lights or selects the one that
 }
 
 test "a link up to a single leash is refused until there's a second dog beyond it" {
-  tab = open_tab("/")
-  draw_the_line(tab)
+  tab = open_with_the_line()
   draw_line(tab, [(260, 330), (330, 150), (900, 150), (950, 90)])
   upward = [(450, 330), (520, 240), (600, 150)]
   draw_line(tab, upward)
@@ -95,10 +93,9 @@ test "a fork that's dragged at the next one stops, and the page says that they'd
 }
 
 test "a dog that's dragged back at its fork stops, and the page says that it would be too short" {
-  tab = open_tab("/")
-  draw_the_line(tab)
+  tab = open_with_the_line()
   expect_drag_to_stop(tab, [(1098, 330), (700, 330)], "Too short", "a stretch would be too short.")
-  expect place_of_dog(tab, :red).map(rounded) == (1002, 330)
+  expect rounded(place_of_dog(tab, :red)) == (1002, 330)
 }
 
 test "a stretch that's dragged across itself stops, and the page says that it would curl" {

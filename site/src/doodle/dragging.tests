@@ -2,7 +2,9 @@ import random
 
 import ../geometry/line { Line }
 import ../geometry/steering { walk_to }
-import ../testing/doodles { bent_trunk, points_of, stroke, the_line, with_mochi, with_the_loop }
+import ../testing/doodles {
+  bent_trunk, points_of, span_to, stroke, the_line, with_mochi, with_the_loop,
+}
 import ../testing/drags { dragged }
 import ../testing/tangles { tangle }
 import ./draft { Anchor }
@@ -36,7 +38,7 @@ test "a stretch follows the pointer, its ends stay put, and it's plaited to suit
 
 test "a dog stays where it's seen when its short leash is bent into a long one" {
   wide = stroke(bent_trunk(11, []), [(400, 430), (450, 300)]).doodle
-  leash = Layout.of(wide).spines[wide.span_of(:sky) else panic("Maple is missing")]
+  leash = Layout.of(wide).spines[span_to(wide, :sky)]
   Point { x, y } = leash.pose_at(0.6).at
   from = (x.to_int_clamped(), y.to_int_clamped())
   drag = dragged(wide, [from, (from.0 + 150, from.1 - 100)])
@@ -71,13 +73,13 @@ test "a curl that was drawn blocks no drag, even of the curl itself" {
 }
 
 fn leash_of(drag: Drag, leash: Leash) -> Line {
-  drag.shape.spines[drag.shape.doodle.span_of(leash) else panic("the dog is missing")]
+  drag.shape.spines[span_to(drag.shape.doodle, leash)]
 }
 
 test "a dog that's dragged back along a winding leash takes it up, and the rest keeps its shape" {
   way = [(300, 330), (350, 100), (550, 100), (550, 250), (750, 250), (750, 80), (950, 80)]
   drag = dragged(stroke(the_line(), way).doodle, way[2..].reversed())
-  drawn = drag.before.spines[drag.before.doodle.span_of(:green) else panic("Mochi is missing")]
+  drawn = drag.before.spines[span_to(drag.before.doodle, :green)]
   expect drag.snag is none and leash_of(drag, :green).length() < 500.0
   expect leash_of(drag, :green).poses.all(pose => drawn.passes_within(25.0, pose.at))
 }
@@ -145,7 +147,7 @@ test "a braid that's already bunched up blocks no drag, even of itself" {
   drag = Drag(layout, :handle(handles[0])).moved_to(Point { x: 0.5, y: 0.5 })
   expect drag.snag is none and is_too_tight(drag.shape.spines[3], reach_of(12))
   for leash in layout.doodle.dogs() {
-    span = layout.doodle.span_of(leash) else panic("it's one of the dogs")
+    span = span_to(layout.doodle, leash)
     end = layout.spines[span].end()
     held = Drag(layout, :dog(leash, Spot { span, index: layout.spines[span].steps() }))
     expect held.moved_to(end.ahead(20.0) - end.at).snag != :bunches

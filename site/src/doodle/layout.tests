@@ -1,4 +1,5 @@
 import ../geometry/steering { walk }
+import ../testing/doodles { collar_of }
 import ./draft { Anchor, Spot }
 
 const origin = Pose { at: Point {}, angle: 0.0 }
@@ -34,6 +35,6 @@ test "a fork's arms lie side by side, and just fill the width of its stem" {
 test "the hand and a dog on a long leash stay where they were drawn" {
   layout = comb([60, 4])
   expect layout.spines[0].start().at == Point {}
-  expect (layout.place_of(:red) else Point {}).distance_to(Point { x: 800.0 }) < 0.001
+  expect collar_of(layout, :red).distance_to(Point { x: 800.0 }) < 0.001
   expect layout.place_of(:pink) is none
 }

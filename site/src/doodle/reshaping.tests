@@ -3,6 +3,7 @@ import random { Rng }
 
 import ../geometry/line { Line }
 import ../geometry/point { Point, turn_between }
+import ../testing/doodles { collar_of, span_to }
 import ../testing/drags { any_grip, reshaped, tug }
 import ../testing/tangles { tangle }
 import ./draft { Spot }
@@ -23,7 +24,8 @@ fn trial_for(seed: u32) -> Trial {
   Trial { grip, drag, offset }
 }
 
-fn collar(layout: Layout, span: Int) -> Point { layout.spines[span].end().at }
+// Where the dog or the junction at a span's end is seen.
+fn end_of(layout: Layout, span: Int) -> Point { layout.spines[span].end().at }
 
 test "a drag changes only shapes, and what it leaves can be saved and opened" (seed: u32) {
   set_time_limit(120s)
@@ -43,12 +45,11 @@ test "what's held follows the pointer, unless the drag says why not" (seed: u32)
       expect after.spines[spot.span].distance_to(held + offset) < 15.0
     }
     :handle(handle) => expect handle.place(after).distance_to(handle.place(before) + offset) < 15.0
-    :dog(leash, kept) => {
-      wanted = collar(before, kept.span) + offset
+    :dog(leash, _) => {
+      (wanted, landed) = (collar_of(before, leash) + offset, collar_of(after, leash))
       others = after.doodle.dogs().filter(it => it != leash).filter_map(it => after.place_of(it))
-      expect others.all(it => it.distance_to(collar(after, kept.span)) >= 60.0)
-      expect others.any(it => it.distance_to(wanted) < 70.0)
-        or collar(after, kept.span).distance_to(wanted) < 10.0
+      expect others.all(it => it.distance_to(landed) >= 60.0)
+      expect others.any(it => it.distance_to(wanted) < 70.0) or landed.distance_to(wanted) < 10.0
     }
   }
 }
@@ -64,7 +65,7 @@ test "no dog or junction moves but the one that's held" (seed: u32) {
       :handle(handle) => handle.has_end_of(doodle, span)
     }
 
-    expect is_held or collar(drag.shape, span).distance_to(collar(drag.before, span)) < 5.0
+    expect is_held or end_of(drag.shape, span).distance_to(end_of(drag.before, span)) < 5.0
   }
 }
 
@@ -141,16 +142,16 @@ test "a dog that's dropped on another walks clear, and the rest stay put" (seed:
   layout = Layout.of(tangle(rng.below(25), edit rng))
   dogs = layout.doodle.dogs()
   (leash, host) = (dogs[rng.below(dogs.size)], dogs[rng.below(dogs.size)])
-  span = layout.doodle.span_of(leash) else panic("it's one of the dogs")
-  offset = (layout.place_of(host) else panic("so is this")) - collar(layout, span)
+  span = span_to(layout.doodle, leash)
+  offset = collar_of(layout, host) - collar_of(layout, leash)
   grip = Grip.dog(leash, Spot { span, index: layout.spines[span].steps() })
   drag = Drag(layout, grip).moved_to(offset)
   if drag.shape.doodle == layout.doodle { return }
   for other, ending in layout.doodle.endings() {
     if other == span { continue }
-    expect collar(drag.shape, other).distance_to(collar(layout, other)) < 2.0
+    expect end_of(drag.shape, other).distance_to(end_of(layout, other)) < 2.0
     if ending is :dog(_) {
-      expect collar(drag.shape, other).distance_to(collar(drag.shape, span)) >= 60.0
+      expect end_of(drag.shape, other).distance_to(collar_of(drag.shape, leash)) >= 60.0
     }
   }
 }

@@ -1,8 +1,8 @@
-import json
 import random
 
 import ../geometry/point { Pose }
 import ../testing/doodles { bent_trunk, stroke, three_dogs }
+import ../testing/saving { reopened }
 import ../testing/tangles { Scribble, scribbled }
 import ./improvising { dog_added, surprise }
 import ./layout { collars_of }
@@ -11,7 +11,7 @@ import ./sample { sample }
 
 test "any doodle comes back just as it was saved" (scribbles: [Scribble; 6]) {
   doodle = scribbled(scribbles)
-  expect restore(json.decode<Draft>(json.encode(doodle.to_save()))) == doodle
+  expect reopened(doodle) == doodle
 }
 
 test "a draft that has been tampered with isn't restored" {
@@ -27,23 +27,17 @@ test "a draft that has been tampered with isn't restored" {
   expect restore(saved) is none
 }
 
-fn is_own_once_saved(doodle: Doodle) -> Bool {
-  restored = restore(json.decode<Draft>(json.encode(doodle.to_save()))) else panic("it didn't open")
-  restored.is_own()
-}
-
 test "what the page made is only my own once I've changed it" {
   var rng = random.new(1)
   for given in [Doodle.blank(:wide), sample(:wide), surprise(:wide, edit rng)] {
-    expect not is_own_once_saved(given)
+    expect not reopened(given).is_own()
   }
 
-  expect is_own_once_saved(without(surprise(:wide, edit rng), :red))
-  expect is_own_once_saved(dog_added(sample(:wide), edit rng).doodle)
-  expect is_own_once_saved(stroke(sample(:wide), [(1200, 340), (1270, 260)]).doodle)
-  expect not is_own_once_saved(
-    without(stroke(Doodle.blank(:wide), [(170, 330), (300, 330)]).doodle, :red)
-  )
+  expect reopened(without(surprise(:wide, edit rng), :red)).is_own()
+  expect reopened(dog_added(sample(:wide), edit rng).doodle).is_own()
+  expect reopened(stroke(sample(:wide), [(1200, 340), (1270, 260)]).doodle).is_own()
+  one_dog = stroke(Doodle.blank(:wide), [(170, 330), (300, 330)]).doodle
+  expect not reopened(without(one_dog, :red)).is_own()
 }
 
 test "a wide braid that was saved with a kink still opens, with its dogs where they were" {

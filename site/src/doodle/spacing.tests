@@ -3,27 +3,23 @@ import random { Rng }
 
 import ../geometry/point { Point }
 import ../geometry/steering { walk }
-import ../testing/doodles { points_of }
+import ../testing/doodles { collar_of, points_of, span_to }
 import ../testing/tangles { jab, near, tangle }
 import ./improvising { dog_added }
 import ./layout { Layout }
 import ./stroke { Drawn, draw }
 
-fn seen_at(layout: Layout, leash: Leash) -> Point {
-  layout.place_of(leash) else panic("the {leash.name} leash has no dog")
-}
-
 fn room_round(doodle: Doodle, leash: Leash) -> F64 {
   layout = Layout.of(doodle)
-  others = doodle.dogs().filter(other => other != leash).map(other => seen_at(layout, other))
-  others.map(other => other.distance_to(seen_at(layout, leash))).min() else F64.infinity()
+  others = doodle.dogs().filter(other => other != leash).map(other => collar_of(layout, other))
+  others.map(other => other.distance_to(collar_of(layout, leash))).min() else F64.infinity()
 }
 
 // A stroke from a braid or a dog, which ends on a dog or close to one.
 fn at_a_dog(layout: Layout, edit rng: Rng) -> List<Point> {
   dogs = layout.doodle.dogs()
   jab(layout, edit rng)[..2].list()
-    + [near(seen_at(layout, dogs[rng.below(dogs.size)]), 60.0, edit rng)]
+    + [near(collar_of(layout, dogs[rng.below(dogs.size)]), 60.0, edit rng)]
 }
 
 test "wherever a dog is drawn or dragged to, it sits clear of the others" (seed: u32) {
@@ -60,8 +56,8 @@ test "a dog walks no further than it has to, and the others' leashes stay as the
   before = tangle(rng.below(12), edit rng)
   dogs = before.dogs()
   (leash, host) = (dogs[rng.below(dogs.size)], dogs[rng.below(dogs.size)])
-  span = before.span_of(leash) else panic("it's one of the dogs")
-  goal = near(seen_at(Layout.of(before), host), 80.0, edit rng)
+  span = span_to(before, leash)
+  goal = near(collar_of(Layout.of(before), host), 80.0, edit rng)
   landed = before.with_lead(span, walk(before.lines[span].end(), [goal]))
   walked = walked_clear(landed, [leash])
   for other, line in landed.lines {

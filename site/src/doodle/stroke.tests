@@ -1,13 +1,14 @@
 import random { Rng }
 
 import ../geometry/point { turn_between }
-import ../testing/doodles { points_of, stroke, the_line, three_dogs, with_a_hidden_leash }
+import ../testing/doodles {
+  collar_of, points_of, stroke, the_line, three_dogs, with_a_hidden_leash,
+}
 import ../testing/tangles { Scribble, jab, scribbled, tangle }
 import ./touch { braid_at }
 
 fn is_near(doodle: Doodle, leash: Leash, x: Int, y: Int) -> Bool {
-  place = Layout.of(doodle).place_of(leash) else return false
-  place.distance_to(Point { x: F64(x), y: F64(y) }) < 16.0
+  collar_of(Layout.of(doodle), leash).distance_to(Point { x: F64(x), y: F64(y) }) < 16.0
 }
 
 test "the first line is a plait of three, which frays to three dogs" {

@@ -8,13 +8,13 @@ import ../doodle/layout { Layout }
 import ../doodle/stroke { draw }
 import ../doodle/touch { dog_at }
 import ../geometry/point { Point }
-import ../testing/painter { Bit, Painting, are_one_plait, coats_of }
+import ../testing/painter { Bit, are_one_plait, painting_of }
 import ../testing/tangles { near, tangle }
 import ./picking { spot_seen_at }
 
 // Some bits of strands that lie over another braid, or over their own, and have nothing over them.
 fn bits_on_top(layout: Layout, tries: Int, edit rng: Rng) -> List<Bit> {
-  painting = Painting.of(layout, coats_of(layout))
+  painting = painting_of(layout.doodle)
   var overlapping = List<Int>.filled_by(painting.bits.size, it => it).filter(index => {
     painting.overlapping(index)
       .any(it => not are_one_plait(painting.bits[index], painting.bits[it]))

@@ -1,17 +1,16 @@
 // A picture in which a dog has been changed, compared with the one before.
-import json
 import random
 
 import ../doodle/doodle { Doodle }
 import ../doodle/draft { Draft }
 import ../doodle/layout { Layout }
-import ../doodle/restoring { restore }
 import ../doodle/sample { sample }
 import ../doodle/touch { dog_at }
 import ../geometry/point { Point }
 import ../rules/leash { Leash }
-import ../testing/doodles { the_line, with_mochi }
+import ../testing/doodles { collar_of, the_line, with_mochi }
 import ../testing/drags { reshaped }
+import ../testing/saving { reopened }
 import ../testing/tangles { tangle }
 import ./cord { whole_leash }
 import ./patch { Patch, patches_of }
@@ -42,7 +41,7 @@ test "changing a dog changes two colors, and nothing else that's painted" (
   expect after.place_of(chosen) == before.place_of(lit)
   expect after.place_of(lit) == before.place_of(chosen)
   expect whole_leash(after, chosen) == whole_leash(before, lit)
-  expect restore(json.decode<Draft>(json.encode(after.doodle.to_save()))) == after.doodle
+  expect reopened(after.doodle) == after.doodle
 }
 
 test "any dog can be touched in any other's place, however large its neighbors" (seed: u32) {
@@ -52,7 +51,7 @@ test "any dog can be touched in any other's place, however large its neighbors" 
   lit = doodle.dogs()[rng.below(doodle.dogs().size)]
   for chosen in Leash.all {
     layout = Layout.of(doodle.with_dog_changed(lit, chosen))
-    collar = layout.place_of(chosen) else panic("the dog was just chosen")
+    collar = collar_of(layout, chosen)
     expect dog_at(layout, collar - Point { y: 25.0 }) == chosen
   }
 }

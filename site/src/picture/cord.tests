@@ -2,7 +2,7 @@ import random
 
 import ../doodle/touch { braid_at }
 import ../testing/crossings { crossings }
-import ../testing/doodles { three_dogs }
+import ../testing/doodles { collar_of, three_dogs }
 import ../testing/drags { reshaped }
 import ../testing/tangles { Scribble, scribbled, tangle }
 
@@ -45,7 +45,7 @@ fn expect_no_gap(layout: Layout) {
       at = curve.point_at(curve.end_place())
     }
 
-    expect at.distance_to(layout.place_of(leash) else Point {}) < 0.001
+    expect at.distance_to(collar_of(layout, leash)) < 0.001
   }
 }
 

@@ -1,27 +1,21 @@
 // A turn that a drag has made stays, however many leashes go round it later.
-import json
 import random { Rng }
 
 import ../doodle/doodle { Doodle }
-import ../doodle/draft { Anchor, Draft, Spot }
+import ../doodle/draft { Anchor, Spot }
 import ../doodle/improvising { surprise }
 import ../doodle/layout { Layout }
 import ../doodle/pruning { severed, without }
-import ../doodle/restoring { restore }
 import ../geometry/point { Point }
 import ../geometry/steering { walk }
 import ../geometry/wire { Give }
 import ../rules/leash { Leash }
-import ../testing/doodles { stroke, the_line }
+import ../testing/doodles { span_to, stroke, the_line }
 import ../testing/drags { dragged, reshaped }
-import ../testing/painter { Bit, Painting, are_one_plait, coats_of }
+import ../testing/painter { Bit, are_one_plait, painting_of }
+import ../testing/saving { reopened }
 import ../testing/tangles { tangle }
 import ./picking { spot_seen_at }
-
-fn piercings_in(doodle: Doodle) -> List<(Bit, Bit)> {
-  layout = Layout.of(doodle)
-  Painting.of(layout, coats_of(layout)).piercings()
-}
 
 // Six dogs are on the line, and Angus has a long leash above it.
 fn with_angus() -> Doodle {
@@ -31,10 +25,6 @@ fn with_angus() -> Doodle {
   }
 
   stroke(doodle, [(280, 330), (340, 200), (1220, 130)]).doodle
-}
-
-fn reloaded(doodle: Doodle) -> Doodle {
-  restore(json.decode<Draft>(json.encode(doodle.to_save()))) else panic("it didn't open")
 }
 
 // The other dogs are cut off or sent home, and eleven new ones fork from Angus's leash.
@@ -47,16 +37,16 @@ fn expect_room_for_twelve(bent: Doodle) {
   } else {
     for leash in bent.dogs().filter(it => it != :orange) {
       doodle = without(doodle, leash)
-      expect piercings_in(doodle).size == 0
+      expect painting_of(doodle).piercings().size == 0
     }
 
-    doodle = reloaded(doodle)
+    doodle = reopened(doodle)
   }
 
   for index in 0..=10 {
     tip = (1220 - 40 * index, if index % 2 == 0 { 400 } else { 20 })
     doodle = stroke(doodle, [(1120 - 30 * index, 150), tip]).doodle
-    expect doodle.shares.counts[0] == index + 2 and piercings_in(doodle).size == 0
+    expect doodle.shares.counts[0] == index + 2 and painting_of(doodle).piercings().size == 0
   }
 }
 
@@ -69,13 +59,13 @@ test "no strand passes through another where a single leash was bent, and then g
 
 test "nor where the leash was saved with a tighter turn than a drag can make" {
   set_time_limit(120s)
-  span = with_angus().span_of(:orange) else panic("Angus is missing")
+  span = span_to(with_angus(), :orange)
   line = with_angus().lines[span]
   held = line.nearest(Point { x: 450.0, y: 195.0 })
   tight = wire.bent(line, held, Point { x: -200.0, y: 365.0 }, Give { radius: 36.0 })
   saved = with_angus().with_line(span, tight else panic("it didn't bend"))
-  expect reloaded(saved) == saved
-  expect_room_for_twelve(reloaded(saved))
+  expect reopened(saved) == saved
+  expect_room_for_twelve(reopened(saved))
 }
 
 // The other dogs are sent home or cut off, in any order. A cut may take one side of a loop.
@@ -100,7 +90,7 @@ fn grown(doodle: Doodle, leash: Leash, steps: Int) -> Doodle {
   end = doodle.lines[0].end()
   var wide = doodle.with_lead(0, walk(end, [end.ahead(1400.0)]))
   for number in 0..11 {
-    span = wide.span_of(leash) else panic("the dog is missing")
+    span = span_to(wide, leash)
     spot = Spot { span, index: if span == 0 { doodle.lines[0].steps() + steps } else { 10 } }
     (start, is_left) = (wide.lines[span].poses[spot.index], number % 2 == 1)
     line = walk(start, [start.advanced(100.0, 0.0).beside(if is_left { -200.0 } else { 200.0 })])
@@ -116,8 +106,8 @@ fn folds(seed: u32, steps_to_fork: Int) -> List<(Bit, Bit)> {
   drawn = if rng.chance(0.5) { surprise(:wide, edit rng) } else { tangle(rng.below(9), edit rng) }
   doodle = reshaped(drawn, 8, edit rng)
   leash = doodle.dogs()[rng.below(doodle.dogs().size)]
-  wide = grown(reloaded(left_alone(doodle, leash, edit rng)), leash, steps_to_fork)
-  piercings_in(wide).filter(((one, other)) => are_one_plait(one, other))
+  wide = grown(reopened(left_alone(doodle, leash, edit rng)), leash, steps_to_fork)
+  painting_of(wide).piercings().filter(((one, other)) => are_one_plait(one, other))
 }
 
 test "after any drags, the way to any dog can take all twelve leashes" (seed: u32) {

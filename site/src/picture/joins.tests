@@ -1,21 +1,20 @@
 // Branches that rejoin braid together before they part. These tests look for crossings in the
 // curves that are drawn.
-import json
 import random
 
 import ../doodle/doodle { Doodle, Refusal }
-import ../doodle/draft { Anchor, Draft, Spot }
+import ../doodle/draft { Anchor, Spot }
 import ../doodle/improvising { dog_added, surprise }
 import ../doodle/layout { Layout }
 import ../doodle/pruning { without }
-import ../doodle/restoring { restore }
 import ../doodle/sample { sample }
 import ../doodle/sheet { Sheet }
 import ../geometry/point { Point }
 import ../geometry/steering { walk, walk_to }
 import ../testing/crossings { crossings }
-import ../testing/doodles { bent_trunk, stroke, the_line, with_the_loop }
+import ../testing/doodles { bent_trunk, collar_of, span_to, stroke, the_line, with_the_loop }
 import ../testing/drags { dragged, reshaped }
+import ../testing/saving { saved_long_ago }
 import ../testing/tangles { rejoined_at_a_corner, tangle }
 import ./cord { cords_of }
 
@@ -51,7 +50,7 @@ test "a loop that rejoins just before a fork braids before it gets there" {
 test "a branch that leaves just after a join lets its sides cross first" {
   looped = stroke(the_line(), [(300, 330), (380, 150), (520, 150), (600, 330)]).doodle
   doodle = stroke(looped, [(700, 330), (760, 600)]).doodle
-  mochi = Layout.of(doodle).place_of(:green) else panic("Mochi is missing")
+  mochi = collar_of(Layout.of(doodle), :green)
   expect mochi.distance_to(Point { x: 760.0, y: 600.0 }) < 16.0
   [join] = joins_of(doodle) else panic("there isn't just one join")
   expect join.left == 2 and join.right == 2 and join.crossings >= 1
@@ -66,7 +65,7 @@ test "a loop that moves its join to come in from its own side still braids" {
 test "a branch from a stretch that a join needs all of leaves from just beside it" {
   looped = stroke(the_line(), [(400, 330), (480, 150), (760, 150), (860, 330)]).doodle
   doodle = stroke(looped, [(each(890, 920), 330), (880, 600)]).doodle
-  span = doodle.span_of(:green) else panic("Mochi is missing")
+  span = span_to(doodle, :green)
   expect doodle.lines[span].start().at.distance_to(Point { x: 900.0, y: 330.0 }) < 50.0
   expect flat_joins(doodle) == []
 }
@@ -139,12 +138,6 @@ test "the join of any surprise braids" (seed: u32, sheet: Sheet) {
   set_time_limit(120s)
   var rng = random.new(seed)
   expect flat_joins(surprise(sheet, edit rng)) == []
-}
-
-// The doodle as it comes back from a page that didn't yet make joins braid.
-fn saved_long_ago(doodle: Doodle) -> Doodle {
-  text = json.encode(doodle.draft()).replace(`,"braids_tight_joins":true`, "")
-  restore(json.decode<Draft>(text)) else panic("it didn't open")
 }
 
 fn on_trunk(index: Int) -> Anchor { Anchor { spot: Spot { span: 0, index }, side: :left } }

@@ -2,6 +2,7 @@
 import random
 
 import ../doodle/layout { Layout }
+import ../testing/doodles { collar_of }
 import ../testing/paths { runs_along, segments_of }
 import ../testing/tangles { tangle }
 import ./cord { whole_leash }
@@ -14,7 +15,7 @@ test "the light follows all that's painted in a leash's color, and nothing else"
   lower = patches_of(layout).flat_map(patch => patch.lower)
   for leash in layout.doodle.dogs() {
     painted = lower.filter(it => it.leash == leash).flat_map(it => segments_of(it.outline))
-    dog = layout.place_of(leash) else panic("the dog is out")
+    dog = collar_of(layout, leash)
     expect runs_along(whole_leash(layout, leash), painted, layout.doodle.sheet.hand, dog)
   }
 }

@@ -4,23 +4,15 @@ import ../doodle/doodle { Doodle }
 import ../doodle/improvising { surprise }
 import ../doodle/sheet { Sheet }
 import ../testing/doodles { bent_trunk, stroke, the_line }
-import ../testing/painter { Bit, Painting, coats_of }
+import ../testing/painter { Bit, painting_of }
+import ../testing/paths { points_in }
 import ../testing/tangles { tangle }
 import ./patch { patches_of }
 
 // The points of the strips that are at least this dark.
 fn shaded(doodle: Doodle, darkness: F64) -> List<Point> {
-  points_on(
-    patches_of(Layout.of(doodle)).flat_map(it => it.shadow).filter(it => it.darkness >= darkness)
-  )
-}
-
-fn points_on(strips: [Strip]) -> List<Point> {
-  corners = strips.map(it => it.path).join("").replace("M", "L").split('L').list()[1..].list()
-  corners.map(corner => {
-    numbers = corner.split(' ').list().filter_map(it => it.to_float())
-    Point { x: numbers[0], y: numbers[1] }
-  })
+  strips = patches_of(Layout.of(doodle)).flat_map(it => it.shadow)
+  strips.filter(it => it.darkness >= darkness).flat_map(it => points_in(it.path))
 }
 
 test "a wide braid that crosses itself has a dark shadow along both edges of the part on top" {
@@ -110,7 +102,7 @@ fn smears(doodle: Doodle) -> List<Point> {
   strips = patches_of(layout).flat_map(patch => patch.shadow)
   if strips.is_empty() { return [] }
 
-  painting = Painting.of(layout, coats_of(layout))
+  painting = painting_of(doodle)
   var crossings = List<Bit>()
   for index, bit in painting.bits {
     others = painting.overlapping(index)
@@ -122,7 +114,7 @@ fn smears(doodle: Doodle) -> List<Point> {
   strips.flat_map(strip => {
     // The paler a strip is, the further it is from the edge, and at a slant from the crossing.
     reach = 35.0 + 10.0 * F64(darknesses.count(it => it > strip.darkness))
-    points_on([strip]).filter(point => crossings.all(it => it.middle.distance_to(point) > reach))
+    points_in(strip.path).filter(point => crossings.all(it => it.middle.distance_to(point) > reach))
   })
 }
 

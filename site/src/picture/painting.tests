@@ -9,15 +9,10 @@ import ../doodle/sheet { Sheet }
 import ../geometry/point { Point }
 import ../testing/doodles { bent_trunk, stroke, three_dogs }
 import ../testing/drags { reshaped }
-import ../testing/painter { Painting, coats_of }
+import ../testing/painter { Painting, painting_of }
 import ../testing/paths { segments_of }
 import ../testing/tangles { rejoined_at_a_corner, tangle }
 import ./patch { patches_of }
-
-fn painting_of(doodle: Doodle) -> Painting {
-  layout = Layout.of(doodle)
-  Painting.of(layout, coats_of(layout))
-}
 
 test "at each crossing of every plait, the strand that should be over ends up on top" (seed: u32) {
   set_time_limit(120s)

@@ -1,7 +1,7 @@
 import random
 
 import ../testing/doodles { bent_trunk, stroke, three_dogs }
-import ../testing/painter { Painting, coats_of }
+import ../testing/painter { Painting, painting_of }
 import ../testing/tangles { tangle }
 
 // The color at a bit's middle, unless that's so near the edge of another that a finger can't tell.
@@ -19,7 +19,7 @@ test "a touch on a strand that's in plain sight lights it, whatever lies underne
   set_time_limit(120s)
   var rng = random.new(seed)
   layout = Layout.of(tangle(rng.below(12), edit rng))
-  painting = Painting.of(layout, coats_of(layout))
+  painting = painting_of(layout.doodle)
   for _ in 0..20 {
     index = rng.below(painting.bits.size)
     leash = plainly_seen(painting, index) else continue
@@ -35,7 +35,7 @@ test "a touch where a branch passes over the trunk lights the branch" {
 test "a touch finds the strand that's seen in the long rows of a wide braid's turn" {
   set_time_limit(120s)
   layout = Layout.of(bent_trunk(12, [(600, 330), (600, 750)]))
-  painting = Painting.of(layout, coats_of(layout))
+  painting = painting_of(layout.doodle)
   corner = Point { x: 600.0, y: 330.0 }
   for index in 0..painting.bits.size by 5 {
     if painting.bits[index].middle.distance_to(corner) > 50.0 { continue }

@@ -2,19 +2,14 @@ import json
 import test_tabs { BrowserTab, css, open_tab }
 
 import ../testing/doodles { with_mochi }
+import ../testing/paths { quoted_after }
 import ../testing/visitor {
-  begin_line, change_dog, choice_of, choose_earlier, dogs_shown, draw_line, draw_the_line,
-  earlier_dogs, is_reshaping, leashes_lit, move_to, open_with_four_dogs, open_with_the_loop,
-  place_of_dog, places_of_dogs, quoted_after, saved_picture, status, stored_doodle, tap,
+  begin_line, change_dog, choice_of, choose_earlier, dogs_shown, draw_line, earlier_dogs,
+  is_reshaping, leashes_lit, move_to, open_with_four_dogs, open_with_the_line, open_with_the_loop,
+  place_of_dog, places_of_dogs, saved_picture, status, stored_doodle, tap,
 }
 
 with test_tabs
-
-fn open_with_the_line() -> BrowserTab {
-  tab = open_tab("/")
-  draw_the_line(tab)
-  tab
-}
 
 fn is_choosing(tab: BrowserTab) -> Bool { tab.count(css("dialog")) == 1 }
 

@@ -1,12 +1,13 @@
-import test_tabs { BrowserTab, css, open_blank_tab, open_tab, wait }
+import test_tabs { BrowserTab, css, open_tab, wait }
 
 import ../doodle/layout { Layout }
 import ../geometry/point { Point }
 import ../rules/leash { Leash }
+import ../testing/doodles { span_to }
 import ../testing/visitor {
-  begin_line, dogs_shown, draw_line, draw_the_line, earlier_dogs, is_reshaping, move_to,
-  open_with_four_dogs, open_with_the_loop, place_of, place_of_dog, places_of_dogs, saved_picture,
-  status, stored_doodle,
+  begin_line, dogs_shown, draw_line, earlier_dogs, is_reshaping, move_to, open_window,
+  open_with_four_dogs, open_with_the_line, open_with_the_loop, place_of, place_of_dog,
+  places_of_dogs, saved_picture, status, stored_doodle,
 }
 
 with test_tabs
@@ -63,34 +64,30 @@ test "a bend is plaited to suit, is one step of Undo, and can be drawn from" {
   expect status(tab).starts_with("Duchess the poodle takes the pink leash.")
 }
 
-fn seat_of(tab: BrowserTab, leash: Leash) -> Point {
-  place_of_dog(tab, leash) else panic("{leash.dog} is missing")
-}
-
 test "a dog's leash shortens or grows to suit, and she lands clear of the others" {
   tab = open_with_four_dogs()
-  others = [Leash.red, Leash.blue, Leash.yellow].map(leash => (leash, seat_of(tab, leash)))
+  others = [Leash.red, Leash.blue, Leash.yellow].map(leash => (leash, place_of_dog(tab, leash)))
   tab.click("Reshape")
   draw_line(tab, [(500, 120), (470, 200)])
   doodle = stored_doodle(tab)
-  line = doodle.lines[doodle.span_of(:green) else panic("Mochi is missing")]
-  expect seat_of(tab, :green).distance_to(Point { x: 470.0, y: 200.0 }) < 10.0
+  line = doodle.lines[span_to(doodle, :green)]
+  expect place_of_dog(tab, :green).distance_to(Point { x: 470.0, y: 200.0 }) < 10.0
   expect line.length() < 220.0 and line.poses.all(pose => -1.5 < pose.angle <= 0.1)
 
   begin_line(tab, [(470, 200), (1060, 240)])
   coming = tab.attribute(css(".pulled .coming-dog"), "transform")
   tab.pointer_up()
   expect tab.attribute(css(".dog-green"), "transform") == coming
-  expect seat_of(tab, :green).distance_to(seat_of(tab, :blue)) <= 100.0
+  expect place_of_dog(tab, :green).distance_to(place_of_dog(tab, :blue)) <= 100.0
   for (leash, seat) in others {
-    expect seat_of(tab, leash).distance_to(seat) <= 5.0
-    expect seat_of(tab, leash).distance_to(seat_of(tab, :green)) >= 60.0
+    expect place_of_dog(tab, leash).distance_to(seat) <= 5.0
+    expect place_of_dog(tab, leash).distance_to(place_of_dog(tab, :green)) >= 60.0
   }
 }
 
 fn handles_shown(tab: BrowserTab) -> List<Point> {
   List.filled_by(tab.count(css(".handle")), at => {
-    place_of(tab, ".stage > :nth-child({at + 1} of .handle)") else panic("a handle has no place")
+    place_of(tab, ".stage > :nth-child({at + 1} of .handle)")
   })
 }
 
@@ -99,9 +96,8 @@ fn has_handle_near(tab: BrowserTab, x: F64, y: F64, reach: F64) -> Bool {
 }
 
 test "two close forks share a handle, and their dogs stay where they are when it's dragged" {
-  tab = open_tab("/")
-  draw_the_line(tab)
-  seats = [Leash.red, Leash.blue, Leash.yellow].map(leash => (leash, seat_of(tab, leash)))
+  tab = open_with_the_line()
+  seats = [Leash.red, Leash.blue, Leash.yellow].map(leash => (leash, place_of_dog(tab, leash)))
   expect handles_shown(tab) == []
   tab.click("Reshape")
   expect handles_shown(tab).size == 1 and has_handle_near(tab, 938.0, 330.0, 5.0)
@@ -109,8 +105,8 @@ test "two close forks share a handle, and their dogs stay where they are when it
   doodle = stored_doodle(tab)
   expect doodle.lines[0].end().at.distance_to(Point { x: 700.0, y: 330.0 }) < 30.0
   for (leash, seat) in seats {
-    expect seat_of(tab, leash).distance_to(seat) < 5.0
-    expect doodle.lines[doodle.span_of(leash) else panic("a dog is missing")].length() > 370.0
+    expect place_of_dog(tab, leash).distance_to(seat) < 5.0
+    expect doodle.lines[span_to(doodle, leash)].length() > 370.0
   }
 }
 
@@ -213,13 +209,8 @@ fn let_go(tab: BrowserTab, is_touch: Bool) {
 
 test "a surprise is only my own once a drag is finished, by mouse or on a phone" {
   set_time_limit(120s)
-  (tab, is_touch) = (open_blank_tab(), each(false, true))
-  if is_touch {
-    tab.add_touch_screen()
-    tab.resize(390, 800)
-  }
-
-  tab.visit("/")
+  is_touch = each(false, true)
+  tab = if is_touch { open_window(390, 800, is_touch: true) } else { open_tab("/") }
   tab.click("Surprise me")
   wait(4s)
   tab.click("Reshape")

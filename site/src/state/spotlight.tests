@@ -1,10 +1,10 @@
 import test_tabs { css, open_tab }
 
 import ../geometry/point { Point }
-import ../testing/paths { Segment, runs_along, segments_of }
+import ../testing/paths { Segment, points_in, quoted_after, runs_along, segments_of }
 import ../testing/visitor {
   dogs_shown, draw_line, leashes_lit, move_to, open_blank_page, open_with_three_dogs, place_of_dog,
-  quoted_after, saved_picture, status, tap,
+  saved_picture, status, tap,
 }
 
 with test_tabs
@@ -16,15 +16,9 @@ test "touching a dog lights all of its leash and no other, from the hand to its 
   expect tab.count(css(".strand.leash-red:not(.lit)")) == 0
 
   path = tab.attribute(css(".beads"), "d") else panic("the light has no path")
-  numbers = path
-    .replace("M", "")
-    .replace("C", " ")
-    .replace("L", " ")
-    .split(' ')
-    .list()
-    .filter_map(it => it.to_float())
-  expect (numbers[0] - 170.0).hypot(numbers[1] - 330.0) < 2.0
-  expect (numbers[numbers.size - 2] - 1002.0).hypot(numbers[numbers.size - 1] - 330.0) < 8.0
+  points = points_in(path)
+  expect points[0].distance_to(Point { x: 170.0, y: 330.0 }) < 2.0
+  expect points[points.size - 1].distance_to(Point { x: 1002.0, y: 330.0 }) < 8.0
 }
 
 // The segments of a leash's lower layer, which is the one that has no sheen.
@@ -41,7 +35,7 @@ test "each dog's light runs along its own strand, through the sample's forks and
   tab = open_tab("/")
   expect dogs_shown(tab).size == 9
   for leash in dogs_shown(tab) {
-    dog = place_of_dog(tab, leash) else panic("the dog is shown")
+    dog = place_of_dog(tab, leash)
     tap(tab, (dog.x.to_int_clamped(), dog.y.to_int_clamped()))
     expect leashes_lit(tab) == [leash]
     expect tab.count(css(".strand.leash-{leash.name}:not(.lit)")) == 0

@@ -3,6 +3,7 @@ import ../doodle/doodle { Doodle }
 import ../doodle/layout { Layout }
 import ../doodle/stroke { Drawn, draw }
 import ../geometry/point { Point }
+import ../rules/leash { Leash }
 
 pub fn points_of(corners: [(Int, Int)]) -> List<Point> {
   corners.map(((x, y)) => Point { x: F64(x), y: F64(y) })
@@ -52,4 +53,14 @@ pub fn with_a_hidden_leash() -> Doodle {
   }
 
   doodle
+}
+
+// Where a dog's collar is seen. Here and below, the dog has to be out.
+pub fn collar_of(layout: Layout, leash: Leash) -> Point {
+  layout.place_of(leash) else panic("{leash.dog} is missing")
+}
+
+// The span that ends at a dog.
+pub fn span_to(doodle: Doodle, leash: Leash) -> Int {
+  doodle.span_of(leash) else panic("{leash.dog} is missing")
 }

@@ -9,7 +9,7 @@ import ../doodle/layout { Layout }
 import ../doodle/pruning { severed }
 import ../geometry/point { Point }
 import ../picture/picking { grip_at }
-import ./doodles { points_of }
+import ./doodles { points_of, span_to }
 import ./tangles { near }
 
 // A drag that takes hold at the first of these points, and goes to each of the rest.
@@ -26,7 +26,7 @@ pub fn any_grip(doodle: Doodle, edit rng: Rng) -> Grip {
   if kind == 0 and not handles.is_empty() { return :handle(handles[rng.below(handles.size)]) }
   if kind == 1 {
     leash = dogs[rng.below(dogs.size)]
-    span = doodle.span_of(leash) else panic("it's one of the dogs")
+    span = span_to(doodle, leash)
     return :dog(leash, Spot { span, index: doodle.lines[span].steps() })
   }
 

@@ -1,5 +1,6 @@
 // A slow model of a browser's painting. It's given SVG paths in the order that they're painted, and
 // works out how high each bit of each strand ends up. It knows nothing of patches or layers.
+import ../doodle/doodle { Doodle }
 import ../doodle/layout { Layout }
 import ../geometry/point { Point }
 import ../picture/cord { cords_of }
@@ -43,13 +44,14 @@ pub type Painting { pub readonly bits: List<Bit>, cells: Map<(Int, Int), List<In
 // A strand is 10.2 wide, so if another's middle is this near, one of them hides it.
 const touching = 5.0
 
-pub fn Painting.of(layout: Layout, coats: [Coat]) -> Painting {
+pub fn painting_of(doodle: Doodle) -> Painting {
+  layout = Layout.of(doodle)
   var painting = Painting { bits: bits_of(layout), cells: Map() }
   for index in 0..painting.bits.size {
     painting.cells.get_or_insert(cell_of(painting.bits[index].middle), []).push(index)
   }
 
-  for height, coat in coats {
+  for height, coat in coats_of(layout) {
     for segment in segments_of(coat.path) { painting.paint(coat.leash, segment, height) }
   }
 

@@ -1,5 +1,22 @@
-// Helpers that read an SVG path back, without the code that wrote it.
+// Helpers that read SVG back, without the code that wrote it.
 import ../geometry/point { Point }
+
+// The text between each opening and the next quote.
+pub fn quoted_after(opening: Str, svg: Str) -> List<Text> {
+  svg.split_text(opening).list()[1..].map(rest => Text(rest.cut('"').0))
+}
+
+// The numbers in a path, a translation or a viewBox.
+pub fn numbers_in(attribute: Str) -> List<F64> {
+  var spaced = Text(attribute)
+  for mark in ["translate(", ")", "M", "L", "C"] { spaced = spaced.replace(mark, " ") }
+  words = spaced.split(' ').list().filter(it => it != "")
+  words.map(it => it.to_float() else panic("{it} isn't a number"))
+}
+
+pub fn points_in(attribute: Str) -> List<Point> {
+  numbers_in(attribute).chunks(2).map(pair => Point { x: pair[0], y: pair[1] })
+}
 
 // A cubic Bézier curve.
 pub data Segment { from: Point, pull: Point, push: Point, to: Point }
@@ -22,8 +39,7 @@ pub fn segments_of(path: Str) -> List<Segment> {
   var segments = List<Segment>(), pen = Point {}
   commands = path.replace("M", ";M").replace("C", ";C").replace("L", ";L")
   for command in commands.split(';').list()[1..] {
-    numbers = command[1..].split(' ').list().map(it => it.to_float() else panic("not a number"))
-    points = numbers.chunks(2).map(pair => Point { x: pair[0], y: pair[1] })
+    points = points_in(command)
     match (command[0], points[..]) {
       ('M', [_]) => {}
       ('L', [to]) if to.distance_to(pen) < 0.15 => {}

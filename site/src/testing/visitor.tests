@@ -1,12 +1,28 @@
 // Helpers that use the page as a visitor would. Points are those of a wide sheet, 1280 by 700,
 // where the hand is at (170, 330).
 import json
-import test_tabs { BrowserTab, css, open_tab, role }
+import test_tabs { BrowserTab, css, open_blank_tab, open_tab }
 
 import ../doodle/doodle { Doodle }
 import ../doodle/draft { Draft }
 import ../geometry/point { Point }
 import ../rules/leash { Leash }
+import ./paths { points_in }
+
+// The page as it opens in a window of this size. If it's still, nothing is animated.
+pub fn open_window(
+  width: Int,
+  height: Int,
+  is_touch: Bool = false,
+  is_still: Bool = false,
+) -> BrowserTab {
+  tab = open_blank_tab()
+  if is_touch { tab.add_touch_screen() }
+  if is_still { tab.set_reduced_motion(true) }
+  tab.resize(width, height)
+  tab.visit("/")
+  tab
+}
 
 pub fn open_blank_page() -> BrowserTab {
   tab = open_tab("/")
@@ -27,18 +43,22 @@ pub fn draw_the_line(tab: BrowserTab) {
   draw_line(tab, [(170, 330), (1100, 330)])
 }
 
-// That trunk, and a branch to the green dog at (500, 120).
-pub fn open_with_four_dogs() -> BrowserTab {
+pub fn open_with_the_line() -> BrowserTab {
   tab = open_tab("/")
   draw_the_line(tab)
+  tab
+}
+
+// That trunk, and a branch to the green dog at (500, 120).
+pub fn open_with_four_dogs() -> BrowserTab {
+  tab = open_with_the_line()
   draw_line(tab, [(400, 330), (500, 120)])
   tab
 }
 
 // That trunk, and a loop above it from (266, 330) to (642, 330).
 pub fn open_with_the_loop() -> BrowserTab {
-  tab = open_tab("/")
-  draw_the_line(tab)
+  tab = open_with_the_line()
   draw_line(tab, [(300, 330), (380, 150), (520, 150), (600, 330)])
   tab
 }
@@ -67,22 +87,21 @@ pub fn dogs_shown(tab: BrowserTab) -> List<Leash> {
   Leash.all.filter(leash => tab.count(css(".dog-{leash.name}")) == 1)
 }
 
-pub fn place_of_dog(tab: BrowserTab, leash: Leash) -> Point? { place_of(tab, ".dog-{leash.name}") }
+// Where a dog's collar is shown. The dog has to be out.
+pub fn place_of_dog(tab: BrowserTab, leash: Leash) -> Point { place_of(tab, ".dog-{leash.name}") }
 
-pub fn place_of(tab: BrowserTab, selector: Str) -> Point? {
-  transform = try tab.attribute(css(selector), "transform")
-  numbers = transform
-    .replace("translate(", "")
-    .replace(")", "")
-    .split(' ')
-    .list()
-    .filter_map(it => it.to_float())
-  Point { x: numbers[0], y: numbers[1] }
+// There's an entry for each of the twelve leashes.
+pub fn places_of_dogs(tab: BrowserTab) -> List<Point?> {
+  shown = dogs_shown(tab)
+  Leash.all.map(leash => if shown.has(leash) { some(place_of_dog(tab, leash)) } else { none })
+}
+
+pub fn place_of(tab: BrowserTab, selector: Str) -> Point {
+  points_in(tab.attribute(css(selector), "transform") else panic("{selector} has no place"))[0]
 }
 
 pub fn is_dog_near(tab: BrowserTab, leash: Leash, point: (Int, Int)) -> Bool {
-  place = place_of_dog(tab, leash) else return false
-  place.distance_to(Point { x: F64(point.0), y: F64(point.1) }) < 20.0
+  place_of_dog(tab, leash).distance_to(Point { x: F64(point.0), y: F64(point.1) }) < 20.0
 }
 
 pub fn tap(tab: BrowserTab, point: (Int, Int)) { draw_line(tab, [point]) }
@@ -100,11 +119,6 @@ pub fn saved_picture(tab: BrowserTab) -> Text {
   tab.click("Save picture")
   file = tab.downloads().last() else panic("nothing was saved")
   file.text()
-}
-
-// The text between each opening and the next quote.
-pub fn quoted_after(opening: Str, svg: Str) -> List<Text> {
-  svg.split_text(opening).list()[1..].map(rest => Text(rest.cut('"').0))
 }
 
 // How many dogs each of the earlier doodles has, in the order that they're listed.
@@ -129,12 +143,4 @@ pub fn change_dog(tab: BrowserTab, from: Leash, to: Leash) {
   tab.click(css(".roster button.leash-{from.name}"))
   tab.click("Change dog")
   tab.click(choice_of(to))
-}
-
-pub fn places_of_dogs(tab: BrowserTab) -> List<Point?> {
-  Leash.all.map(leash => if tab.count(css(".dog-{leash.name}")) == 0 {
-    none
-  } else {
-    place_of_dog(tab, leash)
-  })
 }

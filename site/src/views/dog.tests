@@ -7,9 +7,10 @@ import ../doodle/layout { Layout }
 import ../doodle/touch { dog_at }
 import ../geometry/point { Point }
 import ../picture/frame { Frame }
+import ../testing/paths { quoted_after }
 import ../testing/tangles { tangle }
 import ../testing/visitor {
-  draw_line, leashes_lit, open_with_three_dogs, place_of_dog, quoted_after, saved_picture, tap,
+  draw_line, leashes_lit, open_with_three_dogs, place_of_dog, saved_picture, tap,
 }
 
 with test_tabs
@@ -24,13 +25,13 @@ test "a touch on a dog's face doesn't light the dog that's behind it" {
   tab = open_with_three_dogs()
   draw_line(tab, [(600, 330), (600, 100)])
   draw_line(tab, [(1002, 330), (1150, 250), (1100, 130), (600, 130)])
-  red = place_of_dog(tab, :red) else panic("the dog is shown")
+  red = place_of_dog(tab, :red)
   tap(tab, (red.x.to_int_clamped(), red.y.to_int_clamped() - 30))
   expect leashes_lit(tab) == [:red]
 }
 
 // The middle of a box, and points just inside its corners.
-fn points_in(box: BoundingBox) -> List<Point> {
+fn pixels_in(box: BoundingBox) -> List<Point> {
   [(0.5, 0.5), (0.1, 0.1), (0.9, 0.1), (0.1, 0.9), (0.9, 0.9)].map(((across, down)) => Point {
     x: box.x + box.width * across,
     y: box.y + box.height * down,
@@ -61,7 +62,7 @@ test "any part of any dog can be touched, unless another dog is in front of it" 
   expect back_to_front.size == doodle.dogs().size
   for index, name in back_to_front {
     parts = tab.bounding_boxes(css(".dog-{name} :is(path, ellipse):not(.shade)"))
-    for pixel in parts.flat_map(points_in) {
+    for pixel in parts.flat_map(pixels_in) {
       if figures[index + 1..].any(figure => is_close_to(figure, pixel)) { continue }
       expect dog_at(layout, frame.point_under(pixel - corner, size))?.name == name
     }

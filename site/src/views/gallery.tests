@@ -1,20 +1,19 @@
 import json
-import test_tabs { BrowserTab, css, open_blank_tab }
+import test_tabs { BrowserTab, css }
 
 import ../doodle/pruning { without }
 import ../doodle/sample { sample }
 import ../testing/doodles { the_line, three_dogs }
-import ../testing/visitor { dogs_shown, leashes_lit }
+import ../testing/visitor { dogs_shown, leashes_lit, open_window }
 
 with test_tabs
 
 // The list has doodles of 3, 9, 9, 3 and 8 dogs.
 fn open_with_five(width: Int, height: Int) -> BrowserTab {
-  tab = open_blank_tab()
-  tab.resize(width, height)
+  tab = open_window(width, height)
   five = [three_dogs(), sample(:wide), sample(:tall), the_line(), without(sample(:wide), :red)]
   tab.store(:local, "earlier-doodles", json.encode(five.map(it => it.draft())))
-  tab.visit("/")
+  tab.reload()
   tab
 }
 

@@ -1,6 +1,8 @@
-import test_tabs { BoundingBox, css, open_blank_tab }
+import test_tabs { BoundingBox, css }
 
-import ../testing/visitor { choice_of, dogs_shown, leashes_lit, open_with_four_dogs, place_of_dog }
+import ../testing/visitor {
+  choice_of, dogs_shown, leashes_lit, open_window, open_with_four_dogs, place_of_dog,
+}
 
 with test_tabs
 
@@ -26,10 +28,7 @@ fn fits(box: BoundingBox, width: Int, height: Int) -> Bool {
 
 test "both buttons and all twelve choices fit a phone, and work by touch" {
   (width, height) = each((390, 800), (320, 640), (720, 360), (640, 360))
-  tab = open_blank_tab()
-  tab.add_touch_screen()
-  tab.resize(width, height)
-  tab.visit("/")
+  tab = open_window(width, height, is_touch: true)
   for button in ["Start over", "Add a dog", "Biscuit the beagle"] { tab.tap(button) }
   biscuit = place_of_dog(tab, :red)
   (home, change) = (tab.bounding_box("Send Biscuit home"), tab.bounding_box("Change dog"))

@@ -3,9 +3,8 @@ import test_tabs { BrowserTab, css, open_tab }
 import ../doodle/layout { Layout }
 import ../picture/patch { patches_of }
 import ../testing/painter { coats_of }
-import ../testing/visitor {
-  dogs_shown, draw_line, open_blank_page, quoted_after, saved_picture, stored_doodle,
-}
+import ../testing/paths { numbers_in, quoted_after }
+import ../testing/visitor { dogs_shown, draw_line, open_blank_page, saved_picture, stored_doodle }
 
 with test_tabs
 
@@ -19,9 +18,8 @@ test "each dog wears the color of the leash that ends at it" {
 
 // How far across the page a leash first rises on top of another.
 fn first_rise(tab: BrowserTab, leash: Leash) -> F64 {
-  path = tab.attribute(css(".ground-shadow + .patch .leash-{leash.name} .sheen"), "d") else ""
-  (x, _) = path.replace("M", "").cut(' ')
-  x.to_float() else panic("the {leash.name} leash is never on top")
+  path = tab.attribute(css(".ground-shadow + .patch .leash-{leash.name} .sheen"), "d")
+  numbers_in(path else panic("the {leash.name} leash is never on top"))[0]
 }
 
 test "in a twist, the two leashes are drawn on top by turns" {

@@ -1,18 +1,11 @@
-import test_tabs { BoundingBox, BrowserTab, css, open_blank_tab, wait }
+import test_tabs { BoundingBox, BrowserTab, css, wait }
 
-import ../testing/visitor { change_dog, choice_of, dogs_shown, draw_line, leashes_lit, status, tap }
+import ../testing/visitor {
+  change_dog, choice_of, dogs_shown, draw_line, leashes_lit, open_window, status, tap,
+}
 import ../words
 
 with test_tabs
-
-fn open_on(width: Int, height: Int, is_touch: Bool = true) -> BrowserTab {
-  tab = open_blank_tab()
-  if is_touch { tab.add_touch_screen() }
-  tab.set_reduced_motion(true)
-  tab.resize(width, height)
-  tab.visit("/")
-  tab
-}
 
 // A touch at a place on the screen, whatever is there.
 fn touch(tab: BrowserTab, x: F64, y: F64) {
@@ -22,7 +15,7 @@ fn touch(tab: BrowserTab, x: F64, y: F64) {
 
 test "a second touch on a dog at the top of a phone's picture puts its light out" {
   x = each(280, 430)
-  tab = open_on(390, 664)
+  tab = open_window(390, 664, is_touch: true, is_still: true)
   tab.click("Start over")
   draw_line(tab, [(165, 125), (330, 300), (330, 900)])
   draw_line(tab, [(330, 400), (450, 250), (x, 80)])
@@ -44,7 +37,7 @@ fn covers_any(tab: BrowserTab, button: Str, selector: Str) -> Bool {
 
 test "on a small phone, the buttons hide no dog and none of the walker, who stays put" {
   set_time_limit(120s)
-  tab = open_on(320, 568)
+  tab = open_window(320, 568, is_touch: true, is_still: true)
   hand = tab.bounding_box(css(".hand"))
   expect dogs_shown(tab).size == 9
   for leash in dogs_shown(tab) {
@@ -63,7 +56,7 @@ test "on a small phone, the buttons hide no dog and none of the walker, who stay
 }
 
 test "on a small phone, each of the buttons can be pressed" {
-  tab = open_on(320, 568)
+  tab = open_window(320, 568, is_touch: true, is_still: true)
   for target in ["Duchess the poodle", "Change dog", choice_of(:sky), "Send Maple home"] {
     tab.tap(target)
   }
@@ -107,7 +100,7 @@ fn stages_with(tab: BrowserTab, buttons: [Str]) -> List<BoundingBox> {
 
 test "on any screen, no button comes up over the picture, and the picture doesn't move" {
   set_time_limit(240s)
-  tab = open_on(1280, 800, is_touch: each(true, false))
+  tab = open_window(1280, 800, is_touch: each(true, false), is_still: true)
   tab.click("Start over")
   draw_line(tab, [(170, 330), (380, 330)])
 
