@@ -10,7 +10,7 @@ test "sending home the dog that came last undoes its branch exactly" {
   expect without(stroke(three_dogs(), [(500, 330), (520, 80)]).doodle, :green) == three_dogs()
 }
 
-test "the other dogs keep their leashes, and the freed one is used next" {
+test "when a dog goes home, the others keep their leashes, and the freed one is used next" {
   fewer = without(three_dogs(), :red)
   expect fewer.dogs() == [:blue, :yellow] and fewer.spare_leash() == :red
   expect fewer.end_of(:blue) == three_dogs().end_of(:blue)

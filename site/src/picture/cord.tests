@@ -30,7 +30,7 @@ test "each leash is drawn without a gap, from the hand to its dog" (scribbles: [
   expect_no_gap(Layout.of(scribbled(scribbles)))
 }
 
-test "and so it is after any drags and cuts" (seed: u32) {
+test "each leash is still drawn without a gap after any drags and cuts" (seed: u32) {
   set_time_limit(120s)
   var rng = random.new(seed)
   expect_no_gap(Layout.of(reshaped(tangle(rng.below(25), edit rng), 6, edit rng)))

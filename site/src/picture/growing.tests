@@ -57,7 +57,7 @@ test "no strand passes through another where a single leash was bent, and then g
   expect_room_for_twelve(drag.shape.doodle)
 }
 
-test "nor where the leash was saved with a tighter turn than a drag can make" {
+test "a leash that was saved with a tighter turn than a drag can make still has room for twelve" {
   set_time_limit(120s)
   span = span_to(with_angus(), :orange)
   line = with_angus().lines[span]
@@ -115,6 +115,6 @@ test "after any drags, the way to any dog can take all twelve leashes" (seed: u3
   expect folds(seed, 40).size == 0
 }
 
-test "and it can where the first fork comes just after a tight turn" {
+test "the way to a dog can take all twelve leashes where its first fork is just after a tight turn" {
   expect folds(each(92, 437), 0).size == 0
 }

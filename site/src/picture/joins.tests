@@ -127,7 +127,7 @@ test "a join that's dragged as far as it goes toward a fork still braids" {
   expect [join.left, join.right].sorted() == [1, 2] and join.crossings >= 1
 }
 
-test "a wide braid that rejoins in a tight turn braids too" (seed: u32) {
+test "the sides of a wide braid cross where it rejoins in a tight turn" (seed: u32) {
   set_time_limit(120s)
   var rng = random.new(seed)
   doodle = rejoined_at_a_corner(edit rng)

@@ -29,7 +29,7 @@ test "a wide braid that crosses itself has a dark shadow along both edges of the
   expect dark.all(it => (it.x - 450.0).abs() > 40.0 and (it.y - 330.0).abs() < 55.0)
 }
 
-test "so does a braid of nine" {
+test "a braid of nine that crosses itself has a dark shadow along both edges of the part on top" {
   set_time_limit(120s)
   dark = shaded(bent_trunk(9, [(700, 330), (700, 100), (450, 100), (450, 750)]), 0.5)
   for y in 300..=360 by 5 {

@@ -46,7 +46,7 @@ test "a long scribble to and fro is painted without a long wait" {
   expect patches_of(Layout.of(scribble)).size > 3000
 }
 
-test "so are long scribbles on many branches, which lie over each other's forks and joins" {
+test "long scribbles that lie over each other's forks and joins are painted without a long wait" {
   var rng = random.new(each(0..2)), doodle = three_dogs()
   for branch in 0..6 {
     layout = Layout.of(doodle)

@@ -56,7 +56,7 @@ test "Maple takes Mochi's place, and the sky leash runs just where the green one
   expect status(tab) == "Maple the golden retriever is on the sky leash. {journey}"
 }
 
-test "a change is one step of Undo and is saved, and the next branch brings the first spare dog" {
+test "changing a dog is one step of Undo and is saved, and a branch then brings the first spare dog" {
   tab = open_with_four_dogs()
   before = saved_picture(tab)
   change_dog(tab, :green, :sky)
@@ -115,7 +115,7 @@ test "Escape, closing the choice or choosing the lit dog changes nothing" {
   expect tab.is_disabled("Earlier doodles")
 }
 
-test "a change makes the sample my own" {
+test "the sample is put by once one of its dogs has been changed" {
   tab = open_tab("/")
   change_dog(tab, :white, :lime)
   tab.click("Start over")
@@ -167,7 +167,7 @@ test "Start over in another tab closes the choice" {
   expect not is_choosing(first) and dogs_shown(first) == [] and dogs_shown(second) == []
 }
 
-test "the choice stays closed even if the lit dog is still there, and the change is undone" {
+test "Change dog stays closed after another tab's change, even if that keeps the dog or is undone" {
   first = open_with_the_line()
   first.click("Domino the Dalmatian")
   first.click("Change dog")

@@ -54,7 +54,7 @@ fn open_after_making(counts: [Int]) -> BrowserTab {
   tab
 }
 
-test "the last five are kept, newest first, and none is listed twice" {
+test "my last five doodles are kept, newest first, and none is listed twice" {
   set_time_limit(120s)
   tab = open_after_making([3, 4, 5, 6, 7, 8])
   tab.click("Start over")

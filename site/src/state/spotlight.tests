@@ -70,7 +70,7 @@ test "resting the pointer on a dog lights its leash only while it's there" {
   expect leashes_lit(tab) == []
 }
 
-test "a touch on a strand lights it too" {
+test "a touch on a strand lights its leash" {
   tab = open_with_three_dogs()
   draw_line(tab, [(500, 330), (500, 80)])
   tap(tab, (500, 170))

@@ -40,7 +40,7 @@ test "an earlier doodle can be chosen by keyboard, and no shortcut reaches the p
   expect dogs_shown(tab).size == 8 and leashes_lit(tab) == []
 }
 
-test "the button and the list fit any window, and work by touch" {
+test "Earlier doodles and its list fit any window, and work by touch" {
   (width, height) = each((320, 640), (390, 800), (720, 360), (910, 700), (1050, 700), (1160, 700))
   tab = open_with_five(width, height)
   expect not tab.overflows_horizontally(css("html"))

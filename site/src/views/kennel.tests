@@ -6,7 +6,7 @@ import ../testing/visitor {
 
 with test_tabs
 
-test "each of the twelve has its face, name and color, and those that are out say so" {
+test "Change dog shows each dog's face, name and color, and says which are out" {
   tab = open_with_four_dogs()
   tab.click("Mochi the shiba")
   tab.click("Change dog")
@@ -26,7 +26,7 @@ fn fits(box: BoundingBox, width: Int, height: Int) -> Bool {
   0.0 <= box.x <= F64(width) - box.width and 0.0 <= box.y <= F64(height) - box.height
 }
 
-test "both buttons and all twelve choices fit a phone, and work by touch" {
+test "Send home, Change dog and all twelve choices fit a phone, and work by touch" {
   (width, height) = each((390, 800), (320, 640), (720, 360), (640, 360))
   tab = open_window(width, height, is_touch: true)
   for button in ["Start over", "Add a dog", "Biscuit the beagle"] { tab.tap(button) }

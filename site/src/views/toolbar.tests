@@ -55,7 +55,7 @@ test "on a small phone, the buttons hide no dog and none of the walker, who stay
   expect not covers_any(tab, "Cut", ".selection, .person, .hand")
 }
 
-test "on a small phone, each of the buttons can be pressed" {
+test "on a small phone, Change dog, Send home and Cut can each be pressed" {
   tab = open_window(320, 568, is_touch: true, is_still: true)
   for target in ["Duchess the poodle", "Change dog", choice_of(:sky), "Send Maple home"] {
     tab.tap(target)
