@@ -53,15 +53,15 @@ pub fn Curve.point_at(self, place: F64) -> Point {
 }
 
 // Places from one knot to another, which are no more than about `spacing` apart on the page.
-pub fn Curve.places(self, from: F64, to: F64, spacing: F64) -> List<F64> {
+pub fn Curve.places(self, from: Int, to: Int, spacing: F64) -> List<F64> {
   var places = List<F64>()
-  for index in from.to_int_clamped()..to.to_int_clamped() {
+  for index in from..to {
     chord = @cubics[index].start.distance_to(@cubics[index].end)
     count = (chord / spacing).ceil().to_int_clamped()
     for part in 0..count { places.push(F64(index) + F64(part) / F64(count)) }
   }
 
-  places + [to]
+  places + [F64(to)]
 }
 
 // The part between two places, as an SVG path. It may run a little past either end.

@@ -13,10 +13,10 @@ import ../testing/drags { reshaped }
 import ../testing/saving { reopened }
 import ../testing/tangles { tangle }
 import ./cord { whole_leash }
-import ./patch { Patch, patches_of }
+import ./paint { PaintedPatch, painted_patches }
 
 // The patches, with each of two colors painted in place of the other.
-fn repainted(patches: [Patch], one: Leash, other: Leash) -> List<Patch> {
+fn repainted(patches: [PaintedPatch], one: Leash, other: Leash) -> List<PaintedPatch> {
   var changed = patches.list()
   colors = Map.of([(one, other), (other, one)], it => it)
   for edit patch in changed {
@@ -37,7 +37,7 @@ test "changing a dog changes two colors, and nothing else that's painted" (
   doodle = reshaped(drawn, rng.below(2), edit rng)
   lit = doodle.dogs()[rng.below(doodle.dogs().size)]
   (before, after) = (Layout.of(doodle), Layout.of(doodle.with_dog_changed(lit, chosen)))
-  expect patches_of(after) == repainted(patches_of(before), lit, chosen)
+  expect painted_patches(after) == repainted(painted_patches(before), lit, chosen)
   expect after.place_of(chosen) == before.place_of(lit)
   expect after.place_of(lit) == before.place_of(chosen)
   expect whole_leash(after, chosen) == whole_leash(before, lit)

@@ -15,8 +15,8 @@ const tightening_length = 56.0
 // The curve has a knot between each row and the next, and there's a level for each row.
 pub data Cord { leash: Leash, curve: Curve, levels: List<Level> }
 
-// A part of a cord, between two places on its curve.
-pub data Stretch { from: F64, to: F64 }
+// A part of a cord, between two places on its curve. It needn't be of whole rows.
+pub data Section { from: F64, to: F64 }
 
 pub fn cords_of(layout: Layout, span: Int) -> List<Cord> {
   layout.weave.braids[span].first().map(leash => cord_of(layout, span, leash))
@@ -62,10 +62,12 @@ fn lane_width_at(layout: Layout, span: Int, knot: Int, rows: Int) -> F64 {
   lane_width + (plaited_lane_width - lane_width) * tightness * tightness
 }
 
-// The stretches where the cord is on top of its neighbors. It's still touching the last one that it
+pub fn Cord.rows(self) -> Int { @levels.size }
+
+// The sections where the cord is on top of its neighbors. It's still touching the last one that it
 // crossed for half of a row that it spends alone.
-pub fn Cord.raised(self) -> List<Stretch> {
-  var stretches = List<Stretch>(), from = 0.0
+pub fn Cord.raised(self) -> List<Section> {
+  var sections = List<Section>(), from = 0.0
   for row, here in @levels {
     if here != :over { continue }
     (before, after) = (@levels[row - 1], @levels[row + 1])
@@ -74,11 +76,11 @@ pub fn Cord.raised(self) -> List<Stretch> {
     }
 
     if after != :over {
-      stretches.push(Stretch { from, to: F64(row) + if after == :alone { 1.5 } else { 1.0 } })
+      sections.push(Section { from, to: F64(row) + if after == :alone { 1.5 } else { 1.0 } })
     }
   }
 
-  stretches
+  sections
 }
 
 // One SVG path for a leash, all the way from the hand to its dog.
@@ -109,8 +111,8 @@ pub fn leash_near(cords: [Cord], near: F64, point: Point) -> Leash? {
 fn Cord.remoteness(self, near: F64, point: Point) -> F64 {
   raised = @raised()
   var least = F64.infinity()
-  (from, to) = (max(near.round() - 2.0, 0.0), min(near.round() + 2.0, @curve.end_place()))
-  for place in @curve.places(from, to, touch_spacing) {
+  knot = near.round().to_int_clamped()
+  for place in @curve.places(max(knot - 2, 0), min(knot + 2, @rows()), touch_spacing) {
     distance = @curve.point_at(place).distance_to(point)
     is_on_top = distance < lane_width / 2.0 and raised.any(it => it.from <= place <= it.to)
     least = min(least, if is_on_top { distance - lane_width / 2.0 } else { distance })

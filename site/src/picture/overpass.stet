@@ -5,7 +5,7 @@ import ../doodle/layout { Layout, loose_rows_before, plaited_lane_width, reach_o
 import ../geometry/curve { polyline }
 import ../geometry/line { step }
 import ../geometry/point { Point, Pose }
-import ./seams { Piece }
+import ./patch { Patch }
 
 // Strands that lie side by side are further apart than the corners of one cell.
 const cell_size = 6.0
@@ -35,12 +35,12 @@ data Mark { spot: Spot, is_plaited: Bool, offset: F64 }
 // The braid that's been painted last in each cell of the page.
 type Cover { cells: Map<(Int, Int), Mark> = Map() }
 
-// The pieces have to be in the order that they're painted, and there's a shadow for each.
-pub fn shadows_of(layout: Layout, pieces: [Piece]) -> List<List<Strip>> {
+// The patches have to be in the order that they're painted, and there's a shadow for each.
+pub fn shadows_of(layout: Layout, patches: [Patch]) -> List<List<Strip>> {
   var cover = Cover {}, shadows = List<List<Strip>>()
-  for piece in pieces {
-    stations = stations_of(layout, piece)
-    reach = reach_of(layout.weave.braids[piece.span].count)
+  for patch in patches {
+    stations = stations_of(layout, patch)
+    reach = reach_of(layout.weave.braids[patch.span].count)
     shadows.push(cover.shadow(layout, stations, reach))
     for station in stations { cover.add(station, reach) }
   }
@@ -48,17 +48,17 @@ pub fn shadows_of(layout: Layout, pieces: [Piece]) -> List<List<Strip>> {
   shadows
 }
 
-fn stations_of(layout: Layout, piece: Piece) -> List<Station> {
-  (spine, knots) = (layout.spines[piece.span], layout.knots[piece.span])
-  (from, to) = (knots[piece.rows.from.to_int_clamped()], knots[piece.rows.to.to_int_clamped()])
-  (plait_start, plait_end) = (knots[loose_rows_before(piece.span)], knots[knots.size - 2])
+fn stations_of(layout: Layout, patch: Patch) -> List<Station> {
+  (spine, knots) = (layout.spines[patch.span], layout.knots[patch.span])
+  (from, to) = patch.extent(layout)
+  (plait_start, plait_end) = (knots[loose_rows_before(patch.span)], knots[knots.size - 2])
   parts = ((to - from) * spine.length() / spacing).ceil()
   List.filled_by(parts.to_int_clamped() + 1, part => {
     share = from + (to - from) * F64(part) / parts
     index = (share * F64(spine.steps())).to_int_clamped()
     Station {
       pose: spine.pose_at(share),
-      spot: Spot { span: piece.span, index },
+      spot: Spot { span: patch.span, index },
       is_plaited: plait_start < share < plait_end,
     }
   })

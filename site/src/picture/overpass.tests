@@ -7,11 +7,11 @@ import ../testing/doodles { bent_trunk, stroke, the_line }
 import ../testing/painter { Bit, painting_of }
 import ../testing/paths { points_in }
 import ../testing/tangles { tangle }
-import ./patch { patches_of }
+import ./paint { painted_patches }
 
 // The points of the strips that are at least this dark.
 fn shaded(doodle: Doodle, darkness: F64) -> List<Point> {
-  strips = patches_of(Layout.of(doodle)).flat_map(it => it.shadow)
+  strips = painted_patches(Layout.of(doodle)).flat_map(it => it.shadow)
   strips.filter(it => it.darkness >= darkness).flat_map(it => points_in(it.path))
 }
 
@@ -99,7 +99,7 @@ fn straddles(one: Bit, other: Bit) -> Bool {
 // by the strands as they're painted, and not by the spines.
 fn smears(doodle: Doodle) -> List<Point> {
   layout = Layout.of(doodle)
-  strips = patches_of(layout).flat_map(patch => patch.shadow)
+  strips = painted_patches(layout).flat_map(patch => patch.shadow)
   if strips.is_empty() { return [] }
 
   painting = painting_of(doodle)

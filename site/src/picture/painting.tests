@@ -12,7 +12,7 @@ import ../testing/drags { reshaped }
 import ../testing/painter { Painting, painting_of }
 import ../testing/paths { segments_of }
 import ../testing/tangles { rejoined_at_a_corner, tangle }
-import ./patch { patches_of }
+import ./paint { painted_patches }
 
 test "at each crossing of every plait, the strand that should be over ends up on top" (seed: u32) {
   set_time_limit(120s)
@@ -49,7 +49,7 @@ test "a strand that's over isn't nicked by the edge of one beside it that's goin
 test "a strand's color is painted along its outline, and runs only a little past it" (seed: u32) {
   set_time_limit(120s)
   var rng = random.new(seed)
-  for patch in patches_of(Layout.of(tangle(rng.below(4), edit rng))) {
+  for patch in painted_patches(Layout.of(tangle(rng.below(4), edit rng))) {
     for paths in patch.lower + patch.upper {
       (outline, color) = (segments_of(paths.outline), segments_of(paths.color))
       expect outline.all(one => color.any(it => it.at(0.5).distance_to(one.at(0.5)) < 1.5))
@@ -62,7 +62,7 @@ test "a strand's color is painted along its outline, and runs only a little past
   }
 }
 
-// For each two bits that overlap within a circle and aren't in one stretch of plait, whether the
+// For each two bits that overlap within a circle and aren't in one part of a plait, whether the
 // one that's listed first, by span and then by row, is on top.
 fn firsts_on_top(painting: Painting, x: Int, y: Int, radius: F64) -> List<Bool> {
   var found = List<Bool>()

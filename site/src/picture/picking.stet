@@ -6,9 +6,9 @@ import ../doodle/layout { Layout, lane_width }
 import ../doodle/touch { braid_at, braid_margin, dog_at }
 import ../geometry/point { Point }
 import ../rules/leash { Leash }
-import ./cord { Cord, Stretch, cords_of, leash_at, leash_near, touch_spacing }
-import ./patch { pieces_of }
-import ./seams { Piece }
+import ./cord { Cord, cords_of, leash_at, leash_near, touch_spacing }
+import ./patch { Patch }
+import ./seams { in_painting_order }
 
 // How large a handle is drawn, and how far from its middle a finger can still get it.
 pub const handle_radius = 16.0
@@ -20,11 +20,11 @@ const widest_chink = 6.0
 // Where braids cross, it's the one that's painted last. A touch that just misses gets the nearest.
 pub fn leash_seen_at(layout: Layout, point: Point) -> Leash? {
   nearest = try braid_at(layout, point)
-  Surface { cords, pieces, .. } = Surface.of(layout)
-  for piece in reverse pieces {
-    for cord in cords[piece.span] {
-      place = place_under(cord, piece.rows, point, lane_width / 2.0) else continue
-      return leash_near(cords[piece.span], place, point)
+  Surface { cords, patches, .. } = Surface.of(layout)
+  for patch in reverse patches {
+    for cord in cords[patch.span] {
+      place = place_under(cord, patch, point, lane_width / 2.0) else continue
+      return leash_near(cords[patch.span], place, point)
     }
   }
 
@@ -63,34 +63,34 @@ fn handle_within(reach: F64, layout: Layout, point: Point) -> Handle? {
 
 pub fn spot_seen_at(layout: Layout, point: Point) -> Spot? { Surface.of(layout).spot_at(point) }
 
-// A layout with its strands, and their pieces in the order that they're painted. That order is too
+// A layout with its strands, and their patches in the order that they're painted. That order is too
 // slow to work out at each move of the pen.
-pub type Surface { pub readonly layout: Layout, cords: List<List<Cord>>, pieces: List<Piece> }
+pub type Surface { pub readonly layout: Layout, cords: List<List<Cord>>, patches: List<Patch> }
 
 pub fn Surface.of(layout: Layout) -> Surface {
   cords = List.filled_by(layout.spines.size, span => cords_of(layout, span))
-  Surface { layout, pieces: pieces_of(layout, cords), cords }
+  Surface { layout, patches: in_painting_order(layout, cords), cords }
 }
 
 // Here too it's the braid that's painted last. A touch in a chink between a plait's strands doesn't
 // fall through it.
 pub fn Surface.spot_at(self, point: Point) -> Spot? {
   nearest = try braid_at(@layout, point)
-  for Piece { span, rows } in reverse @pieces {
-    (spine, knots) = (@layout.spines[span], @layout.knots[span])
-    first = (knots[rows.from.to_int_clamped()] * F64(spine.steps())).floor().to_int_clamped()
-    last = (knots[rows.to.to_int_clamped()] * F64(spine.steps())).ceil().to_int_clamped()
+  for patch in reverse @patches {
+    (span, spine, (from, to)) = (patch.span, @layout.spines[patch.span], patch.extent(@layout))
+    first = (from * F64(spine.steps())).floor().to_int_clamped()
+    last = (to * F64(spine.steps())).ceil().to_int_clamped()
     part = spine.part(first, last)
     is_under = part.passes_within(@layout.half_width(span) + braid_margin, point)
-      and @cords[span].any(cord => place_under(cord, rows, point, widest_chink) is not none)
+      and @cords[span].any(cord => place_under(cord, patch, point, widest_chink) is not none)
     if is_under { return Spot { span, index: first + part.nearest(point) } }
   }
 
   nearest
 }
 
-// The place on a cord that a point is at, if these rows of it cover the point.
-fn place_under(cord: Cord, rows: Stretch, point: Point, reach: F64) -> F64? {
-  places = cord.curve.places(rows.from, rows.to, touch_spacing)
+// The place on a cord that a point is at, if its rows in this patch cover the point.
+fn place_under(cord: Cord, patch: Patch, point: Point, reach: F64) -> F64? {
+  places = cord.curve.places(patch.from, patch.to, touch_spacing)
   places.first_where(it => cord.curve.point_at(it).distance_to(point) < reach)
 }

@@ -1,11 +1,10 @@
 // Finds the seams between patches, and the patches that lie across them.
+import ../doodle/layout { Layout }
 import ../geometry/point { Point }
 import ../rules/network { Ending }
-import ./cord { Cord, Stretch }
+import ./cord { Cord }
+import ./patch { Patch, patches_of }
 import ./stacking { Pair, Straddle, keeps_seams_whole, stacked }
-
-// The rows of a span that one patch paints.
-pub data Piece { span: Int, rows: Stretch }
 
 // Strands whose points are nearer than this may overlap. It's less than a lane's width, so the arms
 // of a junction don't count as overlapping while they're side by side.
@@ -17,20 +16,25 @@ const most_stacked_twice = 600
 // Points on some strands, and a circle that has them all.
 data Cloud { points: List<Point>, middle: Point, radius: F64 }
 
-data Seam { pieces: (Int, Int), cloud: Cloud }
+data Seam { patches: (Int, Int), cloud: Cloud }
 
-// The pieces have to be listed span by span, each from its start. Returns their numbers.
-pub fn painting_order(endings: [Ending], cords: [List<Cord>], pieces: [Piece]) -> List<Int> {
+pub fn in_painting_order(layout: Layout, cords: [List<Cord>]) -> List<Patch> {
+  patches = patches_of(layout)
+  painting_order(layout.doodle.endings(), cords, patches).map(number => patches[number])
+}
+
+// The patches have to be listed span by span, each from its start. Returns their numbers.
+fn painting_order(endings: [Ending], cords: [List<Cord>], patches: [Patch]) -> List<Int> {
   in_turn = List<Pair>
-    .filled_by(pieces.size, number => Pair { under: number - 1, over: number })
-    .filter(pair => pieces[pair.over].rows.from > 0.0)
-  straddles = straddles_of(endings, cords, pieces, 0.0)
-  order = stacked(pieces.size, in_turn, straddles)
-  if keeps_seams_whole(order, straddles) or pieces.size > most_stacked_twice { return order }
+    .filled_by(patches.size, number => Pair { under: number - 1, over: number })
+    .filter(pair => patches[pair.over].from > 0)
+  straddles = straddles_of(endings, cords, patches, 0)
+  order = stacked(patches.size, in_turn, straddles)
+  if keeps_seams_whole(order, straddles) or patches.size > most_stacked_twice { return order }
 
   // A loop that lies across both of its own junctions has to go under an earlier part of itself.
-  either_way = straddles_of(endings, cords, pieces, 1.0)
-  freer = stacked(pieces.size, [], either_way)
+  either_way = straddles_of(endings, cords, patches, 1)
+  freer = stacked(patches.size, [], either_way)
   if keeps_seams_whole(freer, either_way) { freer } else { order }
 }
 
@@ -39,37 +43,33 @@ pub fn painting_order(endings: [Ending], cords: [List<Cord>], pieces: [Piece]) -
 fn straddles_of(
   endings: [Ending],
   cords: [List<Cord>],
-  pieces: [Piece],
-  ahead: F64,
+  patches: [Patch],
+  ahead: Int,
 ) -> List<Straddle> {
   var seams = List<Seam>()
-  for number, piece in pieces {
-    own = cords[piece.span]
-    if piece.rows.from > 0.0 {
-      cloud = Cloud.along(own, piece.rows.from - 1.0, piece.rows.from + ahead)
-      seams.push(Seam { pieces: (number - 1, number), cloud })
+  for number, patch in patches {
+    own = cords[patch.span]
+    if patch.from > 0 {
+      cloud = Cloud.along(own, patch.from - 1, patch.from + ahead)
+      seams.push(Seam { patches: (number - 1, number), cloud })
       continue
     }
 
     for feeder, ending in endings {
-      if not ending.leads_to(piece.span) { continue }
-      last = pieces.find_last_where(it => it.span == feeder) else panic("a span has a patch")
+      if not ending.leads_to(patch.span) { continue }
+      last = patches.find_last_where(it => it.span == feeder) else panic("a span has a patch")
       passing = own.filter(cord => cords[feeder].any(it => it.leash == cord.leash))
-      seams.push(Seam { pieces: (last, number), cloud: Cloud.along(passing, 0.0, 0.0) })
+      seams.push(Seam { patches: (last, number), cloud: Cloud.along(passing, 0, 0) })
     }
   }
 
   var straddles = List<Straddle>()
-  for number, piece in pieces {
-    own = cords[piece.span]
-    cloud = Cloud.along(
-      own,
-      max(piece.rows.from - 1.0, 0.0),
-      min(piece.rows.to + ahead, own[0].curve.end_place()),
-    )
+  for number, patch in patches {
+    own = cords[patch.span]
+    cloud = Cloud.along(own, max(patch.from - 1, 0), min(patch.to + ahead, own[0].rows()))
     for seam in seams {
-      if number != seam.pieces.0 and number != seam.pieces.1 and cloud.touches(seam.cloud) {
-        straddles.push(Straddle { patch: number, seam: seam.pieces })
+      if number != seam.patches.0 and number != seam.patches.1 and cloud.touches(seam.cloud) {
+        straddles.push(Straddle { patch: number, seam: seam.patches })
       }
     }
   }
@@ -77,7 +77,7 @@ fn straddles_of(
   straddles
 }
 
-fn Cloud.along(cords: [Cord], from: F64, to: F64) -> Cloud {
+fn Cloud.along(cords: [Cord], from: Int, to: Int) -> Cloud {
   points =
     cords.flat_map(cord => cord.curve.places(from, to, reach).map(it => cord.curve.point_at(it)))
   middle = points[0].mix(points[points.size - 1], 0.5)

@@ -4,7 +4,7 @@ import ../doodle/doodle { Doodle }
 import ../doodle/layout { Layout }
 import ../geometry/point { Point }
 import ../picture/cord { cords_of }
-import ../picture/patch { patches_of }
+import ../picture/paint { painted_patches }
 import ../rules/leash { Leash }
 import ../rules/plait { Level }
 import ./paths { Segment, segments_of }
@@ -13,7 +13,7 @@ pub data Coat { leash: Leash, path: Text }
 
 // The order in which the page paints. scene.tests checks that it does.
 pub fn coats_of(layout: Layout) -> List<Coat> {
-  patches_of(layout)
+  painted_patches(layout)
     .flat_map(patch => patch.lower + patch.upper)
     .map(paths => Coat { leash: paths.leash, path: paths.outline })
 }

@@ -1,7 +1,7 @@
-import ../picture/patch { Patch }
+import ../picture/paint { PaintedPatch }
 import ../rules/leash { Leash }
 
-pub view Braids(patches: [Patch], lit: Leash?, pulled: [Int]) {
+pub view Braids(patches: [PaintedPatch], lit: Leash?, pulled: [Int]) {
   <g class="ground-shadow">
     for index, patch in patches key index {
       <path

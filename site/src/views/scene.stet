@@ -2,7 +2,7 @@
 import ../doodle/layout { Layout }
 import ../geometry/curve { coordinates }
 import ../picture/cord { whole_leash }
-import ../picture/patch { distances_from_hand, patches_of }
+import ../picture/paint { distances_from_hand, painted_patches }
 import ../rules/leash { Leash }
 import ./braids { Braids, unrolled_at }
 import ./counts { Counts }
@@ -19,7 +19,7 @@ pub view Scene(
   being_led: Leash?,
   pulled: [Int],
 ) {
-  live patches = patches_of(layout)
+  live patches = painted_patches(layout)
   live distances = distances_from_hand(layout)
   live lit_path = lit.map(leash => whole_leash(layout, leash))
   live at_hand = "translate({coordinates(layout.doodle.sheet.hand)})"

@@ -1,7 +1,7 @@
 import test_tabs { BrowserTab, css, open_tab }
 
 import ../doodle/layout { Layout }
-import ../picture/patch { patches_of }
+import ../picture/paint { painted_patches }
 import ../testing/painter { coats_of }
 import ../testing/paths { numbers_in, quoted_after }
 import ../testing/visitor { dogs_shown, draw_line, open_blank_page, saved_picture, stored_doodle }
@@ -44,7 +44,9 @@ test "the page paints the coats in the order that the model of painting is given
   expect quoted_after(`class="strand leash-`, svg) == coats.map(coat => Text(coat.leash.name))
   expect quoted_after(`class="outline" d="`, svg) == coats.map(coat => coat.path)
   expect quoted_after(`class="color" d="`, svg)
-    == patches_of(layout).flat_map(patch => patch.lower + patch.upper).map(paths => paths.color)
+    == painted_patches(layout)
+      .flat_map(patch => patch.lower + patch.upper)
+      .map(paths => paths.color)
 
   // An outline is wider than its color, and would hide it if it came second.
   layers = quoted_after(`<path class="`, svg).filter(it => it == "outline" or it == "color")

@@ -10,7 +10,7 @@ test "every crossing is painted with its over strand in the upper layer, and its
 ) {
   set_time_limit(120s)
   layout = Layout.of(scribbled(scribbles))
-  patches = patches_of(layout)
+  patches = painted_patches(layout)
   (lowers, uppers) = (patches.flat_map(it => it.lower), patches.flat_map(it => it.upper))
   for cord in List
       .filled_by(layout.spines.size, span => cords_of(layout, span))
@@ -43,7 +43,7 @@ test "a span starts as far from the hand as the longest way to it" {
 test "a long scribble to and fro is painted without a long wait" {
   sweeps = List.filled_by(500, it => (if it % 2 == 0 { 1000 } else { 400 }, 200 + it * 37 % 250))
   scribble = doodles.stroke(Doodle.blank(:wide), [(170, 330)].list() + sweeps).doodle
-  expect patches_of(Layout.of(scribble)).size > 3000
+  expect painted_patches(Layout.of(scribble)).size > 3000
 }
 
 test "long scribbles that lie over each other's forks and joins are painted without a long wait" {
@@ -55,5 +55,5 @@ test "long scribbles that lie over each other's forks and joins are painted with
     doodle = draw(layout, [start].list() + points_of(sweeps + [(1270, 120 * branch)])).doodle
   }
 
-  expect patches_of(Layout.of(doodle)).size > 2000
+  expect painted_patches(Layout.of(doodle)).size > 2000
 }

@@ -1,0 +1,107 @@
+// The SVG paths that paint each patch.
+import ../doodle/layout { Layout }
+import ../rules/leash { Leash }
+import ./cord { Cord, Section, cords_of }
+import ./overpass { Strip, shadows_of }
+import ./patch { Patch }
+import ./seams { in_painting_order }
+
+// A strand's color runs this much further than its outline, or a hairline would show at each seam.
+const overlap = 0.07
+
+// The SVG paths for some of one leash.
+pub data Paths { leash: Leash, outline: Text, color: Text }
+
+// Every strand is painted in `lower`, and then again in `upper` wherever it's on top.
+pub data PaintedPatch {
+  span: Int,
+  distance_from_hand: F64,
+  silhouette: Text,
+  shadow: List<Strip>,
+  lower: List<Paths>,
+  upper: List<Paths>,
+}
+
+// The patches, in the order that they're painted.
+pub fn painted_patches(layout: Layout) -> List<PaintedPatch> {
+  cords = List.filled_by(layout.spines.size, span => cords_of(layout, span))
+  distances = distances_from_hand(layout)
+  patches = in_painting_order(layout, cords)
+  shadows = shadows_of(layout, patches)
+  var painted = List<PaintedPatch>(), begun = Set<(Int, Int)>()
+  for number, patch in patches {
+    Patch { span, from, to } = patch
+    upper = Section {
+      from: if from == 0 { 0.0 } else { F64(from) - overhang(edit begun, span, from) },
+      to: if to == cords[span][0].rows() {
+        F64(to)
+      } else {
+        F64(to) + overhang(edit begun, span, to)
+      },
+    }
+
+    painted.push(paint(layout, patch, upper, cords[span], distances[span], shadows[number]))
+  }
+
+  painted
+}
+
+// Of the two patches at a seam, the later paints the upper layer for a row on each side, so that
+// its lower layer can't cut into that.
+fn overhang(edit begun: Set<(Int, Int)>, span: Int, knot: Int) -> F64 {
+  seam = (span, knot)
+  if begun.has(seam) { return 1.0 }
+  begun.add(seam)
+  -1.0
+}
+
+// How far the start of each span is from the hand, by the longest way.
+pub fn distances_from_hand(layout: Layout) -> List<F64> {
+  var distances = List.filled(layout.spines.size, 0.0)
+  for span, ending in layout.doodle.endings() {
+    for next in span + 1..distances.size {
+      if ending.leads_to(next) {
+        distances[next] = max(distances[next], distances[span] + layout.spines[span].length())
+      }
+    }
+  }
+
+  distances
+}
+
+fn paint(
+  layout: Layout,
+  patch: Patch,
+  upper: Section,
+  cords: [Cord],
+  span_distance: F64,
+  shadow: [Strip],
+) -> PaintedPatch {
+  lower = cords.map(cord => paths_of(cord, [Section { from: F64(patch.from), to: F64(patch.to) }]))
+  PaintedPatch {
+    span: patch.span,
+    distance_from_hand: span_distance + layout.spines[patch.span].length() * patch.extent(layout).0,
+    silhouette: lower.map(paths => paths.outline).join(""),
+    shadow,
+    lower,
+    upper: cords.filter_map(cord => upper_paths(cord, upper)),
+  }
+}
+
+fn upper_paths(cord: Cord, part: Section) -> Paths? {
+  sections = cord.raised().filter_map(raised => {
+    both = Section { from: max(raised.from, part.from), to: min(raised.to, part.to) }
+    if both.from < both.to { some(both) } else { none }
+  })
+
+  if sections.is_empty() { return none }
+  paths_of(cord, sections)
+}
+
+fn paths_of(cord: Cord, sections: [Section]) -> Paths {
+  Paths {
+    leash: cord.leash,
+    outline: sections.map(it => cord.curve.path(it.from, it.to)).join(""),
+    color: sections.map(it => cord.curve.path(it.from - overlap, it.to + overlap)).join(""),
+  }
+}
