@@ -2,9 +2,9 @@
 import ../doodle/layout { Layout }
 import ../rules/leash { Leash }
 import ./cord { Cord, Section, cords_of }
+import ./ordering { in_painting_order }
 import ./overpass { Strip, shadows_of }
 import ./patch { Patch }
-import ./seams { in_painting_order }
 
 // A strand's color runs this much further than its outline, or a hairline would show at each seam.
 const overlap = 0.07
@@ -28,31 +28,29 @@ pub fn painted_patches(layout: Layout) -> List<PaintedPatch> {
   distances = distances_from_hand(layout)
   patches = in_painting_order(layout, cords)
   shadows = shadows_of(layout, patches)
-  var painted = List<PaintedPatch>(), begun = Set<(Int, Int)>()
+  var painted = List<PaintedPatch>(), begun = Set<Knot>()
   for number, patch in patches {
     Patch { span, from, to } = patch
-    upper = Section {
-      from: if from == 0 { 0.0 } else { F64(from) - overhang(edit begun, span, from) },
-      to: if to == cords[span][0].rows() {
-        F64(to)
-      } else {
-        F64(to) + overhang(edit begun, span, to)
-      },
-    }
-
+    upper = upper_section(patch, cords[span][0].rows(), begun)
     painted.push(paint(layout, patch, upper, cords[span], distances[span], shadows[number]))
+    for knot in [from, to] { begun.add(Knot { span, number: knot }) }
   }
 
   painted
 }
 
+data Knot { span: Int, number: Int }
+
 // Of the two patches at a seam, the later paints the upper layer for a row on each side, so that
-// its lower layer can't cut into that.
-fn overhang(edit begun: Set<(Int, Int)>, span: Int, knot: Int) -> F64 {
-  seam = (span, knot)
-  if begun.has(seam) { return 1.0 }
-  begun.add(seam)
-  -1.0
+// its lower layer can't cut into that. `begun` has the ends of the patches that came before.
+fn upper_section(patch: Patch, rows_in_span: Int, begun: Set<Knot>) -> Section {
+  Patch { span, from, to } = patch
+  start = if begun.has(Knot { span, number: from }) { from - 1 } else { from + 1 }
+  end = if begun.has(Knot { span, number: to }) { to + 1 } else { to - 1 }
+  Section {
+    from: F64(if from == 0 { from } else { start }),
+    to: F64(if to == rows_in_span { to } else { end }),
+  }
 }
 
 // How far the start of each span is from the hand, by the longest way.

@@ -7,8 +7,8 @@ import ../doodle/touch { braid_at, braid_margin, dog_at }
 import ../geometry/point { Point }
 import ../rules/leash { Leash }
 import ./cord { Cord, cords_of, leash_at, leash_near, touch_spacing }
+import ./ordering { in_painting_order }
 import ./patch { Patch }
-import ./seams { in_painting_order }
 
 // How large a handle is drawn, and how far from its middle a finger can still get it.
 pub const handle_radius = 16.0

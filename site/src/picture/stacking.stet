@@ -1,4 +1,4 @@
-// The order in which to paint the patches, which are known here only by their numbers.
+// Stacks patches so that none splits a seam. They're known here only by their numbers.
 //
 // A strand goes from one patch into the next at a seam. If a third patch lies across that seam and
 // is painted between the two, it's over half of the strand and under the other half, and so seems
