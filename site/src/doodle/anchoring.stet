@@ -3,12 +3,12 @@
 import ../geometry/line { step }
 import ../geometry/point { Point, Pose }
 import ../geometry/steering { turn_radius }
+import ../picture/picking { nearest_spot }
 import ../rules/network { Side }
 import ./doodle { Refusal }
 import ./draft { Spot }
 import ./handles { handles_of }
 import ./layout { Layout }
-import ./touch { braid_at }
 
 // The fewest steps between two junctions.
 const clearance = 2
@@ -83,10 +83,11 @@ pub fn are_apart(fork: Spot, join: Spot, steps: Int = clearance) -> Bool {
   fork.span != join.span or join.index - fork.index >= steps
 }
 
-// A stroke may run along its braid for a while. This finds where it leaves.
+// A stroke may run along its braid for a while, and this finds where it leaves. On the way, that
+// braid may pass under another, so it's followed by what's nearest and not by what's on top.
 pub fn departure(layout: Layout, start: Spot, points: [Point]) -> Junction {
   var exit = start, along = 0
-  while along < points.size and braid_at(layout, points[along]) is some(spot) {
+  while along < points.size and nearest_spot(layout, points[along]) is some(spot) {
     if not layout.doodle.are_close_along(exit, spot) { break }
     (exit, along) = (spot, along + 1)
   }

@@ -3,6 +3,7 @@
 import random { Rng }
 
 import ../geometry/point { Point }
+import ../picture/surface { Surface }
 import ./doodle { Doodle, Refusal }
 import ./flourishes { arch, meander, sprig }
 import ./layout { Layout }
@@ -28,7 +29,10 @@ pub fn surprise(sheet: Sheet, edit rng: Rng) -> Doodle {
 // On a blank page, this draws the trunk.
 pub fn dog_added(doodle: Doodle, edit rng: Rng) -> Drawn {
   layout = Layout.of(doodle)
-  if doodle.is_blank() { return draw(layout, meander(doodle.sheet, edit rng)) }
+  if doodle.is_blank() {
+    return draw(Surface.of(layout), meander(doodle.sheet, edit rng))
+  }
+
   if doodle.spare_leash() is none { fail Refusal.no_leash_left }
   strokes = List.filled_by(tries, _ => sprig(layout, edit rng))
   first_drawn(layout, strokes.sorted_by(it => -sprig_merit(layout, it)), it => it is :branched(_))
@@ -42,8 +46,9 @@ fn loop_added(doodle: Doodle, edit rng: Rng) -> Drawn {
 
 // Draws the first of the strokes that makes the change that's wanted.
 fn first_drawn(layout: Layout, strokes: [List<Point>], is_wanted: fn(Change) -> Bool) -> Drawn {
+  surface = Surface.of(layout)
   for points in strokes {
-    drawn = draw(layout, points) catch _ { continue }
+    drawn = draw(surface, points) catch _ { continue }
     if is_wanted(drawn.change) { return drawn }
   }
 

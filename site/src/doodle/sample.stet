@@ -2,6 +2,7 @@
 // spare.
 import ../geometry/point { Point }
 import ../geometry/trail
+import ../picture/surface { Surface }
 import ./doodle { Doodle }
 import ./layout { Layout }
 import ./sheet { Sheet }
@@ -39,7 +40,7 @@ pub fn sample(sheet: Sheet) -> Doodle {
   var doodle = Doodle.blank(sheet)
   for corners in if sheet == :wide { wide_strokes } else { tall_strokes } {
     points = trail.evened(corners.map(((x, y)) => Point { x: F64(x), y: F64(y) }))
-    drawn = draw(Layout.of(doodle), trail.softened(points, 40)) catch _ {
+    drawn = draw(Surface.of(Layout.of(doodle)), trail.softened(points, 40)) catch _ {
       panic("a stroke of the sample was refused")
     }
 

@@ -3,7 +3,8 @@ import random { Rng }
 
 import ../geometry/point { Point }
 import ../geometry/steering { walk }
-import ../testing/doodles { collar_of, points_of, span_to }
+import ../picture/surface { Surface }
+import ../testing/doodles { collar_of, points_of, span_to, surface_of }
 import ../testing/tangles { jab, near, tangle }
 import ./improvising { dog_added }
 import ./layout { Layout }
@@ -27,7 +28,10 @@ test "wherever a dog is drawn or dragged to, it sits clear of the others" (seed:
   var rng = random.new(seed)
   layout = Layout.of(tangle(rng.below(12), edit rng))
   for _ in 0..5 {
-    Drawn { doodle, change } = draw(layout, at_a_dog(layout, edit rng)) catch _ { continue }
+    Drawn { doodle, change } = draw(Surface.of(layout), at_a_dog(layout, edit rng)) catch _ {
+      continue
+    }
+
     if change is :branched(leash) | :led(leash) { expect room_round(doodle, leash) >= 60.0 }
   }
 }
@@ -36,7 +40,7 @@ test "however the first line curls, its dogs sit clear of each other" (seed: u32
   var rng = random.new(seed)
   bends = List.filled_by(1 + rng.below(4), _ => (rng.between(500, 700), rng.between(230, 430)))
   corners = points_of([(170, 330), (600, 330)].list() + bends)
-  doodle = draw(Layout.of(Doodle.blank(:wide)), corners).doodle
+  doodle = draw(surface_of(Doodle.blank(:wide)), corners).doodle
   expect doodle.dogs().all(leash => room_round(doodle, leash) >= 60.0)
 }
 
@@ -74,6 +78,6 @@ test "a dog walks no further than it has to, and the others' leashes stay as the
 
 test "the frayed dogs of a first line that ends in a hook sit clear of each other" {
   corners = points_of([(170, 330), (600, 330), (652, 286), (674, 385)])
-  doodle = draw(Layout.of(Doodle.blank(:wide)), corners).doodle
+  doodle = draw(surface_of(Doodle.blank(:wide)), corners).doodle
   expect doodle.dogs().size == 3 and doodle.dogs().all(leash => room_round(doodle, leash) >= 60.0)
 }

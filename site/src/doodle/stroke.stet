@@ -4,7 +4,8 @@ import ../geometry/line { Line }
 import ../geometry/point { Point }
 import ../geometry/steering { neglect, walk, walk_to }
 import ../geometry/trail
-import ../picture/picking { Surface }
+import ../picture/picking { dog_at, spot_at }
+import ../picture/surface { Surface }
 import ../rules/leash { Leash }
 import ../rules/network { Side }
 import ./anchoring {
@@ -17,7 +18,6 @@ import ./layout { Layout }
 import ./plaiting_room { all_joins_near, slid, spots_with_room }
 import ./sheet { Sheet }
 import ./spacing { walked_clear }
-import ./touch { dog_at }
 
 const shortest_stroke = 56.0
 
@@ -33,17 +33,15 @@ pub type Change = began | branched(leash: Leash) | linked | led(leash: Leash)
 pub data Drawn { doodle: Doodle, change: Change }
 
 // What a stroke can start from.
-pub type Origin = hand | dog(leash: Leash) | braid(spot: Spot)
+type Origin = hand | dog(leash: Leash) | braid(spot: Spot)
 
-pub fn origin_at(surface: Surface, point: Point) -> Origin? {
+fn origin_at(surface: Surface, point: Point) -> Origin? {
   if dog_at(surface.layout, point) is some(leash) { return :dog(leash) }
-  if surface.spot_at(point) is some(spot) { return :braid(spot) }
+  if spot_at(surface, point) is some(spot) { return :braid(spot) }
   if surface.layout.doodle.sheet.is_at_hand(point) { :hand } else { none }
 }
 
-pub fn draw(layout: Layout, points: [Point]) -> Drawn { draw_on(Surface.of(layout), points) }
-
-pub fn draw_on(surface: Surface, points: [Point]) -> Drawn {
+pub fn draw(surface: Surface, points: [Point]) -> Drawn {
   even = trail.evened(points)
   if trail.length(even) < shortest_stroke { fail Refusal.too_short }
   if origin_at(surface, even[0]) is some(origin) { return draw_from(surface, origin, even) }
@@ -98,7 +96,7 @@ fn lead(doodle: Doodle, leash: Leash, points: [Point]) -> Drawn {
 // A stroke from a braid ends at a new dog, unless it ends on a braid too.
 fn leave(surface: Surface, from: Spot, points: [Point]) -> Drawn {
   layout = surface.layout
-  to = surface.spot_at(points[points.size - 1]) else return branch(layout, from, points)
+  to = spot_at(surface, points[points.size - 1]) else return branch(layout, from, points)
   (exits, entries) = (departures(layout, from, points), departures(layout, to, points.reversed()))
   link(layout, exits[0], points, entries[0]) catch refusal {
     if refusal == :too_short { fail refusal }

@@ -1,11 +1,11 @@
 import random { Rng }
 
 import ../geometry/point { turn_between }
+import ../picture/picking { nearest_spot }
 import ../testing/doodles {
   collar_of, points_of, stroke, the_line, three_dogs, with_a_hidden_leash,
 }
 import ../testing/tangles { Scribble, jab, scribbled, tangle }
-import ./touch { braid_at }
 
 fn is_near(doodle: Doodle, leash: Leash, x: Int, y: Int) -> Bool {
   collar_of(Layout.of(doodle), leash).distance_to(Point { x: F64(x), y: F64(y) }) < 16.0
@@ -164,7 +164,7 @@ test "any stroke is followed, whether it ends at a dog or rejoins" (seed: u32) {
   before = tangle(rng.below(8), edit rng)
   layout = Layout.of(before)
   corners = jab(layout, edit rng)
-  drawn = draw(layout, corners) catch _ { return }
+  drawn = draw(Surface.of(layout), corners) catch _ { return }
   (at_a_corner, anywhere) = worst_misses(before, drawn.doodle, corners)
   expect at_a_corner < most_rounded_off
 
@@ -179,7 +179,7 @@ const roomy_length = 144.0
 
 // Whether a reason for refusing a stroke that gets well clear of the braids is a true one.
 fn is_true_of(refusal: Refusal, layout: Layout, points: [Point]) -> Bool {
-  rejoins = braid_at(layout, points[points.size - 1]) is not none
+  rejoins = nearest_spot(layout, points[points.size - 1]) is not none
   match refusal {
     :no_leash_left => not rejoins and layout.doodle.dogs().size == 12
     :none_to_spare => rejoins
@@ -198,7 +198,9 @@ test "a stroke that gets well clear of the braids is only refused for a true rea
     for _ in 0..10 {
       points = trail.evened(jab(layout, edit rng))
       if points.all(point => layout.spines.any(it => it.passes_within(120.0, point))) { continue }
-      _ = draw(layout, points) catch refusal { expect is_true_of(refusal, layout, points) }
+      _ = draw(Surface.of(layout), points) catch refusal {
+        expect is_true_of(refusal, layout, points)
+      }
     }
   }
 }
@@ -208,7 +210,7 @@ test "a stroke never loses, moves or recolors a dog, except one that it leads" (
   var rng = random.new(seed)
   before = tangle(rng.below(25), edit rng)
   layout = Layout.of(before)
-  Drawn { doodle, change } = draw(layout, jab(layout, edit rng)) catch _ { return }
+  Drawn { doodle, change } = draw(Surface.of(layout), jab(layout, edit rng)) catch _ { return }
   for leash in Leash.all {
     if change == :branched(leash) {
       expect before.end_of(leash) is none and doodle.end_of(leash) is not none

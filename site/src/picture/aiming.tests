@@ -6,11 +6,11 @@ import ../doodle/doodle { Doodle }
 import ../doodle/draft { Spot }
 import ../doodle/layout { Layout }
 import ../doodle/stroke { draw }
-import ../doodle/touch { dog_at }
 import ../geometry/point { Point }
 import ../testing/painter { Bit, are_one_plait, painting_of }
 import ../testing/tangles { near, tangle }
-import ./picking { spot_seen_at }
+import ./picking { dog_at, spot_at }
+import ./surface { Surface }
 
 // Some bits of strands that lie over another braid, or over their own, and have nothing over them.
 fn bits_on_top(layout: Layout, tries: Int, edit rng: Rng) -> List<Bit> {
@@ -71,6 +71,7 @@ test "where braids overlap, a stroke meets the one that's on top" (seed: u32) {
   set_time_limit(120s)
   var rng = random.new(seed)
   layout = Layout.of(tangle(4 + rng.below(12), edit rng))
+  surface = Surface.of(layout)
   for bit in bits_on_top(layout, 16, edit rng) {
     seen = spot_of(layout, bit)
     aside = layout.spines[seen.span].poses[seen.index].beside(
@@ -81,7 +82,7 @@ test "where braids overlap, a stroke meets the one that's on top" (seed: u32) {
       [bit.middle, aside].list(),
       [layout.spines[0].pose_at(0.5).at, aside, bit.middle].list(),
     ] {
-      drawn = draw(layout, points) catch _ { continue }
+      drawn = draw(surface, points) catch _ { continue }
       if drawn.change is :led(_) { continue }
       expect along.any(it => starts_at(drawn.doodle, it) > starts_at(layout.doodle, it))
     }
@@ -90,9 +91,9 @@ test "where braids overlap, a stroke meets the one that's on top" (seed: u32) {
 
 // The stretch that a touch at a point would select, and those that meet it within 40 of there. One
 // that's too short for a junction is left out.
-fn braids_meant(layout: Layout, point: Point) -> List<Int> {
-  seen = spot_seen_at(layout, point) else panic("the point is on a braid")
-  lines = layout.doodle.lines
+fn braids_meant(surface: Surface, point: Point) -> List<Int> {
+  seen = spot_at(surface, point) else panic("the point is on a braid")
+  lines = surface.layout.doodle.lines
   near_ends = [0, lines[seen.span].steps()]
     .filter(end => (end - seen.index).abs() <= 5)
     .map(end => lines[seen.span].poses[end])
@@ -117,13 +118,14 @@ test "a loop is only refused for want of a leash if no braid that it could mean 
   set_time_limit(120s)
   var rng = random.new(seed)
   layout = Layout.of(tangle(rng.below(12), edit rng))
+  surface = Surface.of(layout)
   for _ in 0..20 {
     (start, end) = (on_a_braid(layout, edit rng), on_a_braid(layout, edit rng))
     points = [start, near(start, 250.0, edit rng), near(end, 250.0, edit rng), end]
-    _ = draw(layout, points) catch refusal {
+    _ = draw(surface, points) catch refusal {
       if refusal != :none_to_spare { continue }
-      for from in braids_meant(layout, start) {
-        for to in braids_meant(layout, end) {
+      for from in braids_meant(surface, start) {
+        for to in braids_meant(surface, end) {
           // A loop that's drawn against the leashes is turned round.
           bar = layout.doodle.bar_to_link(from, to)
           expect :none_to_spare

@@ -5,7 +5,6 @@ import ../doodle/doodle { Doodle }
 import ../doodle/draft { Draft }
 import ../doodle/layout { Layout }
 import ../doodle/sample { sample }
-import ../doodle/touch { dog_at }
 import ../geometry/point { Point }
 import ../rules/leash { Leash }
 import ../testing/doodles { collar_of, the_line, with_mochi }
@@ -14,6 +13,8 @@ import ../testing/saving { reopened }
 import ../testing/tangles { tangle }
 import ./cord { whole_leash }
 import ./paint { PaintedPatch, painted_patches }
+import ./picking { dog_at }
+import ./surface { Surface }
 
 // The patches, with each of two colors painted in place of the other.
 fn repainted(patches: [PaintedPatch], one: Leash, other: Leash) -> List<PaintedPatch> {
@@ -37,7 +38,8 @@ test "changing a dog changes two colors, and nothing else that's painted" (
   doodle = reshaped(drawn, rng.below(2), edit rng)
   lit = doodle.dogs()[rng.below(doodle.dogs().size)]
   (before, after) = (Layout.of(doodle), Layout.of(doodle.with_dog_changed(lit, chosen)))
-  expect painted_patches(after) == repainted(painted_patches(before), lit, chosen)
+  expect painted_patches(Surface.of(after))
+    == repainted(painted_patches(Surface.of(before)), lit, chosen)
   expect after.place_of(chosen) == before.place_of(lit)
   expect after.place_of(lit) == before.place_of(chosen)
   expect whole_leash(after, chosen) == whole_leash(before, lit)

@@ -1,13 +1,9 @@
 // A cord is one leash's way through one span, as a curve on the page.
-import ../doodle/draft { Spot }
 import ../doodle/layout { Layout, lane_width, loose_rows_before, plaited_lane_width }
 import ../geometry/curve { Curve }
 import ../geometry/point { Point }
 import ../rules/leash { Leash }
 import ../rules/plait { Level, level }
-
-// A touch is compared with points on a cord that are this far apart.
-pub const touch_spacing = 1.5
 
 // Strands have pulled together by this far from either end of their span.
 const tightening_length = 56.0
@@ -92,31 +88,4 @@ pub fn whole_leash(layout: Layout, leash: Leash) -> Text {
 
   // Each part begins with a move, and all but the first of those become lines of no length.
   "M" + parts.map(part => Text(part.strip_prefix("M") else part)).join("L")
-}
-
-// The leash that's seen at a point of a span.
-pub fn leash_at(layout: Layout, spot: Spot, point: Point) -> Leash? {
-  share = F64(spot.index) / F64(layout.spines[spot.span].steps())
-  next_knot = layout.knots[spot.span].partition_point(it => it < share)
-  leash_near(cords_of(layout, spot.span), F64(next_knot), point)
-}
-
-// The same, for a point that's near a place on the span's cords.
-pub fn leash_near(cords: [Cord], near: F64, point: Point) -> Leash? {
-  cords.min_by(it => it.remoteness(near, point))?.leash
-}
-
-// How far a point is from the part of the cord that's near a place. A cord that's on top at that
-// point counts as nearer than any other.
-fn Cord.remoteness(self, near: F64, point: Point) -> F64 {
-  raised = @raised()
-  var least = F64.infinity()
-  knot = near.round().to_int_clamped()
-  for place in @curve.places(max(knot - 2, 0), min(knot + 2, @rows()), touch_spacing) {
-    distance = @curve.point_at(place).distance_to(point)
-    is_on_top = distance < lane_width / 2.0 and raised.any(it => it.from <= place <= it.to)
-    least = min(least, if is_on_top { distance - lane_width / 2.0 } else { distance })
-  }
-
-  least
 }

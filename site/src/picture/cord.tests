@@ -1,8 +1,7 @@
 import random
 
-import ../doodle/touch { braid_at }
 import ../testing/crossings { crossings }
-import ../testing/doodles { collar_of, three_dogs }
+import ../testing/doodles { collar_of }
 import ../testing/drags { reshaped }
 import ../testing/tangles { Scribble, scribbled, tangle }
 
@@ -46,17 +45,5 @@ fn expect_no_gap(layout: Layout) {
     }
 
     expect at.distance_to(collar_of(layout, leash)) < 0.001
-  }
-}
-
-test "a touch on a crossing finds the leash that's on top" {
-  layout = Layout.of(three_dogs())
-  for cord in cords_of(layout, 0) {
-    for row, here in cord.levels {
-      if here != :over { continue }
-      point = cord.curve.point_at(F64(row) + 0.5)
-      spot = braid_at(layout, point) else panic("the point is on the trunk")
-      expect leash_at(layout, spot, point) == cord.leash
-    }
   }
 }

@@ -4,18 +4,17 @@ import random { Rng }
 import ../doodle/doodle { Doodle }
 import ../doodle/draft { Anchor, Spot }
 import ../doodle/improvising { surprise }
-import ../doodle/layout { Layout }
 import ../doodle/pruning { severed, without }
 import ../geometry/point { Point }
 import ../geometry/steering { walk }
 import ../geometry/wire { Give }
 import ../rules/leash { Leash }
-import ../testing/doodles { span_to, stroke, the_line }
+import ../testing/doodles { span_to, stroke, surface_of, the_line }
 import ../testing/drags { dragged, reshaped }
 import ../testing/painter { Bit, are_one_plait, painting_of }
 import ../testing/saving { reopened }
 import ../testing/tangles { tangle }
-import ./picking { spot_seen_at }
+import ./picking { spot_at }
 
 // Six dogs are on the line, and Angus has a long leash above it.
 fn with_angus() -> Doodle {
@@ -31,8 +30,7 @@ fn with_angus() -> Doodle {
 fn expect_room_for_twelve(bent: Doodle) {
   var doodle = copy bent
   if each(true, false) {
-    spot =
-      spot_seen_at(Layout.of(doodle), Point { x: 520.0, y: 330.0 }) else panic("it's not there")
+    spot = spot_at(surface_of(doodle), Point { x: 520.0, y: 330.0 }) else panic("it's not there")
     doodle = severed(doodle, spot.span)
   } else {
     for leash in bent.dogs().filter(it => it != :orange) {

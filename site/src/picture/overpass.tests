@@ -3,7 +3,7 @@ import random
 import ../doodle/doodle { Doodle }
 import ../doodle/improvising { surprise }
 import ../doodle/sheet { Sheet }
-import ../testing/doodles { bent_trunk, stroke, the_line }
+import ../testing/doodles { bent_trunk, stroke, surface_of, the_line }
 import ../testing/painter { Bit, painting_of }
 import ../testing/paths { points_in }
 import ../testing/tangles { tangle }
@@ -11,7 +11,7 @@ import ./paint { painted_patches }
 
 // The points of the strips that are at least this dark.
 fn shaded(doodle: Doodle, darkness: F64) -> List<Point> {
-  strips = painted_patches(Layout.of(doodle)).flat_map(it => it.shadow)
+  strips = painted_patches(surface_of(doodle)).flat_map(it => it.shadow)
   strips.filter(it => it.darkness >= darkness).flat_map(it => points_in(it.path))
 }
 
@@ -98,8 +98,7 @@ fn straddles(one: Bit, other: Bit) -> Bool {
 // The shaded points that are far from anywhere that one braid's strand crosses another's. This goes
 // by the strands as they're painted, and not by the spines.
 fn smears(doodle: Doodle) -> List<Point> {
-  layout = Layout.of(doodle)
-  strips = painted_patches(layout).flat_map(patch => patch.shadow)
+  strips = painted_patches(surface_of(doodle)).flat_map(patch => patch.shadow)
   if strips.is_empty() { return [] }
 
   painting = painting_of(doodle)

@@ -1,10 +1,10 @@
 // The SVG paths that paint each patch.
 import ../doodle/layout { Layout }
 import ../rules/leash { Leash }
-import ./cord { Cord, Section, cords_of }
-import ./ordering { in_painting_order }
+import ./cord { Cord, Section }
 import ./overpass { Strip, shadows_of }
 import ./patch { Patch }
+import ./surface { Surface }
 
 // A strand's color runs this much further than its outline, or a hairline would show at each seam.
 const overlap = 0.07
@@ -23,10 +23,9 @@ pub data PaintedPatch {
 }
 
 // The patches, in the order that they're painted.
-pub fn painted_patches(layout: Layout) -> List<PaintedPatch> {
-  cords = List.filled_by(layout.spines.size, span => cords_of(layout, span))
+pub fn painted_patches(surface: Surface) -> List<PaintedPatch> {
+  Surface { layout, cords, patches } = surface
   distances = distances_from_hand(layout)
-  patches = in_painting_order(layout, cords)
   shadows = shadows_of(layout, patches)
   var painted = List<PaintedPatch>(), begun = Set<Knot>()
   for number, patch in patches {

@@ -2,15 +2,16 @@ import random
 
 import ../doodle/doodle { Doodle }
 import ../doodle/stroke { draw }
-import ../testing/doodles { points_of, three_dogs }
+import ../testing/doodles { points_of, surface_of, three_dogs }
 import ../testing/tangles { Scribble, scribbled }
+import ./cord { cords_of }
 
 test "every crossing is painted with its over strand in the upper layer, and its under one left out" (
   scribbles: [Scribble; 3],
 ) {
   set_time_limit(120s)
   layout = Layout.of(scribbled(scribbles))
-  patches = painted_patches(layout)
+  patches = painted_patches(Surface.of(layout))
   (lowers, uppers) = (patches.flat_map(it => it.lower), patches.flat_map(it => it.upper))
   for cord in List
       .filled_by(layout.spines.size, span => cords_of(layout, span))
@@ -43,7 +44,7 @@ test "a span starts as far from the hand as the longest way to it" {
 test "a long scribble to and fro is painted without a long wait" {
   sweeps = List.filled_by(500, it => (if it % 2 == 0 { 1000 } else { 400 }, 200 + it * 37 % 250))
   scribble = doodles.stroke(Doodle.blank(:wide), [(170, 330)].list() + sweeps).doodle
-  expect painted_patches(Layout.of(scribble)).size > 3000
+  expect painted_patches(surface_of(scribble)).size > 3000
 }
 
 test "long scribbles that lie over each other's forks and joins are painted without a long wait" {
@@ -52,8 +53,9 @@ test "long scribbles that lie over each other's forks and joins are painted with
     layout = Layout.of(doodle)
     start = layout.spines[rng.below(layout.spines.size)].pose_at(0.5).at
     sweeps = List.filled_by(200, _ => (rng.between(300, 1000), rng.between(150, 550)))
-    doodle = draw(layout, [start].list() + points_of(sweeps + [(1270, 120 * branch)])).doodle
+    doodle =
+      draw(Surface.of(layout), [start].list() + points_of(sweeps + [(1270, 120 * branch)])).doodle
   }
 
-  expect painted_patches(Layout.of(doodle)).size > 2000
+  expect painted_patches(surface_of(doodle)).size > 2000
 }

@@ -3,11 +3,10 @@ import random
 
 import ../doodle/doodle { Doodle }
 import ../doodle/improvising { surprise }
-import ../doodle/layout { Layout }
 import ../doodle/sample { sample }
 import ../doodle/sheet { Sheet }
 import ../geometry/point { Point }
-import ../testing/doodles { bent_trunk, stroke, three_dogs }
+import ../testing/doodles { bent_trunk, stroke, surface_of, three_dogs }
 import ../testing/drags { reshaped }
 import ../testing/painter { Painting, painting_of }
 import ../testing/paths { segments_of }
@@ -49,7 +48,7 @@ test "a strand that's over isn't nicked by the edge of one beside it that's goin
 test "a strand's color is painted along its outline, and runs only a little past it" (seed: u32) {
   set_time_limit(120s)
   var rng = random.new(seed)
-  for patch in painted_patches(Layout.of(tangle(rng.below(4), edit rng))) {
+  for patch in painted_patches(surface_of(tangle(rng.below(4), edit rng))) {
     for paths in patch.lower + patch.upper {
       (outline, color) = (segments_of(paths.outline), segments_of(paths.color))
       expect outline.all(one => color.any(it => it.at(0.5).distance_to(one.at(0.5)) < 1.5))

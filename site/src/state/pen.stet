@@ -1,10 +1,9 @@
 // The stroke that's being drawn, or in Reshape the drag that's being made.
 import ../doodle/doodle { Refusal }
 import ../doodle/dragging { Drag }
-import ../doodle/stroke { Drawn, draw_on }
-import ../doodle/touch { dog_at }
+import ../doodle/stroke { Drawn, draw }
 import ../geometry/point { Point }
-import ../picture/picking { Surface, grip_at, leash_seen_at, spot_seen_at }
+import ../picture/picking { dog_at, grip_at, leash_at, spot_at }
 import ../rules/leash { Leash }
 import ./reshaping
 import ./spotlight
@@ -31,8 +30,6 @@ pub live points: List<Point> = if @press is some(press)
   []
 }
 
-live surface = Surface.of(studio.layout)
-
 // What would happen if the pen were lifted now.
 pub live outcome: Outcome? = if @points.is_empty() { none } else { outcome_of(@points) }
 
@@ -52,7 +49,7 @@ pub live spans_pulled: List<Int> = @drag?.spans() else []
 pub live tip: Point? = @press?.points.last()
 
 fn outcome_of(trail: [Point]) -> Outcome {
-  :accepted(draw_on(@surface, trail) catch refusal { return :refused(refusal) })
+  :accepted(draw(studio.surface, trail) catch refusal { return :refused(refusal) })
 }
 
 // A second finger is ignored while the first is down.
@@ -70,7 +67,7 @@ pub fn move(pointer: Int, to: Point) {
     if not press.is_stroke and to.distance_to(start) > tap_radius {
       press.is_stroke = true
       if press.is_reshaping {
-        @held = grip_at(studio.layout, start).map(grip => Drag(studio.layout, grip))
+        @held = grip_at(studio.surface, start).map(grip => Drag(studio.layout, grip))
         studio.dismiss_notice()
       }
     }
@@ -123,10 +120,10 @@ pub fn lift(pointer: Int) {
 fn tap(point: Point) {
   if dog_at(studio.layout, point) is some(leash) {
     spotlight.touch(leash)
-  } else if reshaping.is_on and spot_seen_at(studio.layout, point) is some(spot) {
+  } else if reshaping.is_on and spot_at(studio.surface, point) is some(spot) {
     spotlight.select(spot.span)
   } else {
-    spotlight.touch(leash_seen_at(studio.layout, point))
+    spotlight.touch(leash_at(studio.surface, point))
   }
 }
 

@@ -13,6 +13,7 @@ import ../doodle/restoring { restore }
 import ../doodle/sample { sample }
 import ../doodle/sheet { Sheet }
 import ../doodle/stroke { Drawn }
+import ../picture/surface { Surface }
 import ../rules/leash { Leash }
 import ../words { Shortage }
 import ./earlier
@@ -24,6 +25,7 @@ live saved =
 
 pub var doodle = saved_doodle()
 pub live layout = Layout.of(@doodle)
+pub live surface = Surface.of(@layout)
 pub var history = History<Doodle>.new(max_steps: 200)
 
 // What came of the last thing that was tried.

@@ -3,14 +3,17 @@ import ../doodle/doodle { Doodle }
 import ../doodle/layout { Layout }
 import ../doodle/stroke { Drawn, draw }
 import ../geometry/point { Point }
+import ../picture/surface { Surface }
 import ../rules/leash { Leash }
 
 pub fn points_of(corners: [(Int, Int)]) -> List<Point> {
   corners.map(((x, y)) => Point { x: F64(x), y: F64(y) })
 }
 
+pub fn surface_of(doodle: Doodle) -> Surface { Surface.of(Layout.of(doodle)) }
+
 pub fn stroke(doodle: Doodle, corners: [(Int, Int)]) -> Drawn {
-  draw(Layout.of(doodle), points_of(corners))
+  draw(surface_of(doodle), points_of(corners))
 }
 
 // A straight trunk to the red dog at (1002, 330), with the blue dog above it and the yellow below.

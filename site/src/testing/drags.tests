@@ -9,13 +9,14 @@ import ../doodle/layout { Layout }
 import ../doodle/pruning { severed }
 import ../geometry/point { Point }
 import ../picture/picking { grip_at }
+import ../picture/surface { Surface }
 import ./doodles { points_of, span_to }
 import ./tangles { near }
 
 // A drag that takes hold at the first of these points, and goes to each of the rest.
 pub fn dragged(doodle: Doodle, corners: [(Int, Int)]) -> Drag {
   (layout, points) = (Layout.of(doodle), points_of(corners))
-  var drag = Drag(layout, grip_at(layout, points[0]) else panic("nothing is there"))
+  var drag = Drag(layout, grip_at(Surface.of(layout), points[0]) else panic("nothing is there"))
   for point in points[1..] { drag = drag.moved_to(point - points[0]) }
   drag
 }

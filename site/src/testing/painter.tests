@@ -5,6 +5,7 @@ import ../doodle/layout { Layout }
 import ../geometry/point { Point }
 import ../picture/cord { cords_of }
 import ../picture/paint { painted_patches }
+import ../picture/surface { Surface }
 import ../rules/leash { Leash }
 import ../rules/plait { Level }
 import ./paths { Segment, segments_of }
@@ -12,8 +13,8 @@ import ./paths { Segment, segments_of }
 pub data Coat { leash: Leash, path: Text }
 
 // The order in which the page paints. scene.tests checks that it does.
-pub fn coats_of(layout: Layout) -> List<Coat> {
-  painted_patches(layout)
+pub fn coats_of(surface: Surface) -> List<Coat> {
+  painted_patches(surface)
     .flat_map(patch => patch.lower + patch.upper)
     .map(paths => Coat { leash: paths.leash, path: paths.outline })
 }
@@ -51,7 +52,7 @@ pub fn painting_of(doodle: Doodle) -> Painting {
     painting.cells.get_or_insert(cell_of(painting.bits[index].middle), []).push(index)
   }
 
-  for height, coat in coats_of(layout) {
+  for height, coat in coats_of(Surface.of(layout)) {
     for segment in segments_of(coat.path) { painting.paint(coat.leash, segment, height) }
   }
 

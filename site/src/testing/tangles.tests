@@ -5,7 +5,8 @@ import ../doodle/doodle { Doodle }
 import ../doodle/layout { Layout }
 import ../doodle/stroke { draw }
 import ../geometry/point { Point }
-import ./doodles { bent_trunk, points_of, three_dogs }
+import ../picture/surface { Surface }
+import ./doodles { bent_trunk, points_of, surface_of, three_dogs }
 
 // A stroke that starts on a braid, and either ends on one or is left loose. The numbers choose.
 pub data Scribble { from: (u8, u8), corners: [(u8, u8); 2], to: (u8, u8)? }
@@ -17,7 +18,7 @@ pub fn scribbled(scribbles: [Scribble]) -> Doodle {
     var points: List<Point> = [on_a_braid(layout, scribble.from)]
     points.append(scribble.corners.map(((x, y)) => Point { x: F64(x) * 5.0, y: F64(y) * 3.0 }))
     if scribble.to is some(to) { points.push(on_a_braid(layout, to)) }
-    drawn = draw(layout, points) catch _ { continue }
+    drawn = draw(Surface.of(layout), points) catch _ { continue }
     doodle = drawn.doodle
   }
 
@@ -60,7 +61,7 @@ pub fn tangle(jabs: Int, edit rng: Rng) -> Doodle {
   var doodle = trunk.doodle
   for _ in 0..jabs {
     layout = Layout.of(doodle)
-    drawn = draw(layout, jab(layout, edit rng)) catch _ { continue }
+    drawn = draw(Surface.of(layout), jab(layout, edit rng)) catch _ { continue }
     doodle = drawn.doodle
   }
 
@@ -82,7 +83,7 @@ pub fn rejoined_at_a_corner(edit rng: Rng) -> Doodle {
   ]
 
   for points in strokes {
-    drawn = draw(Layout.of(doodle), points) catch _ { continue }
+    drawn = draw(surface_of(doodle), points) catch _ { continue }
     doodle = drawn.doodle
   }
 

@@ -4,9 +4,9 @@ import test_tabs { BoundingBox, css, open_blank_tab }
 
 import ../doodle/improvising { surprise }
 import ../doodle/layout { Layout }
-import ../doodle/touch { dog_at }
 import ../geometry/point { Point }
 import ../picture/frame { Frame }
+import ../picture/picking { dog_at }
 import ../testing/paths { quoted_after }
 import ../testing/tangles { tangle }
 import ../testing/visitor {

@@ -1,8 +1,8 @@
 // Everything that's in the picture.
-import ../doodle/layout { Layout }
 import ../geometry/curve { coordinates }
 import ../picture/cord { whole_leash }
 import ../picture/paint { distances_from_hand, painted_patches }
+import ../picture/surface { Surface }
 import ../rules/leash { Leash }
 import ./braids { Braids, unrolled_at }
 import ./counts { Counts }
@@ -12,18 +12,19 @@ import ./walker { Hand, Walker }
 // At dusk, everything but the lit leash and its dog is in the dark. The spans that are being
 // pulled into another shape are faded.
 pub view Scene(
-  layout: Layout,
+  surface: Surface,
   lit: Leash?,
   is_dusk: Bool,
   shows_counts: Bool,
   being_led: Leash?,
   pulled: [Int],
 ) {
-  live patches = painted_patches(layout)
-  live distances = distances_from_hand(layout)
-  live lit_path = lit.map(leash => whole_leash(layout, leash))
-  live at_hand = "translate({coordinates(layout.doodle.sheet.hand)})"
-  live dogs = layout.dogs_back_to_front()
+  live layout = surface.layout
+  live patches = painted_patches(surface)
+  live distances = distances_from_hand(@layout)
+  live lit_path = lit.map(leash => whole_leash(@layout, leash))
+  live at_hand = "translate({coordinates(@layout.doodle.sheet.hand)})"
+  live dogs = @layout.dogs_back_to_front()
 
   <g class="scene" class.dusk={is_dusk}>
     <Filters/>
@@ -38,8 +39,8 @@ pub view Scene(
     }
     <g class="hand" transform={@at_hand}><Hand/></g>
     for leash in @dogs {
-      span = layout.doodle.span_of(leash) else continue
-      spine = layout.spines[span]
+      span = @layout.doodle.span_of(leash) else continue
+      spine = @layout.spines[span]
       <g
         class="dog dog-{leash.name}"
         class.lit={lit == leash}
@@ -54,7 +55,7 @@ pub view Scene(
         </g>
       </g>
     }
-    if shows_counts { <Counts layout={layout}/> }
+    if shows_counts { <Counts layout={@layout}/> }
   </g>
 }
 

@@ -1,7 +1,7 @@
 import test_tabs { BrowserTab, css, open_tab }
 
-import ../doodle/layout { Layout }
 import ../picture/paint { painted_patches }
+import ../testing/doodles { surface_of }
 import ../testing/painter { coats_of }
 import ../testing/paths { numbers_in, quoted_after }
 import ../testing/visitor { dogs_shown, draw_line, open_blank_page, saved_picture, stored_doodle }
@@ -38,13 +38,13 @@ test "the page paints the coats in the order that the model of painting is given
   tab = open_tab("/")
   tab.click("Surprise me")
   svg = saved_picture(tab)
-  layout = Layout.of(stored_doodle(tab))
+  surface = surface_of(stored_doodle(tab))
 
-  coats = coats_of(layout)
+  coats = coats_of(surface)
   expect quoted_after(`class="strand leash-`, svg) == coats.map(coat => Text(coat.leash.name))
   expect quoted_after(`class="outline" d="`, svg) == coats.map(coat => coat.path)
   expect quoted_after(`class="color" d="`, svg)
-    == painted_patches(layout)
+    == painted_patches(surface)
       .flat_map(patch => patch.lower + patch.upper)
       .map(paths => paths.color)
 

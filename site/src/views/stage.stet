@@ -56,7 +56,7 @@ pub view Stage() {
   >
     <g class.unrolling={studio.is_unrolling} key={studio.edition}>
       <Scene
-        layout={studio.layout}
+        surface={studio.surface}
         lit={spotlight.lit}
         is_dusk={spotlight.chosen is not none}
         shows_counts={commands.shows_counts}
