@@ -1,7 +1,7 @@
 // The sentences that the page says about a doodle.
 import ./doodle/doodle { Doodle, Refusal }
 import ./doodle/snags { Snag }
-import ./doodle/stroke { Change }
+import ./drawing/stroke { Change }
 import ./picture/breed { breed_on }
 import ./rules/journey { Journey, journey_of }
 import ./rules/leash { Leash }

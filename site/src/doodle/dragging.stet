@@ -2,11 +2,11 @@
 // going too far and coming back does no harm.
 import ../geometry/point { Point }
 import ../rules/leash { Leash }
-import ./anchoring { dog_clearance }
 import ./doodle { Doodle }
 import ./draft { Spot }
 import ./handles { Handle }
 import ./layout { Layout }
+import ./plaiting_room { dog_clearance }
 import ./shapes { with_bend, with_dog_moved, with_handle_moved }
 import ./snags { Snag, snag_in }
 

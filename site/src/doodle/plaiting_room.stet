@@ -3,10 +3,18 @@
 import ../geometry/line { Line }
 import ../geometry/point { Point }
 import ../rules/leash { leash_count }
-import ./anchoring { first_place, last_place }
 import ./draft { Spot }
 import ./layout { Layout, reach_of }
 import ./rows { row_ends }
+
+// The fewest steps between two junctions.
+pub const clearance = 2
+
+// A fork or a join keeps this many steps from a dog, who would otherwise be sitting on it.
+pub const dog_clearance = 7
+
+// The strands need this many steps to fan out of the hand.
+pub const hand_clearance = 9
 
 // Two sides cross within two rows, and there's a loose row before and after those.
 const rows_needed = 4
@@ -112,4 +120,13 @@ fn behind(layout: Layout, spot: Spot, steps: Int) -> List<Spot> {
   }
 
   found
+}
+
+pub fn first_place(span: Int) -> Int {
+  if span == 0 { hand_clearance } else { clearance }
+}
+
+pub fn last_place(layout: Layout, span: Int) -> Int {
+  is_dogs = layout.doodle.endings()[span] is :dog(_)
+  layout.spines[span].steps() - if is_dogs { dog_clearance } else { clearance }
 }

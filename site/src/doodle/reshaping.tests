@@ -1,6 +1,7 @@
 // What holds after any drag, on doodles that may have been reshaped already.
 import random { Rng }
 
+import ../drawing/improvising { surprise }
 import ../geometry/line { Line }
 import ../geometry/point { Point, turn_between }
 import ../testing/doodles { collar_of, span_to }
@@ -9,7 +10,6 @@ import ../testing/tangles { tangle }
 import ./draft { Spot }
 import ./dragging { Drag, Grip }
 import ./handles { handles_of }
-import ./improvising { surprise }
 import ./layout { Layout }
 import ./restoring { restore }
 

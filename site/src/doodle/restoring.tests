@@ -1,13 +1,13 @@
 import random
 
+import ../drawing/improvising { dog_added, surprise }
+import ../drawing/sample { sample }
 import ../geometry/point { Pose }
 import ../testing/doodles { bent_trunk, stroke, three_dogs }
 import ../testing/saving { reopened }
 import ../testing/tangles { Scribble, scribbled }
-import ./improvising { dog_added, surprise }
 import ./layout { collars_of }
 import ./pruning { without }
-import ./sample { sample }
 
 test "any doodle comes back just as it was saved" (scribbles: [Scribble; 6]) {
   doodle = scribbled(scribbles)

@@ -5,10 +5,9 @@ import ../geometry/line { Line, step }
 import ../geometry/trail
 import ../rules/braid { rows_to_cross }
 import ../rules/leash { leash_count }
-import ./anchoring { dog_clearance, hand_clearance }
 import ./handles { handle_clearance }
 import ./layout { Layout, reach_of }
-import ./plaiting_room { can_braid }
+import ./plaiting_room { can_braid, dog_clearance, hand_clearance }
 import ./rows { is_too_tight }
 
 pub type Snag = bunches | curls | no_room_to_plait | too_short | crowds

@@ -1,14 +1,14 @@
 // No dog hides another. Distances are between the collars as they're seen.
 import random { Rng }
 
+import ../drawing/improvising { dog_added }
+import ../drawing/stroke { Drawn, draw }
 import ../geometry/point { Point }
 import ../geometry/steering { walk }
 import ../picture/surface { Surface }
 import ../testing/doodles { collar_of, points_of, span_to, surface_of }
 import ../testing/tangles { jab, near, tangle }
-import ./improvising { dog_added }
 import ./layout { Layout }
-import ./stroke { Drawn, draw }
 
 fn room_round(doodle: Doodle, leash: Leash) -> F64 {
   layout = Layout.of(doodle)

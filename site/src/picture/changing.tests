@@ -4,7 +4,7 @@ import random
 import ../doodle/doodle { Doodle }
 import ../doodle/draft { Draft }
 import ../doodle/layout { Layout }
-import ../doodle/sample { sample }
+import ../drawing/sample { sample }
 import ../geometry/point { Point }
 import ../rules/leash { Leash }
 import ../testing/doodles { collar_of, the_line, with_mochi }

@@ -3,8 +3,8 @@ import random { Rng }
 
 import ../doodle/doodle { Doodle }
 import ../doodle/draft { Anchor, Spot }
-import ../doodle/improvising { surprise }
 import ../doodle/pruning { severed, without }
+import ../drawing/improvising { surprise }
 import ../geometry/point { Point }
 import ../geometry/steering { walk }
 import ../geometry/wire { Give }

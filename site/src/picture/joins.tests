@@ -4,11 +4,11 @@ import random
 
 import ../doodle/doodle { Doodle, Refusal }
 import ../doodle/draft { Anchor, Spot }
-import ../doodle/improvising { dog_added, surprise }
 import ../doodle/layout { Layout }
 import ../doodle/pruning { without }
-import ../doodle/sample { sample }
 import ../doodle/sheet { Sheet }
+import ../drawing/improvising { dog_added, surprise }
+import ../drawing/sample { sample }
 import ../geometry/point { Point }
 import ../geometry/steering { walk, walk_to }
 import ../testing/crossings { crossings }

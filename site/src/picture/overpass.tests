@@ -1,8 +1,8 @@
 import random
 
 import ../doodle/doodle { Doodle }
-import ../doodle/improvising { surprise }
 import ../doodle/sheet { Sheet }
+import ../drawing/improvising { surprise }
 import ../testing/doodles { bent_trunk, stroke, surface_of, the_line }
 import ../testing/painter { Bit, painting_of }
 import ../testing/paths { points_in }

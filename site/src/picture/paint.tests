@@ -1,7 +1,7 @@
 import random
 
 import ../doodle/doodle { Doodle }
-import ../doodle/stroke { draw }
+import ../drawing/stroke { draw }
 import ../testing/doodles { points_of, surface_of, three_dogs }
 import ../testing/tangles { Scribble, scribbled }
 import ./cord { cords_of }

@@ -2,9 +2,9 @@
 import random
 
 import ../doodle/doodle { Doodle }
-import ../doodle/improvising { surprise }
-import ../doodle/sample { sample }
 import ../doodle/sheet { Sheet }
+import ../drawing/improvising { surprise }
+import ../drawing/sample { sample }
 import ../geometry/point { Point }
 import ../testing/doodles { bent_trunk, stroke, surface_of, three_dogs }
 import ../testing/drags { reshaped }

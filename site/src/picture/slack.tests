@@ -1,4 +1,4 @@
-import ../doodle/sample { sample }
+import ../drawing/sample { sample }
 import ../geometry/curve { coordinates }
 import ./cord { cords_of }
 

@@ -2,7 +2,7 @@ import json
 import random
 import test_tabs { BrowserTab, open_blank_tab, open_tab }
 
-import ../doodle/sample { sample }
+import ../drawing/sample { sample }
 import ../geometry/point { Point }
 import ../testing/visitor {
   choose_earlier, dogs_shown, draw_the_line, earlier_dogs, open_with_four_dogs, places_of_dogs,

@@ -1,7 +1,7 @@
 // The stroke that's being drawn, or in Reshape the drag that's being made.
 import ../doodle/doodle { Refusal }
 import ../doodle/dragging { Drag }
-import ../doodle/stroke { Drawn, draw }
+import ../drawing/stroke { Drawn, draw }
 import ../geometry/point { Point }
 import ../picture/picking { dog_at, grip_at, leash_at, spot_at }
 import ../rules/leash { Leash }

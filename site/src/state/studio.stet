@@ -6,13 +6,13 @@ import extra/undo { History }
 import ../doodle/doodle { Doodle, Refusal }
 import ../doodle/draft { Draft }
 import ../doodle/dragging { Drag }
-import ../doodle/improvising
 import ../doodle/layout { Layout }
 import ../doodle/pruning { severed, without }
 import ../doodle/restoring { restore }
-import ../doodle/sample { sample }
 import ../doodle/sheet { Sheet }
-import ../doodle/stroke { Drawn }
+import ../drawing/improvising
+import ../drawing/sample { sample }
+import ../drawing/stroke { Drawn }
 import ../picture/surface { Surface }
 import ../rules/leash { Leash }
 import ../words { Shortage }

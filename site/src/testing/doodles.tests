@@ -1,7 +1,7 @@
 // Helpers that draw particular doodles. On a wide sheet, the hand is at (170, 330).
 import ../doodle/doodle { Doodle }
 import ../doodle/layout { Layout }
-import ../doodle/stroke { Drawn, draw }
+import ../drawing/stroke { Drawn, draw }
 import ../geometry/point { Point }
 import ../picture/surface { Surface }
 import ../rules/leash { Leash }

@@ -3,7 +3,7 @@ import random { Rng }
 
 import ../doodle/doodle { Doodle }
 import ../doodle/layout { Layout }
-import ../doodle/stroke { draw }
+import ../drawing/stroke { draw }
 import ../geometry/point { Point }
 import ../picture/surface { Surface }
 import ./doodles { bent_trunk, points_of, surface_of, three_dogs }

@@ -2,8 +2,8 @@ import json
 import random
 import test_tabs { BoundingBox, css, open_blank_tab }
 
-import ../doodle/improvising { surprise }
 import ../doodle/layout { Layout }
+import ../drawing/improvising { surprise }
 import ../geometry/point { Point }
 import ../picture/frame { Frame }
 import ../picture/picking { dog_at }

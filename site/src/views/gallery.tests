@@ -2,7 +2,7 @@ import json
 import test_tabs { BrowserTab, css }
 
 import ../doodle/pruning { without }
-import ../doodle/sample { sample }
+import ../drawing/sample { sample }
 import ../testing/doodles { the_line, three_dogs }
 import ../testing/visitor { dogs_shown, leashes_lit, open_window }
 

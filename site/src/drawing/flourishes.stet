@@ -1,10 +1,10 @@
 // Strokes that are made up at random.
 import random { Rng }
 
+import ../doodle/layout { Layout }
+import ../doodle/sheet { Sheet }
 import ../geometry/line { Line }
 import ../geometry/point { Point, Pose }
-import ./layout { Layout }
-import ./sheet { Sheet }
 
 fn between(edit rng: Rng, low: F64, high: F64) -> F64 { low + (high - low) * rng.float() }
 

@@ -1,11 +1,11 @@
 // The doodle that a new visitor sees. It's drawn with ordinary strokes, and leaves leashes to
 // spare.
+import ../doodle/doodle { Doodle }
+import ../doodle/layout { Layout }
+import ../doodle/sheet { Sheet }
 import ../geometry/point { Point }
 import ../geometry/trail
 import ../picture/surface { Surface }
-import ./doodle { Doodle }
-import ./layout { Layout }
-import ./sheet { Sheet }
 import ./stroke { draw }
 
 const wide_strokes: List<List<(Int, Int)>> = [

@@ -5,12 +5,12 @@ import random { Rng }
 import ../doodle/doodle { Doodle }
 import ../doodle/draft { Spot }
 import ../doodle/layout { Layout }
-import ../doodle/stroke { draw }
 import ../geometry/point { Point }
+import ../picture/picking { dog_at, spot_at }
+import ../picture/surface { Surface }
 import ../testing/painter { Bit, are_one_plait, painting_of }
 import ../testing/tangles { near, tangle }
-import ./picking { dog_at, spot_at }
-import ./surface { Surface }
+import ./stroke { draw }
 
 // Some bits of strands that lie over another braid, or over their own, and have nothing over them.
 fn bits_on_top(layout: Layout, tries: Int, edit rng: Rng) -> List<Bit> {

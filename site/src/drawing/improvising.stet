@@ -2,13 +2,13 @@
 // keeps the one that has the most room round it.
 import random { Rng }
 
+import ../doodle/doodle { Doodle, Refusal }
+import ../doodle/layout { Layout }
+import ../doodle/sheet { Sheet }
+import ../doodle/spacing { walked_clear }
 import ../geometry/point { Point }
 import ../picture/surface { Surface }
-import ./doodle { Doodle, Refusal }
 import ./flourishes { arch, meander, sprig }
-import ./layout { Layout }
-import ./sheet { Sheet }
-import ./spacing { walked_clear }
 import ./stroke { Change, Drawn, draw }
 
 const tries = 80

@@ -1,23 +1,15 @@
 // Where a stroke's junctions go. A branch peels off like a railway siding, so its fork has to be a
 // little before the place where the stroke leaves the braid, and its join a little after.
+import ../doodle/doodle { Refusal }
+import ../doodle/draft { Spot }
+import ../doodle/handles { handles_of }
+import ../doodle/layout { Layout }
+import ../doodle/plaiting_room { clearance, first_place, last_place }
 import ../geometry/line { step }
 import ../geometry/point { Point, Pose }
 import ../geometry/steering { turn_radius }
 import ../picture/picking { nearest_spot }
 import ../rules/network { Side }
-import ./doodle { Refusal }
-import ./draft { Spot }
-import ./handles { handles_of }
-import ./layout { Layout }
-
-// The fewest steps between two junctions.
-const clearance = 2
-
-// A fork or a join keeps this many steps from a dog, who would otherwise be sitting on it.
-pub const dog_clearance = 7
-
-// The strands need this many steps to fan out of the hand.
-pub const hand_clearance = 9
 
 // A stroke that starts or ends within this many steps of a junction is at it.
 const junction_reach = 6
@@ -157,15 +149,6 @@ fn braids_met(layout: Layout, spot: Spot, steps: Int) -> List<Spot> {
   }
 
   found.sorted_by(it => layout.spines[it.span].poses[it.index].at.distance_to(point))
-}
-
-pub fn first_place(span: Int) -> Int {
-  if span == 0 { hand_clearance } else { clearance }
-}
-
-pub fn last_place(layout: Layout, span: Int) -> Int {
-  is_dogs = layout.doodle.endings()[span] is :dog(_)
-  layout.spines[span].steps() - if is_dogs { dog_clearance } else { clearance }
 }
 
 // The side of a stem that a branch first strays to. Both lists start at the junction.

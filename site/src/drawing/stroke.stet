@@ -1,4 +1,10 @@
 // Works out what a stroke means from where it starts and ends, and makes that change.
+import ../doodle/doodle { Doodle, Refusal }
+import ../doodle/draft { Anchor, Spot }
+import ../doodle/layout { Layout }
+import ../doodle/plaiting_room { all_joins_near, slid, spots_with_room }
+import ../doodle/sheet { Sheet }
+import ../doodle/spacing { walked_clear }
 import ../geometry/curls { loops_in }
 import ../geometry/line { Line }
 import ../geometry/point { Point }
@@ -12,12 +18,6 @@ import ./anchoring {
   Junction, are_apart, departure, departures, fork_for, goes_backward, has_leash_for, join_for,
   side_of, side_of_entry,
 }
-import ./doodle { Doodle, Refusal }
-import ./draft { Anchor, Spot }
-import ./layout { Layout }
-import ./plaiting_room { all_joins_near, slid, spots_with_room }
-import ./sheet { Sheet }
-import ./spacing { walked_clear }
 
 const shortest_stroke = 56.0
 
