@@ -6,6 +6,7 @@ import ../geometry/steering { turn_radius }
 import ../geometry/wire { opened_out }
 import ../rules/leash { Leash, leash_count }
 import ../rules/network { Ending, Network }
+import ../rules/routing { can_spare }
 import ../rules/sharing { Shares, share }
 import ./draft { Anchor, Draft, Span, Spot }
 import ./layout { reach_of }
@@ -120,13 +121,10 @@ pub fn Doodle.with_link(self, from: Anchor, line: Line, to: Anchor) -> Doodle {
   Doodle.of(changed)
 }
 
-// Why no link could go from one span to another, wherever on them it was put. Both have to be long
-// enough for a junction.
-pub fn Doodle.bar_to_link(self, from: Int, to: Int) -> Refusal? {
-  fork = Anchor { spot: Spot { span: from, index: 1 }, side: :left }
-  join = Anchor { spot: Spot { span: to, index: 2 }, side: :left }
-  _ = @with_link(fork, @lines[from], join) catch refusal { return refusal }
-  none
+// Whether a link could go from one span to another, or further along the same one. It can't lead
+// back toward the hand, and a leash has to be spared for it.
+pub fn Doodle.can_link(self, from: Int, to: Int) -> Bool {
+  not @comes_to(to, from) and can_spare(@shares.network, @shares.counts, from, to)
 }
 
 // The same doodle in another shape, which is the visitor's own.
@@ -168,13 +166,17 @@ pub fn Doodle.with_dog_changed(self, lit: Leash, chosen: Leash) -> Doodle {
 
 // Whether someone who walks from one spot toward the dogs could come to the other.
 pub fn Doodle.is_before(self, one: Spot, other: Spot) -> Bool {
-  if one.span == other.span { return one.index < other.index }
-  var reached: List<Int> = [one.span]
-  for span in one.span + 1..@lines.size {
+  if one.span == other.span { one.index < other.index } else { @comes_to(one.span, other.span) }
+}
+
+// Whether there's a way from the end of one span to the start of another.
+fn Doodle.comes_to(self, from: Int, to: Int) -> Bool {
+  var reached: List<Int> = [from]
+  for span in from + 1..=to {
     if reached.any(earlier => @endings()[earlier].leads_to(span)) { reached.push(span) }
   }
 
-  reached.has(other.span)
+  from != to and reached.has(to)
 }
 
 // Whether a braid goes straight on from one spot to the other, without coming round to cross

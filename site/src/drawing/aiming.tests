@@ -2,8 +2,8 @@
 // of painting, and not by the page's own code.
 import random { Rng }
 
-import ../doodle/doodle { Doodle }
-import ../doodle/draft { Spot }
+import ../doodle/doodle { Doodle, Refusal }
+import ../doodle/draft { Anchor, Spot }
 import ../doodle/layout { Layout }
 import ../geometry/point { Point }
 import ../picture/picking { dog_at, spot_at }
@@ -89,6 +89,28 @@ test "where braids overlap, a stroke meets the one that's on top" (seed: u32) {
   }
 }
 
+// The slow way to learn why no link could go from one span to another, which is to make one. Both
+// have to be at least three steps long.
+fn bar_to_link(doodle: Doodle, from: Int, to: Int) -> Refusal? {
+  fork = Anchor { spot: Spot { span: from, index: 1 }, side: :left }
+  join = Anchor { spot: Spot { span: to, index: 2 }, side: :left }
+  _ = doodle.with_link(fork, doodle.lines[from], join) catch refusal { return refusal }
+  none
+}
+
+test "a link is thought possible between two stretches just when one can be made" (seed: u32) {
+  set_time_limit(120s)
+  var rng = random.new(seed)
+  doodle = tangle(rng.below(16), edit rng)
+  spans =
+    List<Int>.filled_by(doodle.lines.size, it => it).filter(it => doodle.lines[it].steps() >= 3)
+  for from in spans {
+    for to in spans {
+      expect doodle.can_link(from, to) == (bar_to_link(doodle, from, to) is none)
+    }
+  }
+}
+
 // The stretch that a touch at a point would select, and those that meet it within 40 of there. One
 // that's too short for a junction is left out.
 fn braids_meant(surface: Surface, point: Point) -> List<Int> {
@@ -127,9 +149,9 @@ test "a loop is only refused for want of a leash if no braid that it could mean 
       for from in braids_meant(surface, start) {
         for to in braids_meant(surface, end) {
           // A loop that's drawn against the leashes is turned round.
-          bar = layout.doodle.bar_to_link(from, to)
+          bar = bar_to_link(layout.doodle, from, to)
           expect :none_to_spare
-            == if bar == :goes_in_a_circle { layout.doodle.bar_to_link(to, from) } else { bar }
+            == if bar == :goes_in_a_circle { bar_to_link(layout.doodle, to, from) } else { bar }
         }
       }
     }

@@ -67,7 +67,7 @@ pub fn goes_backward(layout: Layout, exit: Junction, entry: Junction) -> Bool {
 pub fn has_leash_for(layout: Layout, exit: Junction, entry: Junction) -> Bool {
   if goes_backward(layout, exit, entry) { return has_leash_for(layout, entry, exit) }
   (fork, join) = (with_room(layout, exit.spot, 0), with_room(layout, entry.spot, 0))
-  layout.doodle.bar_to_link(fork.span, join.span) is none
+  layout.doodle.can_link(fork.span, join.span)
 }
 
 // Whether there are this many steps from a fork to its join, if they're on one span.

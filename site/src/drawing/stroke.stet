@@ -146,13 +146,13 @@ fn link(layout: Layout, from: Junction, points: [Point], to: Junction) -> Drawn 
   if is_a_blip { fail Refusal.too_short }
 
   doodle = layout.doodle
-  if doodle.bar_to_link(fork.span, join.span) is some(refusal) { fail refusal }
+  if not doodle.can_link(fork.span, join.span) { fail Refusal.none_to_spare }
 
   side = side_of_entry(layout, to, points.reversed())
   joins = spots_with_room(layout, :join, join, points[points.size - 1 - arriving.skipped])
   for start in spots_with_room(layout, :fork, fork, points[leaving.skipped]) {
     for end in joins {
-      if doodle.bar_to_link(start.span, end.span) is not none { continue }
+      if not doodle.can_link(start.span, end.span) { continue }
       var best = best_link(layout, start, between, end) else continue
       if best.to.side != side and link_from(side, layout, start, between, join) is some(better) {
         best = better
@@ -189,7 +189,7 @@ fn link_from(side: Side, layout: Layout, fork: Spot, points: [Point], wanted: Sp
   last_bend = points[max(0, points.size - last_bend_steps)..]
   for joins in all_joins_near(layout, wanted) {
     links = joins
-      .filter(join => are_apart(fork, join) and doodle.bar_to_link(fork.span, join.span) is none)
+      .filter(join => are_apart(fork, join) and doodle.can_link(fork.span, join.span))
       .map(join => link_between(doodle, fork, points, join, side: side))
       .filter(it => it.to.side == side and loops_in(it.line) == 0)
       .filter(it => last_bend.all(point => it.line.passes_within(most_cut_off, point)))

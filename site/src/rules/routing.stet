@@ -80,3 +80,22 @@ fn price(arrow: Arrow, nth: Int) -> Int {
   if nth == 1 { return -1_000_000_000 }
   if arrow.is_joining { 2 * nth - 1 } else { 0 }
 }
+
+// Whether a strand could be spared for a new span from the middle of one span to the middle of
+// another. To make up for that strand, there has to be a way back from the join to the fork. Going
+// along a span gives it one more strand, and going against it takes one out, which mustn't be its
+// last.
+pub fn can_spare(network: Network, counts: [Int], from: Int, to: Int) -> Bool {
+  arrows = arrows_of(network)
+  var is_reached = List.filled(arrows.size + 1, false)
+  is_reached[arrows[to].to] = true
+  loop {
+    before = copy is_reached
+    for span, arrow in arrows {
+      if is_reached[arrow.from] { is_reached[arrow.to] = true }
+      if is_reached[arrow.to] and counts[span] > 1 { is_reached[arrow.from] = true }
+    }
+
+    if is_reached == before { return is_reached[arrows[from].from] }
+  }
+}
