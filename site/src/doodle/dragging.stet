@@ -6,7 +6,7 @@ import ./doodle { Doodle }
 import ./draft { Spot }
 import ./handles { Handle }
 import ./layout { Layout }
-import ./plaiting_room { dog_clearance }
+import ./room { dog_clearance }
 import ./shapes { with_bend, with_dog_moved, with_handle_moved }
 import ./snags { Snag, snag_in }
 

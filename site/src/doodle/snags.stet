@@ -7,7 +7,7 @@ import ../rules/braid { rows_to_cross }
 import ../rules/leash { leash_count }
 import ./handles { handle_clearance }
 import ./layout { Layout, reach_of }
-import ./plaiting_room { can_braid, dog_clearance, hand_clearance }
+import ./room { can_braid, dog_clearance, hand_clearance }
 import ./rows { is_too_tight }
 
 pub type Snag = bunches | curls | no_room_to_plait | too_short | crowds

@@ -4,28 +4,32 @@ import ../doodle/doodle { Refusal }
 import ../doodle/draft { Spot }
 import ../doodle/handles { handles_of }
 import ../doodle/layout { Layout }
-import ../doodle/plaiting_room { clearance, first_place, last_place }
+import ../doodle/room { first_place, last_place }
 import ../geometry/line { step }
 import ../geometry/point { Point, Pose }
 import ../geometry/steering { turn_radius }
 import ../picture/picking { nearest_spot }
 import ../rules/network { Side }
 
+// A stroke that's shorter than this isn't meant as a line.
+pub const shortest_stroke = 56.0
+
 // A stroke that starts or ends within this many steps of a junction is at it.
 const junction_reach = 6
 
-// The stroke's first few points are too close to the junction to steer by, and are skipped.
-pub data Junction { spot: Spot, skipped: Int }
+// Where one end of a stroke meets a braid. The stroke's first few points from that end are too
+// close to the braid to steer by, and are skipped.
+pub data StrokeEnd { spot: Spot, skipped: Int }
 
-// The fork for a stroke that leaves its braid at an exit.
-pub fn fork_for(layout: Layout, exit: Junction, points: [Point]) -> Junction {
+// Moves the place where a stroke leaves its braid back to where its fork is wanted.
+pub fn fork_for(layout: Layout, exit: StrokeEnd, points: [Point]) -> StrokeEnd {
   pose = layout.spines[exit.spot.span].poses[exit.spot.index]
   turn = pose.bearing_of(points[exit.skipped]).abs()
 
   // A branch that doubles back swings wide, and would snake if it hurried to get onto the stroke.
   swing = turn_radius * (1.0 + 2.5 * max(turn - 1.2, 0.0))
   past_swing = first_beyond(points, exit.skipped, pose.at, swing)
-  Junction {
+  StrokeEnd {
     spot: with_room(layout, exit.spot, -steps_to_turn(turn)),
     skipped: exit.skipped + straight_run(points[exit.skipped..past_swing + 1]),
   }
@@ -44,40 +48,28 @@ fn straight_run(points: [Point]) -> Int {
   points.size - 1
 }
 
-// The join for a stroke that comes onto a braid at an entry. Here the points are listed from that
-// end.
-pub fn join_for(layout: Layout, entry: Junction, points: [Point]) -> Junction {
+// Moves the place where a stroke comes onto a braid on to where its join is wanted. Here the points
+// are listed from that end.
+pub fn join_for(layout: Layout, entry: StrokeEnd, points: [Point]) -> StrokeEnd {
   pose = layout.spines[entry.spot.span].poses[entry.spot.index]
   turn = Pose { at: points[entry.skipped], angle: pose.angle }.bearing_of(pose.at).abs()
-  Junction { spot: with_room(layout, entry.spot, steps_to_turn(turn) + 2), skipped: entry.skipped }
+  StrokeEnd { spot: with_room(layout, entry.spot, steps_to_turn(turn) + 2), skipped: entry.skipped }
 }
 
 // The side of its braid that a stroke comes in from. The points are listed from that end.
-pub fn side_of_entry(layout: Layout, entry: Junction, points: [Point]) -> Side {
+pub fn side_of_entry(layout: Layout, entry: StrokeEnd, points: [Point]) -> Side {
   pose = layout.spines[entry.spot.span].poses[entry.spot.index]
   if pose.sideways_to(points[entry.skipped]) < 0.0 { :left } else { :right }
 }
 
 // Whether a stroke comes back to the braids nearer the hand than it left them.
-pub fn goes_backward(layout: Layout, exit: Junction, entry: Junction) -> Bool {
+pub fn goes_backward(layout: Layout, exit: StrokeEnd, entry: StrokeEnd) -> Bool {
   layout.doodle.is_before(with_room(layout, entry.spot, 0), with_room(layout, exit.spot, 0))
-}
-
-// Whether a leash can be spared for a loop between two braids.
-pub fn has_leash_for(layout: Layout, exit: Junction, entry: Junction) -> Bool {
-  if goes_backward(layout, exit, entry) { return has_leash_for(layout, entry, exit) }
-  (fork, join) = (with_room(layout, exit.spot, 0), with_room(layout, entry.spot, 0))
-  layout.doodle.can_link(fork.span, join.span)
-}
-
-// Whether there are this many steps from a fork to its join, if they're on one span.
-pub fn are_apart(fork: Spot, join: Spot, steps: Int = clearance) -> Bool {
-  fork.span != join.span or join.index - fork.index >= steps
 }
 
 // A stroke may run along its braid for a while, and this finds where it leaves. On the way, that
 // braid may pass under another, so it's followed by what's nearest and not by what's on top.
-pub fn departure(layout: Layout, start: Spot, points: [Point]) -> Junction {
+pub fn departure(layout: Layout, start: Spot, points: [Point]) -> StrokeEnd {
   var exit = start, along = 0
   while along < points.size and nearest_spot(layout, points[along]) is some(spot) {
     if not layout.doodle.are_close_along(exit, spot) { break }
@@ -86,17 +78,17 @@ pub fn departure(layout: Layout, start: Spot, points: [Point]) -> Junction {
 
   if along == points.size { fail Refusal.too_short }
   at = layout.spines[exit.span].poses[exit.index].at
-  Junction { spot: exit, skipped: first_beyond(points, along, at, turn_radius) }
+  StrokeEnd { spot: exit, skipped: first_beyond(points, along, at, turn_radius) }
 }
 
 // Each place that one end of a loop could mean, best first. It's where the stroke leaves the
 // braids, or else where it's seen to start, or else any braid of a junction that it starts at.
-pub fn departures(layout: Layout, start: Spot, points: [Point]) -> List<Junction> {
-  var found: List<Junction> = [departure(layout, start, points)]
+pub fn departures(layout: Layout, start: Spot, points: [Point]) -> List<StrokeEnd> {
+  var found: List<StrokeEnd> = [departure(layout, start, points)]
   for spot in [start].list() + braids_met(layout, start, junction_reach) {
     if found.any(it => it.spot.span == spot.span) { continue }
     at = layout.spines[spot.span].poses[spot.index].at
-    found.push(Junction { spot, skipped: first_beyond(points, 0, at, turn_radius) })
+    found.push(StrokeEnd { spot, skipped: first_beyond(points, 0, at, turn_radius) })
   }
 
   found

@@ -2,6 +2,7 @@
 // corner, so the line is walked by someone who follows the trail but can only turn so fast.
 import math { pi }
 
+import ../rules/network { Side }
 import ./line { Line, step }
 import ./point { Point, Pose }
 import ./trail
@@ -45,8 +46,8 @@ fn curvature(bearing: F64, distance: F64) -> F64 {
 }
 
 // Follows the trail for as long as it can while still arriving exactly at `end`. It can be asked
-// to come in from the left, which is -1, or from the right.
-pub fn walk_to(start: Pose, points: [Point], end: Pose, side: F64? = none) -> Line {
+// to come in from one side.
+pub fn walk_to(start: Pose, points: [Point], end: Pose, side: Side? = none) -> Line {
   walked = walk(start, points)
   earliest = max(0, walked.poses.size - approach_steps)
   var exits = List<(Int, Approach)>()
@@ -56,8 +57,8 @@ pub fn walk_to(start: Pose, points: [Point], end: Pose, side: F64? = none) -> Li
     }
   }
 
-  if side is some(way) and exits.any(exit => exit.1.comes_from(way)) {
-    exits.retain(exit => exit.1.comes_from(way))
+  if side is some(wanted) and exits.any(exit => exit.1.comes_from(wanted)) {
+    exits.retain(exit => exit.1.comes_from(wanted))
   }
 
   // The shortest approach may be one that leaves early, and cuts off the last bend of the trail.
@@ -96,8 +97,9 @@ fn Approach.length(self) -> F64 {
 }
 
 // Whether it turns in from that side, with no curl on the way.
-fn Approach.comes_from(self, side: F64) -> Bool {
-  @last_turn * side >= 0.0 and (@first_turn + @last_turn).abs() < 1.5 * pi
+fn Approach.comes_from(self, side: Side) -> Bool {
+  turns_in = if side == :left { @last_turn <= 0.0 } else { @last_turn >= 0.0 }
+  turns_in and (@first_turn + @last_turn).abs() < 1.5 * pi
 }
 
 // A very short approach can't be cut into even steps, so it goes once round first. That's only
