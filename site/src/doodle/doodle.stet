@@ -9,7 +9,7 @@ import ../rules/network { Ending, Network }
 import ../rules/routing { can_spare }
 import ../rules/sharing { Shares, share }
 import ./draft { Anchor, Draft, Span, Spot }
-import ./layout { reach_of }
+import ./lanes { reach_of }
 import ./rows { is_too_tight }
 import ./sheet { Sheet }
 

@@ -9,7 +9,7 @@ import ../testing/drags { dragged }
 import ../testing/tangles { tangle }
 import ./draft { Anchor }
 import ./handles { handles_of }
-import ./layout { reach_of }
+import ./lanes { reach_of }
 import ./restoring { restore }
 import ./rows { is_too_tight }
 

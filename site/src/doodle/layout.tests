@@ -2,7 +2,7 @@ import ../geometry/steering { walk }
 import ../testing/doodles { collar_of }
 import ./draft { Anchor, Spot }
 
-const origin = Pose { at: Point {}, angle: 0.0 }
+const origin = point.Pose { at: Point {}, angle: 0.0 }
 
 // A trunk along the x axis, with a branch going down from each of these places on it.
 fn comb(places: [Int]) -> Layout {

@@ -6,7 +6,7 @@ import ../geometry/point { Pose }
 import ../testing/doodles { bent_trunk, stroke, three_dogs }
 import ../testing/saving { reopened }
 import ../testing/tangles { Scribble, scribbled }
-import ./layout { collars_of }
+import ./nudges { collars_of }
 import ./pruning { without }
 
 test "any doodle comes back just as it was saved" (scribbles: [Scribble; 6]) {

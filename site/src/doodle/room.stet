@@ -1,7 +1,8 @@
 // The room that a junction needs along its braid. It keeps clear of the hand, the dogs and other
 // junctions, and the strands that meet at a join need some braid to cross in.
 import ../geometry/line { Line }
-import ./layout { Layout, reach_of }
+import ./lanes { reach_of }
+import ./layout { Layout }
 import ./rows { row_ends }
 
 // The fewest steps between two junctions.

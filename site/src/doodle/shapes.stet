@@ -3,14 +3,15 @@ import math { pi }
 
 import ../geometry/curls { adds_a_curl }
 import ../geometry/line { Line, step }
-import ../geometry/point { Point, Pose, turn_between }
+import ../geometry/point { Point, Pose }
 import ../geometry/steering { turn_radius, walk }
 import ../geometry/wire { Give }
 import ../rules/leash { Leash }
 import ./doodle { Doodle }
 import ./draft { Spot }
 import ./handles { Handle }
-import ./layout { Layout, collars_of, held_still }
+import ./layout { Layout }
+import ./nudges { Nudge, collars_of, nudged, settled_nudges }
 import ./spacing { walked_clear }
 
 // A leash that can't be pulled to its dog is laid afresh from at most this many steps back.
@@ -156,4 +157,39 @@ fn settled(doodle: Doodle, before: Doodle, seats: Map<Leash, Point>) -> Doodle {
   }
 
   held_still(doodle.with_lines(lines), before, seats)
+}
+
+// A line that changes length changes the nudges all round it. This shifts the lines to make up for
+// that, so each junction that hasn't been moved is still seen where it was, and each dog at its
+// seat.
+fn held_still(doodle: Doodle, before: Doodle, seats: Map<Leash, Point>) -> Doodle {
+  (nudges, old_nudges) = (settled_nudges(doodle), settled_nudges(before))
+  var shifts = List.filled(doodle.lines.size, Nudge {})
+  for span, ending in doodle.endings() {
+    end = doodle.lines[span].end()
+    wanted = match ending {
+      :dog(leash) => seats[leash] - end.at
+      _ if end == before.lines[span].end() => old_nudges[span].end
+      else => continue
+    }
+
+    shift = wanted - nudges[span].end
+    if shift.length() < 0.25 { continue }
+
+    // The ends that meet at a junction have to get exactly the same shift.
+    shifts[span].end = shift
+    for other, other_ending in doodle.endings() {
+      if ending.leads_to(other) { shifts[other].start = shift }
+      if ending is :join(into, _) and other_ending.leads_to(into) { shifts[other].end = shift }
+    }
+  }
+
+  doodle.with_lines(List.filled_by(shifts.size, span => shifted(doodle.lines[span], shifts[span])))
+}
+
+fn shifted(line: Line, shift: Nudge) -> Line {
+  if shift == Nudge {} { return line }
+  var poses = nudged(line, shift).poses
+  for end in [0, line.steps()] { poses[end] = Pose { ..line.poses[end], at: poses[end].at } }
+  Line { poses }
 }

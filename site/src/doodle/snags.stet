@@ -6,7 +6,8 @@ import ../geometry/trail
 import ../rules/braid { rows_to_cross }
 import ../rules/leash { leash_count }
 import ./handles { handle_clearance }
-import ./layout { Layout, reach_of }
+import ./lanes { reach_of }
+import ./layout { Layout }
 import ./room { can_braid, dog_clearance, hand_clearance }
 import ./rows { is_too_tight }
 

@@ -2,7 +2,7 @@
 import ../geometry/line { Line, step }
 import ../rules/leash { Leash }
 import ./doodle { Doodle }
-import ./layout { collars_of }
+import ./nudges { collars_of }
 
 // The least distance from one collar to another.
 const dog_gap = 60.0

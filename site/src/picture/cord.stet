@@ -1,5 +1,6 @@
 // A cord is one leash's way through one span, as a curve on the page.
-import ../doodle/layout { Layout, lane_width, loose_rows_before, plaited_lane_width }
+import ../doodle/lanes { lane_width, plaited_lane_width }
+import ../doodle/layout { Layout, loose_rows_before }
 import ../geometry/curve { Curve }
 import ../geometry/point { Point }
 import ../rules/leash { Leash }

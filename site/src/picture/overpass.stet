@@ -1,7 +1,8 @@
 // Where one braid lies over another, or over itself, its edges cast a shadow on the one beneath.
 // Elsewhere they don't, or a leash that only lies beside another would be smeared with black.
 import ../doodle/draft { Spot }
-import ../doodle/layout { Layout, loose_rows_before, plaited_lane_width, reach_of }
+import ../doodle/lanes { plaited_lane_width, reach_of }
+import ../doodle/layout { Layout, loose_rows_before }
 import ../geometry/curve { polyline }
 import ../geometry/line { step }
 import ../geometry/point { Point, Pose }

@@ -10,7 +10,8 @@
 import ../doodle/draft { Spot }
 import ../doodle/dragging { Grip }
 import ../doodle/handles { Handle, handle_clearance, handles_of }
-import ../doodle/layout { Layout, lane_width }
+import ../doodle/lanes { lane_width }
+import ../doodle/layout { Layout }
 import ../geometry/point { Point }
 import ../rules/leash { Leash }
 import ./breed { breed_on }

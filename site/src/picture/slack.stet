@@ -1,7 +1,8 @@
 // A braid that's being dragged goes slack. Its strands lie side by side, and only change places at
 // its far end. They keep the order that they had at both ends, so no color changes under the
 // pointer, as it would if the braid were plaited again at each move.
-import ../doodle/layout { Layout, lane_width }
+import ../doodle/lanes { lane_width }
+import ../doodle/layout { Layout }
 import ../geometry/curve { polyline }
 import ../geometry/line { Line, step }
 import ../rules/leash { Leash }
