@@ -2,16 +2,13 @@
 // leave one without is refused.
 import ../geometry/line { Line }
 import ../geometry/point { Point }
-import ../geometry/steering { turn_radius }
-import ../geometry/wire { opened_out }
-import ../rules/leash { Leash, leash_count }
+import ../rules/leash { Leash }
 import ../rules/network { Ending, Network }
 import ../rules/routing { can_spare }
 import ../rules/sharing { Shares, share }
 import ./draft { Anchor, Draft, Span, Spot }
-import ./lanes { reach_of }
-import ./rows { is_too_tight }
 import ./sheet { Sheet }
+import ./turns { opened_out_for }
 
 // Parts of a braid that are fewer steps apart than this can't lie over each other.
 const shortest_crossing = 16
@@ -34,24 +31,27 @@ pub type Doodle {
 }
   claim @lines.size == @shares.network.endings.size
 
+// Checks a draft, and changes none of its lines.
 pub fn Doodle.of(draft: Draft) -> Doodle {
   spans = draft.in_order()
   network = Network.of(spans.map(span => span.ending)) else fail Refusal.goes_in_a_circle
   shares = share(network) else fail Refusal.none_to_spare
   Doodle {
     sheet: draft.sheet,
-    lines: List.filled_by(spans.size, span => fit_for(shares.counts[span], spans[span].line)),
+    lines: spans.map(span => span.line),
     shares,
     braids_tight_joins: draft.braids_tight_joins,
     is_untouched: draft.is_untouched,
   }
 }
 
-// A saved doodle may have a turn that's tighter than a drag can now make. It's opened out when its
-// braid is wide enough to need that.
-fn fit_for(strands: Int, line: Line) -> Line {
-  if strands <= leash_count / 2 or not is_too_tight(line, reach_of(leash_count)) { return line }
-  opened_out(line, turn_radius) else line
+// This follows each change that can make a braid wider, and the opening of a saved doodle.
+pub fn Doodle.with_turns_opened_out(take self) -> Doodle {
+  for span in 0..@lines.size {
+    if opened_out_for(@shares.counts[span], @lines[span]) is some(line) { @lines[span] = line }
+  }
+
+  self
 }
 
 pub fn Doodle.blank(sheet: Sheet) -> Doodle {
@@ -110,7 +110,7 @@ pub fn Doodle.with_branch(self, from: Anchor, line: Line) -> Doodle {
 
   var changed = @draft()
   changed.branch(from, line, @spare_leash() else fail Refusal.no_leash_left)
-  Doodle.of(changed)
+  Doodle.of(changed).with_turns_opened_out()
 }
 
 // Adds a branch that leaves one braid and joins another, or the same one further on.
@@ -118,7 +118,7 @@ pub fn Doodle.with_link(self, from: Anchor, line: Line, to: Anchor) -> Doodle {
   if from.spot == to.spot or @is_before(to.spot, from.spot) { fail Refusal.goes_in_a_circle }
   var changed = @draft()
   changed.link(from, line, to)
-  Doodle.of(changed)
+  Doodle.of(changed).with_turns_opened_out()
 }
 
 // Whether a link could go from one span to another, or further along the same one. It can't lead

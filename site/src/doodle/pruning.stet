@@ -36,7 +36,7 @@ pub fn severed(doodle: Doodle, span: Int) -> Doodle {
 // A link that's left without a strand is unpicked.
 fn unpicked(take draft: Draft) -> Doodle {
   while empty_link(draft) is some(link) { draft.cut(link) }
-  Doodle.of(draft) catch _ { panic("every span that's left has a strand") }
+  Doodle.of(draft).with_turns_opened_out() catch _ { panic("every span that's left has a strand") }
 }
 
 // Any run of empty spans starts at a fork and stops at a join, so one of them does both.

@@ -9,7 +9,7 @@ pub fn restore(saved: Draft) -> Doodle? {
     return none
   }
 
-  Doodle.of(saved) catch _ { return none }
+  Doodle.of(saved).with_turns_opened_out() catch _ { return none }
 }
 
 // The lines start at the hand, and there's no gap in one or between one and the next.

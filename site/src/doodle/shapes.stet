@@ -13,16 +13,13 @@ import ./handles { Handle }
 import ./layout { Layout }
 import ./nudges { Nudge, collars_of, nudged, settled_nudges }
 import ./spacing { walked_clear }
+import ./turns { least_radius }
 
 // A leash that can't be pulled to its dog is laid afresh from at most this many steps back.
 const most_relaid = 80
 
 // What's held may be seen this far from where it should be.
 const most_slip = 2.0
-
-// Dogs come and go, so any braid may get all twelve leashes. Those can take a turn of this radius,
-// with some to spare for being nudged aside.
-const least_radius = 67.0
 
 fn give_of(doodle: Doodle, span: Int) -> Give {
   Give { radius: least_radius, end_can_swivel: doodle.endings()[span] is :dog(_) }

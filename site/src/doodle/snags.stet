@@ -6,10 +6,9 @@ import ../geometry/trail
 import ../rules/braid { rows_to_cross }
 import ../rules/leash { leash_count }
 import ./handles { handle_clearance }
-import ./lanes { reach_of }
 import ./layout { Layout }
 import ./room { can_braid, dog_clearance, hand_clearance }
-import ./rows { is_too_tight }
+import ./turns { is_bunched, is_too_tight_for_twelve }
 
 pub type Snag = bunches | curls | no_room_to_plait | too_short | crowds
 
@@ -28,21 +27,22 @@ pub fn snag_in(before: Layout, after: Layout, pulled: [Int]) -> Snag? {
     if adds_a_curl(old_line, line) { return :curls }
   }
 
-  // A line that isn't pulled may still be shifted, and any line may one day have twelve strands.
+  // A line that isn't pulled may still be shifted.
   for span, line in after.doodle.lines {
-    if is_too_tight(line, reach_of(leash_count))
-        and not is_too_tight(before.doodle.lines[span], reach_of(leash_count)) {
+    if is_too_tight_for_twelve(line) and not is_too_tight_for_twelve(before.doodle.lines[span]) {
       return :bunches
     }
   }
 
   // These go by the braids as they're seen.
-  for span in 0..after.spines.size {
+  for span, strands in after.doodle.shares.counts {
     if is_braided_join(before, span) and not is_braided_join(after, span) {
       return :no_room_to_plait
     }
 
-    if is_bunched(after, span) and not is_bunched(before, span) { return :bunches }
+    if is_bunched(after.spines[span], strands) and not is_bunched(before.spines[span], strands) {
+      return :bunches
+    }
   }
 
   none
@@ -67,9 +67,4 @@ fn loses_room(before: Line, after: Line) -> Bool {
 fn is_braided_join(layout: Layout, span: Int) -> Bool {
   left = layout.doodle.left_of_join(span) else return false
   layout.weave.braids[span].rows() >= rows_to_cross(layout.weave.braids[left].count)
-}
-
-// A thin braid is judged as a middling one, so that it can't be kinked.
-fn is_bunched(layout: Layout, span: Int) -> Bool {
-  is_too_tight(layout.spines[span], reach_of(max(layout.weave.braids[span].count, leash_count / 2)))
 }
