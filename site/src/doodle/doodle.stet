@@ -6,7 +6,7 @@ import ../rules/leash { Leash }
 import ../rules/network { Ending, Network }
 import ../rules/routing { can_spare }
 import ../rules/sharing { Shares, share }
-import ./draft { Anchor, Draft, Span, Spot }
+import ./draft { Anchor, Draft, Plaiting, Span, Spot }
 import ./sheet { Sheet }
 import ./turns { opened_out_for }
 
@@ -26,7 +26,7 @@ pub type Doodle {
   pub readonly sheet: Sheet,
   pub readonly lines: List<Line>,
   pub readonly shares: Shares,
-  pub readonly braids_tight_joins: Bool,
+  pub readonly plaiting: Plaiting,
   is_untouched: Bool,
 }
   claim @lines.size == @shares.network.endings.size
@@ -40,7 +40,7 @@ pub fn Doodle.of(draft: Draft) -> Doodle {
     sheet: draft.sheet,
     lines: spans.map(span => span.line),
     shares,
-    braids_tight_joins: draft.braids_tight_joins,
+    plaiting: draft.plaiting(),
     is_untouched: draft.is_untouched,
   }
 }
@@ -88,7 +88,7 @@ pub fn Doodle.draft(self) -> Draft {
       line: @lines[span],
       ending: @endings()[span],
     }),
-    braids_tight_joins: @braids_tight_joins,
+    braids_tight_joins: @plaiting == :current,
   }
 }
 
@@ -159,7 +159,7 @@ pub fn Doodle.with_dog_changed(self, lit: Leash, chosen: Leash) -> Doodle {
 
   // Nothing moves.
   claim identical(result.lines, @lines) and result.shares.counts == @shares.counts
-  claim result.sheet == @sheet and result.braids_tight_joins == @braids_tight_joins
+  claim result.sheet == @sheet and result.plaiting == @plaiting
 
   Doodle { ..self, shares: @shares.with_swap(lit, chosen), is_untouched: false }
 }

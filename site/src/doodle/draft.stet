@@ -21,8 +21,8 @@ pub data Draft {
   sheet: Sheet,
   spans: List<Span> = [],
 
-  // A doodle that was saved before joins had to braid lacks this, and so keeps its look until one
-  // of its junctions is added or taken out.
+  // Whether it has the current Plaiting. This is saved, so it keeps the name of the first rule that
+  // went by it.
   braids_tight_joins: Bool = false,
 
   // Whether it's a sample or a surprise, just as the page made it.
@@ -30,6 +30,21 @@ pub data Draft {
 }
 
 pub Draft is Json
+
+// A doodle that was saved before joins had to braid keeps its original look, until one of its
+// junctions is added or taken out. That differs in two ways:
+//
+// - A join in a tight turn may have too few rows for its sides to cross (`rows_owed`).
+// - The strands at either end of a span close up over four rows, however long those are, and not
+//   within a set distance (`lane_width_at`).
+pub table Plaiting | braids_tight_joins: Bool | closes_up_by_distance: Bool {
+  original         | false                    | false
+  current          | true                     | true
+}
+
+pub fn Draft.plaiting(self) -> Plaiting {
+  if @braids_tight_joins { :current } else { :original }
+}
 
 fn Draft.add(edit self, take span: Span) -> Int {
   @spans.push(span)

@@ -27,7 +27,7 @@ pub type Layout {
   // A join that has the room gets the rows in which its sides cross (`sides_cross` in braid.stet).
   claim every left, ending in @doodle.endings() {
     if ending is :join(into, :left)
-        and @doodle.braids_tight_joins
+        and @doodle.plaiting.braids_tight_joins
         and @doodle.lines[into].steps() >= shortest_plait {
       @weave.braids[into].rows() >= rows_to_cross(@weave.braids[left].count)
     }
@@ -60,7 +60,11 @@ fn loose_rows(span: Int) -> Int { loose_rows_before(span) + 1 }
 fn rows_owed(doodle: Doodle, span: Int) -> Size {
   left = doodle.left_of_join(span) else return 0
   has_room = doodle.lines[span].steps() >= shortest_plait
-  if has_room and doodle.braids_tight_joins { rows_to_cross(doodle.shares.counts[left]) } else { 0 }
+  if has_room and doodle.plaiting.braids_tight_joins {
+    rows_to_cross(doodle.shares.counts[left])
+  } else {
+    0
+  }
 }
 
 pub fn Layout.half_width(self, span: Int) -> F64 {

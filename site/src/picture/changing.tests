@@ -69,5 +69,5 @@ test "a dog that's replaced leaves a spare leash, and one that's already out swa
 test "changing a dog makes the sample my own, and keeps an old doodle's look" {
   expect sample(:wide).with_dog_changed(:white, :lime).is_own()
   old_doodle = Doodle.of(Draft { ..the_line().draft(), braids_tight_joins: false })
-  expect not old_doodle.with_dog_changed(:red, :sky).braids_tight_joins
+  expect old_doodle.with_dog_changed(:red, :sky).plaiting == :original
 }

@@ -51,7 +51,7 @@ fn lane_width_at(layout: Layout, span: Int, knot: Int, rows: Int) -> F64 {
   var tightness = min(F64(min(knot, rows - knot)) / 4.0, 1.0)
 
   // A wide braid's rows are long in a tight turn, and there's no room there for loose strands.
-  if layout.doodle.braids_tight_joins {
+  if layout.doodle.plaiting.closes_up_by_distance {
     share = min(layout.knots[span][knot], 1.0 - layout.knots[span][knot])
     tightness = (share * layout.spines[span].length() / tightening_length).clamp(tightness, 1.0)
   }
