@@ -3,6 +3,7 @@ import widgets/tooltips { Tooltips }
 
 import ./state/changing
 import ./state/commands
+import ./state/notices
 import ./state/pen
 import ./state/reshaping
 import ./state/spotlight
@@ -30,10 +31,10 @@ view Page() {
 }
 
 view Status() {
-  <p role="status" class.refused={pen.drag?.snag is not none or studio.notice?.is_refusal == true}>
+  <p role="status" class.refused={pen.drag?.snag is not none or notices.shown?.is_refusal == true}>
     if pen.drag?.snag is some(snag) {
       {words.snag_reason(snag)}
-    } else if studio.notice is some(notice) {
+    } else if notices.shown is some(notice) {
       {notice.text}
     } else if spotlight.chosen is some(leash) {
       {words.trace(studio.layout.weave, leash)}

@@ -1,5 +1,6 @@
 // The choice of a dog to put in the lit one's place.
 import ../rules/leash { Leash }
+import ./changes
 import ./pen
 import ./spotlight
 import ./studio
@@ -27,7 +28,7 @@ pub fn choose(chosen: Leash) {
   studio.catch_up()
   if copy @lit is some(lit) and lit != chosen {
     spotlight.touch(chosen)
-    studio.change_dog(lit, chosen)
+    changes.change_dog(lit, chosen)
 
     // The face that had the focus may have left the row.
     Window.focus("face-{chosen.name}")

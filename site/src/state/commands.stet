@@ -2,8 +2,10 @@
 import widgets/shortcuts { Keys }
 
 import ../doodle/doodle { Doodle }
+import ./changes
 import ./changing
 import ./earlier
+import ./history
 import ./keepsake
 import ./pen
 import ./reshaping
@@ -27,8 +29,8 @@ pub table Command | label: Str        | keys: Keys {
 
 pub fn is_available(command: Command) -> Bool {
   match command {
-    :undo => studio.history.can_undo()
-    :redo => studio.history.can_redo()
+    :undo => history.can_undo
+    :redo => history.can_redo
     :add_dog => studio.doodle.spare_leash() is not none
     :surprise | :counts => true
     :change_dog | :send_home => spotlight.chosen is not none
@@ -44,18 +46,18 @@ pub var shows_earlier = false
 pub fn run(command: Command) {
   if not is_available(command) { return }
   match command {
-    :undo => studio.undo()
-    :redo => studio.redo()
-    :add_dog => studio.add_dog()
-    :surprise => studio.surprise()
+    :undo => changes.undo()
+    :redo => changes.redo()
+    :add_dog => changes.add_dog()
+    :surprise => changes.surprise()
     :reshape => reshaping.toggle()
     :counts => @shows_counts = not @shows_counts
     :save => keepsake.download()
     :change_dog => if spotlight.chosen is some(leash) { changing.open(leash) }
-    :send_home => if spotlight.chosen is some(leash) { studio.send_home(leash) }
-    :cut => if spotlight.selected is some(span) { studio.cut(span) }
+    :send_home => if spotlight.chosen is some(leash) { changes.send_home(leash) }
+    :cut => if spotlight.selected is some(span) { changes.cut(span) }
     :earlier => @shows_earlier = true
-    :start_over => studio.start_over()
+    :start_over => changes.start_over()
   }
 
   // A half-drawn line, a lit leash and a selection belong to the doodle as it was.
@@ -66,7 +68,7 @@ pub fn close_earlier() { @shows_earlier = false }
 
 pub fn open_earlier(doodle: Doodle) {
   close_earlier()
-  studio.open(doodle)
+  changes.open(doodle)
   interrupt()
 }
 

@@ -5,6 +5,8 @@ import ../drawing/stroke { Drawn, draw }
 import ../geometry/point { Point }
 import ../picture/picking { dog_at, grip_at, leash_at, spot_at }
 import ../rules/leash { Leash }
+import ./changes
+import ./notices
 import ./reshaping
 import ./spotlight
 import ./studio
@@ -68,7 +70,7 @@ pub fn move(pointer: Int, to: Point) {
       press.is_stroke = true
       if press.is_reshaping {
         @held = grip_at(studio.surface, start).map(grip => Drag(studio.layout, grip))
-        studio.dismiss_notice()
+        notices.dismiss()
       }
     }
 
@@ -100,15 +102,15 @@ pub fn lift(pointer: Int) {
   start = @press?.points.first() else return
   is_tap = @press?.is_stroke == false
   (result, trail) = (copy @outcome, copy @points)
-  if copy @drag is some(drag) { studio.reshape(drag) }
+  if copy @drag is some(drag) { changes.reshape(drag) }
   cancel()
   match result {
     some(:accepted(drawn)) => {
-      studio.accept(drawn)
+      changes.accept(drawn)
       dry(Trace { points: trail, refusal: none })
     }
     some(:refused(refusal)) => {
-      studio.refuse(refusal)
+      changes.refuse(refusal)
       dry(Trace { points: trail, refusal })
     }
     none => if is_tap { tap(start) }

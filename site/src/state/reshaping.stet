@@ -1,4 +1,5 @@
 // Whether Reshape is on.
+import ./notices
 import ./studio
 
 var is_pressed = false
@@ -7,7 +8,7 @@ pub live is_on = @is_pressed and not studio.doodle.is_blank()
 
 pub fn toggle() {
   @is_pressed = not @is_pressed
-  studio.dismiss_notice()
+  notices.dismiss()
 }
 
 // A blank page turns it off, so it's still off when the next doodle comes.

@@ -3,6 +3,7 @@
 import ../geometry/line { Line }
 import ../rules/cutting { stranded_by }
 import ../rules/leash { Leash }
+import ./notices
 import ./studio
 
 // A stretch is known by its line too, since another tab's change could give its number to another.
@@ -44,7 +45,7 @@ pub fn select(span: Int) {
 fn choose(choice: Choice?) {
   @touched = choice
   @hovered = none
-  studio.dismiss_notice()
+  notices.dismiss()
 }
 
 pub fn put_out() { (@touched, @hovered) = (none, none) }

@@ -7,6 +7,7 @@ import ../state/pen
 import ../state/reshaping
 import ../state/spotlight
 import ../state/studio
+import ../state/unrolling
 import ../words
 import ./ink { DryingInk, Ink, Tag }
 import ./marks { Handles, Selection }
@@ -54,7 +55,7 @@ pub view Stage() {
     // Otherwise a tap at the picture's edge could go on to click a button that's just outside it.
     on.touchend={event.prevent_default()}
   >
-    <g class.unrolling={studio.is_unrolling} key={studio.edition}>
+    <g class.unrolling={unrolling.is_under_way} key={unrolling.edition}>
       <Scene
         surface={studio.surface}
         lit={spotlight.lit}
