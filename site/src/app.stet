@@ -1,8 +1,8 @@
 // Braids That Branch: the page's frame. README.md says where the rest is.
 import widgets/tooltips { Tooltips }
 
-import ./state/changing
 import ./state/commands
+import ./state/dialogs
 import ./state/notices
 import ./state/pen
 import ./state/reshaping
@@ -24,8 +24,8 @@ view Page() {
     </header>
     <div class="park"><Stage/></div>
     <footer><Status/><Roster/></footer>
-    if commands.shows_earlier { <Gallery/> }
-    if changing.lit is some(leash) { <Kennel lit={leash}/> }
+    if dialogs.shows_gallery { <Gallery/> }
+    if dialogs.dog_to_change is some(leash) { <Kennel lit={leash}/> }
     <Tooltips/>
   </main>
 }

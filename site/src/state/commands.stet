@@ -1,9 +1,8 @@
 // What the toolbar and the keyboard can do.
 import widgets/shortcuts { Keys }
 
-import ../doodle/doodle { Doodle }
 import ./changes
-import ./changing
+import ./dialogs
 import ./earlier
 import ./history
 import ./keepsake
@@ -41,7 +40,6 @@ pub fn is_available(command: Command) -> Bool {
 }
 
 pub var shows_counts = false
-pub var shows_earlier = false
 
 pub fn run(command: Command) {
   if not is_available(command) { return }
@@ -53,34 +51,21 @@ pub fn run(command: Command) {
     :reshape => reshaping.toggle()
     :counts => @shows_counts = not @shows_counts
     :save => keepsake.download()
-    :change_dog => if spotlight.chosen is some(leash) { changing.open(leash) }
+    :change_dog => if spotlight.chosen is some(leash) { dialogs.open_kennel(leash) }
     :send_home => if spotlight.chosen is some(leash) { changes.send_home(leash) }
     :cut => if spotlight.selected is some(span) { changes.cut(span) }
-    :earlier => @shows_earlier = true
+    :earlier => dialogs.open_gallery()
     :start_over => changes.start_over()
   }
 
-  // A half-drawn line, a lit leash and a selection belong to the doodle as it was.
-  if command is not (:counts | :save | :earlier | :change_dog) { interrupt() }
-}
-
-pub fn close_earlier() { @shows_earlier = false }
-
-pub fn open_earlier(doodle: Doodle) {
-  close_earlier()
-  changes.open(doodle)
-  interrupt()
-}
-
-fn interrupt() {
-  pen.cancel()
-  spotlight.put_out()
+  // These four leave the doodle and the pen's mode as they were.
+  if command is not (:counts | :save | :earlier | :change_dog) { pen.interrupt() }
 }
 
 var listener = shortcuts.Listener()
 
 pub fn press_key(event: KeyEvent) {
-  if event.key == "Escape" { interrupt() }
+  if event.key == "Escape" { pen.interrupt() }
 
   // Cut and Send home share a key.
   idle: Command = if is_available(:cut) { :send_home } else { :cut }

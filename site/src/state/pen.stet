@@ -135,6 +135,13 @@ pub fn lose(pointer: Int) {
 
 pub fn cancel() { (@press, @held) = (none, none) }
 
+// A half-drawn line, a lit leash and a selection belong to the doodle as it was, so this drops
+// them.
+pub fn interrupt() {
+  cancel()
+  spotlight.put_out()
+}
+
 // A button that's let go in another window is never reported.
 task cancel_on_blur {
   loop {

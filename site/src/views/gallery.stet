@@ -7,16 +7,16 @@ import ../doodle/layout { Layout }
 import ../geometry/curve { coordinates }
 import ../picture/cord { whole_leash }
 import ../picture/frame { Frame }
-import ../state/commands
+import ../state/dialogs
 import ../state/earlier
 import ./dog { Dog }
 import ./walker { Hand, Walker }
 
 pub view Gallery() {
-  <Dialog class="gallery" aria-label="Earlier doodles" on.close={commands.close_earlier()}>
+  <Dialog class="gallery" aria-label="Earlier doodles" on.close={dialogs.close_gallery()}>
     <header>
       <h2>"Earlier doodles"</h2>
-      <button class="ghost icon" aria-label="Close" on.click={commands.close_earlier()}>
+      <button class="ghost icon" aria-label="Close" on.click={dialogs.close_gallery()}>
         <Icon name={icons.x}/>
       </button>
     </header>
@@ -29,7 +29,7 @@ pub view Gallery() {
             class="plain"
             aria-label="Doodle {index + 1}, with {dogs}"
             autofocus={index == 0}
-            on.click={commands.open_earlier(doodle)}
+            on.click={dialogs.choose_doodle(doodle)}
           >
             <Thumbnail doodle={doodle}/>
             {dogs}

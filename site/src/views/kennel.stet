@@ -3,16 +3,16 @@ import icons { Icon }
 import widgets/dialog { Dialog }
 
 import ../rules/leash { Leash }
-import ../state/changing
+import ../state/dialogs
 import ../state/studio
 import ../words
 import ./dog { Portrait }
 
 pub view Kennel(lit: Leash) {
-  <Dialog class="kennel" aria-label="Change dog" on.close={changing.close()}>
+  <Dialog class="kennel" aria-label="Change dog" on.close={dialogs.close_kennel()}>
     <header>
       <h2>"Who takes {lit.dog}’s place?"</h2>
-      <button class="ghost icon" aria-label="Close" on.click={changing.close()}>
+      <button class="ghost icon" aria-label="Close" on.click={dialogs.close_kennel()}>
         <Icon name={icons.x}/>
       </button>
     </header>
@@ -25,7 +25,7 @@ pub view Kennel(lit: Leash) {
             aria-label="{words.full_name(leash)}, {leash.name} leash{if note == "" { "" } else { ", {note}" }}"
             aria-current={leash == lit}
             autofocus={leash == lit}
-            on.click={changing.choose(leash)}
+            on.click={dialogs.choose_dog(leash)}
           >
             <Portrait leash={leash} is_happy={leash == lit}/>
             <strong>{leash.dog}</strong>

@@ -40,14 +40,18 @@ view Tool(command: Command, children: view(), ...button) {
 pub view Offers() {
   <div class="offers">
     if spotlight.chosen is some(leash) {
-      <button on.click={commands.run(:send_home)}>
-        <Icon name={icons.house}/>"Send {leash.dog} home"
-      </button>
-      <button aria-haspopup="dialog" on.click={commands.run(:change_dog)}>
-        <Icon name={icons.paw_print}/>"Change dog"
-      </button>
+      <Offer command={:send_home} label="Send {leash.dog} home"><Icon name={icons.house}/></Offer>
+      <Offer command={:change_dog} aria-haspopup="dialog"><Icon name={icons.paw_print}/></Offer>
     } else if spotlight.selected is not none {
-      <button on.click={commands.run(:cut)}><Icon name={icons.scissors}/>"Cut"</button>
+      <Offer command={:cut}><Icon name={icons.scissors}/></Offer>
     }
   </div>
+}
+
+// It has its command's label, unless it's given one that names a dog.
+view Offer(command: Command, children: view(), label: Str? = none, ...button) {
+  <button on.click={commands.run(command)} ...>
+    children()
+    {label else command.label}
+  </button>
 }
