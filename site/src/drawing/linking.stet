@@ -23,7 +23,7 @@ import ../rules/network { Side }
 import ./anchoring {
   StrokeEnd, departures, fork_for, goes_backward, join_for, shortest_stroke, side_of, side_of_entry,
 }
-import ./places { Place, places_near, shortlist, slid }
+import ./places { has_room, shortlist, slid, spots_near, widths }
 
 // A fork and a join that are fewer steps apart than this may only be a wobble of the pen.
 const widest_wobble = 12
@@ -90,15 +90,13 @@ fn Course.of(layout: Layout, exit: StrokeEnd, points: [Point], entry: StrokeEnd)
 }
 
 fn placed(layout: Layout, course: Course) -> Link? {
-  (forks, joins) =
-    (places_near(layout, :fork, course.fork), places_near(layout, :join, course.join))
-  likely_joins = shortlist(layout, joins, course.join, course.last_point)
-  for fork in shortlist(layout, forks, course.fork, course.first_point) {
-    for join in likely_joins {
+  joins = shortlist(layout, :join, course.join, course.last_point)
+  for fork in shortlist(layout, :fork, course.fork, course.first_point) {
+    for join in joins {
       if not layout.doodle.can_link(fork.span, join.span) { continue }
       link = eased(layout, fork, course.way, join) else continue
       if link.to.side == course.side { return link }
-      return from_own_side(layout.doodle, fork, course, joins) else link
+      return from_own_side(layout, fork, course) else link
     }
   }
 
@@ -119,16 +117,20 @@ fn eased(layout: Layout, fork: Spot, way: [Point], join: Spot) -> Link? {
 
 // A link that can't turn in time for the nearest join overshoots, and curls back from the far side.
 // This looks for any join that it can reach from the side where it was drawn, without crossing
-// itself. Those that have room for twelve strands come first.
-fn from_own_side(doodle: Doodle, fork: Spot, course: Course, joins: [Place]) -> Link? {
+// itself.
+fn from_own_side(layout: Layout, fork: Spot, course: Course) -> Link? {
+  doodle = layout.doodle
+
   // A scribble would cross itself whichever join it had, and it takes long to try them all.
   if loops_in(walk(doodle.lines[fork.span].poses[fork.index], course.way)) > 0 { return none }
   last_bend = course.way[max(0, course.way.size - last_bend_steps)..]
-  for suits_twelve in [true, false] {
+  var untried = spots_near(layout, course.join)
+    .filter(join => are_apart(fork, join) and doodle.can_link(fork.span, join.span))
+  for strands in widths {
+    joins = untried.filter(join => has_room(layout, :join, join, strands))
+    untried.retain(join => not joins.has(join))
     links = joins
-      .filter(it => it.suits_twelve == suits_twelve)
-      .filter(it => are_apart(fork, it.spot) and doodle.can_link(fork.span, it.spot.span))
-      .map(it => Link.between(doodle, fork, course.way, it.spot, side: course.side))
+      .map(join => Link.between(doodle, fork, course.way, join, side: course.side))
       .filter(it => it.to.side == course.side and loops_in(it.line) == 0)
       .filter(it => last_bend.all(point => it.line.passes_within(most_cut_off, point)))
 

@@ -11,36 +11,36 @@ const little_way = 16
 
 pub type Kind = fork | join
 
-// A spot that has room for a junction. A wide braid needs more in a tight turn, or its strands
-// bunch up. Any braid may grow wide, so a place that has room for twelve is better than one that
-// hasn't.
-pub data Place { spot: Spot, suits_twelve: Bool }
+// The counts of strands that room is looked for, in order. A wide braid needs more in a tight turn,
+// or its strands bunch up. Any braid may grow wide, so room for twelve is better than room for one.
+pub const widths = [leash_count, 1]
 
-// Every place a little way along the braid from a spot, nearest first.
-pub fn places_near(layout: Layout, kind: Kind, wanted: Spot) -> List<Place> {
-  spots_near(layout, wanted).filter_map(spot => {
-    suits_twelve = has_room(layout, kind, spot, leash_count)
-    if not suits_twelve and not has_room(layout, kind, spot, 1) { return none }
-    some(Place { spot, suits_twelve })
-  })
-}
+// The few spots that are worth trying for a junction, best first. For each width, that's the
+// nearest with room on each span. The wanted span comes first, and then the others in order of how
+// near they are to a point on the stroke.
+pub fn shortlist(layout: Layout, kind: Kind, wanted: Spot, toward: Point) -> List<Spot> {
+  nearby = spots_near(layout, wanted)
+  var listed = List<Spot>()
+  for strands in widths {
+    var found = List<Spot>()
+    for spot in nearby {
+      if found.all(it => it.span != spot.span) and has_room(layout, kind, spot, strands) {
+        found.push(spot)
+      }
+    }
 
-// The few of those places that are worth trying, best first. `toward` is a point on the stroke.
-pub fn shortlist(layout: Layout, places: [Place], wanted: Spot, toward: Point) -> List<Spot> {
-  best = first_on_each_span(layout, places.filter(it => it.suits_twelve), wanted, toward)
-  best + first_on_each_span(layout, places, wanted, toward).filter(it => not best.has(it))
-}
-
-// The span that's wanted comes first, and then the others in order of how near they are to a point.
-fn first_on_each_span(layout: Layout, places: [Place], wanted: Spot, toward: Point) -> List<Spot> {
-  var found = List<Spot>()
-  for Place { spot, .. } in places {
-    if found.all(it => it.span != spot.span) { found.push(spot) }
+    found.retain(it => not listed.has(it))
+    listed.append(
+      found.sorted_by(
+        it => (
+          it.span != wanted.span,
+          layout.spines[it.span].poses[it.index].at.distance_to(toward),
+        )
+      )
+    )
   }
 
-  found.sorted_by(
-    it => (it.span != wanted.span, layout.spines[it.span].poses[it.index].at.distance_to(toward))
-  )
+  listed
 }
 
 // Moves a spot along its span, as far as there's room for any braid.
@@ -53,15 +53,15 @@ pub fn slid(layout: Layout, kind: Kind, spot: Spot, steps: Int) -> Spot {
   spot
 }
 
-fn has_room(layout: Layout, kind: Kind, spot: Spot, strands: Int) -> Bool {
+pub fn has_room(layout: Layout, kind: Kind, spot: Spot, strands: Int) -> Bool {
   line = layout.doodle.lines[spot.span]
   first_place(spot.span) <= spot.index <= last_place(layout, spot.span)
     and (layout.doodle.left_of_join(spot.span) is none or can_braid(line, 0, spot.index, strands))
     and (kind == :fork or can_braid(line, spot.index, line.steps(), strands))
 }
 
-// Nearest first.
-fn spots_near(layout: Layout, spot: Spot) -> List<Spot> {
+// Every spot a little way along the braid, nearest first.
+pub fn spots_near(layout: Layout, spot: Spot) -> List<Spot> {
   var found: List<Spot> = [spot]
   for steps in 1..=little_way {
     found.append(ahead(layout, spot, steps) + behind(layout, spot, steps))

@@ -13,7 +13,7 @@ import ../picture/surface { Surface }
 import ../rules/leash { Leash }
 import ./anchoring { StrokeEnd, departure, fork_for, shortest_stroke, side_of }
 import ./linking { linked }
-import ./places { places_near, shortlist }
+import ./places { shortlist }
 
 // A first line that's long enough frays into three at its end, so that it's a braid from the start.
 const fray_steps = 19
@@ -94,7 +94,7 @@ fn branch(layout: Layout, from: Spot, points: [Point]) -> Drawn {
   doodle = layout.doodle
   leash = doodle.spare_leash() else fail Refusal.no_leash_left
   StrokeEnd { spot: wanted, skipped } = fork_for(layout, departure(layout, from, points), points)
-  for spot in shortlist(layout, places_near(layout, :fork, wanted), wanted, points[skipped]) {
+  for spot in shortlist(layout, :fork, wanted, points[skipped]) {
     stem = doodle.lines[spot.span].poses[spot.index..]
     line = walk(stem[0], points[skipped..])
     if line.length() >= shortest_stroke {
