@@ -136,6 +136,14 @@ For the last four, the page's own part is only tested: acting on the stretch or 
 - A run of close forks may stay flat, with its strands side by side.
 - A doodle that was saved before these rules opens as it was, even with a flat join or one dog on another. If it has a very tight turn in a short stretch, there may be no room to open that out, and a wide braid bunches there.
 - A dog that's within 240 of its fork is pulled along when that fork is nudged aside. So a later branch can leave two dogs nearer than 60, and so can sending one home or dragging a neighbor. In 2,000 crowded doodles of 25 strokes, one branch moved a dog by at most 23 and one drag by 4, and no two came nearer than 45.
+- A touch that slips about 7 pixels on a phone doesn't light its dog.
+- Sending the last dog home doesn't put the doodle by, though cutting its leash does.
+- Backspace doesn't act as Delete, though it's the key that a Mac labels "delete".
+- A tab that misses another's change can save over it.
+- Counts can put one braid's number on another that crosses it.
+- Another tab's Undo can bring back Cut with Reshape off.
+- A double click on Change dog or Earlier doodles closes the dialog that it opened.
+- The page overflows screens of 568 by 320 and 320 by 256.
 
 **Where the picture still falls short.** The strands' order is right in both of these, but one can seem to cut into another. No stroke is refused for them, and a change mustn't make them commoner.
 
