@@ -147,3 +147,38 @@ test "a blank page takes the window's shape, and a doodle keeps the sheet that i
   wait(1s)
   expect sheet_shown(tab) == "0 0 1280 700" and dogs_shown(tab).size == 3
 }
+
+// README.md gives no exact places, so this follows its words in three ways.
+test "README.md's first doodle goes as it says" {
+  set_time_limit(120s)
+  (end, fork, mochi, arch) = each(
+    (1100, 790, (790, 620), [(280, 330), (340, 130), (540, 130), (600, 330)]),
+    (950, 680, (660, 560), [(230, 335), (300, 90), (450, 90), (520, 325)]),
+    (1200, 860, (900, 650), [(330, 325), (420, 170), (620, 170), (720, 335)]),
+  )
+
+  tab = open_tab("/")
+  expect dogs_shown(tab).size == 9
+  tab.click("Start over")
+  expect status(tab) == "Start at the walker’s hand, and draw a line."
+
+  draw_line(tab, [(170, 330), (end, 330)])
+  expect status(tab) == "Off they go! Now draw a branch from anywhere along it."
+  expect dogs_shown(tab).size == 3
+
+  draw_line(tab, [(fork, 330), mochi])
+  expect status(tab)
+    == "Mochi the shiba takes the green leash. The walker now holds 4, in a flat sennit."
+
+  begin_line(tab, arch)
+  expect tab.texts(css(".tag")) == ["Join here"]
+  tab.pointer_up()
+  expect status(tab) == "The leashes part, and braid together again."
+
+  tap(tab, mochi)
+  expect leashes_lit(tab) == [:green]
+  expect status(tab)
+    .starts_with("Mochi the shiba is on the green leash. It passes 2 forks and 1 join")
+  tab.press("escape")
+  expect leashes_lit(tab) == []
+}
