@@ -6,6 +6,7 @@ import ../rules/braid { rows_to_cross }
 import ../rules/leash { Leash }
 import ../rules/weave { Weave, weave }
 import ./doodle { Doodle }
+import ./draft { Spot }
 import ./lanes { lane_width, reach_of }
 import ./nudges { nudged, settled_nudges }
 import ./rows { row_ends }
@@ -70,6 +71,9 @@ fn rows_owed(doodle: Doodle, span: Int) -> Size {
 pub fn Layout.half_width(self, span: Int) -> F64 {
   F64(@weave.braids[span].count) * lane_width / 2.0
 }
+
+// Where a spot is seen, in the middle of its braid.
+pub fn Layout.point_at(self, spot: Spot) -> Point { @spines[spot.span].poses[spot.index].at }
 
 // Where a dog's collar is.
 pub fn Layout.place_of(self, leash: Leash) -> Point? {

@@ -77,7 +77,7 @@ pub fn departure(layout: Layout, start: Spot, points: [Point]) -> StrokeEnd {
   }
 
   if along == points.size { fail Refusal.too_short }
-  at = layout.spines[exit.span].poses[exit.index].at
+  at = layout.point_at(exit)
   StrokeEnd { spot: exit, skipped: first_beyond(points, along, at, turn_radius) }
 }
 
@@ -87,7 +87,7 @@ pub fn departures(layout: Layout, start: Spot, points: [Point]) -> List<StrokeEn
   var found: List<StrokeEnd> = [departure(layout, start, points)]
   for spot in [start].list() + braids_met(layout, start, junction_reach) {
     if found.any(it => it.spot.span == spot.span) { continue }
-    at = layout.spines[spot.span].poses[spot.index].at
+    at = layout.point_at(spot)
     found.push(StrokeEnd { spot, skipped: first_beyond(points, 0, at, turn_radius) })
   }
 
@@ -140,7 +140,7 @@ fn braids_met(layout: Layout, spot: Spot, steps: Int) -> List<Spot> {
     }
   }
 
-  found.sorted_by(it => layout.spines[it.span].poses[it.index].at.distance_to(point))
+  found.sorted_by(it => layout.point_at(it).distance_to(point))
 }
 
 // The side of a stem that a branch first strays to. Both lists start at the junction.

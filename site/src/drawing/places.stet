@@ -11,8 +11,9 @@ const little_way = 16
 
 pub type Kind = fork | join
 
-// The counts of strands that room is looked for, in order. A wide braid needs more in a tight turn,
-// or its strands bunch up. Any braid may grow wide, so room for twelve is better than room for one.
+// The search looks for room for each of these counts of strands in turn. A wide braid needs more in
+// a tight turn, or its strands bunch up. Any braid may grow wide, so room for twelve is better than
+// room for one.
 pub const widths = [leash_count, 1]
 
 // The few spots that are worth trying for a junction, best first. For each width, that's the
@@ -30,14 +31,8 @@ pub fn shortlist(layout: Layout, kind: Kind, wanted: Spot, toward: Point) -> Lis
     }
 
     found.retain(it => not listed.has(it))
-    listed.append(
-      found.sorted_by(
-        it => (
-          it.span != wanted.span,
-          layout.spines[it.span].poses[it.index].at.distance_to(toward),
-        )
-      )
-    )
+    found.sort_by(it => (it.span != wanted.span, layout.point_at(it).distance_to(toward)))
+    listed.append(found)
   }
 
   listed
