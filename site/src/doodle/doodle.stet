@@ -46,12 +46,12 @@ pub fn Doodle.of(draft: Draft) -> Doodle {
 }
 
 // This follows each change that can make a braid wider, and the opening of a saved doodle.
-pub fn Doodle.with_turns_opened_out(take self) -> Doodle {
-  for span in 0..@lines.size {
-    if opened_out_for(@shares.counts[span], @lines[span]) is some(line) { @lines[span] = line }
-  }
+pub fn Doodle.with_turns_opened_out(self) -> Doodle {
+  lines = List<Line>.filled_by(@lines.size, span => {
+    opened_out_for(@shares.counts[span], @lines[span]) else @lines[span]
+  })
 
-  self
+  Doodle { ..self, lines }
 }
 
 pub fn Doodle.blank(sheet: Sheet) -> Doodle {
